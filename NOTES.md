@@ -1,0 +1,24 @@
+# Notes
+
+## Open questions about the spec
+- **May a contact see the library's whole route?** A stop gives away that some group is likely to be there, so the answer here is no. A contact sees only the stops at their own group's places, within a week of its dates. They could still find other stops by entering dates that aren't true.
+- **Is a walking day a whole day?** Here it is, and so is a stop. After a stop on Monday, a two-day walk takes Tuesday and Wednesday, and the next stop can be on Thursday.
+- **Does a past stop count if nobody confirms it?** Here it does, if the dates that are saved put the group there. A librarian removes a stop that wasn't made, and a contact corrects dates that turned out wrong.
+
+## Rules that must always hold
+Who may see and do what:
+- A **visitor** sees only the sign-in form. Nobody joins without an invitation.
+- A **contact** speaks for one group. They see and change only that group's movements, and learn nothing of any other group, not even its name. A contact who has no group sees no movements at all.
+- A **librarian** sees every group, and may enter movements for one, as when its contact phones. Only a librarian changes the places, the walks, the groups, who speaks for each, and the stops.
+- An **admin** is a librarian who also gives out roles.
+
+The plan:
+- A visit counts only when the library and the group are at the same place on the same day.
+- The library is never at two places on one day, and nor is a group.
+- Stops always leave enough days for the walk between them. A change to a stop or to a walk that would break this is refused.
+- When a contact changes their group's plans, the librarian is told, and only a librarian can clear that notice.
+- A suggested stop meets the group that it's for, allows for the walks, and takes no visit away from any group. Nothing changes until a librarian accepts it.
+- A place isn't removed while a stop, a walk or a group's movements name it.
+
+## Other rules that a user would notice
+- Days begin and end by the clock in Kenya.
