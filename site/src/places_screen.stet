@@ -1,0 +1,53 @@
+// The watering places.
+import calls
+import icons { Icon }
+import widgets/dialog
+import ../../src/places { Place }
+import ./layout { RowButton, Shell }
+import ./place_forms { NewPlaceDialog, PlaceDialog }
+
+view PlacesScreen() at "/places" in Shell {
+  live all_places = await Server.places.list()
+  var is_adding = false
+
+  <title>"Places"</title>
+  <header>
+    <hgroup>
+      <h1>"Places"</h1>
+      <p>"Where the herds water, and how long the camels take between them."</p>
+    </hgroup>
+    <button class="primary" on.click={@is_adding = true}>
+      <Icon name={icons.plus}/>"Add a place"
+    </button>
+  </header>
+  if @all_places.is_empty() {
+    <p class="empty">"Add the wells, springs and pans that your contacts know by name."</p>
+  }
+  <ul class="list places" tabindex="-1">
+    for place in @all_places { <PlaceRow place={place}/> }
+  </ul>
+  if @is_adding { <NewPlaceDialog on.close={@is_adding = false}/> }
+}
+
+view PlaceRow(place: Place) {
+  live name = place.details.name
+  live decision = calls.deciding_on(place)
+  var is_editing = false
+
+  <li>
+    <div><strong>{@name}</strong><small>{place.details.note}</small></div>
+    <RowButton label="Edit {@name}" icon={icons.pencil} on.click={@is_editing = true}/>
+    <RowButton
+      label="Remove {@name}"
+      icon={icons.trash_2}
+      on.click={
+        if await dialog.confirm("Remove {@name}?", accept: "Remove", is_destructive: true) {
+          await Server.places.remove(@decision.seen)
+        }
+      }
+    />
+    if @is_editing {
+      <PlaceDialog place={place} on.close={@is_editing = false}/>
+    }
+  </li>
+}
