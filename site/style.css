@@ -18,6 +18,8 @@
 
 .short { max-width: 28rem }
 .pair { display: grid; grid-template-columns: 1fr 1fr; gap: 1rem }
+.new-walk { display: grid; grid-template-columns: 1fr 1fr 6.5rem auto; align-items: end; gap: .5rem }
+.new-walk > * { min-width: 0 }
 
 /* Signing in */
 .welcome { display: grid; grid-template-columns: 3fr 2fr; min-height: 100dvh }
@@ -42,6 +44,7 @@
 fieldset[name=code] { display: contents }
 
 @media (width < 48rem) {
+  .new-walk { grid-template-columns: 1fr 1fr }
   .welcome { grid-template: auto 1fr / 1fr }
   .welcome-picture { padding: 2rem 1.5rem 0; background: linear-gradient(#fbe9c8, #e9994c) }
   .caravan { margin-bottom: -2px }

@@ -43,6 +43,11 @@ export mutation update(
 export mutation remove(librarian: Staff, edit db: State, seen: Seen<Place>) {
   id = seen.value.id
   seen.check_unchanged(shown(id, access.place(db, librarian, id)))
+  name = seen.value.details.name
+  if db.recorded_walks().any(walk => walk.from == id or walk.to == id) {
+    fail calls.invalid("{name} has a recorded walk. Remove that first.")
+  }
+
   db.places.remove(id)
 }
 

@@ -3,6 +3,7 @@ import unicode
 import server/members
 import server/saved_state
 import server/store
+import ../share/atlas { Walk, WalkDays }
 import ./roles { Role }
 
 // A form shows the message that follows each `where`.
@@ -29,9 +30,16 @@ pub type State {
   // By user id. Show these to others, and not email addresses.
   pub names: store.Table<Text, UserName> = store.Table(),
   pub places: store.Table<Text, Place, store.InMemory, PlaceIndexes> = store.Table(),  // by id
+
+  // By the ids of the two places, the lesser first.
+  pub walks: store.Table<(Text, Text), WalkDays> = store.Table(),
 }
 
 pub State is store.Tables
+
+pub fn State.recorded_walks(self) -> List<Walk> {
+  @walks.all().to_list().map(((ends, days)) => Walk { from: ends.0, to: ends.1, days })
+}
 
 pub const database = saved_state.Database<State>.new()
 
@@ -51,13 +59,14 @@ pub State is saved_state.Stored {
 
   // This runs after every change. If a rule is broken, nothing is saved.
   fn rules(before: State, after: State, edit tx: saved_state.Tx) {
-    State { names, places } = after
+    State { names, places, walks } = after
     is_librarian = tx.role >= Role.librarian.rank()
 
     only_own_name = names.all_changes(before.names, (member_id, _, _) => member_id == tx.user_id)
     tx.guard_rule("only a librarian can set someone else's name", only_own_name or is_librarian)
 
     plan_is_untouched = places.all_changes(before.places, (_, _, _) => false)
+      and walks.all_changes(before.walks, (_, _, _) => false)
     kept_plan =
       tx.keeps_rule("only a librarian changes the plan", is_librarian or plan_is_untouched)
     proved require kept_plan

@@ -6,6 +6,8 @@ fn named(name: Name) -> Place { Place { name, latitude: none, longitude: none } 
 fn sample_state() -> State {
   var sample = State {}
   sample.places.insert("korr", named("Korr"))
+  sample.places.insert("kargi", named("Kargi"))
+  sample.walks.insert(("kargi", "korr"), 2)
   sample
 }
 
@@ -30,4 +32,5 @@ test "only a librarian can set someone else's name" {
 
 test "only a librarian changes the plan" {
   expect is_only_for_librarians(db => db.places.put("korr", named("Korr wells")))
+  expect is_only_for_librarians(db => db.walks.put(("kargi", "korr"), 1))
 }

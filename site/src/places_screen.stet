@@ -5,9 +5,12 @@ import widgets/dialog
 import ../../src/places { Place }
 import ./layout { RowButton, Shell }
 import ./place_forms { NewPlaceDialog, PlaceDialog }
+import ./walk_list { WalkList }
+import ../../src/walks
 
 view PlacesScreen() at "/places" in Shell {
   live all_places = await Server.places.list()
+  live recorded = await Server.walks.list()
   var is_adding = false
 
   <title>"Places"</title>
@@ -20,12 +23,21 @@ view PlacesScreen() at "/places" in Shell {
       <Icon name={icons.plus}/>"Add a place"
     </button>
   </header>
-  if @all_places.is_empty() {
-    <p class="empty">"Add the wells, springs and pans that your contacts know by name."</p>
-  }
-  <ul class="list places" tabindex="-1">
-    for place in @all_places { <PlaceRow place={place}/> }
-  </ul>
+  <div class="columns">
+    <section>
+      <h2>"Watering places"</h2>
+      if @all_places.is_empty() {
+        <p class="empty">"Add the wells, springs and pans that your contacts know by name."</p>
+      }
+      <ul class="list places" tabindex="-1">
+        for place in @all_places { <PlaceRow place={place}/> }
+      </ul>
+    </section>
+    <section>
+      <h2>"Walks"</h2>
+      <WalkList recorded={@recorded} all_places={@all_places}/>
+    </section>
+  </div>
   if @is_adding { <NewPlaceDialog on.close={@is_adding = false}/> }
 }
 
