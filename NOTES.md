@@ -23,4 +23,5 @@ The plan:
 ## Other rules that a user would notice
 - Days begin and end by the clock in Kenya.
 - A walk takes 1 to 30 days, and as long in either direction. Between two places the camels take the quickest chain of recorded walks, and if there is none, one stop can't follow the other.
-- No two places have the same name.
+- No two places have the same name, and nor do two groups.
+- A group may have several contacts. Removing a group removes its movements, and leaves its contacts with no group.

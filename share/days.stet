@@ -1,3 +1,25 @@
-// Days, and how they're written.
+// Days, and how they're written. The plan counts in days since 1970, so that it can add and
+// subtract them, and only forms use dates.
+import time { Date }
+
+pub type Day = time.DayNumber
+
+// Kenya is three hours ahead of UTC all year.
+pub fn today_at(now: Moment) -> Day { time.date(now + 3h).day_number() }
+
+pub fn date_of(day: Day) -> Date { Date.from_day_number(day) }
 
 pub fn in_days(count: Int) -> Text { count.with_noun("day", "days") }
+
+const weekday_names: [Str; 7] = [
+  "Monday", "Tuesday", "Wednesday", "Thursday", "Friday", "Saturday", "Sunday",
+]
+
+pub fn weekday_name(day: Day) -> Str { weekday_names[date_of(day).weekday() - 1] }
+pub fn month_name(day: Day) -> Str { time.month_names[date_of(day).month - 1] }
+
+// The server's refusals name days too, so both sides use these in place of the page's `locale`.
+pub fn day_and_month(day: Day) -> Text { "{date_of(day).day} {month_name(day).first_bytes(3)}" }
+pub fn short(day: Day) -> Text { "{weekday_name(day).first_bytes(3)} {day_and_month(day)}" }
+pub fn long(day: Day) -> Text { "{weekday_name(day)} {date_of(day).day} {month_name(day)}" }
+pub fn with_year(day: Day) -> Text { "{day_and_month(day)} {date_of(day).year}" }

@@ -1,15 +1,16 @@
-import test_tabs { open_tab }
+import test_tabs { css }
 import server/scenarios { TestClient, anonymous, checkpoint }
 import ./account { mailed_code, signed_in }
+import ./groups { add_group }
 import ./main { play }
 import ./people
 import ./reset
 import ./roles { Role }
 
 // Returns someone whom the admin has invited, and their account's id.
-pub fn invited(name: Str, role: Role = :contact) -> (TestClient, Text) {
+pub fn invited(name: Str, role: Role = :contact, group_id: Text? = none) -> (TestClient, Text) {
   (admin, since) = (signed_in("admin"), checkpoint())
-  admin.send(Server.people.invite(name, "{name}@example.com", role))
+  admin.send(Server.people.invite(name, "{name}@example.com", role, group_id))
   anonymous().send(Server.reset.set_password(mailed_code(name, since), "a-password"))
   (signed_in(name), id_of(admin, name))
 }
@@ -23,6 +24,7 @@ test "an admin invites a librarian, demotes them, and disables them" with scenar
   play(() => {
     (office, since) = (signed_in("admin").open_tab("/"), checkpoint())
     office.click("People")
+    office.click("Invite someone")
     office.type("Their name", "ann")
     office.type("Their email", "ann@example.com")
     office.type("Their role", "librarian")
@@ -31,9 +33,11 @@ test "an admin invites a librarian, demotes them, and disables them" with scenar
 
     ann = signed_in("ann")
     expect ann.send(Server.people.list()).size == 2
-    office.click("Make ann@example.com contact")
+    office.click("Change ann@example.com")
+    office.click("Make contact")
     expect ann.send(Server.people.list()) fails e and e.kind is :forbidden
-    office.click("Disable ann@example.com")
+    office.click("Change ann@example.com")
+    office.click("Disable")
     expect ann.send(Server.people.list()) fails e and e.kind is :signed_out
   })
 }
@@ -55,5 +59,25 @@ test "an admin can disable another, even the first, but not themselves" with sce
     ann.send(Server.people.set_disabled(id_of(ann, "admin"), true))
     expect first.send(Server.people.list()) fails e and e.kind is :signed_out
     expect ann.send(Server.people.set_disabled(ann_id, true)) fails e and e.kind is :forbidden
+  })
+}
+
+test "a librarian invites a group's contact, and later moves them to another group"
+    with scenarios, test_tabs {
+  play(() => {
+    (librarian, _) = invited("lea", :librarian)
+    _ = (add_group(librarian, "Galgallo"), add_group(librarian, "Dida"))
+    office = librarian.open_tab("/people")
+    office.click("Invite someone")
+    office.type("Their name", "ann")
+    office.type("Their email", "ann@example.com")
+    office.type("Their group", "Galgallo")
+    office.click("Invite")
+    expect office.has_text(css("tbody"), "Galgallo")
+
+    office.click("Change ann@example.com")
+    office.click("Choose their group")
+    office.click("Dida")
+    expect office.has_text(css("tbody"), "Dida") and not office.has_text(css("tbody"), "Galgallo")
   })
 }

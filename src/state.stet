@@ -4,6 +4,7 @@ import server/members
 import server/saved_state
 import server/store
 import ../share/atlas { Walk, WalkDays }
+import ../share/days { Day }
 import ./roles { Role }
 
 // A form shows the message that follows each `where`.
@@ -26,6 +27,15 @@ pub PlaceIndexes is store.Indexes<Text, Place> {
   fn add_keys(edit self, _id: Text, place: Place) { @name.add_unique(unicode.name_key(place.name)) }
 }
 
+// Families that move together. Their wait is counted from `waiting_since` until their first visit.
+pub data Group { name: Name, note: Note = "", waiting_since: Day }
+
+pub data GroupIndexes { name: store.Index<Text> }
+
+pub GroupIndexes is store.Indexes<Text, Group> {
+  fn add_keys(edit self, _id: Text, group: Group) { @name.add_unique(unicode.name_key(group.name)) }
+}
+
 pub type State {
   // By user id. Show these to others, and not email addresses.
   pub names: store.Table<Text, UserName> = store.Table(),
@@ -33,12 +43,20 @@ pub type State {
 
   // By the ids of the two places, the lesser first.
   pub walks: store.Table<(Text, Text), WalkDays> = store.Table(),
+  pub groups: store.Table<Text, Group, store.InMemory, GroupIndexes> = store.Table(),  // by id
+
+  // The id of the group that each contact speaks for, by their user id.
+  pub contacts: store.Table<Text, Text> = store.Table(),
 }
 
 pub State is store.Tables
 
 pub fn State.recorded_walks(self) -> List<Walk> {
   @walks.all().to_list().map(((ends, days)) => Walk { from: ends.0, to: ends.1, days })
+}
+
+pub fn State.contacts_of(self, group_id: Str) -> List<Text> {
+  @contacts.all().keys().filter(user_id => @contacts.get(user_id) == group_id)
 }
 
 pub const database = saved_state.Database<State>.new()
@@ -59,7 +77,7 @@ pub State is saved_state.Stored {
 
   // This runs after every change. If a rule is broken, nothing is saved.
   fn rules(before: State, after: State, edit tx: saved_state.Tx) {
-    State { names, places, walks } = after
+    State { names, places, walks, groups, contacts } = after
     is_librarian = tx.role >= Role.librarian.rank()
 
     only_own_name = names.all_changes(before.names, (member_id, _, _) => member_id == tx.user_id)
@@ -67,6 +85,8 @@ pub State is saved_state.Stored {
 
     plan_is_untouched = places.all_changes(before.places, (_, _, _) => false)
       and walks.all_changes(before.walks, (_, _, _) => false)
+      and groups.all_changes(before.groups, (_, _, _) => false)
+      and contacts.all_changes(before.contacts, (_, _, _) => false)
     kept_plan =
       tx.keeps_rule("only a librarian changes the plan", is_librarian or plan_is_untouched)
     proved require kept_plan

@@ -3,11 +3,17 @@
 
 fn named(name: Name) -> Place { Place { name, latitude: none, longitude: none } }
 
+// Ann speaks for Galgallo, and Bo for Dida.
 fn sample_state() -> State {
   var sample = State {}
   sample.places.insert("korr", named("Korr"))
   sample.places.insert("kargi", named("Kargi"))
   sample.walks.insert(("kargi", "korr"), 2)
+  for (contact, group) in [("ann", "galgallo"), ("bo", "dida")] {
+    sample.groups.insert(group, Group { name: group, waiting_since: 0 })
+    sample.contacts.insert(contact, group)
+  }
+
   sample
 }
 
@@ -33,4 +39,10 @@ test "only a librarian can set someone else's name" {
 test "only a librarian changes the plan" {
   expect is_only_for_librarians(db => db.places.put("korr", named("Korr wells")))
   expect is_only_for_librarians(db => db.walks.put(("kargi", "korr"), 1))
+  expect is_only_for_librarians(db => db.groups.put("dida", Group {
+    name: "Dida",
+    waiting_since: 9,
+  }))
+
+  expect is_only_for_librarians(db => db.contacts.put("ann", "dida"))
 }

@@ -4,6 +4,8 @@ import calls { CallError }
 import site
 import ./layout { Layout, Welcome }
 import ./account_screen
+import ./group_screen
+import ./groups_screen
 import ./home_screen
 import ./people_screen
 import ./places_screen

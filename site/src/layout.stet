@@ -49,6 +49,9 @@ view LibrarianNav() {
   live section = router.segments().first() else ""
 
   <nav>
+    <a href="/groups" aria-current={if @section == "groups" { "page" }}>
+      <Icon name={icons.tent}/>"Groups"
+    </a>
     <a href="/places" aria-current={if @section == "places" { "page" }}>
       <Icon name={icons.map_pin}/>"Places"
     </a>

@@ -1,0 +1,60 @@
+// One group, as a librarian sees it.
+import calls
+import icons { Icon }
+import router
+import widgets/dialog
+import ../../src/groups { ListedGroup }
+import ./group_forms { GroupDialog }
+import ./layout { Shell }
+
+view GroupScreen(id: Text) at "/groups/{id}" in Shell {
+  live listed = await Server.groups.one(id)
+
+  <title>{@listed.group.details.name}</title>
+  <GroupHeader listed={@listed}/>
+}
+
+view GroupHeader(listed: ListedGroup) {
+  live details = listed.group.details
+  live decision = calls.deciding_on(listed.group)
+  var is_editing = false
+
+  action remove() {
+    skip if running
+
+    detail = "Their movements and the record of their visits will be lost."
+    if await dialog.confirm(
+      "Remove {@details.name}?",
+      detail,
+      accept: "Remove",
+      is_destructive: true,
+    ) {
+      await Server.groups.remove(@decision.seen)
+      router.replace("/groups")
+    }
+  }
+
+  <header>
+    <hgroup>
+      <h1>{@details.name}</h1>
+      <p>
+        if listed.contacts.is_empty() {
+          "No contact yet. "
+          <a href="/people">"Invite one"</a>
+        } else {
+          "Contact: {listed.contacts.join(", ")}"
+        }
+        if not @details.note.is_blank() { " · {@details.note}" }
+      </p>
+    </hgroup>
+    <button class="ghost" aria-label="Edit {@details.name}" on.click={@is_editing = true}>
+      <Icon name={icons.pencil}/>"Edit"
+    </button>
+    <button class="ghost" aria-label="Remove {@details.name}" on.click={remove()}>
+      <Icon name={icons.trash_2}/>"Remove"
+    </button>
+  </header>
+  if @is_editing {
+    <GroupDialog group={listed.group} on.close={@is_editing = false}/>
+  }
+}
