@@ -25,3 +25,4 @@ The plan:
 - A walk takes 1 to 30 days, and as long in either direction. Between two places the camels take the quickest chain of recorded walks, and if there is none, one stop can't follow the other.
 - No two places have the same name, and nor do two groups.
 - A group may have several contacts. Removing a group removes its movements, and leaves its contacts with no group.
+- A stay includes its first and last days. Dates can be entered from 90 days ago to 180 days ahead.

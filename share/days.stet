@@ -23,3 +23,16 @@ pub fn day_and_month(day: Day) -> Text { "{date_of(day).day} {month_name(day).fi
 pub fn short(day: Day) -> Text { "{weekday_name(day).first_bytes(3)} {day_and_month(day)}" }
 pub fn long(day: Day) -> Text { "{weekday_name(day)} {date_of(day).day} {month_name(day)}" }
 pub fn with_year(day: Day) -> Text { "{day_and_month(day)} {date_of(day).year}" }
+
+pub fn span(first: Day, last: Day) -> Text {
+  if first == last {
+    day_and_month(first)
+  } else {
+    "{day_and_month(first)} – {day_and_month(last)}"
+  }
+}
+
+// How far from today a stay or a stop may be entered. Together they're less than a year, so a
+// mistyped year is always refused.
+pub const days_back = 90
+pub const days_ahead = 180

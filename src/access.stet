@@ -1,8 +1,13 @@
 // Who may see and do what. An export that takes `Staff` is for librarians alone, and gets its rows
-// from the functions here that take one too.
+// from the functions here that take one too. A group's movements can only be read with a `Pass`.
 import calls
-import server/backend { Staff }
+import server/backend { Staff, User }
+import server/private_rows { Private, Reader }
+import ../share/itinerary { Itinerary }
+import ./roles { Role }
 import ./state { Group, Place, State }
+
+pub fn is_librarian(user: User) -> Bool { user.role >= Role.librarian.rank() }
 
 pub fn place(db: State, _librarian: Staff, id: Str) -> Place {
   db.places.get(id) else fail calls.not_found("That place has been removed.")
@@ -10,4 +15,43 @@ pub fn place(db: State, _librarian: Staff, id: Str) -> Place {
 
 pub fn group(db: State, _librarian: Staff, id: Str) -> Group {
   db.groups.get(id) else fail calls.not_found("That group has been removed.")
+}
+
+// Leave to see and change one group's movements. Only this module can make one.
+pub check Pass { reader: Reader }
+
+// A contact gets the same refusal for someone else's group as for one that doesn't exist.
+pub fn pass(db: State, user: User, group_id: Text) -> Pass {
+  spec is_theirs = user.role >= Role.librarian.rank() or db.contacts.row(user.id) == group_id
+  claim succeeds == (is_theirs and db.groups.row(group_id) is not none)
+  claim if succeeds { result.reader.owner == group_id }
+
+  may_see = is_librarian(user) or db.contacts.get(user.id) == group_id
+  if not (may_see and db.groups.has(group_id)) {
+    fail calls.not_found("That group has been removed, or you don't speak for it.")
+  }
+
+  Pass { reader: private_rows.read_as(group_id) }
+}
+
+// Only the server can make a `Staff`, and only for a librarian or an admin.
+pub fn librarians_pass(_librarian: Staff, group_id: Text) -> Pass {
+  claim result.reader.owner == group_id
+
+  Pass { reader: private_rows.read_as(group_id) }
+}
+
+pub fn Pass.group_id(self) -> Text { @reader.owner }
+
+pub fn Pass.group(self, db: State) -> Group {
+  db.groups.get(@group_id()) else fail calls.not_found("That group has been removed.")
+}
+
+pub fn Pass.itinerary(self, db: State) -> Itinerary {
+  stored = db.itineraries.get(@group_id()) else return Itinerary {}
+  stored.read(@reader) else panic("a rule keeps each itinerary under its owner's id")
+}
+
+pub fn Pass.save_itinerary(self, edit db: State, changed: Itinerary) {
+  db.itineraries.put(@group_id(), Private(@group_id(), changed))
 }

@@ -1,15 +1,18 @@
 import server/access_test { Customer }
-import server/scenarios { anonymous }
+import server/scenarios { TestClient, anonymous }
 import server/two_worlds
 import ./account { joined, signed_in }
+import ./groups { add_group }
 import ./main { play }
 import ./people { invited }
+import ./places { PlaceDetails }
+import ./stays { StayDetails, small_library, staying }
 
 // This fails if a user can see or change what's another's, or use what's only for staff. It finds
 // each export by itself, and the list has what's meant for everyone.
 test "each route keeps users apart" with scenarios {
   set_time_limit(5m)
-  access_test.run(play, set_up_users, [
+  access_test.run(play_with_places, set_up_users, [
     :shared("/_calls/account/join"),
     :shared("/_calls/reset/*"),
   ])
@@ -31,24 +34,52 @@ test "only staff can tell what a member's email address is" with scenarios {
   })
 }
 
+test "a contact can't tell anything about another group's movements" with scenarios {
+  set_time_limit(5m)
+  two_worlds.run(play, worlds => {
+    it = small_library()
+    it.bo.send(Server.stays.add(it.dida, staying(it.korr, 1, 9)))
+    _ = worlds.secretly(owner: it.ann, outsiders: [it.bo, anonymous()], () => {
+      it.ann.post_call(Server.stays.add(it.galgallo, staying(it.korr, 3, 12)))
+    })
+  })
+}
+
 // List what a lower role may use after `except`, so that a route that's added later is refused too.
 const only_for_admins = """
   /_calls/people/* except /_calls/people/list /_calls/people/invite /_calls/people/withdraw
   /_calls/people/set_disabled /_calls/people/set_group
   """
 
-// This is called for each of two users, on one server. If the test can't make an export work, it
+// This is called for each of two groups, on one server. If the test can't make an export work, it
 // prints a line to add here, and a release waits for that.
 fn set_up_users(name: Str) -> Customer {
-  (user, signed_out, admin) = (joined(name), joined("old-{name}"), signed_in("admin"))
+  (signed_out, admin) = (joined("old-{name}"), signed_in("admin"))
   expect signed_out.post("/_calls/sign_out", "").status() == 204
   ((clerk, _), (leaver, leaver_id)) =
     (invited("clerk-{name}", :librarian), invited("left-{name}", :librarian))
   Customer {
-    people: [user],
-    staff: [copy admin, copy clerk],  // They may see every user's data.
+    people: [contact_with_a_stay(admin, name)],
+    staff: [copy admin, copy clerk],  // They may see every group's data.
     staff_only: ["/_calls/people/*", "/_calls/places/*", "/_calls/walks/*", "/_calls/groups/*"],
     refused: [(signed_out, "/_calls/account/me"), (clerk, only_for_admins)],
     leavers: [(leaver, admin.new_call(Server.people.set_disabled(leaver_id, true)))],
   }
+}
+
+// The list of places is the same for everyone, so it's there before either group.
+fn play_with_places(scene: fn()) {
+  play(() => {
+    admin = signed_in("admin")
+    _ = admin.send(Server.places.add(PlaceDetails { name: "Korr", latitude: 2.0, longitude: 37.5 }))
+    _ = admin.send(Server.places.add(PlaceDetails { name: "Kargi" }))
+    scene()
+  })
+}
+
+fn contact_with_a_stay(admin: TestClient, name: Str) -> TestClient {
+  (place_id, group_id) = (admin.send(Server.places.list())[0].id, add_group(admin, "{name} camp"))
+  (contact, _) = invited(name, group_id: group_id)
+  contact.send(Server.stays.add(group_id, StayDetails { ..staying(place_id, 1, 9), note: name }))
+  contact
 }

@@ -54,6 +54,7 @@ export mutation remove(librarian: Staff, edit db: State, seen: Seen<Group>) {
   id = seen.value.id
   seen.check_unchanged(shown(id, access.group(db, librarian, id)))
   for contact_id in db.contacts_of(id) { db.contacts.remove(contact_id) }
+  db.itineraries.remove(id)
   db.groups.remove(id)
 }
 

@@ -14,6 +14,13 @@ pub data PlaceDetails {
 
 pub data Place { key id: Text, details: PlaceDetails }
 
+// All that a contact is told of a place, since a librarian's note may name a group.
+pub data PlaceName { key id: Text, name: Text }
+
+pub fn names_in(db: State) -> List<PlaceName> {
+  db.places.all_by(it => it.name).map(row => PlaceName { id: row.key(), name: row.value().name })
+}
+
 fn shown(id: Str, saved: state.Place) -> Place {
   state.Place { name, note, latitude, longitude } = saved
   Place { id, details: PlaceDetails { name, note, latitude, longitude } }
@@ -43,12 +50,23 @@ export mutation update(
 export mutation remove(librarian: Staff, edit db: State, seen: Seen<Place>) {
   id = seen.value.id
   seen.check_unchanged(shown(id, access.place(db, librarian, id)))
-  name = seen.value.details.name
+  check_unused(db, librarian, id)
+  db.places.remove(id)
+}
+
+fn check_unused(db: State, librarian: Staff, id: Text) {
+  name = db.place_name(id)
+  for group_id, group in db.groups.all().to_map() {
+    if access.librarians_pass(librarian, group_id)
+        .itinerary(db).stays
+        .any(it => it.place_id == id) {
+      fail calls.invalid("{name} is in {group.name}'s movements, so it has to stay.")
+    }
+  }
+
   if db.recorded_walks().any(walk => walk.from == id or walk.to == id) {
     fail calls.invalid("{name} has a recorded walk. Remove that first.")
   }
-
-  db.places.remove(id)
 }
 
 fn save(edit db: State, id: Str, details: PlaceDetails) {

@@ -4,10 +4,12 @@ import server/http
 import ./account
 import ./account_mail
 import ./groups
+import ./home
 import ./people
 import ./places
 import ./reset
 import ./state { database }
+import ./stays
 import ./walks
 
 // To keep one user from filling the server, add `calls_per_tenant` (`stet doc OVERLOAD`).
@@ -21,9 +23,11 @@ pub fn config() -> http.Config {
 pub fn add(edit router: backend.Router) {
   account.add_routes(edit router)
   groups.add_routes(edit router)
+  home.add_routes(edit router)
   people.add_routes(edit router)
   places.add_routes(edit router)
   reset.add_routes(edit router)
+  stays.add_routes(edit router)
   walks.add_routes(edit router)
   backend.add_sign_out(edit router, database)
   router.background(() => account_mail.send_codes(database))

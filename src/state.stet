@@ -1,10 +1,12 @@
 // What the server saves, and the rules that every change has to follow.
 import unicode
 import server/members
+import server/private_rows { Private }
 import server/saved_state
 import server/store
 import ../share/atlas { Walk, WalkDays }
 import ../share/days { Day }
+import ../share/itinerary { Itinerary }
 import ./roles { Role }
 
 // A form shows the message that follows each `where`.
@@ -47,9 +49,16 @@ pub type State {
 
   // The id of the group that each contact speaks for, by their user id.
   pub contacts: store.Table<Text, Text> = store.Table(),
+
+  // By the group's id, which is also the row's owner. Where herds will be is worth keeping secret.
+  pub itineraries: store.Table<Text, Private<Itinerary>> = store.Table(),
 }
 
 pub State is store.Tables
+
+pub fn State.place_name(self, id: Str) -> Text {
+  @places.get(id)?.name else panic("a place that's in use isn't removed")
+}
 
 pub fn State.recorded_walks(self) -> List<Walk> {
   @walks.all().to_list().map(((ends, days)) => Walk { from: ends.0, to: ends.1, days })
@@ -77,7 +86,7 @@ pub State is saved_state.Stored {
 
   // This runs after every change. If a rule is broken, nothing is saved.
   fn rules(before: State, after: State, edit tx: saved_state.Tx) {
-    State { names, places, walks, groups, contacts } = after
+    State { names, places, walks, groups, contacts, itineraries } = after
     is_librarian = tx.role >= Role.librarian.rank()
 
     only_own_name = names.all_changes(before.names, (member_id, _, _) => member_id == tx.user_id)
@@ -90,5 +99,14 @@ pub State is saved_state.Stored {
     kept_plan =
       tx.keeps_rule("only a librarian changes the plan", is_librarian or plan_is_untouched)
     proved require kept_plan
+
+    only_own_group = itineraries.all_changes(before.itineraries, (group_id, _, changed) => {
+      (is_librarian or before.contacts.get(tx.user_id) == group_id)
+        and (changed is none or changed?.owner == group_id)
+    })
+
+    kept_own_group =
+      tx.keeps_rule("a contact changes only their own group's movements", only_own_group)
+    proved require kept_own_group
   }
 }

@@ -46,3 +46,13 @@ test "only a librarian changes the plan" {
 
   expect is_only_for_librarians(db => db.contacts.put("ann", "dida"))
 }
+
+fn put_itinerary(edit db: State, group_id: Str, owner: Str) {
+  db.itineraries.put(group_id, Private(owner, Itinerary {}))
+}
+
+test "a contact changes only their own group's movements" {
+  expect is_allowed(each("ann", "lea"), db => put_itinerary(edit db, "galgallo", "galgallo"))
+  expect not is_allowed(each("bo", "cy"), db => put_itinerary(edit db, "galgallo", "galgallo"))
+  expect not is_allowed(each("ann", "lea"), db => put_itinerary(edit db, "galgallo", "dida"))
+}

@@ -6,12 +6,16 @@ import widgets/dialog
 import ../../src/groups { ListedGroup }
 import ./group_forms { GroupDialog }
 import ./layout { Shell }
+import ./stay_list { StaysSection }
+import ../../src/stays
 
 view GroupScreen(id: Text) at "/groups/{id}" in Shell {
   live listed = await Server.groups.one(id)
+  live movements = await Server.stays.of_group(id)
 
   <title>{@listed.group.details.name}</title>
   <GroupHeader listed={@listed}/>
+  <StaysSection movements={@movements} heading="Where they'll be"/>
 }
 
 view GroupHeader(listed: ListedGroup) {

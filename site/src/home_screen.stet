@@ -1,4 +1,32 @@
-// The first screen.
+// The first screen, which is the plan for a librarian, and their own group for a contact.
+import ../../src/home
+import ../../src/stays { Movements }
 import ./layout { Shell }
+import ./stay_list { StaysSection }
 
-view HomeScreen() at "/" in Shell { <h1>"Welcome"</h1> }
+view HomeScreen() at "/" in Shell {
+  live screen = await Server.home.screen()
+
+  match @screen {
+    :whole_plan => <h1>"Route plan"</h1>
+    :own_group(movements) => <OwnGroup movements={movements} key={movements.group_id}/>
+    :no_group => <NoGroup/>
+  }
+}
+
+view OwnGroup(movements: Movements) {
+  <header>
+    <hgroup>
+      <h1>{movements.group_name}</h1>
+      <p>"Only your group's contacts and the librarians can see these dates."</p>
+    </hgroup>
+  </header>
+  <StaysSection movements={movements} heading="Where we'll be"/>
+}
+
+view NoGroup() {
+  <div class="empty">
+    <h1>"You don't speak for a group yet"</h1>
+    <p>"Ask the librarian to add you to yours. You can then enter its dates here."</p>
+  </div>
+}

@@ -1,12 +1,12 @@
 // Stops, stays and walks refer to places by id, and people know them by name.
-import ../../src/places { Place }
+import ../../src/places { PlaceName }
 
 // A screen's queries arrive one by one, so a place may be missing for a moment.
-pub fn name_in(all_places: [Place], id: Str) -> Text {
-  all_places.first_where(place => place.id == id)?.details.name else "…"
+pub fn name_in(place_names: [PlaceName], id: Str) -> Text {
+  place_names.first_where(place => place.id == id)?.name else "…"
 }
 
-pub view PlaceOptions(all_places: List<Place>) {
+pub view PlaceOptions(place_names: List<PlaceName>) {
   <option value="">"Choose a place"</option>
-  for place in all_places { <option value={place.id}>{place.details.name}</option> }
+  for place in place_names { <option value={place.id}>{place.name}</option> }
 }

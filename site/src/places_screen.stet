@@ -2,7 +2,7 @@
 import calls
 import icons { Icon }
 import widgets/dialog
-import ../../src/places { Place }
+import ../../src/places { Place, PlaceName }
 import ./layout { RowButton, Shell }
 import ./place_forms { NewPlaceDialog, PlaceDialog }
 import ./walk_list { WalkList }
@@ -11,6 +11,7 @@ import ../../src/walks
 view PlacesScreen() at "/places" in Shell {
   live all_places = await Server.places.list()
   live recorded = await Server.walks.list()
+  live place_names = @all_places.map(place => PlaceName { id: place.id, name: place.details.name })
   var is_adding = false
 
   <title>"Places"</title>
@@ -35,7 +36,7 @@ view PlacesScreen() at "/places" in Shell {
     </section>
     <section>
       <h2>"Walks"</h2>
-      <WalkList recorded={@recorded} all_places={@all_places}/>
+      <WalkList recorded={@recorded} place_names={@place_names}/>
     </section>
   </div>
   if @is_adding { <NewPlaceDialog on.close={@is_adding = false}/> }

@@ -5,15 +5,15 @@ import icons
 import widgets/dialog
 import ../../share/atlas { Walk }
 import ../../share/days { in_days }
-import ../../src/places { Place }
+import ../../src/places { PlaceName }
 import ../../src/walks
 import ./layout { Field, RowButton, SaveOrCancel }
 import ./place_names { PlaceOptions, name_in }
 
-pub view WalkList(recorded: List<Walk>, all_places: List<Place>) {
-  live in_order = recorded.sorted_by(walk => title_of(walk, all_places))
+pub view WalkList(recorded: List<Walk>, place_names: List<PlaceName>) {
+  live in_order = recorded.sorted_by(walk => title_of(walk, place_names))
 
-  if all_places.size >= 2 { <NewWalkForm all_places={all_places}/> }
+  if place_names.size >= 2 { <NewWalkForm place_names={place_names}/> }
   if recorded.is_empty() {
     <p class="empty">
       "Record the walks between neighbouring places. Longer journeys are worked out from those."
@@ -21,16 +21,16 @@ pub view WalkList(recorded: List<Walk>, all_places: List<Place>) {
   }
   <ul class="list walks" tabindex="-1">
     for walk in @in_order key (walk.from, walk.to) {
-      <WalkRow walk={walk} title={title_of(walk, all_places)}/>
+      <WalkRow walk={walk} title={title_of(walk, place_names)}/>
     }
   </ul>
 }
 
-fn title_of(walk: Walk, all_places: [Place]) -> Text {
-  [name_in(all_places, walk.from), name_in(all_places, walk.to)].sorted().join(" ↔ ")
+fn title_of(walk: Walk, place_names: [PlaceName]) -> Text {
+  [name_in(place_names, walk.from), name_in(place_names, walk.to)].sorted().join(" ↔ ")
 }
 
-view NewWalkForm(all_places: List<Place>) {
+view NewWalkForm(place_names: List<PlaceName>) {
   <form
     class="new-walk"
     on.submit={
@@ -40,12 +40,12 @@ view NewWalkForm(all_places: List<Place>) {
   >
     <div>
       <label>
-        "From" <select name="from" required><PlaceOptions all_places={all_places}/></select>
+        "From" <select name="from" required><PlaceOptions place_names={place_names}/></select>
       </label>
     </div>
     <div>
       <label>
-        "To" <select name="to" required><PlaceOptions all_places={all_places}/></select>
+        "To" <select name="to" required><PlaceOptions place_names={place_names}/></select>
       </label>
     </div>
     <Field label="Walking days" name="days" inputmode="numeric" required/>

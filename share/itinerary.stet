@@ -1,0 +1,38 @@
+// Where one group expects to be, and when.
+import ./days { Day }
+
+// A group is at the place on both of these days, and on all those between.
+pub data Stay { key id: Text, place_id: Text, first_day: Day, last_day: Day, note: Text = "" }
+  where first_day <= last_day
+
+pub fn Stay.has_day(self, day: Day) -> Bool { @first_day <= day <= @last_day }
+pub fn Stay.day_count(self) -> Int { @last_day - @first_day + 1 }
+
+// Each stay ends before the next begins, so a group is never at two places on one day.
+pub data Itinerary { stays: List<Stay> = [] } where are_in_order(stays)
+
+fn are_in_order(stays: [Stay]) -> Bool {
+  for i in 1..stays.size {
+    if stays[i - 1].last_day >= stays[i].first_day { return false }
+  }
+
+  true
+}
+
+pub fn Itinerary.stay_on(self, day: Day) -> Stay? { @stays.first_where(stay => stay.has_day(day)) }
+
+// Returns another stay that has a day in common with this one.
+pub fn Itinerary.clash_with(self, stay: Stay) -> Stay? {
+  @stays.first_where(other => {
+    other.id != stay.id and other.first_day <= stay.last_day and stay.first_day <= other.last_day
+  })
+}
+
+// Adds the stay, in place of any that has its id. It mustn't clash with the rest.
+pub fn Itinerary.with_stay(self, stay: Stay) -> Itinerary {
+  Itinerary { stays: (@without(stay.id).stays + [stay]).sorted_by(it => it.first_day) }
+}
+
+pub fn Itinerary.without(self, stay_id: Str) -> Itinerary {
+  Itinerary { stays: @stays.filter(stay => stay.id != stay_id) }
+}

@@ -1,0 +1,69 @@
+// The dialogs that add a stay and change one.
+import editing { Draft }
+import widgets/dialog
+import ../../share/days { Day, date_of }
+import ../../src/places { PlaceName }
+import ../../src/stays { ListedStay, Movements, StayDetails }
+import ./layout { Field, SaveOrCancel }
+import ./place_names { PlaceOptions }
+
+pub view NewStayDialog(movements: Movements, on.close) {
+  var draft = Draft<StayDetails>.blank()
+    .preset((edit new) => new.first_day.set(date_of(first_free_day(movements))))
+
+  <dialog.Dialog aria-label="New stay" on.close={on.close()}>
+    <form
+      edits={edit @draft}
+      key={movements.group_id}
+      on.submit={
+        await Server.stays.add(movements.group_id, form)
+        on.close()
+      }
+    >
+      <h2>"Where will {movements.group_name} be?"</h2>
+      <StayFields stay={edit @draft} place_names={movements.place_names}/>
+      <SaveOrCancel on.cancel={on.close()}/>
+    </form>
+  </dialog.Dialog>
+}
+
+// A new stay most often follows the last one.
+fn first_free_day(movements: Movements) -> Day {
+  last = movements.stays.last() else return movements.today
+  max(movements.today, last.stay.last_day + 1)
+}
+
+pub view StayDialog(movements: Movements, listed: ListedStay, on.close) {
+  var draft = Draft.of(listed.details)
+
+  <dialog.Dialog aria-label="Change a stay" on.close={on.close()}>
+    <form
+      edits={edit @draft}
+      key={listed.stay.id}
+      on.submit={
+        await Server.stays.update(movements.group_id, listed.stay.id, form)
+        on.close()
+      }
+    >
+      <h2>"Change this stay"</h2>
+      <StayFields stay={edit @draft} place_names={movements.place_names}/>
+      <SaveOrCancel on.cancel={on.close()}/>
+    </form>
+  </dialog.Dialog>
+}
+
+view StayFields(edit stay: Draft<StayDetails>, place_names: List<PlaceName>) {
+  <div>
+    <label>
+      "Watering place"
+      <select value={edit @stay.place_id} required autofocus>
+        <PlaceOptions place_names={place_names}/>
+      </select>
+    </label>
+  </div>
+  <div class="pair">
+    <Field label="First day" type="date" value={edit @stay.first_day} required/>
+    <Field label="Last day" type="date" value={edit @stay.last_day} required/>
+  </div>
+  <Field label="Note" placeholder="We'll leave early if it rains" value={edit @stay.note}/>
+}

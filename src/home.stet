@@ -1,0 +1,14 @@
+// What the first screen shows, which depends on who is looking.
+import server/backend { Now, User }
+import ../share/days { today_at }
+import ./access
+import ./state { State }
+import ./stays { Movements }
+
+pub type Home = whole_plan | own_group(Movements) | no_group
+
+export query screen(user: User, now: Now, db: State) -> Home {
+  if access.is_librarian(user) { return :whole_plan }
+  group_id = db.contacts.get(user.id) else return :no_group
+  :own_group(stays.movements(db, access.pass(db, user, group_id), today_at(now)))
+}

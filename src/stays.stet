@@ -1,0 +1,102 @@
+// A group's movements, which its contacts enter. A librarian may enter them too.
+import calls { Edit, Seen }
+import time { Date }
+import server/backend { Now, Tx, User }
+import ../share/days { Day, date_of, span, today_at }
+import ../share/itinerary { Itinerary, Stay }
+import ./access { Pass }
+import ./dates
+import ./places { PlaceName }
+import ./state { Note, State }
+
+pub data StayDetails { place_id: Text, first_day: Date, last_day: Date, note: Note = "" }
+pub data ListedStay { stay: Stay, details: StayDetails }
+
+// All that a contact is shown.
+pub data Movements {
+  group_id: Text,
+  group_name: Text,
+  today: Day,
+  stays: List<ListedStay>,
+  place_names: List<PlaceName>,
+}
+
+fn StayDetails.new(stay: Stay) -> StayDetails {
+  (first_day, last_day) = (date_of(stay.first_day), date_of(stay.last_day))
+  StayDetails { place_id: stay.place_id, first_day, last_day, note: stay.note }
+}
+
+export query of_group(user: User, now: Now, db: State, group_id: Text) -> Movements {
+  movements(db, access.pass(db, user, group_id), today_at(now))
+}
+
+pub fn movements(db: State, pass: Pass, today: Day) -> Movements {
+  Movements {
+    group_id: pass.group_id(),
+    group_name: pass.group(db).name,
+    today,
+    stays: pass.itinerary(db).stays.map(stay => ListedStay { stay, details: StayDetails(stay) }),
+    place_names: places.names_in(db),
+  }
+}
+
+export mutation add(user: User, edit db: State, edit tx: Tx, group_id: Text, details: StayDetails) {
+  pass = access.pass(db, user, group_id)
+  first_day = dates.near_today(details.first_day, today_at(tx.now), "first_day")
+  put(edit db, tx.now, pass, tx.new_id(), first_day, details)
+}
+
+export mutation update(
+  user: User,
+  now: Now,
+  edit db: State,
+  group_id: Text,
+  id: Text,
+  change: Edit<StayDetails>,
+) -> StayDetails {
+  pass = access.pass(db, user, group_id)
+  saved = find(pass.itinerary(db), id)
+  details = change.over(StayDetails(saved))
+
+  // A long stay may have begun further back than a new one could.
+  first_day = if details.first_day == date_of(saved.first_day) {
+    saved.first_day
+  } else {
+    dates.near_today(details.first_day, today_at(now), "first_day")
+  }
+
+  put(edit db, now, pass, id, first_day, details)
+  details
+}
+
+export mutation remove(user: User, edit db: State, group_id: Text, seen: Seen<Stay>) {
+  pass = access.pass(db, user, group_id)
+  current = pass.itinerary(db)
+  seen.check_unchanged(find(current, seen.value.id))
+  pass.save_itinerary(edit db, current.without(seen.value.id))
+}
+
+fn find(current: Itinerary, id: Str) -> Stay {
+  current.stays.first_where(stay => stay.id == id)
+    else fail calls.not_found("Someone has removed that stay.")
+}
+
+fn put(edit db: State, now: Moment, pass: Pass, id: Str, first_day: Day, details: StayDetails) {
+  last_day = dates.near_today(details.last_day, today_at(now), "last_day")
+  if last_day < first_day {
+    fail calls.invalid("The last day can't be before the first.", field: "last_day")
+  }
+
+  if not db.places.has(details.place_id) {
+    fail calls.invalid("Choose one of the places in the list.", field: "place_id")
+  }
+
+  stay = Stay { id, place_id: details.place_id, first_day, last_day, note: details.note }
+  current = pass.itinerary(db)
+  if current.clash_with(stay) is some(other) {
+    taken = "{db.place_name(other.place_id)}, {span(other.first_day, other.last_day)}"
+    fail calls.invalid("Those days overlap the stay at {taken}. Change that one first.")
+  }
+
+  pass.save_itinerary(edit db, current.with_stay(stay))
+}
