@@ -26,3 +26,4 @@ The plan:
 - No two places have the same name, and nor do two groups.
 - A group may have several contacts. Removing a group removes its movements, and leaves its contacts with no group.
 - A stay includes its first and last days. Dates can be entered from 90 days ago to 180 days ahead.
+- A stop may be entered for a past day, to record one that was made, and has to allow for the walk too. Lengthening a walk isn't held up by legs that ended before today.

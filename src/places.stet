@@ -64,6 +64,10 @@ fn check_unused(db: State, librarian: Staff, id: Text) {
     }
   }
 
+  if db.route().any(stop => stop.place_id == id) {
+    fail calls.invalid("The library has a stop at {name}, so that place has to stay.")
+  }
+
   if db.recorded_walks().any(walk => walk.from == id or walk.to == id) {
     fail calls.invalid("{name} has a recorded walk. Remove that first.")
   }

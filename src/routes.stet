@@ -7,9 +7,11 @@ import ./groups
 import ./home
 import ./people
 import ./places
+import ./plan
 import ./reset
 import ./state { database }
 import ./stays
+import ./stops
 import ./walks
 
 // To keep one user from filling the server, add `calls_per_tenant` (`stet doc OVERLOAD`).
@@ -26,8 +28,10 @@ pub fn add(edit router: backend.Router) {
   home.add_routes(edit router)
   people.add_routes(edit router)
   places.add_routes(edit router)
+  plan.add_routes(edit router)
   reset.add_routes(edit router)
   stays.add_routes(edit router)
+  stops.add_routes(edit router)
   walks.add_routes(edit router)
   backend.add_sign_out(edit router, database)
   router.background(() => account_mail.send_codes(database))

@@ -4,9 +4,10 @@ import server/members
 import server/private_rows { Private }
 import server/saved_state
 import server/store
-import ../share/atlas { Walk, WalkDays }
-import ../share/days { Day }
+import ../share/atlas { Atlas, Walk, WalkDays }
+import ../share/days { Day, today_at }
 import ../share/itinerary { Itinerary }
+import ../share/route { Leg, Stop }
 import ./roles { Role }
 
 // A form shows the message that follows each `where`.
@@ -38,6 +39,12 @@ pub GroupIndexes is store.Indexes<Text, Group> {
   fn add_keys(edit self, _id: Text, group: Group) { @name.add_unique(unicode.name_key(group.name)) }
 }
 
+pub data SavedStop { place_id: Text, is_fixed: Bool = false, note: Note = "" }
+
+pub fn SavedStop.on(self, day: Day) -> Stop {
+  Stop { day, place_id: @place_id, is_fixed: @is_fixed, note: @note }
+}
+
 pub type State {
   // By user id. Show these to others, and not email addresses.
   pub names: store.Table<Text, UserName> = store.Table(),
@@ -52,6 +59,9 @@ pub type State {
 
   // By the group's id, which is also the row's owner. Where herds will be is worth keeping secret.
   pub itineraries: store.Table<Text, Private<Itinerary>> = store.Table(),
+
+  // By day, so the library is never at two places on one.
+  pub stops: store.Table<Day, SavedStop> = store.Table(),
 }
 
 pub State is store.Tables
@@ -62,6 +72,15 @@ pub fn State.place_name(self, id: Str) -> Text {
 
 pub fn State.recorded_walks(self) -> List<Walk> {
   @walks.all().to_list().map(((ends, days)) => Walk { from: ends.0, to: ends.1, days })
+}
+
+// Every stop, in order.
+pub fn State.route(self) -> List<Stop> {
+  @stops.all().to_list().map(((day, saved)) => saved.on(day))
+}
+
+pub fn State.rushed_leg(self, earlier: [Stop], today: Day) -> Leg? {
+  route.rushed_leg(@route(), earlier, Atlas(@recorded_walks()), today)
 }
 
 pub fn State.contacts_of(self, group_id: Str) -> List<Text> {
@@ -86,14 +105,20 @@ pub State is saved_state.Stored {
 
   // This runs after every change. If a rule is broken, nothing is saved.
   fn rules(before: State, after: State, edit tx: saved_state.Tx) {
-    State { names, places, walks, groups, contacts, itineraries } = after
+    State { names, places, walks, groups, contacts, itineraries, stops } = after
     is_librarian = tx.role >= Role.librarian.rank()
 
     only_own_name = names.all_changes(before.names, (member_id, _, _) => member_id == tx.user_id)
     tx.guard_rule("only a librarian can set someone else's name", only_own_name or is_librarian)
 
-    plan_is_untouched = places.all_changes(before.places, (_, _, _) => false)
+    route_is_untouched = stops.all_changes(before.stops, (_, _, _) => false)
       and walks.all_changes(before.walks, (_, _, _) => false)
+    can_be_walked = route_is_untouched or after.rushed_leg(before.route(), today_at(tx.now)) is none
+    kept_walks = tx.keeps_rule("stops allow for the walk between them", can_be_walked)
+    proved require kept_walks
+
+    plan_is_untouched = route_is_untouched
+      and places.all_changes(before.places, (_, _, _) => false)
       and groups.all_changes(before.groups, (_, _, _) => false)
       and contacts.all_changes(before.contacts, (_, _, _) => false)
     kept_plan =

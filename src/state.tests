@@ -9,6 +9,8 @@ fn sample_state() -> State {
   sample.places.insert("korr", named("Korr"))
   sample.places.insert("kargi", named("Kargi"))
   sample.walks.insert(("kargi", "korr"), 2)
+  sample.stops.insert(10, SavedStop { place_id: "korr" })
+  sample.stops.insert(13, SavedStop { place_id: "kargi" })
   for (contact, group) in [("ann", "galgallo"), ("bo", "dida")] {
     sample.groups.insert(group, Group { name: group, waiting_since: 0 })
     sample.contacts.insert(contact, group)
@@ -45,6 +47,7 @@ test "only a librarian changes the plan" {
   }))
 
   expect is_only_for_librarians(db => db.contacts.put("ann", "dida"))
+  expect is_only_for_librarians(db => db.stops.put(20, SavedStop { place_id: "korr" }))
 }
 
 fn put_itinerary(edit db: State, group_id: Str, owner: Str) {
@@ -55,4 +58,11 @@ test "a contact changes only their own group's movements" {
   expect is_allowed(each("ann", "lea"), db => put_itinerary(edit db, "galgallo", "galgallo"))
   expect not is_allowed(each("bo", "cy"), db => put_itinerary(edit db, "galgallo", "galgallo"))
   expect not is_allowed(each("ann", "lea"), db => put_itinerary(edit db, "galgallo", "dida"))
+}
+
+test "stops allow for the walk between them" {
+  expect is_allowed("lea", db => db.stops.put(16, SavedStop { place_id: "korr" }))
+  expect not is_allowed("lea", db => db.stops.put(each(11, 15), SavedStop { place_id: "korr" }))
+  expect not is_allowed("lea", db => db.walks.put(("kargi", "korr"), 3))
+  expect not is_allowed("lea", db => db.walks.remove(("kargi", "korr")))
 }

@@ -1,13 +1,22 @@
 // The walking days between places, which a librarian records.
 import calls { Edit, Seen }
-import server/backend { Staff }
+import server/backend { Now, Staff }
 import ../share/atlas { Walk, WalkDays }
+import ../share/days { today_at }
 import ./access
 import ./state { State }
+import ./stops { check_walks }
 
 export query list(_librarian: Staff, db: State) -> List<Walk> { db.recorded_walks() }
 
-export mutation add(librarian: Staff, edit db: State, from: Text, to: Text, days: WalkDays) {
+export mutation add(
+  librarian: Staff,
+  now: Now,
+  edit db: State,
+  from: Text,
+  to: Text,
+  days: WalkDays,
+) {
   _ = access.place(db, librarian, from)
   _ = access.place(db, librarian, to)
   if from == to {
@@ -19,10 +28,12 @@ export mutation add(librarian: Staff, edit db: State, from: Text, to: Text, days
   }
 
   db.walks.put(key_of(from, to), days)
+  check_walks(db, db.route(), today_at(now))
 }
 
 export mutation update(
   _librarian: Staff,
+  now: Now,
   edit db: State,
   from: Text,
   to: Text,
@@ -30,13 +41,15 @@ export mutation update(
 ) -> WalkDays {
   days = change.over(recorded_days(db, from, to))
   db.walks.put(key_of(from, to), days)
+  check_walks(db, db.route(), today_at(now))
   days
 }
 
-export mutation remove(_librarian: Staff, edit db: State, seen: Seen<Walk>) {
+export mutation remove(_librarian: Staff, now: Now, edit db: State, seen: Seen<Walk>) {
   Walk { from, to, .. } = seen.value
   seen.check_unchanged(Walk { from, to, days: recorded_days(db, from, to) })
   db.walks.remove(key_of(from, to))
+  check_walks(db, db.route(), today_at(now))
 }
 
 fn recorded_days(db: State, from: Text, to: Text) -> WalkDays {

@@ -1,0 +1,58 @@
+// The library's stops, and the rule that they allow for the walk between them.
+import ./atlas { Atlas, Way }
+import ./days { Day, in_days, short }
+
+// A stop takes a whole day. One that's fixed is never moved by a suggestion.
+pub data Stop { key day: Day, place_id: Text, is_fixed: Bool = false, note: Text = "" }
+
+// The journey from one stop to the next.
+pub data Leg { from: Stop, to: Stop }
+
+pub fn Leg.free_days(self) -> Int { @to.day - @from.day - 1 }
+
+pub fn Leg.way(self, atlas: Atlas) -> Way? { atlas.way(@from.place_id, @to.place_id) }
+
+pub fn Leg.is_walkable(self, atlas: Atlas) -> Bool {
+  claim result == (@way(atlas) is some(way) and @from.day + way.days() < @to.day)
+
+  // The camels are never asked for a walk that nobody has recorded, or to do it any faster.
+  claim if result {
+    atlas.way(@from.place_id, @to.place_id) is some(way)
+      and way.leads(atlas.walks, @from.place_id, @to.place_id)
+      and way.steps.sum(step => Int(step.days)) <= @to.day - @from.day - 1
+  }
+
+  @way(atlas) is some(way) and way.days() <= @free_days()
+}
+
+// Returns the first leg that leaves too little time, after a change from `earlier` to `stops`. A
+// leg that was walked before today is left alone if neither end is new, since a flood that
+// lengthens a walk now doesn't undo last month's journey.
+pub fn rushed_leg(stops: [Stop], earlier: [Stop], atlas: Atlas, today: Day) -> Leg? {
+  claim (result is none) == every i in 1..stops.size {
+    is_history = stops[i].day < today and is_in(earlier, stops[i - 1]) and is_in(earlier, stops[i])
+    is_history or Leg { from: stops[i - 1], to: stops[i] }.is_walkable(atlas)
+  }
+
+  for i in 1..stops.size {
+    leg = Leg { from: stops[i - 1], to: stops[i] }
+    if leg.is_walkable(atlas) { continue }
+    if leg.to.day >= today or not is_in(earlier, leg.from) or not is_in(earlier, leg.to) {
+      return leg
+    }
+  }
+
+  none
+}
+
+fn is_in(stops: [Stop], stop: Stop) -> Bool {
+  stops.any(other => other.day == stop.day and other.place_id == stop.place_id)
+}
+
+// Says why a leg can't be walked.
+pub fn Leg.problem(self, atlas: Atlas, name_of: fn(Text) -> Text) -> Text {
+  (from, to) = (name_of(@from.place_id), name_of(@to.place_id))
+  stops = "the stops on {short(@from.day)} and {short(@to.day)}"
+  way = @way(atlas) else return "No recorded walk leads from {from} to {to}, for {stops}."
+  "The walk from {from} to {to} takes {in_days(way.days())}, but {stops} leave {in_days(@free_days())}."
+}

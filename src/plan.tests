@@ -1,0 +1,3 @@
+import server/scenarios { TestClient }
+
+pub fn plan_for(librarian: TestClient) -> Plan { librarian.send(Server.plan.whole()) }

@@ -1,0 +1,66 @@
+// The library's stops, which a librarian plans. One in the past records a stop that was made.
+import calls { Edit, Seen }
+import time { Date }
+import server/backend { Now, Staff }
+import ../share/atlas { Atlas }
+import ../share/days { Day, date_of, short, today_at }
+import ../share/route { Stop }
+import ./dates
+import ./state { Note, State }
+
+pub data StopDetails { place_id: Text, day: Date, is_fixed: Bool = false, note: Note = "" }
+
+export mutation add(_librarian: Staff, now: Now, edit db: State, details: StopDetails) {
+  earlier = db.route()
+  put(edit db, details, today_at(now))
+  check_walks(db, earlier, today_at(now))
+}
+
+export mutation update(
+  _librarian: Staff,
+  now: Now,
+  edit db: State,
+  day: Day,
+  change: Edit<StopDetails>,
+) -> StopDetails {
+  earlier = db.route()
+  Stop { place_id, is_fixed, note, .. } = find(db, day)
+  details = change.over(StopDetails { place_id, day: date_of(day), is_fixed, note })
+  db.stops.remove(day)
+  put(edit db, details, today_at(now))
+  check_walks(db, earlier, today_at(now))
+  details
+}
+
+export mutation remove(_librarian: Staff, now: Now, edit db: State, seen: Seen<Stop>) {
+  earlier = db.route()
+  seen.check_unchanged(find(db, seen.value.day))
+  db.stops.remove(seen.value.day)
+  check_walks(db, earlier, today_at(now))
+}
+
+fn find(db: State, day: Day) -> Stop {
+  saved = db.stops.get(day) else fail calls.not_found("Someone has moved or removed that stop.")
+  saved.on(day)
+}
+
+fn put(edit db: State, details: StopDetails, today: Day) {
+  StopDetails { place_id, is_fixed, note, .. } = details
+  day = dates.near_today(details.day, today, "day")
+  if not db.places.has(place_id) {
+    fail calls.invalid("Choose one of the places in the list.", field: "place_id")
+  }
+
+  if db.stops.get(day) is some(other) {
+    fail calls.invalid("The library is already at {db.place_name(other.place_id)} on {short(day)}.")
+  }
+
+  db.stops.put(day, state.SavedStop { place_id, is_fixed, note })
+}
+
+// Ends every change to the stops or the walks. `State.rules` would refuse the change anyway, but
+// this says which stops are too close.
+pub fn check_walks(db: State, earlier: [Stop], today: Day) {
+  leg = db.rushed_leg(earlier, today) else return
+  fail calls.invalid(leg.problem(Atlas(db.recorded_walks()), id => db.place_name(id)))
+}

@@ -1,0 +1,109 @@
+import tasks
+import server/scenarios { TestClient, kill, start, wait }
+import ../share/atlas { Walk }
+import ../share/days { march }
+import ./main { play }
+import ./places { add_place }
+import ./plan { plan_for }
+import ./stays { small_library }
+import ./walks
+
+// The day counts from the start of March.
+pub fn stopping(place_id: Str, day: Int) -> StopDetails {
+  StopDetails { place_id, day: date_of(march(day)) }
+}
+
+pub fn add_stops(librarian: TestClient, planned: [StopDetails]) {
+  for details in planned { librarian.send(Server.stops.add(details)) }
+}
+
+fn stop_days(librarian: TestClient) -> List<Int> {
+  plan_for(librarian).stops.map(stop => stop.day - march(0))
+}
+
+test "a stop has to allow for the walk from the one before, and to the one after" with scenarios {
+  play(() => {
+    it = small_library()
+    add_stops(it.librarian, [stopping(it.korr, 2), stopping(it.maikona, 9)])
+    expect add_stops(it.librarian, [stopping(it.kargi, 4)]) fails e
+      and e.message
+        == "The walk from Korr to Kargi takes 2 days, but the stops on Tue 2 Mar and Thu 4 Mar leave 1 day."
+    expect add_stops(it.librarian, [stopping(it.kargi, 6)]) fails e
+      and e.message.starts_with("The walk from Kargi to Maikona takes 3 days")
+    expect add_stops(it.librarian, [stopping(it.kargi, 9)]) fails e
+      and e.message == "The library is already at Maikona on Tue 9 Mar."
+    expect add_stops(it.librarian, [stopping(add_place(it.librarian, "Balesa"), 40)]) fails e
+      and e.message.starts_with("No recorded walk leads from Maikona to Balesa")
+    add_stops(it.librarian, [stopping(it.kargi, 5)])
+    expect stop_days(it.librarian) == [2, 5, 9]
+  })
+}
+
+test "a stop that can't be moved stays where it was" with scenarios {
+  play(() => {
+    it = small_library()
+    add_stops(it.librarian, [stopping(it.korr, 2), stopping(it.kargi, 5)])
+    too_soon = Edit.of(stopping(it.kargi, 5), stopping(it.kargi, 4))
+    expect it.librarian.send(Server.stops.update(march(5), too_soon)) fails e and e.kind is :invalid
+    expect stop_days(it.librarian) == [2, 5]
+    later = Edit.of(stopping(it.kargi, 5), stopping(it.kargi, 8))
+    _ = it.librarian.send(Server.stops.update(march(5), later))
+    expect stop_days(it.librarian) == [2, 8]
+    expect it.librarian.send(Server.stops.update(march(5), later)) fails e
+      and e.message == "Someone has moved or removed that stop."
+  })
+}
+
+test "a walk that the plan needs can't be lengthened or removed until it has been walked"
+    with scenarios {
+  play(() => {
+    it = small_library()
+    add_stops(it.librarian, [stopping(it.korr, 1), stopping(it.kargi, 4)])
+    longer = Server.walks.update(it.korr, it.kargi, Edit.of(2, 3))
+    removal = Server.walks.remove(Seen.of(Walk { from: it.korr, to: it.kargi, days: 2 }))
+    expect it.librarian.send(longer) fails e and e.message.contains("takes 3 days")
+    expect it.librarian.send(removal) fails e and e.message.contains("No recorded walk")
+    wait(96h)
+    expect it.librarian.send(longer) == 3
+  })
+}
+
+test "a stop that was made can be recorded afterward, if it allows for the walk" with scenarios {
+  play(() => {
+    it = small_library()
+    add_stops(it.librarian, [stopping(it.korr, -10)])
+    expect add_stops(it.librarian, [stopping(it.kargi, -8)]) fails e and e.kind is :invalid
+    expect add_stops(it.librarian, [stopping(it.kargi, -200)]) fails e
+      and e.message.starts_with("Choose a day from")
+    add_stops(it.librarian, [stopping(it.kargi, -7)])
+  })
+}
+
+test "of three stops that are sent at once and rule each other out, one is saved" with scenarios {
+  play(() => {
+    it = small_library()
+    rivals = [stopping(it.korr, 5), stopping(it.kargi, 6), stopping(it.maikona, 7)]
+    replies = tasks.map_index(3, i => it.librarian.post_call(Server.stops.add(rivals[i])))
+    expect replies.count(reply => reply.status() == 200) == 1
+    kill()
+    start([])
+    expect stop_days(it.librarian).size == 1
+  })
+}
+
+test "a contact can't plan a stop" with scenarios {
+  play(() => {
+    it = small_library()
+    expect add_stops(it.ann, [stopping(it.korr, 5)]) fails e and e.kind is :forbidden
+  })
+}
+
+test "a place isn't removed while the library stops there" with scenarios {
+  play(() => {
+    it = small_library()
+    add_stops(it.librarian, [stopping(add_place(it.librarian, "Balesa"), 5)])
+    seen = Seen.of(it.librarian.send(Server.places.list())[0])
+    expect it.librarian.send(Server.places.remove(seen)) fails e
+      and e.message == "The library has a stop at Balesa, so that place has to stay."
+  })
+}
