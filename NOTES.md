@@ -27,3 +27,5 @@ The plan:
 - A group may have several contacts. Removing a group removes its movements, and leaves its contacts with no group.
 - A stay includes its first and last days. Dates can be entered from 90 days ago to 180 days ahead.
 - A stop may be entered for a past day, to record one that was made, and has to allow for the walk too. Lengthening a walk isn't held up by legs that ended before today.
+- A wait is the number of days from one visit to the next, and a visit today counts as made. A group's first wait runs from the day that the librarian gives as "Waiting since".
+- After a group's last planned visit, its wait is counted to the plan's last stop, and is shown with a +. Groups are ranked by their longest wait, of the one that they're in and those to come.

@@ -1,4 +1,5 @@
 // Where one group expects to be, and when.
+import json { Json }
 import ./days { Day }
 
 // A group is at the place on both of these days, and on all those between.
@@ -10,6 +11,9 @@ pub fn Stay.day_count(self) -> Int { @last_day - @first_day + 1 }
 
 // Each stay ends before the next begins, so a group is never at two places on one day.
 pub data Itinerary { stays: List<Stay> = [] } where are_in_order(stays)
+
+// This is a saved row, and all of it is meant for whoever has a pass to read it.
+pub Itinerary is Json
 
 fn are_in_order(stays: [Stay]) -> Bool {
   for i in 1..stays.size {
@@ -35,4 +39,9 @@ pub fn Itinerary.with_stay(self, stay: Stay) -> Itinerary {
 
 pub fn Itinerary.without(self, stay_id: Str) -> Itinerary {
   Itinerary { stays: @stays.filter(stay => stay.id != stay_id) }
+}
+
+// Leaves out the stays that ended before this day.
+pub fn Itinerary.since(self, day: Int) -> Itinerary {
+  Itinerary { stays: @stays.filter(stay => stay.last_day >= day) }
 }
