@@ -49,6 +49,20 @@ fn is_in(stops: [Stop], stop: Stop) -> Bool {
   stops.any(other => other.day == stop.day and other.place_id == stop.place_id)
 }
 
+// Returns the legs to and from a stop that's put among `others`, which are in order.
+pub fn legs_around(stop: Stop, others: [Stop]) -> List<Leg> {
+  var legs = List<Leg>()
+  if others.last_where(other => other.day < stop.day) is some(from) {
+    legs.push(Leg { from, to: stop })
+  }
+
+  if others.first_where(other => other.day > stop.day) is some(to) {
+    legs.push(Leg { from: stop, to })
+  }
+
+  legs
+}
+
 // Says why a leg can't be walked.
 pub fn Leg.problem(self, atlas: Atlas, name_of: fn(Text) -> Text) -> Text {
   (from, to) = (name_of(@from.place_id), name_of(@to.place_id))

@@ -20,6 +20,56 @@
 .pair { display: grid; grid-template-columns: 1fr 1fr; gap: 1rem }
 .new-walk { display: grid; grid-template-columns: 1fr 1fr 6.5rem auto; align-items: end; gap: .5rem }
 .new-walk > * { min-width: 0 }
+.footnote { color: var(--muted-foreground); font-size: .85rem }
+summary { color: var(--muted-foreground) }
+
+/* Each group has a hue, from which its bars and chips take their colors. */
+.camp-0 { --hue: 195 } .camp-1 { --hue: 80 } .camp-2 { --hue: 305 } .camp-3 { --hue: 145 }
+.camp-4 { --hue: 255 } .camp-5 { --hue: 355 } .camp-6 { --hue: 112 } .camp-7 { --hue: 45 }
+[class*="camp-"] {
+  --camp: oklch(.64 .12 var(--hue));
+  --camp-pale: light-dark(oklch(.91 .055 var(--hue)), oklch(.36 .06 var(--hue)));
+  --camp-text: light-dark(oklch(.35 .08 var(--hue)), oklch(.93 .05 var(--hue)));
+}
+.group-chip {
+  padding: .1rem .55rem; border-radius: 1rem; background: var(--camp-pale); color: var(--camp-text);
+  font-size: .85rem; font-weight: 500; text-decoration: none;
+}
+
+/* Stops */
+.stops, .waits, .preview { margin: 0; padding: 0; list-style: none }
+.stop { display: flex; align-items: center; gap: .25rem; margin-block: .25rem }
+.stop > div { flex: 1; min-width: 0; margin-inline: .6rem }
+.met { display: flex; flex-wrap: wrap; gap: .25rem; margin-top: .15rem }
+.nobody { color: var(--muted-foreground); font-size: .85rem; font-style: italic }
+.leg {
+  display: flex; align-items: center; gap: .4rem; margin-inline-start: 2.1rem; padding: .3rem 2.85rem;
+  padding-inline-end: 0; border-inline-start: 2px dotted var(--input);
+  color: var(--muted-foreground); font-size: .8rem;
+}
+.date-tile {
+  display: grid; flex: none; width: 4.3rem; padding: .4rem 0; border-radius: var(--radius);
+  background: var(--sand); line-height: 1.25; text-align: center;
+}
+.date-tile.today { background: var(--primary); color: var(--primary-foreground) }
+.date-tile small { color: inherit; font-size: .75rem }
+.preview { display: grid; gap: .4rem; padding: .75rem; border-radius: var(--radius); background: var(--muted) }
+.preview li { display: flex; gap: .5rem; font-size: .9rem }
+.preview svg { flex: none; margin-top: .15rem }
+
+/* Waits */
+.waits { display: grid; gap: 1.1rem }
+.waits li { display: grid; grid-template-columns: 1fr auto; gap: .25rem 1rem }
+.waits a { color: inherit; font-weight: 600; text-decoration: none }
+.waits a:hover { text-decoration: underline }
+.waits small, .wait-bar { grid-column: 1 / -1 }
+.waits small:not(.danger) { color: var(--muted-foreground) }
+.wait-bar { display: flex; height: .7rem }
+.waited { background: var(--camp) }
+.to-come { background: var(--camp-pale) }
+.wait-bar.open .to-come {
+  background: repeating-linear-gradient(120deg, var(--camp-pale) 0 5px, transparent 0 8px);
+}
 
 /* Signing in */
 .welcome { display: grid; grid-template-columns: 3fr 2fr; min-height: 100dvh }

@@ -1,4 +1,5 @@
 import calls { Edit }
+import test_tabs { css }
 import server/scenarios { TestClient, wait }
 import ../share/days { date_of, march }
 import ./account { signed_in }
@@ -55,5 +56,62 @@ test "a visit still counts once it's too old to be listed" with scenarios {
     plan = plan_for(signed_in("admin"))
     expect plan.stops.size == 1 and plan.groups[0].itinerary.stays.is_empty()
     expect waits_in(plan) == ["Galgallo 101", "Dida 17"]
+  })
+}
+
+// ## Through the page
+
+test "the plan shows who each stop meets, and who would wait longest" with scenarios, test_tabs {
+  play(() => {
+    tab = busy_library().librarian.open_tab("/")
+    expect tab.texts(css(".stop strong")) == ["Korr", "Kargi", "Maikona", "Korr"]
+    expect tab.texts(css(".stop .date-tile b")) == ["2 Mar", "7 Mar", "11 Mar", "25 Mar"]
+    expect tab.texts(css(".met > *")) == ["Galgallo", "Dida", "Galgallo", "Dida", "Meets nobody"]
+    expect tab.texts(css(".leg"))
+      == ["2 days' walk, 2 to spare", "3 days' walk", "5 days' walk by Kargi, 8 to spare"]
+    expect tab.texts(css(".waits a")) == ["Galgallo", "Dida"]
+    expect tab.texts(css(".waits strong")) == ["21 days", "14+ days"]
+    expect tab.texts(css(".waits small")) == ["From 9 Feb to 2 Mar", "After the visit on 11 Mar"]
+    expect tab.texts(css(".stats dd"))
+      == ["Korr", "Tue 2 Mar", "21 days", "Galgallo", "0", "of 2 groups", "1", "of 4 to come"]
+  })
+}
+
+test "a librarian sees what a stop would do, and is refused one that's too soon"
+    with scenarios, test_tabs {
+  play(() => {
+    tab = busy_library().librarian.open_tab("/plan")
+    tab.click("Add a stop")
+    tab.type("Watering place", "Kargi")
+    tab.type("Day", "2027-03-14")
+    too_soon = "The walk from Maikona to Kargi takes 3 days, but the stops on Thu 11 Mar and Sun 14 Mar leave 2 days."
+    expect tab.texts(css(".preview li"))
+      == ["Meets Galgallo.", too_soon, "On to Korr: 2 days' walk, 8 to spare."]
+    tab.click("Save")
+    expect tab.count(css(".stop")) == 4
+    tab.type("Day", "2027-03-15")
+    tab.click("Save")
+    expect tab.count(css(".stop")) == 5 and tab.count(css("dialog")) == 0
+  })
+}
+
+test "moving or removing a stop changes the waits" with scenarios, test_tabs {
+  play(() => {
+    tab = busy_library().librarian.open_tab("/plan")
+    tab.click("Change Korr, Tue 2 Mar")
+    tab.type("Day", "2027-03-04")
+    tab.click("Save")
+    expect tab.texts(css(".waits strong")) == ["23 days", "14+ days"]
+    tab.click("Remove Kargi, Sun 7 Mar")
+    expect tab.is_visible("Dida and Galgallo will lose a visit.")
+    tab.click("Remove")
+    expect tab.texts(css(".waits strong")) == ["23 days", "15 days"]
+  })
+}
+
+test "a contact who opens the plan's address is refused" with scenarios, test_tabs {
+  play(() => {
+    tab = busy_library().ann.open_tab("/plan")
+    expect tab.is_visible("Go to the first page") and not tab.screen().contains("Dida")
   })
 }

@@ -9,6 +9,7 @@ import ./groups_screen
 import ./home_screen
 import ./people_screen
 import ./places_screen
+import ./plan_screen
 import ./reset_screens
 import ./sign_in { SignInForm }
 

@@ -1,4 +1,5 @@
 // The first screen, which is the plan for a librarian, and their own group for a contact.
+import router
 import ../../src/home
 import ../../src/stays { Movements }
 import ./layout { Shell }
@@ -8,10 +9,14 @@ view HomeScreen() at "/" in Shell {
   live screen = await Server.home.screen()
 
   match @screen {
-    :whole_plan => <h1>"Route plan"</h1>
+    :whole_plan => <GoToPlan/>
     :own_group(movements) => <OwnGroup movements={movements} key={movements.group_id}/>
     :no_group => <NoGroup/>
   }
+}
+
+view GoToPlan() {
+  task go { router.replace("/plan") }
 }
 
 view OwnGroup(movements: Movements) {

@@ -49,6 +49,9 @@ view LibrarianNav() {
   live section = router.segments().first() else ""
 
   <nav>
+    <a href="/plan" aria-current={if @section == "plan" { "page" }}>
+      <Icon name={icons.route}/>"Plan"
+    </a>
     <a href="/groups" aria-current={if @section == "groups" { "page" }}>
       <Icon name={icons.tent}/>"Groups"
     </a>
