@@ -36,6 +36,10 @@ summary { color: var(--muted-foreground) }
   font-size: .85rem; font-weight: 500; text-decoration: none;
 }
 
+.getting-started { background: var(--sand) }
+.getting-started ol { display: grid; gap: .75rem; margin: 0; padding: 0 }
+.getting-started li { display: flex; align-items: center; gap: .6rem }
+
 /* Stops */
 .stops, .waits, .preview { margin: 0; padding: 0; list-style: none }
 .stop { display: flex; align-items: center; gap: .25rem; margin-block: .25rem }

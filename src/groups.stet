@@ -49,10 +49,14 @@ export mutation update(
   details
 }
 
-// The group's contacts keep their accounts.
 export mutation remove(librarian: Staff, edit db: State, seen: Seen<Group>) {
   id = seen.value.id
   seen.check_unchanged(shown(id, access.group(db, librarian, id)))
+  erase(edit db, id)
+}
+
+// The group's contacts keep their accounts.
+pub fn erase(edit db: State, id: Str) {
   for contact_id in db.contacts_of(id) { db.contacts.remove(contact_id) }
   db.itineraries.remove(id)
   db.groups.remove(id)

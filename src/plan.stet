@@ -7,6 +7,7 @@ import ../share/route { Stop }
 import ../share/visits { Wait }
 import ./access
 import ./places { PlaceName }
+import ./sample
 import ./state { State }
 
 // The stops and stays go back as far as dates can be entered, and the waits go by all of history.
@@ -16,6 +17,7 @@ pub data Plan {
   walks: List<Walk>,
   stops: List<Stop>,
   groups: List<PlannedGroup>,  // Whoever would wait longest is first.
+  is_sample: Bool,
 }
 
 // `hue` numbers the groups in the order that they were added, to give each its own color.
@@ -54,6 +56,7 @@ pub fn build(db: State, librarian: Staff, today: Day) -> Plan {
     walks: db.recorded_walks(),
     stops: recent(stops, today),
     groups,
+    is_sample: sample.is_loaded(db),
   }
 }
 

@@ -9,6 +9,7 @@ import ./people
 import ./places
 import ./plan
 import ./reset
+import ./sample
 import ./state { database }
 import ./stays
 import ./stops
@@ -30,6 +31,7 @@ pub fn add(edit router: backend.Router) {
   places.add_routes(edit router)
   plan.add_routes(edit router)
   reset.add_routes(edit router)
+  sample.add_routes(edit router)
   stays.add_routes(edit router)
   stops.add_routes(edit router)
   walks.add_routes(edit router)

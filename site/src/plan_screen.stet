@@ -3,43 +3,54 @@ import icons { Icon }
 import ../../share/atlas { Atlas }
 import ../../share/days { long, short }
 import ../../src/plan { Plan }
+import ./getting_started { GettingStarted, RemoveSampleButton }
 import ./layout { Shell }
 import ./plan_facts
 import ./stop_forms { StopChoice, StopDialog }
 import ./stop_list { StopList }
 import ./wait_list { WaitList }
+import ../../src/account
 
 view PlanScreen() at "/plan" in Shell {
-  live whole = await Server.plan.whole()
-
-  <PlanView plan={@whole}/>
-}
-
-view PlanView(plan: Plan) {
-  live atlas = Atlas(plan.walks)
+  live plan = await Server.plan.whole()
+  live me = await Server.account.me()
+  live atlas = Atlas(@plan.walks)
+  live has_stays = @plan.groups.any(group => not group.itinerary.stays.is_empty())
   var choice: StopChoice? = none
 
   <title>"Route plan"</title>
   <header>
-    <hgroup><h1>"Route plan"</h1><p>{long(plan.today)}</p></hgroup>
-    <button class="primary" on.click={@choice = :new(none, none)}>
-      <Icon name={icons.plus}/>"Add a stop"
-    </button>
+    <hgroup><h1>"Route plan"</h1><p>{long(@plan.today)}</p></hgroup>
+    if @plan.is_sample and @me.role is :admin { <RemoveSampleButton/> }
+    if not @plan.place_names.is_empty() {
+      <button class="primary" on.click={@choice = :new(none, none)}>
+        <Icon name={icons.plus}/>"Add a stop"
+      </button>
+    }
   </header>
+  if not @has_stays {
+    <GettingStarted plan={@plan} is_admin={@me.role is :admin}/>
+  }
+  if not @plan.place_names.is_empty() {
+    <Overview plan={@plan} atlas={@atlas} on.choose={@choice = value}/>
+  }
+  if @choice is some(choice) {
+    <StopDialog plan={@plan} atlas={@atlas} choice={choice} on.close={@choice = none}/>
+  }
+}
+
+view Overview(plan: Plan, atlas: Atlas, on.choose: StopChoice) {
   <Figures plan={plan}/>
   <div class="columns">
     <section>
       <h2>"Stops"</h2>
-      <StopList plan={plan} atlas={@atlas} on.change={@choice = :saved(value)}/>
+      <StopList plan={plan} atlas={atlas} on.change={on.choose(:saved(value))}/>
     </section>
     <section>
       <h2>"Who would wait longest"</h2>
       <WaitList plan={plan}/>
     </section>
   </div>
-  if @choice is some(choice) {
-    <StopDialog plan={plan} atlas={@atlas} choice={choice} on.close={@choice = none}/>
-  }
 }
 
 view Figures(plan: Plan) {

@@ -1,0 +1,38 @@
+import test_tabs { css }
+import server/scenarios
+import ./account { signed_in }
+import ./groups { add_group }
+import ./main { play }
+import ./people { invited }
+import ./plan { plan_for }
+
+test "an admin loads the sample into an empty library, and removes it" with scenarios, test_tabs {
+  play(() => {
+    tab = signed_in("admin").open_tab("/plan")
+    tab.click("Load a sample season")
+    expect tab.count(css(".waits li")) == 6 and tab.texts(css(".waits a"))[0] == "Boru camp"
+    tab.click("Remove the sample")
+    tab.click("Remove")
+    expect tab.is_visible("Load a sample season")
+  })
+}
+
+test "the sample never replaces or removes a library's own rows" with scenarios {
+  play(() => {
+    admin = signed_in("admin")
+    admin.send(Server.sample.load())
+    _ = add_group(admin, "Ours")
+    expect admin.send(Server.sample.remove()) fails e and e.kind is :invalid
+    expect admin.send(Server.sample.load()) fails e and e.kind is :invalid
+    expect plan_for(admin).groups.size == 7
+  })
+}
+
+test "a librarian who isn't an admin can't load or remove the sample" with scenarios, test_tabs {
+  play(() => {
+    (lea, _) = invited("lea", :librarian)
+    expect not lea.open_tab("/plan").is_visible("Load a sample season")
+    expect lea.send(Server.sample.load()) fails e and e.kind is :forbidden
+    expect lea.send(Server.sample.remove()) fails e and e.kind is :forbidden
+  })
+}
