@@ -20,7 +20,8 @@
 .pair { display: grid; grid-template-columns: 1fr 1fr; gap: 1rem }
 .new-walk { display: grid; grid-template-columns: 1fr 1fr 6.5rem auto; align-items: end; gap: .5rem }
 .new-walk > * { min-width: 0 }
-.footnote { color: var(--muted-foreground); font-size: .85rem }
+.new-walk > button { align-self: end }
+.footnote { margin-top: 1rem; color: var(--muted-foreground); font-size: .85rem }
 summary { color: var(--muted-foreground) }
 
 /* Each group has a hue, from which its bars and chips take their colors. */
@@ -44,7 +45,8 @@ summary { color: var(--muted-foreground) }
 .stops, .waits, .preview { margin: 0; padding: 0; list-style: none }
 .stop { display: flex; align-items: center; gap: .25rem; margin-block: .25rem }
 .stop > div { flex: 1; min-width: 0; margin-inline: .6rem }
-.met { display: flex; flex-wrap: wrap; gap: .25rem; margin-top: .15rem }
+li p { margin: 0 }
+.met { display: flex; flex-wrap: wrap; gap: .25rem; padding-top: .15rem }
 .nobody { color: var(--muted-foreground); font-size: .85rem; font-style: italic }
 .leg {
   display: flex; align-items: center; gap: .4rem; margin-inline-start: 2.1rem; padding: .3rem 2.85rem;
@@ -60,6 +62,16 @@ summary { color: var(--muted-foreground) }
 .preview { display: grid; gap: .4rem; padding: .75rem; border-radius: var(--radius); background: var(--muted) }
 .preview li { display: flex; gap: .5rem; font-size: .9rem }
 .preview svg { flex: none; margin-top: .15rem }
+
+/* Suggestions */
+.offers { display: grid; gap: .5rem; margin: 0; padding: 0 }
+.offers li {
+  display: flex; align-items: center; gap: .75rem; padding: .65rem .85rem;
+  border: 1px solid var(--border); border-radius: var(--radius); background: var(--card);
+}
+.offers svg { flex: none; color: var(--primary-text) }
+.offers div { display: grid; flex: 1 }
+.offers small { color: var(--muted-foreground) }
 
 /* Waits */
 .waits { display: grid; gap: 1.1rem }

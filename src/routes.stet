@@ -13,6 +13,7 @@ import ./sample
 import ./state { database }
 import ./stays
 import ./stops
+import ./suggestions
 import ./walks
 
 // To keep one user from filling the server, add `calls_per_tenant` (`stet doc OVERLOAD`).
@@ -34,6 +35,7 @@ pub fn add(edit router: backend.Router) {
   sample.add_routes(edit router)
   stays.add_routes(edit router)
   stops.add_routes(edit router)
+  suggestions.add_routes(edit router)
   walks.add_routes(edit router)
   backend.add_sign_out(edit router, database)
   router.background(() => account_mail.send_codes(database))

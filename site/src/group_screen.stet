@@ -6,16 +6,29 @@ import widgets/dialog
 import ../../src/groups { ListedGroup }
 import ./group_forms { GroupDialog }
 import ./layout { Shell }
+import ./offer_list { OfferList }
 import ./stay_list { StaysSection }
 import ../../src/stays
+import ../../src/suggestions
 
 view GroupScreen(id: Text) at "/groups/{id}" in Shell {
   live listed = await Server.groups.one(id)
   live movements = await Server.stays.of_group(id)
+  live offers = await Server.suggestions.for_group(id)
 
   <title>{@listed.group.details.name}</title>
   <GroupHeader listed={@listed}/>
-  <StaysSection movements={@movements} heading="Where they'll be"/>
+  <div class="columns">
+    <StaysSection movements={@movements} heading="Where they'll be"/>
+    <section>
+      <h2>"Suggested stops"</h2>
+      <OfferList
+        offers={@offers}
+        place_names={@movements.place_names}
+        on.accept={await Server.suggestions.accept(id, value)}
+      />
+    </section>
+  </div>
 }
 
 view GroupHeader(listed: ListedGroup) {

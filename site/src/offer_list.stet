@@ -1,0 +1,50 @@
+// The stops that are suggested for a group.
+import icons { Icon }
+import widgets/toasts
+import ../../share/days { day_and_month, in_days, short }
+import ../../src/places { PlaceName }
+import ../../src/suggesting { Offer, Suggestion }
+import ./place_names { name_in }
+
+pub view OfferList(offers: List<Offer>, place_names: List<PlaceName>, on.accept: Suggestion) {
+  if offers.is_empty() {
+    <p class="muted">
+      "No stop to suggest. With the dates that they've given, none fits the walks and cuts a wait without taking another group's visit."
+    </p>
+  }
+  <ul class="offers" tabindex="-1">
+    for offer in offers key offer.suggestion {
+      title = title_of(offer.suggestion, place_names)
+      <li>
+        <Icon
+          name={if offer.suggestion.replaces is none { icons.map_pin_plus } else { icons.shuffle }}
+        />
+        <div><strong>{title}</strong><small>{effect_of(offer)}</small></div>
+        <button
+          aria-label={title}
+          on.click={
+            await on.accept(offer.suggestion)
+            toasts.show("That stop is now in the plan.", kind: :success)
+          }
+        >
+          if offer.suggestion.replaces is none { "Add" } else { "Move" }
+        </button>
+      </li>
+    }
+  </ul>
+}
+
+fn title_of(suggestion: Suggestion, place_names: [PlaceName]) -> Text {
+  target = "{name_in(place_names, suggestion.stop.place_id)} on {short(suggestion.stop.day)}"
+  moved = suggestion.replaces else return "Add a stop at {target}"
+  "Move the {day_and_month(moved.day)} stop at {name_in(place_names, moved.place_id)} to {target}"
+}
+
+fn effect_of(offer: Offer) -> Text {
+  wait = offer.wait
+  var words = "Books after {in_days(offer.suggestion.stop.day - wait.from)}"
+  if not wait.is_open { words.add(" instead of {wait.days()}") }
+  words.add(", counting from {day_and_month(wait.from)}.")
+  if not offer.also_meets.is_empty() { words.add(" Also meets {offer.also_meets.join(" and ")}.") }
+  words
+}

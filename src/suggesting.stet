@@ -1,0 +1,131 @@
+// Looks for a stop that would cut a group's wait. The search only proposes, and `is_sound` decides.
+import ../share/atlas { Atlas }
+import ../share/days { Day, days_ahead }
+import ../share/route { Leg, Stop }
+import ../share/visits { Wait, meets }
+import ./plan { Plan, PlannedGroup }
+
+// A stop to add. If it `replaces` another, that one is moved here.
+pub data Suggestion { stop: Stop, replaces: Stop? = none }
+
+// `wait` is the one that the suggested stop would cut short.
+pub data Offer { suggestion: Suggestion, wait: Wait, also_meets: List<Text> }
+
+// Another visit sooner than this would find the last books unread.
+const least_days_apart = 4
+
+const most_offers = 3
+
+// Returns the best ways to cut one of the group's waits. That's the wait that `lost_day` is in, if
+// it can be cut, and otherwise the longest that can.
+pub fn offers(plan: Plan, atlas: Atlas, group: PlannedGroup, lost_day: Day? = none) -> List<Offer> {
+  claim every offer in result { is_sound(offer.suggestion, plan, atlas, group) }
+
+  for wait in group.waits.sorted_by(wait => (not has_day(wait, lost_day), -wait.days())) {
+    sound = proposals(plan, group, wait).filter(it => is_sound(it.suggestion, plan, atlas, group))
+    if not sound.is_empty() { return best_of(sound) }
+  }
+
+  []
+}
+
+fn has_day(wait: Wait, day: Day?) -> Bool {
+  day is some(it) and wait.from < it and (it < wait.until or wait.is_open)
+}
+
+// Tries each day of the wait, as a new stop, and in place of each of the stops next to it.
+fn proposals(plan: Plan, group: PlannedGroup, wait: Wait) -> List<Offer> {
+  var found = List<Offer>()
+  own_visits = visits.visits_to(group.itinerary, plan.stops)
+  last_day = if wait.is_open { plan.today + days_ahead } else { wait.until - 1 }
+  for day in (max(plan.today, wait.from) + 1)..=last_day {
+    stay = group.itinerary.stay_on(day) else continue
+    if own_visits.any(visit => (visit.day - day).abs() < least_days_apart) { continue }
+    stop = Stop { day, place_id: stay.place_id }
+    others_met = plan.groups.filter(other => other.id != group.id and meets(stop, other.itinerary))
+    also_meets = others_met.map(other => other.name).sorted()
+    found.push(Offer { suggestion: Suggestion { stop }, wait, also_meets })
+    for moved in stops_next_to(day, plan.stops) {
+      if own_visits.has(moved) { continue }
+      found.push(Offer { suggestion: Suggestion { stop, replaces: moved }, wait, also_meets })
+    }
+  }
+
+  found
+}
+
+// These are the stops that could move to this day without passing another.
+fn stops_next_to(day: Day, stops: [Stop]) -> List<Stop> {
+  if stops.first_where(stop => stop.day == day) is some(same) { return [same] }
+  [stops.last_where(stop => stop.day < day), stops.first_where(stop => stop.day > day)].filter_map(
+    stop => stop
+  )
+}
+
+// Keeps the best new stop and the best move for each place, so that the choices really differ.
+fn best_of(candidates: [Offer]) -> List<Offer> {
+  claim every offer in result { candidates.has(offer) }
+
+  var best = List<Offer>()
+  for offer in candidates.sorted_by(rank) {
+    if best.size == most_offers { break }
+    if not best.any(other => are_alike(other.suggestion, offer.suggestion)) { best.push(offer) }
+  }
+
+  best
+}
+
+// Lower is better. What matters most is the longer of the two waits that the stop leaves. A move
+// comes before a new stop, since it drops a stop that nobody needs.
+fn rank(offer: Offer) -> (Int, Int, Bool, Int) {
+  day = offer.suggestion.stop.day
+  longer_part = max(day - offer.wait.from, offer.wait.until - day)
+  (longer_part, -offer.also_meets.size, offer.suggestion.replaces is none, day)
+}
+
+fn are_alike(one: Suggestion, other: Suggestion) -> Bool {
+  one.stop.place_id == other.stop.place_id and (one.replaces is none) == (other.replaces is none)
+}
+
+// This is asked again when a suggestion is accepted, since the plan may have changed by then.
+pub fn is_sound(suggestion: Suggestion, plan: Plan, atlas: Atlas, group: PlannedGroup) -> Bool {
+  claim if result {
+    meets(suggestion.stop, group.itinerary) and suggestion.stop.day > plan.today
+  }
+
+  // Nobody loses a visit, and a stop that's fixed or already reached isn't moved.
+  claim if result {
+    every stop in plan.stops {
+      if suggestion.replaces == stop {
+        not stop.is_fixed and stop.day > plan.today and every other in plan.groups {
+          if meets(stop, other.itinerary) { meets(suggestion.stop, other.itinerary) }
+        }
+      } else {
+        stop.day != suggestion.stop.day
+      }
+    }
+  }
+
+  Suggestion { stop, replaces } = suggestion
+  if not (plan.today < stop.day <= plan.today + days_ahead and meets(stop, group.itinerary)) {
+    return false
+  }
+
+  if replaces is some(moved) and not may_move(moved, stop, plan) { return false }
+  if plan.stops.any(other => other.day == stop.day and replaces != other) { return false }
+  others = plan.stops.filter(other => replaces != other)
+  route.legs_around(stop, others).all(leg => starting_today(leg, plan.today).is_walkable(atlas))
+}
+
+fn may_move(moved: Stop, to: Stop, plan: Plan) -> Bool {
+  stops_next_to(to.day, plan.stops).has(moved)
+    and moved.day > plan.today
+    and not moved.is_fixed
+    and plan.groups.all(group => meets(to, group.itinerary) or not meets(moved, group.itinerary))
+}
+
+// The camels can't have set out yesterday for a stop that's only suggested today.
+fn starting_today(leg: Leg, today: Day) -> Leg {
+  if leg.from.day >= today { return leg }
+  Leg { from: Stop { ..leg.from, day: today - 1 }, to: leg.to }
+}
