@@ -23,6 +23,10 @@ fn are_in_order(stays: [Stay]) -> Bool {
   true
 }
 
+pub fn Itinerary.find(self, stay_id: Str) -> Stay? {
+  @stays.first_where(stay => stay.id == stay_id)
+}
+
 pub fn Itinerary.stay_on(self, day: Day) -> Stay? { @stays.first_where(stay => stay.has_day(day)) }
 
 // Returns another stay that has a day in common with this one.

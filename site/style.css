@@ -64,6 +64,18 @@ li p { margin: 0 }
 .preview svg { flex: none; margin-top: .15rem }
 
 /* Suggestions */
+.notice {
+  display: grid; grid-template-columns: repeat(auto-fit, minmax(min(100%, 21rem), 1fr)); gap: .75rem 2.5rem;
+  padding: 1rem 1.25rem; border-radius: var(--radius); background: var(--sand);
+}
+.notice.urgent { box-shadow: inset 4px 0 var(--primary) }
+.notice > div { display: grid; align-content: start; gap: .4rem }
+.notice :is(h2, p) { margin: 0 }
+.notice h2 a { color: inherit }
+.notice > div > button { justify-self: end }
+.changes { margin: 0; padding-inline-start: 1.1rem }
+.lost { display: flex; align-items: center; gap: .5rem; color: var(--primary-text); font-weight: 600 }
+.lost svg { flex: none }
 .offers { display: grid; gap: .5rem; margin: 0; padding: 0 }
 .offers li {
   display: flex; align-items: center; gap: .75rem; padding: .65rem .85rem;

@@ -5,7 +5,7 @@ import server/backend { Staff, User }
 import server/private_rows { Private, Reader }
 import ../share/itinerary { Itinerary }
 import ./roles { Role }
-import ./state { Group, Place, State }
+import ./state { Group, Place, SavedNotice, State }
 
 pub fn is_librarian(user: User) -> Bool { user.role >= Role.librarian.rank() }
 
@@ -54,4 +54,13 @@ pub fn Pass.itinerary(self, db: State) -> Itinerary {
 
 pub fn Pass.save_itinerary(self, edit db: State, changed: Itinerary) {
   db.itineraries.put(@group_id(), Private(@group_id(), changed))
+}
+
+pub fn Pass.notice(self, db: State) -> SavedNotice? {
+  stored = try db.notices.get(@group_id())
+  stored.read(@reader)
+}
+
+pub fn Pass.save_notice(self, edit db: State, notice: SavedNotice) {
+  db.notices.put(@group_id(), Private(@group_id(), notice))
 }

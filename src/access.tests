@@ -63,7 +63,8 @@ fn set_up_users(name: Str) -> Customer {
     staff: [copy admin, copy clerk],  // They may see every group's data.
     staff_only: [
       "/_calls/people/*", "/_calls/places/*", "/_calls/walks/*", "/_calls/groups/*",
-      "/_calls/stops/*", "/_calls/plan/*", "/_calls/sample/*", "/_calls/suggestions/*",
+      "/_calls/stops/*", "/_calls/plan/*", "/_calls/sample/*", "/_calls/notices/*",
+      "/_calls/suggestions/*",
     ],
     refused: [(signed_out, "/_calls/account/me"), (clerk, only_for_admins)],
     leavers: [(leaver, admin.new_call(Server.people.set_disabled(leaver_id, true)))],

@@ -59,6 +59,7 @@ export mutation remove(librarian: Staff, edit db: State, seen: Seen<Group>) {
 pub fn erase(edit db: State, id: Str) {
   for contact_id in db.contacts_of(id) { db.contacts.remove(contact_id) }
   db.itineraries.remove(id)
+  db.notices.remove(id)
   db.groups.remove(id)
 }
 

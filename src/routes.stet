@@ -5,6 +5,7 @@ import ./account
 import ./account_mail
 import ./groups
 import ./home
+import ./notices
 import ./people
 import ./places
 import ./plan
@@ -28,6 +29,7 @@ pub fn add(edit router: backend.Router) {
   account.add_routes(edit router)
   groups.add_routes(edit router)
   home.add_routes(edit router)
+  notices.add_routes(edit router)
   people.add_routes(edit router)
   places.add_routes(edit router)
   plan.add_routes(edit router)

@@ -5,6 +5,7 @@ import ../share/days { Day, today_at }
 import ../share/itinerary { Itinerary, Stay }
 import ./access
 import ./groups
+import ./notices
 import ./roles
 import ./sample_rows
 import ./state { Group, Place, SavedStop, State }
@@ -45,6 +46,10 @@ export mutation load(admin: Staff, now: Now, edit db: State) {
     access.librarians_pass(admin, id_of(name)).save_itinerary(edit db, itinerary_of(stays, today))
   }
 
+  pass = access.librarians_pass(admin, id_of(sample_rows.changed_group))
+  latest = pass.itinerary(db)
+  pass.save_itinerary(edit db, itinerary_of(sample_rows.earlier_stays, today))
+  notices.save_and_tell(edit db, admin.id, now, pass, latest)
   stops.check_walks(db, earlier, today)
 }
 

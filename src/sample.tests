@@ -11,6 +11,7 @@ test "an admin loads the sample into an empty library, and removes it" with scen
     tab = signed_in("admin").open_tab("/plan")
     tab.click("Load a sample season")
     expect tab.count(css(".waits li")) == 6 and tab.texts(css(".waits a"))[0] == "Boru camp"
+    expect tab.texts(css(".lost")) == ["The stop at Kargi on Sat 20 Mar no longer meets them."]
     tab.click("Remove the sample")
     tab.click("Remove")
     expect tab.is_visible("Load a sample season")

@@ -46,3 +46,7 @@ pub const groups: List<(Text, List<(Text, Int, Int)>)> = [
   ("Orguba camp", [("Laisamis", -25, -14), ("Logologo", -10, 8), ("Korr", 11, 25)]),
   ("Boru camp", [("Logologo", -26, -17), ("Kargi", -5, 13), ("Korr", 16, 30)]),
 ]
+
+// One group's plans have just changed from these, so that there's a suggestion to look at.
+pub const changed_group = "Boru camp"
+pub const earlier_stays: List<(Text, Int, Int)> = [("Logologo", -26, -17), ("Kargi", -5, 22)]

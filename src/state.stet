@@ -45,6 +45,15 @@ pub fn SavedStop.on(self, day: Day) -> Stop {
   Stop { day, place_id: @place_id, is_fixed: @is_fixed, note: @note }
 }
 
+// `before` is the group's itinerary as a librarian last saw it. `lost` has the day and the place of
+// each stop that has ceased to meet the group since then.
+pub data SavedNotice {
+  before: Itinerary,
+  lost: List<(Day, Text)>,
+  changed_by: Text,
+  changed_at: Moment,
+}
+
 pub type State {
   // By user id. Show these to others, and not email addresses.
   pub names: store.Table<Text, UserName> = store.Table(),
@@ -57,8 +66,9 @@ pub type State {
   // The id of the group that each contact speaks for, by their user id.
   pub contacts: store.Table<Text, Text> = store.Table(),
 
-  // By the group's id, which is also the row's owner. Where herds will be is worth keeping secret.
+  // By the group's id, which is also each row's owner. Where herds will be is worth keeping secret.
   pub itineraries: store.Table<Text, Private<Itinerary>> = store.Table(),
+  pub notices: store.Table<Text, Private<SavedNotice>> = store.Table(),
 
   // By day, so the library is never at two places on one.
   pub stops: store.Table<Day, SavedStop> = store.Table(),
@@ -105,7 +115,7 @@ pub State is saved_state.Stored {
 
   // This runs after every change. If a rule is broken, nothing is saved.
   fn rules(before: State, after: State, edit tx: saved_state.Tx) {
-    State { names, places, walks, groups, contacts, itineraries, stops } = after
+    State { names, places, walks, groups, contacts, itineraries, notices, stops } = after
     is_librarian = tx.role >= Role.librarian.rank()
 
     only_own_name = names.all_changes(before.names, (member_id, _, _) => member_id == tx.user_id)
@@ -133,5 +143,16 @@ pub State is saved_state.Stored {
     kept_own_group =
       tx.keeps_rule("a contact changes only their own group's movements", only_own_group)
     proved require kept_own_group
+
+    leaves_notice = itineraries.all_changes(before.itineraries, (id, _, _) => notices.has(id))
+      and notices.all_changes(before.notices, (id, _, notice) => {
+        before.contacts.get(tx.user_id) == id and notice?.owner == id
+      })
+
+    kept_notices = tx.keeps_rule(
+      "a contact's change leaves a notice, which only a librarian can clear",
+      is_librarian or leaves_notice,
+    )
+    proved require kept_notices
   }
 }

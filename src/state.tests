@@ -3,7 +3,7 @@
 
 fn named(name: Name) -> Place { Place { name, latitude: none, longitude: none } }
 
-// Ann speaks for Galgallo, and Bo for Dida.
+// Ann speaks for Galgallo, and Bo for Dida, whose plans have changed.
 fn sample_state() -> State {
   var sample = State {}
   sample.places.insert("korr", named("Korr"))
@@ -16,6 +16,7 @@ fn sample_state() -> State {
     sample.contacts.insert(contact, group)
   }
 
+  put_notice(edit sample, "dida")
   sample
 }
 
@@ -52,6 +53,18 @@ test "only a librarian changes the plan" {
 
 fn put_itinerary(edit db: State, group_id: Str, owner: Str) {
   db.itineraries.put(group_id, Private(owner, Itinerary {}))
+  put_notice(edit db, group_id)
+}
+
+fn put_notice(edit db: State, group_id: Str) {
+  notice = SavedNotice {
+    before: Itinerary {},
+    lost: [],
+    changed_by: "",
+    changed_at: Moment.epoch(),
+  }
+
+  db.notices.put(group_id, Private(group_id, notice))
 }
 
 test "a contact changes only their own group's movements" {
@@ -65,4 +78,12 @@ test "stops allow for the walk between them" {
   expect not is_allowed("lea", db => db.stops.put(each(11, 15), SavedStop { place_id: "korr" }))
   expect not is_allowed("lea", db => db.walks.put(("kargi", "korr"), 3))
   expect not is_allowed("lea", db => db.walks.remove(("kargi", "korr")))
+}
+
+test "a contact's change leaves a notice, which only a librarian can clear" {
+  unannounced = Private("galgallo", Itinerary {})
+  expect is_only_for_librarians(db => db.itineraries.put("galgallo", unannounced))
+  expect is_only_for_librarians(db => db.notices.remove("dida"))
+  expect not is_allowed("bo", db => db.notices.remove("dida"))
+  expect not is_allowed("bo", db => put_notice(edit db, "galgallo"))
 }

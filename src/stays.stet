@@ -6,6 +6,7 @@ import ../share/days { Day, date_of, span, today_at }
 import ../share/itinerary { Itinerary, Stay }
 import ./access { Pass }
 import ./dates
+import ./notices
 import ./places { PlaceName }
 import ./state { Note, State }
 
@@ -43,7 +44,7 @@ pub fn movements(db: State, pass: Pass, today: Day) -> Movements {
 export mutation add(user: User, edit db: State, edit tx: Tx, group_id: Text, details: StayDetails) {
   pass = access.pass(db, user, group_id)
   first_day = dates.near_today(details.first_day, today_at(tx.now), "first_day")
-  put(edit db, tx.now, pass, tx.new_id(), first_day, details)
+  put(edit db, user, tx.now, pass, tx.new_id(), first_day, details)
 }
 
 export mutation update(
@@ -65,23 +66,30 @@ export mutation update(
     dates.near_today(details.first_day, today_at(now), "first_day")
   }
 
-  put(edit db, now, pass, id, first_day, details)
+  put(edit db, user, now, pass, id, first_day, details)
   details
 }
 
-export mutation remove(user: User, edit db: State, group_id: Text, seen: Seen<Stay>) {
+export mutation remove(user: User, now: Now, edit db: State, group_id: Text, seen: Seen<Stay>) {
   pass = access.pass(db, user, group_id)
   current = pass.itinerary(db)
   seen.check_unchanged(find(current, seen.value.id))
-  pass.save_itinerary(edit db, current.without(seen.value.id))
+  notices.save_and_tell(edit db, user.id, now, pass, current.without(seen.value.id))
 }
 
 fn find(current: Itinerary, id: Str) -> Stay {
-  current.stays.first_where(stay => stay.id == id)
-    else fail calls.not_found("Someone has removed that stay.")
+  current.find(id) else fail calls.not_found("Someone has removed that stay.")
 }
 
-fn put(edit db: State, now: Moment, pass: Pass, id: Str, first_day: Day, details: StayDetails) {
+fn put(
+  edit db: State,
+  user: User,
+  now: Moment,
+  pass: Pass,
+  id: Str,
+  first_day: Day,
+  details: StayDetails,
+) {
   last_day = dates.near_today(details.last_day, today_at(now), "last_day")
   if last_day < first_day {
     fail calls.invalid("The last day can't be before the first.", field: "last_day")
@@ -98,5 +106,5 @@ fn put(edit db: State, now: Moment, pass: Pass, id: Str, first_day: Day, details
     fail calls.invalid("Those days overlap the stay at {taken}. Change that one first.")
   }
 
-  pass.save_itinerary(edit db, current.with_stay(stay))
+  notices.save_and_tell(edit db, user.id, now, pass, current.with_stay(stay))
 }

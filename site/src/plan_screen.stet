@@ -2,9 +2,11 @@
 import icons { Icon }
 import ../../share/atlas { Atlas }
 import ../../share/days { long, short }
+import ../../src/notices { ListedNotice }
 import ../../src/plan { Plan }
 import ./getting_started { GettingStarted, RemoveSampleButton }
 import ./layout { Shell }
+import ./notice_card { NoticeCard }
 import ./plan_facts
 import ./stop_forms { StopChoice, StopDialog }
 import ./stop_list { StopList }
@@ -13,6 +15,7 @@ import ../../src/account
 
 view PlanScreen() at "/plan" in Shell {
   live plan = await Server.plan.whole()
+  live changes = await Server.notices.list()
   live me = await Server.account.me()
   live atlas = Atlas(@plan.walks)
   live has_stays = @plan.groups.any(group => not group.itinerary.stays.is_empty())
@@ -32,15 +35,16 @@ view PlanScreen() at "/plan" in Shell {
     <GettingStarted plan={@plan} is_admin={@me.role is :admin}/>
   }
   if not @plan.place_names.is_empty() {
-    <Overview plan={@plan} atlas={@atlas} on.choose={@choice = value}/>
+    <Overview plan={@plan} atlas={@atlas} changes={@changes} on.choose={@choice = value}/>
   }
   if @choice is some(choice) {
     <StopDialog plan={@plan} atlas={@atlas} choice={choice} on.close={@choice = none}/>
   }
 }
 
-view Overview(plan: Plan, atlas: Atlas, on.choose: StopChoice) {
+view Overview(plan: Plan, atlas: Atlas, changes: List<ListedNotice>, on.choose: StopChoice) {
   <Figures plan={plan}/>
+  for listed in changes key listed.notice.group_id { <NoticeCard plan={plan} listed={listed}/> }
   <div class="columns">
     <section>
       <h2>"Stops"</h2>

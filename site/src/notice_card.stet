@@ -1,0 +1,74 @@
+// Says that a group's plans have changed, and what the library could do about it.
+import calls
+import icons { Icon }
+import widgets/relative_time { RelativeTime }
+import ../../share/days { short, span }
+import ../../share/itinerary { Stay }
+import ../../src/notices { ListedNotice, StayChange }
+import ../../src/plan { Plan }
+import ./offer_list { OfferList }
+import ./place_names { name_in }
+import ./plan_facts
+
+pub view NoticeCard(plan: Plan, listed: ListedNotice) {
+  live notice = listed.notice
+  live decision = calls.deciding_on(@notice)
+
+  group = plan.groups.first_where(it => it.id == @notice.group_id) else return
+
+  <article class="notice" class.urgent={not @notice.lost.is_empty()}>
+    <div>
+      <h2><a href="/groups/{group.id}">{group.name}</a>" changed its plans"</h2>
+      <small class="muted">
+        "Entered by {listed.changed_by}, "
+        <RelativeTime at={listed.changed_at} is_past={true}/>
+      </small>
+      <ul class="changes">
+        for change in @notice.changes { <li>{describe(plan, change)}</li> }
+      </ul>
+      for stop in @notice.lost {
+        <p class="lost">
+          <Icon name={icons.triangle_alert}/>
+          "The stop at {plan_facts.place_of(plan, stop)} on {short(stop.day)} no longer meets them."
+        </p>
+      }
+    </div>
+    <div>
+      <OfferList
+        offers={listed.offers}
+        place_names={plan.place_names}
+        on.accept={await Server.notices.settle(@decision.seen, value)}
+      />
+      <button
+        class="ghost small"
+        aria-label="Leave the route as it is for {group.name}"
+        on.click={await Server.notices.settle(@decision.seen, none)}
+      >
+        "Leave the route as it is"
+      </button>
+    </div>
+  </article>
+}
+
+fn describe(plan: Plan, change: StayChange) -> Text {
+  words: Text = match (change.was, change.now) {
+    (some(was), some(now)) => "{summary(plan, now)}{instead_of(plan, was, now)}"
+    (none, some(now)) => "New: {summary(plan, now)}"
+    (some(was), none) => "No longer {summary(plan, was)}"
+    (none, none) => ""
+  }
+
+  note = change.now?.note else ""
+  if note.is_blank() { words } else { "{words}. “{note}”" }
+}
+
+fn summary(plan: Plan, stay: Stay) -> Text {
+  "{name_in(plan.place_names, stay.place_id)}, {span(stay.first_day, stay.last_day)}"
+}
+
+// This is empty if only the note has changed.
+fn instead_of(plan: Plan, was: Stay, now: Stay) -> Text {
+  if was.place_id != now.place_id { return ", instead of {summary(plan, was)}" }
+  if (was.first_day, was.last_day) == (now.first_day, now.last_day) { return "" }
+  ", instead of {span(was.first_day, was.last_day)}"
+}

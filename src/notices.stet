@@ -1,0 +1,108 @@
+// Telling the librarians that a group's plans have changed, and what that does to the route.
+import calls { Seen }
+import server/backend { Now, Staff }
+import ../share/atlas { Atlas }
+import ../share/days { Day, today_at }
+import ../share/itinerary { Itinerary, Stay }
+import ../share/route { Stop }
+import ../share/visits { meets }
+import ./access { Pass }
+import ./account
+import ./plan
+import ./state { SavedNotice, State }
+import ./suggesting { Offer, Suggestion }
+import ./suggestions
+
+// A stay that's been added has no `was`, and one that's been removed has no `now`.
+pub data StayChange { key id: Text, was: Stay?, now: Stay? }
+
+// All that has changed since a librarian last cleared this group's notice. `lost` has the stops
+// still to come that would have met the group, and now won't.
+pub data Notice { group_id: Text, changes: List<StayChange>, lost: List<Stop> }
+
+pub data ListedNotice { notice: Notice, changed_by: Text, changed_at: Moment, offers: List<Offer> }
+
+// Saves a group's new movements, and adds the change to its notice.
+pub fn save_and_tell(edit db: State, user_id: Str, now: Moment, pass: Pass, changed: Itinerary) {
+  current = pass.itinerary(db)
+  earlier = pass.notice(db)
+
+  // A stop that was planned since the notice began may be lost too, so each change looks for
+  // itself.
+  lost = db.route().filter(stop => {
+    was_due = meets(stop, current) or earlier?.lost.has((stop.day, stop.place_id)) == true
+    stop.day >= today_at(now) and was_due and not meets(stop, changed)
+  })
+
+  pass.save_itinerary(edit db, changed)
+  pass.save_notice(edit db, SavedNotice {
+    before: earlier?.before else current,
+    lost: lost.map(stop => (stop.day, stop.place_id)),
+    changed_by: user_id,
+    changed_at: now,
+  })
+}
+
+// Those that have lost a visit come first, and then whoever would wait longest.
+export query list(librarian: Staff, now: Now, db: State) -> List<ListedNotice> {
+  whole = plan.build(db, librarian, today_at(now))
+  atlas = Atlas(whole.walks)
+  var listed = List<ListedNotice>()
+  for group in whole.groups {
+    pass = access.librarians_pass(librarian, group.id)
+    saved = pass.notice(db) else continue
+    notice = describe(db, pass, saved, whole.today)
+    if notice.changes.is_empty() and notice.lost.is_empty() { continue }
+    listed.push(ListedNotice {
+      notice,
+      changed_by: account.name_of(db, saved.changed_by),
+      changed_at: saved.changed_at,
+      offers: suggesting.offers(whole, atlas, group, lost_day: notice.lost.first()?.day),
+    })
+  }
+
+  listed.sorted_by(it => it.notice.lost.is_empty())
+}
+
+fn describe(db: State, pass: Pass, saved: SavedNotice, today: Day) -> Notice {
+  Notice {
+    group_id: pass.group_id(),
+    changes: differences(saved.before, pass.itinerary(db)),
+    lost: db.route()
+      .filter(stop => stop.day >= today and saved.lost.has((stop.day, stop.place_id))),
+  }
+}
+
+fn differences(before: Itinerary, after: Itinerary) -> List<StayChange> {
+  var changes = List<StayChange>()
+  for was in before.stays {
+    if after.find(was.id) is none { changes.push(StayChange { id: was.id, was, now: none }) }
+  }
+
+  for now in after.stays {
+    was = before.find(now.id)
+    if was != now { changes.push(StayChange { id: now.id, was, now }) }
+  }
+
+  changes
+}
+
+// Clears a notice, and makes the stop that was suggested with it if there is one. It's refused if
+// the group's plans have changed again, so that no change goes unseen.
+export mutation settle(
+  librarian: Staff,
+  now: Now,
+  edit db: State,
+  seen: Seen<Notice>,
+  suggestion: Suggestion?,
+) {
+  (group_id, today) = (seen.value.group_id, today_at(now))
+  pass = access.librarians_pass(librarian, group_id)
+  saved = pass.notice(db) else fail calls.not_found("Another librarian has dealt with that change.")
+  seen.check_unchanged(describe(db, pass, saved, today))
+  if suggestion is some(accepted) {
+    suggestions.apply(edit db, librarian, today, group_id, accepted)
+  }
+
+  db.notices.remove(group_id)
+}

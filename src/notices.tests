@@ -1,0 +1,100 @@
+import calls { Edit }
+import test_tabs { css }
+import server/scenarios { TestClient, becomes_true, kill, start }
+import ./main { play }
+import ./plan { busy_library, plan_for }
+import ./stays { Library, StayDetails, stays_of, staying }
+import ./stops { add_stops, stopping }
+
+fn notices_for(librarian: TestClient) -> List<Notice> {
+  librarian.send(Server.notices.list()).map(listed => listed.notice)
+}
+
+fn settled_library() -> Library {
+  it = busy_library()
+  for notice in notices_for(it.librarian) {
+    it.librarian.send(Server.notices.settle(Seen.of(notice), none))
+  }
+
+  it
+}
+
+// Dida's second stay is at Maikona from 10 to 30 March, where the library stops on the 11th.
+fn change_didas_stay(it: Library, details: StayDetails) {
+  listed = copy stays_of(it.bo, it.dida)[1]
+  _ = it.bo.send(Server.stays.update(it.dida, listed.stay.id, Edit.of(listed.details, details)))
+}
+
+test "when a group will miss a stop, the librarian's open plan says so and suggests another"
+    with scenarios, test_tabs {
+  play(() => {
+    it = settled_library()
+    tab = it.librarian.open_tab("/plan")
+    expect tab.count(css(".notice")) == 0
+    change_didas_stay(it, staying(it.maikona, 14, 30))
+    expect becomes_true(15s, () => tab.count(css(".notice")) == 1)
+    expect tab.texts(css(".changes li")) == ["Maikona, 14 Mar – 30 Mar, instead of 10 Mar – 30 Mar"]
+    expect tab.texts(css(".lost")) == ["The stop at Maikona on Thu 11 Mar no longer meets them."]
+    expect tab.texts(css(".offers strong")) == [
+      "Move the 11 Mar stop at Maikona to Maikona on Tue 16 Mar",
+      "Add a stop at Maikona on Tue 16 Mar",
+    ]
+
+    tab.click("Move the 11 Mar stop at Maikona to Maikona on Tue 16 Mar")
+    expect tab.count(css(".notice")) == 0
+    expect tab.texts(css(".stop .date-tile b")) == ["2 Mar", "7 Mar", "16 Mar", "25 Mar"]
+  })
+}
+
+test "a notice lists stays that were added and removed, and can be cleared with no new stop"
+    with scenarios, test_tabs {
+  play(() => {
+    it = settled_library()
+    it.bo.send(Server.stays.remove(it.dida, Seen.of(stays_of(it.bo, it.dida)[0].stay)))
+    it.bo.send(Server.stays.add(it.dida, staying(it.korr, 1, 3)))
+    tab = it.librarian.open_tab("/plan")
+    expect tab.texts(css(".changes li"))
+      == ["No longer Kargi, 3 Mar – 8 Mar", "New: Korr, 1 Mar – 3 Mar"]
+    expect tab.texts(css(".lost")) == ["The stop at Kargi on Sun 7 Mar no longer meets them."]
+    tab.click("Leave the route as it is for Dida")
+    expect tab.count(css(".notice")) == 0 and plan_for(it.librarian).stops.size == 4
+  })
+}
+
+test "a lost visit outlasts a restart and a further change, until the change is undone"
+    with scenarios {
+  play(() => {
+    it = settled_library()
+    change_didas_stay(it, staying(it.maikona, 14, 30))
+    kill()
+    start([])
+    change_didas_stay(it, staying(it.maikona, 15, 30))
+    expect notices_for(it.librarian)[0].lost.size == 1
+    change_didas_stay(it, staying(it.maikona, 10, 30))
+    expect notices_for(it.librarian).is_empty()
+  })
+}
+
+test "undoing a change is news if a stop has been planned around it" with scenarios {
+  play(() => {
+    it = settled_library()
+    change_didas_stay(it, staying(it.maikona, 10, 40))
+    add_stops(it.librarian, [stopping(it.maikona, 35)])
+    change_didas_stay(it, staying(it.maikona, 10, 30))
+    [notice] = notices_for(it.librarian) else never
+    expect notice.changes.is_empty() and notice.lost.size == 1
+  })
+}
+
+test "a notice isn't cleared by a contact, or by a librarian who hasn't seen all of it"
+    with scenarios {
+  play(() => {
+    it = settled_library()
+    change_didas_stay(it, staying(it.maikona, 10, 25))
+    clearing = Server.notices.settle(Seen.of(notices_for(it.librarian)[0]), none)
+    expect it.bo.send(clearing) fails e and e.kind is :forbidden
+    change_didas_stay(it, staying(it.maikona, 14, 25))
+    expect it.librarian.send(clearing) fails e and e.code == "changed_elsewhere"
+    expect notices_for(it.librarian).size == 1
+  })
+}
