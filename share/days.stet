@@ -9,6 +9,8 @@ pub fn today_at(now: Moment) -> Day { time.date(now + 3h).day_number() }
 
 pub fn date_of(day: Day) -> Date { Date.from_day_number(day) }
 
+pub fn monday_of(day: Day) -> Day { date_of(day).monday().day_number() }
+
 pub fn in_days(count: Int) -> Text { count.with_noun("day", "days") }
 
 const weekday_names: [Str; 7] = [

@@ -99,6 +99,27 @@ li p { margin: 0 }
   background: repeating-linear-gradient(120deg, var(--camp-pale) 0 5px, transparent 0 8px);
 }
 
+/* One group */
+.next-visit {
+  display: flex; align-items: end; justify-content: space-between; gap: 1rem; padding: 0 1.5rem;
+  border-radius: calc(var(--radius) * 1.5); background: linear-gradient(100deg, #fbe9c8 30%, #efa555);
+  color: #3b1a0a;
+}
+.next-visit > div { display: grid; gap: .25rem; padding-block: 1.4rem }
+.next-visit :is(h2, p) { margin: 0 }
+.next-visit h2 { font-family: var(--font-heading); font-size: clamp(1.35rem, 4vw, 2rem) }
+.next-visit .camel { flex: none; width: clamp(4rem, 16vw, 8rem); margin-bottom: -2px; color: #5a2a10 }
+.visits .past .date-tile { background: var(--muted) }
+.near-miss { display: flex; gap: .5rem; margin-top: .75rem; color: var(--muted-foreground) }
+.near-miss svg { flex: none; margin-top: .2rem }
+.calendar { display: grid; grid-template-columns: repeat(7, minmax(0, 1fr)); gap: 3px 0; font-size: .8rem }
+.calendar > small { padding-inline: .3rem; color: var(--muted-foreground) }
+.calendar > div { display: grid; align-content: space-between; height: 2.9rem; padding: .2rem .3rem; white-space: nowrap }
+.calendar .staying { background: var(--camp-pale); color: var(--camp-text) }
+.calendar .visit { background: var(--primary); color: var(--primary-foreground) }
+.calendar .today { box-shadow: inset 0 0 0 2px var(--foreground) }
+.calendar b { position: relative; font-size: .72rem }
+
 /* Signing in */
 .welcome { display: grid; grid-template-columns: 3fr 2fr; min-height: 100dvh }
 .welcome-picture {

@@ -7,6 +7,7 @@ import ./main { play }
 import ./people { invited }
 import ./places { PlaceDetails }
 import ./stays { StayDetails, small_library, staying }
+import ./stops { stopping }
 
 // This fails if a user can see or change what's another's, or use what's only for staff. It finds
 // each export by itself, and the list has what's meant for everyone.
@@ -41,6 +42,21 @@ test "a contact can't tell anything about another group's movements" with scenar
     it.bo.send(Server.stays.add(it.dida, staying(it.korr, 1, 9)))
     _ = worlds.secretly(owner: it.ann, outsiders: [it.bo, anonymous()], () => {
       it.ann.post_call(Server.stays.add(it.galgallo, staying(it.korr, 3, 12)))
+    })
+  })
+}
+
+// A contact who says that their group will be there too is told of the stop, as they have to be.
+test "a contact isn't told of a stop that's away from their own group's stays" with scenarios {
+  set_time_limit(5m)
+  entering_dates: [Str] = ["POST /_calls/stays/add", "POST /_calls/stays/update"]
+  two_worlds.run(play, except: entering_dates, worlds => {
+    it = small_library()
+    it.bo.send(Server.stays.add(it.dida, staying(it.korr, 1, 9)))
+    it.ann.send(Server.stays.add(it.galgallo, staying(it.kargi, 3, 12)))
+    it.librarian.send(Server.stops.add(stopping(it.korr, 2)))
+    _ = worlds.secretly(owner: it.librarian, outsiders: [it.bo], () => {
+      it.librarian.post_call(Server.stops.add(stopping(it.kargi, 6)))
     })
   })
 }

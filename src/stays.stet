@@ -2,12 +2,13 @@
 import calls { Edit, Seen }
 import time { Date }
 import server/backend { Now, Tx, User }
-import ../share/days { Day, date_of, span, today_at }
+import ../share/days { Day, date_of, days_back, span, today_at }
 import ../share/itinerary { Itinerary, Stay }
 import ./access { Pass }
 import ./dates
 import ./notices
 import ./places { PlaceName }
+import ./sightings { Sightings }
 import ./state { Note, State }
 
 pub data StayDetails { place_id: Text, first_day: Date, last_day: Date, note: Note = "" }
@@ -19,6 +20,7 @@ pub data Movements {
   group_name: Text,
   today: Day,
   stays: List<ListedStay>,
+  library: Sightings,
   place_names: List<PlaceName>,
 }
 
@@ -32,11 +34,14 @@ export query of_group(user: User, now: Now, db: State, group_id: Text) -> Moveme
 }
 
 pub fn movements(db: State, pass: Pass, today: Day) -> Movements {
+  (group, whole_itinerary) = (pass.group(db), pass.itinerary(db))
+  recent = whole_itinerary.since(today - days_back).stays
   Movements {
     group_id: pass.group_id(),
-    group_name: pass.group(db).name,
+    group_name: group.name,
     today,
-    stays: pass.itinerary(db).stays.map(stay => ListedStay { stay, details: StayDetails(stay) }),
+    stays: recent.map(stay => ListedStay { stay, details: StayDetails(stay) }),
+    library: sightings.of(whole_itinerary, group.waiting_since, db.route(), today),
     place_names: places.names_in(db),
   }
 }

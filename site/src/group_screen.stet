@@ -4,10 +4,12 @@ import icons { Icon }
 import router
 import widgets/dialog
 import ../../src/groups { ListedGroup }
+import ./calendar { Calendar }
 import ./group_forms { GroupDialog }
 import ./layout { Shell }
 import ./offer_list { OfferList }
 import ./stay_list { StaysSection }
+import ./visit_views { NextVisit, VisitsSection }
 import ../../src/stays
 import ../../src/suggestions
 
@@ -18,16 +20,19 @@ view GroupScreen(id: Text) at "/groups/{id}" in Shell {
 
   <title>{@listed.group.details.name}</title>
   <GroupHeader listed={@listed}/>
+  <NextVisit movements={@movements}/>
+  <section>
+    <h2>"Suggested stops"</h2>
+    <OfferList
+      offers={@offers}
+      place_names={@movements.place_names}
+      on.accept={await Server.suggestions.accept(id, value)}
+    />
+  </section>
   <div class="columns">
     <StaysSection movements={@movements} heading="Where they'll be"/>
-    <section>
-      <h2>"Suggested stops"</h2>
-      <OfferList
-        offers={@offers}
-        place_names={@movements.place_names}
-        on.accept={await Server.suggestions.accept(id, value)}
-      />
-    </section>
+    <section><h2>"The next six weeks"</h2><Calendar movements={@movements}/></section>
+    <VisitsSection movements={@movements}/>
   </div>
 }
 

@@ -2,8 +2,10 @@
 import router
 import ../../src/home
 import ../../src/stays { Movements }
+import ./calendar { Calendar }
 import ./layout { Shell }
 import ./stay_list { StaysSection }
+import ./visit_views { NextVisit, VisitsSection }
 
 view HomeScreen() at "/" in Shell {
   live screen = await Server.home.screen()
@@ -26,7 +28,12 @@ view OwnGroup(movements: Movements) {
       <p>"Only your group's contacts and the librarians can see these dates."</p>
     </hgroup>
   </header>
-  <StaysSection movements={movements} heading="Where we'll be"/>
+  <NextVisit movements={movements}/>
+  <div class="columns">
+    <StaysSection movements={movements} heading="Where we'll be"/>
+    <section><h2>"The next six weeks"</h2><Calendar movements={movements}/></section>
+    <VisitsSection movements={movements}/>
+  </div>
 }
 
 view NoGroup() {

@@ -1,0 +1,33 @@
+// The part of the route that one group is told of. Any other stop could give away where another
+// group will be, and a stop's note could name one.
+import ../share/days { Day, days_back }
+import ../share/itinerary { Itinerary }
+import ../share/route { Stop }
+import ../share/visits
+
+// `days_waited` is none for a visit from before the group's wait began.
+pub data Visit { key day: Day, place_id: Text, days_waited: Int? }
+pub data NearMiss { key day: Day, place_id: Text }
+
+pub data Sightings { waiting_since: Day, visits: List<Visit>, near_misses: List<NearMiss> }
+
+pub fn of(itinerary: Itinerary, waiting_since: Day, stops: [Stop], today: Day) -> Sightings {
+  met = visits.visits_to(itinerary, stops)
+  missed = stops.filter(stop => stop.day >= today and visits.just_misses(stop, itinerary))
+  Sightings {
+    waiting_since: visits.waits(waiting_since, met.map(stop => stop.day), today, today)[0].from,
+    visits: with_waits(met, waiting_since).filter(visit => visit.day >= today - days_back),
+    near_misses: missed.map(stop => NearMiss { day: stop.day, place_id: stop.place_id }),
+  }
+}
+
+fn with_waits(met: [Stop], waiting_since: Day) -> List<Visit> {
+  var found = List<Visit>(), previous = waiting_since
+  for stop in met {
+    days_waited: Int? = if stop.day > previous { stop.day - previous } else { none }
+    found.push(Visit { day: stop.day, place_id: stop.place_id, days_waited })
+    previous = max(previous, stop.day)
+  }
+
+  found
+}

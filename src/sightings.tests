@@ -1,0 +1,56 @@
+import test_tabs { css }
+import server/scenarios { becomes_true }
+import ./main { play }
+import ./plan { busy_library }
+import ./stays { small_library, staying }
+import ./stops { StopDetails, add_stops, stopping }
+
+test "a contact sees their own visits and the days between them, and no other stop"
+    with scenarios, test_tabs {
+  play(() => {
+    it = busy_library()
+    add_stops(it.librarian, [StopDetails { ..stopping(it.kargi, 21), note: "For Dida" }])
+    tab = it.ann.open_tab("/")
+    expect tab.texts(css(".next-visit h2")) == ["Tuesday 2 March, at Korr"]
+    expect tab.has_text(css(".next-visit"), "tomorrow")
+      and tab.has_text(css(".next-visit"), "20 days")
+    expect tab.texts(css(".visits strong")) == ["Korr", "Kargi"]
+    expect tab.texts(css(".visits .gap")) == ["After 21 days", "After 5 days"]
+    expect tab.texts(css(".near-miss"))
+      == ["The library will be at Kargi on Sun 21 Mar, which is just outside these dates."]
+    expect not ["Maikona", "Dida", "25 Mar"].any(secret => tab.screen().contains(secret))
+  })
+}
+
+test "a contact's calendar marks the days of each stay, and those with a visit"
+    with scenarios, test_tabs {
+  play(() => {
+    tab = busy_library().bo.open_tab("/")
+    expect tab.count(css(".calendar .staying")) == 6 + 21
+    expect tab.texts(css(".calendar .visit .day-number")) == ["7", "11"]
+    expect tab.texts(css(".calendar .today .day-number")) == ["1 Mar"]
+  })
+}
+
+test "a contact who has no visit is told so, and sees one as soon as it's planned"
+    with scenarios, test_tabs {
+  play(() => {
+    it = small_library()
+    it.ann.send(Server.stays.add(it.galgallo, staying(it.korr, -10, 9)))
+    add_stops(it.librarian, [stopping(it.korr, -2)])
+    tab = it.ann.open_tab("/")
+    expect tab.texts(css(".next-visit h2")) == ["No visit is planned yet"]
+    expect tab.has_text(css(".next-visit"), "3 days")
+    add_stops(it.librarian, [stopping(it.korr, 1)])
+    expect becomes_true(15s, () => tab.is_visible("Today, at Korr"))
+  })
+}
+
+test "the table of groups has where each is, and its waits" with scenarios, test_tabs {
+  play(() => {
+    tab = busy_library().librarian.open_tab("/groups")
+    cells = tab.texts(css("tbody td"))
+    expect cells[..6] == ["Galgallo", "Korr", "20 days", "Tue 2 Mar", "21 days", "ann"]
+    expect cells[6..] == ["Dida", "Not known", "5 days", "Sun 7 Mar", "14+ days", "bo"]
+  })
+}
