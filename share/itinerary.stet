@@ -7,6 +7,11 @@ pub data Stay { key id: Text, place_id: Text, first_day: Day, last_day: Day, not
   where first_day <= last_day
 
 pub fn Stay.has_day(self, day: Day) -> Bool { @first_day <= day <= @last_day }
+
+pub fn Stay.overlaps(self, other: Stay) -> Bool {
+  other.first_day <= @last_day and @first_day <= other.last_day
+}
+
 pub fn Stay.day_count(self) -> Int { @last_day - @first_day + 1 }
 
 // Each stay ends before the next begins, so a group is never at two places on one day.
@@ -31,9 +36,7 @@ pub fn Itinerary.stay_on(self, day: Day) -> Stay? { @stays.first_where(stay => s
 
 // Returns another stay that has a day in common with this one.
 pub fn Itinerary.clash_with(self, stay: Stay) -> Stay? {
-  @stays.first_where(other => {
-    other.id != stay.id and other.first_day <= stay.last_day and stay.first_day <= other.last_day
-  })
+  @stays.first_where(other => other.id != stay.id and other.overlaps(stay))
 }
 
 // Adds the stay, in place of any that has its id. It mustn't clash with the rest.

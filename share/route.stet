@@ -63,6 +63,19 @@ pub fn legs_around(stop: Stop, others: [Stop]) -> List<Leg> {
   legs
 }
 
+// Whether the camels could still fit this stop in among `others`, from tomorrow on.
+pub fn has_room_for(stop: Stop, others: [Stop], atlas: Atlas, today: Day) -> Bool {
+  stop.day > today
+    and not others.any(other => other.day == stop.day)
+    and legs_around(stop, others).all(leg => leg.not_before(today).is_walkable(atlas))
+}
+
+// The camels can't have set out yesterday for a stop that's only thought of today.
+fn Leg.not_before(self, today: Day) -> Leg {
+  if @from.day >= today { return self }
+  Leg { from: Stop { ..@from, day: today - 1 }, to: @to }
+}
+
 // Says why a leg can't be walked.
 pub fn Leg.problem(self, atlas: Atlas, name_of: fn(Text) -> Text) -> Text {
   (from, to) = (name_of(@from.place_id), name_of(@to.place_id))

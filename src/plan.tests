@@ -115,3 +115,38 @@ test "a contact who opens the plan's address is refused" with scenarios, test_ta
     expect tab.is_visible("Go to the first page") and not tab.screen().contains("Dida")
   })
 }
+
+test "the chart draws the stays, the route through them, and where another stop would fit"
+    with scenarios, test_tabs {
+  play(() => {
+    tab = busy_library().librarian.open_tab("/plan")
+    expect tab.texts(css(".chart-span")) == ["22 Feb – 4 Apr"]
+    expect tab.texts(css(".chart-names div")) == ["Kargi", "Korr", "Maikona"]
+    expect tab.texts(css(".chart-bar")) == ["Galgallo", "Dida", "Galgallo", "Dida"]
+
+    // The stay at Maikona begins 16 days into the 42, and lasts for 21.
+    style = tab.attribute(css(".chart-row:nth-child(4) .chart-bar"), "style") else never
+    expect style.contains("left: 38.09") and style.contains("width: 50")
+
+    // Kargi's row is 62 pixels high, with two lanes, and Korr's is 42.
+    expect tab.attribute(css("polyline"), "points") == "8.5,72 13.5,10 17.5,114 31.5,72"
+
+    // Korr has room on 3 and 4 March, Kargi on 5, 6 and 15 to 20, and Maikona on 12 to 19.
+    expect tab.count(css(".chart-cell.has-room")) == 2 + 8 + 8
+    expect tab.count(css(".chart-cell.is-stop")) == 4
+      and tab.count(css(".chart-cell.is-empty")) == 1
+    tab.click("Later weeks")
+    expect tab.texts(css(".chart-bar")) == ["Galgallo", "Dida", "Dida"]
+  })
+}
+
+test "pressing the chart plans a stop on that day, or changes the one that's there"
+    with scenarios, test_tabs {
+  play(() => {
+    tab = busy_library().librarian.open_tab("/plan")
+    tab.click(css(`[data-tip="Kargi, Tue 16 Mar: Galgallo"]`))
+    tab.click("Save")
+    tab.click("Stop at Kargi, Tue 16 Mar: Galgallo")
+    expect tab.is_visible("Change this stop") and tab.value("Day") == "2027-03-16"
+  })
+}

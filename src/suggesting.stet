@@ -1,7 +1,7 @@
 // Looks for a stop that would cut a group's wait. The search only proposes, and `is_sound` decides.
 import ../share/atlas { Atlas }
 import ../share/days { Day, days_ahead }
-import ../share/route { Leg, Stop }
+import ../share/route { Stop }
 import ../share/visits { Wait, meets }
 import ./plan { Plan, PlannedGroup }
 
@@ -107,14 +107,9 @@ pub fn is_sound(suggestion: Suggestion, plan: Plan, atlas: Atlas, group: Planned
   }
 
   Suggestion { stop, replaces } = suggestion
-  if not (plan.today < stop.day <= plan.today + days_ahead and meets(stop, group.itinerary)) {
-    return false
-  }
-
+  if stop.day > plan.today + days_ahead or not meets(stop, group.itinerary) { return false }
   if replaces is some(moved) and not may_move(moved, stop, plan) { return false }
-  if plan.stops.any(other => other.day == stop.day and replaces != other) { return false }
-  others = plan.stops.filter(other => replaces != other)
-  route.legs_around(stop, others).all(leg => starting_today(leg, plan.today).is_walkable(atlas))
+  route.has_room_for(stop, plan.stops.filter(other => replaces != other), atlas, plan.today)
 }
 
 fn may_move(moved: Stop, to: Stop, plan: Plan) -> Bool {
@@ -122,10 +117,4 @@ fn may_move(moved: Stop, to: Stop, plan: Plan) -> Bool {
     and moved.day > plan.today
     and not moved.is_fixed
     and plan.groups.all(group => meets(to, group.itinerary) or not meets(moved, group.itinerary))
-}
-
-// The camels can't have set out yesterday for a stop that's only suggested today.
-fn starting_today(leg: Leg, today: Day) -> Leg {
-  if leg.from.day >= today { return leg }
-  Leg { from: Stop { ..leg.from, day: today - 1 }, to: leg.to }
 }

@@ -4,6 +4,7 @@ import icons { Icon }
 import router
 import widgets/dialog
 import widgets/toasts
+import widgets/tooltips
 import ./camel { Camel }
 import ./sign_in { SignInAgain }
 import ../../src/account
@@ -17,6 +18,7 @@ pub view Layout(children: view()) {
   <div class.signed-out={Server.session_ended}>children()</div>
   <dialog.ConfirmDialog/>
   <toasts.ToastList/>
+  <tooltips.Tooltips/>
 
   // The last title wins, and the screen's may be private.
   if Server.session_ended { <title>"Sign in again"</title> }
@@ -100,5 +102,7 @@ pub view SaveOrCancel(on.cancel) {
 
 // A small button at the end of a row.
 pub view RowButton(label: Str, icon: icons.Drawing, ...button) {
-  <button class="ghost icon small" aria-label={label} title={label} ...><Icon name={icon}/></button>
+  <button class="ghost icon small" aria-label={label} data-tip={label} ...>
+    <Icon name={icon}/>
+  </button>
 }

@@ -2,8 +2,10 @@
 import icons { Icon }
 import ../../share/atlas { Atlas }
 import ../../share/days { long, short }
-import ../../src/notices { ListedNotice }
+import ../../src/notices
+import ../../src/places
 import ../../src/plan { Plan }
+import ./chart { Chart }
 import ./getting_started { GettingStarted, RemoveSampleButton }
 import ./layout { Shell }
 import ./notice_card { NoticeCard }
@@ -16,6 +18,7 @@ import ../../src/account
 view PlanScreen() at "/plan" in Shell {
   live plan = await Server.plan.whole()
   live changes = await Server.notices.list()
+  live all_places = await Server.places.list()
   live me = await Server.account.me()
   live atlas = Atlas(@plan.walks)
   live has_stays = @plan.groups.any(group => not group.itinerary.stays.is_empty())
@@ -34,27 +37,23 @@ view PlanScreen() at "/plan" in Shell {
   if not @has_stays {
     <GettingStarted plan={@plan} is_admin={@me.role is :admin}/>
   }
-  if not @plan.place_names.is_empty() {
-    <Overview plan={@plan} atlas={@atlas} changes={@changes} on.choose={@choice = value}/>
-  }
+  if @plan.place_names.is_empty() { return }
+  <Figures plan={@plan}/>
+  for listed in @changes key listed.notice.group_id { <NoticeCard plan={@plan} listed={listed}/> }
+  <Chart plan={@plan} atlas={@atlas} all_places={@all_places} on.choose={@choice = value}/>
+  <div class="columns">
+    <section>
+      <h2>"Who would wait longest"</h2>
+      <WaitList plan={@plan}/>
+    </section>
+    <section>
+      <h2>"Stops"</h2>
+      <StopList plan={@plan} atlas={@atlas} on.change={@choice = :saved(value)}/>
+    </section>
+  </div>
   if @choice is some(choice) {
     <StopDialog plan={@plan} atlas={@atlas} choice={choice} on.close={@choice = none}/>
   }
-}
-
-view Overview(plan: Plan, atlas: Atlas, changes: List<ListedNotice>, on.choose: StopChoice) {
-  <Figures plan={plan}/>
-  for listed in changes key listed.notice.group_id { <NoticeCard plan={plan} listed={listed}/> }
-  <div class="columns">
-    <section>
-      <h2>"Stops"</h2>
-      <StopList plan={plan} atlas={atlas} on.change={on.choose(:saved(value))}/>
-    </section>
-    <section>
-      <h2>"Who would wait longest"</h2>
-      <WaitList plan={plan}/>
-    </section>
-  </div>
 }
 
 view Figures(plan: Plan) {

@@ -1,6 +1,6 @@
 // When the library meets one group, for its contacts and for librarians.
 import icons { Icon }
-import ../../share/days { in_days, long, short, with_year }
+import ../../share/days { in_days, long, short }
 import ../../src/sightings { Visit }
 import ../../src/stays { Movements }
 import ./camel { Camel }
@@ -25,7 +25,7 @@ pub view NextVisit(movements: Movements) {
         <h2>"No visit is planned yet"</h2>
       }
       if @waited > 0 {
-        <p>"The wait so far is {in_days(@waited)}, since {with_year(@since)}."</p>
+        <p>"The wait so far is {in_days(@waited)}, since {days.day_and_month(@since)}."</p>
       }
     </div>
     <Camel/>
