@@ -18,9 +18,9 @@
 
 .short { max-width: 28rem }
 .pair { display: grid; grid-template-columns: 1fr 1fr; gap: 1rem }
-.new-walk { display: grid; grid-template-columns: 1fr 1fr 6.5rem auto; align-items: end; gap: .5rem }
+.new-walk { display: grid; grid-template-columns: 1fr 1fr; align-items: end; gap: .5rem }
 .new-walk > * { min-width: 0 }
-.new-walk > button { align-self: end }
+.new-walk > button { align-self: end; justify-self: stretch }
 .footnote { margin-top: 1rem; color: var(--muted-foreground); font-size: .85rem }
 summary { color: var(--muted-foreground) }
 
@@ -143,7 +143,6 @@ li p { margin: 0 }
 fieldset[name=code] { display: contents }
 
 @media (width < 48rem) {
-  .new-walk { grid-template-columns: 1fr 1fr }
   .welcome { grid-template: auto 1fr / 1fr }
   .welcome-picture { padding: 2rem 1.5rem 0; background: linear-gradient(#fbe9c8, #e9994c) }
   .caravan { margin-bottom: -2px }

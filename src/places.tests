@@ -2,6 +2,7 @@ import test_tabs { css }
 import server/scenarios { TestClient }
 import ./account { joined, signed_in }
 import ./main { play }
+import ./walks
 
 pub fn add_place(librarian: TestClient, name: Str) -> Text {
   librarian.send(Server.places.add(PlaceDetails { name }))
@@ -46,5 +47,32 @@ test "a second place with the same name, or half a position, is refused" with sc
 test "a contact can't add a place" with scenarios {
   play(() => {
     expect add_place(joined("ann"), "Korr") fails e and e.kind is :forbidden
+  })
+}
+
+test "the map has north at the top, and leaves out a place that has no position"
+    with scenarios, test_tabs {
+  play(() => {
+    librarian = signed_in("admin")
+    korr = librarian.send(Server.places.add(PlaceDetails {
+      name: "Korr",
+      latitude: 2.0,
+      longitude: 37.0,
+    }))
+
+    kargi = librarian.send(Server.places.add(PlaceDetails {
+      name: "Kargi",
+      latitude: 3.0,
+      longitude: 38.0,
+    }))
+
+    _ = add_place(librarian, "Balesa")
+    librarian.send(Server.walks.add(korr, kargi, 2))
+    tab = librarian.open_tab("/places")
+    expect tab.texts(css(".pin")) == ["Kargi", "Korr"] and tab.texts(css(".trail")) == ["2"]
+    expect tab.attribute(css(".pin", text: "Kargi"), "transform") == "translate(350 110)"
+    expect tab.attribute(css(".pin", text: "Korr"), "transform") == "translate(50 410)"
+    expect tab.texts(css(".places li:first-child .badge")) == ["No walk yet"]
+    expect tab.count(css(".places .badge")) == 1
   })
 }

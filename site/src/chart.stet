@@ -116,6 +116,7 @@ view Cell(plan: Plan, atlas: Atlas, row: Row, day: Day, on.choose: StopChoice) {
       }
       tabindex="-1"
       aria-hidden="true"
+      aria-label={@title}
       data-tip={@title}
       on.click={on.choose(:new(row.place_id, day))}
     ></button>

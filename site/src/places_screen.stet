@@ -5,6 +5,7 @@ import widgets/dialog
 import ../../src/places { Place, PlaceName }
 import ./layout { RowButton, Shell }
 import ./place_forms { NewPlaceDialog, PlaceDialog }
+import ./place_map { PlaceMap }
 import ./walk_list { WalkList }
 import ../../src/walks
 
@@ -26,12 +27,21 @@ view PlacesScreen() at "/places" in Shell {
   </header>
   <div class="columns">
     <section>
+      <h2>"Map"</h2>
+      <PlaceMap all_places={@all_places} recorded={@recorded}/>
+    </section>
+    <section>
       <h2>"Watering places"</h2>
       if @all_places.is_empty() {
         <p class="empty">"Add the wells, springs and pans that your contacts know by name."</p>
       }
       <ul class="list places" tabindex="-1">
-        for place in @all_places { <PlaceRow place={place}/> }
+        for place in @all_places {
+          <PlaceRow
+            place={place}
+            is_joined={@recorded.any(walk => walk.from == place.id or walk.to == place.id)}
+          />
+        }
       </ul>
     </section>
     <section>
@@ -42,13 +52,14 @@ view PlacesScreen() at "/places" in Shell {
   if @is_adding { <NewPlaceDialog on.close={@is_adding = false}/> }
 }
 
-view PlaceRow(place: Place) {
+view PlaceRow(place: Place, is_joined: Bool) {
   live name = place.details.name
   live decision = calls.deciding_on(place)
   var is_editing = false
 
   <li>
     <div><strong>{@name}</strong><small>{place.details.note}</small></div>
+    if not is_joined { <span class="badge warning">"No walk yet"</span> }
     <RowButton label="Edit {@name}" icon={icons.pencil} on.click={@is_editing = true}/>
     <RowButton
       label="Remove {@name}"
