@@ -99,7 +99,10 @@ test "moving or removing a stop changes the waits" with scenarios, test_tabs {
   play(() => {
     tab = busy_library().librarian.open_tab("/plan")
     tab.click("Change Korr, Tue 2 Mar")
+    tab.type("Day", "2027-03-15")
+    expect tab.is_visible("Galgallo would lose a visit.")
     tab.type("Day", "2027-03-04")
+    expect not tab.is_visible("Galgallo would lose a visit.")
     tab.click("Save")
     expect tab.texts(css(".waits strong")) == ["23 days", "14+ days"]
     tab.click("Remove Kargi, Sun 7 Mar")
@@ -144,6 +147,9 @@ test "pressing the chart plans a stop on that day, or changes the one that's the
     with scenarios, test_tabs {
   play(() => {
     tab = busy_library().librarian.open_tab("/plan")
+    tab.click(css(`[data-tip="Korr, Wed 3 Mar: Galgallo"]`))
+    tab.type("Day", "2027-03-04")
+    tab.press("escape")
     tab.click(css(`[data-tip="Kargi, Tue 16 Mar: Galgallo"]`))
     tab.click("Save")
     tab.click("Stop at Kargi, Tue 16 Mar: Galgallo")

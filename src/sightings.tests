@@ -54,3 +54,16 @@ test "the table of groups has where each is, and its waits" with scenarios, test
     expect cells[6..] == ["Dida", "Not known", "5 days", "Sun 7 Mar", "14+ days", "bo"]
   })
 }
+
+test "a contact is warned before new dates cost them a visit" with scenarios, test_tabs {
+  play(() => {
+    tab = busy_library().bo.open_tab("/")
+    tab.click("Change Maikona, 10 Mar – 30 Mar")
+    tab.type("First day", "2027-03-11")
+    expect tab.count(css("dialog .alert")) == 0
+    tab.type("First day", "2027-03-12")
+    expect tab.has_text(css("dialog .alert"), "This would miss the library on Thu 11 Mar.")
+    tab.click("Save")
+    expect tab.texts(css(".visits strong")) == ["Kargi"]
+  })
+}

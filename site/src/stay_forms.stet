@@ -1,8 +1,10 @@
 // The dialogs that add a stay and change one.
 import editing { Draft }
 import widgets/dialog
-import ../../share/days { Day, date_of }
+import ../../share/days { Day, date_of, short }
+import ../../share/itinerary { Stay }
 import ../../src/places { PlaceName }
+import ../../src/sightings { Visit }
 import ../../src/stays { ListedStay, Movements, StayDetails }
 import ./layout { Field, SaveOrCancel }
 import ./place_names { PlaceOptions }
@@ -47,9 +49,24 @@ pub view StayDialog(movements: Movements, listed: ListedStay, on.close) {
     >
       <h2>"Change this stay"</h2>
       <StayFields stay={edit @draft} place_names={movements.place_names}/>
+      if @draft.value() is some(typed) {
+        for visit in visits_missed(movements, listed.stay, typed) {
+          <p class="alert warning" role="status">
+            "This would miss the library on {short(visit.day)}. You can still save it, and the librarian will be told."
+          </p>
+        }
+      }
       <SaveOrCancel on.cancel={on.close()}/>
     </form>
   </dialog.Dialog>
+}
+
+fn visits_missed(movements: Movements, saved: Stay, typed: StayDetails) -> List<Visit> {
+  movements.library.visits.filter(visit => {
+    is_kept =
+      typed.place_id == visit.place_id and typed.first_day <= date_of(visit.day) <= typed.last_day
+    visit.day >= movements.today and saved.has_day(visit.day) and not is_kept
+  })
 }
 
 view StayFields(edit stay: Draft<StayDetails>, place_names: List<PlaceName>) {

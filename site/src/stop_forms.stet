@@ -51,7 +51,7 @@ view NewStopForm(plan: Plan, atlas: Atlas, place_id: Text, day: Day?, on.close) 
     }
   >
     <h2>"New stop"</h2>
-    <StopFields stop={edit @draft} plan={plan} atlas={atlas} others={plan.stops}/>
+    <StopFields stop={edit @draft} plan={plan} atlas={atlas} moved={none}/>
     <SaveOrCancel on.cancel={on.close()}/>
   </form>
 }
@@ -73,17 +73,13 @@ view StopForm(plan: Plan, atlas: Atlas, stop: Stop, on.close) {
     }
   >
     <h2>"Change this stop"</h2>
-    <StopFields
-      stop={edit @draft}
-      plan={plan}
-      atlas={atlas}
-      others={plan.stops.filter(it => it.day != stop.day)}
-    />
+    <StopFields stop={edit @draft} plan={plan} atlas={atlas} moved={stop}/>
     <SaveOrCancel on.cancel={on.close()}/>
   </form>
 }
 
-view StopFields(edit stop: Draft<StopDetails>, plan: Plan, atlas: Atlas, others: List<Stop>) {
+// `moved` is the saved stop that this one will replace.
+view StopFields(edit stop: Draft<StopDetails>, plan: Plan, atlas: Atlas, moved: Stop?) {
   <div class="pair">
     <div>
       <label>
@@ -103,7 +99,7 @@ view StopFields(edit stop: Draft<StopDetails>, plan: Plan, atlas: Atlas, others:
         plan={plan}
         atlas={atlas}
         stop={Stop { day: date.day_number(), place_id }}
-        others={others}
+        moved={moved}
       />
     } else {
       <li class="muted">"Choose a place and a day to see who you'd meet."</li>
@@ -116,8 +112,17 @@ view StopFields(edit stop: Draft<StopDetails>, plan: Plan, atlas: Atlas, others:
   </label>
 }
 
-view Preview(plan: Plan, atlas: Atlas, stop: Stop, others: List<Stop>) {
+view Preview(plan: Plan, atlas: Atlas, stop: Stop, moved: Stop?) {
   live met = plan_facts.groups_met(plan, stop).map(group => group.name)
+  live missed = if moved is some(old_stop) {
+    plan_facts.groups_met(plan, old_stop)
+      .map(group => group.name)
+      .filter(name => not @met.has(name))
+  } else {
+    []
+  }
+
+  live others = plan.stops.filter(other => other.day != moved?.day)
 
   if @met.is_empty() {
     <li class="warning">
@@ -126,14 +131,19 @@ view Preview(plan: Plan, atlas: Atlas, stop: Stop, others: List<Stop>) {
   } else {
     <li class="success"><Icon name={icons.tent}/>"Meets {@met.join(" and ")}."</li>
   }
-  if others.first_where(other => other.day == stop.day) is some(other) {
+  if not @missed.is_empty() {
+    <li class="warning">
+      <Icon name={icons.triangle_alert}/>"{@missed.join(" and ")} would lose a visit."
+    </li>
+  }
+  if @others.first_where(other => other.day == stop.day) is some(other) {
     <li class="danger">
       <Icon name={icons.ban}/>
       "The library is already at {plan_facts.place_of(plan, other)} that day."
     </li>
     return
   }
-  for leg in route.legs_around(stop, others) key leg.to.day {
+  for leg in route.legs_around(stop, @others) key leg.to.day {
     <LegPreview plan={plan} atlas={atlas} leg={leg} is_arriving={leg.to.day == stop.day}/>
   }
   if stop.day < plan.today {
