@@ -46,6 +46,8 @@ pub fn rushed_leg(stops: [Stop], earlier: [Stop], atlas: Atlas, today: Day) -> L
 }
 
 fn is_in(stops: [Stop], stop: Stop) -> Bool {
+  claim result == any other in stops { (other.day, other.place_id) == (stop.day, stop.place_id) }
+
   stops.any(other => other.day == stop.day and other.place_id == stop.place_id)
 }
 

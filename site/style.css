@@ -64,6 +64,7 @@ li p { margin: 0 }
 .preview svg { flex: none; margin-top: .15rem }
 
 /* Suggestions */
+.notices { margin-top: 1.5rem }
 .notice {
   display: grid; grid-template-columns: repeat(auto-fit, minmax(min(100%, 21rem), 1fr)); gap: .75rem 2.5rem;
   padding: 1rem 1.25rem; border-radius: var(--radius); background: var(--sand);

@@ -17,8 +17,13 @@ import ./people
 import ./routes
 import ./state { database }
 
-// A group's movements can only be read with a pass from one of these. That doesn't cover a copy.
-claim never uses private_rows.read_as except [access.pass, access.librarians_pass]
+// A group's movements can only be read with a pass, or by the invariants, which show nobody
+// anything. That doesn't cover a copy.
+claim never uses private_rows.read_as except [
+  access.pass,
+  access.librarians_pass,
+  state.State.invariants,
+]
 
 fn main() {
   system.private_file_modes()  // so that this machine's other users can't read what it saves

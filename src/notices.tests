@@ -98,3 +98,14 @@ test "a notice isn't cleared by a contact, or by a librarian who hasn't seen all
     expect notices_for(it.librarian).size == 1
   })
 }
+
+test "a change that costs no visit is folded away" with scenarios, test_tabs {
+  play(() => {
+    it = settled_library()
+    change_didas_stay(it, staying(it.maikona, 11, 30))
+    tab = it.librarian.open_tab("/plan")
+    expect not tab.is_visible("Dida has new plans")
+    tab.click("1 group changed plans without losing a visit")
+    expect tab.is_visible("Dida has new plans") and tab.count(css(".lost")) == 0
+  })
+}

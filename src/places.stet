@@ -64,11 +64,11 @@ fn check_unused(db: State, librarian: Staff, id: Text) {
     }
   }
 
-  if db.route().any(stop => stop.place_id == id) {
+  if db.has_stop_at(id) {
     fail calls.invalid("The library has a stop at {name}, so that place has to stay.")
   }
 
-  if db.recorded_walks().any(walk => walk.from == id or walk.to == id) {
+  if db.has_walk_to(id) {
     fail calls.invalid("{name} has a recorded walk. Remove that first.")
   }
 }

@@ -81,16 +81,31 @@ pub fn State.place_name(self, id: Str) -> Text {
 }
 
 pub fn State.recorded_walks(self) -> List<Walk> {
+  claim every walk in result { @walks.row((walk.from, walk.to)) == walk.days }
+
   @walks.all().to_list().map(((ends, days)) => Walk { from: ends.0, to: ends.1, days })
 }
 
 // Every stop, in order.
 pub fn State.route(self) -> List<Stop> {
+  claim result.size == @stops.entries().size
+  claim every i, (day, saved) in @stops.entries() {
+    result[i].day == day and result[i].place_id == saved.place_id
+  }
+
   @stops.all().to_list().map(((day, saved)) => saved.on(day))
 }
 
 pub fn State.rushed_leg(self, earlier: [Stop], today: Day) -> Leg? {
   route.rushed_leg(@route(), earlier, Atlas(@recorded_walks()), today)
+}
+
+pub fn State.has_stop_at(self, place_id: Str) -> Bool {
+  @route().any(stop => stop.place_id == place_id)
+}
+
+pub fn State.has_walk_to(self, place_id: Str) -> Bool {
+  @recorded_walks().any(walk => walk.from == place_id or walk.to == place_id)
 }
 
 pub fn State.contacts_of(self, group_id: Str) -> List<Text> {
@@ -154,5 +169,36 @@ pub State is saved_state.Stored {
       is_librarian or leaves_notice,
     )
     proved require kept_notices
+  }
+
+  // These are true of all the rows, so a new release tests them on those that it starts with too.
+  fn invariants(before: State, after: State, edit checks: saved_state.Checks) {
+    State { places, walks, itineraries, stops, .. } = after
+    names_real_places = stops.all_new_values(
+      before.stops,
+      stop => stop.place_id,
+      id => places.has(id),
+    )
+      and walks.all_changes(before.walks, ((from, to), _, days) => {
+        days is none or (places.has(from) and places.has(to))
+      })
+      and itineraries.all_changes(before.itineraries, (_, _, changed) => {
+        stored = changed else return true
+        stays = stored.read(private_rows.read_as(stored.owner))?.stays else return false
+        stays.all(stay => places.has(stay.place_id))
+      })
+
+    checks.guard_rule("stops, walks and stays name places that exist", names_real_places)
+
+    removed_is_unused = places.all_changes(before.places, (id, _, place) => {
+      if place is not none { return true }
+      has_stay = itineraries.all().values().any(stored => {
+        stored.read(private_rows.read_as(stored.owner))?.stays.any(it => it.place_id == id) == true
+      })
+
+      not has_stay and not after.has_stop_at(id) and not after.has_walk_to(id)
+    })
+
+    checks.guard_rule("a place that's in use isn't removed", removed_is_unused)
   }
 }

@@ -1,5 +1,6 @@
 // These tests break each rule in `State.rules` on purpose. The mutations never do, so nothing else
 // would notice if a rule were weakened or removed.
+import ../share/itinerary { stay_at }
 
 fn named(name: Name) -> Place { Place { name, latitude: none, longitude: none } }
 
@@ -16,6 +17,9 @@ fn sample_state() -> State {
     sample.contacts.insert(contact, group)
   }
 
+  for id in ["unused", "walked to", "stayed at"] { sample.places.insert(id, named(id)) }
+  sample.walks.insert(("korr", "walked to"), 9)
+  put_stay(edit sample, "stayed at")
   put_notice(edit sample, "dida")
   sample
 }
@@ -86,4 +90,23 @@ test "a contact's change leaves a notice, which only a librarian can clear" {
   expect is_only_for_librarians(db => db.notices.remove("dida"))
   expect not is_allowed("bo", db => db.notices.remove("dida"))
   expect not is_allowed("bo", db => put_notice(edit db, "galgallo"))
+}
+
+fn put_stay(edit db: State, place_id: Str) {
+  db.itineraries.put("dida", Private("dida", Itinerary { stays: [stay_at(place_id, 1, 2)] }))
+}
+
+test "stops, walks and stays name places that exist" {
+  expect is_allowed("lea", db => put_stay(edit db, "korr"))
+  expect not is_allowed("lea", db => put_stay(edit db, "nowhere"))
+  expect not is_allowed("lea", db => db.walks.put(("korr", "nowhere"), 1))
+  expect not is_allowed("lea", db => {
+    db.stops.remove(13)
+    db.stops.put(10, SavedStop { place_id: "nowhere" })
+  })
+}
+
+test "a place that's in use isn't removed" {
+  expect is_allowed("lea", db => db.places.remove("unused"))
+  expect not is_allowed("lea", db => db.places.remove(each("korr", "walked to", "stayed at")))
 }

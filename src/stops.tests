@@ -5,7 +5,7 @@ import ../share/days { march }
 import ./main { play }
 import ./places { add_place }
 import ./plan { plan_for }
-import ./stays { small_library }
+import ./stays { Library, small_library }
 import ./walks
 
 // The day counts from the start of March.
@@ -105,5 +105,40 @@ test "a place isn't removed while the library stops there" with scenarios {
     seen = Seen.of(it.librarian.send(Server.places.list())[0])
     expect it.librarian.send(Server.places.remove(seen)) fails e
       and e.message == "The library has a stop at Balesa, so that place has to stay."
+  })
+}
+
+// ## Against a plain model
+
+type Spot = korr | kargi | maikona
+type SmallDay = Int where -3 <= it <= 20
+
+// How many days' walk each place is along the line from Korr.
+table Spot.distance(self) -> Int {
+  :korr    => 0
+  :kargi   => 2
+  :maikona => 5
+}
+
+fn id_of(it: Library, spot: Spot) -> Text { [it.korr, it.kargi, it.maikona][Int(spot)] }
+
+test "a stop is accepted just when every other stop leaves time to walk to it" (
+  wanted: List<(Spot, SmallDay)>,
+) with scenarios {
+  set_time_limit(5m)
+  play(() => {
+    it = small_library()
+    var accepted = List<(Spot, Int)>()
+    for (spot, day) in wanted[..min(wanted.size, 8)] {
+      fits = accepted.all(((other, other_day)) => {
+        (day - other_day).abs() > (spot.distance() - other.distance()).abs()
+      })
+
+      reply = it.librarian.post_call(Server.stops.add(stopping(id_of(it, spot), day)))
+      expect reply.status() == if fits { 200 } else { 400 }
+      if fits { accepted.push((spot, day)) }
+    }
+
+    expect stop_days(it.librarian) == accepted.map(((_, day)) => day).sorted()
   })
 }

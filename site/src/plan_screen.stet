@@ -8,7 +8,7 @@ import ../../src/plan { Plan }
 import ./chart { Chart }
 import ./getting_started { GettingStarted, RemoveSampleButton }
 import ./layout { Shell }
-import ./notice_card { NoticeCard }
+import ./notice_list { Notices }
 import ./plan_facts
 import ./stop_forms { StopChoice, StopDialog }
 import ./stop_list { StopList }
@@ -39,7 +39,7 @@ view PlanScreen() at "/plan" in Shell {
   }
   if @plan.place_names.is_empty() { return }
   <Figures plan={@plan}/>
-  for listed in @changes key listed.notice.group_id { <NoticeCard plan={@plan} listed={listed}/> }
+  if not @changes.is_empty() { <Notices plan={@plan} changes={@changes}/> }
   <Chart plan={@plan} atlas={@atlas} all_places={@all_places} on.choose={@choice = value}/>
   <div class="columns">
     <section>

@@ -10,15 +10,43 @@ import ./offer_list { OfferList }
 import ./place_names { name_in }
 import ./plan_facts
 
-pub view NoticeCard(plan: Plan, listed: ListedNotice) {
+// A change that leaves a group its visits is folded away, so that it doesn't bury one that doesn't.
+pub view Notices(plan: Plan, changes: List<ListedNotice>) {
+  live quiet = changes.filter(listed => not is_urgent(plan, listed))
+
+  <div class="stack notices" tabindex="-1">
+    for listed in changes if is_urgent(plan, listed) key listed.notice.group_id {
+      <NoticeCard plan={plan} listed={listed}/>
+    }
+    if not @quiet.is_empty() {
+      <details>
+        <summary>
+          "{@quiet.size.with_noun("group", "groups")} changed plans without losing a visit"
+        </summary>
+        <div class="stack">
+          for listed in @quiet key listed.notice.group_id {
+            <NoticeCard plan={plan} listed={listed}/>
+          }
+        </div>
+      </details>
+    }
+  </div>
+}
+
+fn is_urgent(plan: Plan, listed: ListedNotice) -> Bool {
+  group = plan.groups.first_where(it => it.id == listed.notice.group_id) else return false
+  not listed.notice.lost.is_empty() or plan_facts.next_visit(group) is none
+}
+
+view NoticeCard(plan: Plan, listed: ListedNotice) {
   live notice = listed.notice
   live decision = calls.deciding_on(@notice)
 
   group = plan.groups.first_where(it => it.id == @notice.group_id) else return
 
-  <article class="notice" class.urgent={not @notice.lost.is_empty()}>
+  <article class="notice" class.urgent={is_urgent(plan, listed)}>
     <div>
-      <h2><a href="/groups/{group.id}">{group.name}</a>" changed its plans"</h2>
+      <h2><a href="/groups/{group.id}">{group.name}</a>" has new plans"</h2>
       <small class="muted">
         "Entered by {listed.changed_by}, "
         <RelativeTime at={listed.changed_at} is_past={true}/>
