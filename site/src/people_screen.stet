@@ -71,7 +71,9 @@ view PersonMenu(person: Person, all_groups: List<Group>, my_role: Role) {
   if not person.may_change { return }
   <menus.Menu class="ghost icon small" aria-label="Change {person.email}">
     view label() { <Icon name={icons.ellipsis}/> }
-    if person.role is :contact { <GroupChoices person={person} all_groups={all_groups}/> }
+    if person.role is :contact or person.group_id is not none {
+      <GroupChoices person={person} all_groups={all_groups}/>
+    }
     for role in Role.all.filter(it => my_role is :admin and it != person.role) key role {
       <menus.MenuItem on.click={await Server.people.set_role(person.id, role)}>
         "Make {role.name}"
