@@ -4,6 +4,9 @@ import ../share/days { Day, march }
 import ./account { signed_in }
 import ./main { play }
 import ./people { invited }
+import ./places { add_place }
+import ./stays { small_library, staying }
+import ./notices
 
 pub fn add_group(librarian: TestClient, name: Str, waiting_since: Day = march(1)) -> Text {
   librarian.send(Server.groups.add(GroupDetails { name, waiting_since: date_of(waiting_since) }))
@@ -46,5 +49,20 @@ test "removing a group leaves its contact with an account and no group" with sce
     expect tab.address() == "/groups"
     expect librarian.send(Server.people.list()).all(person => person.group_id is none)
     expect ann.send(Server.account.me()).name == "ann"
+  })
+}
+
+test "a removed group's movements and notice are erased" with scenarios {
+  play(() => {
+    it = small_library()
+    balesa = add_place(it.librarian, "Balesa")
+    it.ann.send(Server.stays.add(it.galgallo, staying(balesa, 1, 9)))
+    [listed] = it.librarian.send(Server.notices.list()) else never
+    it.librarian.send(
+      Server.groups.remove(Seen.of(it.librarian.send(Server.groups.one(it.galgallo)).group))
+    )
+    it.librarian.send(Server.places.remove(Seen.of(it.librarian.send(Server.places.list())[0])))
+    expect it.librarian.send(Server.notices.settle(Seen.of(listed.notice), none)) fails e
+      and e.kind is :not_found
   })
 }

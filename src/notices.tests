@@ -1,6 +1,8 @@
 import calls { Edit }
 import test_tabs { css }
-import server/scenarios { TestClient, becomes_true, kill, start }
+import server/scenarios { TestClient, becomes_true, kill, start, wait }
+import ../share/days { march }
+import ./account { signed_in }
 import ./main { play }
 import ./plan { busy_library, plan_for }
 import ./stays { Library, StayDetails, stays_of, staying }
@@ -107,5 +109,26 @@ test "a change that costs no visit is folded away" with scenarios, test_tabs {
     expect not tab.is_visible("Dida has new plans")
     tab.click("1 group changed plans without losing a visit")
     expect tab.is_visible("Dida has new plans") and tab.count(css(".lost")) == 0
+  })
+}
+
+test "a notice's suggestion makes up for the lost visit, though another wait is longer"
+    with scenarios {
+  play(() => {
+    it = settled_library()
+    change_didas_stay(it, staying(it.maikona, 10, 90))
+    add_stops(it.librarian, [stopping(it.maikona, 80), stopping(it.maikona, 90)])
+    change_didas_stay(it, staying(it.maikona, 10, 88))
+    [listed] = it.librarian.send(Server.notices.list()) else never
+    expect listed.offers[0].suggestion.stop.day == march(85)
+  })
+}
+
+test "a stop that has passed is no longer called lost" with scenarios {
+  play(() => {
+    it = settled_library()
+    change_didas_stay(it, staying(it.maikona, 14, 30))
+    wait(24h * 11)
+    expect notices_for(signed_in("admin"))[0].lost.is_empty()
   })
 }

@@ -1,4 +1,4 @@
-import calls { Edit }
+import calls { Edit, Seen }
 import test_tabs { css }
 import server/scenarios { TestClient, wait }
 import ../share/days { date_of, march }
@@ -154,5 +154,25 @@ test "pressing the chart plans a stop on that day, or changes the one that's the
     tab.click("Save")
     tab.click("Stop at Kargi, Tue 16 Mar: Galgallo")
     expect tab.is_visible("Change this stop") and tab.value("Day") == "2027-03-16"
+  })
+}
+
+test "groups are ranked by the wait that they face, and not by how long they've waited so far"
+    with scenarios, test_tabs {
+  play(() => {
+    it = small_library()
+    it.ann.send(Server.stays.add(it.galgallo, staying(it.korr, 1, 30)))
+    add_stops(it.librarian, [stopping(it.korr, 1), stopping(it.korr, 16)])
+    tab = it.librarian.open_tab("/plan")
+    expect tab.texts(css(".waits strong")) == ["20+ days", "15 days"]
+    expect tab.texts(css(".coming .date-tile small")) == ["Today", "Tue"]
+
+    // Dida has waited 5 of its 20 days.
+    expect tab.attribute(css(".waits li:first-child .waited"), "style")?.contains("25%") == true
+    expect tab.attribute(css(".waits li:first-child .to-come"), "style")?.contains("75%") == true
+
+    it.librarian.send(Server.stops.remove(Seen.of(plan_for(it.librarian).stops[0])))
+    add_stops(it.librarian, [stopping(it.korr, 2), stopping(it.korr, 18)])
+    expect waits_in(plan_for(it.librarian)) == ["Dida 22", "Galgallo 21 14 2 0"]
   })
 }

@@ -37,10 +37,10 @@ test "a contact who has no visit is told so, and sees one as soon as it's planne
   play(() => {
     it = small_library()
     it.ann.send(Server.stays.add(it.galgallo, staying(it.korr, -10, 9)))
-    add_stops(it.librarian, [stopping(it.korr, -2)])
+    add_stops(it.librarian, [stopping(it.korr, -12), stopping(it.korr, -2)])
     tab = it.ann.open_tab("/")
     expect tab.texts(css(".next-visit h2")) == ["No visit is planned yet"]
-    expect tab.has_text(css(".next-visit"), "3 days")
+    expect tab.has_text(css(".next-visit"), "3 days") and tab.count(css(".near-miss")) == 0
     add_stops(it.librarian, [stopping(it.korr, 1)])
     expect becomes_true(15s, () => tab.is_visible("Today, at Korr"))
   })

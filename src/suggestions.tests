@@ -3,7 +3,7 @@ import server/scenarios { wait }
 import ./main { play }
 import ./plan { plan_for }
 import ./stays { small_library, staying }
-import ./stops { add_stops, stopping }
+import ./stops { StopDetails, add_stops, stopping }
 
 test "a librarian accepts a stop that's suggested on a group's screen" with scenarios, test_tabs {
   play(() => {
@@ -42,5 +42,17 @@ test "a stop isn't moved if another group has come to rely on it since the sugge
     accepting = Server.suggestions.accept(it.galgallo, offer.suggestion)
     expect it.librarian.send(accepting) fails e and e.kind is :invalid
     expect it.ann.send(accepting) fails e and e.kind is :forbidden
+  })
+}
+
+test "a stop that's moved by a suggestion keeps its note" with scenarios {
+  play(() => {
+    it = small_library()
+    add_stops(it.librarian, [StopDetails { ..stopping(it.korr, 5), note: "Bring atlases" }])
+    it.ann.send(Server.stays.add(it.galgallo, staying(it.kargi, 6, 6)))
+    [offer] = it.librarian.send(Server.suggestions.for_group(it.galgallo)) else never
+    it.librarian.send(Server.suggestions.accept(it.galgallo, offer.suggestion))
+    [stop] = plan_for(it.librarian).stops else never
+    expect stop.place_id == it.kargi and stop.note == "Bring atlases"
   })
 }
