@@ -30,4 +30,5 @@ The plan:
 - A wait is the number of days from one visit to the next, and a visit today counts as made. A group's first wait runs from the day that the librarian gives as "Waiting since".
 - After a group's last planned visit, its wait is counted to the plan's last stop, and is shown with a +. Groups are ranked by their longest wait, of the one that they're in and those to come.
 - A suggestion adds a stop, or moves one that's next to it, from tomorrow on. It aims at the middle of the wait that lost a visit, or else of the longest, and is never within three days of another visit to that group. It doesn't move a fixed stop. Its walk begins no earlier than today, from the last stop that was made.
-- A group has one notice, which gathers its changes until a librarian clears it or accepts a stop from it. It goes by itself if the changes are undone and no stop is left without the group.
+- A group has one notice, which gathers its changes until a librarian clears it or accepts a stop from it. One that costs no visit is folded away, unless the group has no visit planned. It goes by itself if the changes are undone and no stop is left without the group.
+- An admin can load a sample into an empty library, and remove it while it has no other places or groups.
