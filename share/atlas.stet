@@ -5,7 +5,11 @@ pub type WalkDays = Int where 1 <= it <= 30, "Enter a number of days from 1 to 3
 // The ends are places' ids. A walk takes as long in either direction.
 pub data Walk { from: Text, to: Text, days: WalkDays }
 
-pub fn Walk.reversed(self) -> Walk { Walk { from: @to, to: @from, days: @days } }
+pub fn Walk.reversed(self) -> Walk {
+  claim result.from == @to and result.to == @from and result.days == @days
+
+  Walk { from: @to, to: @from, days: @days }
+}
 
 // Walks that follow on from one another. The way from a place to itself has none.
 pub data Way { steps: List<Walk> = [] }

@@ -97,6 +97,20 @@ pub fn State.route(self) -> List<Stop> {
 }
 
 pub fn State.rushed_leg(self, earlier: [Stop], today: Day) -> Leg? {
+  // The rule and the mutations both call this, so only a claim would notice a mistake in it.
+  spec saved = @stops.entries()
+  claim if result is none {
+    every i in 1..saved.size {
+      ((left_on, from), (due_on, to)) = (saved[i - 1], saved[i])
+      is_new = not earlier.any(it => it.day == left_on and it.place_id == from.place_id)
+        or not earlier.any(it => it.day == due_on and it.place_id == to.place_id)
+      if due_on >= today or is_new {
+        Atlas(@recorded_walks()).way(from.place_id, to.place_id) is some(way)
+          and left_on + way.days() < due_on
+      }
+    }
+  }
+
   route.rushed_leg(@route(), earlier, Atlas(@recorded_walks()), today)
 }
 
