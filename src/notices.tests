@@ -107,7 +107,7 @@ test "a change that costs no visit is folded away" with scenarios, test_tabs {
     change_didas_stay(it, staying(it.maikona, 11, 30))
     tab = it.librarian.open_tab("/plan")
     expect not tab.is_visible("Dida has new plans")
-    tab.click("1 group changed plans without losing a visit")
+    tab.click("Less urgent: new plans from 1 group")
     expect tab.is_visible("Dida has new plans") and tab.count(css(".lost")) == 0
   })
 }

@@ -21,7 +21,7 @@ pub view Notices(plan: Plan, changes: List<ListedNotice>) {
     if not @quiet.is_empty() {
       <details>
         <summary>
-          "{@quiet.size.with_noun("group", "groups")} changed plans without losing a visit"
+          "Less urgent: new plans from {@quiet.size.with_noun("group", "groups")}"
         </summary>
         <div class="stack">
           for listed in @quiet key listed.notice.group_id {
