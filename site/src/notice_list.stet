@@ -20,9 +20,7 @@ pub view Notices(plan: Plan, changes: List<ListedNotice>) {
     }
     if not @quiet.is_empty() {
       <details>
-        <summary>
-          "Less urgent: new plans from {@quiet.size.with_noun("group", "groups")}"
-        </summary>
+        <summary>"Less urgent: new plans from {@quiet.size.with_noun("group", "groups")}"</summary>
         <div class="stack">
           for listed in @quiet key listed.notice.group_id {
             <NoticeCard plan={plan} listed={listed}/>
