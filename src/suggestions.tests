@@ -1,8 +1,11 @@
-import test_tabs { css }
+import calls { Seen }
+import test_tabs { BrowserTab, css }
 import server/scenarios { wait }
+import ../share/days { march }
 import ./main { play }
+import ./notices { Notice }
 import ./plan { plan_for }
-import ./stays { small_library, staying }
+import ./stays { Library, small_library, staying }
 import ./stops { StopDetails, add_stops, stopping }
 
 test "a librarian accepts a stop that's suggested on a group's screen" with scenarios, test_tabs {
@@ -54,5 +57,121 @@ test "a stop that's moved by a suggestion keeps its note" with scenarios {
     it.librarian.send(Server.suggestions.accept(it.galgallo, offer.suggestion))
     [stop] = plan_for(it.librarian).stops else never
     expect stop.place_id == it.kargi and stop.note == "Bring atlases"
+  })
+}
+
+// The only stop is at Korr, and Galgallo is there from `first` to `last`.
+fn korr_library(stop_day: Int, first: Int, last: Int) -> Library {
+  it = small_library()
+  add_stops(it.librarian, [stopping(it.korr, stop_day)])
+  it.ann.send(Server.stays.add(it.galgallo, staying(it.korr, first, last)))
+  it
+}
+
+// Dida is there from 1 March to 29 April.
+fn settle_dida_at_korr(it: Library) {
+  it.bo.send(Server.stays.add(it.dida, staying(it.korr, 1, 60)))
+}
+
+// Suggestions are shown on a group's own screen, and with its notice on the plan.
+type Screen = group | plan
+
+fn open_suggestions(it: Library, screen: Screen) -> BrowserTab {
+  it.librarian.open_tab(if screen == :group { "/groups/{it.galgallo}" } else { "/plan" })
+}
+
+// Returns each suggestion's title, and then its effect. This leaves out a notice that's folded
+// away.
+fn offered(tab: BrowserTab) -> List<Text> {
+  tab.texts(css(":is(section, .urgent > div) > .offers :is(strong, small)"))
+}
+
+fn visit_days(it: Library, group_id: Str) -> List<Int> {
+  it.librarian.send(Server.stays.of_group(group_id)).library.visits
+    .map(visit => visit.day - march(0))
+}
+
+test "a new stop is suggested, and not a move that puts off another group's books for weeks"
+    with scenarios, test_tabs {
+  play(() => {
+    it = korr_library(3, 25, 31)
+    settle_dida_at_korr(it)
+    tab = open_suggestions(it, each(Screen.group, Screen.plan))
+    expect offered(tab) == [
+      "Add a stop at Korr on Thu 25 Mar",
+      "Books after 44 days, counting from 9 Feb. Also meets Dida.",
+    ]
+
+    tab.click("Add a stop at Korr on Thu 25 Mar")
+    expect visit_days(it, it.dida) == [3, 25]
+  })
+}
+
+test "no move is suggested that shifts a visit by four days or more, later or earlier"
+    with scenarios, test_tabs {
+  (stop_day, first, last, title) = each(
+    (3, 7, 12, "Add a stop at Korr on Sun 7 Mar"),
+    (20, 5, 8, "Add a stop at Korr on Fri 5 Mar"),
+    (20, 16, 16, "Add a stop at Korr on Tue 16 Mar"),
+  )
+
+  play(() => {
+    it = korr_library(stop_day, first, last)
+    settle_dida_at_korr(it)
+    expect open_suggestions(it, :group).texts(css(".offers strong")) == [title]
+  })
+}
+
+test "a stop that meets nobody is moved any number of days" with scenarios, test_tabs {
+  play(() => {
+    it = korr_library(3, 25, 31)
+    tab = open_suggestions(it, each(Screen.group, Screen.plan))
+    expect offered(tab)[..2] == [
+      "Move the 3 Mar stop at Korr to Korr on Thu 25 Mar",
+      "Books after 44 days, counting from 9 Feb.",
+    ]
+
+    tab.click("Move the 3 Mar stop at Korr to Korr on Thu 25 Mar")
+    expect plan_for(it.librarian).stops.map(stop => stop.day) == [march(25)]
+  })
+}
+
+// Accepts Galgallo's first suggestion as it was before `change`, which has to be refused.
+fn expect_refused_after(it: Library, screen: Screen, change: fn()) {
+  [shown] = it.librarian.send(Server.notices.list()) else never
+  suggestion = copy shown.offers[0].suggestion
+  expect suggestion.replaces is not none
+  change()
+  (stops_before, notices_before) =
+    (plan_for(it.librarian).stops, it.librarian.send(Server.notices.list()))
+  expect accept_on(it, screen, shown.notice, suggestion) fails e
+    and e.message == "The plan has changed, and that suggestion no longer fits it."
+  expect plan_for(it.librarian).stops == stops_before
+  expect it.librarian.send(Server.notices.list()) == notices_before
+  expect notices_before.any(listed => listed.notice.group_id == it.galgallo)
+}
+
+fn accept_on(it: Library, screen: Screen, notice: Notice, suggestion: Suggestion) {
+  match screen {
+    :group => it.librarian.send(Server.suggestions.accept(it.galgallo, suggestion))
+    :plan => it.librarian.send(Server.notices.settle(Seen.of(notice), suggestion))
+  }
+}
+
+test "a move is refused if it has since come to shift a visit by more than three days"
+    with scenarios {
+  play(() => {
+    it = korr_library(3, 25, 31)
+    expect_refused_after(it, each(Screen.group, Screen.plan), () => settle_dida_at_korr(it))
+  })
+}
+
+test "a move is refused if it has since come to put off the very group that it's for"
+    with scenarios {
+  play(() => {
+    it = korr_library(3, 25, 31)
+    expect_refused_after(it, :group, () => {
+      it.ann.send(Server.stays.add(it.galgallo, staying(it.korr, 2, 4)))
+    })
   })
 }
