@@ -93,12 +93,15 @@ pub fn is_sound(suggestion: Suggestion, plan: Plan, atlas: Atlas, group: Planned
     meets(suggestion.stop, group.itinerary) and suggestion.stop.day > plan.today
   }
 
-  // Nobody loses a visit, and a stop that's fixed or already reached isn't moved.
+  // Nobody loses a visit or has it shifted by more than three days, and a stop that's fixed or
+  // already reached isn't moved.
   claim if result {
     every stop in plan.stops {
       if suggestion.replaces == stop {
         not stop.is_fixed and stop.day > plan.today and every other in plan.groups {
-          if meets(stop, other.itinerary) { meets(suggestion.stop, other.itinerary) }
+          if meets(stop, other.itinerary) {
+            meets(suggestion.stop, other.itinerary) and -3 <= suggestion.stop.day - stop.day <= 3
+          }
         }
       } else {
         stop.day != suggestion.stop.day

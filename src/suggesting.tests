@@ -67,11 +67,7 @@ fn stays_from(moves: [(Spot, Gap)]) -> List<Stay> {
   stays
 }
 
-test "taking any suggestion leaves a route that can be walked, with one more visit and none fewer" (
-  legs: List<(Spot, Gap)>,
-  ours: List<(Spot, Gap)>,
-  theirs: List<(Spot, Gap)>,
-) {
+fn stops_from(legs: [(Spot, Gap)]) -> List<Stop> {
   var stops: List<Stop> = [stop_at("korr", -2)]
   for (spot, rest) in legs[..min(legs.size, 5)] {
     last = copy stops[stops.size - 1]
@@ -79,10 +75,22 @@ test "taking any suggestion leaves a route that can be walked, with one more vis
     stops.push(Stop { day: last.day + walk_days + rest, place_id: spot.name })
   }
 
+  stops
+}
+
+fn after_taking(suggestion: Suggestion, stops: [Stop]) -> List<Stop> {
+  (stops.filter(it => suggestion.replaces != it) + [suggestion.stop]).sorted_by(it => it.day)
+}
+
+test "taking any suggestion leaves a route that can be walked, with one more visit and none fewer" (
+  legs: List<(Spot, Gap)>,
+  ours: List<(Spot, Gap)>,
+  theirs: List<(Spot, Gap)>,
+) {
+  stops = stops_from(legs)
   plan = plan_of(stops, [stays_from(ours), stays_from(theirs)])
   for offer in offers(plan, line_atlas(), plan.groups[0]) {
-    Suggestion { stop, replaces } = offer.suggestion
-    changed = (stops.filter(it => replaces != it) + [stop]).sorted_by(it => it.day)
+    changed = after_taking(offer.suggestion, stops)
     expect route.rushed_leg(changed, [], line_atlas(), plan.today) is none
     gains = plan.groups.map(group => {
       visits.visits_to(group.itinerary, changed).size
@@ -90,5 +98,37 @@ test "taking any suggestion leaves a route that can be walked, with one more vis
     })
 
     expect gains[0] == 1 and gains[1] >= 0
+  }
+}
+
+// Returns the days of the group's visits that are in `stops`, and not in `others`.
+fn visits_only_in(stops: [Stop], others: [Stop], group: PlannedGroup) -> List<Day> {
+  visits.visits_to(group.itinerary, stops).filter(it => not others.has(it)).map(it => it.day)
+}
+
+test "whatever the groups do next, a suggestion that's accepted leaves each visit within three days" (
+  legs: List<(Spot, Gap)>,
+  ours: List<(Spot, Gap)>,
+  theirs: List<(Spot, Gap)>,
+  changed_moves: List<(Spot, Gap)>,
+) {
+  stops = stops_from(legs)
+  shown = plan_of(stops, [stays_from(ours), stays_from(theirs)])
+  later_plans = [
+    copy shown,
+    plan_of(stops, [stays_from(ours), stays_from(changed_moves)]),
+    plan_of(stops, [stays_from(changed_moves), stays_from(theirs)]),
+  ]
+
+  for offer in offers(shown, line_atlas(), shown.groups[0]) {
+    changed = after_taking(offer.suggestion, stops)
+    for plan in later_plans {
+      if not is_sound(offer.suggestion, plan, line_atlas(), plan.groups[0]) { continue }
+      for group in plan.groups {
+        for was in visits_only_in(stops, changed, group) {
+          expect visits_only_in(changed, stops, group).any(day => (day - was).abs() <= 3)
+        }
+      }
+    }
   }
 }
