@@ -17,7 +17,8 @@ The plan:
 - The library is never at two places on one day, and nor is a group.
 - Stops always leave enough days for the walk between them. A change to a stop or to a walk that would break this is refused.
 - When a contact changes their group's plans, the librarian is told, and only a librarian can clear that notice.
-- A suggested stop meets the group that it's for, allows for the walks, and takes no visit away from any group. Nothing changes until a librarian accepts it.
+- A suggested stop meets the group that it's for, and allows for the walks. Nothing changes until a librarian accepts it.
+- No suggestion takes a visit from any group, or shifts one by more than three days, earlier or later. A move that has come to do so since it was shown is refused, and changes nothing.
 - A place isn't removed while a stop, a walk or a group's movements name it.
 
 ## Other rules that a user would notice
@@ -29,6 +30,6 @@ The plan:
 - A stop may be entered for a past day, to record one that was made, and has to allow for the walk too. Lengthening a walk isn't held up by legs that ended before today.
 - A wait is the number of days from one visit to the next, and a visit today counts as made. A group's first wait runs from the day that the librarian gives as "Waiting since".
 - After a group's last planned visit, its wait is counted to the plan's last stop, and is shown with a +. Groups are ranked by their longest wait, of the one that they're in and those to come.
-- A suggestion adds a stop, or moves one that's next to it, from tomorrow on. It aims at the middle of the wait that lost a visit, or else of the longest, and is never within three days of another visit to that group. It doesn't move a fixed stop. Its walk begins no earlier than today, from the last stop that was made.
+- A suggestion adds a stop, or moves one that's next to it, from tomorrow on. It aims at the middle of the wait that lost a visit, or else of the longest, and is never within three days of another visit to that group. It doesn't move a fixed stop, and may move one that meets nobody by any number of days. Its walk begins no earlier than today, from the last stop that was made.
 - A group has one notice, which gathers its changes until a librarian clears it or accepts a stop from it. One that costs no visit is folded away, unless the group has no visit planned. It goes by itself if the changes are undone and no stop is left without the group.
 - An admin can load a sample into an empty library, and remove it while it has no other places or groups.

@@ -14,6 +14,9 @@ pub data Offer { suggestion: Suggestion, wait: Wait, also_meets: List<Text> }
 // Another visit sooner than this would find the last books unread.
 const least_days_apart = 4
 
+// How far a move may shift a group's visit, earlier or later.
+const most_days_shifted = 3
+
 const most_offers = 3
 
 // Returns the best ways to cut one of the group's waits. That's the wait that `lost_day` is in, if
@@ -116,8 +119,11 @@ pub fn is_sound(suggestion: Suggestion, plan: Plan, atlas: Atlas, group: Planned
 }
 
 fn may_move(moved: Stop, to: Stop, plan: Plan) -> Bool {
+  is_near = (to.day - moved.day).abs() <= most_days_shifted
   stops_next_to(to.day, plan.stops).has(moved)
     and moved.day > plan.today
     and not moved.is_fixed
-    and plan.groups.all(group => meets(to, group.itinerary) or not meets(moved, group.itinerary))
+    and plan.groups.all(
+      group => not meets(moved, group.itinerary) or (is_near and meets(to, group.itinerary))
+    )
 }

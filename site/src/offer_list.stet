@@ -9,7 +9,7 @@ import ./place_names { name_in }
 pub view OfferList(offers: List<Offer>, place_names: List<PlaceName>, on.accept: Suggestion) {
   if offers.is_empty() {
     <p class="muted">
-      "No stop to suggest. With the dates that they've given, none fits the walks and cuts a wait without taking another group's visit."
+      "No stop to suggest. With the dates that they've given, none fits the walks and cuts a wait without taking another group's visit, or shifting it too far."
     </p>
   }
   <ul class="offers" tabindex="-1">
