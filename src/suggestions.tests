@@ -2,10 +2,11 @@ import calls { Seen }
 import test_tabs { BrowserTab, css }
 import server/scenarios { wait }
 import ../share/days { march }
+import ./groups { add_group }
 import ./main { play }
 import ./notices { Notice }
 import ./plan { plan_for }
-import ./stays { Library, small_library, staying }
+import ./stays { Library, small_library, stays_of, staying }
 import ./stops { StopDetails, add_stops, stopping }
 
 test "a librarian accepts a stop that's suggested on a group's screen" with scenarios, test_tabs {
@@ -173,5 +174,70 @@ test "a move is refused if it has since come to put off the very group that it's
     expect_refused_after(it, :group, () => {
       it.ann.send(Server.stays.add(it.galgallo, staying(it.korr, 2, 4)))
     })
+  })
+}
+
+test "a move says whose visit it puts off, and still comes before a new stop that meets them too"
+    with scenarios, test_tabs {
+  play(() => {
+    it = korr_library(3, 6, 12)
+    settle_dida_at_korr(it)
+    tab = open_suggestions(it, each(Screen.group, Screen.plan))
+    expect offered(tab) == [
+      "Move the 3 Mar stop at Korr to Korr on Sat 6 Mar",
+      "Books after 25 days, counting from 9 Feb. Dida's visit moves from 3 Mar to 6 Mar.",
+      "Add a stop at Korr on Sat 6 Mar",
+      "Books after 25 days, counting from 9 Feb. Also meets Dida.",
+    ]
+
+    tab.click("Move the 3 Mar stop at Korr to Korr on Sat 6 Mar")
+    expect visit_days(it, it.dida) == [6] and visit_days(it, it.galgallo) == [6]
+  })
+}
+
+test "a move says whose visit it brings forward" with scenarios, test_tabs {
+  play(() => {
+    it = korr_library(20, 17, 17)
+    settle_dida_at_korr(it)
+    expect offered(open_suggestions(it, each(Screen.group, Screen.plan))) == [
+      "Move the 20 Mar stop at Korr to Korr on Wed 17 Mar",
+      "Books after 36 days, counting from 9 Feb. Dida's visit moves from 20 Mar to 17 Mar.",
+      "Add a stop at Korr on Wed 17 Mar",
+      "Books after 36 days, counting from 9 Feb. Also meets Dida.",
+    ]
+  })
+}
+
+test "a move names each group that it shifts, apart from those that gain a visit"
+    with scenarios, test_tabs {
+  play(() => {
+    it = korr_library(3, 6, 12)
+    settle_dida_at_korr(it)
+    for (name, first) in [("Guyo", 4), ("Boru", 3)] {
+      it.librarian.send(Server.stays.add(add_group(it.librarian, name), staying(it.korr, first, 9)))
+    }
+
+    expect open_suggestions(it, :group).texts(css(".offers small")) == [
+      "Books after 25 days, counting from 9 Feb. Boru's visit moves from 3 Mar to 6 Mar. Dida's visit moves from 3 Mar to 6 Mar. Also meets Guyo.",
+      "Books after 25 days, counting from 9 Feb. Also meets Boru and Dida and Guyo.",
+    ]
+  })
+}
+
+test "a move is refused if it has since come to shift a visit that it didn't name" with scenarios {
+  play(() => {
+    it = korr_library(3, 6, 12)
+    expect_refused_after(it, each(Screen.group, Screen.plan), () => settle_dida_at_korr(it))
+  })
+}
+
+test "a move is still accepted if a group that it named has since left" with scenarios {
+  play(() => {
+    it = korr_library(3, 6, 12)
+    settle_dida_at_korr(it)
+    [move, _] = it.librarian.send(Server.suggestions.for_group(it.galgallo)) else never
+    it.bo.send(Server.stays.remove(it.dida, Seen.of(stays_of(it.bo, it.dida)[0].stay)))
+    it.librarian.send(Server.suggestions.accept(it.galgallo, move.suggestion))
+    expect plan_for(it.librarian).stops.map(stop => stop.day) == [march(6)]
   })
 }
