@@ -23,6 +23,7 @@ const most_offers = 3
 // it can be cut, and otherwise the longest that can.
 pub fn offers(plan: Plan, atlas: Atlas, group: PlannedGroup, lost_day: Day? = none) -> List<Offer> {
   claim every offer in result { is_sound(offer.suggestion, plan, atlas, group) }
+  claim every offer in result { names_just_those_who_gain(offer, plan, group) }
 
   for wait in group.waits.sorted_by(wait => (not has_day(wait, lost_day), -wait.days())) {
     sound = proposals(plan, group, wait).filter(it => is_sound(it.suggestion, plan, atlas, group))
@@ -30,6 +31,18 @@ pub fn offers(plan: Plan, atlas: Atlas, group: PlannedGroup, lost_day: Day? = no
   }
 
   []
+}
+
+// A group gains a visit if the new stop meets it, and no stop that met it is given up for that.
+spec fn names_just_those_who_gain(offer: Offer, plan: Plan, group: PlannedGroup) -> Bool {
+  every name: Text {
+    offer.also_meets.has(name) == any other in plan.groups {
+      other.name == name
+        and other.id != group.id
+        and meets(offer.suggestion.stop, other.itinerary)
+        and not (offer.suggestion.replaces is some(moved) and meets(moved, other.itinerary))
+    }
+  }
 }
 
 fn has_day(wait: Wait, day: Day?) -> Bool {

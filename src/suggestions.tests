@@ -1,7 +1,7 @@
 import calls { Seen }
 import test_tabs { BrowserTab, css }
 import server/scenarios { wait }
-import ../share/days { march }
+import ../share/days { day_and_month, march }
 import ./groups { add_group }
 import ./main { play }
 import ./notices { Notice }
@@ -239,5 +239,50 @@ test "a move is still accepted if a group that it named has since left" with sce
     it.bo.send(Server.stays.remove(it.dida, Seen.of(stays_of(it.bo, it.dida)[0].stay)))
     it.librarian.send(Server.suggestions.accept(it.galgallo, move.suggestion))
     expect plan_for(it.librarian).stops.map(stop => stop.day) == [march(6)]
+  })
+}
+
+fn put_dida_at_korr_on(it: Library, days: [Int]) {
+  for listed in stays_of(it.bo, it.dida) {
+    it.bo.send(Server.stays.remove(it.dida, Seen.of(listed.stay)))
+  }
+
+  for day in days {
+    it.bo.send(Server.stays.add(it.dida, staying(it.korr, day, day)))
+  }
+}
+
+// Dida is there on neither day, on one or on both, and may change that before the page has heard.
+test "a press does nothing to another group's visit that the page hadn't said"
+    with scenarios, test_tabs {
+  set_time_limit(5m)
+  (stop_day, wanted_day) = (8, each(5, 10, 12))
+  choices: List<List<Int>> = [[], [stop_day], [wanted_day], [stop_day, wanted_day]]
+  (when_shown, when_pressed) = (each(0..4), each(0..4))
+  play(() => {
+    it = korr_library(stop_day, wanted_day, wanted_day)
+    put_dida_at_korr_on(it, choices[when_shown])
+    tab = open_suggestions(it, :group)
+    [title, effect, ..] = offered(tab) else never
+    tab.set_network(:offline)
+    put_dida_at_korr_on(it, choices[when_pressed])
+    before = visit_days(it, it.dida)
+    tab.click(title)
+    tab.set_network(:ok)
+    wait(20s)
+    after = visit_days(it, it.dida)
+
+    for was in before.filter(day => not after.has(day)) {
+      expect after == [wanted_day] and (wanted_day - was).abs() <= 3
+      (from, to) = (day_and_month(march(was)), day_and_month(march(wanted_day)))
+      expect effect.contains("Dida's visit moves from {from} to {to}.")
+    }
+
+    if when_pressed == when_shown {
+      expect visit_days(it, it.galgallo) == [wanted_day]
+      expect effect.contains("Also meets Dida.") == (after.size > before.size)
+      expect effect.contains("Dida's visit moves")
+        == (after.size == before.size and after != before)
+    }
   })
 }
