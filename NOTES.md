@@ -19,6 +19,7 @@ The plan:
 - When a contact changes their group's plans, the librarian is told, and only a librarian can clear that notice.
 - A suggested stop meets the group that it's for, and allows for the walks. Nothing changes until a librarian accepts it.
 - No suggestion takes a visit from any group, or shifts one by more than three days, earlier or later. A move that has come to do so since it was shown is refused, and changes nothing.
+- A suggestion that shifts a visit says so before it's accepted, naming each such group with the old day and the new. A move that has come to shift a visit that it didn't name is refused too, however small the shift.
 - A place isn't removed while a stop, a walk or a group's movements name it.
 
 ## Other rules that a user would notice
@@ -31,5 +32,6 @@ The plan:
 - A wait is the number of days from one visit to the next, and a visit today counts as made. A group's first wait runs from the day that the librarian gives as "Waiting since".
 - After a group's last planned visit, its wait is counted to the plan's last stop, and is shown with a +. Groups are ranked by their longest wait, of the one that they're in and those to come.
 - A suggestion adds a stop, or moves one that's next to it, from tomorrow on. It aims at the middle of the wait that lost a visit, or else of the longest, and is never within three days of another visit to that group. It doesn't move a fixed stop, and may move one that meets nobody by any number of days. Its walk begins no earlier than today, from the last stop that was made.
+- A suggestion's "Also meets" names only the groups that gain a visit. Of two suggestions that cut a wait equally, the one whose stop meets more groups comes first, whether they gain a visit or have one shifted, and then a move before a new stop.
 - A group has one notice, which gathers its changes until a librarian clears it or accepts a stop from it. One that costs no visit is folded away, unless the group has no visit planned. It goes by itself if the changes are undone and no stop is left without the group.
 - An admin can load a sample into an empty library, and remove it while it has no other places or groups.

@@ -27,7 +27,8 @@ Open http://127.0.0.1:8081 and sign in. An empty library offers a sample season 
 | Contacts change only their own group's movements | For every mutation. Only a librarian changes places, walks, groups, stops, or who speaks for a group | |
 | Contacts see only their own group's movements | A pass to read them goes only to that group's contacts and to librarians, and the compiler checks that no query reads them without one | That no reply gives them away by other means, and which stops a contact is told of |
 | Librarians hear of each change | A contact's change always leaves a notice, which no contact can remove | What the notice says |
-| A suggestion does no harm | It meets its group on a day after today. It moves no fixed stop, and every group that a moved stop met is still met, within three days of the old day | That a suggestion is found, that it's the best, and that the one that's accepted is what's saved |
+| A suggestion does no harm | It meets its group on a day after today. It moves no fixed stop, and every group that a moved stop met is still met, within three days of the old day | That a suggestion is found, that it's the best, that it's checked again when it's accepted, and that it's then what's saved |
+| A suggestion says what it does to other groups | It lists just the groups whose visit it shifts, and its "Also meets" has just the other groups that gain a visit | The words and days that the page shows, and that a move is refused once it would shift a group that it didn't list |
 
 Two more rules are checked on every change: a group is never at two places on one day, and a place that's in use isn't removed. The proofs take the store's and the sign-in library's word for what they do.
 

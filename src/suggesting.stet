@@ -5,10 +5,14 @@ import ../share/route { Stop }
 import ../share/visits { Wait, meets }
 import ./plan { Plan, PlannedGroup }
 
-// A stop to add. If it `replaces` another, that one is moved here.
-pub data Suggestion { stop: Stop, replaces: Stop? = none }
+// A stop to add. If it `replaces` another, that one is moved here, and `shifts` has the groups
+// whose visit moves with it. Accepting a suggestion agrees to shift those, and no others.
+pub data Suggestion { stop: Stop, replaces: Stop? = none, shifts: List<ShiftedGroup> = [] }
 
-// `wait` is the one that the suggested stop would cut short.
+pub data ShiftedGroup { id: Text, name: Text }
+
+// `wait` is the one that the suggested stop would cut short. `also_meets` names the other groups
+// that would gain a visit.
 pub data Offer { suggestion: Suggestion, wait: Wait, also_meets: List<Text> }
 
 // Another visit sooner than this would find the last books unread.
@@ -24,6 +28,7 @@ const most_offers = 3
 pub fn offers(plan: Plan, atlas: Atlas, group: PlannedGroup, lost_day: Day? = none) -> List<Offer> {
   claim every offer in result { is_sound(offer.suggestion, plan, atlas, group) }
   claim every offer in result { names_just_those_who_gain(offer, plan, group) }
+  claim every offer in result { names_only_real_shifts(offer.suggestion, plan) }
 
   for wait in group.waits.sorted_by(wait => (not has_day(wait, lost_day), -wait.days())) {
     sound = proposals(plan, group, wait).filter(it => is_sound(it.suggestion, plan, atlas, group))
@@ -45,12 +50,24 @@ spec fn names_just_those_who_gain(offer: Offer, plan: Plan, group: PlannedGroup)
   }
 }
 
+// `is_sound` claims the converse, that no shift is left out.
+spec fn names_only_real_shifts(suggestion: Suggestion, plan: Plan) -> Bool {
+  every shifted in suggestion.shifts {
+    suggestion.replaces is some(moved) and any other in plan.groups {
+      (other.id, other.name) == (shifted.id, shifted.name) and meets(moved, other.itinerary)
+    }
+  }
+}
+
 fn has_day(wait: Wait, day: Day?) -> Bool {
   day is some(it) and wait.from < it and (it < wait.until or wait.is_open)
 }
 
 // Tries each day of the wait, as a new stop, and in place of each of the stops next to it.
 fn proposals(plan: Plan, group: PlannedGroup, wait: Wait) -> List<Offer> {
+  claim every offer in result { names_just_those_who_gain(offer, plan, group) }
+  claim every offer in result { names_only_real_shifts(offer.suggestion, plan) }
+
   var found = List<Offer>()
   own_visits = visits.visits_to(group.itinerary, plan.stops)
   last_day = if wait.is_open { plan.today + days_ahead } else { wait.until - 1 }
@@ -58,16 +75,32 @@ fn proposals(plan: Plan, group: PlannedGroup, wait: Wait) -> List<Offer> {
     stay = group.itinerary.stay_on(day) else continue
     if own_visits.any(visit => (visit.day - day).abs() < least_days_apart) { continue }
     stop = Stop { day, place_id: stay.place_id }
-    others_met = plan.groups.filter(other => other.id != group.id and meets(stop, other.itinerary))
-    also_meets = others_met.map(other => other.name).sorted()
-    found.push(Offer { suggestion: Suggestion { stop }, wait, also_meets })
+    found.push(offer_of(stop, none, wait, plan, group))
     for moved in stops_next_to(day, plan.stops) {
       if own_visits.has(moved) { continue }
-      found.push(Offer { suggestion: Suggestion { stop, replaces: moved }, wait, also_meets })
+      found.push(offer_of(stop, moved, wait, plan, group))
     }
   }
 
   found
+}
+
+fn offer_of(stop: Stop, replaces: Stop?, wait: Wait, plan: Plan, group: PlannedGroup) -> Offer {
+  claim names_just_those_who_gain(result, plan, group)
+  claim names_only_real_shifts(result.suggestion, plan)
+
+  var shifts = List<ShiftedGroup>(), also_meets = List<Text>()
+  for other in plan.groups {
+    if other.id == group.id or not meets(stop, other.itinerary) { continue }
+    if replaces is some(moved) and meets(moved, other.itinerary) {
+      shifts.push(ShiftedGroup { id: other.id, name: other.name })
+    } else {
+      also_meets.push(other.name)
+    }
+  }
+
+  shifts.sort_by(shifted => shifted.name[..])
+  Offer { suggestion: Suggestion { stop, replaces, shifts }, wait, also_meets: also_meets.sorted() }
 }
 
 // These are the stops that could move to this day without passing another.
@@ -92,11 +125,12 @@ fn best_of(candidates: [Offer]) -> List<Offer> {
 }
 
 // Lower is better. What matters most is the longer of the two waits that the stop leaves. A move
-// comes before a new stop, since it drops a stop that nobody needs.
+// comes before a new stop that meets as many groups, since it makes the route no longer.
 fn rank(offer: Offer) -> (Int, Int, Bool, Int) {
   day = offer.suggestion.stop.day
   longer_part = max(day - offer.wait.from, offer.wait.until - day)
-  (longer_part, -offer.also_meets.size, offer.suggestion.replaces is none, day)
+  others_met = offer.also_meets.size + offer.suggestion.shifts.size
+  (longer_part, -others_met, offer.suggestion.replaces is none, day)
 }
 
 fn are_alike(one: Suggestion, other: Suggestion) -> Bool {
@@ -109,14 +143,16 @@ pub fn is_sound(suggestion: Suggestion, plan: Plan, atlas: Atlas, group: Planned
     meets(suggestion.stop, group.itinerary) and suggestion.stop.day > plan.today
   }
 
-  // Nobody loses a visit or has it shifted by more than three days, and a stop that's fixed or
-  // already reached isn't moved.
+  // Nobody loses a visit, or has it shifted by more than three days or without being named. A stop
+  // that's fixed or already reached isn't moved.
   claim if result {
     every stop in plan.stops {
       if suggestion.replaces == stop {
         not stop.is_fixed and stop.day > plan.today and every other in plan.groups {
           if meets(stop, other.itinerary) {
-            meets(suggestion.stop, other.itinerary) and -3 <= suggestion.stop.day - stop.day <= 3
+            meets(suggestion.stop, other.itinerary)
+              and -3 <= suggestion.stop.day - stop.day <= 3
+              and any shifted in suggestion.shifts { shifted.id == other.id }
           }
         }
       } else {
@@ -125,18 +161,19 @@ pub fn is_sound(suggestion: Suggestion, plan: Plan, atlas: Atlas, group: Planned
     }
   }
 
-  Suggestion { stop, replaces } = suggestion
+  Suggestion { stop, replaces, shifts } = suggestion
   if stop.day > plan.today + days_ahead or not meets(stop, group.itinerary) { return false }
-  if replaces is some(moved) and not may_move(moved, stop, plan) { return false }
+  if replaces is some(moved) and not may_move(moved, stop, shifts, plan) { return false }
   route.has_room_for(stop, plan.stops.filter(other => replaces != other), atlas, plan.today)
 }
 
-fn may_move(moved: Stop, to: Stop, plan: Plan) -> Bool {
+fn may_move(moved: Stop, to: Stop, shifts: [ShiftedGroup], plan: Plan) -> Bool {
   is_near = (to.day - moved.day).abs() <= most_days_shifted
   stops_next_to(to.day, plan.stops).has(moved)
     and moved.day > plan.today
     and not moved.is_fixed
-    and plan.groups.all(
-      group => not meets(moved, group.itinerary) or (is_near and meets(to, group.itinerary))
-    )
+    and plan.groups.all(group => {
+      if not meets(moved, group.itinerary) { return true }
+      is_near and meets(to, group.itinerary) and shifts.any(shifted => shifted.id == group.id)
+    })
 }

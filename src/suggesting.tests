@@ -18,7 +18,7 @@ fn plan_of(stops: List<Stop>, itineraries: [List<Stay>]) -> Plan {
 
 fn suggested(plan: Plan, lost_day: Day? = none) -> List<Text> {
   offers(plan, line_atlas(), plan.groups[0], lost_day).map(offer => {
-    Suggestion { stop, replaces } = offer.suggestion
+    Suggestion { stop, replaces, .. } = offer.suggestion
     how: Text = if replaces is some(moved) { "move {moved.day - march(0)} to" } else { "add" }
     "{how} {stop.place_id} {stop.day - march(0)}"
   })

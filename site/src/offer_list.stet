@@ -41,10 +41,19 @@ fn title_of(suggestion: Suggestion, place_names: [PlaceName]) -> Text {
 }
 
 fn effect_of(offer: Offer) -> Text {
+  Suggestion { stop, replaces, shifts } = offer.suggestion
   wait = offer.wait
-  var words = "Books after {in_days(offer.suggestion.stop.day - wait.from)}"
+  var words = "Books after {in_days(stop.day - wait.from)}"
   if not wait.is_open { words.add(" instead of {wait.days()}") }
   words.add(", counting from {day_and_month(wait.from)}.")
+  if replaces is some(moved) {
+    for group in shifts {
+      words.add(
+        " {group.name}'s visit moves from {day_and_month(moved.day)} to {day_and_month(stop.day)}."
+      )
+    }
+  }
+
   if not offer.also_meets.is_empty() { words.add(" Also meets {offer.also_meets.join(" and ")}.") }
   words
 }
