@@ -1,19 +1,20 @@
 # Notes
 
 ## Open questions about the spec
-- **May a contact see the library's whole route?** A stop gives away that some group is likely to be there, so the answer here is no. A contact sees only the stops at their own group's places, within a week of its dates. They could still find other stops by entering dates that aren't true.
-- **Is a walking day a whole day?** Here it is, and so is a stop. After a stop on Monday, a two-day walk takes Tuesday and Wednesday, and the next stop can be on Thursday.
-- **Does a past stop count if nobody confirms it?** Here it does, if the dates that are saved put the group there. A librarian removes a stop that wasn't made, and a contact corrects dates that turned out wrong.
+None.
 
 ## Rules that must always hold
 Who may see and do what:
 - A **visitor** sees only the sign-in form. Nobody joins without an invitation.
 - A **contact** speaks for one group. They see and change only that group's movements, and learn nothing of any other group, not even its name. A contact who has no group sees no movements at all.
+- A contact is told only of stops at their own group's places, within a week of its dates there, since a stop gives away that some group is likely to be there.
 - A **librarian** sees every group, and may enter movements for one, as when its contact phones. Only a librarian changes the places, the walks, the groups, who speaks for each, and the stops.
 - An **admin** is a librarian who also gives out roles.
 
 The plan:
 - A visit counts only when the library and the group are at the same place on the same day.
+- A past stop counts unless a librarian removes it. Nobody has to confirm it, and it's a visit to each group whose saved dates put it there.
+- Stops and walking days are whole days. After a stop on Monday, a two-day walk takes Tuesday and Wednesday, and the next stop can be on Thursday.
 - The library is never at two places on one day, and nor is a group.
 - Stops always leave enough days for the walk between them. A change to a stop or to a walk that would break this is refused.
 - When a contact changes their group's plans, the librarian is told, and only a librarian can clear that notice.

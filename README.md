@@ -6,7 +6,9 @@ A route planner for a library that carries books by camel to herding families in
 - **Librarians** record the places and the walking days between them, and plan the stops. One chart draws the route across every group's stays, and a list ranks who would wait longest for books. When a group's plans change, the plan says which visits are lost and suggests a stop to add or move.
 - **Admins** are librarians who also give out roles. Any admin can demote or disable another.
 
-NOTES.md has the rules, and the questions that the brief leaves open.
+A contact is told only of stops at their own group's places, within a week of its dates. The app can't tell whether those dates are true, so a contact who enters false dates can find other stops, and from those guess where other groups will be.
+
+NOTES.md has the rules.
 
 ## Starting it
 
@@ -25,7 +27,8 @@ Open http://127.0.0.1:8081 and sign in. An empty library offers a sample season 
 | Stops allow for the walk | No mutation saves stops or walks that leave too few days for a chain of recorded walks. That leaves out a leg that ended before today, unless one of its stops is new | That the quickest chain is found, so that no possible stop is refused. Which day is today |
 | A visit needs the same place and day | A group's visits are just the stops that have the place of one of its stays, and a day within it | The lengths of the waits, the ranking, and all that the page draws |
 | Contacts change only their own group's movements | For every mutation. Only a librarian changes places, walks, groups, stops, or who speaks for a group | |
-| Contacts see only their own group's movements | A pass to read them goes only to that group's contacts and to librarians, and the compiler checks that no query reads them without one | That no reply gives them away by other means, and which stops a contact is told of |
+| Contacts see only their own group's movements | A pass to read them goes only to that group's contacts and to librarians, and the compiler checks that no query reads them without one | That no reply gives them away by other means |
+| Contacts are told only of stops near their own stays | Each visit or near miss that's listed for a group is at the place of one of its stays, within a week of that stay | That none is left out, and that no reply gives away another stop |
 | Librarians hear of each change | A contact's change always leaves a notice, which no contact can remove | What the notice says |
 | A suggestion does no harm | It meets its group on a day after today. It moves no fixed stop, and every group that a moved stop met is still met, within three days of the old day | That a suggestion is found, that it's the best, that it's checked again when it's accepted, and that it's then what's saved |
 | A suggestion says what it does to other groups | It lists just the groups whose visit it shifts, and its "Also meets" has just the other groups that gain a visit | The words and days that the page shows, and that a move is refused once it would shift a group that it didn't list |

@@ -12,12 +12,21 @@ pub data NearMiss { key day: Day, place_id: Text }
 pub data Sightings { waiting_since: Day, visits: List<Visit>, near_misses: List<NearMiss> }
 
 pub fn of(itinerary: Itinerary, waiting_since: Day, stops: [Stop], today: Day) -> Sightings {
+  claim every visit in result.visits { is_near_a_stay(visit.day, visit.place_id, itinerary) }
+  claim every miss in result.near_misses { is_near_a_stay(miss.day, miss.place_id, itinerary) }
+
   met = visits.visits_to(itinerary, stops)
   missed = stops.filter(stop => stop.day >= today and visits.just_misses(stop, itinerary))
   Sightings {
     waiting_since: visits.waits(waiting_since, met.map(stop => stop.day), today, today)[0].from,
     visits: with_waits(met, waiting_since).filter(visit => visit.day >= today - days_back),
     near_misses: missed.map(stop => NearMiss { day: stop.day, place_id: stop.place_id }),
+  }
+}
+
+spec fn is_near_a_stay(day: Day, place_id: Text, itinerary: Itinerary) -> Bool {
+  any stay in itinerary.stays {
+    stay.place_id == place_id and stay.first_day - 7 <= day <= stay.last_day + 7
   }
 }
 

@@ -1,7 +1,9 @@
+import calls { Seen }
 import test_tabs { css }
 import server/scenarios { becomes_true }
+import ../share/days { march }
 import ./main { play }
-import ./plan { busy_library }
+import ./plan { busy_library, plan_for }
 import ./stays { small_library, staying }
 import ./stops { StopDetails, add_stops, stopping }
 
@@ -65,5 +67,16 @@ test "a contact is warned before new dates cost them a visit" with scenarios, te
     expect tab.has_text(css("dialog .alert"), "This would miss the library on Thu 11 Mar.")
     tab.click("Save")
     expect tab.texts(css(".visits strong")) == ["Kargi"]
+  })
+}
+
+test "a past stop counts as a visit until a librarian removes it" with scenarios {
+  play(() => {
+    it = small_library()
+    it.ann.send(Server.stays.add(it.galgallo, staying(it.korr, -10, 9)))
+    add_stops(it.librarian, [stopping(it.korr, -2)])
+    expect it.ann.send(Server.stays.of_group(it.galgallo)).library.waiting_since == march(-2)
+    it.librarian.send(Server.stops.remove(Seen.of(plan_for(it.librarian).stops[0])))
+    expect it.ann.send(Server.stays.of_group(it.galgallo)).library.waiting_since == march(-19)
   })
 }
