@@ -1,11 +1,13 @@
 import server/access_test { Customer }
 import server/scenarios { TestClient, anonymous }
 import server/two_worlds
+import ../share/days { march }
 import ./account { joined, signed_in }
 import ./groups { add_group }
 import ./main { play }
 import ./people { invited }
 import ./places { PlaceDetails }
+import ./plan { plan_for }
 import ./stays { StayDetails, small_library, staying }
 import ./stops { stopping }
 
@@ -73,8 +75,10 @@ fn set_up_users(name: Str) -> Customer {
   expect signed_out.post("/_calls/sign_out", "").status() == 204
   ((clerk, _), (leaver, leaver_id)) =
     (invited("clerk-{name}", :librarian), invited("left-{name}", :librarian))
+  contact = contact_with_a_stay(admin, name)
+  add_last_stop(admin)
   Customer {
-    people: [contact_with_a_stay(admin, name)],
+    people: [contact],
     staff: [copy admin, copy clerk],  // They may see every group's data.
     staff_only: [
       "/_calls/people/*", "/_calls/places/*", "/_calls/walks/*", "/_calls/groups/*",
@@ -101,4 +105,13 @@ fn contact_with_a_stay(admin: TestClient, name: Str) -> TestClient {
   (contact, _) = invited(name, group_id: group_id)
   contact.send(Server.stays.add(group_id, StayDetails { ..staying(place_id, 1, 9), note: name }))
   contact
+}
+
+// The search for requests may not find a stop that fits the route. This one needs no walk, and is
+// long after the stays, so that neither group is told of it.
+fn add_last_stop(admin: TestClient) {
+  plan = plan_for(admin)
+  place_id = plan.stops.last()?.place_id else plan.place_names[0].id
+  last_day = max(plan.stops.last()?.day else 0, march(100))
+  admin.send(Server.stops.add(stopping(place_id, last_day + 1 - march(0))))
 }
