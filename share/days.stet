@@ -5,7 +5,12 @@ import time { Date }
 pub type Day = time.DayNumber
 
 // Kenya is three hours ahead of UTC all year.
-pub fn today_at(now: Moment) -> Day { time.date(now + 3h).day_number() }
+pub fn today_at(now: Moment) -> Day {
+  spec hours_in_kenya = now.ms().floor_div(3_600_000) + 3
+  claim if 0 <= hours_in_kenya < 24 * 2_000_000 { result == hours_in_kenya / 24 }
+
+  time.date(now + 3h).day_number()
+}
 
 pub fn date_of(day: Day) -> Date { Date.from_day_number(day) }
 

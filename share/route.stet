@@ -1,5 +1,5 @@
 // The library's stops, and the rule that they allow for the walk between them.
-import ./atlas { Atlas, Way }
+import ./atlas { Atlas, Walk, Way }
 import ./days { Day, in_days, short }
 
 // A stop takes a whole day. One that's fixed is never moved by a suggestion.
@@ -12,8 +12,19 @@ pub fn Leg.free_days(self) -> Int { @to.day - @from.day - 1 }
 
 pub fn Leg.way(self, atlas: Atlas) -> Way? { atlas.way(@from.place_id, @to.place_id) }
 
+// Whether any chain of recorded walks gets there in time, for camels that set out on `first_day`.
+// This doesn't go by an Atlas, so it doesn't depend on which way was found.
+pub spec fn can_reach(walks: [Walk], from: Text, first_day: Int, to: Stop) -> Bool {
+  any way: Way {
+    way.leads(walks, from, to.place_id) and first_day + way.days() <= to.day
+  }
+}
+
 pub fn Leg.is_walkable(self, atlas: Atlas) -> Bool {
   claim result == (@way(atlas) is some(way) and @from.day + way.days() < @to.day)
+
+  // No leg that could be walked is refused.
+  claim result == can_reach(atlas.walks, @from.place_id, @from.day + 1, @to)
 
   // The camels are never asked for a walk that nobody has recorded, or to do it any faster.
   claim if result {
@@ -25,10 +36,20 @@ pub fn Leg.is_walkable(self, atlas: Atlas) -> Bool {
   @way(atlas) is some(way) and way.days() <= @free_days()
 }
 
+// Whether each stop can be reached from the one before it, leaving out the legs that are history.
+pub spec fn allow_for_walks(stops: [Stop], earlier: [Stop], walks: [Walk], today: Day) -> Bool {
+  every i in 1..stops.size {
+    (from, to) = (stops[i - 1], stops[i])
+    is_history = to.day < today and is_in(earlier, from) and is_in(earlier, to)
+    is_history or can_reach(walks, from.place_id, from.day + 1, to)
+  }
+}
+
 // Returns the first leg that leaves too little time, after a change from `earlier` to `stops`. A
 // leg that was walked before today is left alone if neither end is new, since a flood that
 // lengthens a walk now doesn't undo last month's journey.
 pub fn rushed_leg(stops: [Stop], earlier: [Stop], atlas: Atlas, today: Day) -> Leg? {
+  claim (result is none) == allow_for_walks(stops, earlier, atlas.walks, today)
   claim (result is none) == every i in 1..stops.size {
     is_history = stops[i].day < today and is_in(earlier, stops[i - 1]) and is_in(earlier, stops[i])
     is_history or Leg { from: stops[i - 1], to: stops[i] }.is_walkable(atlas)

@@ -82,6 +82,9 @@ pub fn State.place_name(self, id: Str) -> Text {
 
 pub fn State.recorded_walks(self) -> List<Walk> {
   claim every walk in result { @walks.row((walk.from, walk.to)) == walk.days }
+  claim every (ends, days) in @walks.entries() {
+    result.has(Walk { from: ends.0, to: ends.1, days })
+  }
 
   @walks.all().to_list().map(((ends, days)) => Walk { from: ends.0, to: ends.1, days })
 }
@@ -90,13 +93,19 @@ pub fn State.recorded_walks(self) -> List<Walk> {
 pub fn State.route(self) -> List<Stop> {
   claim result.size == @stops.entries().size
   claim every i, (day, saved) in @stops.entries() {
-    result[i].day == day and result[i].place_id == saved.place_id
+    result[i] == Stop { day, place_id: saved.place_id, is_fixed: saved.is_fixed, note: saved.note }
   }
 
   @stops.all().to_list().map(((day, saved)) => saved.on(day))
 }
 
+pub spec fn State.allows_for_walks(self, earlier: [Stop], today: Day) -> Bool {
+  route.allow_for_walks(@route(), earlier, @recorded_walks(), today)
+}
+
 pub fn State.rushed_leg(self, earlier: [Stop], today: Day) -> Leg? {
+  claim (result is none) == @allows_for_walks(earlier, today)
+
   // The rule and the mutations both call this, so only a claim would notice a mistake in it.
   spec saved = @stops.entries()
   claim if result is none {

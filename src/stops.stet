@@ -11,6 +11,17 @@ import ./state { Note, State }
 pub data StopDetails { place_id: Text, day: Date, is_fixed: Bool = false, note: Note = "" }
 
 export mutation add(_librarian: Staff, now: Now, edit db: State, details: StopDetails) {
+  // It's refused for its date, its place or a day that's taken, and otherwise only for a walk.
+  spec today = today_at(now)
+  spec day = details.day.day_number()
+  claim if may_enter(old db, details, today) and old db.stops.row(day) is none {
+    succeeds == db.allows_for_walks(old db.route(), today)
+      and has_saved(db, details)
+      and db.stops.differs_only_at(old db.stops, day)
+  } else {
+    fails
+  }
+
   earlier = db.route()
   put(edit db, details, today_at(now))
   check_walks(db, earlier, today_at(now))
@@ -23,13 +34,29 @@ export mutation update(
   day: Day,
   change: Edit<StopDetails>,
 ) -> StopDetails {
-  earlier = db.route()
   Stop { place_id, is_fixed, note, .. } = find(db, day)
   details = change.over(StopDetails { place_id, day: date_of(day), is_fixed, note })
-  db.stops.remove(day)
-  put(edit db, details, today_at(now))
-  check_walks(db, earlier, today_at(now))
+  replace_stop(edit db, day, details, today_at(now))
   details
+}
+
+fn replace_stop(edit db: State, old_day: Day, details: StopDetails, today: Day) {
+  spec day = details.day.day_number()
+  claim if may_enter(old db, details, today) and (day == old_day or old db.stops.row(day) is none) {
+    succeeds == db.allows_for_walks(old db.route(), today)
+      and has_saved(db, details)
+      and every other: Day {
+        other == day
+          or db.stops.row(other) == if other == old_day { none } else { old db.stops.row(other) }
+      }
+  } else {
+    fails
+  }
+
+  earlier = db.route()
+  db.stops.remove(old_day)
+  put(edit db, details, today)
+  check_walks(db, earlier, today)
 }
 
 export mutation remove(_librarian: Staff, now: Now, edit db: State, seen: Seen<Stop>) {
@@ -37,6 +64,17 @@ export mutation remove(_librarian: Staff, now: Now, edit db: State, seen: Seen<S
   seen.check_unchanged(find(db, seen.value.day))
   db.stops.remove(seen.value.day)
   check_walks(db, earlier, today_at(now))
+}
+
+spec fn may_enter(db: State, details: StopDetails, today: Day) -> Bool {
+  today - 90 <= details.day.day_number() <= today + 180
+    and db.places.row(details.place_id) is not none
+}
+
+spec fn has_saved(db: State, details: StopDetails) -> Bool {
+  db.stops.row(details.day.day_number()) is some(saved)
+    and (saved.place_id, saved.is_fixed, saved.note)
+      == (details.place_id, details.is_fixed, details.note)
 }
 
 fn find(db: State, day: Day) -> Stop {
@@ -61,6 +99,8 @@ fn put(edit db: State, details: StopDetails, today: Day) {
 // Ends every change to the stops or the walks. `State.rules` would refuse the change anyway, but
 // this says which stops are too close.
 pub fn check_walks(db: State, earlier: [Stop], today: Day) {
+  claim succeeds == db.allows_for_walks(earlier, today)
+
   leg = db.rushed_leg(earlier, today) else return
   fail calls.invalid(leg.problem(Atlas(db.recorded_walks()), id => db.place_name(id)))
 }
