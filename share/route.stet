@@ -5,6 +5,12 @@ import ./days { Day, in_days, short }
 // A stop takes a whole day. One that's fixed is never moved by a suggestion.
 pub data Stop { key day: Day, place_id: Text, is_fixed: Bool = false, note: Text = "" }
 
+pub spec fn are_in_order(stops: [Stop]) -> Bool {
+  every later in 0..stops.size {
+    every i in 0..later { stops[i].day < stops[later].day }
+  }
+}
+
 // The journey from one stop to the next.
 pub data Leg { from: Stop, to: Stop }
 

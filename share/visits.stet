@@ -18,18 +18,63 @@ pub fn visits_to(itinerary: Itinerary, stops: [Stop]) -> List<Stop> {
     if meets(stop, itinerary) { result.has(stop) }
   }
 
+  claim if route.are_in_order(stops) { route.are_in_order(result) }
+
   stops.filter(stop => meets(stop, itinerary))
+}
+
+pub fn days_met(itinerary: Itinerary, stops: [Stop]) -> List<Day> {
+  claim every day: Day {
+    result.has(day) == any stop in stops { stop.day == day and meets(stop, itinerary) }
+  }
+
+  claim if route.are_in_order(stops) { result.is_sorted() }
+
+  visits_to(itinerary, stops).map(stop => stop.day)
 }
 
 // The time from one visit to the next. An open wait has no visit to end it, so it's counted to the
 // end of the plan, and may well be longer.
 pub data Wait { from: Day, until: Day, is_open: Bool = false }
 
-pub fn Wait.days(self) -> Int { @until - @from }
+pub fn Wait.days(self) -> Int {
+  claim @from + result == @until
+
+  @until - @from
+}
+
+// Only one list of waits fits all of this.
+pub spec fn are_the_waits(
+  found: [Wait],
+  waiting_since: Day,
+  visit_days: [Day],
+  today: Day,
+  plan_end: Day,
+) -> Bool {
+  (some(first), some(last)) = (found.first(), found.last()) else return false
+  latest_visit_begins = first.from >= waiting_since
+    and (first.from == waiting_since or (visit_days.has(first.from) and first.from <= today))
+    and every day in visit_days { day > today or day <= first.from }
+  each_ends_at_the_next_visit = every i in 0..(found.size - 1) {
+    wait = found[i]
+    not wait.is_open
+      and visit_days.has(wait.until)
+      and wait.until > wait.from
+      and found[i + 1].from == wait.until
+      and every day in visit_days { day <= wait.from or day >= wait.until }
+  }
+
+  none_ends_the_last = last.is_open
+    and last.until == max(last.from, plan_end)
+    and every day in visit_days { day <= last.from }
+  latest_visit_begins and each_ends_at_the_next_visit and none_ends_the_last
+}
 
 // Returns the wait that a group is in today, and then each later one. Only the last is open.
-// `visit_days` are in order, and those up to `waiting_since` make no difference.
+// Visits up to `waiting_since` make no difference.
 pub fn waits(waiting_since: Day, visit_days: [Day], today: Day, plan_end: Day) -> List<Wait> {
+  proved require visit_days.is_sorted()
+  claim are_the_waits(result, waiting_since, visit_days, today, plan_end)
   claim result.size >= 1 and result[result.size - 1].is_open
   claim every i in 1..result.size { result[i].from == result[i - 1].until }
 
@@ -38,6 +83,11 @@ pub fn waits(waiting_since: Day, visit_days: [Day], today: Day, plan_end: Day) -
     or (visit_days.has(result[0].from) and result[0].from <= today)
   claim every i in 0..(result.size - 1) {
     not result[i].is_open and visit_days.has(result[i].until)
+  }
+
+  // Nor is one made to look longer, by passing over a visit.
+  claim every wait in result {
+    every day in visit_days { not (wait.from < day < wait.until) }
   }
 
   var found = List<Wait>(), from = waiting_since
@@ -55,6 +105,9 @@ pub fn waits(waiting_since: Day, visit_days: [Day], today: Day, plan_end: Day) -
 pub fn longest(all_waits: [Wait]) -> Wait {
   require not all_waits.is_empty()
   claim all_waits.has(result) and every wait in all_waits { wait.days() <= result.days() }
+  claim every wait in all_waits {
+    if wait.is_open and wait.days() == result.days() { result.is_open }
+  }
 
   all_waits.max_by(wait => 2 * wait.days() + if wait.is_open { 1 } else { 0 }) else never
 }

@@ -30,16 +30,31 @@ pub data PlannedGroup {
 }
 
 export query whole(librarian: Staff, now: Now, db: State) -> Plan {
+  claim succeeds and result == build(db, librarian, today_at(now))
+
   build(db, librarian, today_at(now))
 }
 
 pub fn build(db: State, librarian: Staff, today: Day) -> Plan {
+  // Every group is listed once, with the waits that its saved stays and the saved stops give it.
+  claim result.groups.size == db.groups.entries().size
+  claim every (id, _) in db.groups.entries() {
+    any group in result.groups { group.id == id }
+  }
+
+  claim every group in result.groups { is_true_to(group, db, librarian, today) }
+
+  // Nobody is listed below a group that has less to wait.
+  claim every lower in 0..result.groups.size {
+    every higher in 0..lower { waits_as_long(result.groups[higher], result.groups[lower]) }
+  }
+
   stops = db.route()
   plan_end = max(today, stops.last()?.day else today)
   var groups = List<PlannedGroup>()
   for hue, (id, group) in db.groups.all().to_list() {
     whole_itinerary = access.librarians_pass(librarian, id).itinerary(db)
-    visit_days = visits.visits_to(whole_itinerary, stops).map(stop => stop.day)
+    visit_days = visits.days_met(whole_itinerary, stops)
     groups.push(PlannedGroup {
       id,
       name: group.name,
@@ -57,6 +72,26 @@ pub fn build(db: State, librarian: Staff, today: Day) -> Plan {
     stops: recent(stops, today),
     groups,
     is_sample: sample.is_loaded(db),
+  }
+}
+
+spec fn is_true_to(group: PlannedGroup, db: State, librarian: Staff, today: Day) -> Bool {
+  saved = db.groups.row(group.id) else return false
+  (itinerary, stops) = (access.librarians_pass(librarian, group.id).itinerary(db), db.route())
+  plan_end: Day = if stops.last() is some(last) and last.day > today { last.day } else { today }
+  group.name == saved.name
+    and visits.are_the_waits(
+      group.waits,
+      saved.waiting_since,
+      visits.days_met(itinerary, stops),
+      today,
+      plan_end,
+    )
+}
+
+spec fn waits_as_long(group: PlannedGroup, other: PlannedGroup) -> Bool {
+  every wait in other.waits {
+    any own in group.waits { own.days() >= wait.days() }
   }
 }
 

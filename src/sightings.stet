@@ -12,6 +12,7 @@ pub data NearMiss { key day: Day, place_id: Text }
 pub data Sightings { waiting_since: Day, visits: List<Visit>, near_misses: List<NearMiss> }
 
 pub fn of(itinerary: Itinerary, waiting_since: Day, stops: [Stop], today: Day) -> Sightings {
+  proved require route.are_in_order(stops)
   claim every visit in result.visits { is_near_a_stay(visit.day, visit.place_id, itinerary) }
   claim every miss in result.near_misses { is_near_a_stay(miss.day, miss.place_id, itinerary) }
 
