@@ -92,8 +92,28 @@ pub fn legs_around(stop: Stop, others: [Stop]) -> List<Leg> {
   legs
 }
 
+// Whether a new stop has a day to itself, and allows for the walks to and from the stops next to
+// it. No walk begins before today.
+pub spec fn fits_among(stop: Stop, others: [Stop], walks: [Walk], today: Day) -> Bool {
+  stop.day > today and every other in others {
+    if other.day < stop.day {
+      has_stop_between(others, other.day, stop.day)
+        or can_reach(walks, other.place_id, max(other.day + 1, today), stop)
+    } else {
+      has_stop_between(others, stop.day, other.day)
+        or (other.day > stop.day and can_reach(walks, stop.place_id, stop.day + 1, other))
+    }
+  }
+}
+
+pub spec fn has_stop_between(stops: [Stop], first: Day, last: Day) -> Bool {
+  any stop in stops { first < stop.day < last }
+}
+
 // Whether the camels could still fit this stop in among `others`, from tomorrow on.
 pub fn has_room_for(stop: Stop, others: [Stop], atlas: Atlas, today: Day) -> Bool {
+  claim if are_in_order(others) { result == fits_among(stop, others, atlas.walks, today) }
+
   stop.day > today
     and not others.any(other => other.day == stop.day)
     and legs_around(stop, others).all(leg => leg.not_before(today).is_walkable(atlas))

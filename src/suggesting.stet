@@ -1,5 +1,5 @@
 // Looks for a stop that would cut a group's wait. The search only proposes, and `is_sound` decides.
-import ../share/atlas { Atlas }
+import ../share/atlas { Atlas, Walk }
 import ../share/days { Day, days_ahead }
 import ../share/route { Stop }
 import ../share/visits { Wait, meets }
@@ -8,6 +8,11 @@ import ./plan { Plan, PlannedGroup }
 // A stop to add. If it `replaces` another, that one is moved here, and `shifts` has the groups
 // whose visit moves with it. Accepting a suggestion agrees to shift those, and no others.
 pub data Suggestion { stop: Stop, replaces: Stop? = none, shifts: List<ShiftedGroup> = [] }
+
+// The stop that it would replace isn't in its way.
+pub spec fn Suggestion.allows_for_walks(self, stops: [Stop], walks: [Walk], today: Day) -> Bool {
+  route.fits_among(@stop, stops.filter(other => @replaces != other), walks, today)
+}
 
 pub data ShiftedGroup { id: Text, name: Text }
 
@@ -27,6 +32,10 @@ const most_offers = 3
 // it can be cut, and otherwise the longest that can.
 pub fn offers(plan: Plan, atlas: Atlas, group: PlannedGroup, lost_day: Day? = none) -> List<Offer> {
   claim every offer in result { is_sound(offer.suggestion, plan, atlas, group) }
+  claim every offer in result {
+    group.waits.has(offer.wait) and cuts(offer.wait, offer.suggestion, plan, group)
+  }
+
   claim every offer in result { names_just_those_who_gain(offer, plan, group) }
   claim every offer in result { names_only_real_shifts(offer.suggestion, plan) }
 
@@ -36,6 +45,17 @@ pub fn offers(plan: Plan, atlas: Atlas, group: PlannedGroup, lost_day: Day? = no
   }
 
   []
+}
+
+// The stop is within the wait, and over three days from each of the group's visits, and replaces
+// none of them.
+spec fn cuts(wait: Wait, suggestion: Suggestion, plan: Plan, group: PlannedGroup) -> Bool {
+  day = suggestion.stop.day
+  wait.from < day and (wait.is_open or day < wait.until) and every visit in plan.stops {
+    if meets(visit, group.itinerary) {
+      (visit.day - day).abs() > 3 and suggestion.replaces != visit
+    }
+  }
 }
 
 // A group gains a visit if the new stop meets it, and no stop that met it is given up for that.
@@ -65,6 +85,10 @@ fn has_day(wait: Wait, day: Day?) -> Bool {
 
 // Tries each day of the wait, as a new stop, and in place of each of the stops next to it.
 fn proposals(plan: Plan, group: PlannedGroup, wait: Wait) -> List<Offer> {
+  claim every offer in result {
+    offer.wait == wait and cuts(wait, offer.suggestion, plan, group)
+  }
+
   claim every offer in result { names_just_those_who_gain(offer, plan, group) }
   claim every offer in result { names_only_real_shifts(offer.suggestion, plan) }
 
@@ -72,6 +96,10 @@ fn proposals(plan: Plan, group: PlannedGroup, wait: Wait) -> List<Offer> {
   own_visits = visits.visits_to(group.itinerary, plan.stops)
   last_day = if wait.is_open { plan.today + days_ahead } else { wait.until - 1 }
   for day in (max(plan.today, wait.from) + 1)..=last_day {
+    invariant every offer in found {
+      offer.wait == wait and cuts(wait, offer.suggestion, plan, group)
+    }
+
     stay = group.itinerary.stay_on(day) else continue
     if own_visits.any(visit => (visit.day - day).abs() < least_days_apart) { continue }
     stop = Stop { day, place_id: stay.place_id }
@@ -86,6 +114,7 @@ fn proposals(plan: Plan, group: PlannedGroup, wait: Wait) -> List<Offer> {
 }
 
 fn offer_of(stop: Stop, replaces: Stop?, wait: Wait, plan: Plan, group: PlannedGroup) -> Offer {
+  claim (result.suggestion.stop, result.suggestion.replaces, result.wait) == (stop, replaces, wait)
   claim names_just_those_who_gain(result, plan, group)
   claim names_only_real_shifts(result.suggestion, plan)
 
@@ -141,6 +170,10 @@ fn are_alike(one: Suggestion, other: Suggestion) -> Bool {
 pub fn is_sound(suggestion: Suggestion, plan: Plan, atlas: Atlas, group: PlannedGroup) -> Bool {
   claim if result {
     meets(suggestion.stop, group.itinerary) and suggestion.stop.day > plan.today
+  }
+
+  claim if result and route.are_in_order(plan.stops) {
+    suggestion.allows_for_walks(plan.stops, atlas.walks, plan.today)
   }
 
   // Nobody loses a visit, or has it shifted by more than three days or without being named. A stop
