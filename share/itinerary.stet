@@ -50,5 +50,7 @@ pub fn Itinerary.without(self, stay_id: Str) -> Itinerary {
 
 // Leaves out the stays that ended before this day.
 pub fn Itinerary.since(self, day: Int) -> Itinerary {
+  claim result.stays == @stays.filter(stay => stay.last_day >= day)
+
   Itinerary { stays: @stays.filter(stay => stay.last_day >= day) }
 }

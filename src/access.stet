@@ -48,11 +48,7 @@ pub fn Pass.group(self, db: State) -> Group {
 }
 
 pub fn Pass.itinerary(self, db: State) -> Itinerary {
-  claim if db.itineraries.row(@reader.owner) is some(row) {
-    row.read(@reader) == result
-  } else {
-    result.stays.is_empty()
-  }
+  claim result == db.itinerary_of(@reader.owner)
 
   stored = db.itineraries.get(@group_id()) else return Itinerary {}
   stored.read(@reader) else panic("a rule keeps each itinerary under its owner's id")

@@ -45,6 +45,14 @@ pub fn save_and_tell(edit db: State, user_id: Str, now: Moment, pass: Pass, chan
 
 // Those that have lost a visit come first, and then whoever would wait longest.
 export query list(librarian: Staff, now: Now, db: State) -> List<ListedNotice> {
+  claim if succeeds {
+    every listed in result {
+      every offer in listed.offers {
+        suggestions.keeps_the_rules(offer.suggestion, db, today_at(now), listed.notice.group_id)
+      }
+    }
+  }
+
   whole = plan.build(db, librarian, today_at(now))
   atlas = Atlas(whole.walks)
   var listed = List<ListedNotice>()
@@ -53,6 +61,7 @@ export query list(librarian: Staff, now: Now, db: State) -> List<ListedNotice> {
     saved = pass.notice(db) else continue
     notice = describe(db, pass, saved, whole.today)
     if notice.changes.is_empty() and notice.lost.is_empty() { continue }
+    proof suggestions.sound_ones_keep_the_rules(whole, atlas, group, db)
     listed.push(ListedNotice {
       notice,
       changed_by: account.name_of(db, saved.changed_by),
@@ -96,6 +105,16 @@ export mutation settle(
   seen: Seen<Notice>,
   suggestion: Suggestion?,
 ) {
+  claim if succeeds {
+    if suggestion is some(it) {
+      suggestions.was_accepted(it, old db, db, today_at(now), seen.value.group_id)
+    } else {
+      identical(db.stops, old db.stops)
+    }
+  }
+
+  claim identical(db, State { ..old db, stops: db.stops, notices: db.notices })
+
   (group_id, today) = (seen.value.group_id, today_at(now))
   pass = access.librarians_pass(librarian, group_id)
   saved = pass.notice(db) else fail calls.not_found("Another librarian has dealt with that change.")

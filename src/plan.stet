@@ -42,12 +42,15 @@ pub fn build(db: State, librarian: Staff, today: Day) -> Plan {
     any group in result.groups { group.id == id }
   }
 
-  claim every group in result.groups { is_true_to(group, db, librarian, today) }
+  claim every group in result.groups { has_true_waits(group, db, today) }
 
   // Nobody is listed below a group that has less to wait.
   claim every lower in 0..result.groups.size {
     every higher in 0..lower { waits_as_long(result.groups[higher], result.groups[lower]) }
   }
+
+  // Nothing that a suggestion depends on is left out.
+  claim result.has_recent_rows(db, today)
 
   stops = db.route()
   plan_end = max(today, stops.last()?.day else today)
@@ -75,9 +78,34 @@ pub fn build(db: State, librarian: Staff, today: Day) -> Plan {
   }
 }
 
-spec fn is_true_to(group: PlannedGroup, db: State, librarian: Staff, today: Day) -> Bool {
+pub spec fn Plan.has_recent_rows(self, db: State, today: Day) -> Bool {
+  @today == today
+    and @walks == db.recorded_walks()
+    and has_recent_stops(@stops, db.route(), today)
+    and (every (id, _) in db.groups.entries() {
+      any group in @groups { group.id == id }
+    })
+    and every group in @groups {
+      db.groups.row(group.id) is not none
+        and has_recent_stays(group.itinerary, db.itinerary_of(group.id), today)
+    }
+}
+
+pub spec fn has_recent_stays(part: Itinerary, itinerary: Itinerary, today: Day) -> Bool {
+  (every stay in part.stays { itinerary.stays.has(stay) })
+    and every stay in itinerary.stays { stay.last_day < today - 90 or part.stays.has(stay) }
+}
+
+pub spec fn has_recent_stops(part: [Stop], stops: [Stop], today: Day) -> Bool {
+  left_out = stops.size - part.size
+  left_out >= 0
+    and part == stops[left_out..]
+    and (left_out == 0 or (part.size > 0 and part[0].day < today - 90))
+}
+
+spec fn has_true_waits(group: PlannedGroup, db: State, today: Day) -> Bool {
   saved = db.groups.row(group.id) else return false
-  (itinerary, stops) = (access.librarians_pass(librarian, group.id).itinerary(db), db.route())
+  (itinerary, stops) = (db.itinerary_of(group.id), db.route())
   plan_end: Day = if stops.last() is some(last) and last.day > today { last.day } else { today }
   group.name == saved.name
     and visits.are_the_waits(
@@ -97,6 +125,8 @@ spec fn waits_as_long(group: PlannedGroup, other: PlannedGroup) -> Bool {
 
 // Keeps one older stop too, since that's where the walk to the next begins.
 fn recent(stops: [Stop], today: Day) -> List<Stop> {
+  claim has_recent_stops(result, stops, today)
+
   first = stops.find_last_where(stop => stop.day < today - days_back) else 0
   stops[first..]
 }

@@ -124,6 +124,12 @@ pub fn State.rushed_leg(self, earlier: [Stop], today: Day) -> Leg? {
   route.rushed_leg(@route(), earlier, Atlas(@recorded_walks()), today)
 }
 
+// Only a claim can call this, so it needs no pass.
+pub spec fn State.itinerary_of(self, group_id: Text) -> Itinerary {
+  stored = @itineraries.row(group_id) else return Itinerary {}
+  stored.read(private_rows.read_as(group_id)) else Itinerary {}
+}
+
 pub fn State.has_stop_at(self, place_id: Str) -> Bool {
   @route().any(stop => stop.place_id == place_id)
 }

@@ -176,6 +176,8 @@ pub fn is_sound(suggestion: Suggestion, plan: Plan, atlas: Atlas, group: Planned
     suggestion.allows_for_walks(plan.stops, atlas.walks, plan.today)
   }
 
+  claim if result and suggestion.replaces is some(moved) { plan.stops.has(moved) }
+
   // Nobody loses a visit, or has it shifted by more than three days or without being named. A stop
   // that's fixed or already reached isn't moved.
   claim if result {

@@ -1,16 +1,29 @@
 // Offering a librarian stops for a group, and putting the one that they accept in the plan.
+part proofs/suggestions
+
 import calls
 import server/backend { Now, Staff }
-import ../share/atlas { Atlas }
+import ../share/atlas { Atlas, Walk }
 import ../share/days { Day, today_at }
+import ../share/itinerary { Itinerary }
+import ../share/route { Stop }
+import ../share/visits { meets }
 import ./plan { Plan, PlannedGroup }
 import ./state { Note, SavedStop, State }
 import ./stops
 import ./suggesting { Offer, Suggestion }
 
 export query for_group(librarian: Staff, now: Now, db: State, group_id: Text) -> List<Offer> {
+  claim if succeeds {
+    every offer in result {
+      keeps_the_rules(offer.suggestion, db, today_at(now), group_id)
+    }
+  }
+
   whole = plan.build(db, librarian, today_at(now))
-  suggesting.offers(whole, Atlas(whole.walks), group_in(whole, group_id))
+  (atlas, group) = (Atlas(whole.walks), group_in(whole, group_id))
+  proof sound_ones_keep_the_rules(whole, atlas, group, db)
+  suggesting.offers(whole, atlas, group)
 }
 
 export mutation accept(
@@ -20,15 +33,27 @@ export mutation accept(
   group_id: Text,
   suggestion: Suggestion,
 ) {
+  claim if succeeds {
+    was_accepted(suggestion, old db, db, today_at(now), group_id)
+  }
+
+  claim if succeeds { identical(db.notices, old db.notices) }
+
   apply(edit db, librarian, today_at(now), group_id, suggestion)
 }
 
 pub fn apply(edit db: State, librarian: Staff, today: Day, group_id: Str, suggestion: Suggestion) {
+  claim if succeeds { was_accepted(suggestion, old db, db, today, group_id) }
+
+  claim identical(db, State { ..old db, stops: db.stops })
+
   (whole, earlier) = (plan.build(db, librarian, today), db.route())
-  if not suggesting.is_sound(suggestion, whole, Atlas(whole.walks), group_in(whole, group_id)) {
+  (atlas, group) = (Atlas(whole.walks), group_in(whole, group_id))
+  if not suggesting.is_sound(suggestion, whole, atlas, group) {
     fail calls.invalid("The plan has changed, and that suggestion no longer fits it.")
   }
 
+  proof sound_ones_keep_the_rules(whole, atlas, group, db)
   var note: Note = ""
   if suggestion.replaces is some(moved) {
     note = db.stops.get(moved.day)?.note else ""
@@ -42,4 +67,45 @@ pub fn apply(edit db: State, librarian: Staff, today: Day, group_id: Str, sugges
 fn group_in(whole: Plan, id: Str) -> PlannedGroup {
   whole.groups.first_where(group => group.id == id)
     else fail calls.not_found("That group has been removed.")
+}
+
+// The rules for a suggestion, said of the saved rows, and not of the Plan that the search is given.
+pub spec fn keeps_the_rules(suggestion: Suggestion, db: State, today: Day, group_id: Text) -> Bool {
+  opaque
+
+  stop = suggestion.stop
+  db.groups.row(group_id) is not none
+    and meets(stop, db.itinerary_of(group_id))
+    and suggestion.allows_for_walks(db.route(), db.recorded_walks(), today)
+    and if suggestion.replaces is some(moved) {
+      db.route().has(moved)
+        and not moved.is_fixed
+        and moved.day > today
+        and every (id, _) in db.groups.entries() {
+          if meets(moved, db.itinerary_of(id)) {
+            meets(stop, db.itinerary_of(id))
+              and -3 <= stop.day - moved.day <= 3
+              and any shifted in suggestion.shifts { shifted.id == id }
+          }
+        }
+    }
+}
+
+// The suggestion kept the rules at the moment that it was accepted. Its stop is saved, with the
+// note of any that it replaces. That one is gone, and every other day is as it was.
+pub spec fn was_accepted(
+  suggestion: Suggestion,
+  before: State,
+  after: State,
+  today: Day,
+  group_id: Text,
+) -> Bool {
+  (stop, moved) = (suggestion.stop, suggestion.replaces)
+  keeps_the_rules(suggestion, before, today, group_id)
+    and after.stops.row(stop.day)?.on(stop.day)
+      == Stop { day: stop.day, place_id: stop.place_id, note: moved?.note else "" }
+    and every day: Day {
+      day == stop.day
+        or after.stops.row(day) == if moved?.day == day { none } else { before.stops.row(day) }
+    }
 }
