@@ -21,6 +21,8 @@ pub data Itinerary { stays: List<Stay> = [] } where are_in_order(stays)
 pub Itinerary is Json
 
 fn are_in_order(stays: [Stay]) -> Bool {
+  claim result == every i in 1..stays.size { stays[i - 1].last_day < stays[i].first_day }
+
   for i in 1..stays.size {
     if stays[i - 1].last_day >= stays[i].first_day { return false }
   }
@@ -32,7 +34,17 @@ pub fn Itinerary.find(self, stay_id: Str) -> Stay? {
   @stays.first_where(stay => stay.id == stay_id)
 }
 
-pub fn Itinerary.stay_on(self, day: Day) -> Stay? { @stays.first_where(stay => stay.has_day(day)) }
+pub fn Itinerary.stay_on(self, day: Day) -> Stay? {
+  // A group is never at two places on one day, so there's no other stay to choose.
+  claim every stay in @stays { (result == stay) == (stay.first_day <= day <= stay.last_day) }
+  claim if result is some(stay) { @stays.has(stay) }
+
+  prove every later in 0..@stays.size {
+    every i in 0..later { @stays[i].last_day < @stays[later].first_day }
+  }
+
+  @stays.first_where(stay => stay.has_day(day))
+}
 
 // Returns another stay that has a day in common with this one.
 pub fn Itinerary.clash_with(self, stay: Stay) -> Stay? {

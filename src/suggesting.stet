@@ -134,6 +134,15 @@ fn offer_of(stop: Stop, replaces: Stop?, wait: Wait, plan: Plan, group: PlannedG
 
 // These are the stops that could move to this day without passing another.
 fn stops_next_to(day: Day, stops: [Stop]) -> List<Stop> {
+  claim every stop in result { stops.has(stop) }
+  claim if route.are_in_order(stops) {
+    every stop in stops {
+      result.has(stop) == every other in stops {
+        not (stop.day < other.day <= day or day <= other.day < stop.day)
+      }
+    }
+  }
+
   if stops.first_where(stop => stop.day == day) is some(same) { return [same] }
   [stops.last_where(stop => stop.day < day), stops.first_where(stop => stop.day > day)].filter_map(
     stop => stop
@@ -172,8 +181,15 @@ pub fn is_sound(suggestion: Suggestion, plan: Plan, atlas: Atlas, group: Planned
     meets(suggestion.stop, group.itinerary) and suggestion.stop.day > plan.today
   }
 
-  claim if result and route.are_in_order(plan.stops) {
-    suggestion.allows_for_walks(plan.stops, atlas.walks, plan.today)
+  // Nothing else stands in its way, so one that still fits isn't refused.
+  claim if route.are_in_order(plan.stops) {
+    result
+      == (meets(suggestion.stop, group.itinerary)
+        and suggestion.stop.day <= plan.today + 180
+        and suggestion.allows_for_walks(plan.stops, atlas.walks, plan.today)
+        and if suggestion.replaces is some(moved) {
+          may_move(moved, suggestion.stop, suggestion.shifts, plan)
+        })
   }
 
   claim if result and suggestion.replaces is some(moved) { plan.stops.has(moved) }
@@ -203,6 +219,18 @@ pub fn is_sound(suggestion: Suggestion, plan: Plan, atlas: Atlas, group: Planned
 }
 
 fn may_move(moved: Stop, to: Stop, shifts: [ShiftedGroup], plan: Plan) -> Bool {
+  claim result
+    == (stops_next_to(to.day, plan.stops).has(moved)
+      and moved.day > plan.today
+      and not moved.is_fixed
+      and every other in plan.groups {
+        if meets(moved, other.itinerary) {
+          meets(to, other.itinerary)
+            and -3 <= to.day - moved.day <= 3
+            and any shifted in shifts { shifted.id == other.id }
+        }
+      })
+
   is_near = (to.day - moved.day).abs() <= most_days_shifted
   stops_next_to(to.day, plan.stops).has(moved)
     and moved.day > plan.today

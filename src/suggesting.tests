@@ -132,3 +132,94 @@ test "whatever the groups do next, a suggestion that's accepted leaves each visi
     }
   }
 }
+
+// ## Against a plain model
+
+// How many days' walk each place is along the line from Korr.
+fn distance(place_id: Str) -> Int {
+  match place_id {
+    "korr" => 0
+    "kargi" => 2
+    else => 5
+  }
+}
+
+fn is_there(group: PlannedGroup, stop: Stop) -> Bool {
+  group.itinerary.stays.any(
+    it => it.place_id == stop.place_id and it.first_day <= stop.day <= it.last_day
+  )
+}
+
+// Reads NOTES.md's rules one by one. No stop that's given here is fixed.
+fn is_allowed(plan: Plan, stop: Stop, replaces: Stop?) -> Bool {
+  (ours, kept) = (plan.groups[0], plan.stops.filter(it => replaces != it))
+  last_made = plan.stops.last_where(it => it.day < plan.today) else never
+  has_time = kept.all(other => {
+    walk_days = (distance(other.place_id) - distance(stop.place_id)).abs()
+    if other.day >= plan.today { return (other.day - stop.day).abs() > walk_days }
+    other != last_made
+      or kept.any(it => plan.today <= it.day < stop.day)
+      or stop.day - plan.today >= walk_days
+  })
+
+  is_spaced = plan.stops.all(it => not is_there(ours, it) or (it.day - stop.day).abs() > 3)
+  if not (has_time and is_spaced and is_there(ours, stop)) { return false }
+  moved = replaces else return true
+  moved.day > plan.today
+    and not is_there(ours, moved)
+    and not kept.any(it => min(moved.day, stop.day) < it.day < max(moved.day, stop.day))
+    and plan.groups.all(
+      it => not is_there(it, moved) or (is_there(it, stop) and (moved.day - stop.day).abs() <= 3)
+    )
+}
+
+// Tries every place on every day, as a new stop and in place of every stop. The best come first.
+fn all_ways_to_cut(wait: Wait, plan: Plan) -> List<(Stop, Stop?)> {
+  var found = List<(Stop, Stop?)>()
+  for day in march(2)..march(50) {
+    if day <= wait.from or (day >= wait.until and not wait.is_open) { continue }
+    for spot in Spot.all {
+      stop = Stop { day, place_id: spot.name }
+      if is_allowed(plan, stop, none) { found.push((stop, none)) }
+      for moved in plan.stops {
+        if is_allowed(plan, stop, moved) { found.push((stop, moved)) }
+      }
+    }
+  }
+
+  found.sorted_by(
+    ((stop, replaces)) => (
+      max(stop.day - wait.from, wait.until - stop.day),
+      -plan.groups.count(group => is_there(group, stop)),
+      replaces is none,
+    )
+  )
+}
+
+type LostDay = Int where 2 <= it <= 30
+
+test "the first suggestion is the best of all that the rules allow, in the wait that matters most" (
+  legs: List<(Spot, Gap)>,
+  ours: List<(Spot, Gap)>,
+  theirs: List<(Spot, Gap)>,
+  lost: LostDay?,
+) {
+  plan = plan_of(stops_from(legs), [stays_from(ours), stays_from(theirs)])
+  lost_day = lost.map(day => march(day))
+  found = offers(plan, line_atlas(), plan.groups[0], lost_day)
+  can_be_cut = plan.groups[0].waits.filter(wait => not all_ways_to_cut(wait, plan).is_empty())
+  expect found.is_empty() == can_be_cut.is_empty()
+  first = found.first() else return
+
+  with_lost_visit = can_be_cut.first_where(wait => {
+    lost_day is some(day) and wait.from < day and (wait.is_open or day < wait.until)
+  })
+
+  if with_lost_visit is some(wait) {
+    expect first.wait == wait
+  } else {
+    expect can_be_cut.all(wait => wait.days() <= first.wait.days())
+  }
+
+  expect (first.suggestion.stop, first.suggestion.replaces) == all_ways_to_cut(first.wait, plan)[0]
+}

@@ -1,10 +1,12 @@
 import calls { Seen }
+import tasks
 import test_tabs { BrowserTab, css }
-import server/scenarios { wait }
+import server/scenarios { kill, start, wait }
 import ../share/days { day_and_month, march }
 import ./groups { add_group }
 import ./main { play }
 import ./notices { Notice }
+import ./people { invited }
 import ./plan { plan_for }
 import ./stays { Library, small_library, stays_of, staying }
 import ./stops { StopDetails, add_stops, stopping }
@@ -284,5 +286,23 @@ test "a press does nothing to another group's visit that the page hadn't said"
       expect effect.contains("Dida's visit moves")
         == (after.size == before.size and after != before)
     }
+  })
+}
+
+test "of two moves of one stop that librarians accept at once, just one is saved" with scenarios {
+  play(() => {
+    it = korr_library(10, 20, 20)
+    it.bo.send(Server.stays.add(it.dida, staying(it.kargi, 5, 5)))
+    (librarians, group_ids) = ([it.librarian, invited("lea", :librarian).0], [it.galgallo, it.dida])
+    shown = group_ids.map(id => it.librarian.send(Server.suggestions.for_group(id))[0].suggestion)
+    expect shown.all(suggestion => suggestion.replaces?.day == march(10))
+    statuses = tasks.map_index(2, i => {
+      librarians[i].post_call(Server.suggestions.accept(group_ids[i], shown[i])).status()
+    })
+
+    expect statuses.sorted() == [200, 400]
+    kill()
+    start([])
+    expect plan_for(it.librarian).stops == [shown[statuses.find(200) else never].stop]
   })
 }
