@@ -16,6 +16,26 @@ pub fn of(itinerary: Itinerary, waiting_since: Day, stops: [Stop], today: Day) -
   claim every visit in result.visits { is_near_a_stay(visit.day, visit.place_id, itinerary) }
   claim every miss in result.near_misses { is_near_a_stay(miss.day, miss.place_id, itinerary) }
 
+  // They're told of each visit since 90 days ago, and each near miss to come.
+  claim every stop in stops {
+    is_visit = visits.meets(stop, itinerary)
+    is_near = is_near_a_stay(stop.day, stop.place_id, itinerary)
+    result.visits.any(it => it.day == stop.day) == (is_visit and stop.day >= today - 90)
+      and result.near_misses.any(it => it.day == stop.day)
+        == (is_near and not is_visit and stop.day >= today)
+  }
+
+  // None is made up, or put at the wrong place.
+  claim every visit in result.visits { has_stop(stops, visit.day, visit.place_id) }
+  claim every miss in result.near_misses { has_stop(stops, miss.day, miss.place_id) }
+
+  // The page takes the first that isn't past for the next visit.
+  claim every i in 1..result.visits.size { result.visits[i - 1].day < result.visits[i].day }
+
+  // They're said to have waited from the same day as the librarian is told.
+  claim result.waiting_since
+    == visits.waits(waiting_since, visits.days_met(itinerary, stops), today, today)[0].from
+
   met = visits.visits_to(itinerary, stops)
   missed = stops.filter(stop => stop.day >= today and visits.just_misses(stop, itinerary))
   Sightings {
@@ -31,7 +51,14 @@ spec fn is_near_a_stay(day: Day, place_id: Text, itinerary: Itinerary) -> Bool {
   }
 }
 
+spec fn has_stop(stops: [Stop], day: Day, place_id: Text) -> Bool {
+  any stop in stops { stop.day == day and stop.place_id == place_id }
+}
+
 fn with_waits(met: [Stop], waiting_since: Day) -> List<Visit> {
+  claim result.size == met.size
+  claim every i, visit in result { (visit.day, visit.place_id) == (met[i].day, met[i].place_id) }
+
   var found = List<Visit>(), previous = waiting_since
   for stop in met {
     days_waited: Int? = if stop.day > previous { stop.day - previous } else { none }

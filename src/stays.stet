@@ -34,6 +34,12 @@ export query of_group(user: User, now: Now, db: State, group_id: Text) -> Moveme
 }
 
 pub fn movements(db: State, pass: Pass, today: Day) -> Movements {
+  claim if succeeds {
+    db.groups.row(pass.group_id()) is some(saved)
+      and result.library
+        == sightings.of(db.itinerary_of(pass.group_id()), saved.waiting_since, db.route(), today)
+  }
+
   (group, whole_itinerary) = (pass.group(db), pass.itinerary(db))
   recent = whole_itinerary.since(today - days_back).stays
   Movements {
