@@ -1,5 +1,7 @@
 // The part of the route that one group is told of. Any other stop could give away where another
 // group will be, and a stop's note could name one.
+part proofs/sightings
+
 import ../share/days { Day, days_back }
 import ../share/itinerary { Itinerary }
 import ../share/route { Stop }
@@ -45,19 +47,29 @@ pub fn of(itinerary: Itinerary, waiting_since: Day, stops: [Stop], today: Day) -
   }
 }
 
-spec fn is_near_a_stay(day: Day, place_id: Text, itinerary: Itinerary) -> Bool {
+pub spec fn is_near_a_stay(day: Day, place_id: Text, itinerary: Itinerary) -> Bool {
   any stay in itinerary.stays {
     stay.place_id == place_id and stay.first_day - 7 <= day <= stay.last_day + 7
   }
 }
 
-spec fn has_stop(stops: [Stop], day: Day, place_id: Text) -> Bool {
+pub spec fn has_stop(stops: [Stop], day: Day, place_id: Text) -> Bool {
   any stop in stops { stop.day == day and stop.place_id == place_id }
 }
 
 fn with_waits(met: [Stop], waiting_since: Day) -> List<Visit> {
   claim result.size == met.size
   claim every i, visit in result { (visit.day, visit.place_id) == (met[i].day, met[i].place_id) }
+  claim if route.are_in_order(met) {
+    every i, visit in result {
+      from = if i == 0 { waiting_since } else { max(waiting_since, met[i - 1].day) }
+      if visit.day > from {
+        visit.days_waited is some(days) and from + days == visit.day
+      } else {
+        visit.days_waited is none
+      }
+    }
+  }
 
   var found = List<Visit>(), previous = waiting_since
   for stop in met {

@@ -92,6 +92,11 @@ pub fn State.recorded_walks(self) -> List<Walk> {
 // Every stop, in order.
 pub fn State.route(self) -> List<Stop> {
   claim route.are_in_order(result)
+  claim every stop in result { @stops.row(stop.day)?.on(stop.day) == stop }
+  claim every day: Day {
+    if @stops.row(day) is some(saved) { result.has(saved.on(day)) }
+  }
+
   claim result.size == @stops.entries().size
   claim every i, (day, saved) in @stops.entries() {
     result[i] == Stop { day, place_id: saved.place_id, is_fixed: saved.is_fixed, note: saved.note }
