@@ -53,10 +53,14 @@ pub fn Itinerary.clash_with(self, stay: Stay) -> Stay? {
 
 // Adds the stay, in place of any that has its id. It mustn't clash with the rest.
 pub fn Itinerary.with_stay(self, stay: Stay) -> Itinerary {
+  claim is_permutation(result.stays, @stays.filter(other => other.id != stay.id) + [stay])
+
   Itinerary { stays: (@without(stay.id).stays + [stay]).sorted_by(it => it.first_day) }
 }
 
 pub fn Itinerary.without(self, stay_id: Str) -> Itinerary {
+  claim result.stays == @stays.filter(stay => stay.id != stay_id)
+
   Itinerary { stays: @stays.filter(stay => stay.id != stay_id) }
 }
 

@@ -59,6 +59,8 @@ pub fn Pass.save_itinerary(self, edit db: State, changed: Itinerary) {
 }
 
 pub fn Pass.notice(self, db: State) -> SavedNotice? {
+  claim result == db.notice_of(@reader.owner)
+
   stored = try db.notices.get(@group_id())
   stored.read(@reader)
 }

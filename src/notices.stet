@@ -24,23 +24,67 @@ pub data ListedNotice { notice: Notice, changed_by: Text, changed_at: Moment, of
 
 // Saves a group's new movements, and adds the change to its notice.
 pub fn save_and_tell(edit db: State, user_id: Str, now: Moment, pass: Pass, changed: Itinerary) {
+  spec id = pass.group_id()
+  claim db.itinerary_of(id) == changed
+
+  claim db.notice_of(id) is some(notice)
+    and lists_the_losses(
+      notice.lost,
+      old db.route(),
+      old db.itinerary_of(id),
+      changed,
+      today_at(now),
+    )
+
+  // A further change doesn't hide one that the librarians have yet to clear.
+  claim db.notice_of(id)?.before == (old db.notice_of(id)?.before else old db.itinerary_of(id))
+
   current = pass.itinerary(db)
   earlier = pass.notice(db)
-
-  // A stop that was planned since the notice began may be lost too, so each change looks for
-  // itself.
-  lost = db.route().filter(stop => {
-    was_due = meets(stop, current) or earlier?.lost.has((stop.day, stop.place_id)) == true
-    stop.day >= today_at(now) and was_due and not meets(stop, changed)
-  })
-
+  lost = lost_stops(db.route(), current, changed, earlier?.lost else [], today_at(now))
   pass.save_itinerary(edit db, changed)
   pass.save_notice(edit db, SavedNotice {
     before: earlier?.before else current,
-    lost: lost.map(stop => (stop.day, stop.place_id)),
+    lost,
     changed_by: user_id,
     changed_at: now,
   })
+}
+
+// A stop that was planned since the notice began may be lost too, so each change looks for itself.
+fn lost_stops(
+  stops: [Stop],
+  current: Itinerary,
+  changed: Itinerary,
+  already_lost: [(Day, Text)],
+  today: Day,
+) -> List<(Day, Text)> {
+  claim lists_the_losses(result, stops, current, changed, today)
+
+  lost = stops.filter(stop => {
+    was_due = meets(stop, current) or already_lost.has((stop.day, stop.place_id))
+    stop.day >= today and was_due and not meets(stop, changed)
+  })
+
+  lost.map(stop => (stop.day, stop.place_id))
+}
+
+// It has every stop to come that this change loses, and none that still meets the group.
+spec fn lists_the_losses(
+  lost: [(Day, Text)],
+  stops: [Stop],
+  current: Itinerary,
+  changed: Itinerary,
+  today: Day,
+) -> Bool {
+  every stop in stops {
+    is_listed = lost.has((stop.day, stop.place_id))
+    if meets(stop, changed) {
+      not is_listed
+    } else if stop.day >= today and meets(stop, current) {
+      is_listed
+    }
+  }
 }
 
 // Those that have lost a visit come first, and then whoever would wait longest.
@@ -53,10 +97,23 @@ export query list(librarian: Staff, now: Now, db: State) -> List<ListedNotice> {
     }
   }
 
+  // Every group whose stays have changed since its notice began is listed.
+  claim succeeds and every (id, _) in db.groups.entries() {
+    if has_news(db, id) {
+      any listed in result { listed.notice.group_id == id }
+    }
+  }
+
   whole = plan.build(db, librarian, today_at(now))
   atlas = Atlas(whole.walks)
   var listed = List<ListedNotice>()
-  for group in whole.groups {
+  for at, group in whole.groups {
+    invariant every done in whole.groups[..at] {
+      if has_news(db, done.id) {
+        any it in listed { it.notice.group_id == done.id }
+      }
+    }
+
     pass = access.librarians_pass(librarian, group.id)
     saved = pass.notice(db) else continue
     notice = describe(db, pass, saved, whole.today)
@@ -74,6 +131,11 @@ export query list(librarian: Staff, now: Now, db: State) -> List<ListedNotice> {
 }
 
 fn describe(db: State, pass: Pass, saved: SavedNotice, today: Day) -> Notice {
+  claim result.group_id == pass.group_id()
+  claim if have_changed(saved.before, db.itinerary_of(pass.group_id())) {
+    not result.changes.is_empty()
+  }
+
   Notice {
     group_id: pass.group_id(),
     changes: differences(saved.before, pass.itinerary(db)),
@@ -82,7 +144,19 @@ fn describe(db: State, pass: Pass, saved: SavedNotice, today: Day) -> Notice {
   }
 }
 
+spec fn has_news(db: State, group_id: Text) -> Bool {
+  db.notice_of(group_id) is some(saved) and have_changed(saved.before, db.itinerary_of(group_id))
+}
+
+// Whether a stay has been added, changed or removed.
+spec fn have_changed(before: Itinerary, after: Itinerary) -> Bool {
+  (any stay in after.stays { not before.stays.has(stay) })
+    or any stay in before.stays { not after.stays.any(other => other.id == stay.id) }
+}
+
 fn differences(before: Itinerary, after: Itinerary) -> List<StayChange> {
+  claim if have_changed(before, after) { not result.is_empty() }
+
   var changes = List<StayChange>()
   for was in before.stays {
     if after.find(was.id) is none { changes.push(StayChange { id: was.id, was, now: none }) }

@@ -129,10 +129,15 @@ pub fn State.rushed_leg(self, earlier: [Stop], today: Day) -> Leg? {
   route.rushed_leg(@route(), earlier, Atlas(@recorded_walks()), today)
 }
 
-// Only a claim can call this, so it needs no pass.
+// Only a claim can call these two, so they need no pass.
 pub spec fn State.itinerary_of(self, group_id: Text) -> Itinerary {
   stored = @itineraries.row(group_id) else return Itinerary {}
   stored.read(private_rows.read_as(group_id)) else Itinerary {}
+}
+
+pub spec fn State.notice_of(self, group_id: Text) -> SavedNotice? {
+  stored = try @notices.row(group_id)
+  stored.read(private_rows.read_as(group_id))
 }
 
 pub fn State.has_stop_at(self, place_id: Str) -> Bool {

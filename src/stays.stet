@@ -101,6 +101,19 @@ fn put(
   first_day: Day,
   details: StayDetails,
 ) {
+  // It's saved as it was entered, unless its last day or its place is wrong, or it overlaps
+  // another.
+  spec last = details.last_day.day_number()
+  spec others = (old db.itinerary_of(pass.group_id())).stays.filter(it => it.id != id)
+  claim succeeds
+    == (max(first_day, today_at(now) - 90) <= last <= today_at(now) + 180
+      and old db.places.row(details.place_id) is not none
+      and every other in others { other.last_day < first_day or last < other.first_day })
+  claim if succeeds {
+    entered = Stay { id, place_id: details.place_id, first_day, last_day: last, note: details.note }
+    is_permutation(db.itinerary_of(pass.group_id()).stays, others + [entered])
+  }
+
   last_day = dates.near_today(details.last_day, today_at(now), "last_day")
   if last_day < first_day {
     fail calls.invalid("The last day can't be before the first.", field: "last_day")
