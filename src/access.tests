@@ -1,15 +1,20 @@
+import calls { Edit, Seen }
 import server/access_test { Customer }
 import server/scenarios { TestClient, anonymous }
 import server/two_worlds
+import ../share/atlas { Walk }
 import ../share/days { march }
 import ./account { joined, signed_in }
 import ./groups { add_group }
 import ./main { play }
+import ./notices { Notice }
 import ./people { invited }
 import ./places { PlaceDetails }
 import ./plan { plan_for }
 import ./stays { StayDetails, small_library, staying }
 import ./stops { stopping }
+import ./sample
+import ./walks
 
 // This fails if a user can see or change what's another's, or use what's only for staff. It finds
 // each export by itself, and the list has what's meant for everyone.
@@ -33,6 +38,10 @@ test "only staff can tell what a member's email address is" with scenarios {
       () => admin.post_call(Server.people.invite("Ann", "ann@example.com", :contact)),
       () => admin.post_call(Server.people.invite("Ann", "amy@example.com", :contact)),
     )
+
+    for outsider in [bo, anonymous()] {
+      try_librarians_calls(outsider, "", Walk { from: "", to: "", days: 1 })
+    }
   })
 }
 
@@ -59,7 +68,23 @@ test "a contact isn't told of a stop that's away from their own group's stays" w
     _ = worlds.secretly(owner: it.librarian, outsiders: [it.bo], () => {
       it.librarian.post_call(Server.stops.add(stopping(it.kargi, 6)))
     })
+
+    try_librarians_calls(it.bo, it.galgallo, Walk { from: it.korr, to: it.kargi, days: 2 })
   })
+}
+
+// two_worlds can't make up these calls, since they only work on an empty library or with a row as
+// it was seen. It compares the refusals.
+fn try_librarians_calls(outsider: TestClient, group_id: Text, walk: Walk) {
+  notice = Notice { group_id, changes: [], lost: [] }
+  replies = [
+    outsider.post_call(Server.sample.load()),
+    outsider.post_call(Server.sample.remove()),
+    outsider.post_call(Server.notices.settle(Seen.of(notice), none)),
+    outsider.post_call(Server.walks.remove(Seen.of(walk))),
+  ]
+
+  expect replies.all(reply => reply.status() is 401 | 403)
 }
 
 // List what a lower role may use after `except`, so that a route that's added later is refused too.
@@ -77,6 +102,7 @@ fn set_up_users(name: Str) -> Customer {
     (invited("clerk-{name}", :librarian), invited("left-{name}", :librarian))
   contact = contact_with_a_stay(admin, name)
   add_last_stop(admin)
+  map_a_place(admin)
   Customer {
     people: [contact],
     staff: [copy admin, copy clerk],  // They may see every group's data.
@@ -103,6 +129,15 @@ fn play_with_places(scene: fn()) {
 fn contact_with_a_stay(admin: TestClient, name: Str) -> TestClient {
   (place_id, group_id) = (admin.send(Server.places.list())[0].id, add_group(admin, "{name} camp"))
   (contact, _) = invited(name, group_id: group_id)
+
+  // The groups' visits are a month apart, so that neither is told of the other's.
+  day = 30 + 30 * (access_test.names.find(name) else never)
+  admin.send(Server.stops.add(stopping(place_id, day + 1)))
+  contact.send(Server.stays.add(group_id, staying(place_id, day, day)))
+  listed =
+    admin.send(Server.notices.list()).first_where(it => it.notice.group_id == group_id) else never
+  admin.send(Server.notices.settle(Seen.of(listed.notice), listed.offers[0].suggestion))
+
   contact.send(Server.stays.add(group_id, StayDetails { ..staying(place_id, 1, 9), note: name }))
   contact
 }
@@ -114,4 +149,22 @@ fn add_last_stop(admin: TestClient) {
   place_id = plan.stops.last()?.place_id else plan.place_names[0].id
   last_day = max(plan.stops.last()?.day else 0, march(100))
   admin.send(Server.stops.add(stopping(place_id, last_day + 1 - march(0))))
+}
+
+// The search changes one input at a time, and a position takes two. This place is removed again,
+// since every contact would see it, so its walk is sent here too.
+fn map_a_place(admin: TestClient) {
+  first = PlaceDetails { name: "Balesa", latitude: 3.6, longitude: 37.3 }
+  id = admin.send(Server.places.add(first))
+  details = admin.send(Server.places.update(id, Edit.of(first, PlaceDetails {
+    ..first,
+    latitude: 3.7,
+    longitude: 37.4,
+  })))
+
+  from = admin.send(Server.places.list()).first_where(place => place.id != id)?.id else never
+  admin.send(Server.walks.add(from, id, 2))
+  days = admin.send(Server.walks.update(from, id, Edit.of(2, 3)))
+  admin.send(Server.walks.remove(Seen.of(Walk { from, to: id, days })))
+  admin.send(Server.places.remove(Seen.of(places.Place { id, details })))
 }
