@@ -1,18 +1,19 @@
 import calls { Edit, Seen }
 import server/access_test { Customer }
-import server/scenarios { TestClient, anonymous }
+import server/scenarios { Reply, TestClient, anonymous }
 import server/two_worlds
 import ../share/atlas { Walk }
 import ../share/days { march }
 import ./account { joined, signed_in }
-import ./groups { add_group }
+import ./groups { GroupDetails, add_group }
 import ./main { play }
 import ./notices { Notice }
 import ./people { invited }
 import ./places { PlaceDetails }
 import ./plan { plan_for }
-import ./stays { StayDetails, small_library, staying }
-import ./stops { stopping }
+import ./state { Name, Note }
+import ./stays { Library, StayDetails, small_library, staying }
+import ./stops { StopDetails, stopping }
 import ./sample
 import ./walks
 
@@ -27,7 +28,8 @@ test "each route keeps users apart" with scenarios {
 }
 
 // The test above lets a `:shared` route send anything. This one plays a scene twice, changing only
-// a secret, and fails if any route then sends an outsider something different. So do the next two.
+// a secret, and fails if any route then sends an outsider something different. So do the next
+// three.
 test "only staff can tell what a member's email address is" with scenarios {
   set_time_limit(5m)
   two_worlds.run(play, worlds => {
@@ -53,6 +55,9 @@ test "a contact can't tell anything about another group's movements" with scenar
     _ = worlds.secretly(owner: it.ann, outsiders: [it.bo, anonymous()], () => {
       it.ann.post_call(Server.stays.add(it.galgallo, staying(it.korr, 3, 12)))
     })
+
+    // An id that counted the rows before it would show in this stay.
+    it.bo.send(Server.stays.add(it.dida, staying(it.korr, 10, 12)))
   })
 }
 
@@ -73,14 +78,46 @@ test "a contact isn't told of a stop that's away from their own group's stays" w
   })
 }
 
+test "a contact can't tell another group's name, or what a librarian's notes say" with scenarios {
+  set_time_limit(5m)
+  two_worlds.run(play, worlds => {
+    it = small_library()
+    it.bo.send(Server.stays.add(it.dida, staying(it.korr, 1, 9)))
+    _ = worlds.secretly_either(
+      owner: it.librarian,
+      outsiders: [it.bo],
+      () => write_everywhere(it, "Boru"),
+      () => write_everywhere(it, "Guyo camp"),
+    )
+
+    try_librarians_calls(it.bo, it.galgallo, Walk { from: it.korr, to: it.kargi, days: 2 })
+  })
+}
+
+// Gives Galgallo this name, and puts it in the notes on Dida, on Korr and on a stop there.
+fn write_everywhere(it: Library, name: Name) -> Reply {
+  note = Note.of(name) else never
+  for id in [it.galgallo, it.dida] {
+    was = it.librarian.send(Server.groups.one(id)).group.details
+    now = GroupDetails { ..was, name: if id == it.dida { was.name } else { name }, note }
+    _ = it.librarian.send(Server.groups.update(id, Edit.of(was, now)))
+  }
+
+  korr = PlaceDetails { name: "Korr" }
+  _ = it.librarian.send(Server.places.update(it.korr, Edit.of(korr, PlaceDetails { ..korr, note })))
+  it.librarian.post_call(Server.stops.add(StopDetails { ..stopping(it.korr, 2), note }))
+}
+
 // two_worlds can't make up these calls, since they only work on an empty library or with a row as
 // it was seen. It compares the refusals.
 fn try_librarians_calls(outsider: TestClient, group_id: Text, walk: Walk) {
   notice = Notice { group_id, changes: [], lost: [] }
+  place = places.Place { id: walk.from, details: PlaceDetails { name: "Korr" } }
   replies = [
     outsider.post_call(Server.sample.load()),
     outsider.post_call(Server.sample.remove()),
     outsider.post_call(Server.notices.settle(Seen.of(notice), none)),
+    outsider.post_call(Server.places.remove(Seen.of(place))),
     outsider.post_call(Server.walks.remove(Seen.of(walk))),
   ]
 
