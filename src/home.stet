@@ -8,6 +8,10 @@ import ./stays { Movements }
 pub type Home = whole_plan | own_group(Movements) | no_group
 
 export query screen(user: User, now: Now, db: State) -> Home {
+  claim if succeeds and result is :own_group(shown) {
+    db.contacts.row(user.id) is some(id) and shown.has_sightings_of(id, db, today_at(now))
+  }
+
   if access.is_librarian(user) { return :whole_plan }
   group_id = db.contacts.get(user.id) else return :no_group
   :own_group(stays.movements(db, access.pass(db, user, group_id), today_at(now)))

@@ -188,6 +188,7 @@ export mutation settle(
   }
 
   claim identical(db, State { ..old db, stops: db.stops, notices: db.notices })
+  claim db.notices.differs_only_at(old db.notices, seen.value.group_id)
 
   (group_id, today) = (seen.value.group_id, today_at(now))
   pass = access.librarians_pass(librarian, group_id)

@@ -174,7 +174,9 @@ pub State is saved_state.Stored {
     is_librarian = tx.role >= Role.librarian.rank()
 
     only_own_name = names.all_changes(before.names, (member_id, _, _) => member_id == tx.user_id)
-    tx.guard_rule("only a librarian can set someone else's name", only_own_name or is_librarian)
+    kept_names =
+      tx.keeps_rule("only a librarian can set someone else's name", only_own_name or is_librarian)
+    proved require kept_names
 
     route_is_untouched = stops.all_changes(before.stops, (_, _, _) => false)
       and walks.all_changes(before.walks, (_, _, _) => false)

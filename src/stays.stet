@@ -24,21 +24,32 @@ pub data Movements {
   place_names: List<PlaceName>,
 }
 
+pub spec fn Movements.has_sightings_of(self, group_id: Text, db: State, today: Day) -> Bool {
+  db.groups.row(group_id) is some(saved)
+    and @library == sightings.of(db.itinerary_of(group_id), saved.waiting_since, db.route(), today)
+}
+
+spec fn has_saved(db: State, group_id: Text, details: StayDetails) -> Bool {
+  any stay in db.itinerary_of(group_id).stays {
+    (stay.place_id, stay.note) == (details.place_id, details.note)
+      and (stay.first_day, stay.last_day)
+        == (details.first_day.day_number(), details.last_day.day_number())
+  }
+}
+
 fn StayDetails.new(stay: Stay) -> StayDetails {
   (first_day, last_day) = (date_of(stay.first_day), date_of(stay.last_day))
   StayDetails { place_id: stay.place_id, first_day, last_day, note: stay.note }
 }
 
 export query of_group(user: User, now: Now, db: State, group_id: Text) -> Movements {
+  claim if succeeds { result.has_sightings_of(group_id, db, today_at(now)) }
+
   movements(db, access.pass(db, user, group_id), today_at(now))
 }
 
 pub fn movements(db: State, pass: Pass, today: Day) -> Movements {
-  claim if succeeds {
-    db.groups.row(pass.group_id()) is some(saved)
-      and result.library
-        == sightings.of(db.itinerary_of(pass.group_id()), saved.waiting_since, db.route(), today)
-  }
+  claim if succeeds { result.has_sightings_of(pass.group_id(), db, today) }
 
   (group, whole_itinerary) = (pass.group(db), pass.itinerary(db))
   recent = whole_itinerary.since(today - days_back).stays
@@ -53,6 +64,8 @@ pub fn movements(db: State, pass: Pass, today: Day) -> Movements {
 }
 
 export mutation add(user: User, edit db: State, edit tx: Tx, group_id: Text, details: StayDetails) {
+  claim if succeeds { has_saved(db, group_id, details) }
+
   pass = access.pass(db, user, group_id)
   first_day = dates.near_today(details.first_day, today_at(tx.now), "first_day")
   put(edit db, user, tx.now, pass, tx.new_id(), first_day, details)
@@ -66,6 +79,8 @@ export mutation update(
   id: Text,
   change: Edit<StayDetails>,
 ) -> StayDetails {
+  claim if succeeds { has_saved(db, group_id, result) }
+
   pass = access.pass(db, user, group_id)
   saved = find(pass.itinerary(db), id)
   details = change.over(StayDetails(saved))
@@ -82,6 +97,11 @@ export mutation update(
 }
 
 export mutation remove(user: User, now: Now, edit db: State, group_id: Text, seen: Seen<Stay>) {
+  claim if succeeds {
+    db.itinerary_of(group_id).stays
+      == (old db.itinerary_of(group_id)).stays.filter(it => it.id != seen.value.id)
+  }
+
   pass = access.pass(db, user, group_id)
   current = pass.itinerary(db)
   seen.check_unchanged(find(current, seen.value.id))

@@ -34,6 +34,8 @@ export mutation update(
   day: Day,
   change: Edit<StopDetails>,
 ) -> StopDetails {
+  claim if succeeds { has_saved(db, result) }
+
   Stop { place_id, is_fixed, note, .. } = find(db, day)
   details = change.over(StopDetails { place_id, day: date_of(day), is_fixed, note })
   replace_stop(edit db, day, details, today_at(now))
