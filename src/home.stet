@@ -8,8 +8,10 @@ import ./stays { Movements }
 pub type Home = whole_plan | own_group(Movements) | no_group
 
 export query screen(user: User, now: Now, db: State) -> Home {
-  claim if succeeds and result is :own_group(shown) {
-    db.contacts.row(user.id) is some(id) and shown.has_sightings_of(id, db, today_at(now))
+  claim if not access.is_librarian(user)
+      and db.contacts.row(user.id) is some(id)
+      and db.groups.row(id) is not none {
+    succeeds and result is :own_group(shown) and shown.has_sightings_of(id, db, today_at(now))
   }
 
   if access.is_librarian(user) { return :whole_plan }

@@ -37,14 +37,13 @@ export mutation accept(
     was_accepted(suggestion, old db, db, today_at(now), group_id)
   }
 
-  claim if succeeds { identical(db.notices, old db.notices) }
+  claim identical(db, State { ..old db, stops: db.stops })
 
   apply(edit db, librarian, today_at(now), group_id, suggestion)
 }
 
 pub fn apply(edit db: State, librarian: Staff, today: Day, group_id: Str, suggestion: Suggestion) {
   claim if succeeds { was_accepted(suggestion, old db, db, today, group_id) }
-
   claim identical(db, State { ..old db, stops: db.stops })
 
   (whole, earlier) = (plan.build(db, librarian, today), db.route())
