@@ -1,7 +1,7 @@
 # Notes
 
 ## Open questions about the spec
-None.
+- Should a suggestion be refused if its group has gained a visit within three days of it since it was shown? For now it's accepted, since it takes nothing from anyone.
 
 ## Rules that must always hold
 Who may see and do what:

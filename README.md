@@ -24,21 +24,27 @@ Open http://127.0.0.1:8081 and sign in. An empty library offers a sample season 
 
 | Rule | Proved | Only tested |
 |-|-|-|
-| Stops allow for the walk | No mutation saves stops or walks that leave too few days for a chain of recorded walks. That leaves out a leg that ended before today, unless one of its stops is new | That the quickest chain is found, so that no possible stop is refused. Which day is today |
-| A visit needs the same place and day | A group's visits are just the stops that have the place of one of its stays, and a day within it | The lengths of the waits, the ranking, and all that the page draws |
-| Contacts change only their own group's movements | For every mutation. Only a librarian changes places, walks, groups, stops, or who speaks for a group | |
-| Contacts see only their own group's movements | A pass to read them goes only to that group's contacts and to librarians, and the compiler checks that no query reads them without one | That no reply gives them away by other means |
-| Contacts are told only of stops near their own stays | Each visit or near miss that's listed for a group is at the place of one of its stays, within a week of that stay | That none is left out, and that no reply gives away another stop |
-| Librarians hear of each change | A contact's change always leaves a notice, which no contact can remove | What the notice says |
-| A suggestion does no harm | It meets its group on a day after today. It moves no fixed stop, and every group that a moved stop met is still met, within three days of the old day | That a suggestion is found, that it's the best, that it's checked again when it's accepted, and that it's then what's saved |
-| A suggestion says what it does to other groups | It lists just the groups whose visit it shifts, and its "Also meets" has just the other groups that gain a visit | The words and days that the page shows, and that a move is refused once it would shift a group that it didn't list |
+| Stops allow for the walk | No mutation saves stops or walks that leave too few days for a chain of recorded walks. That leaves out a leg that ended before today, unless one of its stops is new. Today is the day in Kenya | The words of a refusal |
+| A possible stop is accepted | The search for a way always ends, and finds the quickest chain of walks if there's any. A new stop is saved as entered, unless its date is out of range, its place is gone, its day is taken, or some leg would be too short for every chain of walks. The function that saves a changed stop does the same | That a change from an up-to-date form reaches that function, and that a harmless removal or walk is accepted |
+| A visit needs the same place and day | A group's visits are just the stops that have the place of one of its stays, and a day within it | |
+| The plan shows who would wait longest | Every group is listed once, with exactly the waits that the saved stays and stops give it, so none passes over a visit or counts one that isn't there. Nobody is listed below a group whose longest wait is shorter | The order of groups that tie, and all that the page draws |
+| A group's dates are kept as entered | A stay that's accepted is saved with the place, dates and note that were entered. Removing one leaves the rest | That a valid form is accepted, and an out-of-date one refused |
+| Contacts change only their own group's movements | For every mutation. Only a librarian changes places, walks, groups, stops, who speaks for a group, or someone else's name | Who may give out roles, and that joining needs an invitation |
+| Contacts learn nothing of another group | A pass to read a group's movements goes only to its contacts and to librarians, and the compiler checks that no query reads them without one. Each reply or refusal that a contact gets from their account's name, their first screen, or reading, adding, changing or removing stays is the same whatever the other groups, their movements, the notices, the walks, the notes on groups and stops, and the stops away from their own stays may be | The same for signing in, passwords and the refusals of librarians' calls, and for any export that isn't yet listed in src/privacy.stet. That a place's note isn't shown |
+| Contacts are told of just the stops near their own stays | They're told of every visit since 90 days ago, in order, and of every other stop to come that's at the place of one of their stays and within a week of it. They're told of no other stop. Their wait runs from the same day as on the plan | The days between their visits, as shown |
+| Librarians hear of each change | A contact's change always leaves a notice, which no contact can remove. The function that saves a change notes every stop to come that it loses. A group is listed while its stays differ from when its notice began, and clearing one notice leaves the others | The changes and the lost stops that a listed notice shows, and that it isn't cleared unseen |
+| A suggestion does no harm | By the saved rows, it meets its group on a free day after today, and allows for the walks to and from it, with none beginning before today. It moves no fixed stop, and every group that a moved stop met is still met, within three days of the old day. The search offers none within three days of the group's other visits | That a suggestion is found, and that the first is the best, against a search of every place and day |
+| A suggestion says what it does to other groups | It lists just the groups whose visit it shifts, and its "Also meets" has just the other groups that gain a visit | The words and days that the page shows |
+| Accepting a suggestion saves just that | From either screen, it's only accepted if it still meets its group, allows for the walks, does no harm and lists each group that it shifts. Its stop is then saved, any that it moves is gone, and the rest of the plan is as it was | That one which still fits is accepted, and that the page sends the one that it showed |
 
-Two more rules are checked on every change: a group is never at two places on one day, and a place that's in use isn't removed. The proofs take the store's and the sign-in library's word for what they do.
+Three more rules are checked on every change, and aren't proved: a group is never at two places on one day; stops, walks and stays name places that exist; and a place that's in use isn't removed.
+
+The proofs say nothing of a call that panics, and take the store's and the sign-in library's word for what they do. Nothing checks what timing gives away: an open page asks again after every save, so a contact could tell when someone saved something, though not who or what.
 
 ## The code
 
 - share/ has the rules as plain functions, for both sides: atlas (walks), route, itinerary and visits. Start there.
-- src/ is the server. state.stet has the saved data and its rules, access.stet says who may see what, and suggesting.stet searches for stops.
+- src/ is the server. state.stet has the saved data and its rules, access.stet says who may see what, and suggesting.stet searches for stops. privacy.stet and src/proofs/ have only proofs, and proofs/found/ is written by `stet prove`.
 - site/ is the page, which starts in site/src/app.stet.
 
 The page uses Stet's look, data_table, zoomable, dialog, menus, toasts, tooltips and relative_time. It leaves out sortable, since a stop's day sets its order, and combobox, since a phone's own list suits a few dozen places. The stops, stays, places and walks are short lists with a button or two, and not tables. The chart and the map are drawn by hand, as Stet has no part for them.
