@@ -132,3 +132,33 @@ test "a stop that has passed is no longer called lost" with scenarios {
     expect notices_for(signed_in("admin"))[0].lost.is_empty()
   })
 }
+
+// Dida's new dates miss the stop at Maikona on 11 March, and they still have one on the 7th.
+test "a lost visit is still listed after its stop is moved for another group"
+    with scenarios, test_tabs {
+  play(() => {
+    it = settled_library()
+    change_didas_stay(it, staying(it.maikona, 14, 30))
+    moving = it.librarian.send(Server.suggestions.for_group(it.galgallo))[0].suggestion
+    expect moving.replaces?.day == march(11)
+    it.librarian.send(Server.suggestions.accept(it.galgallo, moving))
+    tab = it.librarian.open_tab("/plan")
+    expect tab.texts(css(".urgent .lost")) == [
+      "Their new plans missed the stop at Maikona on Thu 11 Mar, which has since been moved or removed.",
+    ]
+  })
+}
+
+test "undoing a change is news if the stop that it missed has been given up" with scenarios {
+  play(() => {
+    it = settled_library()
+    change_didas_stay(it, staying(it.maikona, 14, 30))
+    it.librarian.send(Server.stops.remove(Seen.of(plan_for(it.librarian).stops[2])))
+    change_didas_stay(it, staying(it.maikona, 10, 30))
+    expect notices_for(it.librarian).map(notice => notice.lost.map(stop => stop.day))
+      == [[march(11)]]
+
+    add_stops(it.librarian, [stopping(it.maikona, 11)])
+    expect notices_for(it.librarian).is_empty()
+  })
+}
