@@ -38,6 +38,11 @@ pub fn save_and_tell(edit db: State, user_id: Str, now: Moment, pass: Pass, chan
 
   // A further change doesn't hide one that the librarians have yet to clear.
   claim db.notice_of(id)?.before == (old db.notice_of(id)?.before else old db.itinerary_of(id))
+  claim every day: Day {
+    if is_owed(old db, id, day, today_at(now)) and not has_visit_on(day, changed, db.route()) {
+      db.notice_of(id) is some(notice) and notice.lost.any(it => it.0 == day)
+    }
+  }
 
   current = pass.itinerary(db)
   earlier = pass.notice(db)
@@ -87,6 +92,26 @@ spec fn lists_the_losses(
   }
 }
 
+// The group's notice has recorded the loss of a visit on this day, which is still to come.
+spec fn is_owed(db: State, group_id: Text, day: Day, today: Day) -> Bool {
+  day >= today and db.notice_of(group_id) is some(saved) and saved.lost.any(it => it.0 == day)
+}
+
+spec fn has_visit_on(day: Day, itinerary: Itinerary, stops: [Stop]) -> Bool {
+  any stop in stops { stop.day == day and meets(stop, itinerary) }
+}
+
+// It shows just the recorded losses that no stop makes good, whatever has become of their stops.
+spec fn shows_the_losses(notice: Notice, db: State, today: Day) -> Bool {
+  every day: Day {
+    notice.lost.any(stop => stop.day == day) == is_lost(db, notice.group_id, day, today)
+  }
+}
+
+spec fn is_lost(db: State, group_id: Text, day: Day, today: Day) -> Bool {
+  is_owed(db, group_id, day, today) and not has_visit_on(day, db.itinerary_of(group_id), db.route())
+}
+
 // Those that have lost a visit come first, and then whoever would wait longest.
 export query list(librarian: Staff, now: Now, db: State) -> List<ListedNotice> {
   claim if succeeds {
@@ -97,19 +122,22 @@ export query list(librarian: Staff, now: Now, db: State) -> List<ListedNotice> {
     }
   }
 
-  // Every group whose stays have changed since its notice began is listed.
+  // Every group that has lost a visit, or whose stays have changed since its notice began, is
+  // listed.
   claim succeeds and every (id, _) in db.groups.entries() {
-    if has_news(db, id) {
+    if has_news(db, id, today_at(now)) {
       any listed in result { listed.notice.group_id == id }
     }
   }
+
+  claim succeeds and every listed in result { shows_the_losses(listed.notice, db, today_at(now)) }
 
   whole = plan.build(db, librarian, today_at(now))
   atlas = Atlas(whole.walks)
   var listed = List<ListedNotice>()
   for at, group in whole.groups {
     invariant every done in whole.groups[..at] {
-      if has_news(db, done.id) {
+      if has_news(db, done.id, whole.today) {
         any it in listed { it.notice.group_id == done.id }
       }
     }
@@ -132,6 +160,7 @@ export query list(librarian: Staff, now: Now, db: State) -> List<ListedNotice> {
 
 fn describe(db: State, pass: Pass, saved: SavedNotice, today: Day) -> Notice {
   claim result.group_id == pass.group_id()
+  claim if db.notice_of(pass.group_id()) == saved { shows_the_losses(result, db, today) }
   claim if have_changed(saved.before, db.itinerary_of(pass.group_id())) {
     not result.changes.is_empty()
   }
@@ -144,8 +173,10 @@ fn describe(db: State, pass: Pass, saved: SavedNotice, today: Day) -> Notice {
   }
 }
 
-spec fn has_news(db: State, group_id: Text) -> Bool {
-  db.notice_of(group_id) is some(saved) and have_changed(saved.before, db.itinerary_of(group_id))
+spec fn has_news(db: State, group_id: Text, today: Day) -> Bool {
+  saved = db.notice_of(group_id) else return false
+  have_changed(saved.before, db.itinerary_of(group_id))
+    or any day: Day { is_lost(db, group_id, day, today) }
 }
 
 // Whether a stay has been added, changed or removed.
