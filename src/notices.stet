@@ -17,7 +17,7 @@ import ./suggestions
 pub data StayChange { key id: Text, was: Stay?, now: Stay? }
 
 // All that has changed since a librarian last cleared this group's notice. `lost` has the stops
-// still to come that would have met the group, and now won't.
+// still to come that would have met the group, and now won't. Some may have left the plan since.
 pub data Notice { group_id: Text, changes: List<StayChange>, lost: List<Stop> }
 
 pub data ListedNotice { notice: Notice, changed_by: Text, changed_at: Moment, offers: List<Offer> }
@@ -64,14 +64,31 @@ fn lost_stops(
   already_lost: [(Day, Text)],
   today: Day,
 ) -> List<(Day, Text)> {
+  proved require route.are_in_order(stops)
   claim lists_the_losses(result, stops, current, changed, today)
+  claim every (day, _) in already_lost {
+    day < today or has_visit_on(day, changed, stops) or result.any(it => it.0 == day)
+  }
 
-  lost = stops.filter(stop => {
-    was_due = meets(stop, current) or already_lost.has((stop.day, stop.place_id))
-    stop.day >= today and was_due and not meets(stop, changed)
-  })
+  due = visits.visits_to(current, stops).map(stop => (stop.day, stop.place_id))
+  earlier = already_lost.filter(lost => not due.any(it => it.0 == lost.0))
+  still_lost(earlier + due, stops, changed, today).sorted_by(it => it.0)
+}
 
-  lost.map(stop => (stop.day, stop.place_id))
+// A visit stays lost if its stop is moved or removed. Only a visit on the same day makes it good.
+fn still_lost(
+  due: [(Day, Text)],
+  stops: [Stop],
+  itinerary: Itinerary,
+  today: Day,
+) -> List<(Day, Text)> {
+  claim every lost: (Day, Text) {
+    result.has(lost)
+      == (due.has(lost) and lost.0 >= today and not has_visit_on(lost.0, itinerary, stops))
+  }
+
+  visit_days = visits.days_met(itinerary, stops)
+  due.filter(((day, _)) => day >= today and not visit_days.has(day))
 }
 
 // It has every stop to come that this change loses, and none that still meets the group.
@@ -165,11 +182,12 @@ fn describe(db: State, pass: Pass, saved: SavedNotice, today: Day) -> Notice {
     not result.changes.is_empty()
   }
 
+  current = pass.itinerary(db)
+  lost = still_lost(saved.lost, db.route(), current, today)
   Notice {
     group_id: pass.group_id(),
-    changes: differences(saved.before, pass.itinerary(db)),
-    lost: db.route()
-      .filter(stop => stop.day >= today and saved.lost.has((stop.day, stop.place_id))),
+    changes: differences(saved.before, current),
+    lost: lost.map(((day, place_id)) => Stop { day, place_id }),
   }
 }
 

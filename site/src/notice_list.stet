@@ -4,6 +4,7 @@ import icons { Icon }
 import widgets/relative_time { RelativeTime }
 import ../../share/days { short, span }
 import ../../share/itinerary { Stay }
+import ../../share/route { Stop }
 import ../../src/notices { ListedNotice, StayChange }
 import ../../src/plan { Plan }
 import ./offer_list { OfferList }
@@ -55,7 +56,7 @@ view NoticeCard(plan: Plan, listed: ListedNotice) {
       for stop in @notice.lost {
         <p class="lost">
           <Icon name={icons.triangle_alert}/>
-          "The stop at {plan_facts.place_of(plan, stop)} on {short(stop.day)} no longer meets them."
+          {describe_loss(plan, stop)}
         </p>
       }
     </div>
@@ -74,6 +75,15 @@ view NoticeCard(plan: Plan, listed: ListedNotice) {
       </button>
     </div>
   </article>
+}
+
+fn describe_loss(plan: Plan, lost: Stop) -> Text {
+  stop = "stop at {plan_facts.place_of(plan, lost)} on {short(lost.day)}"
+  if plan.stops.any(it => it.day == lost.day and it.place_id == lost.place_id) {
+    "The {stop} no longer meets them."
+  } else {
+    "Their new plans missed the {stop}, which has since been moved or removed."
+  }
 }
 
 fn describe(plan: Plan, change: StayChange) -> Text {
