@@ -306,3 +306,23 @@ test "of two moves of one stop that librarians accept at once, just one is saved
     expect plan_for(it.librarian).stops == [shown[statuses.find(200) else never].stop]
   })
 }
+
+// They left Korr on 25 February, and on 1 March they have the last of five days to go to Maikona.
+test "a stop that the camels are on their way to isn't moved to where they can't get in time"
+    with scenarios, test_tabs {
+  play(() => {
+    it = korr_library(-4, 2, 20)
+    add_stops(it.librarian, [stopping(it.maikona, 2)])
+    expect open_suggestions(it, :group).texts(css(".offers strong"))
+      == ["Move the 2 Mar stop at Maikona to Korr on Fri 5 Mar", "Add a stop at Korr on Mon 8 Mar"]
+  })
+}
+
+// To be at Maikona on 5 March they're a day out of Korr on the 1st, and two days out on the 2nd.
+test "a move is refused once the camels have gone too far the other way" with scenarios {
+  play(() => {
+    it = korr_library(-4, 3, 3)
+    add_stops(it.librarian, [stopping(it.maikona, 5)])
+    expect_refused_after(it, each(Screen.group, Screen.plan), () => wait(24h))
+  })
+}
