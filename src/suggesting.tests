@@ -165,7 +165,12 @@ fn is_allowed(plan: Plan, stop: Stop, replaces: Stop?) -> Bool {
   is_spaced = plan.stops.all(it => not is_there(ours, it) or (it.day - stop.day).abs() > 3)
   if not (has_time and is_spaced and is_there(ours, stop)) { return false }
   moved = replaces else return true
-  moved.day > plan.today
+
+  // They can't be further from the stop that they're heading for than the days left until it.
+  can_turn = (distance(moved.place_id) - distance(stop.place_id)).abs()
+    <= (moved.day - plan.today) + (stop.day - plan.today)
+  can_turn
+    and moved.day > plan.today
     and not is_there(ours, moved)
     and not kept.any(it => min(moved.day, stop.day) < it.day < max(moved.day, stop.day))
     and plan.groups.all(
@@ -222,4 +227,51 @@ test "the first suggestion is the best of all that the rules allow, in the wait 
   }
 
   expect (first.suggestion.stop, first.suggestion.replaces) == all_ways_to_cut(first.wait, plan)[0]
+}
+
+// ## On the road
+
+// Four places on a loop of 11 days, so that there are two ways round, and one is always quicker.
+table Well | days_round: Int {
+  korr     | 0
+  kargi    | 2
+  maikona  | 5
+  bubisa   | 8
+}
+
+fn loop_atlas() -> Atlas {
+  Atlas([
+    Walk { from: "korr", to: "kargi", days: 2 },
+    Walk { from: "kargi", to: "maikona", days: 3 },
+    Walk { from: "maikona", to: "bubisa", days: 3 },
+    Walk { from: "bubisa", to: "korr", days: 3 },
+  ])
+}
+
+fn days_between(one: Int, other: Int) -> Int {
+  min((one - other).floor_mod(11), (other - one).floor_mod(11))
+}
+
+// The camels' last stop was long ago. They set out for the next as late as they could, and this
+// walks them a day at a time.
+test "a stop is moved just when the camels can get there, whether or not they've set out" {
+  (last, due, wanted) = (Well.all[each(0..4)], Well.all[each(0..4)], Well.all[each(0..4)])
+  for due_day in 2..=8 {
+    var position = last.days_round
+    while days_between(position, due.days_round) > due_day - 1 {
+      is_forward =
+        days_between(position + 1, due.days_round) < days_between(position - 1, due.days_round)
+      position += if is_forward { 1 } else { -1 }
+    }
+
+    moved = stop_at(due.name, due_day)
+    for day in 2..=8 {
+      plan = plan_of([stop_at(last.name, -20), moved], [[stay_at(wanted.name, day, day)]])
+      if meets(moved, plan.groups[0].itinerary) { continue }
+      can_get_there =
+        [position, last.days_round].all(from => days_between(from, wanted.days_round) <= day - 1)
+      suggestion = Suggestion { stop: stop_at(wanted.name, day), replaces: moved }
+      expect is_sound(suggestion, plan, loop_atlas(), plan.groups[0]) == can_get_there
+    }
+  }
 }
