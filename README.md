@@ -33,7 +33,7 @@ Open http://127.0.0.1:8081 and sign in. An empty library offers a sample season 
 | Contacts learn nothing of another group | A pass to read a group's movements goes only to its contacts and to librarians, and the compiler checks that no query reads them without one. Each reply or refusal that a contact gets from their account's name, their first screen, or reading, adding, changing or removing stays is the same whatever the other groups, their movements, the notices, the walks, the notes on groups and stops, and the stops away from their own stays may be | The same for signing in, passwords and the refusals of librarians' calls, and for any export that isn't yet listed in src/privacy.stet. That a place's note isn't shown |
 | Contacts are told of just the stops near their own stays | They're told of every visit since 90 days ago, in order, and of every other stop to come that's at the place of one of their stays and within a week of it. They're told of no other stop. Their wait runs from the same day as on the plan | The days between their visits, as shown |
 | Librarians hear of each change | A contact's change always leaves a notice, which no contact can remove. The function that saves a change notes every stop to come that it loses, and keeps the earlier losses. A group is listed while its stays differ from when its notice began, or a noted loss is still to come with no visit on its day, and its notice has the days of just those losses. Clearing one notice leaves the others | The changes that a listed notice shows, the places of its lost stops, and that it isn't cleared unseen |
-| A suggestion does no harm | By the saved rows, it meets its group on a free day after today, and allows for the walks to and from it, with none beginning before today. It moves no fixed stop, and every group that a moved stop met is still met, within three days of the old day. The search offers none within three days of the group's other visits | That a suggestion is found, and that the first is the best, against a search of every place and day |
+| A suggestion does no harm | By the saved rows, it meets its group on a free day after today, and allows for the walks to and from it, with none beginning before today. It moves no fixed stop, and every group that a moved stop met is still met, within three days of the old day. The search offers none within three days of the group's other visits | That camels who have already set out for a moved stop can get to its new place. That a suggestion is found, and that the first is the best, against a search of every place and day |
 | A suggestion says what it does to other groups | It lists just the groups whose visit it shifts, and its "Also meets" has just the other groups that gain a visit | The words and days that the page shows |
 | Accepting a suggestion saves just that | From either screen, it's only accepted if it still meets its group, allows for the walks, does no harm and lists each group that it shifts. Its stop is then saved, any that it moves is gone, and the rest of the plan is as it was | That one which still fits is accepted, and that the page sends the one that it showed |
 

@@ -125,6 +125,33 @@ fn Leg.not_before(self, today: Day) -> Leg {
   Leg { from: Stop { ..@from, day: today - 1 }, to: @to }
 }
 
+// If this leg's walk is too long to begin today, the camels are already on it. Returns whether they
+// could still get to `stop` instead, by turning back or going on. It's true if they needn't have
+// set out.
+pub fn Leg.can_turn_to(self, stop: Stop, atlas: Atlas, today: Day) -> Bool {
+  require @to.day > today
+
+  way = @way(atlas) else return true
+  var days_walked = way.days() - (@to.day - today)
+  if days_walked <= 0 { return true }
+  for step in way.steps {
+    if days_walked <= step.days {
+      return gets_to(stop, step.from, today + days_walked, atlas)
+        or gets_to(stop, step.to, today + step.days - days_walked, atlas)
+    }
+
+    days_walked -= step.days
+  }
+
+  panic("a leg that ends after today has some of its walk left")
+}
+
+fn gets_to(stop: Stop, from: Text, first_day: Int, atlas: Atlas) -> Bool {
+  claim result == can_reach(atlas.walks, from, first_day, stop)
+
+  atlas.way(from, stop.place_id) is some(way) and first_day + way.days() <= stop.day
+}
+
 // Says why a leg can't be walked.
 pub fn Leg.problem(self, atlas: Atlas, name_of: fn(Text) -> Text) -> Text {
   (from, to) = (name_of(@from.place_id), name_of(@to.place_id))

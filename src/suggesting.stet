@@ -1,7 +1,7 @@
 // Looks for a stop that would cut a group's wait. The search only proposes, and `is_sound` decides.
 import ../share/atlas { Atlas, Walk }
 import ../share/days { Day, days_ahead }
-import ../share/route { Stop }
+import ../share/route { Leg, Stop }
 import ../share/visits { Wait, meets }
 import ./plan { Plan, PlannedGroup }
 
@@ -189,6 +189,7 @@ pub fn is_sound(suggestion: Suggestion, plan: Plan, atlas: Atlas, group: Planned
         and suggestion.allows_for_walks(plan.stops, atlas.walks, plan.today)
         and if suggestion.replaces is some(moved) {
           may_move(moved, suggestion.stop, suggestion.shifts, plan)
+            and can_turn(moved, suggestion.stop, plan, atlas)
         })
   }
 
@@ -214,7 +215,11 @@ pub fn is_sound(suggestion: Suggestion, plan: Plan, atlas: Atlas, group: Planned
 
   Suggestion { stop, replaces, shifts } = suggestion
   if stop.day > plan.today + days_ahead or not meets(stop, group.itinerary) { return false }
-  if replaces is some(moved) and not may_move(moved, stop, shifts, plan) { return false }
+  if replaces is some(moved)
+      and not (may_move(moved, stop, shifts, plan) and can_turn(moved, stop, plan, atlas)) {
+    return false
+  }
+
   route.has_room_for(stop, plan.stops.filter(other => replaces != other), atlas, plan.today)
 }
 
@@ -239,4 +244,10 @@ fn may_move(moved: Stop, to: Stop, shifts: [ShiftedGroup], plan: Plan) -> Bool {
       if not meets(moved, group.itinerary) { return true }
       is_near and meets(to, group.itinerary) and shifts.any(shifted => shifted.id == group.id)
     })
+}
+
+// The camels may already be on their way to the stop that would be moved.
+fn can_turn(moved: Stop, to: Stop, plan: Plan, atlas: Atlas) -> Bool {
+  from = plan.stops.last_where(stop => stop.day < moved.day) else return true
+  Leg { from, to: moved }.can_turn_to(to, atlas, plan.today)
 }
