@@ -77,6 +77,18 @@ test "the plan shows who each stop meets, and who would wait longest" with scena
   })
 }
 
+test "the oldest stop that's listed still shows who it met" with scenarios, test_tabs {
+  play(() => {
+    it = small_library()
+    it.ann.send(Server.stays.add(it.galgallo, staying(it.korr, -89, -80)))
+    add_stops(it.librarian, [stopping(it.korr, -88)])
+    wait(24h * 12)
+    tab = signed_in("admin").open_tab("/plan")
+    tab.click("Earlier stops")
+    expect tab.texts(css(".met > *")) == ["Galgallo"]
+  })
+}
+
 test "a librarian sees what a stop would do, and is refused one that's too soon"
     with scenarios, test_tabs {
   play(() => {
