@@ -49,6 +49,13 @@ pub fn build(db: State, librarian: Staff, today: Day) -> Plan {
     every higher in 0..lower { waits_as_long(result.groups[higher], result.groups[lower]) }
   }
 
+  // Each stop that's listed meets just the groups that it does by the saved rows.
+  claim every group in result.groups {
+    every stop in result.stops {
+      visits.meets(stop, group.itinerary) == visits.meets(stop, db.itinerary_of(group.id))
+    }
+  }
+
   // Nothing that a suggestion depends on is left out.
   claim result.has_recent_rows(db, today)
 
