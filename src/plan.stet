@@ -10,7 +10,8 @@ import ./places { PlaceName }
 import ./sample
 import ./state { State }
 
-// The stops and stays go back as far as dates can be entered, and the waits go by all of history.
+// The stops go back as far as dates can be entered, and then one more. The stays go back as far as
+// either, and the waits go by all of history.
 pub data Plan {
   today: Day,
   place_names: List<PlaceName>,
@@ -61,6 +62,8 @@ pub fn build(db: State, librarian: Staff, today: Day) -> Plan {
 
   stops = db.route()
   plan_end = max(today, stops.last()?.day else today)
+  listed_stops = recent(stops, today)
+  first_day = min(today - days_back, listed_stops.first()?.day else today)
   var groups = List<PlannedGroup>()
   for hue, (id, group) in db.groups.all().to_list() {
     whole_itinerary = access.librarians_pass(librarian, id).itinerary(db)
@@ -69,7 +72,7 @@ pub fn build(db: State, librarian: Staff, today: Day) -> Plan {
       id,
       name: group.name,
       hue,
-      itinerary: whole_itinerary.since(today - days_back),
+      itinerary: whole_itinerary.since(first_day),
       waits: visits.waits(group.waiting_since, visit_days, today, plan_end),
     })
   }
@@ -79,7 +82,7 @@ pub fn build(db: State, librarian: Staff, today: Day) -> Plan {
     today,
     place_names: places.names_in(db),
     walks: db.recorded_walks(),
-    stops: recent(stops, today),
+    stops: listed_stops,
     groups,
     is_sample: sample.is_loaded(db),
   }

@@ -48,7 +48,7 @@ test "a visit still counts once it's too old to be listed" with scenarios {
   play(() => {
     it = small_library()
     it.ann.send(Server.stays.add(it.galgallo, staying(it.korr, -89, -80)))
-    add_stops(it.librarian, [stopping(it.korr, -88), stopping(it.kargi, -85)])
+    add_stops(it.librarian, [stopping(it.korr, -88), stopping(it.kargi, -79)])
     group = it.librarian.send(Server.groups.one(it.galgallo)).group
     earlier = GroupDetails { ..group.details, waiting_since: date_of(march(-300)) }
     _ = it.librarian.send(Server.groups.update(it.galgallo, Edit.of(group.details, earlier)))
