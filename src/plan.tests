@@ -3,7 +3,7 @@ import test_tabs { css }
 import server/scenarios { TestClient, wait }
 import ../share/days { date_of, march }
 import ./account { signed_in }
-import ./groups { GroupDetails }
+import ./groups { GroupDetails, add_group }
 import ./main { play }
 import ./stays { Library, small_library, staying }
 import ./stops { add_stops, stopping }
@@ -186,5 +186,20 @@ test "groups are ranked by the wait that they face, and not by how long they've 
     it.librarian.send(Server.stops.remove(Seen.of(plan_for(it.librarian).stops[0])))
     add_stops(it.librarian, [stopping(it.korr, 2), stopping(it.korr, 18)])
     expect waits_in(plan_for(it.librarian)) == ["Dida 22", "Galgallo 21 14 2 0"]
+  })
+}
+
+test "a group that no stop meets is ranked above one that waits as long for a visit"
+    with scenarios, test_tabs {
+  play(() => {
+    it = small_library()
+    _ = add_group(it.librarian, "Orguba", waiting_since: march(-19))
+    it.ann.send(Server.stays.add(it.galgallo, staying(it.korr, 1, 20)))
+    add_stops(it.librarian, [stopping(it.korr, 5)])
+    tab = it.librarian.open_tab("/plan")
+    expect tab.texts(css(".waits a")) == ["Orguba", "Galgallo", "Dida"]
+    expect tab.texts(css(".waits strong")) == ["24+ days", "24 days", "9+ days"]
+    tab.click("Groups")
+    expect tab.texts(css("tbody .row-link")) == ["Orguba", "Galgallo", "Dida"]
   })
 }
