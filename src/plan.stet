@@ -127,9 +127,12 @@ spec fn has_true_waits(group: PlannedGroup, db: State, today: Day) -> Bool {
     )
 }
 
+// An open wait goes on past the end of the plan, so it outlasts a closed one of as many days.
 spec fn waits_as_long(group: PlannedGroup, other: PlannedGroup) -> Bool {
   every wait in other.waits {
-    any own in group.waits { own.days() >= wait.days() }
+    any own in group.waits {
+      own.days() > wait.days() or (own.days() == wait.days() and (own.is_open or not wait.is_open))
+    }
   }
 }
 
