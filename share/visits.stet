@@ -101,7 +101,11 @@ pub fn waits(waiting_since: Day, visit_days: [Day], today: Day, plan_end: Day) -
   found
 }
 
-// Of two that are as long, the open one is worse.
+// Higher is worse. Of two that are as long, that's the open one.
+pub fn Wait.severity(self) -> Int {
+  2 * @days() + if @is_open { 1 } else { 0 }
+}
+
 pub fn longest(all_waits: [Wait]) -> Wait {
   require not all_waits.is_empty()
   claim all_waits.has(result) and every wait in all_waits { wait.days() <= result.days() }
@@ -109,7 +113,7 @@ pub fn longest(all_waits: [Wait]) -> Wait {
     if wait.is_open and wait.days() == result.days() { result.is_open }
   }
 
-  all_waits.max_by(wait => 2 * wait.days() + if wait.is_open { 1 } else { 0 }) else never
+  all_waits.max_by(wait => wait.severity()) else never
 }
 
 // How many days a group may miss a stop by, and still be told of it.

@@ -77,7 +77,7 @@ pub fn build(db: State, librarian: Staff, today: Day) -> Plan {
     })
   }
 
-  groups.sort_by(group => (-visits.longest(group.waits).days(), group.name[..]))
+  groups.sort_by(group => (-visits.longest(group.waits).severity(), group.name[..]))
   Plan {
     today,
     place_names: places.names_in(db),

@@ -33,7 +33,7 @@ fn Row.new(plan: Plan, group: PlannedGroup, listed: [ListedGroup]) -> Row {
     place: stay.map(it => name_in(plan.place_names, it.place_id)) else "Not known",
     waited: plan_facts.waited_so_far(plan, group),
     next_visit: plan_facts.next_visit(group),
-    longest: visits.longest(group.waits).days(),
+    longest: visits.longest(group.waits).severity(),
     longest_text: plan_facts.longest_wait(group),
     contacts: listed.first_where(it => it.group.id == group.id)?.contacts.join(", ") else "",
   }
