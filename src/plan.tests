@@ -203,3 +203,23 @@ test "a group that no stop meets is ranked above one that waits as long for a vi
     expect tab.texts(css("tbody .row-link")) == ["Orguba", "Galgallo", "Dida"]
   })
 }
+
+test "a stop isn't removed on the word that it meets nobody, once a group is coming"
+    with scenarios, test_tabs {
+  play(() => {
+    it = small_library()
+    add_stops(it.librarian, [stopping(it.korr, 5)])
+    tab = it.librarian.open_tab("/plan")
+    tab.click("Remove Korr, Fri 5 Mar")
+    expect tab.is_visible("It meets nobody.")
+    it.ann.send(Server.stays.add(it.galgallo, staying(it.korr, 1, 20)))
+    wait(10s)
+    tab.click("Remove")
+    expect plan_for(it.librarian).stops.size == 1
+
+    tab.click("Remove Korr, Fri 5 Mar")
+    expect tab.is_visible("Galgallo will lose a visit.")
+    tab.click("Remove")
+    expect plan_for(it.librarian).stops.is_empty()
+  })
+}
