@@ -5,7 +5,7 @@ import ../share/days { date_of, march }
 import ./account { signed_in }
 import ./groups { GroupDetails, add_group }
 import ./main { play }
-import ./stays { Library, small_library, staying }
+import ./stays { Library, small_library, stays_of, staying }
 import ./stops { add_stops, stopping }
 
 pub fn plan_for(librarian: TestClient) -> Plan { librarian.send(Server.plan.whole()) }
@@ -221,5 +221,39 @@ test "a stop isn't removed on the word that it meets nobody, once a group is com
     expect tab.is_visible("Galgallo will lose a visit.")
     tab.click("Remove")
     expect plan_for(it.librarian).stops.is_empty()
+  })
+}
+
+fn put_at_korr(it: Library, names: [Text]) {
+  for (name, id) in [("Dida", it.dida), ("Galgallo", it.galgallo)] {
+    for listed in stays_of(it.librarian, id) {
+      it.librarian.send(Server.stays.remove(id, Seen.of(listed.stay)))
+    }
+
+    if names.has(name) {
+      it.librarian.send(Server.stays.add(id, staying(it.korr, 5, 5)))
+    }
+  }
+}
+
+// The groups may change their plans before the page has heard.
+test "a stop is removed just when it meets the groups that the page asked about"
+    with scenarios, test_tabs {
+  set_time_limit(5m)
+  choices: List<List<Text>> = [[], ["Dida"], ["Galgallo"], ["Dida", "Galgallo"]]
+  (when_asked, when_pressed) = (each(0..4), each(0..4))
+  play(() => {
+    it = small_library()
+    add_stops(it.librarian, [stopping(it.korr, 5)])
+    put_at_korr(it, choices[when_asked])
+    tab = it.librarian.open_tab("/plan")
+    tab.click("Remove Korr, Fri 5 Mar")
+    expect choices[when_asked].all(name => tab.has_text(css("dialog"), name))
+    tab.set_network(:offline)
+    put_at_korr(it, choices[when_pressed])
+    tab.click("Remove")
+    tab.set_network(:ok)
+    wait(20s)
+    expect plan_for(it.librarian).stops.is_empty() == (when_pressed == when_asked)
   })
 }
