@@ -30,6 +30,7 @@ The plan:
 - A group may have several contacts. Removing a group removes its movements, and leaves its contacts with no group.
 - A stay includes its first and last days. Dates can be entered from 90 days ago to 180 days ahead.
 - A stop may be entered for a past day, to record one that was made, and has to allow for the walk too. Lengthening a walk isn't held up by legs that ended before today.
+- Removing a stop is refused, and has to be asked for again, if the groups that it meets have changed since it was shown.
 - A wait is the number of days from one visit to the next, and a visit today counts as made. A group's first wait runs from the day that the librarian gives as "Waiting since".
 - After a group's last planned visit, its wait is counted to the plan's last stop, and is shown with a +. Groups are ranked by their longest wait, of the one that they're in and those to come. A wait of 24+ days ranks above one of 24, and other ties go by name.
 - A suggestion adds a stop, or moves one that's next to it, from tomorrow on. It aims at the middle of the wait that lost a visit, or else of the longest, and is never within three days of another visit to that group. It doesn't move a fixed stop, and may move one that meets nobody by any number of days. Its walk begins no earlier than today, from the last stop that was made. If the camels have had to set out for a stop already, it's only moved to where they can also get from their place on the road, by turning back or going on.

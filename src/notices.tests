@@ -6,7 +6,7 @@ import ./account { signed_in }
 import ./main { play }
 import ./plan { busy_library, plan_for }
 import ./stays { Library, StayDetails, stays_of, staying }
-import ./stops { add_stops, stopping }
+import ./stops { add_stops, remove_stop, stopping }
 
 fn notices_for(librarian: TestClient) -> List<Notice> {
   librarian.send(Server.notices.list()).map(listed => listed.notice)
@@ -153,7 +153,7 @@ test "undoing a change is news if the stop that it missed has been given up" wit
   play(() => {
     it = settled_library()
     change_didas_stay(it, staying(it.maikona, 14, 30))
-    it.librarian.send(Server.stops.remove(Seen.of(plan_for(it.librarian).stops[2])))
+    remove_stop(it.librarian, 11)
     change_didas_stay(it, staying(it.maikona, 10, 30))
     expect notices_for(it.librarian).map(notice => notice.lost.map(stop => stop.day))
       == [[march(11)]]

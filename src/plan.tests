@@ -6,7 +6,7 @@ import ./account { signed_in }
 import ./groups { GroupDetails, add_group }
 import ./main { play }
 import ./stays { Library, small_library, stays_of, staying }
-import ./stops { add_stops, stopping }
+import ./stops { add_stops, remove_stop, stopping }
 
 pub fn plan_for(librarian: TestClient) -> Plan { librarian.send(Server.plan.whole()) }
 
@@ -183,7 +183,7 @@ test "groups are ranked by the wait that they face, and not by how long they've 
     expect tab.attribute(css(".waits li:first-child .waited"), "style")?.contains("25%") == true
     expect tab.attribute(css(".waits li:first-child .to-come"), "style")?.contains("75%") == true
 
-    it.librarian.send(Server.stops.remove(Seen.of(plan_for(it.librarian).stops[0])))
+    remove_stop(it.librarian, 1)
     add_stops(it.librarian, [stopping(it.korr, 2), stopping(it.korr, 18)])
     expect waits_in(plan_for(it.librarian)) == ["Dida 22", "Galgallo 21 14 2 0"]
   })

@@ -5,7 +5,7 @@ import ../share/days { march }
 import ./main { play }
 import ./plan { busy_library, plan_for }
 import ./stays { small_library, staying }
-import ./stops { StopDetails, add_stops, stopping }
+import ./stops { StopDetails, add_stops, remove_stop, stopping }
 
 test "a contact sees their own visits and the days between them, and no other stop"
     with scenarios, test_tabs {
@@ -76,7 +76,7 @@ test "a past stop counts as a visit until a librarian removes it" with scenarios
     it.ann.send(Server.stays.add(it.galgallo, staying(it.korr, -10, 9)))
     add_stops(it.librarian, [stopping(it.korr, -2)])
     expect it.ann.send(Server.stays.of_group(it.galgallo)).library.waiting_since == march(-2)
-    it.librarian.send(Server.stops.remove(Seen.of(plan_for(it.librarian).stops[0])))
+    remove_stop(it.librarian, -2)
     expect it.ann.send(Server.stays.of_group(it.galgallo)).library.waiting_since == march(-19)
   })
 }

@@ -5,6 +5,8 @@ import server/backend { Now, Staff }
 import ../share/atlas { Atlas }
 import ../share/days { Day, date_of, short, today_at }
 import ../share/route { Stop }
+import ../share/visits { meets }
+import ./access
 import ./dates
 import ./state { Note, State }
 
@@ -61,10 +63,17 @@ fn replace_stop(edit db: State, old_day: Day, details: StopDetails, today: Day) 
   check_walks(db, earlier, today)
 }
 
-export mutation remove(_librarian: Staff, now: Now, edit db: State, seen: Seen<Stop>) {
-  earlier = db.route()
-  seen.check_unchanged(find(db, seen.value.day))
-  db.stops.remove(seen.value.day)
+// A librarian decides to remove a stop by who would lose a visit. Their ids are in order.
+pub data Removal { stop: Stop, group_ids: List<Text> }
+
+export mutation remove(librarian: Staff, now: Now, edit db: State, seen: Seen<Removal>) {
+  (earlier, stop) = (db.route(), find(db, seen.value.stop.day))
+  group_ids = db.groups.all().keys().filter(id => {
+    meets(stop, access.librarians_pass(librarian, id).itinerary(db))
+  })
+
+  seen.check_unchanged(Removal { stop, group_ids })
+  db.stops.remove(stop.day)
   check_walks(db, earlier, today_at(now))
 }
 

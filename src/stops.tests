@@ -17,6 +17,13 @@ pub fn add_stops(librarian: TestClient, planned: [StopDetails]) {
   for details in planned { librarian.send(Server.stops.add(details)) }
 }
 
+pub fn remove_stop(librarian: TestClient, day: Int) {
+  plan = plan_for(librarian)
+  stop = plan.stops.first_where(it => it.day == march(day)) else never
+  group_ids = plan.groups.filter(group => meets(stop, group.itinerary)).map(group => group.id)
+  librarian.send(Server.stops.remove(Seen.of(Removal { stop, group_ids: group_ids.sorted() })))
+}
+
 fn stop_days(librarian: TestClient) -> List<Int> {
   plan_for(librarian).stops.map(stop => stop.day - march(0))
 }

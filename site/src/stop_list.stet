@@ -6,7 +6,7 @@ import ../../share/atlas { Atlas }
 import ../../share/days { short, weekday_name }
 import ../../share/route { Leg, Stop }
 import ../../src/plan { Plan }
-import ../../src/stops
+import ../../src/stops { Removal }
 import ./layout { RowButton }
 import ./place_names { name_in }
 import ./plan_facts { GroupChip }
@@ -56,7 +56,7 @@ view StopRow(plan: Plan, stop: Stop, on.change) {
   live place = plan_facts.place_of(plan, stop)
   live met = plan_facts.groups_met(plan, stop)
   live title = "{@place}, {short(stop.day)}"
-  live decision = calls.deciding_on(stop)
+  live decision = calls.deciding_on(Removal { stop, group_ids: @met.map(it => it.id).sorted() })
 
   action remove() {
     skip if running
