@@ -6,6 +6,7 @@ import ./main { play }
 import ./people
 import ./reset
 import ./roles { Role }
+import ./stays
 
 // Returns someone whom the admin has invited, and their account's id.
 pub fn invited(name: Str, role: Role = :contact, group_id: Text? = none) -> (TestClient, Text) {
@@ -79,5 +80,16 @@ test "a librarian invites a group's contact, and later moves them to another gro
     office.click("Choose their group")
     office.click("Dida")
     expect office.has_text(css("tbody"), "Dida") and not office.has_text(css("tbody"), "Galgallo")
+  })
+}
+
+test "a librarian can't put themselves on a group, to keep it after they're demoted"
+    with scenarios {
+  play(() => {
+    (admin, (lea, lea_id)) = (signed_in("admin"), invited("lea", :librarian))
+    dida = add_group(admin, "Dida")
+    expect lea.send(Server.people.set_group(lea_id, dida)) fails e and e.kind is :forbidden
+    admin.send(Server.people.set_role(lea_id, :contact))
+    expect lea.send(Server.stays.of_group(dida)) fails e and e.kind is :not_found
   })
 }
