@@ -93,3 +93,32 @@ test "a librarian can't put themselves on a group, to keep it after they're demo
     expect lea.send(Server.stays.of_group(dida)) fails e and e.kind is :not_found
   })
 }
+
+type AccountChange = set_group | set_disabled | invite_again | withdraw
+
+test "an account is changed only by someone above it, or by another admin, as the list says"
+    with scenarios {
+  set_time_limit(5m)
+  (role, change) = (each(Role.librarian, Role.admin), AccountChange.all[each(0..4)])
+  play(() => {
+    (admin, (lea, lea_id)) = (signed_in("admin"), invited("lea", role))
+    dida = add_group(admin, "Dida")
+    for other in Role.all {
+      admin.send(Server.people.invite(other.name, "new-{other.name}@example.com", other))
+    }
+
+    for person in lea.send(Server.people.list()) {
+      if change is :invite_again | :withdraw and not person.is_invited { continue }
+      reply = match change {
+        :set_group => lea.post_call(Server.people.set_group(person.id, dida))
+        :set_disabled => lea.post_call(Server.people.set_disabled(person.id, true))
+        :invite_again => lea.post_call(Server.people.invite("Ann", person.email, :contact, dida))
+        :withdraw => lea.post_call(Server.people.withdraw(person.id))
+      }
+
+      is_allowed = person.role is :contact or (role is :admin and person.id != lea_id)
+      expect person.may_change == is_allowed
+      expect reply.status() == if is_allowed { 200 } else { 403 }
+    }
+  })
+}
