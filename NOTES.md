@@ -10,6 +10,7 @@ Who may see and do what:
 - A contact is told only of stops at their own group's places, within a week of its dates there, since a stop gives away that some group is likely to be there.
 - A **librarian** sees every group, and may enter movements for one, as when its contact phones. Only a librarian changes the places, the walks, the groups, who speaks for each, and the stops.
 - An **admin** is a librarian who also gives out roles.
+- A librarian changes only contacts' accounts, and an admin anyone's but their own. That includes which group they speak for.
 
 The plan:
 - A visit counts only when the library and the group are at the same place on the same day.

@@ -29,7 +29,7 @@ Open http://127.0.0.1:8081 and sign in. An empty library offers a sample season 
 | A visit needs the same place and day | A group's visits are just the stops that have the place of one of its stays, and a day within it. The plan has every stay that one of its listed stops meets | |
 | The plan shows who would wait longest | Every group is listed once, with exactly the waits that the saved stays and stops give it, so none passes over a visit or counts one that isn't there. Nobody is listed below a group whose longest wait is shorter, or has as many days and ends with a visit while theirs doesn't | All that the page draws |
 | A group's dates are kept as entered | A stay that's accepted is saved with the place, dates and note that were entered. Removing one leaves the rest | That a valid form is accepted, and an out-of-date one refused |
-| Contacts change only their own group's movements | For every mutation. Only a librarian changes places, walks, groups, stops, who speaks for a group, or someone else's name | Who may give out roles, and that joining needs an invitation |
+| Contacts change only their own group's movements | For every mutation. Only a librarian changes places, walks, groups, stops, who speaks for a group, or someone else's name | Who may give out roles or change whose account, and that joining needs an invitation |
 | Contacts learn nothing of another group | A pass to read a group's movements goes only to its contacts and to librarians, and the compiler checks that no query reads them without one. Each reply or refusal that a contact gets from their account's name, their first screen, or reading, adding, changing or removing stays is the same whatever the other groups, their movements, the notices, the walks, the notes on groups and stops, and the stops away from their own stays may be | The same for signing in, passwords and the refusals of librarians' calls, and for any export that isn't yet listed in src/privacy.stet. That a place's note isn't shown |
 | Contacts are told of just the stops near their own stays | They're told of every visit since 90 days ago, in order, and of every other stop to come that's at the place of one of their stays and within a week of it. They're told of no other stop. Their wait runs from the same day as on the plan | The days between their visits, as shown |
 | Librarians hear of each change | A contact's change always leaves a notice, which no contact can remove. The function that saves a change notes every stop to come that it loses, and keeps the earlier losses. A group is listed while its stays differ from when its notice began, or a noted loss is still to come with no visit on its day, and its notice has the days of just those losses. Clearing one notice leaves the others | The changes that a listed notice shows, the places of its lost stops, and that it isn't cleared unseen |

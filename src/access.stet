@@ -2,12 +2,19 @@
 // from the functions here that take one too. A group's movements can only be read with a `Pass`.
 import calls
 import server/backend { Staff, User }
+import server/members { Member }
 import server/private_rows { Private, Reader }
 import ../share/itinerary { Itinerary }
 import ./roles { Role }
 import ./state { Group, Place, SavedNotice, State }
 
 pub fn is_librarian(user: User) -> Bool { user.role >= Role.librarian.rank() }
+
+// The sign-in library has the same rule for the changes to an account that it makes.
+pub fn may_change(staff: Staff, member: Member) -> Bool {
+  member.role < staff.role
+    or (member.role == staff.role and staff.role >= Role.admin.rank() and member.id != staff.id)
+}
 
 pub fn place(db: State, _librarian: Staff, id: Str) -> Place {
   db.places.get(id) else fail calls.not_found("That place has been removed.")

@@ -48,8 +48,7 @@ export query list(staff: Staff) -> List<Person> {
     group_id: database.state().contacts.get(member.id),
     is_invited: member.invited,
     is_disabled: member.disabled,
-    may_change: member.role < staff.role
-      or (member.role == staff.role and staff.role >= Role.admin.rank() and member.id != staff.id),
+    may_change: access.may_change(staff, member),
   })
 }
 
@@ -80,8 +79,9 @@ Invitation is backend.Change {
 }
 
 // Says which group someone speaks for. They lose sight of their old one at once.
-export mutation set_group(staff: Staff, edit db: State, id: Text, group_id: Text?) {
-  if not db.names.has(id) { fail calls.not_found("That invitation has been withdrawn.") }
+export mutation set_group(staff: Staff, edit db: State, edit tx: Tx, id: Text, group_id: Text?) {
+  member = tx.members.get(id) else fail calls.not_found("That invitation has been withdrawn.")
+  if not access.may_change(staff, member) { fail calls.forbidden("You aren't allowed to do that.") }
   assign_group(edit db, staff, id, group_id)
 }
 
