@@ -4,8 +4,9 @@ import server/scenarios { TestClient, becomes_true, kill, start, wait }
 import ../share/days { march }
 import ./account { signed_in }
 import ./main { play }
+import ./places { add_place }
 import ./plan { busy_library, plan_for }
-import ./stays { Library, StayDetails, stays_of, staying }
+import ./stays { Library, StayDetails, small_library, stays_of, staying }
 import ./stops { add_stops, remove_stop, stopping }
 
 fn notices_for(librarian: TestClient) -> List<Notice> {
@@ -160,5 +161,30 @@ test "undoing a change is news if the stop that it missed has been given up" wit
 
     add_stops(it.librarian, [stopping(it.maikona, 11)])
     expect notices_for(it.librarian).is_empty()
+  })
+}
+
+// Galgallo's only stay is at Balesa, where the library stops, and the librarian has seen that.
+fn balesa_library() -> Library {
+  it = small_library()
+  balesa = add_place(it.librarian, "Balesa")
+  it.ann.send(Server.stays.add(it.galgallo, staying(balesa, 1, 9)))
+  it.librarian.send(Server.notices.settle(Seen.of(notices_for(it.librarian)[0]), none))
+  add_stops(it.librarian, [stopping(balesa, 5)])
+  it
+}
+
+fn give_up_balesa(it: Library) {
+  remove_stop(it.librarian, 5)
+  it.librarian.send(Server.places.remove(Seen.of(it.librarian.send(Server.places.list())[0])))
+}
+
+test "a notice says so if a place that it names has been removed" with scenarios, test_tabs {
+  play(() => {
+    it = balesa_library()
+    it.ann.send(Server.stays.remove(it.galgallo, Seen.of(stays_of(it.ann, it.galgallo)[0].stay)))
+    give_up_balesa(it)
+    expect it.librarian.open_tab("/plan").texts(css(".changes li"))
+      == ["No longer a removed place, 1 Mar – 9 Mar"]
   })
 }
