@@ -6,7 +6,7 @@ import ./account { signed_in }
 import ./main { play }
 import ./places { add_place }
 import ./plan { busy_library, plan_for }
-import ./stays { Library, StayDetails, small_library, stays_of, staying }
+import ./stays { Library, ListedStay, StayDetails, small_library, stays_of, staying }
 import ./stops { add_stops, remove_stop, stopping }
 
 fn notices_for(librarian: TestClient) -> List<Notice> {
@@ -186,5 +186,23 @@ test "a notice says so if a place that it names has been removed" with scenarios
     give_up_balesa(it)
     expect it.librarian.open_tab("/plan").texts(css(".changes li"))
       == ["No longer a removed place, 1 Mar – 9 Mar"]
+  })
+}
+
+test "no part of a notice leaves a removed place blank" with scenarios, test_tabs {
+  play(() => {
+    it = balesa_library()
+    [ListedStay { stay, details }] = stays_of(it.ann, it.galgallo) else never
+    if each(true, false) {
+      it.ann.send(Server.stays.remove(it.galgallo, Seen.of(stay)))
+    } else {
+      _ = it.ann.send(
+        Server.stays.update(it.galgallo, stay.id, Edit.of(details, staying(it.korr, 1, 9)))
+      )
+    }
+
+    give_up_balesa(it)
+    [change, loss] = it.librarian.open_tab("/plan").texts(css(".changes li, .lost")) else never
+    expect change.contains("a removed place") and loss.contains("a removed place")
   })
 }
