@@ -8,7 +8,6 @@ import ../../share/route { Stop }
 import ../../src/notices { ListedNotice, StayChange }
 import ../../src/plan { Plan }
 import ./offer_list { OfferList }
-import ./place_names { name_in }
 import ./plan_facts
 
 // A change that leaves a group its visits is folded away, so that it doesn't bury one that doesn't.
@@ -78,7 +77,7 @@ view NoticeCard(plan: Plan, listed: ListedNotice) {
 }
 
 fn describe_loss(plan: Plan, lost: Stop) -> Text {
-  stop = "stop at {plan_facts.place_of(plan, lost)} on {short(lost.day)}"
+  stop = "stop at {place_name(plan, lost.place_id)} on {short(lost.day)}"
   if plan.stops.any(it => it.day == lost.day and it.place_id == lost.place_id) {
     "The {stop} no longer meets them."
   } else {
@@ -99,7 +98,7 @@ fn describe(plan: Plan, change: StayChange) -> Text {
 }
 
 fn summary(plan: Plan, stay: Stay) -> Text {
-  "{name_in(plan.place_names, stay.place_id)}, {span(stay.first_day, stay.last_day)}"
+  "{place_name(plan, stay.place_id)}, {span(stay.first_day, stay.last_day)}"
 }
 
 // This is empty if only the note has changed.
@@ -107,4 +106,9 @@ fn instead_of(plan: Plan, was: Stay, now: Stay) -> Text {
   if was.place_id != now.place_id { return ", instead of {summary(plan, was)}" }
   if (was.first_day, was.last_day) == (now.first_day, now.last_day) { return "" }
   ", instead of {span(was.first_day, was.last_day)}"
+}
+
+// A notice tells of old plans, so it can outlast a place.
+fn place_name(plan: Plan, id: Str) -> Text {
+  plan.place_names.first_where(place => place.id == id)?.name else "a removed place"
 }
