@@ -1,7 +1,10 @@
 # Notes
 
 ## Open questions about the spec
-- Should a suggestion be refused if its group has gained a visit within three days of it since it was shown? For now it's accepted, since it takes nothing from anyone.
+- Should a suggestion be refused if its group has gained a visit within three days of it since it was shown? For now it's accepted, since it takes nothing from anyone. So two librarians who make up for the same lost visit at once can plan stops on days in a row.
+- Should the app record where the camels are? It goes by the plan alone. If the stop that they've set out for is moved or removed, later suggestions take them to be no further on than the new plan needs, and may ask for a walk that they can't make. And a stop that's entered by hand is accepted even if they'd have had to set out before today.
+- Should a librarian be told of dates that a contact enters and then takes back? For now that notice goes by itself unless a visit was lost, so a contact can look for stops with false dates and leave no trace. Otherwise every corrected slip would leave a notice to clear.
+- Should "Waiting since" have an earliest day? For now any past day is accepted, so a mistyped year puts that group first in the ranking, which shows the day without its year.
 
 ## Rules that must always hold
 Who may see and do what:

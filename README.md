@@ -25,7 +25,7 @@ Open http://127.0.0.1:8081 and sign in. An empty library offers a sample season 
 | Rule | Proved | Only tested |
 |-|-|-|
 | Stops allow for the walk | No mutation saves stops or walks that leave too few days for a chain of recorded walks. That leaves out a leg that ended before today, unless one of its stops is new. Today is the day in Kenya | The words of a refusal |
-| A possible stop is accepted | The search for a way always ends, and finds the quickest chain of walks if there's any. A new stop is saved as entered, unless its date is out of range, its place is gone, its day is taken, or some leg would be too short for every chain of walks. The function that saves a changed stop does the same | That a change from an up-to-date form reaches that function, and that a harmless removal or walk is accepted |
+| A possible stop is accepted | The search for a way always ends, and finds the quickest chain of walks if there's any. A new stop is saved as entered, unless its date is out of range, its place is gone, its day is taken, or some leg would be too short for every chain of walks. The function that saves a changed stop does the same | That a change from an up-to-date form reaches that function, that a harmless removal or walk is accepted, and that a stop is only removed if it meets the groups that were shown |
 | A visit needs the same place and day | A group's visits are just the stops that have the place of one of its stays, and a day within it. The plan has every stay that one of its listed stops meets | |
 | The plan shows who would wait longest | Every group is listed once, with exactly the waits that the saved stays and stops give it, so none passes over a visit or counts one that isn't there. Nobody is listed below a group whose longest wait is shorter, or has as many days and ends with a visit while theirs doesn't | All that the page draws |
 | A group's dates are kept as entered | A stay that's accepted is saved with the place, dates and note that were entered. Removing one leaves the rest | That a valid form is accepted, and an out-of-date one refused |
@@ -39,7 +39,7 @@ Open http://127.0.0.1:8081 and sign in. An empty library offers a sample season 
 
 Three more rules are checked on every change, and aren't proved: a group is never at two places on one day; stops, walks and stays name places that exist; and a place that's in use isn't removed.
 
-The proofs say nothing of a call that panics, and take the store's and the sign-in library's word for what they do. Nothing checks what timing gives away: an open page asks again after every save, so a contact could tell when someone saved something, though not who or what.
+The proofs say nothing of a call that panics, and take the store's and the sign-in library's word for what they do. Nothing checks what timing gives away. A contact's open page is sent nothing for a save that's hidden from it, but how quickly the server replies may show that it's busy.
 
 ## The code
 
