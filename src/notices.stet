@@ -159,6 +159,12 @@ export query list(librarian: Staff, now: Now, db: State) -> List<ListedNotice> {
       }
     }
 
+    invariant every it in listed {
+      every offer in it.offers {
+        suggestions.keeps_the_rules(offer.suggestion, db, whole.today, it.notice.group_id)
+      }
+    }
+
     pass = access.librarians_pass(librarian, group.id)
     saved = pass.notice(db) else continue
     notice = describe(db, pass, saved, whole.today)
