@@ -206,3 +206,42 @@ test "no part of a notice leaves a removed place blank" with scenarios, test_tab
     expect change.contains("a removed place") and loss.contains("a removed place")
   })
 }
+
+// ## Dates that are taken back
+
+// The stops are Korr on 3 March and Kargi on the 10th. Galgallo is at Korr from 1 to 9 March, and
+// has no notice.
+fn korr_library() -> Library {
+  it = small_library()
+  it.ann.send(Server.stays.add(it.galgallo, staying(it.korr, 1, 9)))
+  it.librarian.send(Server.notices.settle(Seen.of(notices_for(it.librarian)[0]), none))
+  add_stops(it.librarian, [stopping(it.korr, 3), stopping(it.kargi, 10)])
+  it
+}
+
+fn remove_galgallos_stay(it: Library, details: StayDetails) {
+  listed = stays_of(it.ann, it.galgallo).first_where(listed => listed.details == details) else never
+  it.ann.send(Server.stays.remove(it.galgallo, Seen.of(listed.stay)))
+}
+
+test "a contact who finds a stop with dates that they take back leaves a notice"
+    with scenarios, test_tabs {
+  play(() => {
+    it = korr_library()
+    it.ann.send(Server.stays.add(it.galgallo, staying(it.kargi, 13, 15)))
+    told = it.ann.send(Server.stays.of_group(it.galgallo)).library
+    expect told.near_misses.map(stop => stop.day) == [march(10)]
+    remove_galgallos_stay(it, staying(it.kargi, 13, 15))
+    expect notices_for(it.librarian).size == 1
+
+    kill()
+    start([])
+    tab = it.librarian.open_tab("/plan")
+    expect not tab.is_visible("Galgallo has new plans")
+    tab.click("Less urgent: new plans from 1 group")
+    expect tab.texts(css(".taken-back")) == ["Dates were entered and then taken back at Kargi."]
+    expect tab.count(css(".changes li, .lost")) == 0
+    tab.click("Leave the route as it is for Galgallo")
+    expect tab.count(css(".notice")) == 0 and notices_for(it.librarian).is_empty()
+  })
+}
