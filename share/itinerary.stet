@@ -46,6 +46,14 @@ pub fn Itinerary.stay_on(self, day: Day) -> Stay? {
   @stays.first_where(stay => stay.has_day(day))
 }
 
+pub fn Itinerary.is_at(self, place_id: Str, day: Day) -> Bool {
+  claim result == any stay in @stays {
+    stay.place_id == place_id and stay.first_day <= day <= stay.last_day
+  }
+
+  @stays.any(stay => stay.has_day(day) and stay.place_id == place_id)
+}
+
 // Returns another stay that has a day in common with this one.
 pub fn Itinerary.clash_with(self, stay: Stay) -> Stay? {
   @stays.first_where(other => other.id != stay.id and other.overlaps(stay))

@@ -18,11 +18,12 @@ import ./privacy
 import ./routes
 import ./state { database }
 
-// A group's movements can only be read with a pass, or by the invariants, which show nobody
-// anything. That doesn't cover a copy.
+// A group's movements can only be read with a pass, or by the rules and the invariants, which show
+// nobody anything. That doesn't cover a copy.
 claim never uses private_rows.read_as except [
   access.pass,
   access.librarians_pass,
+  state.State.rules,
   state.State.invariants,
 ]
 

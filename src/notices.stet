@@ -139,8 +139,8 @@ export query list(librarian: Staff, now: Now, db: State) -> List<ListedNotice> {
     }
   }
 
-  // Every group that has lost a visit, or whose stays have changed since its notice began, is
-  // listed.
+  // Every group that has lost a visit, has taken dates back, or whose stays have changed since its
+  // notice began, is listed.
   claim succeeds and every (id, _) in db.groups.entries() {
     if has_news(db, id, today_at(now)) {
       any listed in result { listed.notice.group_id == id }
@@ -200,6 +200,7 @@ fn describe(db: State, pass: Pass, saved: SavedNotice, today: Day) -> Notice {
 spec fn has_news(db: State, group_id: Text, today: Day) -> Bool {
   saved = db.notice_of(group_id) else return false
   have_changed(saved.before, db.itinerary_of(group_id))
+    or not saved.taken_back.is_empty()
     or any day: Day { is_lost(db, group_id, day, today) }
 }
 

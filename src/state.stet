@@ -46,10 +46,12 @@ pub fn SavedStop.on(self, day: Day) -> Stop {
 }
 
 // `before` is the group's itinerary as a librarian last saw it. `lost` has the day and the place of
-// each stop that has ceased to meet the group since then.
+// each stop that has ceased to meet the group since then. `taken_back` has the id of each place
+// where days that weren't in `before` have been entered and then taken away.
 pub data SavedNotice {
   before: Itinerary,
   lost: List<(Day, Text)>,
+  taken_back: List<Text> = [],
   changed_by: Text,
   changed_at: Moment,
 }
@@ -211,6 +213,22 @@ pub State is saved_state.Stored {
       is_librarian or leaves_notice,
     )
     proved require kept_notices
+
+    // These two leave out a group that's being added or removed, as the sample's are.
+    names_places = itineraries.all_changes(before.itineraries, (id, _, _) => {
+      not before.groups.has(id) or not groups.has(id) or names_what_was_taken(before, after, id)
+    })
+
+    kept_trace = tx.keeps_rule("a notice names each place where dates are taken back", names_places)
+    proved require kept_trace
+
+    remembers = notices.all_changes(before.notices, (id, _, _) => {
+      not before.groups.has(id) or forgets_nothing(before, after, id)
+    })
+
+    kept_memory =
+      tx.keeps_rule("a notice keeps its first dates and its places until it's cleared", remembers)
+    proved require kept_memory
   }
 
   // These are true of all the rows, so a new release tests them on those that it starts with too.
@@ -243,4 +261,47 @@ pub State is saved_state.Stored {
 
     checks.guard_rule("a place that's in use isn't removed", removed_is_unused)
   }
+}
+
+// Each day that the group had is one that it still has, or that its notice began with, or else the
+// notice names the place.
+fn names_what_was_taken(before: State, after: State, group_id: Text) -> Bool {
+  (began_with, now) = (first_dates(before, group_id), dates_in(after, group_id))
+  named = notice_in(after, group_id)?.taken_back else []
+  for stay in dates_in(before, group_id).stays {
+    if named.has(stay.place_id) { continue }
+    for day in stay.first_day..=stay.last_day {
+      if not now.is_at(stay.place_id, day) and not began_with.is_at(stay.place_id, day) {
+        return false
+      }
+    }
+  }
+
+  true
+}
+
+fn forgets_nothing(before: State, after: State, group_id: Text) -> Bool {
+  notice = notice_in(after, group_id) else return true
+  named = notice_in(before, group_id)?.taken_back else []
+  notice.before == first_dates(before, group_id) and named.all(id => notice.taken_back.has(id))
+}
+
+// The dates that the group's notice began with, or that its next one will.
+fn first_dates(db: State, group_id: Text) -> Itinerary {
+  notice_in(db, group_id)?.before else dates_in(db, group_id)
+}
+
+// Only the rules can call these two, which take no pass.
+fn dates_in(db: State, group_id: Text) -> Itinerary {
+  claim result == db.itinerary_of(group_id)
+
+  stored = db.itineraries.get(group_id) else return Itinerary {}
+  stored.read(private_rows.read_as(group_id)) else Itinerary {}
+}
+
+fn notice_in(db: State, group_id: Text) -> SavedNotice? {
+  claim result == db.notice_of(group_id)
+
+  stored = try db.notices.get(group_id)
+  stored.read(private_rows.read_as(group_id))
 }

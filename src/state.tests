@@ -4,7 +4,8 @@ import ../share/itinerary { stay_at }
 
 fn named(name: Name) -> Place { Place { name, latitude: none, longitude: none } }
 
-// Ann speaks for Galgallo, and Bo for Dida, whose plans have changed.
+// Ann speaks for Galgallo, and Bo for Dida, whose plans have changed. Di speaks for Boru, which has
+// made its stay at Korr longer, and has taken back dates at Kargi.
 fn sample_state() -> State {
   var sample = State {}
   sample.places.insert("korr", named("Korr"))
@@ -12,7 +13,7 @@ fn sample_state() -> State {
   sample.walks.insert(("kargi", "korr"), 2)
   sample.stops.insert(10, SavedStop { place_id: "korr" })
   sample.stops.insert(13, SavedStop { place_id: "kargi" })
-  for (contact, group) in [("ann", "galgallo"), ("bo", "dida")] {
+  for (contact, group) in [("ann", "galgallo"), ("bo", "dida"), ("di", "boru")] {
     sample.groups.insert(group, Group { name: group, waiting_since: 0 })
     sample.contacts.insert(contact, group)
   }
@@ -21,6 +22,7 @@ fn sample_state() -> State {
   sample.walks.insert(("korr", "walked to"), 9)
   put_stay(edit sample, "stayed at")
   put_notice(edit sample, "dida")
+  put_boru(edit sample, last: 9, began_with_last: 5, taken_back: ["kargi"])
   sample
 }
 
@@ -62,7 +64,7 @@ fn put_itinerary(edit db: State, group_id: Str, owner: Str) {
 
 fn put_notice(edit db: State, group_id: Str) {
   notice = SavedNotice {
-    before: Itinerary {},
+    before: dates_in(db, group_id),
     lost: [],
     changed_by: "",
     changed_at: Moment.epoch(),
@@ -90,6 +92,29 @@ test "a contact's change leaves a notice, which only a librarian can clear" {
   expect is_only_for_librarians(db => db.notices.remove("dida"))
   expect not is_allowed("bo", db => db.notices.remove("dida"))
   expect not is_allowed("bo", db => put_notice(edit db, "galgallo"))
+}
+
+// Boru's only stay is at Korr, from 1 March.
+fn put_boru(edit db: State, last: Int, began_with_last: Int, taken_back: List<Text>) {
+  db.itineraries.put("boru", Private("boru", Itinerary { stays: [stay_at("korr", 1, last)] }))
+  before = Itinerary { stays: [stay_at("korr", 1, began_with_last)] }
+  notice = SavedNotice { before, lost: [], taken_back, changed_by: "", changed_at: Moment.epoch() }
+  db.notices.put("boru", Private("boru", notice))
+}
+
+test "a notice names each place where dates are taken back" {
+  user_id = each("di", "lea")
+  expect is_allowed(user_id, db => put_boru(edit db, 12, 5, ["kargi"]))
+  expect is_allowed(user_id, db => put_boru(edit db, 8, 5, ["kargi", "korr"]))
+  expect not is_allowed(user_id, db => put_boru(edit db, 8, 5, ["kargi"]))
+  expect not is_allowed(user_id, db => db.itineraries.remove("boru"))
+}
+
+test "a notice keeps its first dates and its places until it's cleared" {
+  user_id = each("di", "lea")
+  expect not is_allowed(user_id, db => put_boru(edit db, 9, 9, ["kargi"]))
+  expect not is_allowed(user_id, db => put_boru(edit db, 9, 5, ["korr"]))
+  expect is_allowed("lea", db => db.notices.remove("boru"))
 }
 
 fn put_stay(edit db: State, place_id: Str) {
