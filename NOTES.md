@@ -3,7 +3,6 @@
 ## Open questions about the spec
 - Should a suggestion be refused if its group has gained a visit within three days of it since it was shown? For now it's accepted, since it takes nothing from anyone. So two librarians who make up for the same lost visit at once can plan stops on days in a row.
 - Should the app record where the camels are? It goes by the plan alone. If the stop that they've set out for is moved or removed, later suggestions take them to be no further on than the new plan needs, and may ask for a walk that they can't make. And a stop that's entered by hand is accepted even if they'd have had to set out before today.
-- Should a librarian be told of dates that a contact enters and then takes back? For now that notice goes by itself unless a visit was lost, so a contact can look for stops with false dates and leave no trace. Otherwise every corrected slip would leave a notice to clear.
 - Should "Waiting since" have an earliest day? For now any past day is accepted, so a mistyped year puts that group first in the ranking, which shows the day without its year.
 
 ## Rules that must always hold
@@ -22,6 +21,7 @@ The plan:
 - The library is never at two places on one day, and nor is a group.
 - Stops always leave enough days for the walk between them. A change to a stop or to a walk that would break this is refused.
 - When a contact changes their group's plans, the librarian is told, and only a librarian can clear that notice.
+- Nobody can enter new dates for a group and take them back without leaving a notice that names the place, and that only a librarian can clear.
 - A suggested stop meets the group that it's for, and allows for the walks. Nothing changes until a librarian accepts it.
 - No suggestion takes a visit from any group, or shifts one by more than three days, earlier or later. A move that has come to do so since it was shown is refused, and changes nothing.
 - A suggestion that shifts a visit says so before it's accepted, naming each such group with the old day and the new. A move that has come to shift a visit that it didn't name is refused too, however small the shift.
@@ -39,5 +39,7 @@ The plan:
 - After a group's last planned visit, its wait is counted to the plan's last stop, and is shown with a +. Groups are ranked by their longest wait, of the one that they're in and those to come. A wait of 24+ days ranks above one of 24, and other ties go by name.
 - A suggestion adds a stop, or moves one that's next to it, from tomorrow on. It aims at the middle of the wait that lost a visit, or else of the longest, and is never within three days of another visit to that group. It doesn't move a fixed stop, and may move one that meets nobody by any number of days. Its walk begins no earlier than today, from the last stop that was made. If the camels have had to set out for a stop already, it's only moved to where they can also get from their place on the road, by turning back or going on.
 - A suggestion's "Also meets" names only the groups that gain a visit. Of two suggestions that cut a wait equally, the one whose stop meets more groups comes first, whether they gain a visit or have one shifted, and then a move before a new stop.
-- A group has one notice, which gathers its changes until a librarian clears it or accepts a stop from it. One that costs no visit is folded away, unless the group has no visit planned. A lost visit is listed until its day has passed or a stop meets the group on that day, even if its own stop is moved or removed. The notice goes by itself if the changes are undone and no lost visit is listed.
+- A group has one notice, which gathers its changes until a librarian clears it or accepts a stop from it. One that costs no visit is folded away, unless the group has no visit planned. A lost visit is listed until its day has passed or a stop meets the group on that day, even if its own stop is moved or removed. The notice goes by itself if the changes are undone, no lost visit is listed and it names no place as taken back.
+- A notice names a place as taken back when a change takes away a day there that the group didn't have there when the notice began. It makes no difference whether the stay was removed, shortened or moved, or who did it. Each place is named once, in order of name, with no dates. Each one that has since been removed comes last, as "a removed place".
+- Clearing a notice is refused if it has changed since it was shown, as by naming another place. More dates taken back at a place that it already names don't change it.
 - An admin can load a sample into an empty library, and remove it while it has no other places or groups.

@@ -6,7 +6,7 @@ A route planner for a library that carries books by camel to herding families in
 - **Librarians** record the places and the walking days between them, and plan the stops. One chart draws the route across every group's stays, and a list ranks who would wait longest for books. When a group's plans change, the plan says which visits are lost and suggests a stop to add or move.
 - **Admins** are librarians who also give out roles. Any admin can demote or disable another.
 
-A contact is told only of stops at their own group's places, within a week of its dates. The app can't tell whether those dates are true, so a contact who enters false dates can find other stops, and from those guess where other groups will be.
+A contact is told only of stops at their own group's places, within a week of its dates. The app can't tell whether those dates are true, so a contact who enters false dates can find other stops, and from those guess where other groups will be. The librarians hear of it, though: dates that are entered and then taken back leave a notice that names the place.
 
 NOTES.md has the rules.
 
@@ -32,7 +32,8 @@ Open http://127.0.0.1:8081 and sign in. An empty library offers a sample season 
 | Contacts change only their own group's movements | For every mutation. Only a librarian changes places, walks, groups, stops, who speaks for a group, or someone else's name | Who may give out roles or change whose account, and that joining needs an invitation |
 | Contacts learn nothing of another group | A pass to read a group's movements goes only to its contacts and to librarians, and the compiler checks that no query reads them without one. Each reply or refusal that a contact gets from their account's name, their first screen, or reading, adding, changing or removing stays is the same whatever the other groups, their movements, the notices, the walks, the notes on groups and stops, and the stops away from their own stays may be | The same for signing in, passwords and the refusals of librarians' calls, and for any export that isn't yet listed in src/privacy.stet. That a place's note isn't shown |
 | Contacts are told of just the stops near their own stays | They're told of every visit since 90 days ago, in order, and of every other stop to come that's at the place of one of their stays and within a week of it. They're told of no other stop. Their wait runs from the same day as on the plan | The days between their visits, as shown |
-| Librarians hear of each change | A contact's change always leaves a notice, which no contact can remove. The function that saves a change notes every stop to come that it loses, and keeps the earlier losses. A group is listed while its stays differ from when its notice began, or a noted loss is still to come with no visit on its day, and its notice has the days of just those losses. Clearing one notice leaves the others | The changes that a listed notice shows, the places of its lost stops, and that it isn't cleared unseen |
+| Librarians hear of each change | A contact's change always leaves a notice, which no contact can remove. The function that saves a change notes every stop to come that it loses, and keeps the earlier losses. A group is listed while its stays differ from when its notice began, or a noted loss is still to come with no visit on its day, and its notice has the days of just those losses. Clearing one notice leaves the others | The changes that a listed notice shows, the places of its lost stops, and that those aren't cleared unseen |
+| Dates that are taken back leave a trace | No mutation takes away a day that a group has gained since its notice began, unless the notice then names that place, or the group itself is removed. A notice keeps its places, and the dates that it began with, until a librarian clears it or removes the group. The function that saves a change names no other place. A notice that names any is listed with all of them, and is only cleared by a call that has them all | That the page names each once, in order of name, and sends back the ones that it showed. That notices go by themselves when they should |
 | A suggestion does no harm | By the saved rows, it meets its group on a free day after today, and allows for the walks to and from it, with none beginning before today. It moves no fixed stop, and every group that a moved stop met is still met, within three days of the old day. The search offers none within three days of the group's other visits | That camels who have already set out for a moved stop can get to its new place. That a suggestion is found, and that the first is the best, against a search of every place and day |
 | A suggestion says what it does to other groups | It lists just the groups whose visit it shifts, and its "Also meets" has just the other groups that gain a visit | The words and days that the page shows |
 | Accepting a suggestion saves just that | From either screen, it's only accepted if it still meets its group, allows for the walks, does no harm and lists each group that it shifts. Its stop is then saved, any that it moves is gone, and the rest of the plan is as it was | That one which still fits is accepted, and that the page sends the one that it showed |

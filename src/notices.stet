@@ -18,7 +18,17 @@ pub data StayChange { key id: Text, was: Stay?, now: Stay? }
 
 // All that has changed since a librarian last cleared this group's notice. `lost` has the stops
 // still to come that would have met the group, and now won't. Some may have left the plan since.
-pub data Notice { group_id: Text, changes: List<StayChange>, lost: List<Stop> }
+// `taken_back` has ids and not names, so that renaming a place doesn't change what was seen.
+pub data Notice {
+  group_id: Text,
+  changes: List<StayChange>,
+  lost: List<Stop>,
+  taken_back: List<Text>,
+}
+
+fn Notice.is_empty(self) -> Bool {
+  @changes.is_empty() and @lost.is_empty() and @taken_back.is_empty()
+}
 
 pub data ListedNotice { notice: Notice, changed_by: Text, changed_at: Moment, offers: List<Offer> }
 
@@ -44,16 +54,78 @@ pub fn save_and_tell(edit db: State, user_id: Str, now: Moment, pass: Pass, chan
     }
   }
 
+  // It names the places that it did, and those where this change takes dates back, and no others.
+  claim db.notice_of(id) is some(notice) and every place_id: Text {
+    notice.taken_back.has(place_id)
+      == ((old db.notice_of(id)?.taken_back else []).has(place_id)
+        or takes_back(place_id, notice.before, old db.itinerary_of(id), changed))
+  }
+
   current = pass.itinerary(db)
   earlier = pass.notice(db)
+  before = earlier?.before else current
   lost = lost_stops(db.route(), current, changed, earlier?.lost else [], today_at(now))
   pass.save_itinerary(edit db, changed)
   pass.save_notice(edit db, SavedNotice {
-    before: earlier?.before else current,
+    before,
     lost,
+    taken_back: places_taken_back(before, current, changed, earlier?.taken_back else []),
     changed_by: user_id,
     changed_at: now,
   })
+}
+
+fn places_taken_back(
+  before: Itinerary,
+  current: Itinerary,
+  changed: Itinerary,
+  already_named: [Text],
+) -> List<Text> {
+  claim every place_id: Text {
+    result.has(place_id)
+      == (already_named.has(place_id) or takes_back(place_id, before, current, changed))
+  }
+
+  var named: List<Text> = already_named
+  for at, stay in current.stays {
+    invariant every place_id: Text {
+      named.has(place_id)
+        == (already_named.has(place_id) or any done in current.stays[..at] {
+          done.place_id == place_id and loses_a_new_day(done, before, changed)
+        })
+    }
+
+    if loses_a_new_day(stay, before, changed) and not named.has(stay.place_id) {
+      named.push(stay.place_id)
+    }
+  }
+
+  named
+}
+
+// This goes day by day, since the same days may have been split among other stays.
+fn loses_a_new_day(stay: Stay, before: Itinerary, changed: Itinerary) -> Bool {
+  for day in stay.first_day..=stay.last_day {
+    if not changed.is_at(stay.place_id, day) and not before.is_at(stay.place_id, day) {
+      return true
+    }
+  }
+
+  false
+}
+
+// The change takes away a day at this place that wasn't there when the notice began.
+spec fn takes_back(
+  place_id: Text,
+  before: Itinerary,
+  current: Itinerary,
+  changed: Itinerary,
+) -> Bool {
+  any day: Day {
+    current.is_at(place_id, day)
+      and not changed.is_at(place_id, day)
+      and not before.is_at(place_id, day)
+  }
 }
 
 // A stop that was planned since the notice began may be lost too, so each change looks for itself.
@@ -148,6 +220,9 @@ export query list(librarian: Staff, now: Now, db: State) -> List<ListedNotice> {
   }
 
   claim succeeds and every listed in result { shows_the_losses(listed.notice, db, today_at(now)) }
+  claim succeeds and every listed in result {
+    db.notice_of(listed.notice.group_id)?.taken_back == listed.notice.taken_back
+  }
 
   whole = plan.build(db, librarian, today_at(now))
   atlas = Atlas(whole.walks)
@@ -168,7 +243,7 @@ export query list(librarian: Staff, now: Now, db: State) -> List<ListedNotice> {
     pass = access.librarians_pass(librarian, group.id)
     saved = pass.notice(db) else continue
     notice = describe(db, pass, saved, whole.today)
-    if notice.changes.is_empty() and notice.lost.is_empty() { continue }
+    if notice.is_empty() { continue }
     proof suggestions.sound_ones_keep_the_rules(whole, atlas, group, db)
     listed.push(ListedNotice {
       notice,
@@ -182,7 +257,7 @@ export query list(librarian: Staff, now: Now, db: State) -> List<ListedNotice> {
 }
 
 fn describe(db: State, pass: Pass, saved: SavedNotice, today: Day) -> Notice {
-  claim result.group_id == pass.group_id()
+  claim result.group_id == pass.group_id() and result.taken_back == saved.taken_back
   claim if db.notice_of(pass.group_id()) == saved { shows_the_losses(result, db, today) }
   claim if have_changed(saved.before, db.itinerary_of(pass.group_id())) {
     not result.changes.is_empty()
@@ -194,6 +269,7 @@ fn describe(db: State, pass: Pass, saved: SavedNotice, today: Day) -> Notice {
     group_id: pass.group_id(),
     changes: differences(saved.before, current),
     lost: lost.map(((day, place_id)) => Stop { day, place_id }),
+    taken_back: saved.taken_back,
   }
 }
 
@@ -241,6 +317,11 @@ export mutation settle(
     } else {
       identical(db.stops, old db.stops)
     }
+  }
+
+  // It names no place that the librarian wasn't shown.
+  claim if succeeds {
+    old db.notice_of(seen.value.group_id)?.taken_back == seen.value.taken_back
   }
 
   claim identical(db, State { ..old db, stops: db.stops, notices: db.notices })

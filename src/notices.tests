@@ -1,8 +1,10 @@
 import calls { Edit }
+import tasks
 import test_tabs { css }
 import server/scenarios { TestClient, becomes_true, kill, start, wait }
 import ../share/days { march }
 import ./account { signed_in }
+import ./groups { add_group }
 import ./main { play }
 import ./places { add_place }
 import ./plan { busy_library, plan_for }
@@ -243,5 +245,154 @@ test "a contact who finds a stop with dates that they take back leaves a notice"
     expect tab.count(css(".changes li, .lost")) == 0
     tab.click("Leave the route as it is for Galgallo")
     expect tab.count(css(".notice")) == 0 and notices_for(it.librarian).is_empty()
+  })
+}
+
+fn enter_and_remove(it: Library, details: StayDetails) {
+  it.ann.send(Server.stays.add(it.galgallo, details))
+  remove_galgallos_stay(it, details)
+}
+
+// Changes Galgallo's first stay.
+fn change_stay(it: Library, client: TestClient, details: StayDetails) {
+  listed = copy stays_of(client, it.galgallo)[0]
+  _ = client.send(
+    Server.stays.update(it.galgallo, listed.stay.id, Edit.of(listed.details, details))
+  )
+}
+
+// The lines of the only notice, which is folded away.
+fn folded_lines(it: Library) -> List<Text> {
+  tab = it.librarian.open_tab("/plan")
+  tab.click("Less urgent: new plans from 1 group")
+  tab.texts(css(".changes li, .taken-back, .lost"))
+}
+
+test "a notice names each place once, in order of name" with scenarios, test_tabs {
+  play(() => {
+    it = korr_library()
+    enter_and_remove(it, staying(it.korr, 20, 20))
+    enter_and_remove(it, staying(it.kargi, 13, 13))
+    enter_and_remove(it, staying(it.kargi, 25, 25))
+    expect folded_lines(it) == ["Dates were entered and then taken back at Kargi and Korr."]
+  })
+}
+
+test "a stay that's lengthened and put back is named, whoever did it" with scenarios, test_tabs {
+  play(() => {
+    it = korr_library()
+    client = if each(true, false) { it.ann } else { it.librarian }
+    change_stay(it, client, staying(it.korr, 1, 61))
+    change_stay(it, client, staying(it.korr, 1, 9))
+    expect folded_lines(it) == ["Dates were entered and then taken back at Korr."]
+  })
+}
+
+test "no place is named for days that the notice began with, or for days that are only added"
+    with scenarios, test_tabs {
+  play(() => {
+    it = korr_library()
+    for last in [5, 9] { change_stay(it, it.ann, staying(it.korr, 1, last)) }
+    expect notices_for(it.librarian).is_empty()
+    for last in [12, 14] { change_stay(it, it.ann, staying(it.korr, 1, last)) }
+    expect folded_lines(it) == ["Korr, 1 Mar – 14 Mar, instead of 1 Mar – 9 Mar"]
+  })
+}
+
+test "a stay that's moved to another place and back names only that place"
+    with scenarios, test_tabs {
+  play(() => {
+    it = korr_library()
+    change_stay(it, it.ann, staying(it.kargi, 1, 9))
+    change_stay(it, it.ann, staying(it.korr, 1, 9))
+    expect folded_lines(it) == ["Dates were entered and then taken back at Kargi."]
+  })
+}
+
+test "no place is named for days that the notice began with in two stays" with scenarios {
+  play(() => {
+    it = korr_library()
+    it.ann.send(Server.stays.add(it.galgallo, staying(it.korr, 10, 14)))
+    it.librarian.send(Server.notices.settle(Seen.of(notices_for(it.librarian)[0]), none))
+    remove_galgallos_stay(it, staying(it.korr, 10, 14))
+    for last in [14, 4] { change_stay(it, it.ann, staying(it.korr, 1, last)) }
+    expect notices_for(it.librarian)[0].taken_back.is_empty()
+  })
+}
+
+test "a notice isn't cleared if it has come to name another place" with scenarios, test_tabs {
+  play(() => {
+    it = korr_library()
+    enter_and_remove(it, staying(it.kargi, 13, 15))
+    clearing = Server.notices.settle(Seen.of(notices_for(it.librarian)[0]), none)
+    enter_and_remove(it, staying(it.korr, 20, 20))
+    expect it.librarian.send(clearing) fails e and e.code == "changed_elsewhere"
+    expect folded_lines(it) == ["Dates were entered and then taken back at Kargi and Korr."]
+  })
+}
+
+test "dates that are taken back as their notice is cleared still leave one" with scenarios {
+  play(() => {
+    it = korr_library()
+    it.ann.send(Server.stays.add(it.galgallo, staying(it.kargi, 13, 15)))
+    (seen, stay) = (Seen.of(notices_for(it.librarian)[0]), stays_of(it.ann, it.galgallo)[1].stay)
+    clearer = each(0, 1)
+    statuses = tasks.map_index(2, i => {
+      if i == clearer {
+        it.librarian.post_call(Server.notices.settle(seen, none)).status()
+      } else {
+        it.ann.post_call(Server.stays.remove(it.galgallo, Seen.of(stay))).status()
+      }
+    })
+
+    [notice] = notices_for(it.librarian) else never
+    if statuses[clearer] == 200 {
+      expect notice.changes == [StayChange { id: stay.id, was: stay, now: none }]
+    } else {
+      expect notice.taken_back == [it.kargi]
+    }
+  })
+}
+
+test "a notice that names the same places is still cleared, with a stop or without" with scenarios {
+  play(() => {
+    it = korr_library()
+    enter_and_remove(it, staying(it.kargi, 13, 15))
+    it.ann.send(Server.stays.add(it.galgallo, staying(it.korr, 16, 22)))
+    [listed] = it.librarian.send(Server.notices.list()) else never
+    enter_and_remove(it, staying(it.kargi, 25, 25))
+    suggestion = each(none, some(listed.offers[0].suggestion))
+    it.librarian.send(Server.notices.settle(Seen.of(listed.notice), suggestion))
+    expect notices_for(it.librarian).is_empty()
+
+    // The next notice begins afresh.
+    remove_galgallos_stay(it, staying(it.korr, 16, 22))
+    expect notices_for(it.librarian)[0].taken_back.is_empty()
+  })
+}
+
+test "a place that has been removed since its dates were taken back comes last"
+    with scenarios, test_tabs {
+  play(() => {
+    it = korr_library()
+    for place_id in [add_place(it.librarian, "Balesa"), it.maikona, it.kargi] {
+      enter_and_remove(it, staying(place_id, 20, 20))
+    }
+
+    it.librarian.send(Server.places.remove(Seen.of(it.librarian.send(Server.places.list())[0])))
+    expect folded_lines(it)
+      == ["Dates were entered and then taken back at Kargi, Maikona and a removed place."]
+  })
+}
+
+test "a notice is still shown once the library's last place is removed" with scenarios, test_tabs {
+  play(() => {
+    librarian = signed_in("admin")
+    (korr, dida) = (add_place(librarian, "Korr"), add_group(librarian, "Dida"))
+    librarian.send(Server.stays.add(dida, staying(korr, 1, 9)))
+    librarian.send(Server.stays.remove(dida, Seen.of(stays_of(librarian, dida)[0].stay)))
+    librarian.send(Server.places.remove(Seen.of(librarian.send(Server.places.list())[0])))
+    expect librarian.open_tab("/plan").texts(css(".urgent .taken-back"))
+      == ["Dates were entered and then taken back at a removed place."]
   })
 }

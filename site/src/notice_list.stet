@@ -52,6 +52,9 @@ view NoticeCard(plan: Plan, listed: ListedNotice) {
       <ul class="changes">
         for change in @notice.changes { <li>{describe(plan, change)}</li> }
       </ul>
+      if not @notice.taken_back.is_empty() {
+        <p class="taken-back">{describe_taken_back(plan, @notice.taken_back)}</p>
+      }
       for stop in @notice.lost {
         <p class="lost">
           <Icon name={icons.triangle_alert}/>
@@ -74,6 +77,18 @@ view NoticeCard(plan: Plan, listed: ListedNotice) {
       </button>
     </div>
   </article>
+}
+
+// The plan has its places in order of name, and any that have been removed come last.
+fn describe_taken_back(plan: Plan, place_ids: [Text]) -> Text {
+  names = place_ids
+    .sorted_by(
+      id => plan.place_names.find_where(place => place.id == id) else plan.place_names.size
+    )
+    .map(id => place_name(plan, id))
+  (others, last) = (names[..(names.size - 1)], names[names.size - 1])
+  places = if others.is_empty() { last } else { "{others.join(", ")} and {last}" }
+  "Dates were entered and then taken back at {places}."
 }
 
 fn describe_loss(plan: Plan, lost: Stop) -> Text {

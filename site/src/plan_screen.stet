@@ -37,9 +37,11 @@ view PlanScreen() at "/plan" in Shell {
   if not @has_stays {
     <GettingStarted plan={@plan} is_admin={@me.role is :admin}/>
   }
-  if @plan.place_names.is_empty() { return }
-  <Figures plan={@plan}/>
+  if not @plan.place_names.is_empty() { <Figures plan={@plan}/> }
+
+  // A notice can outlast the library's last place.
   if not @changes.is_empty() { <Notices plan={@plan} changes={@changes}/> }
+  if @plan.place_names.is_empty() { return }
   <Chart plan={@plan} atlas={@atlas} all_places={@all_places} on.choose={@choice = value}/>
   <div class="columns">
     <section>
