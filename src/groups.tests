@@ -1,5 +1,5 @@
 import test_tabs { css }
-import server/scenarios { TestClient }
+import server/scenarios { TestClient, wait }
 import ../share/days { Day, march }
 import ./account { signed_in }
 import ./main { play }
@@ -64,5 +64,44 @@ test "a removed group's movements and notice are erased" with scenarios {
     it.librarian.send(Server.places.remove(Seen.of(it.librarian.send(Server.places.list())[0])))
     expect it.librarian.send(Server.notices.settle(Seen.of(listed.notice), none)) fails e
       and e.kind is :not_found
+  })
+}
+
+// ## Waiting since
+
+fn details_of(librarian: TestClient, id: Str) -> GroupDetails {
+  librarian.send(Server.groups.one(id)).group.details
+}
+
+test "a group's wait can't be begun more than 730 days ago" with scenarios, test_tabs {
+  play(() => {
+    it = small_library()
+    is_new = each(true, false)
+    tab = it.librarian.open_tab(if is_new { "/groups" } else { "/groups/{it.galgallo}" })
+    tab.click(if is_new { "Add a group" } else { "Edit Galgallo" })
+    tab.type("Name", "Boru")
+    tab.type("Waiting since", each("0026-12-20", "2025-02-28"))
+    tab.click("Save")
+    expect tab.is_visible("Choose 1 Mar 2025 or a later day.")
+    expect tab.attribute("Waiting since", "aria-invalid") == "true"
+    tab.type("Waiting since", "2025-03-01")
+    tab.click("Save")
+    expect tab.texts(css("h1")) == ["Boru"]
+  })
+}
+
+test "a group whose wait began over 730 days ago keeps that day when it's renamed" with scenarios {
+  play(() => {
+    id = add_group(signed_in("admin"), "Boru", waiting_since: march(1) - 730)
+    wait(24h)
+    librarian = signed_in("admin")
+    was = details_of(librarian, id)
+    renamed = GroupDetails { ..was, name: "Boru camp", note: "By the north wells" }
+    _ = librarian.send(Server.groups.update(id, Edit.of(was, renamed)))
+    expect details_of(librarian, id) == renamed and "{renamed.waiting_since}" == "2025-03-01"
+
+    earlier = GroupDetails { ..renamed, waiting_since: date_of(march(0) - 730) }
+    expect librarian.send(Server.groups.update(id, Edit.of(renamed, earlier))) fails e
+      and e.message == "Choose 2 Mar 2025 or a later day."
   })
 }
