@@ -194,6 +194,16 @@ pub State is saved_state.Stored {
       tx.keeps_rule("only a librarian changes the plan", is_librarian or plan_is_untouched)
     proved require kept_plan
 
+    // A day that's already saved may grow older than this.
+    is_recent = groups.all_new_values(
+      before.groups,
+      group => group.waiting_since,
+      day => today_at(tx.now) - 730 <= day <= today_at(tx.now),
+    )
+
+    kept_recent = tx.keeps_rule("a wait is only begun today or in the last 730 days", is_recent)
+    proved require kept_recent
+
     only_own_group = itineraries.all_changes(before.itineraries, (group_id, _, changed) => {
       (is_librarian or before.contacts.get(tx.user_id) == group_id)
         and (changed is none or changed?.owner == group_id)

@@ -14,7 +14,7 @@ fn sample_state() -> State {
   sample.stops.insert(10, SavedStop { place_id: "korr" })
   sample.stops.insert(13, SavedStop { place_id: "kargi" })
   for (contact, group) in [("ann", "galgallo"), ("bo", "dida"), ("di", "boru")] {
-    sample.groups.insert(group, Group { name: group, waiting_since: 0 })
+    sample.groups.insert(group, Group { name: group, waiting_since: -900 })
     sample.contacts.insert(contact, group)
   }
 
@@ -50,11 +50,19 @@ test "only a librarian changes the plan" {
   expect is_only_for_librarians(db => db.walks.put(("kargi", "korr"), 1))
   expect is_only_for_librarians(db => db.groups.put("dida", Group {
     name: "Dida",
-    waiting_since: 9,
+    waiting_since: -9,
   }))
 
   expect is_only_for_librarians(db => db.contacts.put("ann", "dida"))
   expect is_only_for_librarians(db => db.stops.put(20, SavedStop { place_id: "korr" }))
+}
+
+// Today is day 0.
+test "a wait is only begun today or in the last 730 days" {
+  id = each("dida", "new")
+  group = Group { name: id, waiting_since: each(-731, -730, 0, 1) }
+  expect is_allowed("lea", db => db.groups.put(id, group)) == (group.waiting_since is -730 | 0)
+  expect is_allowed("lea", db => db.groups.put("boru", Group { name: "Boru", waiting_since: -900 }))
 }
 
 fn put_itinerary(edit db: State, group_id: Str, owner: Str) {
