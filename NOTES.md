@@ -3,7 +3,6 @@
 ## Open questions about the spec
 - Should a suggestion be refused if its group has gained a visit within three days of it since it was shown? For now it's accepted, since it takes nothing from anyone. So two librarians who make up for the same lost visit at once can plan stops on days in a row.
 - Should the app record where the camels are? It goes by the plan alone. If the stop that they've set out for is moved or removed, later suggestions take them to be no further on than the new plan needs, and may ask for a walk that they can't make. And a stop that's entered by hand is accepted even if they'd have had to set out before today.
-- Should "Waiting since" have an earliest day? For now any past day is accepted, so a mistyped year puts that group first in the ranking, which shows the day without its year.
 
 ## Rules that must always hold
 Who may see and do what:
@@ -25,6 +24,7 @@ The plan:
 - A suggested stop meets the group that it's for, and allows for the walks. Nothing changes until a librarian accepts it.
 - No suggestion takes a visit from any group, or shifts one by more than three days, earlier or later. A move that has come to do so since it was shown is refused, and changes nothing.
 - A suggestion that shifts a visit says so before it's accepted, naming each such group with the old day and the new. A move that has come to shift a visit that it didn't name is refused too, however small the shift.
+- "Waiting since" is never set to a day more than 730 days ago.
 - A place isn't removed while a stop, a walk or a group's movements name it.
 
 ## Other rules that a user would notice
@@ -36,6 +36,7 @@ The plan:
 - A stop may be entered for a past day, to record one that was made, and has to allow for the walk too. Lengthening a walk isn't held up by legs that ended before today.
 - Removing a stop is refused, and has to be asked for again, if the groups that it meets have changed since it was shown.
 - A wait is the number of days from one visit to the next, and a visit today counts as made. A group's first wait runs from the day that the librarian gives as "Waiting since".
+- "Waiting since" can be set to today or to one of the 730 days before it, and the refusal of an older day gives the earliest. A group whose saved day is older than that keeps it, and its name and note can still be changed.
 - After a group's last planned visit, its wait is counted to the plan's last stop, and is shown with a +. Groups are ranked by their longest wait, of the one that they're in and those to come. A wait of 24+ days ranks above one of 24, and other ties go by name.
 - A suggestion adds a stop, or moves one that's next to it, from tomorrow on. It aims at the middle of the wait that lost a visit, or else of the longest, and is never within three days of another visit to that group. It doesn't move a fixed stop, and may move one that meets nobody by any number of days. Its walk begins no earlier than today, from the last stop that was made. If the camels have had to set out for a stop already, it's only moved to where they can also get from their place on the road, by turning back or going on.
 - A suggestion's "Also meets" names only the groups that gain a visit. Of two suggestions that cut a wait equally, the one whose stop meets more groups comes first, whether they gain a visit or have one shifted, and then a move before a new stop.

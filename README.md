@@ -28,6 +28,7 @@ Open http://127.0.0.1:8081 and sign in. An empty library offers a sample season 
 | A possible stop is accepted | The search for a way always ends, and finds the quickest chain of walks if there's any. A new stop is saved as entered, unless its date is out of range, its place is gone, its day is taken, or some leg would be too short for every chain of walks. The function that saves a changed stop does the same | That a change from an up-to-date form reaches that function, that a harmless removal or walk is accepted, and that a stop is only removed if it meets the groups that were shown |
 | A visit needs the same place and day | A group's visits are just the stops that have the place of one of its stays, and a day within it. The plan has every stay that one of its listed stops meets | |
 | The plan shows who would wait longest | Every group is listed once, with exactly the waits that the saved stays and stops give it, so none passes over a visit or counts one that isn't there. Nobody is listed below a group whose longest wait is shorter, where 24+ days is longer than 24 | All that the page draws |
+| A wait begins in the last two years | No mutation sets "Waiting since" to a day after today, or more than 730 days before it | That the days between are accepted, that a group with an older day can still be renamed, and the words of a refusal |
 | A group's dates are kept as entered | A stay that's accepted is saved with the place, dates and note that were entered. Removing one leaves the rest | That a valid form is accepted, and an out-of-date one refused |
 | Contacts change only their own group's movements | For every mutation. Only a librarian changes places, walks, groups, stops, who speaks for a group, or someone else's name | Who may give out roles or change whose account, and that joining needs an invitation |
 | Contacts learn nothing of another group | A pass to read a group's movements goes only to its contacts and to librarians, and the compiler checks that no query reads them without one. Each reply or refusal that a contact gets from their account's name, their first screen, or reading, adding, changing or removing stays is the same whatever the other groups, their movements, the notices, the walks, the notes on groups and stops, and the stops away from their own stays may be | The same for signing in, passwords and the refusals of librarians' calls, and for any export that isn't yet listed in src/privacy.stet. That a place's note isn't shown |

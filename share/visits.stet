@@ -1,5 +1,5 @@
 // Which stops meet a group, and how long it waits between them.
-import ./days { Day }
+import ./days { Day, with_year }
 import ./itinerary { Itinerary }
 import ./route { Stop }
 
@@ -99,6 +99,19 @@ pub fn waits(waiting_since: Day, visit_days: [Day], today: Day, plan_end: Day) -
 
   found.push(Wait { from, until: max(from, plan_end), is_open: true })
   found
+}
+
+// How far back "Waiting since" may be set.
+const oldest_start_days = 730
+
+// Says why a wait can't begin as early as this. A group keeps its saved day, however old that
+// grows.
+pub fn too_early(waiting_since: Day, saved: Day?, today: Day) -> Text? {
+  claim (result is none) == (waiting_since >= today - 730 or saved == waiting_since)
+
+  earliest = today - oldest_start_days
+  if waiting_since >= earliest or saved == waiting_since { return none }
+  "Choose {with_year(earliest)} or a later day."
 }
 
 // Higher is worse. Of two that are as long, that's the open one.

@@ -4,6 +4,7 @@ import time { Date }
 import unicode
 import server/backend { Now, Staff, Tx }
 import ../share/days { date_of, today_at }
+import ../share/visits
 import ./access
 import ./account
 import ./state { Name, Note, State }
@@ -72,6 +73,11 @@ fn save(edit db: State, now: Moment, id: Str, details: GroupDetails) {
 
   if waiting_since > today_at(now) {
     fail calls.invalid("Choose today or an earlier day.", field: "waiting_since")
+  }
+
+  saved = db.groups.get(id)?.waiting_since
+  if visits.too_early(waiting_since, saved, today_at(now)) is some(problem) {
+    fail calls.invalid(problem, field: "waiting_since")
   }
 
   db.groups.put(id, state.Group { name, note: details.note, waiting_since })

@@ -90,14 +90,33 @@ test "a group's wait can't be begun more than 730 days ago" with scenarios, test
   })
 }
 
-test "a group whose wait began over 730 days ago keeps that day when it's renamed" with scenarios {
+test "the server refuses such a day too, at that field" with scenarios {
+  play(() => {
+    it = small_library()
+    was = details_of(it.librarian, it.galgallo)
+    waiting_since = Date.parse(each("0026-12-20", "2025-02-28")) else never
+    early = GroupDetails { name: "Boru", waiting_since }
+    expect it.librarian.send(Server.groups.add(early)) fails e
+      and e.field == "waiting_since"
+      and e.message == "Choose 1 Mar 2025 or a later day."
+    expect it.librarian.send(Server.groups.update(it.galgallo, Edit.of(was, early))) fails e
+      and e.field == "waiting_since"
+    expect details_of(it.librarian, it.galgallo) == was
+  })
+}
+
+test "a group whose wait began over 730 days ago keeps that day when it's renamed"
+    with scenarios, test_tabs {
   play(() => {
     id = add_group(signed_in("admin"), "Boru", waiting_since: march(1) - 730)
     wait(24h)
     librarian = signed_in("admin")
-    was = details_of(librarian, id)
-    renamed = GroupDetails { ..was, name: "Boru camp", note: "By the north wells" }
-    _ = librarian.send(Server.groups.update(id, Edit.of(was, renamed)))
+    renamed = GroupDetails { ..details_of(librarian, id), name: "Boru camp", note: "By the wells" }
+    tab = librarian.open_tab("/groups/{id}")
+    tab.click("Edit Boru")
+    tab.type("Name", renamed.name)
+    tab.type("Note", renamed.note)
+    tab.click("Save")
     expect details_of(librarian, id) == renamed and "{renamed.waiting_since}" == "2025-03-01"
 
     earlier = GroupDetails { ..renamed, waiting_since: date_of(march(0) - 730) }

@@ -3,6 +3,7 @@ import calls
 import icons { Icon }
 import router
 import widgets/dialog
+import ../../share/days { Day }
 import ../../src/groups { ListedGroup }
 import ./calendar { Calendar }
 import ./group_forms { GroupDialog }
@@ -19,7 +20,7 @@ view GroupScreen(id: Text) at "/groups/{id}" in Shell {
   live offers = await Server.suggestions.for_group(id)
 
   <title>{@listed.group.details.name}</title>
-  <GroupHeader listed={@listed}/>
+  <GroupHeader listed={@listed} today={@movements.today}/>
   <NextVisit movements={@movements}/>
   <section>
     <h2>"Suggested stops"</h2>
@@ -36,7 +37,7 @@ view GroupScreen(id: Text) at "/groups/{id}" in Shell {
   </div>
 }
 
-view GroupHeader(listed: ListedGroup) {
+view GroupHeader(listed: ListedGroup, today: Day) {
   live details = listed.group.details
   live decision = calls.deciding_on(listed.group)
   var is_editing = false
@@ -77,6 +78,6 @@ view GroupHeader(listed: ListedGroup) {
     </button>
   </header>
   if @is_editing {
-    <GroupDialog group={listed.group} on.close={@is_editing = false}/>
+    <GroupDialog group={listed.group} today={today} on.close={@is_editing = false}/>
   }
 }

@@ -76,5 +76,7 @@ view GroupsScreen() at "/groups" in Shell {
       }
     }
   </DataTable>
-  if @is_adding { <NewGroupDialog on.close={@is_adding = false}/> }
+  if @is_adding {
+    <NewGroupDialog today={@plan.today} on.close={@is_adding = false}/>
+  }
 }
