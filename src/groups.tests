@@ -124,3 +124,21 @@ test "a group whose wait began over 730 days ago keeps that day when it's rename
       and e.message == "Choose 2 Mar 2025 or a later day."
   })
 }
+
+fn set_waiting_since(librarian: TestClient, id: Str, day: Day) {
+  was = details_of(librarian, id)
+  changed = GroupDetails { ..was, waiting_since: date_of(day) }
+  _ = librarian.send(Server.groups.update(id, Edit.of(was, changed)))
+}
+
+test "the ranking and a contact's page give the year of a wait that began over 180 days ago"
+    with scenarios, test_tabs {
+  play(() => {
+    it = small_library()
+    (date, waited, shown) = each(("2026-09-01", 181, "1 Sep 2026"), ("2026-09-02", 180, "2 Sep"))
+    set_waiting_since(it.librarian, it.galgallo, (Date.parse(date) else never).day_number())
+    expect it.librarian.open_tab("/plan").texts(css(".waits small"))[0]
+      == "Since {shown}, and no visit is planned"
+    expect it.ann.open_tab("/").is_visible("The wait so far is {waited} days, since {shown}.")
+  })
+}
