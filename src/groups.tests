@@ -1,11 +1,12 @@
 import test_tabs { css }
 import server/scenarios { TestClient, wait }
-import ../share/days { Day, march }
+import ../share/days { Day, day_and_month, march }
 import ./account { signed_in }
 import ./main { play }
 import ./people { invited }
 import ./places { add_place }
 import ./stays { small_library, staying }
+import ./stops { add_stops, stopping }
 import ./notices
 
 pub fn add_group(librarian: TestClient, name: Str, waiting_since: Day = march(1)) -> Text {
@@ -140,5 +141,35 @@ test "the ranking and a contact's page give the year of a wait that began over 1
     expect it.librarian.open_tab("/plan").texts(css(".waits small"))[0]
       == "Since {shown}, and no visit is planned"
     expect it.ann.open_tab("/").is_visible("The wait so far is {waited} days, since {shown}.")
+  })
+}
+
+// This reads all of each screen, so it also covers a new part that shows the day. Galgallo has a
+// notice with suggestions, and may have a visit to end its wait.
+test "no screen leaves the year off a wait's first day that's over 180 days ago, or adds it sooner"
+    with scenarios, test_tabs {
+  set_time_limit(2m)
+  play(() => {
+    it = small_library()
+    (days_ago, has_visit) = (each(180, 181, 500), each(true, false))
+    first_day = march(1) - days_ago
+    set_waiting_since(it.librarian, it.galgallo, first_day)
+    it.ann.send(Server.stays.add(it.galgallo, staying(it.korr, 1, 30)))
+    if has_visit { add_stops(it.librarian, [stopping(it.korr, 25)]) }
+    plan = it.librarian.open_tab("/plan")
+    if has_visit { plan.click("Less urgent: new plans from 1 group") }
+    screens = [
+      plan.screen(),
+      it.librarian.open_tab("/groups/{it.galgallo}").screen(),
+      it.ann.open_tab("/").screen(),
+    ]
+
+    for screen in screens {
+      parts = screen.split_text(" {day_and_month(first_day)}").list()
+      expect parts.size > 1
+      for after in parts[1..] {
+        expect after.starts_with(" {date_of(first_day).year}") == (days_ago > 180)
+      }
+    }
   })
 }
