@@ -29,7 +29,14 @@ pub fn month_name(day: Day) -> Str { time.month_names[date_of(day).month - 1] }
 pub fn day_and_month(day: Day) -> Text { "{date_of(day).day} {month_name(day).first_bytes(3)}" }
 pub fn short(day: Day) -> Text { "{weekday_name(day).first_bytes(3)} {day_and_month(day)}" }
 pub fn long(day: Day) -> Text { "{weekday_name(day)} {date_of(day).day} {month_name(day)}" }
-pub fn with_year(day: Day) -> Text { "{day_and_month(day)} {date_of(day).year}" }
+
+// The year has four digits, so that 0026 isn't read as 2026.
+pub fn with_year(day: Day) -> Text { "{day_and_month(day)} {date_of(day).year.zero_pad(4)}" }
+
+// A wait may have begun years ago, unlike a stay or a stop that's being planned.
+pub fn start_of_wait(day: Day, today: Day) -> Text {
+  if today - day > 180 { with_year(day) } else { day_and_month(day) }
+}
 
 pub fn span(first: Day, last: Day) -> Text {
   if first == last {

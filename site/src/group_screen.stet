@@ -27,6 +27,7 @@ view GroupScreen(id: Text) at "/groups/{id}" in Shell {
     <OfferList
       offers={@offers}
       place_names={@movements.place_names}
+      today={@movements.today}
       on.accept={await Server.suggestions.accept(id, value)}
     />
   </section>

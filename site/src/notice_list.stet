@@ -66,6 +66,7 @@ view NoticeCard(plan: Plan, listed: ListedNotice) {
       <OfferList
         offers={listed.offers}
         place_names={plan.place_names}
+        today={plan.today}
         on.accept={await Server.notices.settle(@decision.seen, value)}
       />
       <button

@@ -1,12 +1,17 @@
 // The stops that are suggested for a group.
 import icons { Icon }
 import widgets/toasts
-import ../../share/days { day_and_month, in_days, short }
+import ../../share/days { Day, day_and_month, in_days, short, start_of_wait }
 import ../../src/places { PlaceName }
 import ../../src/suggesting { Offer, Suggestion }
 import ./place_names { name_in }
 
-pub view OfferList(offers: List<Offer>, place_names: List<PlaceName>, on.accept: Suggestion) {
+pub view OfferList(
+  offers: List<Offer>,
+  place_names: List<PlaceName>,
+  today: Day,
+  on.accept: Suggestion,
+) {
   if offers.is_empty() {
     <p class="muted">
       "No stop to suggest. With the dates that they've given, none fits the walks and cuts a wait without taking another group's visit, or shifting it too far."
@@ -19,7 +24,7 @@ pub view OfferList(offers: List<Offer>, place_names: List<PlaceName>, on.accept:
         <Icon
           name={if offer.suggestion.replaces is none { icons.map_pin_plus } else { icons.shuffle }}
         />
-        <div><strong>{title}</strong><small>{effect_of(offer)}</small></div>
+        <div><strong>{title}</strong><small>{effect_of(offer, today)}</small></div>
         <button
           aria-label={title}
           on.click={
@@ -40,12 +45,12 @@ fn title_of(suggestion: Suggestion, place_names: [PlaceName]) -> Text {
   "Move the {day_and_month(moved.day)} stop at {name_in(place_names, moved.place_id)} to {target}"
 }
 
-fn effect_of(offer: Offer) -> Text {
+fn effect_of(offer: Offer, today: Day) -> Text {
   Suggestion { stop, replaces, shifts } = offer.suggestion
   wait = offer.wait
   var words = "Books after {in_days(stop.day - wait.from)}"
   if not wait.is_open { words.add(" instead of {wait.days()}") }
-  words.add(", counting from {day_and_month(wait.from)}.")
+  words.add(", counting from {start_of_wait(wait.from, today)}.")
   if replaces is some(moved) {
     for group in shifts {
       words.add(

@@ -1,6 +1,6 @@
 // When the library meets one group, for its contacts and for librarians.
 import icons { Icon }
-import ../../share/days { in_days, long, short }
+import ../../share/days { in_days, long, short, start_of_wait }
 import ../../src/sightings { Visit }
 import ../../src/stays { Movements }
 import ./camel { Camel }
@@ -25,7 +25,9 @@ pub view NextVisit(movements: Movements) {
         <h2>"No visit is planned yet"</h2>
       }
       if @waited > 0 {
-        <p>"The wait so far is {in_days(@waited)}, since {days.day_and_month(@since)}."</p>
+        <p>
+          "The wait so far is {in_days(@waited)}, since {start_of_wait(@since, movements.today)}."
+        </p>
       }
     </div>
     <Camel/>

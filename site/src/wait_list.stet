@@ -1,5 +1,5 @@
 // The groups, ranked by their longest wait for books.
-import ../../share/days { day_and_month }
+import ../../share/days { Day, day_and_month, start_of_wait }
 import ../../share/visits { Wait }
 import ../../src/plan { Plan, PlannedGroup }
 import ./plan_facts
@@ -30,12 +30,14 @@ view WaitRow(plan: Plan, group: PlannedGroup, scale: Int) {
       <span class="waited" style.width="{100 * @waited / scale}%"></span>
       <span class="to-come" style.width="{100 * (@wait.days() - @waited) / scale}%"></span>
     </div>
-    <small class.danger={plan_facts.next_visit(group) is none}>{describe(group, @wait)}</small>
+    <small class.danger={plan_facts.next_visit(group) is none}>
+      {describe(group, @wait, plan.today)}
+    </small>
   </li>
 }
 
-fn describe(group: PlannedGroup, wait: Wait) -> Text {
-  from = day_and_month(wait.from)
+fn describe(group: PlannedGroup, wait: Wait, today: Day) -> Text {
+  from = start_of_wait(wait.from, today)
   if not wait.is_open { return "From {from} to {day_and_month(wait.until)}" }
   if plan_facts.next_visit(group) is none {
     "Since {from}, and no visit is planned"
