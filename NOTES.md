@@ -1,8 +1,7 @@
 # Notes
 
 ## Open questions about the spec
-- Should a suggestion be refused if its group has gained a visit within three days of it since it was shown? For now it's accepted, since it takes nothing from anyone. So two librarians who make up for the same lost visit at once can plan stops on days in a row.
-- Should the app record where the camels are? It goes by the plan alone. If the stop that they've set out for is moved or removed, later suggestions take them to be no further on than the new plan needs, and may ask for a walk that they can't make. And a stop that's entered by hand is accepted even if they'd have had to set out before today.
+None.
 
 ## Rules that must always hold
 Who may see and do what:
@@ -39,7 +38,9 @@ The plan:
 - "Waiting since" can be set to today or to one of the 730 days before it, and the refusal of an older day gives the earliest. A group whose saved day is older than that keeps it, and its name and note can still be changed.
 - Wherever the first day of a wait is shown, to a librarian or a contact, it has its year if it's more than 180 days ago.
 - After a group's last planned visit, its wait is counted to the plan's last stop, and is shown with a +. Groups are ranked by their longest wait, of the one that they're in and those to come. A wait of 24+ days ranks above one of 24, and other ties go by name.
-- A suggestion adds a stop, or moves one that's next to it, from tomorrow on. It aims at the middle of the wait that lost a visit, or else of the longest, and is never within three days of another visit to that group. It doesn't move a fixed stop, and may move one that meets nobody by any number of days. Its walk begins no earlier than today, from the last stop that was made. If the camels have had to set out for a stop already, it's only moved to where they can also get from their place on the road, by turning back or going on.
+- A suggestion adds a stop, or moves one that's next to it, from tomorrow on. It aims at the middle of the wait that lost a visit, or else of the longest, and is never offered within three days of another visit to that group. It doesn't move a fixed stop, and may move one that meets nobody by any number of days. Its walk begins no earlier than today, from the last stop that was made. If the camels have had to set out for a stop already, it's only moved to where they can also get from their place on the road, by turning back or going on.
+- A suggestion is still accepted if its group has since gained a visit within three days of it, since it takes nothing from anyone.
+- The app goes by the plan, and doesn't record where the camels are. README.md gives the limits of that.
 - A suggestion's "Also meets" names only the groups that gain a visit. Of two suggestions that cut a wait equally, the one whose stop meets more groups comes first, whether they gain a visit or have one shifted, and then a move before a new stop.
 - A group has one notice, which gathers its changes until a librarian clears it or accepts a stop from it. One that costs no visit is folded away, unless the group has no visit planned. A lost visit is listed until its day has passed or a stop meets the group on that day, even if its own stop is moved or removed. The notice goes by itself if the changes are undone, no lost visit is listed and it names no place as taken back.
 - A notice names a place as taken back when a change takes away a day there that the group didn't have there when the notice began. It makes no difference whether the stay was removed, shortened or moved, or who did it. Each place is named once, in order of name, with no dates. Each one that has since been removed comes last, as "a removed place".

@@ -86,6 +86,14 @@ test "a stop that was made can be recorded afterward, if it allows for the walk"
   })
 }
 
+test "a stop is accepted even if the camels would have had to set out already" with scenarios {
+  play(() => {
+    it = small_library()
+    add_stops(it.librarian, [stopping(it.korr, -4), stopping(it.maikona, 2)])
+    expect it.librarian.send(Server.plan.whole()).stops.size == 2
+  })
+}
+
 test "of three stops that are sent at once and rule each other out, one is saved" with scenarios {
   play(() => {
     it = small_library()

@@ -233,6 +233,18 @@ test "a move is refused if it has since come to shift a visit that it didn't nam
   })
 }
 
+test "a suggestion is still accepted if its group has since gained a visit near it" with scenarios {
+  play(() => {
+    it = korr_library(1, 6, 12)
+    [offer] = it.librarian.send(Server.suggestions.for_group(it.galgallo)) else never
+    expect offer.suggestion.stop.day == march(6)
+    add_stops(it.librarian, [stopping(it.korr, 7)])
+    [listed] = it.librarian.send(Server.notices.list()) else never
+    accept_on(it, each(Screen.group, Screen.plan), listed.notice, offer.suggestion)
+    expect visit_days(it, it.galgallo) == [6, 7]
+  })
+}
+
 test "a move is still accepted if a group that it named has since left" with scenarios {
   play(() => {
     it = korr_library(3, 6, 12)
