@@ -1,14 +1,15 @@
 # Notes
 
 ## Open questions about the spec
-None.
+- A delay can take a group's visit and bring another stop to them on that same day, as when stops at Korr on the 3rd and 4th each slip a day and the group leaves on the 4th. The preview says that they lose the 4th, and their page says "Put off from 3 Mar". But a stop meets them on the 4th, so nothing is called off or listed in a notice, though they have one visit fewer. Should it be?
+- Has a delay for a longer or removed walk a late stop? For now it has none. So a fixed stop at the end of that walk keeps its day, and no suggestion is held back, since the walk itself accounts for the days.
 
 ## Rules that must always hold
 Who may see and do what:
 - A **visitor** sees only the sign-in form. Nobody joins without an invitation.
 - A **contact** speaks for one group. They see and change only that group's movements, and learn nothing of any other group, not even its name. A contact who has no group sees no movements at all.
-- A contact is told only of stops at their own group's places, within a week of its dates there, since a stop gives away that some group is likely to be there.
-- A **librarian** sees every group, and may enter movements for one, as when its contact phones. Only a librarian changes the places, the walks, the groups, who speaks for each, and the stops.
+- A contact is told only of stops at their own group's places, within a week of its dates there, since a stop gives away that some group is likely to be there. Of a delay they're told only the days and places that their own group's visits had.
+- A **librarian** sees every group, and may enter movements for one, as when its contact phones. Only a librarian changes the places, the walks, the groups, who speaks for each, and the stops. Only a librarian can preview or make a delay.
 - An **admin** is a librarian who also gives out roles.
 - A librarian changes only contacts' accounts, and an admin anyone's but their own. That includes which group they speak for.
 
@@ -23,6 +24,9 @@ The plan:
 - A suggested stop meets the group that it's for, and allows for the walks. Nothing changes until a librarian accepts it.
 - No suggestion takes a visit from any group, or shifts one by more than three days, earlier or later. A move that has come to do so since it was shown is refused, and changes nothing.
 - A suggestion that shifts a visit says so before it's accepted, naming each such group with the old day and the new. A move that has come to shift a visit that it didn't name is refused too, however small the shift.
+- A delay saves exactly what was shown, or nothing. It leaves time for every walk, and moves no stop earlier, or further than needed.
+- No delay takes a visit from a group without telling both the librarians and that group's contacts.
+- No suggestion is offered or accepted that moves a late stop or the one before it, or puts a stop between them.
 - "Waiting since" is never set to a day more than 730 days ago.
 - A place isn't removed while a stop, a walk or a group's movements name it.
 
@@ -42,7 +46,20 @@ The plan:
 - A suggestion is still accepted if its group has since gained a visit within three days of it, since it takes nothing from anyone.
 - The app goes by the plan, and doesn't record where the camels are. README.md gives the limits of that.
 - A suggestion's "Also meets" names only the groups that gain a visit. Of two suggestions that cut a wait equally, the one whose stop meets more groups comes first, whether they gain a visit or have one shifted, and then a move before a new stop.
-- A group has one notice, which gathers its changes until a librarian clears it or accepts a stop from it. One that costs no visit is folded away, unless the group has no visit planned. A lost visit is listed until its day has passed or a stop meets the group on that day, even if its own stop is moved or removed. The notice goes by itself if the changes are undone, no lost visit is listed and it names no place as taken back.
+- A group has one notice, which gathers its changes until a librarian clears it or accepts a stop from it. One that costs no visit is folded away, unless the group has no visit planned. A visit that their new plans lose is listed until its day has passed or a stop meets the group on that day, even if its own stop is moved or removed. The notice goes by itself if the changes are undone, no lost visit is listed and it names no place as taken back.
 - A notice names a place as taken back when a change takes away a day there that the group didn't have there when the notice began. It makes no difference whether the stay was removed, shortened or moved, or who did it. Each place is named once, in order of name, with no dates. Each one that has since been removed comes last, as "a removed place".
 - Clearing a notice is refused if it has changed since it was shown, as by naming another place. More dates taken back at a place that it already names don't change it.
+- Where the chart is too wide for the screen, it opens at today.
 - An admin can load a sample into an empty library, and remove it while it has no other places or groups.
+
+Delays:
+- A stop from seven days ago onward can be 1 to 30 days late. Lengthening or removing a walk offers a delay where it would leave too few days, and both are saved together.
+- Stops keep their order, places and notes, and stay fixed if they were. Each later stop is put off only as far as its walk needs. A leg that ended before today is left alone unless one of its stops moves.
+- A fixed stop keeps its day, unless it's the late one or the librarian chooses "Move fixed stops too". To reach it, the stops just before it are dropped, last first, and no more than needed. If that would drop the late stop, a fixed one, or one whose day after the delay would be today or earlier, the delay is refused, naming the fixed stop.
+- A delay is also refused if a stop that it keeps would be over 180 days ahead, if the late stop's new day is still too soon for the walk to it, or if no recorded walk leads to a stop. Such a stop isn't dropped.
+- The preview has each moved stop's old and new day, and each dropped one. Going stop by stop, it names every group that loses a visit, gains one or has one shifted by any number of days, with its longest wait before and after. Those that lose come first, and then they go by name.
+- Confirming is refused if those stops or visits have come to differ, or someone has changed the walk that the delay is for. A change to a name, a note or a wait doesn't stop it.
+- Each visit that a delay loses goes in its group's notice, unfolded, as our delay, and the notice keeps all that it had. It's listed, even once its day has passed, until the notice is cleared, but not while a stop meets the group on that day. The suggestions aim at the earliest loss that no visit has followed yet.
+- A group's page says that a lost visit is called off, through the seventh day after its day, but not while a stop meets them on that day. Clearing the notice or changing their dates doesn't remove that.
+- A group's page marks a visit "Put off from" the first day on which a delay found that stop meeting them, even if it missed them in between. Changing the stop's day or place, by hand or by a suggestion, removes the mark.
+- A stop stays late, through further delays too, until its day or place is changed by hand. "The one before it" is whichever stop is before it now. If there's none, no stop is suggested before the late one.
