@@ -40,12 +40,10 @@ test "when a group will miss a stop, the librarian's open plan says so and sugge
     expect becomes_true(15s, () => tab.count(css(".notice")) == 1)
     expect tab.texts(css(".changes li")) == ["Maikona, 14 Mar – 30 Mar, instead of 10 Mar – 30 Mar"]
     expect tab.texts(css(".lost")) == ["The stop at Maikona on Thu 11 Mar no longer meets them."]
-    expect tab.texts(css(".offers strong")) == [
-      "Move the 11 Mar stop at Maikona to Maikona on Tue 16 Mar",
-      "Add a stop at Maikona on Tue 16 Mar",
-    ]
+    expect tab.texts(css(".offers strong"))
+      == ["Move the 11 Mar stop at Maikona to Tue 16 Mar", "Add a stop at Maikona on Tue 16 Mar"]
 
-    tab.click("Move the 11 Mar stop at Maikona to Maikona on Tue 16 Mar")
+    tab.click("Move the 11 Mar stop at Maikona to Tue 16 Mar")
     expect tab.count(css(".notice")) == 0
     expect tab.texts(css(".stop .date-tile b")) == ["2 Mar", "7 Mar", "16 Mar", "25 Mar"]
   })

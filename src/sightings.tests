@@ -18,8 +18,9 @@ test "a contact sees their own visits and the days between them, and no other st
       and tab.has_text(css(".next-visit"), "20 days")
     expect tab.texts(css(".visits strong")) == ["Korr", "Kargi"]
     expect tab.texts(css(".visits .gap")) == ["After 21 days", "After 5 days"]
-    expect tab.texts(css(".near-miss"))
-      == ["The library will be at Kargi on Sun 21 Mar, which is just outside these dates."]
+    expect tab.texts(css(".near-miss")) == [
+      "The library will be at Kargi on Sun 21 Mar, which is just outside the group's dates there.",
+    ]
     expect not ["Maikona", "Dida", "25 Mar"].any(secret => tab.screen().contains(secret))
   })
 }

@@ -129,12 +129,10 @@ test "a stop that meets nobody is moved any number of days" with scenarios, test
   play(() => {
     it = korr_library(3, 25, 31)
     tab = open_suggestions(it, each(Screen.group, Screen.plan))
-    expect offered(tab)[..2] == [
-      "Move the 3 Mar stop at Korr to Korr on Thu 25 Mar",
-      "Books after 44 days, counting from 9 Feb.",
-    ]
+    expect offered(tab)[..2]
+      == ["Move the 3 Mar stop at Korr to Thu 25 Mar", "Books after 44 days, counting from 9 Feb."]
 
-    tab.click("Move the 3 Mar stop at Korr to Korr on Thu 25 Mar")
+    tab.click("Move the 3 Mar stop at Korr to Thu 25 Mar")
     expect plan_for(it.librarian).stops.map(stop => stop.day) == [march(25)]
   })
 }
@@ -186,13 +184,13 @@ test "a move says whose visit it puts off, and still comes before a new stop tha
     settle_dida_at_korr(it)
     tab = open_suggestions(it, each(Screen.group, Screen.plan))
     expect offered(tab) == [
-      "Move the 3 Mar stop at Korr to Korr on Sat 6 Mar",
+      "Move the 3 Mar stop at Korr to Sat 6 Mar",
       "Books after 25 days, counting from 9 Feb. Dida's visit moves from 3 Mar to 6 Mar.",
       "Add a stop at Korr on Sat 6 Mar",
       "Books after 25 days, counting from 9 Feb. Also meets Dida.",
     ]
 
-    tab.click("Move the 3 Mar stop at Korr to Korr on Sat 6 Mar")
+    tab.click("Move the 3 Mar stop at Korr to Sat 6 Mar")
     expect visit_days(it, it.dida) == [6] and visit_days(it, it.galgallo) == [6]
   })
 }
@@ -202,7 +200,7 @@ test "a move says whose visit it brings forward" with scenarios, test_tabs {
     it = korr_library(20, 17, 17)
     settle_dida_at_korr(it)
     expect offered(open_suggestions(it, each(Screen.group, Screen.plan))) == [
-      "Move the 20 Mar stop at Korr to Korr on Wed 17 Mar",
+      "Move the 20 Mar stop at Korr to Wed 17 Mar",
       "Books after 36 days, counting from 9 Feb. Dida's visit moves from 20 Mar to 17 Mar.",
       "Add a stop at Korr on Wed 17 Mar",
       "Books after 36 days, counting from 9 Feb. Also meets Dida.",

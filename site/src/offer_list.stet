@@ -42,7 +42,8 @@ pub view OfferList(
 fn title_of(suggestion: Suggestion, place_names: [PlaceName]) -> Text {
   target = "{name_in(place_names, suggestion.stop.place_id)} on {short(suggestion.stop.day)}"
   moved = suggestion.replaces else return "Add a stop at {target}"
-  "Move the {day_and_month(moved.day)} stop at {name_in(place_names, moved.place_id)} to {target}"
+  to = if moved.place_id == suggestion.stop.place_id { short(suggestion.stop.day) } else { target }
+  "Move the {day_and_month(moved.day)} stop at {name_in(place_names, moved.place_id)} to {to}"
 }
 
 fn effect_of(offer: Offer, today: Day) -> Text {

@@ -53,7 +53,7 @@ pub view VisitsSection(movements: Movements) {
       place = name_in(movements.place_names, missed.place_id)
       <p class="near-miss">
         <Icon name={icons.info}/>
-        "The library will be at {place} on {short(missed.day)}, which is just outside these dates."
+        "The library will be at {place} on {short(missed.day)}, which is just outside the group's dates there."
       </p>
     }
   </section>
