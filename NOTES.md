@@ -49,7 +49,7 @@ The plan:
 - A group has one notice, which gathers its changes until a librarian clears it or accepts a stop from it. One that costs no visit is folded away, unless the group has no visit planned. A visit that their new plans lose is listed until its day has passed or a stop meets the group on that day, even if its own stop is moved or removed. The notice goes by itself if the changes are undone, no lost visit is listed and it names no place as taken back.
 - A notice names a place as taken back when a change takes away a day there that the group didn't have there when the notice began. It makes no difference whether the stay was removed, shortened or moved, or who did it. Each place is named once, in order of name, with no dates. Each one that has since been removed comes last, as "a removed place".
 - Clearing a notice is refused if it has changed since it was shown, as by naming another place. More dates taken back at a place that it already names don't change it.
-- Where the chart is too wide for the screen, it opens at today.
+- On a narrow screen, such as a phone's, the chart opens at today.
 - An admin can load a sample into an empty library, and remove it while it has no other places or groups.
 
 Delays:

@@ -155,6 +155,21 @@ test "the chart draws the stays, the route through them, and where another stop 
   })
 }
 
+test "on a phone the chart opens at today, whichever day of the week that is"
+    with scenarios, test_tabs {
+  set_time_limit(2m)
+  play(() => {
+    _ = busy_library()
+    wait(24h * each(0, 6))
+    tab = signed_in("admin").open_tab("/groups")
+    tab.resize(390, 800)
+    tab.click("Plan")
+    (names, today) =
+      (tab.bounding_box(css(".chart-names")), tab.bounding_box(css(".chart-ruler .today")))
+    expect (today.x - (names.x + names.width)).abs() < 2.0
+  })
+}
+
 test "pressing the chart plans a stop on that day, or changes the one that's there"
     with scenarios, test_tabs {
   play(() => {

@@ -1,5 +1,6 @@
 // The route drawn across the groups' stays. A stop meets the groups whose bars it crosses.
 import icons
+import page
 import ../../share/atlas { Atlas }
 import ../../share/days { Day, date_of, days_ahead, days_back, short, span }
 import ../../share/route { Stop }
@@ -12,11 +13,22 @@ import ./stop_forms { StopChoice }
 
 const days_a_step = 14
 
+// In pixels. A screen this wide shows all of the chart, or nearly all.
+const wide_screen = 1000
+
 pub view Chart(plan: Plan, atlas: Atlas, all_places: List<Place>, on.choose: StopChoice) {
   var offset = 0
   live first_day = days.monday_of(plan.today) - 7 + @offset
   live last_day = @first_day + day_count - 1
   live layout = Layout(plan, all_places, @first_day)
+
+  // A phone has room for only a few of the days, so the ones that have passed begin out of sight.
+  task open_at_today {
+    if Window.size().0 >= wide_screen { return }
+    await next_draw()
+    past = page.rect(".chart-past") else return
+    Window.scroll("chart-scroller", past.width.floor().to_int() else 0, 0)
+  }
 
   <section class="chart">
     <header>
@@ -37,7 +49,7 @@ pub view Chart(plan: Plan, atlas: Atlas, all_places: List<Place>, on.choose: Sto
         />
       </div>
     </header>
-    <div class="chart-scroller">
+    <div id="chart-scroller" class="chart-scroller">
       <div class="chart-names">
         for row in @layout.rows {
           <div style.height="{row.height}px"><span>{row.name}</span></div>
