@@ -101,6 +101,9 @@ pub fn waits(waiting_since: Day, visit_days: [Day], today: Day, plan_end: Day) -
   found
 }
 
+// The day that an open wait is counted to.
+pub fn end_of_plan(stops: [Stop], today: Day) -> Day { max(today, stops.last()?.day else today) }
+
 // How far back "Waiting since" may be set.
 const oldest_start_days = 730
 

@@ -146,7 +146,7 @@ fn set_up_users(name: Str) -> Customer {
     staff_only: [
       "/_calls/people/*", "/_calls/places/*", "/_calls/walks/*", "/_calls/groups/*",
       "/_calls/stops/*", "/_calls/plan/*", "/_calls/sample/*", "/_calls/notices/*",
-      "/_calls/suggestions/*",
+      "/_calls/suggestions/*", "/_calls/delays/*",
     ],
     refused: [(signed_out, "/_calls/account/me"), (clerk, only_for_admins)],
     leavers: [(leaver, admin.new_call(Server.people.set_disabled(leaver_id, true)))],

@@ -61,7 +61,7 @@ pub fn build(db: State, librarian: Staff, today: Day) -> Plan {
   claim result.has_recent_rows(db, today)
 
   stops = db.route()
-  plan_end = max(today, stops.last()?.day else today)
+  plan_end = visits.end_of_plan(stops, today)
   listed_stops = recent(stops, today)
   first_day = min(today - days_back, listed_stops.first()?.day else today)
   var groups = List<PlannedGroup>()

@@ -3,6 +3,7 @@ import server/backend
 import server/http
 import ./account
 import ./account_mail
+import ./delays
 import ./groups
 import ./home
 import ./notices
@@ -27,6 +28,7 @@ pub fn config() -> http.Config {
 // A file's add_routes serves its queries and mutations.
 pub fn add(edit router: backend.Router) {
   account.add_routes(edit router)
+  delays.add_routes(edit router)
   groups.add_routes(edit router)
   home.add_routes(edit router)
   notices.add_routes(edit router)

@@ -1,0 +1,142 @@
+// A librarian puts the route back in one go, after seeing what that does to each group's visits.
+import calls
+import server/backend { Now, Staff }
+import ../share/atlas { Atlas, Walk, WalkDays }
+import ../share/days { Day, days_ahead, short, today_at }
+import ../share/delay { DaysLate, Late, Obstacle, Slot, Terms, late_days_back }
+import ../share/itinerary { Itinerary }
+import ../share/route { Stop }
+import ../share/visits { Wait, meets }
+import ./access
+import ./state { State }
+import ./walks
+
+// The stop and the walk are as the librarian saw them. A walk with no new days is removed.
+pub data LateStop { day: Day, place_id: Text, days: DaysLate }
+pub data WalkChange { walk: Walk, new_days: WalkDays? }
+pub type Cause = late(LateStop) | walk(WalkChange)
+
+pub data Delay { cause: Cause, moves_fixed: Bool }
+
+// A stop that's dropped has no new day.
+pub data Move { key day: Day, place_id: Text, new_day: Day? }
+
+// Each list has the days that those stops are moved from.
+pub data VisitChanges { group_id: Text, lost: List<Day>, gained: List<Day>, shifted: List<Day> }
+
+// All that a librarian agrees to. It has no names or waits, which may change harmlessly, and its
+// groups are in order of id.
+pub data Outcome { delay: Delay, moves: List<Move>, visits: List<VisitChanges> }
+
+// The waits are the group's longest.
+pub data TouchedGroup { key id: Text, name: Text, loses: Bool, wait_before: Wait, wait_after: Wait }
+
+// The groups that lose a visit come first, and then they go by name.
+pub data Preview { outcome: Outcome, groups: List<TouchedGroup> }
+
+export query preview(librarian: Staff, now: Now, db: State, wanted: Delay) -> Preview {
+  (today, stops) = (today_at(now), db.route())
+  slots = slots_for(db, wanted, today)
+  outcome = outcome_of(db, librarian, wanted, slots)
+  new_stops = slots.filter(slot => not slot.is_dropped).map(slot => slot.new_stop())
+  var groups = List<TouchedGroup>()
+  for changes in outcome.visits {
+    pass = access.librarians_pass(librarian, changes.group_id)
+    (group, itinerary) = (pass.group(db), pass.itinerary(db))
+    groups.push(TouchedGroup {
+      id: changes.group_id,
+      name: group.name,
+      loses: not changes.lost.is_empty(),
+      wait_before: longest_wait(group.waiting_since, itinerary, stops, today),
+      wait_after: longest_wait(group.waiting_since, itinerary, new_stops, today),
+    })
+  }
+
+  groups.sort_by(group => (not group.loses, group.name[..]))
+  Preview { outcome, groups }
+}
+
+fn longest_wait(waiting_since: Day, itinerary: Itinerary, stops: [Stop], today: Day) -> Wait {
+  visit_days = visits.days_met(itinerary, stops)
+  visits.longest(visits.waits(waiting_since, visit_days, today, visits.end_of_plan(stops, today)))
+}
+
+fn slots_for(db: State, wanted: Delay, today: Day) -> List<Slot> {
+  terms = terms_of(db, wanted, today)
+  delay.put_back(db.route(), terms) catch obstacle {
+    fail calls.invalid(explain(obstacle, db, terms.atlas))
+  }
+}
+
+fn terms_of(db: State, wanted: Delay, today: Day) -> Terms {
+  moves_fixed = wanted.moves_fixed
+  match wanted.cause {
+    :late(LateStop { day, place_id, days }) => {
+      if db.stops.get(day)?.place_id != place_id {
+        fail calls.not_found("Someone has moved or removed that stop.")
+      }
+
+      if day < today - late_days_back {
+        fail calls.invalid("A stop from more than {late_days_back} days ago can't be called late.")
+      }
+
+      Terms { late: Late { day, days }, moves_fixed, atlas: Atlas(db.recorded_walks()), today }
+    }
+    :walk(change) => Terms { late: none, moves_fixed, atlas: Atlas(walks_after(db, change)), today }
+  }
+}
+
+fn walks_after(db: State, change: WalkChange) -> List<Walk> {
+  (from, to) = walks.key_of(change.walk.from, change.walk.to)
+  if db.walks.get((from, to)) != change.walk.days {
+    fail calls.invalid("Someone has changed or removed that walk.")
+  }
+
+  var changed = db.recorded_walks().filter(walk => walk.from != from or walk.to != to)
+  if change.new_days is some(days) { changed.push(Walk { from, to, days }) }
+  changed
+}
+
+fn explain(obstacle: Obstacle, db: State, atlas: Atlas) -> Text {
+  match obstacle {
+    :out_of_reach(leg) => leg.problem(atlas, id => db.place_name(id))
+    :fixed_stop(stop) => "The fixed stop at {db.place_name(stop.place_id)} on {short(stop.day)} can't be reached in time."
+    :too_far_ahead(stop) => "The stop at {db.place_name(stop.place_id)} on {short(stop.day)} would be over {days_ahead} days ahead."
+  }
+}
+
+fn outcome_of(db: State, librarian: Staff, wanted: Delay, slots: [Slot]) -> Outcome {
+  moves = moves_in(slots)
+  var touched = List<VisitChanges>()
+  for (group_id, _) in db.groups.all().to_list() {
+    changes =
+      changes_for(group_id, access.librarians_pass(librarian, group_id).itinerary(db), moves)
+    if changes.lost.size + changes.gained.size + changes.shifted.size > 0 { touched.push(changes) }
+  }
+
+  Outcome { delay: wanted, moves, visits: touched }
+}
+
+fn moves_in(slots: [Slot]) -> List<Move> {
+  slots.filter(slot => slot.is_dropped or slot.day != slot.stop.day).map(slot => Move {
+    day: slot.stop.day,
+    place_id: slot.stop.place_id,
+    new_day: if slot.is_dropped { none } else { slot.day },
+  })
+}
+
+fn changes_for(group_id: Text, itinerary: Itinerary, moves: [Move]) -> VisitChanges {
+  var changes = VisitChanges { group_id, lost: [], gained: [], shifted: [] }
+  for move in moves {
+    did_meet = itinerary.is_at(move.place_id, move.day)
+    will_meet = move.new_day is some(day) and itinerary.is_at(move.place_id, day)
+    match (did_meet, will_meet) {
+      (true, false) => changes.lost.push(move.day)
+      (false, true) => changes.gained.push(move.day)
+      (true, true) => changes.shifted.push(move.day)
+      (false, false) => {}
+    }
+  }
+
+  changes
+}
