@@ -1,5 +1,5 @@
 // A librarian puts the route back in one go, after seeing what that does to each group's visits.
-import calls
+import calls { Seen }
 import server/backend { Now, Staff }
 import ../share/atlas { Atlas, Walk, WalkDays }
 import ../share/days { Day, days_ahead, short, today_at }
@@ -8,7 +8,8 @@ import ../share/itinerary { Itinerary }
 import ../share/route { Stop }
 import ../share/visits { Wait, meets }
 import ./access
-import ./state { State }
+import ./state { SavedStop, State }
+import ./stops { check_walks }
 import ./walks
 
 // The stop and the walk are as the librarian saw them. A walk with no new days is removed.
@@ -59,6 +60,37 @@ export query preview(librarian: Staff, now: Now, db: State, wanted: Delay) -> Pr
 fn longest_wait(waiting_since: Day, itinerary: Itinerary, stops: [Stop], today: Day) -> Wait {
   visit_days = visits.days_met(itinerary, stops)
   visits.longest(visits.waits(waiting_since, visit_days, today, visits.end_of_plan(stops, today)))
+}
+
+// The delay is worked out afresh, and is only saved if that comes to just what was shown.
+export mutation confirm(librarian: Staff, now: Now, edit db: State, seen: Seen<Outcome>) {
+  (today, earlier, wanted) = (today_at(now), db.route(), seen.value.delay)
+  outcome = outcome_of(db, librarian, wanted, slots_for(db, wanted, today))
+  seen.check_unchanged(
+    outcome,
+    "The stops or the visits have changed. Look again before you confirm.",
+  )
+  if wanted.cause is :walk(change) { save_walk(edit db, change) }
+  move_stops(edit db, outcome)
+  check_walks(db, earlier, today)
+}
+
+fn save_walk(edit db: State, change: WalkChange) {
+  ends = walks.key_of(change.walk.from, change.walk.to)
+  if change.new_days is some(days) { db.walks.put(ends, days) } else { db.walks.remove(ends) }
+}
+
+// One stop may be moved to another's day, so they're all taken out before any is put back.
+fn move_stops(edit db: State, outcome: Outcome) {
+  rows = outcome.moves.map(move => moved_row(db, move))
+  for move in outcome.moves { db.stops.remove(move.day) }
+  for at, move in outcome.moves {
+    if move.new_day is some(day) { db.stops.put(day, rows[at]) }
+  }
+}
+
+fn moved_row(db: State, move: Move) -> SavedStop {
+  db.stops.get(move.day) else panic("a delay only moves saved stops")
 }
 
 fn slots_for(db: State, wanted: Delay, today: Day) -> List<Slot> {

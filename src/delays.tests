@@ -1,11 +1,13 @@
-import calls { Edit, Seen }
-import server/scenarios { anonymous }
+import calls { Edit }
+import tasks
+import server/scenarios { anonymous, kill, start }
 import ../share/days { date_of, march }
 import ./groups { GroupDetails, add_group }
 import ./main { play }
+import ./people { invited }
 import ./plan { plan_for }
-import ./stays { Library, small_library, staying }
-import ./stops { StopDetails, add_stops, stopping }
+import ./stays { Library, small_library, stays_of, staying }
+import ./stops { StopDetails, add_stops, stop_days, stopping }
 import ./notices
 
 // Every group has waited since 20 February, and there are no notices.
@@ -124,11 +126,128 @@ test "a late stop is one that's in the plan, from seven days ago onward" with sc
   })
 }
 
-test "only a librarian can preview a delay" with scenarios {
+test "only a librarian can preview or make a delay" with scenarios {
   play(() => {
     it = march_library()
     asking = Server.delays.preview(running_late(it.korr, 3, 1))
     expect it.ann.send(asking) fails e and e.kind is :forbidden
     expect anonymous().send(asking) fails e and e.kind is :signed_out
+    making = Server.delays.confirm(Seen.of(it.librarian.send(asking).outcome))
+    expect it.ann.send(making) fails e and e.kind is :forbidden
+    expect anonymous().send(making) fails e and e.kind is :signed_out
+    expect stop_days(it.librarian) == [-1, 3, 6, 12, 17]
+    invited("lea", :librarian).0.send(making)
+    expect stop_days(it.librarian) == [-1, 4, 7, 12, 17]
+  })
+}
+
+// ## Confirming
+
+fn confirm_shown(it: Library, shown: Preview) {
+  it.librarian.send(Server.delays.confirm(Seen.of(shown.outcome)))
+}
+
+pub fn make_delay(it: Library, wanted: Delay) { confirm_shown(it, preview_of(it, wanted)) }
+
+pub fn end_didas_first_stay(it: Library, last: Int) {
+  listed = copy stays_of(it.bo, it.dida)[0]
+  change = Edit.of(listed.details, staying(it.kargi, 1, last))
+  _ = it.bo.send(Server.stays.update(it.dida, listed.stay.id, change))
+}
+
+test "a delay's stops keep their order, places and notes, and stay fixed" with scenarios {
+  play(() => {
+    it = march_library()
+    fix_maikona(it)
+    change_stop(it, stopping(it.kargi, 6), StopDetails { ..stopping(it.kargi, 6), note: "Atlases" })
+    before = plan_for(it.librarian).stops
+    make_delay(it, Delay { ..running_late(it.korr, 3, 4), moves_fixed: true })
+    kill()
+    start([])
+    expect stop_days(it.librarian) == [-1, 7, 10, 14, 18]
+    expect plan_for(it.librarian).stops.map(stop => (stop.place_id, stop.is_fixed, stop.note))
+      == before.map(stop => (stop.place_id, stop.is_fixed, stop.note))
+  })
+}
+
+test "a stop is dropped to reach a fixed one, and another may take its day" with scenarios {
+  play(() => {
+    it = march_library()
+    fix_maikona(it)
+    make_delay(it, running_late(it.korr, 3, 3))
+    expect stop_days(it.librarian) == [-1, 6, 12, 17]
+    expect plan_for(it.librarian).stops[1].place_id == it.korr
+  })
+}
+
+fn walk_days(it: Library) -> List<Int> {
+  plan_for(it.librarian).walks.map(walk => Int(walk.days)).sorted()
+}
+
+test "a walk is saved with its delay, unless someone has changed it since" with scenarios {
+  play(() => {
+    it = march_library()
+    shown = preview_of(it, flood(it, 6))
+    if each(true, false) {
+      confirm_shown(it, shown)
+      expect walk_days(it) == [2, 6] and stop_days(it.librarian) == [-1, 3, 6, 13, 20]
+    } else {
+      _ = it.librarian.send(Server.walks.update(it.kargi, it.maikona, Edit.of(3, 4)))
+      expect confirm_shown(it, shown) fails e
+        and e.message == "Someone has changed or removed that walk."
+      expect walk_days(it) == [2, 4] and stop_days(it.librarian) == [-1, 3, 6, 12, 17]
+    }
+  })
+}
+
+test "a delay is refused once its stops or its visits differ from those shown" with scenarios {
+  play(() => {
+    it = march_library()
+    shown = preview_of(it, running_late(it.korr, 3, 1))
+    match each(0..3) {
+      0 => end_didas_first_stay(it, 6)
+      1 => add_stops(it.librarian, [stopping(it.kargi, 7)])
+      else =>
+        it.librarian.send(Server.stays.add(add_group(it.librarian, "Guyo"), staying(it.korr, 4, 4)))
+    }
+
+    before = (plan_for(it.librarian), it.librarian.send(Server.notices.list()))
+    expect confirm_shown(it, shown) fails e and e.code == "changed_elsewhere"
+    expect (plan_for(it.librarian), it.librarian.send(Server.notices.list())) == before
+  })
+}
+
+test "a delay isn't refused for a change to a name, a note or a wait" with scenarios {
+  play(() => {
+    it = march_library()
+    shown = preview_of(it, running_late(it.korr, 3, 1))
+    was = it.librarian.send(Server.groups.one(it.dida)).group.details
+    _ = it.librarian.send(Server.groups.update(it.dida, Edit.of(was, GroupDetails {
+      ..was,
+      name: "Wario",
+    })))
+
+    change_stop(it, stopping(it.kargi, 6), StopDetails { ..stopping(it.kargi, 6), note: "Atlases" })
+    add_stops(it.librarian, [stopping(it.korr, 60)])
+    confirm_shown(it, shown)
+    expect plan_for(it.librarian).stops[2]
+      == Stop { day: march(7), place_id: it.kargi, note: "Atlases" }
+  })
+}
+
+test "of two delays that librarians confirm at once, just one is saved" with scenarios {
+  play(() => {
+    it = march_library()
+    librarians = [it.librarian, invited("lea", :librarian).0]
+    shown = [running_late(it.korr, 3, 1), running_late(it.kargi, 6, 2)].map(
+      wanted => preview_of(it, wanted)
+    )
+    are_saved = tasks.map_index(2, i => {
+      librarians[i].post_call(Server.delays.confirm(Seen.of(shown[i].outcome))).status() == 200
+    })
+
+    expect are_saved[0] != are_saved[1]
+    expect stop_days(it.librarian)
+      == if are_saved[0] { [-1, 4, 7, 12, 17] } else { [-1, 3, 8, 12, 17] }
   })
 }

@@ -24,7 +24,7 @@ pub fn remove_stop(librarian: TestClient, day: Int) {
   librarian.send(Server.stops.remove(Seen.of(Removal { stop, group_ids: group_ids.sorted() })))
 }
 
-fn stop_days(librarian: TestClient) -> List<Int> {
+pub fn stop_days(librarian: TestClient) -> List<Int> {
   plan_for(librarian).stops.map(stop => stop.day - march(0))
 }
 
