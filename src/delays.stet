@@ -8,6 +8,7 @@ import ../share/itinerary { Itinerary }
 import ../share/route { Stop }
 import ../share/visits { Wait, meets }
 import ./access
+import ./notices
 import ./state { SavedStop, State }
 import ./stops { check_walks }
 import ./walks
@@ -72,7 +73,24 @@ export mutation confirm(librarian: Staff, now: Now, edit db: State, seen: Seen<O
   )
   if wanted.cause is :walk(change) { save_walk(edit db, change) }
   move_stops(edit db, outcome)
+  for changes in outcome.visits {
+    tell_of_losses(edit db, librarian, now, changes, outcome.moves)
+  }
+
   check_walks(db, earlier, today)
+}
+
+fn tell_of_losses(
+  edit db: State,
+  librarian: Staff,
+  now: Moment,
+  changes: VisitChanges,
+  moves: [Move],
+) {
+  lost = moves.filter(move => changes.lost.has(move.day)).map(move => (move.day, move.place_id))
+  if lost.is_empty() { return }
+  pass = access.librarians_pass(librarian, changes.group_id)
+  notices.tell_of_delay(edit db, librarian.id, now, pass, lost)
 }
 
 fn save_walk(edit db: State, change: WalkChange) {

@@ -8,7 +8,6 @@ import ./people { invited }
 import ./plan { plan_for }
 import ./stays { Library, small_library, stays_of, staying }
 import ./stops { StopDetails, add_stops, stop_days, stopping }
-import ./notices
 
 // Every group has waited since 20 February, and there are no notices.
 //

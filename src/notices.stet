@@ -1,4 +1,5 @@
-// Telling the librarians that a group's plans have changed, and what that does to the route.
+// Telling the librarians that a group's plans have changed, and what that does to the route, or
+// that a delay has cost it a visit.
 import calls { Seen }
 import server/backend { Now, Staff }
 import ../share/atlas { Atlas }
@@ -8,7 +9,7 @@ import ../share/route { Stop }
 import ../share/visits { meets }
 import ./access { Pass }
 import ./account
-import ./plan
+import ./plan { PlannedGroup }
 import ./state { SavedNotice, State }
 import ./suggesting { Offer, Suggestion }
 import ./suggestions
@@ -18,17 +19,21 @@ pub data StayChange { key id: Text, was: Stay?, now: Stay? }
 
 // All that has changed since a librarian last cleared this group's notice. `lost` has the stops
 // still to come that would have met the group, and now won't. Some may have left the plan since.
+// `called_off` has the visits that delays have taken, whether or not their days have passed.
 // `taken_back` has ids and not names, so that renaming a place doesn't change what was seen.
 pub data Notice {
   group_id: Text,
   changes: List<StayChange>,
   lost: List<Stop>,
+  called_off: List<Stop>,
   taken_back: List<Text>,
 }
 
 fn Notice.is_empty(self) -> Bool {
-  @changes.is_empty() and @lost.is_empty() and @taken_back.is_empty()
+  @changes.is_empty() and not @has_losses() and @taken_back.is_empty()
 }
+
+fn Notice.has_losses(self) -> Bool { not @lost.is_empty() or not @called_off.is_empty() }
 
 pub data ListedNotice { notice: Notice, changed_by: Text, changed_at: Moment, offers: List<Offer> }
 
@@ -70,9 +75,18 @@ pub fn save_and_tell(edit db: State, user_id: Str, now: Moment, pass: Pass, chan
     before,
     lost,
     taken_back: places_taken_back(before, current, changed, earlier?.taken_back else []),
+    called_off: earlier?.called_off else [],
     changed_by: user_id,
     changed_at: now,
   })
+}
+
+// Adds the visits that a delay has taken to the group's notice, which keeps all that it had.
+pub fn tell_of_delay(edit db: State, user_id: Str, now: Moment, pass: Pass, lost: [(Day, Text)]) {
+  notice = pass.notice(db)
+    else SavedNotice { before: pass.itinerary(db), lost: [], changed_by: user_id, changed_at: now }
+  called_off = notice.called_off + lost.filter(visit => not notice.called_off.has(visit))
+  pass.save_notice(edit db, SavedNotice { ..notice, called_off })
 }
 
 fn places_taken_back(
@@ -249,11 +263,17 @@ export query list(librarian: Staff, now: Now, db: State) -> List<ListedNotice> {
       notice,
       changed_by: account.name_of(db, saved.changed_by),
       changed_at: saved.changed_at,
-      offers: suggesting.offers(whole, atlas, group, lost_day: notice.lost.first()?.day),
+      offers: suggesting.offers(whole, atlas, group, lost_day: day_to_make_up(notice, group)),
     })
   }
 
-  listed.sorted_by(it => it.notice.lost.is_empty())
+  listed.sorted_by(it => not it.notice.has_losses())
+}
+
+// The first loss that no visit has followed yet.
+fn day_to_make_up(notice: Notice, group: PlannedGroup) -> Day? {
+  unmet = notice.called_off.filter(stop => stop.day > group.waits[0].from)
+  (notice.lost + unmet).map(stop => stop.day).min()
 }
 
 fn describe(db: State, pass: Pass, saved: SavedNotice, today: Day) -> Notice {
@@ -265,10 +285,13 @@ fn describe(db: State, pass: Pass, saved: SavedNotice, today: Day) -> Notice {
 
   current = pass.itinerary(db)
   lost = still_lost(saved.lost, db.route(), current, today)
+  visit_days = visits.days_met(current, db.route())
+  called_off = saved.called_off.filter(((day, _)) => not visit_days.has(day)).sorted_by(it => it.0)
   Notice {
     group_id: pass.group_id(),
     changes: differences(saved.before, current),
     lost: lost.map(((day, place_id)) => Stop { day, place_id }),
+    called_off: called_off.map(((day, place_id)) => Stop { day, place_id }),
     taken_back: saved.taken_back,
   }
 }

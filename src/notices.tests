@@ -4,6 +4,7 @@ import test_tabs { css }
 import server/scenarios { TestClient, becomes_true, kill, start, wait }
 import ../share/days { march }
 import ./account { signed_in }
+import ./delays { clear_notices, end_didas_first_stay, make_delay, march_library, running_late }
 import ./groups { add_group }
 import ./main { play }
 import ./places { add_place }
@@ -392,5 +393,98 @@ test "a notice is still shown once the library's last place is removed" with sce
     librarian.send(Server.places.remove(Seen.of(librarian.send(Server.places.list())[0])))
     expect librarian.open_tab("/plan").texts(css(".urgent .taken-back"))
       == ["Dates were entered and then taken back at a removed place."]
+  })
+}
+
+// ## Visits that a delay takes
+
+fn unfolded_lines(librarian: TestClient) -> List<Text> {
+  librarian.open_tab("/plan").texts(css(".urgent :is(h2, .changes li, .taken-back, .lost)"))
+}
+
+test "a delay leaves a notice only for a group that loses a visit" with scenarios, test_tabs {
+  play(() => {
+    it = march_library()
+    make_delay(it, running_late(it.korr, 3, 1))
+    expect notices_for(it.librarian).is_empty()
+    make_delay(it, running_late(it.korr, 4, 2))
+    expect notices_for(it.librarian).size == 1
+    expect unfolded_lines(it.librarian) == [
+      "Dida loses a visit to our delay",
+      "Our delay called off their visit at Kargi on Sun 7 Mar.",
+    ]
+  })
+}
+
+test "a visit that a delay took is listed after its day, until a stop meets the group on it"
+    with scenarios, test_tabs {
+  play(() => {
+    it = march_library()
+    make_delay(it, running_late(it.kargi, -1, 2))
+    wait(24h * each(0, 20))
+    librarian = signed_in("admin")
+    expect unfolded_lines(librarian) == [
+      "Boru loses a visit to our delay",
+      "Our delay called off their visit at Kargi on Sat 27 Feb.",
+    ]
+    add_stops(librarian, [stopping(it.kargi, -1)])
+    expect notices_for(librarian).is_empty()
+  })
+}
+
+test "a delay adds to a notice, which isn't cleared unseen, and outlasts the group's next change"
+    with scenarios, test_tabs {
+  play(() => {
+    it = march_library()
+    for last in [8, 6] { end_didas_first_stay(it, last) }
+    change_didas_stay(it, staying(it.kargi, 18, 25))
+    [before] = it.librarian.send(Server.notices.list()) else never
+    make_delay(it, running_late(it.korr, 3, 1))
+    [after] = it.librarian.send(Server.notices.list()) else never
+    expect (after.changed_by, after.changed_at) == (before.changed_by, before.changed_at)
+    expect unfolded_lines(it.librarian) == [
+      "Dida has new plans, and loses a visit to our delay",
+      "Kargi, 1 Mar – 6 Mar, instead of 1 Mar – 7 Mar",
+      "Kargi, 18 Mar – 25 Mar, instead of 15 Mar – 25 Mar",
+      "Dates were entered and then taken back at Kargi.",
+      "The stop at Kargi on Wed 17 Mar no longer meets them.",
+      "Our delay called off their visit at Kargi on Sat 6 Mar.",
+    ]
+
+    expect it.librarian.send(Server.notices.settle(Seen.of(before.notice), none)) fails e
+      and e.code == "changed_elsewhere"
+    end_didas_first_stay(it, 7)
+    expect notices_for(it.librarian)[0].called_off == after.notice.called_off
+    clear_notices(it)
+    expect notices_for(it.librarian).is_empty()
+  })
+}
+
+test "a notice gathers the losses of several delays, in order, and comes before one with none"
+    with scenarios, test_tabs {
+  play(() => {
+    it = march_library()
+    guyo = add_group(it.librarian, "Guyo", waiting_since: march(-99))
+    it.librarian.send(Server.stays.add(guyo, staying(it.korr, 50, 50)))
+    make_delay(it, running_late(it.kargi, 17, 9))
+    make_delay(it, running_late(it.kargi, 6, 2))
+    expect unfolded_lines(it.librarian)[..4] == [
+      "Dida loses 2 visits to our delay",
+      "Our delay called off their visit at Kargi on Sat 6 Mar.",
+      "Our delay called off their visit at Kargi on Wed 17 Mar.",
+      "Guyo has new plans",
+    ]
+  })
+}
+
+test "a notice's suggestion makes up for the visit that a delay took, though another wait is longer"
+    with scenarios {
+  play(() => {
+    it = small_library()
+    it.ann.send(Server.stays.add(it.galgallo, staying(it.korr, 1, 50)))
+    add_stops(it.librarian, [stopping(it.korr, 30), stopping(it.kargi, 47), stopping(it.korr, 50)])
+    make_delay(it, running_late(it.korr, 50, 2))
+    [listed] = it.librarian.send(Server.notices.list()) else never
+    expect listed.offers[0].suggestion.stop.day == march(41)
   })
 }

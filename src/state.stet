@@ -47,11 +47,13 @@ pub fn SavedStop.on(self, day: Day) -> Stop {
 
 // `before` is the group's itinerary as a librarian last saw it. `lost` has the day and the place of
 // each stop that has ceased to meet the group since then. `taken_back` has the id of each place
-// where days that weren't in `before` have been entered and then taken away.
+// where days that weren't in `before` have been entered and then taken away. `called_off` has the
+// day and the place of each visit that a delay has taken.
 pub data SavedNotice {
   before: Itinerary,
   lost: List<(Day, Text)>,
   taken_back: List<Text> = [],
+  called_off: List<(Day, Text)> = [],
   changed_by: Text,
   changed_at: Moment,
 }
@@ -236,8 +238,10 @@ pub State is saved_state.Stored {
       not before.groups.has(id) or forgets_nothing(before, after, id)
     })
 
-    kept_memory =
-      tx.keeps_rule("a notice keeps its first dates and its places until it's cleared", remembers)
+    kept_memory = tx.keeps_rule(
+      "a notice keeps its first dates, its places and its called-off visits until it's cleared",
+      remembers,
+    )
     proved require kept_memory
   }
 
@@ -293,7 +297,10 @@ fn names_what_was_taken(before: State, after: State, group_id: Text) -> Bool {
 fn forgets_nothing(before: State, after: State, group_id: Text) -> Bool {
   notice = notice_in(after, group_id) else return true
   named = notice_in(before, group_id)?.taken_back else []
-  notice.before == first_dates(before, group_id) and named.all(id => notice.taken_back.has(id))
+  called_off = notice_in(before, group_id)?.called_off else []
+  notice.before == first_dates(before, group_id)
+    and named.all(id => notice.taken_back.has(id))
+    and called_off.all(visit => notice.called_off.has(visit))
 }
 
 // The dates that the group's notice began with, or that its next one will.

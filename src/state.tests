@@ -21,7 +21,7 @@ fn sample_state() -> State {
   for id in ["unused", "walked to", "stayed at"] { sample.places.insert(id, named(id)) }
   sample.walks.insert(("korr", "walked to"), 9)
   put_stay(edit sample, "stayed at")
-  put_notice(edit sample, "dida")
+  put_notice(edit sample, "dida", [(6, "kargi")])
   put_boru(edit sample, last: 9, began_with_last: 5, taken_back: ["kargi"])
   sample
 }
@@ -70,10 +70,11 @@ fn put_itinerary(edit db: State, group_id: Str, owner: Str) {
   put_notice(edit db, group_id)
 }
 
-fn put_notice(edit db: State, group_id: Str) {
+fn put_notice(edit db: State, group_id: Str, called_off: List<(Day, Text)> = []) {
   notice = SavedNotice {
     before: dates_in(db, group_id),
     lost: [],
+    called_off,
     changed_by: "",
     changed_at: Moment.epoch(),
   }
@@ -123,6 +124,12 @@ test "a notice keeps its first dates and its places until it's cleared" {
   expect not is_allowed(user_id, db => put_boru(edit db, 9, 9, ["kargi"]))
   expect not is_allowed(user_id, db => put_boru(edit db, 9, 5, ["korr"]))
   expect is_allowed("lea", db => db.notices.remove("boru"))
+}
+
+test "a notice keeps the visits that a delay called off until it's cleared" {
+  user_id = each("bo", "lea")
+  expect is_allowed(user_id, db => put_notice(edit db, "dida", [(9, "korr"), (6, "kargi")]))
+  expect not is_allowed(user_id, db => put_notice(edit db, "dida", [(9, "korr")]))
 }
 
 fn put_stay(edit db: State, place_id: Str) {

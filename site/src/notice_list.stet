@@ -1,11 +1,12 @@
-// Says that a group's plans have changed, and what the library could do about it.
+// Says that a group's plans have changed or that a delay has cost it a visit, and what the library
+// could do about it.
 import calls
 import icons { Icon }
 import widgets/relative_time { RelativeTime }
 import ../../share/days { short, span }
 import ../../share/itinerary { Stay }
 import ../../share/route { Stop }
-import ../../src/notices { ListedNotice, StayChange }
+import ../../src/notices { ListedNotice, Notice, StayChange }
 import ../../src/plan { Plan }
 import ./offer_list { OfferList }
 import ./plan_facts
@@ -33,7 +34,26 @@ pub view Notices(plan: Plan, changes: List<ListedNotice>) {
 
 fn is_urgent(plan: Plan, listed: ListedNotice) -> Bool {
   group = plan.groups.first_where(it => it.id == listed.notice.group_id) else return false
-  not listed.notice.lost.is_empty() or plan_facts.next_visit(group) is none
+  not listed.notice.lost.is_empty()
+    or not listed.notice.called_off.is_empty()
+    or plan_facts.next_visit(group) is none
+}
+
+fn has_new_plans(notice: Notice) -> Bool {
+  not (notice.changes.is_empty() and notice.lost.is_empty() and notice.taken_back.is_empty())
+}
+
+// This follows the group's name.
+fn headline(notice: Notice) -> Text {
+  count = notice.called_off.size
+  if count == 0 { return "has new plans" }
+  loss: Text = if count == 1 {
+    "loses a visit to our delay"
+  } else {
+    "loses {count} visits to our delay"
+  }
+
+  if has_new_plans(notice) { "has new plans, and {loss}" } else { loss }
 }
 
 view NoticeCard(plan: Plan, listed: ListedNotice) {
@@ -44,11 +64,13 @@ view NoticeCard(plan: Plan, listed: ListedNotice) {
 
   <article class="notice" class.urgent={is_urgent(plan, listed)}>
     <div>
-      <h2><a href="/groups/{group.id}">{group.name}</a>" has new plans"</h2>
-      <small class="muted">
-        "Entered by {listed.changed_by}, "
-        <RelativeTime at={listed.changed_at} is_past={true}/>
-      </small>
+      <h2><a href="/groups/{group.id}">{group.name}</a>" {headline(@notice)}"</h2>
+      if has_new_plans(@notice) {
+        <small class="muted">
+          "Entered by {listed.changed_by}, "
+          <RelativeTime at={listed.changed_at} is_past={true}/>
+        </small>
+      }
       <ul class="changes">
         for change in @notice.changes { <li>{describe(plan, change)}</li> }
       </ul>
@@ -59,6 +81,12 @@ view NoticeCard(plan: Plan, listed: ListedNotice) {
         <p class="lost">
           <Icon name={icons.triangle_alert}/>
           {describe_loss(plan, stop)}
+        </p>
+      }
+      for stop in @notice.called_off key (stop.day, stop.place_id) {
+        <p class="lost">
+          <Icon name={icons.clock}/>
+          "Our delay called off their visit at {place_name(plan, stop.place_id)} on {short(stop.day)}."
         </p>
       }
     </div>
