@@ -109,6 +109,7 @@ li p { margin: 0 }
 .next-visit > div { display: grid; gap: .25rem; padding-block: 1.4rem }
 .next-visit :is(h2, p) { margin: 0 }
 .next-visit h2 { font-family: var(--font-heading); font-size: clamp(1.35rem, 4vw, 2rem); text-wrap: wrap }
+.called-off { font-weight: 700 }
 .next-visit .camel { flex: none; width: clamp(4rem, 16vw, 8rem); margin-bottom: -2px; color: #5a2a10 }
 .visits .past .date-tile { background: var(--muted) }
 .near-miss { display: flex; gap: .5rem; margin-top: .75rem; color: var(--muted-foreground) }

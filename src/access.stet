@@ -4,9 +4,10 @@ import calls
 import server/backend { Staff, User }
 import server/members { Member }
 import server/private_rows { Private, Reader }
+import ../share/days { Day }
 import ../share/itinerary { Itinerary }
 import ./roles { Role }
-import ./state { Group, Place, SavedNotice, State }
+import ./state { CalledOff, Group, Place, SavedNotice, State }
 
 pub fn is_librarian(user: User) -> Bool { user.role >= Role.librarian.rank() }
 
@@ -74,4 +75,15 @@ pub fn Pass.notice(self, db: State) -> SavedNotice? {
 
 pub fn Pass.save_notice(self, edit db: State, notice: SavedNotice) {
   db.notices.put(@group_id(), Private(@group_id(), notice))
+}
+
+pub fn Pass.called_off(self, db: State) -> List<(Day, Text)> {
+  claim identical(result, db.called_off_for(@reader.owner))
+
+  stored = db.called_off.get(@group_id()) else return []
+  stored.read(@reader)?.visits else []
+}
+
+pub fn Pass.save_called_off(self, edit db: State, visits: List<(Day, Text)>) {
+  db.called_off.put(@group_id(), Private(@group_id(), CalledOff { visits }))
 }

@@ -9,6 +9,7 @@ import ../share/route { Stop }
 import ../share/visits { Wait, meets }
 import ./access
 import ./notices
+import ./sightings { days_called_off }
 import ./state { SavedStop, State }
 import ./stops { check_walks }
 import ./walks
@@ -80,6 +81,7 @@ export mutation confirm(librarian: Staff, now: Now, edit db: State, seen: Seen<O
   check_walks(db, earlier, today)
 }
 
+// Tells the librarians by the group's notice, and its contacts by its page.
 fn tell_of_losses(
   edit db: State,
   librarian: Staff,
@@ -91,6 +93,9 @@ fn tell_of_losses(
   if lost.is_empty() { return }
   pass = access.librarians_pass(librarian, changes.group_id)
   notices.tell_of_delay(edit db, librarian.id, now, pass, lost)
+  oldest = today_at(now) - days_called_off
+  others = pass.called_off(db).filter(visit => visit.0 >= oldest and not lost.has(visit))
+  pass.save_called_off(edit db, others + lost)
 }
 
 fn save_walk(edit db: State, change: WalkChange) {

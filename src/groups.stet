@@ -61,6 +61,7 @@ pub fn erase(edit db: State, id: Str) {
   for contact_id in db.contacts_of(id) { db.contacts.remove(contact_id) }
   db.itineraries.remove(id)
   db.notices.remove(id)
+  db.called_off.remove(id)
   db.groups.remove(id)
 }
 

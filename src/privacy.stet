@@ -27,6 +27,7 @@ spec fn look_the_same(one: State, other: State, user: User) -> Bool {
       one.groups.row(id)?.name == other.groups.row(id)?.name
         and one.groups.row(id)?.waiting_since == other.groups.row(id)?.waiting_since
         and identical(one.itinerary_of(id), other.itinerary_of(id))
+        and identical(one.called_off_for(id), other.called_off_for(id))
         and every day: Day { stop_near(one, id, day) == stop_near(other, id, day) }
     }
 }

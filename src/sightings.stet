@@ -47,6 +47,19 @@ pub fn of(itinerary: Itinerary, waiting_since: Day, stops: [Stop], today: Day) -
   }
 }
 
+pub data LostVisit { day: Day, place_id: Text }
+
+// A group is told that a visit is called off until this many days after it was due.
+pub const days_called_off = 7
+
+// `lost` has the day and the place of each visit that a delay took, and `made` the group's visits.
+pub fn called_off(lost: [(Day, Text)], made: [Visit], today: Day) -> List<LostVisit> {
+  lost
+    .filter(((day, _)) => day >= today - days_called_off and not made.any(it => it.day == day))
+    .map(((day, place_id)) => LostVisit { day, place_id })
+    .sorted_by(visit => visit.day)
+}
+
 pub spec fn is_near_a_stay(day: Day, place_id: Text, itinerary: Itinerary) -> Bool {
   any stay in itinerary.stays {
     stay.place_id == place_id and stay.first_day - 7 <= day <= stay.last_day + 7

@@ -1,11 +1,14 @@
 import calls { Seen }
 import test_tabs { css }
-import server/scenarios { becomes_true }
+import server/scenarios { TestClient, becomes_true, kill, start, wait }
 import ../share/days { march }
+import ./account { signed_in }
+import ./delays { clear_notices, make_delay, march_library, running_late }
 import ./main { play }
 import ./plan { busy_library, plan_for }
 import ./stays { small_library, staying }
 import ./stops { StopDetails, add_stops, remove_stop, stopping }
+import ./notices
 
 test "a contact sees their own visits and the days between them, and no other stop"
     with scenarios, test_tabs {
@@ -79,5 +82,52 @@ test "a past stop counts as a visit until a librarian removes it" with scenarios
     expect it.ann.send(Server.stays.of_group(it.galgallo)).library.waiting_since == march(-2)
     remove_stop(it.librarian, -2)
     expect it.ann.send(Server.stays.of_group(it.galgallo)).library.waiting_since == march(-19)
+  })
+}
+
+// ## After a delay
+
+fn called_off_lines(client: TestClient, address: Str = "/") -> List<Text> {
+  client.open_tab(address).texts(css(".next-visit .called-off"))
+}
+
+test "a group's page says that a visit is called off, through the seventh day after"
+    with scenarios, test_tabs {
+  play(() => {
+    it = march_library()
+    make_delay(it, running_late(it.korr, 3, 3))
+    clear_notices(it)
+    kill()
+    start([])
+    today = each(1, 13, 14)
+    wait(24h * (today - 1))
+    expected: List<Text> = if today == 14 {
+      []
+    } else {
+      ["The visit at Kargi on 6 Mar is called off"]
+    }
+
+    expect called_off_lines(signed_in("bo")) == expected
+    expect called_off_lines(signed_in("admin"), "/groups/{it.dida}") == expected
+    expect called_off_lines(signed_in("ann")).is_empty()
+  })
+}
+
+test "each lost visit is called off, unless a stop meets the group on its day"
+    with scenarios, test_tabs {
+  play(() => {
+    it = march_library()
+    make_delay(it, running_late(it.kargi, 17, 9))
+    make_delay(it, running_late(it.kargi, 6, 2))
+    both: List<Text> = [
+      "The visit at Kargi on 6 Mar is called off",
+      "The visit at Kargi on 17 Mar is called off",
+    ]
+    expect called_off_lines(it.bo) == both
+    add_stops(it.librarian, [stopping(it.kargi, 17)])
+    expect called_off_lines(it.bo) == both[..1]
+    make_delay(it, running_late(it.kargi, 17, 9))
+    expect called_off_lines(it.bo) == both
+    expect it.librarian.send(Server.notices.list())[0].notice.called_off.size == 2
   })
 }

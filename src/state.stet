@@ -58,6 +58,10 @@ pub data SavedNotice {
   changed_at: Moment,
 }
 
+// The day and the place of each visit that a delay has lately taken from a group. This is for the
+// group's own page, so it outlasts the notice.
+pub data CalledOff { visits: List<(Day, Text)> }
+
 pub type State {
   // By user id. Show these to others, and not email addresses.
   pub names: store.Table<Text, UserName> = store.Table(),
@@ -73,6 +77,7 @@ pub type State {
   // By the group's id, which is also each row's owner. Where herds will be is worth keeping secret.
   pub itineraries: store.Table<Text, Private<Itinerary>> = store.Table(),
   pub notices: store.Table<Text, Private<SavedNotice>> = store.Table(),
+  pub called_off: store.Table<Text, Private<CalledOff>> = store.Table(),
 
   // By day, so the library is never at two places on one.
   pub stops: store.Table<Day, SavedStop> = store.Table(),
@@ -133,7 +138,7 @@ pub fn State.rushed_leg(self, earlier: [Stop], today: Day) -> Leg? {
   route.rushed_leg(@route(), earlier, Atlas(@recorded_walks()), today)
 }
 
-// Only a claim can call these two, so they need no pass.
+// Only a claim can call these three, so they need no pass.
 pub spec fn State.itinerary_of(self, group_id: Text) -> Itinerary {
   stored = @itineraries.row(group_id) else return Itinerary {}
   stored.read(private_rows.read_as(group_id)) else Itinerary {}
@@ -142,6 +147,11 @@ pub spec fn State.itinerary_of(self, group_id: Text) -> Itinerary {
 pub spec fn State.notice_of(self, group_id: Text) -> SavedNotice? {
   stored = try @notices.row(group_id)
   stored.read(private_rows.read_as(group_id))
+}
+
+pub spec fn State.called_off_for(self, group_id: Text) -> List<(Day, Text)> {
+  stored = @called_off.row(group_id) else return []
+  stored.read(private_rows.read_as(group_id))?.visits else []
 }
 
 pub fn State.has_stop_at(self, place_id: Str) -> Bool {
@@ -174,7 +184,8 @@ pub State is saved_state.Stored {
 
   // This runs after every change. If a rule is broken, nothing is saved.
   fn rules(before: State, after: State, edit tx: saved_state.Tx) {
-    State { names, places, walks, groups, contacts, itineraries, notices, stops } = after
+    State { names, places, walks, groups, contacts, itineraries, notices, called_off, stops } =
+      after
     is_librarian = tx.role >= Role.librarian.rank()
 
     only_own_name = names.all_changes(before.names, (member_id, _, _) => member_id == tx.user_id)
@@ -192,6 +203,7 @@ pub State is saved_state.Stored {
       and places.all_changes(before.places, (_, _, _) => false)
       and groups.all_changes(before.groups, (_, _, _) => false)
       and contacts.all_changes(before.contacts, (_, _, _) => false)
+      and called_off.all_changes(before.called_off, (_, _, _) => false)
     kept_plan =
       tx.keeps_rule("only a librarian changes the plan", is_librarian or plan_is_untouched)
     proved require kept_plan

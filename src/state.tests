@@ -54,6 +54,10 @@ test "only a librarian changes the plan" {
   }))
 
   expect is_only_for_librarians(db => db.contacts.put("ann", "dida"))
+  expect is_only_for_librarians(db => db.called_off.put("galgallo", Private("galgallo", CalledOff {
+    visits: [],
+  })))
+
   expect is_only_for_librarians(db => db.stops.put(20, SavedStop { place_id: "korr" }))
 }
 

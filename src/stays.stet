@@ -8,7 +8,7 @@ import ./access { Pass }
 import ./dates
 import ./notices
 import ./places { PlaceName }
-import ./sightings { Sightings }
+import ./sightings { LostVisit, Sightings }
 import ./state { Note, State }
 
 pub data StayDetails { place_id: Text, first_day: Date, last_day: Date, note: Note = "" }
@@ -21,6 +21,7 @@ pub data Movements {
   today: Day,
   stays: List<ListedStay>,
   library: Sightings,
+  called_off: List<LostVisit>,
   place_names: List<PlaceName>,
 }
 
@@ -53,12 +54,14 @@ pub fn movements(db: State, pass: Pass, today: Day) -> Movements {
 
   (group, whole_itinerary) = (pass.group(db), pass.itinerary(db))
   recent = whole_itinerary.since(today - days_back).stays
+  library = sightings.of(whole_itinerary, group.waiting_since, db.route(), today)
   Movements {
     group_id: pass.group_id(),
     group_name: group.name,
     today,
     stays: recent.map(stay => ListedStay { stay, details: StayDetails(stay) }),
-    library: sightings.of(whole_itinerary, group.waiting_since, db.route(), today),
+    called_off: sightings.called_off(pass.called_off(db), library.visits, today),
+    library,
     place_names: places.names_in(db),
   }
 }

@@ -9,6 +9,7 @@ import ../../share/route { Stop }
 import ../../src/notices { ListedNotice, Notice, StayChange }
 import ../../src/plan { Plan }
 import ./offer_list { OfferList }
+import ./place_names { name_or_removed }
 import ./plan_facts
 
 // A change that leaves a group its visits is folded away, so that it doesn't bury one that doesn't.
@@ -152,7 +153,4 @@ fn instead_of(plan: Plan, was: Stay, now: Stay) -> Text {
   ", instead of {span(was.first_day, was.last_day)}"
 }
 
-// A notice tells of old plans, so it can outlast a place.
-fn place_name(plan: Plan, id: Str) -> Text {
-  plan.place_names.first_where(place => place.id == id)?.name else "a removed place"
-}
+fn place_name(plan: Plan, id: Str) -> Text { name_or_removed(plan.place_names, id) }

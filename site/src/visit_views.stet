@@ -1,10 +1,10 @@
 // When the library meets one group, for its contacts and for librarians.
 import icons { Icon }
-import ../../share/days { in_days, long, short, start_of_wait }
+import ../../share/days { day_and_month, in_days, long, short, start_of_wait }
 import ../../src/sightings { Visit }
 import ../../src/stays { Movements }
 import ./camel { Camel }
-import ./place_names { name_in }
+import ./place_names { name_in, name_or_removed }
 import ./stop_list { DateTile }
 
 pub view NextVisit(movements: Movements) {
@@ -23,6 +23,11 @@ pub view NextVisit(movements: Movements) {
         </h2>
       } else {
         <h2>"No visit is planned yet"</h2>
+      }
+      for lost in movements.called_off key lost {
+        <p class="called-off">
+          "The visit at {name_or_removed(movements.place_names, lost.place_id)} on {day_and_month(lost.day)} is called off"
+        </p>
       }
       if @waited > 0 {
         <p>
