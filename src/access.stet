@@ -87,3 +87,12 @@ pub fn Pass.called_off(self, db: State) -> List<(Day, Text)> {
 pub fn Pass.save_called_off(self, edit db: State, visits: List<(Day, Text)>) {
   db.called_off.put(@group_id(), Private(@group_id(), CalledOff { visits }))
 }
+
+// The day that delays have put off this group's visit from, for the stop that's now on `day`.
+pub fn Pass.put_off_from(self, db: State, day: Day) -> Day? {
+  claim result == db.put_off_from(@reader.owner, day)
+
+  stop = try db.stops.get(day)
+  stored = try stop.first_met.get(@group_id())
+  stored.read(@reader)
+}

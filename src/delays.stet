@@ -1,6 +1,7 @@
 // A librarian puts the route back in one go, after seeing what that does to each group's visits.
 import calls { Seen }
 import server/backend { Now, Staff }
+import server/private_rows { Private }
 import ../share/atlas { Atlas, Walk, WalkDays }
 import ../share/days { Day, days_ahead, short, today_at }
 import ../share/delay { DaysLate, Late, Obstacle, Slot, Terms, late_days_back }
@@ -105,15 +106,23 @@ fn save_walk(edit db: State, change: WalkChange) {
 
 // One stop may be moved to another's day, so they're all taken out before any is put back.
 fn move_stops(edit db: State, outcome: Outcome) {
-  rows = outcome.moves.map(move => moved_row(db, move))
+  rows = outcome.moves.map(move => moved_row(db, move, outcome.visits))
   for move in outcome.moves { db.stops.remove(move.day) }
   for at, move in outcome.moves {
     if move.new_day is some(day) { db.stops.put(day, rows[at]) }
   }
 }
 
-fn moved_row(db: State, move: Move) -> SavedStop {
-  db.stops.get(move.day) else panic("a delay only moves saved stops")
+fn moved_row(db: State, move: Move, touched: [VisitChanges]) -> SavedStop {
+  var row = db.stops.get(move.day) else panic("a delay only moves saved stops")
+  for changes in touched {
+    did_meet = changes.shifted.has(move.day) or changes.lost.has(move.day)
+    if did_meet and not row.first_met.has(changes.group_id) {
+      row.first_met[changes.group_id] = Private(changes.group_id, move.day)
+    }
+  }
+
+  row
 }
 
 fn slots_for(db: State, wanted: Delay, today: Day) -> List<Slot> {

@@ -8,6 +8,7 @@ import ../share/visits
 import ./access
 import ./account
 import ./state { Name, Note, State }
+import ./stops
 
 pub data GroupDetails { name: Name, note: Note = "", waiting_since: Date }
 pub data Group { key id: Text, details: GroupDetails }
@@ -50,10 +51,11 @@ export mutation update(
   details
 }
 
-export mutation remove(librarian: Staff, edit db: State, seen: Seen<Group>) {
+export mutation remove(librarian: Staff, now: Now, edit db: State, seen: Seen<Group>) {
   id = seen.value.id
   seen.check_unchanged(shown(id, access.group(db, librarian, id)))
   erase(edit db, id)
+  stops.forget_group(edit db, id, today_at(now))
 }
 
 // The group's contacts keep their accounts.

@@ -16,8 +16,8 @@ import ./state { State }
 import ./stays { StayDetails }
 
 // This has all that a contact may learn. It leaves out every other group with its movements and
-// contacts, the notices, the walks, the notes on groups and stops, and each stop that's away from
-// their own group's stays.
+// contacts, what delays have done to their visits, the notices, the walks, the notes on groups and
+// stops, and each stop that's away from their own group's stays.
 spec fn look_the_same(one: State, other: State, user: User) -> Bool {
   user.role < Role.librarian.rank()
     and identical(one.places, other.places)
@@ -28,7 +28,12 @@ spec fn look_the_same(one: State, other: State, user: User) -> Bool {
         and one.groups.row(id)?.waiting_since == other.groups.row(id)?.waiting_since
         and identical(one.itinerary_of(id), other.itinerary_of(id))
         and identical(one.called_off_for(id), other.called_off_for(id))
-        and every day: Day { stop_near(one, id, day) == stop_near(other, id, day) }
+        and every day: Day {
+          stop_near(one, id, day) == stop_near(other, id, day)
+            and if stop_near(one, id, day) is not none {
+              one.put_off_from(id, day) == other.put_off_from(id, day)
+            }
+        }
     }
 }
 

@@ -3,12 +3,14 @@ import test_tabs { css }
 import server/scenarios { TestClient, becomes_true, kill, start, wait }
 import ../share/days { march }
 import ./account { signed_in }
-import ./delays { clear_notices, make_delay, march_library, running_late }
+import ./delays { change_stop, clear_notices, make_delay, march_library, running_late }
+import ./groups { add_group }
 import ./main { play }
 import ./plan { busy_library, plan_for }
 import ./stays { small_library, staying }
-import ./stops { StopDetails, add_stops, remove_stop, stopping }
+import ./stops { StopDetails, add_stops, remove_stop, stop_days, stopping }
 import ./notices
+import ./suggestions
 
 test "a contact sees their own visits and the days between them, and no other stop"
     with scenarios, test_tabs {
@@ -129,5 +131,70 @@ test "each lost visit is called off, unless a stop meets the group on its day"
     make_delay(it, running_late(it.kargi, 17, 9))
     expect called_off_lines(it.bo) == both
     expect it.librarian.send(Server.notices.list())[0].notice.called_off.size == 2
+  })
+}
+
+// The day of each visit, and then its mark if it has one.
+fn marked_visits(client: TestClient, address: Str = "/") -> List<Text> {
+  client.open_tab(address).texts(css(".visits :is(.date-tile b, .put-off)"))
+}
+
+test "a visit that's put off twice keeps its first day, and one that's then lost has its last"
+    with scenarios, test_tabs {
+  play(() => {
+    it = march_library()
+    make_delay(it, running_late(it.korr, 3, 1))
+    expect marked_visits(it.bo) == ["7 Mar", "Put off from 6 Mar", "17 Mar"]
+    make_delay(it, running_late(it.korr, 4, 1))
+    kill()
+    start([])
+    expect stop_days(it.librarian) == [-1, 5, 8, 12, 17]
+    expect marked_visits(it.ann) == ["5 Mar", "Put off from 3 Mar"]
+    expect marked_visits(it.librarian, "/groups/{it.galgallo}") == ["5 Mar", "Put off from 3 Mar"]
+    expect it.ann.open_tab("/").texts(css(".next-visit :is(h2, .put-off)"))
+      == ["Friday 5 March, at Korr", "Put off from 3 Mar"]
+    expect marked_visits(it.bo) == ["17 Mar"]
+    expect called_off_lines(it.bo) == ["The visit at Kargi on 7 Mar is called off"]
+  })
+}
+
+test "a group's mark has the first day on which the stop met that group" with scenarios, test_tabs {
+  play(() => {
+    it = march_library()
+    it.ann.send(Server.stays.add(it.galgallo, staying(it.kargi, 18, 25)))
+    make_delay(it, running_late(it.kargi, 17, 1))
+    expect marked_visits(it.ann) == ["3 Mar", "18 Mar"]
+    make_delay(it, running_late(it.kargi, 18, 5))
+    expect marked_visits(it.ann) == ["3 Mar", "23 Mar", "Put off from 18 Mar"]
+    expect marked_visits(it.bo) == ["6 Mar", "23 Mar", "Put off from 17 Mar"]
+  })
+}
+
+test "a mark outlasts a new note, but not a change of day or place, even one that's undone"
+    with scenarios, test_tabs {
+  play(() => {
+    it = march_library()
+    make_delay(it, running_late(it.korr, 3, 1))
+    noted = StopDetails { ..stopping(it.korr, 4), note: "Atlases", is_fixed: true }
+    change_stop(it, stopping(it.korr, 4), noted)
+    expect marked_visits(it.ann) == ["4 Mar", "Put off from 3 Mar"]
+    moved = if each(true, false) { stopping(it.korr, 3) } else { stopping(it.kargi, 4) }
+    change_stop(it, noted, moved)
+    change_stop(it, moved, noted)
+    expect marked_visits(it.ann) == ["4 Mar"]
+  })
+}
+
+test "a suggestion that moves a stop removes its mark" with scenarios, test_tabs {
+  play(() => {
+    it = march_library()
+    add_stops(it.librarian, [stopping(it.kargi, 18)])
+    make_delay(it, running_late(it.kargi, 17, 1))
+    expect marked_visits(it.bo)[3..] == ["19 Mar", "Put off from 18 Mar"]
+    guyo = add_group(it.librarian, "Guyo")
+    it.librarian.send(Server.stays.add(guyo, staying(it.kargi, 20, 20)))
+    moving = it.librarian.send(Server.suggestions.for_group(guyo))[0].suggestion
+    it.librarian.send(Server.suggestions.accept(guyo, moving))
+    expect marked_visits(it.bo) == ["6 Mar", "18 Mar", "Put off from 17 Mar", "20 Mar"]
   })
 }

@@ -39,7 +39,13 @@ pub GroupIndexes is store.Indexes<Text, Group> {
   fn add_keys(edit self, _id: Text, group: Group) { @name.add_unique(unicode.name_key(group.name)) }
 }
 
-pub data SavedStop { place_id: Text, is_fixed: Bool = false, note: Note = "" }
+// `first_met` has the first day on which a delay found this stop meeting each group, by its id.
+pub data SavedStop {
+  place_id: Text,
+  is_fixed: Bool = false,
+  note: Note = "",
+  first_met: Map<Text, Private<Day>> = Map(),
+}
 
 pub fn SavedStop.on(self, day: Day) -> Stop {
   Stop { day, place_id: @place_id, is_fixed: @is_fixed, note: @note }
@@ -138,7 +144,7 @@ pub fn State.rushed_leg(self, earlier: [Stop], today: Day) -> Leg? {
   route.rushed_leg(@route(), earlier, Atlas(@recorded_walks()), today)
 }
 
-// Only a claim can call these three, so they need no pass.
+// Only a claim can call these four, so they need no pass.
 pub spec fn State.itinerary_of(self, group_id: Text) -> Itinerary {
   stored = @itineraries.row(group_id) else return Itinerary {}
   stored.read(private_rows.read_as(group_id)) else Itinerary {}
@@ -152,6 +158,12 @@ pub spec fn State.notice_of(self, group_id: Text) -> SavedNotice? {
 pub spec fn State.called_off_for(self, group_id: Text) -> List<(Day, Text)> {
   stored = @called_off.row(group_id) else return []
   stored.read(private_rows.read_as(group_id))?.visits else []
+}
+
+pub spec fn State.put_off_from(self, group_id: Text, day: Day) -> Day? {
+  stop = try @stops.row(day)
+  stored = try stop.first_met.get(group_id)
+  stored.read(private_rows.read_as(group_id))
 }
 
 pub fn State.has_stop_at(self, place_id: Str) -> Bool {

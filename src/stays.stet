@@ -14,6 +14,9 @@ import ./state { Note, State }
 pub data StayDetails { place_id: Text, first_day: Date, last_day: Date, note: Note = "" }
 pub data ListedStay { stay: Stay, details: StayDetails }
 
+// The visit on `day` was first due on `from`.
+pub data PutOff { day: Day, from: Day }
+
 // All that a contact is shown.
 pub data Movements {
   group_id: Text,
@@ -22,6 +25,7 @@ pub data Movements {
   stays: List<ListedStay>,
   library: Sightings,
   called_off: List<LostVisit>,
+  put_off: List<PutOff>,
   place_names: List<PlaceName>,
 }
 
@@ -61,6 +65,9 @@ pub fn movements(db: State, pass: Pass, today: Day) -> Movements {
     today,
     stays: recent.map(stay => ListedStay { stay, details: StayDetails(stay) }),
     called_off: sightings.called_off(pass.called_off(db), library.visits, today),
+    put_off: library.visits.filter_map(visit => {
+      some(PutOff { day: visit.day, from: try pass.put_off_from(db, visit.day) })
+    }),
     library,
     place_names: places.names_in(db),
   }

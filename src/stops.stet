@@ -8,7 +8,7 @@ import ../share/route { Stop }
 import ../share/visits { meets }
 import ./access
 import ./dates
-import ./state { Note, State }
+import ./state { Note, SavedStop, State }
 
 pub data StopDetails { place_id: Text, day: Date, is_fixed: Bool = false, note: Note = "" }
 
@@ -57,9 +57,10 @@ fn replace_stop(edit db: State, old_day: Day, details: StopDetails, today: Day) 
     fails
   }
 
-  earlier = db.route()
+  (earlier, was) = (db.route(), db.stops.get(old_day))
+  is_moved = details.day.day_number() != old_day or was?.place_id != details.place_id
   db.stops.remove(old_day)
-  put(edit db, details, today)
+  put(edit db, details, today, over: if is_moved { none } else { was })
   check_walks(db, earlier, today)
 }
 
@@ -93,7 +94,8 @@ fn find(db: State, day: Day) -> Stop {
   saved.on(day)
 }
 
-fn put(edit db: State, details: StopDetails, today: Day) {
+// The stop keeps whatever delays have recorded in the row that it's saved `over`.
+fn put(edit db: State, details: StopDetails, today: Day, over: SavedStop? = none) {
   StopDetails { place_id, is_fixed, note, .. } = details
   day = dates.near_today(details.day, today, "day")
   if not db.places.has(place_id) {
@@ -104,7 +106,21 @@ fn put(edit db: State, details: StopDetails, today: Day) {
     fail calls.invalid("The library is already at {db.place_name(other.place_id)} on {short(day)}.")
   }
 
-  db.stops.put(day, state.SavedStop { place_id, is_fixed, note })
+  kept = over else SavedStop { place_id }
+  db.stops.put(day, SavedStop { ..kept, place_id, is_fixed, note })
+}
+
+// Removes the record of the days on which stops were to meet a group.
+pub fn forget_group(edit db: State, group_id: Text, today: Day) {
+  earlier = db.route()
+  for (day, saved) in db.stops.all().to_list() {
+    if not saved.first_met.has(group_id) { continue }
+    var row = copy saved
+    _ = row.first_met.swap_remove(group_id)
+    db.stops.put(day, row)
+  }
+
+  check_walks(db, earlier, today)
 }
 
 // Ends every change to the stops or the walks. `State.rules` would refuse the change anyway, but

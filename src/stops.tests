@@ -1,4 +1,5 @@
 import tasks
+import server/private_rows { Private }
 import server/scenarios { TestClient, kill, start, wait }
 import ../share/atlas { Walk }
 import ../share/days { march }
@@ -121,6 +122,14 @@ test "a place isn't removed while the library stops there" with scenarios {
     expect it.librarian.send(Server.places.remove(seen)) fails e
       and e.message == "The library has a stop at Balesa, so that place has to stay."
   })
+}
+
+test "a stop forgets a group that's removed, and no other" {
+  var db = State {}, row = SavedStop { place_id: "korr" }
+  for id in ["boru", "dida"] { row.first_met[id] = Private(id, march(3)) }
+  db.stops.put(march(4), row)
+  forget_group(edit db, "boru", march(1))
+  expect db.stops.get(march(4))?.first_met.keys() == ["dida"]
 }
 
 // ## Against a plain model

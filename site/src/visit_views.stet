@@ -21,6 +21,7 @@ pub view NextVisit(movements: Movements) {
         <h2>
           if days_left == 0 { "Today, at {place}" } else { "{long(visit.day)}, at {place}" }
         </h2>
+        if put_off_mark(movements, visit) is some(mark) { <p class="put-off">{mark}</p> }
       } else {
         <h2>"No visit is planned yet"</h2>
       }
@@ -37,6 +38,11 @@ pub view NextVisit(movements: Movements) {
     </div>
     <Camel/>
   </div>
+}
+
+fn put_off_mark(movements: Movements, visit: Visit) -> Text? {
+  put_off = try movements.put_off.first_where(it => it.day == visit.day)
+  "Put off from {day_and_month(put_off.from)}"
 }
 
 table from_now(days_left: Int) -> Text {
@@ -68,7 +74,12 @@ view VisitRow(movements: Movements, visit: Visit) {
   <li class="stop" class.past={visit.day < movements.today}>
     <DateTile day={visit.day} is_today={visit.day == movements.today}/>
     <div>
-      <p><strong>{name_in(movements.place_names, visit.place_id)}</strong></p>
+      <p>
+        <strong>{name_in(movements.place_names, visit.place_id)}</strong>
+        if put_off_mark(movements, visit) is some(mark) {
+          " " <span class="badge warning put-off">{mark}</span>
+        }
+      </p>
       if visit.days_waited is some(count) {
         <small class="gap muted">"After {in_days(count)}"</small>
       }
