@@ -2,8 +2,15 @@
 import ./atlas { Atlas, Walk, Way }
 import ./days { Day, in_days, short }
 
-// A stop takes a whole day. One that's fixed is never moved by a suggestion.
-pub data Stop { key day: Day, place_id: Text, is_fixed: Bool = false, note: Text = "" }
+// A stop takes a whole day. One that's fixed is never moved by a suggestion. One that's late has
+// been the late stop of a delay, so the days before it are lost, and not free.
+pub data Stop {
+  key day: Day,
+  place_id: Text,
+  is_fixed: Bool = false,
+  note: Text = "",
+  is_late: Bool = false,
+}
 
 pub spec fn are_in_order(stops: [Stop]) -> Bool {
   every later in 0..stops.size {

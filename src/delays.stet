@@ -106,16 +106,17 @@ fn save_walk(edit db: State, change: WalkChange) {
 
 // One stop may be moved to another's day, so they're all taken out before any is put back.
 fn move_stops(edit db: State, outcome: Outcome) {
-  rows = outcome.moves.map(move => moved_row(db, move, outcome.visits))
+  rows = outcome.moves.map(move => moved_row(db, move, outcome))
   for move in outcome.moves { db.stops.remove(move.day) }
   for at, move in outcome.moves {
     if move.new_day is some(day) { db.stops.put(day, rows[at]) }
   }
 }
 
-fn moved_row(db: State, move: Move, touched: [VisitChanges]) -> SavedStop {
+fn moved_row(db: State, move: Move, outcome: Outcome) -> SavedStop {
   var row = db.stops.get(move.day) else panic("a delay only moves saved stops")
-  for changes in touched {
+  if outcome.delay.cause is :late(late) and late.day == move.day { row.is_late = true }
+  for changes in outcome.visits {
     did_meet = changes.shifted.has(move.day) or changes.lost.has(move.day)
     if did_meet and not row.first_met.has(changes.group_id) {
       row.first_met[changes.group_id] = Private(changes.group_id, move.day)

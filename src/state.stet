@@ -44,11 +44,12 @@ pub data SavedStop {
   place_id: Text,
   is_fixed: Bool = false,
   note: Note = "",
+  is_late: Bool = false,
   first_met: Map<Text, Private<Day>> = Map(),
 }
 
 pub fn SavedStop.on(self, day: Day) -> Stop {
-  Stop { day, place_id: @place_id, is_fixed: @is_fixed, note: @note }
+  Stop { day, place_id: @place_id, is_fixed: @is_fixed, note: @note, is_late: @is_late }
 }
 
 // `before` is the group's itinerary as a librarian last saw it. `lost` has the day and the place of
@@ -114,7 +115,13 @@ pub fn State.route(self) -> List<Stop> {
 
   claim result.size == @stops.entries().size
   claim every i, (day, saved) in @stops.entries() {
-    result[i] == Stop { day, place_id: saved.place_id, is_fixed: saved.is_fixed, note: saved.note }
+    result[i] == Stop {
+      day,
+      place_id: saved.place_id,
+      is_fixed: saved.is_fixed,
+      note: saved.note,
+      is_late: saved.is_late,
+    }
   }
 
   @stops.all().to_list().map(((day, saved)) => saved.on(day))

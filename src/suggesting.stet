@@ -14,6 +14,18 @@ pub spec fn Suggestion.allows_for_walks(self, stops: [Stop], walks: [Walk], toda
   route.fits_among(@stop, stops.filter(other => @replaces != other), walks, today)
 }
 
+// It doesn't move a late stop or the one before it, or put a stop between them.
+pub spec fn Suggestion.spares_lost_days(self, stops: [Stop]) -> Bool {
+  every late in stops {
+    if late.is_late {
+      (@stop.day >= late.day or route.has_stop_between(stops, @stop.day, late.day))
+        and if @replaces is some(moved) {
+          moved.day > late.day or route.has_stop_between(stops, moved.day, late.day)
+        }
+    }
+  }
+}
+
 pub data ShiftedGroup { id: Text, name: Text }
 
 // `wait` is the one that the suggested stop would cut short. `also_meets` names the other groups
@@ -187,6 +199,7 @@ pub fn is_sound(suggestion: Suggestion, plan: Plan, atlas: Atlas, group: Planned
       == (meets(suggestion.stop, group.itinerary)
         and suggestion.stop.day <= plan.today + 180
         and suggestion.allows_for_walks(plan.stops, atlas.walks, plan.today)
+        and suggestion.spares_lost_days(plan.stops)
         and if suggestion.replaces is some(moved) {
           may_move(moved, suggestion.stop, suggestion.shifts, plan)
             and can_turn(moved, suggestion.stop, plan, atlas)
@@ -220,7 +233,17 @@ pub fn is_sound(suggestion: Suggestion, plan: Plan, atlas: Atlas, group: Planned
     return false
   }
 
+  if uses_lost_days(suggestion, plan.stops) { return false }
   route.has_room_for(stop, plan.stops.filter(other => replaces != other), atlas, plan.today)
+}
+
+fn uses_lost_days(suggestion: Suggestion, stops: [Stop]) -> Bool {
+  next_is_late(suggestion.stop.day, stops)
+    or (suggestion.replaces is some(moved) and (moved.is_late or next_is_late(moved.day, stops)))
+}
+
+fn next_is_late(day: Day, stops: [Stop]) -> Bool {
+  stops.first_where(stop => stop.day > day) is some(next) and next.is_late
 }
 
 fn may_move(moved: Stop, to: Stop, shifts: [ShiftedGroup], plan: Plan) -> Bool {

@@ -54,6 +54,12 @@ test "a wait is cut in the middle, and the one that lost a visit comes before a 
   expect suggested(plan, lost_day: march(25)) == ["add korr 27"]
 }
 
+test "nothing is suggested before a late stop that's the first" {
+  stops: List<Stop> = [Stop { ..stop_at("korr", 8), is_late: true }]
+  expect suggested(plan_of(stops, [[stay_at("korr", 1, 6)]])).is_empty()
+  expect suggested(plan_of(stops, [[stay_at("korr", 9, 9)]])) == ["add korr 9"]
+}
+
 type Spot = korr | kargi | maikona
 type Gap = Int where 1 <= it <= 8
 
@@ -164,6 +170,14 @@ fn is_allowed(plan: Plan, stop: Stop, replaces: Stop?) -> Bool {
 
   is_spaced = plan.stops.all(it => not is_there(ours, it) or (it.day - stop.day).abs() > 3)
   if not (has_time and is_spaced and is_there(ours, stop)) { return false }
+  for i in 1..plan.stops.size {
+    (before, late) = (plan.stops[i - 1], plan.stops[i])
+    if late.is_late
+        and (replaces == late or replaces == before or before.day < stop.day < late.day) {
+      return false
+    }
+  }
+
   moved = replaces else return true
 
   // They can't be further from the stop that they're heading for than the days left until it.
@@ -208,8 +222,11 @@ test "the first suggestion is the best of all that the rules allow, in the wait 
   ours: List<(Spot, Gap)>,
   theirs: List<(Spot, Gap)>,
   lost: LostDay?,
+  late: Gap?,
 ) {
-  plan = plan_of(stops_from(legs), [stays_from(ours), stays_from(theirs)])
+  var stops = stops_from(legs)
+  if late is some(at) and at < stops.size { stops[at].is_late = true }
+  plan = plan_of(stops, [stays_from(ours), stays_from(theirs)])
   lost_day = lost.map(day => march(day))
   found = offers(plan, line_atlas(), plan.groups[0], lost_day)
   can_be_cut = plan.groups[0].waits.filter(wait => not all_ways_to_cut(wait, plan).is_empty())

@@ -76,6 +76,7 @@ pub spec fn keeps_the_rules(suggestion: Suggestion, db: State, today: Day, group
   db.groups.row(group_id) is not none
     and meets(stop, db.itinerary_of(group_id))
     and suggestion.allows_for_walks(db.route(), db.recorded_walks(), today)
+    and suggestion.spares_lost_days(db.route())
     and if suggestion.replaces is some(moved) {
       db.route().has(moved)
         and not moved.is_fixed

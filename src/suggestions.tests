@@ -3,6 +3,7 @@ import tasks
 import test_tabs { BrowserTab, css }
 import server/scenarios { kill, start, wait }
 import ../share/days { day_and_month, march }
+import ./delays { change_stop, make_delay, march_library, running_late }
 import ./groups { add_group }
 import ./main { play }
 import ./notices { Notice }
@@ -334,5 +335,58 @@ test "a move is refused once the camels have gone too far the other way" with sc
     it = korr_library(-4, 3, 3)
     add_stops(it.librarian, [stopping(it.maikona, 5)])
     expect_refused_after(it, each(Screen.group, Screen.plan), () => wait(24h))
+  })
+}
+
+// ## After a delay
+
+test "a delay's notice doesn't suggest the days that were lost" with scenarios, test_tabs {
+  play(() => {
+    it = march_library()
+    make_delay(it, running_late(it.korr, 3, 3))
+    kill()
+    start([])
+    tab = it.librarian.open_tab(if each(true, false) { "/plan" } else { "/groups/{it.dida}" })
+    expect tab.texts(css(".offers strong")) == ["Add a stop at Kargi on Sun 21 Mar"]
+  })
+}
+
+test "the lost days can't be used until the late stop's day or place is changed by hand"
+    with scenarios {
+  play(() => {
+    it = march_library()
+    make_delay(it, running_late(it.korr, 3, 3))
+    late = copy plan_for(it.librarian).stops[1]
+    [listed] = it.librarian.send(Server.notices.list()) else never
+    adding = Suggestion { stop: Stop { day: march(2), place_id: it.kargi } }
+    expect it.librarian.send(Server.notices.settle(Seen.of(listed.notice), adding)) fails e
+      and e.kind is :invalid
+
+    // With Galgallo gone, nothing else is in the way of moving the late stop.
+    it.ann.send(Server.stays.remove(it.galgallo, Seen.of(stays_of(it.ann, it.galgallo)[0].stay)))
+    moving = Suggestion { stop: Stop { day: march(7), place_id: it.kargi }, replaces: late }
+    expect it.librarian.send(Server.suggestions.accept(it.dida, moving)) fails e
+      and e.kind is :invalid
+
+    noted = StopDetails { ..stopping(it.korr, 6), note: "Lame camel" }
+    change_stop(it, stopping(it.korr, 6), noted)
+    expect it.librarian.send(Server.suggestions.accept(it.dida, adding)) fails e
+      and e.kind is :invalid
+    change_stop(
+      it,
+      noted,
+      if each(true, false) { stopping(it.korr, 5) } else { stopping(it.kargi, 6) },
+    )
+    it.librarian.send(Server.suggestions.accept(it.dida, adding))
+  })
+}
+
+test "a stop is still late after another delay has moved it" with scenarios {
+  play(() => {
+    it = march_library()
+    make_delay(it, running_late(it.kargi, 6, 1))
+    make_delay(it, running_late(it.korr, 3, 3))
+    expect plan_for(it.librarian).stops.filter(stop => stop.is_late).map(stop => stop.day)
+      == [march(6), march(9)]
   })
 }
