@@ -63,6 +63,13 @@ li p { margin: 0 }
 .preview li { display: flex; gap: .5rem; font-size: .9rem }
 .preview svg { flex: none; margin-top: .15rem }
 
+/* Delays */
+.delay :is(h2, h3) { margin: 0 }
+.delay h3 { margin-bottom: -.5rem }
+.delay footer { display: flex; justify-content: end; gap: .5rem }
+.touched { gap: .75rem }
+.touched li { display: grid; gap: .1rem }
+
 /* Suggestions */
 .notices { margin-top: 1.5rem }
 .notice {

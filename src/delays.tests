@@ -1,6 +1,7 @@
 import calls { Edit }
 import tasks
-import server/scenarios { anonymous, kill, start }
+import test_tabs { BrowserTab, css }
+import server/scenarios { anonymous, kill, start, wait }
 import ../share/days { date_of, march }
 import ./groups { GroupDetails, add_group }
 import ./main { play }
@@ -248,5 +249,133 @@ test "of two delays that librarians confirm at once, just one is saved" with sce
     expect are_saved[0] != are_saved[1]
     expect stop_days(it.librarian)
       == if are_saved[0] { [-1, 4, 7, 12, 17] } else { [-1, 3, 8, 12, 17] }
+  })
+}
+
+// ## Through the page
+
+fn open_delay(it: Library, stop: Str, days: Str) -> BrowserTab {
+  tab = it.librarian.open_tab("/plan")
+  tab.click("Earlier stops")
+  tab.click("Running late for {stop}")
+  tab.type("Days late", days)
+  tab
+}
+
+fn moves_shown(tab: BrowserTab) -> List<Text> { tab.texts(css(".moves li")) }
+fn visits_shown(tab: BrowserTab) -> List<Text> { tab.texts(css(".touched li > *")) }
+
+test "a librarian is shown what a delay would do, and confirms it" with scenarios, test_tabs {
+  play(() => {
+    tab = open_delay(march_library(), "Korr, Wed 3 Mar", "3")
+    expect moves_shown(tab) == [
+      "Korr moves from Wed 3 Mar to Sat 6 Mar.",
+      "Kargi moves from Sat 6 Mar to Tue 9 Mar.",
+      "Maikona moves from Fri 12 Mar to Sat 13 Mar.",
+    ]
+
+    expect visits_shown(tab) == [
+      "Dida",
+      "Loses the visit at Kargi on 6 Mar.",
+      "Longest wait: 14 days before, 25 days after.",
+      "Boru",
+      "Gains a visit at Maikona on 13 Mar.",
+      "Longest wait: 18+ days before, 14 days after.",
+      "Galgallo",
+      "The visit at Korr shifts from 3 Mar to 6 Mar.",
+      "Longest wait: 14+ days before, 14 days after.",
+    ]
+
+    tab.click("Confirm the delay")
+    expect tab.count(css("dialog")) == 0
+    expect tab.texts(css(".coming .date-tile b")) == ["6 Mar", "9 Mar", "13 Mar", "17 Mar"]
+    expect tab.texts(css(".notice h2")) == ["Dida loses a visit to our delay"]
+  })
+}
+
+test "the page shows a dropped stop, or the fixed one that's in the way until it may move"
+    with scenarios, test_tabs {
+  play(() => {
+    it = march_library()
+    fix_maikona(it)
+    tab = open_delay(it, "Korr, Wed 3 Mar", "3")
+    expect moves_shown(tab)
+      == ["Korr moves from Wed 3 Mar to Sat 6 Mar.", "Kargi on Sat 6 Mar is dropped."]
+    expect visits_shown(tab)[..2] == ["Dida", "Loses the visit at Kargi on 6 Mar."]
+    tab.type("Days late", "4")
+    expect tab.is_visible("The fixed stop at Maikona on Fri 12 Mar can't be reached in time.")
+    expect tab.is_disabled("Confirm the delay") and stop_days(it.librarian) == [-1, 3, 6, 12, 17]
+    tab.click("Move fixed stops too")
+    tab.click("Confirm the delay")
+    expect stop_days(it.librarian) == [-1, 7, 10, 14, 18] and tab.is_visible("Fixed")
+  })
+}
+
+test "a stop from the last seven days can be called late" with scenarios, test_tabs {
+  play(() => {
+    it = march_library()
+    add_stops(it.librarian, [stopping(it.kargi, -7), stopping(it.kargi, -6)])
+    tab = open_delay(it, "Kargi, Sat 27 Feb", "2")
+    expect visits_shown(tab)[..6] == [
+      "Boru",
+      "Loses the visit at Kargi on 27 Feb.",
+      "Longest wait: 18+ days before, 25+ days after.",
+      "Dida",
+      "Gains a visit at Kargi on 1 Mar.",
+      "The visit at Kargi shifts from 6 Mar to 7 Mar.",
+    ]
+
+    tab.click("Confirm the delay")
+    expect stop_days(it.librarian) == [-7, -6, 1, 4, 7, 12, 17]
+    expect tab.is_visible("Running late for Kargi, Mon 22 Feb")
+    expect not tab.is_visible("Running late for Kargi, Sun 21 Feb")
+  })
+}
+
+test "a preview that has changed isn't confirmed unseen, whether or not the page has heard"
+    with scenarios, test_tabs {
+  play(() => {
+    it = march_library()
+    tab = open_delay(it, "Korr, Wed 3 Mar", "1")
+    expect visits_shown(tab)[..2] == ["Dida", "The visit at Kargi shifts from 6 Mar to 7 Mar."]
+    if each(true, false) { tab.set_network(:offline) }
+    end_didas_first_stay(it, 6)
+    wait(2s)
+    tab.click("Confirm the delay")
+    tab.set_network(:ok)
+    wait(20s)
+    expect stop_days(it.librarian) == [-1, 3, 6, 12, 17]
+    expect tab.has_text(css("dialog .form-error"), "changed")
+    expect visits_shown(tab)[..2] == ["Dida", "Loses the visit at Kargi on 6 Mar."]
+
+    tab.click("Confirm the delay")
+    expect tab.texts(css(".notice :is(h2, .changes li, .lost)")) == [
+      "Dida has new plans, and loses a visit to our delay",
+      "Kargi, 1 Mar – 6 Mar, instead of 1 Mar – 7 Mar",
+      "Our delay called off their visit at Kargi on Sat 6 Mar.",
+    ]
+  })
+}
+
+test "a delay whose reply is lost is made once" with scenarios, test_tabs {
+  play(() => {
+    it = march_library()
+    tab = open_delay(it, "Korr, Wed 3 Mar", "1")
+    tab.set_network(:lost_reply(1))
+    tab.click("Confirm the delay")
+    wait(1m)
+    expect stop_days(it.librarian) == [-1, 4, 7, 12, 17] and tab.count(css("dialog")) == 0
+  })
+}
+
+test "a stop can be 1 to 30 days late, and not 0 or 31" with scenarios, test_tabs {
+  play(() => {
+    it = march_library()
+    tab = open_delay(it, "Korr, Wed 3 Mar", "")
+    for days in [0, 1, 31, 30] {
+      tab.type("Days late", "{days}")
+      expect tab.is_enabled("Confirm the delay") == (days is 1 | 30)
+      expect (DaysLate.of(days) is not none) == (days is 1 | 30)
+    }
   })
 }

@@ -2,10 +2,12 @@
 import icons { Icon }
 import ../../share/atlas { Atlas }
 import ../../share/days { long, short }
+import ../../share/route { Stop }
 import ../../src/notices
 import ../../src/places
 import ../../src/plan { Plan }
 import ./chart { Chart }
+import ./delay_forms { LateStopDialog }
 import ./getting_started { GettingStarted, RemoveSampleButton }
 import ./layout { Shell }
 import ./notice_list { Notices }
@@ -23,6 +25,7 @@ view PlanScreen() at "/plan" in Shell {
   live atlas = Atlas(@plan.walks)
   live has_stays = @plan.groups.any(group => not group.itinerary.stays.is_empty())
   var choice: StopChoice? = none
+  var late_stop: Stop? = none
 
   <title>"Route plan"</title>
   <header>
@@ -50,11 +53,19 @@ view PlanScreen() at "/plan" in Shell {
     </section>
     <section>
       <h2>"Stops"</h2>
-      <StopList plan={@plan} atlas={@atlas} on.change={@choice = :saved(value)}/>
+      <StopList
+        plan={@plan}
+        atlas={@atlas}
+        on.change={@choice = :saved(value)}
+        on.delay={@late_stop = value}
+      />
     </section>
   </div>
   if @choice is some(choice) {
     <StopDialog plan={@plan} atlas={@atlas} choice={choice} on.close={@choice = none}/>
+  }
+  if @late_stop is some(stop) {
+    <LateStopDialog stop={stop} place_names={@plan.place_names} on.close={@late_stop = none}/>
   }
 }
 

@@ -4,6 +4,7 @@ import icons { Icon }
 import widgets/dialog
 import ../../share/atlas { Atlas }
 import ../../share/days { short, weekday_name }
+import ../../share/delay { late_days_back }
 import ../../share/route { Leg, Stop }
 import ../../src/plan { Plan }
 import ../../src/stops { Removal }
@@ -11,7 +12,7 @@ import ./layout { RowButton }
 import ./place_names { name_in }
 import ./plan_facts { GroupChip }
 
-pub view StopList(plan: Plan, atlas: Atlas, on.change: Stop) {
+pub view StopList(plan: Plan, atlas: Atlas, on.change: Stop, on.delay: Stop) {
   live coming = plan_facts.coming_stops(plan)
   live past = plan.stops.filter(stop => stop.day < plan.today).reversed()
 
@@ -24,7 +25,7 @@ pub view StopList(plan: Plan, atlas: Atlas, on.change: Stop) {
             <Icon name={icons.footprints}/>{describe(plan, atlas, Leg { from, to: stop })}
           </p>
         }
-        <StopRow plan={plan} stop={stop} on.change={on.change(stop)}/>
+        <StopRow plan={plan} stop={stop} on.change={on.change(stop)} on.delay={on.delay(stop)}/>
       </li>
     }
   </ol>
@@ -34,7 +35,9 @@ pub view StopList(plan: Plan, atlas: Atlas, on.change: Stop) {
       <p class="muted">"These count as visits, so change or remove any that wasn't made."</p>
       <ol class="stops" tabindex="-1">
         for stop in @past {
-          <li><StopRow plan={plan} stop={stop} on.change={on.change(stop)}/></li>
+          <li>
+            <StopRow plan={plan} stop={stop} on.change={on.change(stop)} on.delay={on.delay(stop)}/>
+          </li>
         }
       </ol>
     </details>
@@ -52,7 +55,7 @@ pub fn describe(plan: Plan, atlas: Atlas, leg: Leg) -> Text {
   words
 }
 
-view StopRow(plan: Plan, stop: Stop, on.change) {
+view StopRow(plan: Plan, stop: Stop, on.change, on.delay) {
   live place = plan_facts.place_of(plan, stop)
   live met = plan_facts.groups_met(plan, stop)
   live title = "{@place}, {short(stop.day)}"
@@ -81,6 +84,9 @@ view StopRow(plan: Plan, stop: Stop, on.change) {
         if @met.is_empty() { <span class="nobody">"Meets nobody"</span> }
       </p>
     </div>
+    if stop.day >= plan.today - late_days_back {
+      <RowButton label="Running late for {@title}" icon={icons.clock} on.click={on.delay()}/>
+    }
     <RowButton label="Change {@title}" icon={icons.pencil} on.click={on.change()}/>
     <RowButton label="Remove {@title}" icon={icons.trash_2} on.click={remove()}/>
   </div>
