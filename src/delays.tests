@@ -379,3 +379,53 @@ test "a stop can be 1 to 30 days late, and not 0 or 31" with scenarios, test_tab
     }
   })
 }
+
+test "lengthening a walk offers a delay, and saves both or neither" with scenarios, test_tabs {
+  play(() => {
+    it = march_library()
+    tab = it.librarian.open_tab("/places")
+    for answer in ["Cancel", "Confirm the delay"] {
+      expect walk_days(it) == [2, 3] and stop_days(it.librarian) == [-1, 3, 6, 12, 17]
+      tab.click("Edit the walk Kargi ↔ Maikona")
+      expect tab.value("Days") == "3"
+      tab.type("Days", "6")
+      tab.click("Save")
+      expect tab.texts(css("dialog h2")) == ["Make Kargi ↔ Maikona 6 days, with a delay?"]
+      expect moves_shown(tab) == [
+        "Maikona moves from Fri 12 Mar to Sat 13 Mar.",
+        "Kargi moves from Wed 17 Mar to Sat 20 Mar.",
+      ]
+      expect visits_shown(tab) == [
+        "Boru",
+        "Gains a visit at Maikona on 13 Mar.",
+        "Longest wait: 18+ days before, 14 days after.",
+        "Dida",
+        "The visit at Kargi shifts from 17 Mar to 20 Mar.",
+        "Longest wait: 14 days before, 14 days after.",
+      ]
+
+      tab.click(answer)
+      expect tab.count(css("dialog")) == 0
+    }
+
+    expect walk_days(it) == [2, 6] and stop_days(it.librarian) == [-1, 3, 6, 13, 20]
+  })
+}
+
+test "removing a walk offers a delay only if there's another way" with scenarios, test_tabs {
+  play(() => {
+    it = march_library()
+    tab = it.librarian.open_tab("/places")
+    tab.click("Remove the walk Kargi ↔ Maikona")
+    tab.click("Remove")
+    expect tab.has_text(css("body"), "No recorded walk leads from Kargi to Maikona")
+    expect tab.count(css("dialog")) == 0 and walk_days(it) == [2, 3]
+
+    it.librarian.send(Server.walks.add(it.korr, it.maikona, 4))
+    tab.click("Remove the walk Kargi ↔ Maikona")
+    tab.click("Remove")
+    expect tab.texts(css("dialog h2")) == ["Remove Kargi ↔ Maikona, with a delay?"]
+    tab.click("Confirm the delay")
+    expect walk_days(it) == [2, 4] and stop_days(it.librarian) == [-1, 3, 6, 13, 20]
+  })
+}

@@ -3,11 +3,11 @@ import calls
 import icons { Icon }
 import widgets/dialog
 import widgets/toasts
-import ../../share/days { day_and_month, short }
+import ../../share/days { day_and_month, in_days, short }
 import ../../share/delay { DaysLate }
 import ../../share/route { Stop }
 import ../../src/delays {
-  Cause, Delay, LateStop, Move, Outcome, Preview, TouchedGroup, VisitChanges,
+  Cause, Delay, LateStop, Move, Outcome, Preview, TouchedGroup, VisitChanges, WalkChange,
 }
 import ../../src/places { PlaceName }
 import ./layout { Field }
@@ -27,6 +27,29 @@ pub view LateStopDialog(stop: Stop, place_names: List<PlaceName>, on.close) {
       <h2>"Running late for {name_in(place_names, stop.place_id)}, {short(stop.day)}"</h2>
       <Field label="Days late" inputmode="numeric" value={edit @days_late} autofocus/>
       <DelayChoices cause={@cause} place_names={place_names} on.close={on.close()}/>
+    </div>
+  </dialog.Dialog>
+}
+
+// `problem` says why the change can't be saved by itself.
+pub data WalkOffer { change: WalkChange, title: Text, problem: Text }
+
+pub view WalkDelayDialog(offer: WalkOffer, place_names: List<PlaceName>, on.close) {
+  <dialog.Dialog aria-label="Delay for a walk" on.close={on.close()}>
+    <div class="stack delay">
+      <h2>
+        if offer.change.new_days is some(count) {
+          "Make {offer.title} {in_days(count)}, with a delay?"
+        } else {
+          "Remove {offer.title}, with a delay?"
+        }
+      </h2>
+      <p>"{offer.problem} Nothing is saved until you confirm."</p>
+      <DelayChoices
+        cause={Cause.walk(offer.change)}
+        place_names={place_names}
+        on.close={on.close()}
+      />
     </div>
   </dialog.Dialog>
 }

@@ -1,17 +1,21 @@
 // The recorded walks, and the forms that change them.
-import calls
+import calls { CallError }
 import editing { Draft }
 import icons
 import widgets/dialog
 import ../../share/atlas { Walk }
 import ../../share/days { in_days }
+import ../../share/delay { too_few_days }
+import ../../src/delays { WalkChange }
 import ../../src/places { PlaceName }
 import ../../src/walks
+import ./delay_forms { WalkDelayDialog, WalkOffer }
 import ./layout { Field, RowButton, SaveOrCancel }
 import ./place_names { PlaceOptions, name_in }
 
 pub view WalkList(recorded: List<Walk>, place_names: List<PlaceName>) {
   live in_order = recorded.sorted_by(walk => title_of(walk, place_names))
+  var offer: WalkOffer? = none
 
   if place_names.size >= 2 { <NewWalkForm place_names={place_names}/> }
   if recorded.is_empty() {
@@ -21,9 +25,12 @@ pub view WalkList(recorded: List<Walk>, place_names: List<PlaceName>) {
   }
   <ul class="list walks" tabindex="-1">
     for walk in @in_order key (walk.from, walk.to) {
-      <WalkRow walk={walk} title={title_of(walk, place_names)}/>
+      <WalkRow walk={walk} title={title_of(walk, place_names)} on.offer={@offer = value}/>
     }
   </ul>
+  if @offer is some(offer) {
+    <WalkDelayDialog offer={offer} place_names={place_names} on.close={@offer = none}/>
+  }
 }
 
 fn title_of(walk: Walk, place_names: [PlaceName]) -> Text {
@@ -53,7 +60,8 @@ view NewWalkForm(place_names: List<PlaceName>) {
   </form>
 }
 
-view WalkRow(walk: Walk, title: Text) {
+// If a change would leave too few days, this offers a delay in place of the refusal.
+view WalkRow(walk: Walk, title: Text, on.offer: WalkOffer) {
   live decision = calls.deciding_on(walk)
   var is_editing = false
 
@@ -70,17 +78,30 @@ view WalkRow(walk: Walk, title: Text) {
           accept: "Remove",
           is_destructive: true,
         ) {
-          await Server.walks.remove(@decision.seen)
+          await Server.walks.remove(@decision.seen) catch refusal {
+            await on.offer(offer_for(refusal, WalkChange { walk, new_days: none }, title))
+          }
         }
       }
     />
     if @is_editing {
-      <WalkDialog walk={walk} title={title} on.close={@is_editing = false}/>
+      <WalkDialog
+        walk={walk}
+        title={title}
+        on.offer={on.offer(value)}
+        on.close={@is_editing = false}
+      />
     }
   </li>
 }
 
-view WalkDialog(walk: Walk, title: Text, on.close) {
+// Passes on any refusal that a delay wouldn't help with.
+fn offer_for(refusal: CallError, change: WalkChange, title: Str) -> WalkOffer {
+  if refusal.code != too_few_days { fail refusal }
+  WalkOffer { change, title, problem: refusal.message }
+}
+
+view WalkDialog(walk: Walk, title: Text, on.offer: WalkOffer, on.close) {
   var draft = Draft.of(walk.days)
 
   <dialog.Dialog aria-label="Edit a walk" on.close={on.close()}>
@@ -88,7 +109,10 @@ view WalkDialog(walk: Walk, title: Text, on.close) {
       edits={edit @draft}
       key={(walk.from, walk.to)}
       on.submit={
-        await Server.walks.update(walk.from, walk.to, form)
+        change = WalkChange { walk, new_days: @draft.value() }
+        await Server.walks.update(walk.from, walk.to, form) catch refusal {
+          await on.offer(offer_for(refusal, change, title))
+        }
         on.close()
       }
     >
