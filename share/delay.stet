@@ -8,9 +8,6 @@ pub type DaysLate = Int where 1 <= it <= 30, "Enter a number of days from 1 to 3
 // How long ago a stop may have been due, and still be called late.
 pub const late_days_back = 7
 
-// The code of a refusal for a leg that has a way but too little time, which a delay could give it.
-pub const too_few_days = "too_few_days"
-
 // The stop that was planned for `day` is this many days late.
 pub data Late { day: Day, days: DaysLate }
 

@@ -60,6 +60,14 @@ export query preview(librarian: Staff, now: Now, db: State, wanted: Delay) -> Pr
   Preview { outcome, groups }
 }
 
+// Says which leg a change to a walk would leave too few days for, if a delay is what it needs.
+export query needed_for(_librarian: Staff, now: Now, db: State, change: WalkChange) -> Text? {
+  (stops, atlas) = (db.route(), Atlas(walks_after(db, change)))
+  leg = try route.rushed_leg(stops, stops, atlas, today_at(now))
+  if leg.way(atlas) is none { return none }
+  leg.problem(atlas, id => db.place_name(id))
+}
+
 fn longest_wait(waiting_since: Day, itinerary: Itinerary, stops: [Stop], today: Day) -> Wait {
   visit_days = visits.days_met(itinerary, stops)
   visits.longest(visits.waits(waiting_since, visit_days, today, visits.end_of_plan(stops, today)))
@@ -147,16 +155,18 @@ fn terms_of(db: State, wanted: Delay, today: Day) -> Terms {
 
       Terms { late: Late { day, days }, moves_fixed, atlas: Atlas(db.recorded_walks()), today }
     }
-    :walk(change) => Terms { late: none, moves_fixed, atlas: Atlas(walks_after(db, change)), today }
+    :walk(change) => {
+      if db.walks.get(walks.key_of(change.walk.from, change.walk.to)) != change.walk.days {
+        fail calls.invalid("Someone has changed or removed that walk.")
+      }
+
+      Terms { late: none, moves_fixed, atlas: Atlas(walks_after(db, change)), today }
+    }
   }
 }
 
 fn walks_after(db: State, change: WalkChange) -> List<Walk> {
   (from, to) = walks.key_of(change.walk.from, change.walk.to)
-  if db.walks.get((from, to)) != change.walk.days {
-    fail calls.invalid("Someone has changed or removed that walk.")
-  }
-
   var changed = db.recorded_walks().filter(walk => walk.from != from or walk.to != to)
   if change.new_days is some(days) { changed.push(Walk { from, to, days }) }
   changed

@@ -391,6 +391,7 @@ test "lengthening a walk offers a delay, and saves both or neither" with scenari
       tab.type("Days", "6")
       tab.click("Save")
       expect tab.texts(css("dialog h2")) == ["Make Kargi ↔ Maikona 6 days, with a delay?"]
+      expect not tab.is_visible("Dismiss")
       expect moves_shown(tab) == [
         "Maikona moves from Fri 12 Mar to Sat 13 Mar.",
         "Kargi moves from Wed 17 Mar to Sat 20 Mar.",
@@ -420,11 +421,13 @@ test "removing a walk offers a delay only if there's another way" with scenarios
     tab.click("Remove")
     expect tab.has_text(css("body"), "No recorded walk leads from Kargi to Maikona")
     expect tab.count(css("dialog")) == 0 and walk_days(it) == [2, 3]
+    tab.click("Dismiss")
 
     it.librarian.send(Server.walks.add(it.korr, it.maikona, 4))
     tab.click("Remove the walk Kargi ↔ Maikona")
     tab.click("Remove")
     expect tab.texts(css("dialog h2")) == ["Remove Kargi ↔ Maikona, with a delay?"]
+    expect not tab.is_visible("Dismiss")
     tab.click("Confirm the delay")
     expect walk_days(it) == [2, 4] and stop_days(it.librarian) == [-1, 3, 6, 13, 20]
   })

@@ -4,7 +4,6 @@ import time { Date }
 import server/backend { Now, Staff }
 import ../share/atlas { Atlas }
 import ../share/days { Day, date_of, short, today_at }
-import ../share/delay { too_few_days }
 import ../share/route { Stop }
 import ../share/visits { meets }
 import ./access
@@ -130,7 +129,5 @@ pub fn check_walks(db: State, earlier: [Stop], today: Day) {
   claim succeeds == db.allows_for_walks(earlier, today)
 
   leg = db.rushed_leg(earlier, today) else return
-  atlas = Atlas(db.recorded_walks())
-  refusal = calls.invalid(leg.problem(atlas, id => db.place_name(id)))
-  fail if leg.way(atlas) is none { refusal } else { refusal.with_code(too_few_days) }
+  fail calls.invalid(leg.problem(Atlas(db.recorded_walks()), id => db.place_name(id)))
 }

@@ -1,11 +1,10 @@
 // The recorded walks, and the forms that change them.
-import calls { CallError }
+import calls
 import editing { Draft }
 import icons
 import widgets/dialog
 import ../../share/atlas { Walk }
 import ../../share/days { in_days }
-import ../../share/delay { too_few_days }
 import ../../src/delays { WalkChange }
 import ../../src/places { PlaceName }
 import ../../src/walks
@@ -78,8 +77,10 @@ view WalkRow(walk: Walk, title: Text, on.offer: WalkOffer) {
           accept: "Remove",
           is_destructive: true,
         ) {
-          await Server.walks.remove(@decision.seen) catch refusal {
-            await on.offer(offer_for(refusal, WalkChange { walk, new_days: none }, title))
+          if await offer_for(WalkChange { walk, new_days: none }, title) is some(offer) {
+            await on.offer(offer)
+          } else {
+            await Server.walks.remove(@decision.seen)
           }
         }
       }
@@ -95,10 +96,9 @@ view WalkRow(walk: Walk, title: Text, on.offer: WalkOffer) {
   </li>
 }
 
-// Passes on any refusal that a delay wouldn't help with.
-fn offer_for(refusal: CallError, change: WalkChange, title: Str) -> WalkOffer {
-  if refusal.code != too_few_days { fail refusal }
-  WalkOffer { change, title, problem: refusal.message }
+fn offer_for(change: WalkChange, title: Text) -> WalkOffer? {
+  problem = try await Server.delays.needed_for(change)
+  WalkOffer { change, title, problem }
 }
 
 view WalkDialog(walk: Walk, title: Text, on.offer: WalkOffer, on.close) {
@@ -109,9 +109,13 @@ view WalkDialog(walk: Walk, title: Text, on.offer: WalkOffer, on.close) {
       edits={edit @draft}
       key={(walk.from, walk.to)}
       on.submit={
-        change = WalkChange { walk, new_days: @draft.value() }
-        await Server.walks.update(walk.from, walk.to, form) catch refusal {
-          await on.offer(offer_for(refusal, change, title))
+        if @draft.value() is some(new_days)
+            and new_days > walk.days
+            and await offer_for(WalkChange { walk, new_days }, title) is some(offer) {
+          await on.offer(offer)
+          form.reset()
+        } else {
+          await Server.walks.update(walk.from, walk.to, form)
         }
         on.close()
       }
