@@ -62,4 +62,4 @@ Delays:
 - Each visit that a delay loses goes in its group's notice, unfolded, as our delay, and the notice keeps all that it had. It's listed, even once its day has passed, until the notice is cleared, but not while a stop meets the group on that day. The suggestions aim at the earliest loss that no visit has followed yet.
 - A group's page says that a lost visit is called off, through the seventh day after its day, but not while a stop meets them on that day. Clearing the notice or changing their dates doesn't remove that.
 - A group's page marks a visit "Put off from" the first day on which a delay found that stop meeting them, even if it missed them in between. Changing the stop's day or place, by hand or by a suggestion, removes the mark.
-- A stop stays late, through further delays too, until its day or place is changed by hand. "The one before it" is whichever stop is before it now. If there's none, no stop is suggested before the late one.
+- A stop stays late, through further delays too, until its day or place is changed by hand. "The one before it" is whichever stop is before it now. If there's none, no stop is suggested before the late one. The plan doesn't show the lost days as spare, or as having room for a stop, though one can still be put there by hand.

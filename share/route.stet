@@ -18,6 +18,10 @@ pub spec fn are_in_order(stops: [Stop]) -> Bool {
   }
 }
 
+pub fn next_is_late(day: Day, stops: [Stop]) -> Bool {
+  stops.first_where(stop => stop.day > day) is some(next) and next.is_late
+}
+
 // The journey from one stop to the next.
 pub data Leg { from: Stop, to: Stop }
 

@@ -293,6 +293,20 @@ test "a librarian is shown what a delay would do, and confirms it" with scenario
   })
 }
 
+test "the plan doesn't show the lost days as free, but takes a stop there by hand"
+    with scenarios, test_tabs {
+  play(() => {
+    it = march_library()
+    tab = open_delay(it, "Korr, Wed 3 Mar", "3")
+    room = css(`.has-room[data-tip="Kargi, Tue 2 Mar: Dida"]`)
+    tab.click("Confirm the delay")
+    expect tab.texts(css(".leg"))[0] == "2 days' walk, running late" and tab.count(room) == 0
+    add_stops(it.librarian, [stopping(it.kargi, 3)])
+    tab.reload()
+    expect tab.count(room) == 1
+  })
+}
+
 test "the page shows a dropped stop, or the fixed one that's in the way until it may move"
     with scenarios, test_tabs {
   play(() => {

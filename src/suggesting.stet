@@ -1,7 +1,7 @@
 // Looks for a stop that would cut a group's wait. The search only proposes, and `is_sound` decides.
 import ../share/atlas { Atlas, Walk }
 import ../share/days { Day, days_ahead }
-import ../share/route { Leg, Stop }
+import ../share/route { Leg, Stop, next_is_late }
 import ../share/visits { Wait, meets }
 import ./plan { Plan, PlannedGroup }
 
@@ -240,10 +240,6 @@ pub fn is_sound(suggestion: Suggestion, plan: Plan, atlas: Atlas, group: Planned
 fn uses_lost_days(suggestion: Suggestion, stops: [Stop]) -> Bool {
   next_is_late(suggestion.stop.day, stops)
     or (suggestion.replaces is some(moved) and (moved.is_late or next_is_late(moved.day, stops)))
-}
-
-fn next_is_late(day: Day, stops: [Stop]) -> Bool {
-  stops.first_where(stop => stop.day > day) is some(next) and next.is_late
 }
 
 fn may_move(moved: Stop, to: Stop, shifts: [ShiftedGroup], plan: Plan) -> Bool {

@@ -124,7 +124,9 @@ view Cell(plan: Plan, atlas: Atlas, row: Row, day: Day, on.choose: StopChoice) {
     <button
       class="chart-cell"
       class.has-room={
-        not @present.is_empty() and route.has_room_for(wanted, plan.stops, atlas, plan.today)
+        not @present.is_empty()
+          and route.has_room_for(wanted, plan.stops, atlas, plan.today)
+          and not route.next_is_late(day, plan.stops)
       }
       tabindex="-1"
       aria-hidden="true"

@@ -51,6 +51,7 @@ pub fn describe(plan: Plan, atlas: Atlas, leg: Leg) -> Text {
   var words: Text = if way.days() == 1 { "1 day's walk" } else { "{way.days()} days' walk" }
   passed = way.steps[1..].map(step => name_in(plan.place_names, step.from))
   if not passed.is_empty() { words.add(" by {passed.join(" and ")}") }
+  if leg.to.is_late { return "{words}, running late" }
   if leg.free_days() > way.days() { words.add(", {leg.free_days() - way.days()} to spare") }
   words
 }
