@@ -5,6 +5,7 @@ import server/two_worlds
 import ../share/atlas { Walk }
 import ../share/days { march }
 import ./account { joined, signed_in }
+import ./delays { Delay, Outcome, WalkChange, running_late }
 import ./groups { GroupDetails, add_group }
 import ./main { play }
 import ./notices { Notice }
@@ -13,7 +14,7 @@ import ./places { PlaceDetails }
 import ./plan { plan_for }
 import ./state { Name, Note }
 import ./stays { Library, StayDetails, small_library, staying }
-import ./stops { StopDetails, stopping }
+import ./stops { StopDetails, add_stops, stopping }
 import ./sample
 import ./walks
 
@@ -58,6 +59,9 @@ test "a contact can't tell anything about another group's movements" with scenar
 
     // An id that counted the rows before it would show in this stay.
     it.bo.send(Server.stays.add(it.dida, staying(it.korr, 10, 12)))
+    for outsider in [it.bo, anonymous()] {
+      try_librarians_calls(outsider, it.galgallo, Walk { from: it.korr, to: it.kargi, days: 2 })
+    }
   })
 }
 
@@ -72,6 +76,23 @@ test "a contact isn't told of a stop that's away from their own group's stays" w
     it.librarian.send(Server.stops.add(stopping(it.korr, 2)))
     _ = worlds.secretly(owner: it.librarian, outsiders: [it.bo], () => {
       it.librarian.post_call(Server.stops.add(stopping(it.kargi, 6)))
+    })
+
+    try_librarians_calls(it.bo, it.galgallo, Walk { from: it.korr, to: it.kargi, days: 2 })
+  })
+}
+
+test "a contact can't tell what a delay did to another group's visit" with scenarios {
+  set_time_limit(5m)
+  entering_dates: [Str] = ["POST /_calls/stays/add", "POST /_calls/stays/update"]
+  two_worlds.run(play, except: entering_dates, worlds => {
+    it = small_library()
+    it.bo.send(Server.stays.add(it.dida, staying(it.korr, 1, 9)))
+    it.ann.send(Server.stays.add(it.galgallo, staying(it.kargi, 3, 12)))
+    add_stops(it.librarian, [stopping(it.korr, 2), stopping(it.kargi, 6), stopping(it.kargi, 7)])
+    shown = it.librarian.send(Server.delays.preview(running_late(it.kargi, 6, 6)))
+    _ = worlds.secretly(owner: it.librarian, outsiders: [it.bo], () => {
+      it.librarian.post_call(Server.delays.confirm(Seen.of(shown.outcome)))
     })
 
     try_librarians_calls(it.bo, it.galgallo, Walk { from: it.korr, to: it.kargi, days: 2 })
@@ -113,7 +134,12 @@ fn write_everywhere(it: Library, name: Name) -> Reply {
 fn try_librarians_calls(outsider: TestClient, group_id: Text, walk: Walk) {
   notice = Notice { group_id, changes: [], lost: [], called_off: [], taken_back: [] }
   place = places.Place { id: walk.from, details: PlaceDetails { name: "Korr" } }
+  change = WalkChange { walk, new_days: 30 }
+  delay = Delay { cause: :walk(change), moves_fixed: false }
   replies = [
+    outsider.post_call(Server.delays.needed_for(change)),
+    outsider.post_call(Server.delays.preview(delay)),
+    outsider.post_call(Server.delays.confirm(Seen.of(Outcome { delay, moves: [], visits: [] }))),
     outsider.post_call(Server.sample.load()),
     outsider.post_call(Server.sample.remove()),
     outsider.post_call(Server.notices.settle(Seen.of(notice), none)),
