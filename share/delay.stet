@@ -1,7 +1,7 @@
 // Putting the route back, after a stop has run late or a walk has grown longer.
 import ./atlas { Atlas }
 import ./days { Day, days_ahead }
-import ./route { Leg, Stop }
+import ./route { Leg, Stop, can_reach }
 
 pub type DaysLate = Int where 1 <= it <= 30, "Enter a number of days from 1 to 30."
 
@@ -19,12 +19,43 @@ pub data Slot { stop: Stop, day: Day, is_dropped: Bool = false }
 
 pub fn Slot.new_stop(self) -> Stop { Stop { ..@stop, day: @day } }
 
+pub fn new_route(slots: [Slot]) -> List<Stop> {
+  claim if keep_their_order(slots) { route.are_in_order(result) }
+
+  slots.filter(slot => not slot.is_dropped).map(slot => slot.new_stop())
+}
+
 pub type Obstacle = out_of_reach(Leg) | fixed_stop(Stop) | too_far_ahead(Stop)
 
 // Returns a slot for each of the stops, which are in order.
 pub fn put_back(stops: [Stop], terms: Terms) -> List<Slot> {
+  proved require route.are_in_order(stops)
+  claim if succeeds {
+    result.size == stops.size and every i, slot in result { slot.stop == stops[i] }
+  }
+
+  claim if succeeds {
+    every i in 0..result.size { moves_just_enough(result, i, terms) }
+  }
+
+  claim if succeeds {
+    every i in 0..result.size { is_dropped_for_cause(result, i, terms) }
+  }
+
+  claim if succeeds { keep_their_order(result) and leave_time(result, terms) }
+  claim if succeeds {
+    every slot in result { slot.is_dropped or slot.day <= terms.today + 180 }
+  }
+
   var slots = List<Slot>()
-  for stop in stops {
+  for at, stop in stops {
+    invariant slots.size == at and every i, slot in slots { slot.stop == stops[i] }
+    invariant at == 0 or not slots[at - 1].is_dropped
+    invariant every i in 0..at { moves_just_enough(slots, i, terms) }
+    invariant every i in 0..at { is_dropped_for_cause(slots, i, terms) }
+    invariant keep_their_order(slots)
+    invariant leave_time(slots, terms)
+
     day = new_day(stop, slots.last(), terms)
     if day > stop.day and terms.holds(stop) {
       make_way(edit slots, stop, terms)
@@ -79,4 +110,65 @@ fn make_way(edit slots: List<Slot>, fixed: Stop, terms: Terms) {
 
     slots[i].is_dropped = true
   }
+}
+
+// ## The rules
+
+// No stop is brought forward, and the late one is just as late as was said. Any other only moves if
+// it's free to, its leg isn't history, and it couldn't be reached a day sooner.
+pub spec fn moves_just_enough(slots: [Slot], i: Int, terms: Terms) -> Bool {
+  (stop, day) = (slots[i].stop, slots[i].day)
+  if terms.late is some(late) and late.day == stop.day { return day == stop.day + late.days }
+  if day <= stop.day or i == 0 { return day == stop.day }
+  before = slots[i - 1]
+  (terms.moves_fixed or not stop.is_fixed)
+    and (stop.day >= terms.today or before.day > before.stop.day)
+    and (slots[i].is_dropped or not before.is_dropped)
+    and not can_reach(terms.atlas.walks, before.stop.place_id, before.day + 2, slots[i].new_stop())
+}
+
+// A stop is only dropped if it may be, and the next that's kept is a fixed one that it can't reach.
+pub spec fn is_dropped_for_cause(slots: [Slot], i: Int, terms: Terms) -> Bool {
+  slot = slots[i]
+  if slot.is_dropped {
+    not terms.moves_fixed
+      and not slot.stop.is_fixed
+      and terms.late?.day != slot.stop.day
+      and slot.day > terms.today
+      and i + 1 < slots.size
+      and every next in (i + 1)..slots.size {
+        if not slots[next].is_dropped and are_dropped_between(slots, i, next) {
+          slots[next].stop.is_fixed and not reaches(slot, slots[next], terms)
+        }
+      }
+  }
+}
+
+pub spec fn keep_their_order(slots: [Slot]) -> Bool {
+  every later in 0..slots.size {
+    every i in 0..later {
+      slots[i].is_dropped or slots[later].is_dropped or slots[i].day < slots[later].day
+    }
+  }
+}
+
+// Each leg can be walked, unless it ended before today and is just as it was.
+pub spec fn leave_time(slots: [Slot], terms: Terms) -> Bool {
+  every next in 0..slots.size {
+    every i in 0..next {
+      (from, to) = (slots[i], slots[next])
+      if not from.is_dropped and not to.is_dropped and are_dropped_between(slots, i, next) {
+        is_as_it_was = next == i + 1 and from.day == from.stop.day and to.day == to.stop.day
+        (is_as_it_was and to.day < terms.today) or reaches(from, to, terms)
+      }
+    }
+  }
+}
+
+spec fn are_dropped_between(slots: [Slot], first: Int, last: Int) -> Bool {
+  every i in (first + 1)..last { slots[i].is_dropped }
+}
+
+spec fn reaches(from: Slot, to: Slot, terms: Terms) -> Bool {
+  can_reach(terms.atlas.walks, from.stop.place_id, from.day + 1, to.new_stop())
 }

@@ -8,7 +8,7 @@ import ../share/delay { DaysLate, Late, Obstacle, Slot, Terms, late_days_back }
 import ../share/itinerary { Itinerary }
 import ../share/route { Stop }
 import ../share/visits { Wait, meets }
-import ./access
+import ./access { Pass }
 import ./notices
 import ./sightings { days_called_off }
 import ./state { SavedStop, State }
@@ -39,10 +39,14 @@ pub data TouchedGroup { key id: Text, name: Text, loses: Bool, wait_before: Wait
 pub data Preview { outcome: Outcome, groups: List<TouchedGroup> }
 
 export query preview(librarian: Staff, now: Now, db: State, wanted: Delay) -> Preview {
+  claim if succeeds {
+    result.outcome.delay == wanted and names_every_visit(result.outcome, db)
+  }
+
   (today, stops) = (today_at(now), db.route())
   slots = slots_for(db, wanted, today)
   outcome = outcome_of(db, librarian, wanted, slots)
-  new_stops = slots.filter(slot => not slot.is_dropped).map(slot => slot.new_stop())
+  new_stops = delay.new_route(slots)
   var groups = List<TouchedGroup>()
   for changes in outcome.visits {
     pass = access.librarians_pass(librarian, changes.group_id)
@@ -69,12 +73,42 @@ export query needed_for(_librarian: Staff, now: Now, db: State, change: WalkChan
 }
 
 fn longest_wait(waiting_since: Day, itinerary: Itinerary, stops: [Stop], today: Day) -> Wait {
+  proved require route.are_in_order(stops)
+
   visit_days = visits.days_met(itinerary, stops)
   visits.longest(visits.waits(waiting_since, visit_days, today, visits.end_of_plan(stops, today)))
 }
 
 // The delay is worked out afresh, and is only saved if that comes to just what was shown.
 export mutation confirm(librarian: Staff, now: Now, edit db: State, seen: Seen<Outcome>) {
+  claim if succeeds { were_made(seen.value.moves, old db, db) }
+  claim if succeeds {
+    are_as_asked(seen.value.moves, seen.value.delay, old db, today_at(now))
+  }
+
+  claim if succeeds { has_saved_walk(seen.value.delay.cause, old db, db) }
+  claim if succeeds { names_every_visit(seen.value, old db) }
+  claim identical(db, State {
+    ..old db,
+    stops: db.stops,
+    walks: db.walks,
+    notices: db.notices,
+    called_off: db.called_off,
+  })
+
+  claim keeps_what_was_told(old db, db, today_at(now))
+
+  // No visit is taken without telling the librarians and the group.
+  claim if succeeds {
+    every (id, _) in db.groups.entries() {
+      every move in seen.value.moves {
+        if did_meet(move, db.itinerary_of(id)) and not will_meet(move, db.itinerary_of(id)) {
+          were_told(db, id, (move.day, move.place_id), today_at(now))
+        }
+      }
+    }
+  }
+
   (today, earlier, wanted) = (today_at(now), db.route(), seen.value.delay)
   outcome = outcome_of(db, librarian, wanted, slots_for(db, wanted, today))
   seen.check_unchanged(
@@ -83,11 +117,22 @@ export mutation confirm(librarian: Staff, now: Now, edit db: State, seen: Seen<O
   )
   if wanted.cause is :walk(change) { save_walk(edit db, change) }
   move_stops(edit db, outcome)
-  for changes in outcome.visits {
+  tell_groups(edit db, librarian, now, outcome)
+  check_walks(db, earlier, today)
+}
+
+fn tell_groups(edit db: State, librarian: Staff, now: Moment, outcome: Outcome) {
+  claim only_tells(old db, db, today_at(now))
+  claim every changes in outcome.visits { were_all_told(db, changes, outcome.moves, today_at(now)) }
+
+  for at, changes in outcome.visits {
+    invariant only_tells(old db, db, today_at(now))
+    invariant every done in outcome.visits[..at] {
+      were_all_told(db, done, outcome.moves, today_at(now))
+    }
+
     tell_of_losses(edit db, librarian, now, changes, outcome.moves)
   }
-
-  check_walks(db, earlier, today)
 }
 
 // Tells the librarians by the group's notice, and its contacts by its page.
@@ -98,11 +143,28 @@ fn tell_of_losses(
   changes: VisitChanges,
   moves: [Move],
 ) {
+  claim only_tells(old db, db, today_at(now))
+  claim were_all_told(db, changes, moves, today_at(now))
+
   lost = moves.filter(move => changes.lost.has(move.day)).map(move => (move.day, move.place_id))
   if lost.is_empty() { return }
   pass = access.librarians_pass(librarian, changes.group_id)
   notices.tell_of_delay(edit db, librarian.id, now, pass, lost)
-  oldest = today_at(now) - days_called_off
+  call_off(edit db, pass, lost, today_at(now))
+}
+
+// This drops the visits that the group's page no longer shows.
+fn call_off(edit db: State, pass: Pass, lost: [(Day, Text)], today: Day) {
+  spec id = pass.group_id()
+  claim every visit in lost { db.called_off_for(id).has(visit) }
+  claim every visit in old db.called_off_for(id) {
+    db.called_off_for(id).has(visit) or today > visit.0 + 7
+  }
+
+  claim identical(db, State { ..old db, called_off: db.called_off })
+  claim db.called_off.differs_only_at(old db.called_off, id)
+
+  oldest = today - days_called_off
   others = pass.called_off(db).filter(visit => visit.0 >= oldest and not lost.has(visit))
   pass.save_called_off(edit db, others + lost)
 }
@@ -114,19 +176,46 @@ fn save_walk(edit db: State, change: WalkChange) {
 
 // One stop may be moved to another's day, so they're all taken out before any is put back.
 fn move_stops(edit db: State, outcome: Outcome) {
+  proved require can_be_made(outcome.moves, db)
+  claim were_made(outcome.moves, old db, db)
+  claim identical(db, State { ..old db, stops: db.stops })
+
   rows = outcome.moves.map(move => moved_row(db, move, outcome))
-  for move in outcome.moves { db.stops.remove(move.day) }
   for at, move in outcome.moves {
+    invariant every day: Day {
+      identical(
+        db.stops.row(day),
+        if outcome.moves[..at].any(it => it.day == day) { none } else { old db.stops.row(day) },
+      )
+    }
+
+    db.stops.remove(move.day)
+  }
+
+  spec emptied = db.stops
+  for at, move in outcome.moves {
+    invariant every i in 0..at {
+      if outcome.moves[i].new_day is some(day) {
+        is_same_stop(old db.stops.row(outcome.moves[i].day), db.stops.row(day))
+      }
+    }
+
+    invariant every day: Day {
+      outcome.moves.any(it => it.new_day == day) or identical(db.stops.row(day), emptied.row(day))
+    }
+
     if move.new_day is some(day) { db.stops.put(day, rows[at]) }
   }
 }
 
 fn moved_row(db: State, move: Move, outcome: Outcome) -> SavedStop {
+  claim is_same_stop(db.stops.row(move.day), result)
+
   var row = db.stops.get(move.day) else panic("a delay only moves saved stops")
   if outcome.delay.cause is :late(late) and late.day == move.day { row.is_late = true }
   for changes in outcome.visits {
-    did_meet = changes.shifted.has(move.day) or changes.lost.has(move.day)
-    if did_meet and not row.first_met.has(changes.group_id) {
+    was_met = changes.shifted.has(move.day) or changes.lost.has(move.day)
+    if was_met and not row.first_met.has(changes.group_id) {
       row.first_met[changes.group_id] = Private(changes.group_id, move.day)
     }
   }
@@ -135,6 +224,11 @@ fn moved_row(db: State, move: Move, outcome: Outcome) -> SavedStop {
 }
 
 fn slots_for(db: State, wanted: Delay, today: Day) -> List<Slot> {
+  claim if succeeds { are_as_asked(moves_in(result), wanted, db, today) }
+  claim if succeeds {
+    delay.keep_their_order(result) and can_be_made(moves_in(result), db)
+  }
+
   terms = terms_of(db, wanted, today)
   delay.put_back(db.route(), terms) catch obstacle {
     fail calls.invalid(explain(obstacle, db, terms.atlas))
@@ -181,9 +275,17 @@ fn explain(obstacle: Obstacle, db: State, atlas: Atlas) -> Text {
 }
 
 fn outcome_of(db: State, librarian: Staff, wanted: Delay, slots: [Slot]) -> Outcome {
+  claim result.delay == wanted and result.moves == moves_in(slots) and names_every_visit(result, db)
+
   moves = moves_in(slots)
   var touched = List<VisitChanges>()
-  for (group_id, _) in db.groups.all().to_list() {
+  for at, (group_id, _) in db.groups.all().to_list() {
+    invariant every (id, _) in db.groups.entries()[..at] {
+      if is_touched(db.itinerary_of(id), moves) {
+        any it in touched { it.group_id == id }
+      }
+    }
+
     changes =
       changes_for(group_id, access.librarians_pass(librarian, group_id).itinerary(db), moves)
     if changes.lost.size + changes.gained.size + changes.shifted.size > 0 { touched.push(changes) }
@@ -193,6 +295,16 @@ fn outcome_of(db: State, librarian: Staff, wanted: Delay, slots: [Slot]) -> Outc
 }
 
 fn moves_in(slots: [Slot]) -> List<Move> {
+  claim every move in result {
+    any slot in slots { is_move_of(move, slot) }
+  }
+
+  claim every slot in slots {
+    if slot.is_dropped or slot.day != slot.stop.day {
+      any move in result { is_move_of(move, slot) }
+    }
+  }
+
   slots.filter(slot => slot.is_dropped or slot.day != slot.stop.day).map(slot => Move {
     day: slot.stop.day,
     place_id: slot.stop.place_id,
@@ -201,11 +313,13 @@ fn moves_in(slots: [Slot]) -> List<Move> {
 }
 
 fn changes_for(group_id: Text, itinerary: Itinerary, moves: [Move]) -> VisitChanges {
+  claim result.group_id == group_id and are_the_changes(result, moves, itinerary)
+
   var changes = VisitChanges { group_id, lost: [], gained: [], shifted: [] }
   for move in moves {
-    did_meet = itinerary.is_at(move.place_id, move.day)
-    will_meet = move.new_day is some(day) and itinerary.is_at(move.place_id, day)
-    match (did_meet, will_meet) {
+    met_before = itinerary.is_at(move.place_id, move.day)
+    met_after = move.new_day is some(day) and itinerary.is_at(move.place_id, day)
+    match (met_before, met_after) {
       (true, false) => changes.lost.push(move.day)
       (false, true) => changes.gained.push(move.day)
       (true, true) => changes.shifted.push(move.day)
@@ -214,4 +328,143 @@ fn changes_for(group_id: Text, itinerary: Itinerary, moves: [Move]) -> VisitChan
   }
 
   changes
+}
+
+// ## The rules
+
+spec fn is_move_of(move: Move, slot: Slot) -> Bool {
+  (move.day, move.place_id) == (slot.stop.day, slot.stop.place_id)
+    and if slot.is_dropped {
+      move.new_day is none
+    } else {
+      move.new_day == slot.day and slot.day != move.day
+    }
+}
+
+spec fn did_meet(move: Move, itinerary: Itinerary) -> Bool {
+  meets(Stop { day: move.day, place_id: move.place_id }, itinerary)
+}
+
+spec fn will_meet(move: Move, itinerary: Itinerary) -> Bool {
+  move.new_day is some(day) and meets(Stop { day, place_id: move.place_id }, itinerary)
+}
+
+spec fn are_the_changes(changes: VisitChanges, moves: [Move], itinerary: Itinerary) -> Bool {
+  every day: Day {
+    changes.lost.has(day) == (any it in moves {
+      it.day == day and did_meet(it, itinerary) and not will_meet(it, itinerary)
+    })
+      and changes.gained.has(day) == (any it in moves {
+        it.day == day and not did_meet(it, itinerary) and will_meet(it, itinerary)
+      })
+      and changes.shifted.has(day) == (any it in moves {
+        it.day == day and did_meet(it, itinerary) and will_meet(it, itinerary)
+      })
+  }
+}
+
+// It has every group that a move touches, with just what the moves do to its visits.
+spec fn names_every_visit(outcome: Outcome, db: State) -> Bool {
+  (every changes in outcome.visits {
+    are_the_changes(changes, outcome.moves, db.itinerary_of(changes.group_id))
+  })
+    and every (id, _) in db.groups.entries() {
+      if is_touched(db.itinerary_of(id), outcome.moves) {
+        any changes in outcome.visits { changes.group_id == id }
+      }
+    }
+}
+
+spec fn is_touched(itinerary: Itinerary, moves: [Move]) -> Bool {
+  any move in moves { did_meet(move, itinerary) or will_meet(move, itinerary) }
+}
+
+// The late stop is just as late as was said. No stop is brought forward or put over 180 days ahead,
+// and no other fixed stop is touched without leave.
+spec fn are_as_asked(moves: [Move], wanted: Delay, db: State, today: Day) -> Bool {
+  (if wanted.cause is :late(late) {
+    any move in moves {
+      move.day == late.day and move.new_day is some(day) and day == late.day + late.days
+    }
+  })
+    and every move in moves {
+      is_free = db.stops.row(move.day)?.is_fixed == false
+      is_late = wanted.cause is :late(late) and late.day == move.day
+      if move.new_day is some(day) {
+        move.day < day <= today + 180 and (is_free or is_late or wanted.moves_fixed)
+      } else {
+        is_free
+      }
+    }
+}
+
+// Each is the move of a saved stop, to a day that no other stop will have.
+spec fn can_be_made(moves: [Move], db: State) -> Bool {
+  every move in moves {
+    db.stops.row(move.day)?.place_id == move.place_id
+      and if move.new_day is some(day) {
+        (db.stops.row(day) is none or moves.any(it => it.day == day))
+          and every other in moves { other.new_day != day or other.day == move.day }
+      }
+  }
+}
+
+// Each stop that's moved is on its new day, with its place and its note, and still fixed if it was.
+// Every stop that isn't moved or dropped is as it was, and there are no others.
+spec fn were_made(moves: [Move], before: State, after: State) -> Bool {
+  (every move in moves {
+    before.stops.row(move.day)?.place_id == move.place_id
+      and if move.new_day is some(day) {
+        is_same_stop(before.stops.row(move.day), after.stops.row(day))
+      }
+  })
+    and every day: Day {
+      if before.stops.row(day) is not none and not moves.any(it => it.day == day) {
+        identical(after.stops.row(day), before.stops.row(day))
+      } else {
+        after.stops.row(day) is none or moves.any(it => it.new_day == day)
+      }
+    }
+}
+
+spec fn is_same_stop(before: SavedStop?, after: SavedStop?) -> Bool {
+  before is some(was)
+    and after is some(now)
+    and (now.place_id, now.is_fixed, now.note) == (was.place_id, was.is_fixed, was.note)
+}
+
+spec fn has_saved_walk(cause: Cause, before: State, after: State) -> Bool {
+  :walk(change) = cause else return identical(after.walks, before.walks)
+  ends = walks.key_of(change.walk.from, change.walk.to)
+  after.walks.row(ends) == change.new_days and after.walks.differs_only_at(before.walks, ends)
+}
+
+// The visit is in the group's notice, and among those that its page says are called off.
+spec fn were_told(db: State, group_id: Text, visit: (Day, Text), today: Day) -> Bool {
+  db.notice_of(group_id) is some(notice)
+    and notice.called_off.has(visit)
+    and (db.called_off_for(group_id).has(visit) or today > visit.0 + 7)
+}
+
+spec fn were_all_told(db: State, changes: VisitChanges, moves: [Move], today: Day) -> Bool {
+  every move in moves {
+    if changes.lost.has(move.day) {
+      were_told(db, changes.group_id, (move.day, move.place_id), today)
+    }
+  }
+}
+
+// Nothing changes but what's told, and all that was told before still is.
+spec fn only_tells(before: State, after: State, today: Day) -> Bool {
+  identical(after, State { ..before, notices: after.notices, called_off: after.called_off })
+    and keeps_what_was_told(before, after, today)
+}
+
+spec fn keeps_what_was_told(before: State, after: State, today: Day) -> Bool {
+  every id: Text {
+    notices.keeps_notice(before.notice_of(id), after.notice_of(id), before.itinerary_of(id))
+      and every visit in before.called_off_for(id) {
+        after.called_off_for(id).has(visit) or today > visit.0 + 7
+      }
+  }
 }

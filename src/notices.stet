@@ -66,6 +66,8 @@ pub fn save_and_tell(edit db: State, user_id: Str, now: Moment, pass: Pass, chan
         or takes_back(place_id, notice.before, old db.itinerary_of(id), changed))
   }
 
+  claim db.notice_of(id)?.called_off == (old db.notice_of(id)?.called_off else [])
+
   current = pass.itinerary(db)
   earlier = pass.notice(db)
   before = earlier?.before else current
@@ -83,10 +85,24 @@ pub fn save_and_tell(edit db: State, user_id: Str, now: Moment, pass: Pass, chan
 
 // Adds the visits that a delay has taken to the group's notice, which keeps all that it had.
 pub fn tell_of_delay(edit db: State, user_id: Str, now: Moment, pass: Pass, lost: [(Day, Text)]) {
+  spec id = pass.group_id()
+  claim db.notice_of(id) is some(saved) and every visit in lost { saved.called_off.has(visit) }
+  claim keeps_notice(old db.notice_of(id), db.notice_of(id), db.itinerary_of(id))
+  claim identical(db, State { ..old db, notices: db.notices })
+  claim db.notices.differs_only_at(old db.notices, id)
+
   notice = pass.notice(db)
     else SavedNotice { before: pass.itinerary(db), lost: [], changed_by: user_id, changed_at: now }
   called_off = notice.called_off + lost.filter(visit => not notice.called_off.has(visit))
   pass.save_notice(edit db, SavedNotice { ..notice, called_off })
+}
+
+// A new notice begins with the group's dates as they are.
+pub spec fn keeps_notice(before: SavedNotice?, after: SavedNotice?, itinerary: Itinerary) -> Bool {
+  now = after else return before is none
+  was = before else return now.before == itinerary
+  now == SavedNotice { ..was, called_off: now.called_off }
+    and every visit in was.called_off { now.called_off.has(visit) }
 }
 
 fn places_taken_back(
@@ -211,6 +227,20 @@ spec fn shows_the_losses(notice: Notice, db: State, today: Day) -> Bool {
   }
 }
 
+// It shows just the visits that delays took, apart from those on a day when a stop meets the group.
+spec fn shows_what_was_called_off(notice: Notice, db: State) -> Bool {
+  every visit: (Day, Text) {
+    notice.called_off.has(Stop { day: visit.0, place_id: visit.1 })
+      == is_called_off(db, notice.group_id, visit)
+  }
+}
+
+spec fn is_called_off(db: State, group_id: Text, visit: (Day, Text)) -> Bool {
+  db.notice_of(group_id) is some(saved)
+    and saved.called_off.has(visit)
+    and not has_visit_on(visit.0, db.itinerary_of(group_id), db.route())
+}
+
 spec fn is_lost(db: State, group_id: Text, day: Day, today: Day) -> Bool {
   is_owed(db, group_id, day, today) and not has_visit_on(day, db.itinerary_of(group_id), db.route())
 }
@@ -234,6 +264,7 @@ export query list(librarian: Staff, now: Now, db: State) -> List<ListedNotice> {
   }
 
   claim succeeds and every listed in result { shows_the_losses(listed.notice, db, today_at(now)) }
+  claim succeeds and every listed in result { shows_what_was_called_off(listed.notice, db) }
   claim succeeds and every listed in result {
     db.notice_of(listed.notice.group_id)?.taken_back == listed.notice.taken_back
   }
@@ -279,6 +310,7 @@ fn day_to_make_up(notice: Notice, group: PlannedGroup) -> Day? {
 fn describe(db: State, pass: Pass, saved: SavedNotice, today: Day) -> Notice {
   claim result.group_id == pass.group_id() and result.taken_back == saved.taken_back
   claim if db.notice_of(pass.group_id()) == saved { shows_the_losses(result, db, today) }
+  claim if db.notice_of(pass.group_id()) == saved { shows_what_was_called_off(result, db) }
   claim if have_changed(saved.before, db.itinerary_of(pass.group_id())) {
     not result.changes.is_empty()
   }
@@ -301,6 +333,7 @@ spec fn has_news(db: State, group_id: Text, today: Day) -> Bool {
   have_changed(saved.before, db.itinerary_of(group_id))
     or not saved.taken_back.is_empty()
     or any day: Day { is_lost(db, group_id, day, today) }
+    or any visit: (Day, Text) { is_called_off(db, group_id, visit) }
 }
 
 // Whether a stay has been added, changed or removed.

@@ -157,7 +157,7 @@ spec fn have_same_stays(one: State, other: State, user: User) -> Bool {
   }
 }
 
-// The two parts of a contact's screen that come from walking a whole table.
+// The parts of a contact's screen that come from walking a whole table.
 proof fn lists_are_the_same(one: State, other: State, user: User, today: Day) {
   require look_the_same(one, other, user)
   claim identical(places.names_in(one), places.names_in(other))
@@ -165,6 +165,14 @@ proof fn lists_are_the_same(one: State, other: State, user: User, today: Day) {
     identical(
       sightings.of(one.itinerary_of(id), group.waiting_since, one.route(), today),
       sightings.of(other.itinerary_of(id), group.waiting_since, other.route(), today),
+    )
+  }
+
+  claim if one.contacts.row(user.id) is some(id) and one.groups.row(id) is some(group) {
+    met = sightings.of(one.itinerary_of(id), group.waiting_since, one.route(), today).visits
+    identical(
+      met.map(it => one.put_off_from(id, it.day)),
+      met.map(it => other.put_off_from(id, it.day)),
     )
   }
 

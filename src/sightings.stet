@@ -54,6 +54,13 @@ pub const days_called_off = 7
 
 // `lost` has the day and the place of each visit that a delay took, and `made` the group's visits.
 pub fn called_off(lost: [(Day, Text)], made: [Visit], today: Day) -> List<LostVisit> {
+  claim every visit: LostVisit {
+    result.has(visit)
+      == (lost.has((visit.day, visit.place_id))
+        and today <= visit.day + 7
+        and not made.any(it => it.day == visit.day))
+  }
+
   lost
     .filter(((day, _)) => day >= today - days_called_off and not made.any(it => it.day == day))
     .map(((day, place_id)) => LostVisit { day, place_id })

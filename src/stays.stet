@@ -14,9 +14,6 @@ import ./state { Note, State }
 pub data StayDetails { place_id: Text, first_day: Date, last_day: Date, note: Note = "" }
 pub data ListedStay { stay: Stay, details: StayDetails }
 
-// The visit on `day` was first due on `from`.
-pub data PutOff { day: Day, from: Day }
-
 // All that a contact is shown.
 pub data Movements {
   group_id: Text,
@@ -25,13 +22,25 @@ pub data Movements {
   stays: List<ListedStay>,
   library: Sightings,
   called_off: List<LostVisit>,
-  put_off: List<PutOff>,
+  put_off: List<Day?>,  // For each of the visits, the day that it was put off from.
   place_names: List<PlaceName>,
 }
 
 pub spec fn Movements.has_sightings_of(self, group_id: Text, db: State, today: Day) -> Bool {
   db.groups.row(group_id) is some(saved)
     and @library == sightings.of(db.itinerary_of(group_id), saved.waiting_since, db.route(), today)
+    and @tells_of_delays(group_id, db, today)
+    and @put_off == @library.visits.map(visit => db.put_off_from(group_id, visit.day))
+}
+
+// It has each called-off visit through the seventh day after, unless a stop meets them that day.
+spec fn Movements.tells_of_delays(self, group_id: Text, db: State, today: Day) -> Bool {
+  every visit: LostVisit {
+    @called_off.has(visit)
+      == (db.called_off_for(group_id).has((visit.day, visit.place_id))
+        and today <= visit.day + 7
+        and not @library.visits.any(it => it.day == visit.day))
+  }
 }
 
 spec fn has_saved(db: State, group_id: Text, details: StayDetails) -> Bool {
@@ -65,9 +74,7 @@ pub fn movements(db: State, pass: Pass, today: Day) -> Movements {
     today,
     stays: recent.map(stay => ListedStay { stay, details: StayDetails(stay) }),
     called_off: sightings.called_off(pass.called_off(db), library.visits, today),
-    put_off: library.visits.filter_map(visit => {
-      some(PutOff { day: visit.day, from: try pass.put_off_from(db, visit.day) })
-    }),
+    put_off: library.visits.map(visit => pass.put_off_from(db, visit.day)),
     library,
     place_names: places.names_in(db),
   }

@@ -41,8 +41,8 @@ pub view NextVisit(movements: Movements) {
 }
 
 fn put_off_mark(movements: Movements, visit: Visit) -> Text? {
-  put_off = try movements.put_off.first_where(it => it.day == visit.day)
-  "Put off from {day_and_month(put_off.from)}"
+  from = try movements.put_off[try movements.library.visits.find(visit)]
+  "Put off from {day_and_month(from)}"
 }
 
 table from_now(days_left: Int) -> Text {
