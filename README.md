@@ -3,7 +3,7 @@
 A route planner for a library that carries books by camel to herding families in northern Kenya.
 
 - **Contacts** enter where their own group expects to water, and see when the library will come.
-- **Librarians** record the places and the walking days between them, and plan the stops. One chart draws the route across every group's stays, and a list ranks who would wait longest for books. When a group's plans change, the plan says which visits are lost and suggests a stop to add or move.
+- **Librarians** record the places and the walking days between them, and plan the stops. One chart draws the route across every group's stays, and a list ranks who would wait longest for books. When a group's plans change, the plan says which visits are lost and suggests a stop to add or move. When a stop runs late or a walk grows longer, a delay puts the route back in one go. It shows what would change first, and then tells the groups that it touches.
 - **Admins** are librarians who also give out roles. Any admin can demote or disable another.
 
 A contact is told only of stops at their own group's places, within a week of its dates. The app can't tell whether those dates are true, so a contact who enters false dates can find other stops, and from those guess where other groups will be. The librarians hear of it, though: dates that are entered and then taken back leave a notice that names the place.
@@ -33,13 +33,17 @@ Open http://127.0.0.1:8081 and sign in. An empty library offers a sample season 
 | A wait begins in the last two years | No mutation sets "Waiting since" to a day after today, or more than 730 days before it | That the days between are accepted, that a group with an older day can still be renamed, and the words of a refusal |
 | A group's dates are kept as entered | A stay that's accepted is saved with the place, dates and note that were entered. Removing one leaves the rest | That a valid form is accepted, and an out-of-date one refused |
 | Contacts change only their own group's movements | For every mutation. Only a librarian changes places, walks, groups, stops, who speaks for a group, or someone else's name | Who may give out roles or change whose account, and that joining needs an invitation |
-| Contacts learn nothing of another group | A pass to read a group's movements goes only to its contacts and to librarians, and the compiler checks that no query reads them without one. Each reply or refusal that a contact gets from their account's name, their first screen, or reading, adding, changing or removing stays is the same whatever the other groups, their movements, the notices, the walks, the notes on groups and stops, and the stops away from their own stays may be | The same for signing in, passwords and the refusals of librarians' calls, and for any export that isn't yet listed in src/privacy.stet. That a place's note isn't shown |
+| Contacts learn nothing of another group | A pass to read a group's movements goes only to its contacts and to librarians, and the compiler checks that no query reads them without one. Each reply or refusal that a contact gets from their account's name, their first screen, or reading, adding, changing or removing stays is the same whatever the other groups, their movements, the notices, the walks, the notes on groups and stops, what delays have done to other groups, and the stops away from their own stays may be | The same for signing in, passwords and the refusals of librarians' calls, and for any export that isn't yet listed in src/privacy.stet. That a place's note isn't shown |
 | Contacts are told of just the stops near their own stays | They're told of every visit since 90 days ago, in order, and of every other stop to come that's at the place of one of their stays and within a week of it. They're told of no other stop. Their wait runs from the same day as on the plan | The days between their visits, as shown |
 | Librarians hear of each change | A contact's change always leaves a notice, which no contact can remove. The function that saves a change notes every stop to come that it loses, and keeps the earlier losses. A group is listed while its stays differ from when its notice began, or a noted loss is still to come with no visit on its day, and its notice has the days of just those losses. Clearing one notice leaves the others | The changes that a listed notice shows, the places of its lost stops, and that those aren't cleared unseen |
 | Dates that are taken back leave a trace | No mutation takes away a day that a group has gained since its notice began, unless the notice then names that place, or the group itself is removed. A notice keeps its places, and the dates that it began with, until a librarian clears it or removes the group. The function that saves a change names no other place. A notice that names any is listed with all of them, and is only cleared by a call that has them all | That the page names each once, in order of name, and sends back the ones that it showed. That notices go by themselves when they should |
 | A suggestion does no harm | By the saved rows, it meets its group on a free day after today, and allows for the walks to and from it, with none beginning before today. It moves no fixed stop, and every group that a moved stop met is still met, within three days of the old day. The search offers none within three days of the group's other visits | That camels who have already set out for a moved stop can get to its new place. That a suggestion is found, and that the first is the best, against a search of every place and day |
 | A suggestion says what it does to other groups | It lists just the groups whose visit it shifts, and its "Also meets" has just the other groups that gain a visit | The words and days that the page shows |
 | Accepting a suggestion saves just that | From either screen, it's only accepted if it still meets its group, allows for the walks, does no harm and lists each group that it shifts. Its stop is then saved, any that it moves is gone, and the rest of the plan is as it was | That one which still fits is accepted, and that the page sends the one that it showed |
+| A delay moves no more than it has to | Given the stops and the walks, the new days keep the stops in order and leave time for every leg, apart from one that ended before today and is unchanged. The late stop is just as late as was said. No other moves unless it couldn't be reached a day sooner, and none goes earlier or over 180 days ahead. Another fixed stop only moves with leave. A stop is only dropped if it can't reach the fixed stop that follows, and isn't fixed, the late one, or due by today | That it's given the right walks, that it's refused only when it should be (against a plain model), and the words of a refusal |
+| A delay saves what was shown | Each move that's confirmed is saved with its place, note and whether it's fixed, along with any change to the walk, and every other stop and walk is as it was. What's previewed and what's confirmed both list every visit that their moves lose, gain or shift, by the saved stays | That the page shows all that and sends it back, the waits and the order of the groups, that an unchanged delay is accepted, and that only a librarian gets a preview |
+| Nobody loses a visit to a delay untold | Each lost visit is saved in the group's notice, which keeps all that it had, and for the group's page. No mutation takes it out of a notice, short of clearing that or removing the group. The librarians' list has it, and so does the group's reply through the seventh day after, except while a stop meets the group on that day | What the pages draw. The day in "Put off from", and when that mark goes |
+| The lost days aren't free | No suggestion that's offered or accepted moves a stop that's saved as late or the one before it, or puts a stop between them | That a delay saves its late stop as late, and that only changing its day or place ends that |
 
 Three more rules are checked on every change, and aren't proved: a group is never at two places on one day; stops, walks and stays name places that exist; and a place that's in use isn't removed.
 
@@ -47,11 +51,11 @@ The proofs say nothing of a call that panics, and take the store's and the sign-
 
 ## The code
 
-- share/ has the rules as plain functions, for both sides: atlas (walks), route, itinerary and visits. Start there.
+- share/ has the rules as plain functions, for both sides: atlas (walks), route, itinerary, visits and delay. Start there.
 - src/ is the server. state.stet has the saved data and its rules, access.stet says who may see what, and suggesting.stet searches for stops. privacy.stet and src/proofs/ have only proofs, and proofs/found/ is written by `stet prove`.
 - site/ is the page, which starts in site/src/app.stet.
 
-The page uses Stet's look, data_table, zoomable, dialog, menus, toasts, tooltips and relative_time. It leaves out sortable, since a stop's day sets its order, and combobox, since a phone's own list suits a few dozen places. The stops, stays, places and walks are short lists with a button or two, and not tables. The chart and the map are drawn by hand, as Stet has no part for them.
+The page uses Stet's look, data_table, zoomable, dialog, menus, toasts, tooltips and relative_time. It leaves out sortable, since a stop's day sets its order, and combobox, since a phone's own list suits a few dozen places. The stops, stays, places and walks are short lists with a button or two, and a delay's preview is sentences, so none is a table. The chart and the map are drawn by hand, as Stet has no part for them.
 
 ## Putting it online
 Stet's pages are experimental, and `stet doc KNOWN.pages` lists their known bugs.
