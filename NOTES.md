@@ -1,14 +1,13 @@
 # Notes
 
 ## Open questions about the spec
-- A delay can take a group's visit and bring another stop to them on that same day, as when stops at Korr on the 3rd and 4th each slip a day and the group leaves on the 4th. The preview says that they lose the 4th, and their page says "Put off from 3 Mar". But a stop meets them on the 4th, so nothing is called off or listed in a notice, though they have one visit fewer. Should it be?
-- Has a delay for a longer or removed walk a late stop? For now it has none. So a fixed stop at the end of that walk keeps its day, and no suggestion is held back, since the walk itself accounts for the days.
+- Should a contact be given a called-off visit's new day when that stop is more than a week from their group's dates at the place? The ticket asks for the first stop there, but a contact is never told of such a stop, and that rule is kept. So if Dida's stop on 6 Mar is put off to 2 Apr, eight days after they last leave Kargi, a librarian reads "The library will be there on 2 Apr" and their contact reads no day. The librarian's page doesn't say that the two differ.
 
 ## Rules that must always hold
 Who may see and do what:
 - A **visitor** sees only the sign-in form. Nobody joins without an invitation.
 - A **contact** speaks for one group. They see and change only that group's movements, and learn nothing of any other group, not even its name. A contact who has no group sees no movements at all.
-- A contact is told only of stops at their own group's places, within a week of its dates there, since a stop gives away that some group is likely to be there. Of a delay they're told only the days and places that their own group's visits had.
+- A contact is told only of stops at their own group's places, within a week of its dates there, since a stop gives away that some group is likely to be there. Of a delay they're told only the days and places that their own group's visits had. The day on a called-off line is always that of a stop that they're told of anyway.
 - A **librarian** sees every group, and may enter movements for one, as when its contact phones. Only a librarian changes the places, the walks, the groups, who speaks for each, and the stops. Only a librarian can preview or make a delay.
 - An **admin** is a librarian who also gives out roles.
 - A librarian changes only contacts' accounts, and an admin anyone's but their own. That includes which group they speak for.
@@ -26,6 +25,7 @@ The plan:
 - A suggestion that shifts a visit says so before it's accepted, naming each such group with the old day and the new. A move that has come to shift a visit that it didn't name is refused too, however small the shift.
 - A delay saves exactly what was shown, or nothing. It leaves time for every walk, and moves no stop earlier, or further than needed.
 - No delay takes a visit from a group without telling both the librarians and that group's contacts.
+- A visit that's called off is said to be, whether or not its line can give a day. Any day that it gives is today or later, and the plan has a stop at that place on it.
 - No suggestion is offered or accepted that moves a late stop or the one before it, or puts a stop between them.
 - "Waiting since" is never set to a day more than 730 days ago.
 - A place isn't removed while a stop, a walk or a group's movements name it.
@@ -53,13 +53,14 @@ The plan:
 - An admin can load a sample into an empty library, and remove it while it has no other places or groups.
 
 Delays:
-- A stop from seven days ago onward can be 1 to 30 days late. Lengthening or removing a walk offers a delay where it would leave too few days, and both are saved together.
+- A stop from seven days ago onward can be 1 to 30 days late. Lengthening or removing a walk offers a delay where it would leave too few days, and both are saved together. A walk's delay has no late stop, so a fixed stop at the end of that walk keeps its day, and no suggestion is held back.
 - Stops keep their order, places and notes, and stay fixed if they were. Each later stop is put off only as far as its walk needs. A leg that ended before today is left alone unless one of its stops moves.
 - A fixed stop keeps its day, unless it's the late one or the librarian chooses "Move fixed stops too". To reach it, the stops just before it are dropped, last first, and no more than needed. If that would drop the late stop, a fixed one, or one whose day after the delay would be today or earlier, the delay is refused, naming the fixed stop.
 - A delay is also refused if a stop that it keeps would be over 180 days ahead, if the late stop's new day is still too soon for the walk to it, or if no recorded walk leads to a stop. Such a stop isn't dropped.
 - The preview has each moved stop's old and new day, and each dropped one. Going stop by stop, it names every group that loses a visit, gains one or has one shifted by any number of days, with its longest wait before and after. Those that lose come first, and then they go by name.
 - Confirming is refused if those stops or visits have come to differ, or someone has changed the walk that the delay is for. A change to a name, a note or a wait doesn't stop it.
 - Each visit that a delay loses goes in its group's notice, unfolded, as our delay, and the notice keeps all that it had. It's listed, even once its day has passed, until the notice is cleared, but not while a stop meets the group on that day. The suggestions aim at the earliest loss that no visit has followed yet.
-- A group's page says that a lost visit is called off, through the seventh day after its day, but not while a stop meets them on that day. Clearing the notice or changing their dates doesn't remove that.
+- A group's page says that a lost visit is called off, through the seventh day after its day, but not while a stop meets them on that day, even one that the same delay moved there. Clearing the notice or changing their dates doesn't remove that.
+- Each called-off line adds "The library will be there on", with the day of the first stop at that place that's after the lost day and not before today. It goes by the plan as it is now, whether or not that stop is the one that was put off, or meets the group. For a contact it passes over the stops that they aren't told of, so they may read a later day than a librarian does, or none. With no day, the line ends at "is called off."
 - A group's page marks a visit "Put off from" the first day on which a delay found that stop meeting them, even if it missed them in between. Changing the stop's day or place, by hand or by a suggestion, removes the mark.
 - A stop stays late, through further delays too, until its day or place is changed by hand. "The one before it" is whichever stop is before it now. If there's none, no stop is suggested before the late one. The plan doesn't show the lost days as spare, or as having room for a stop, though one can still be put there by hand.
