@@ -63,7 +63,7 @@ pub fn change_stop(it: Library, was: StopDetails, now: StopDetails) {
   _ = it.librarian.send(Server.stops.update(was.day.day_number(), Edit.of(was, now)))
 }
 
-fn fix_maikona(it: Library) {
+pub fn fix_maikona(it: Library) {
   change_stop(it, stopping(it.maikona, 12), StopDetails {
     ..stopping(it.maikona, 12),
     is_fixed: true,

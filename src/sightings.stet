@@ -47,24 +47,45 @@ pub fn of(itinerary: Itinerary, waiting_since: Day, stops: [Stop], today: Day) -
   }
 }
 
-pub data LostVisit { day: Day, place_id: Text }
+// The day and the place of each stop that the group is told of.
+pub fn Sightings.stops(self) -> List<(Day, Text)> {
+  @visits.map(it => (it.day, it.place_id)) + @near_misses.map(it => (it.day, it.place_id))
+}
+
+// `next_stop` is the day on which the library will be at that place, if there's one to give.
+pub data LostVisit { day: Day, place_id: Text, next_stop: Day? }
 
 // A group is told that a visit is called off until this many days after it was due.
 pub const days_called_off = 7
 
 // `lost` has the day and the place of each visit that a delay took, and `made` the group's visits.
-pub fn called_off(lost: [(Day, Text)], made: [Visit], today: Day) -> List<LostVisit> {
-  claim every visit: LostVisit {
-    result.has(visit)
-      == (lost.has((visit.day, visit.place_id))
-        and today <= visit.day + 7
-        and not made.any(it => it.day == visit.day))
+// `known` has the day and the place of each stop that the reader may be told of.
+pub fn called_off(
+  lost: [(Day, Text)],
+  made: [Visit],
+  known: [(Day, Text)],
+  today: Day,
+) -> List<LostVisit> {
+  claim every day: Day, place_id: Text {
+    result.any(it => it.day == day and it.place_id == place_id)
+      == (lost.has((day, place_id)) and today <= day + 7 and not made.any(it => it.day == day))
   }
 
   lost
     .filter(((day, _)) => day >= today - days_called_off and not made.any(it => it.day == day))
-    .map(((day, place_id)) => LostVisit { day, place_id })
+    .map(((day, place_id)) => LostVisit {
+      day,
+      place_id,
+      next_stop: first_stop_at(place_id, known, day, today),
+    })
     .sorted_by(visit => visit.day)
+}
+
+fn first_stop_at(place_id: Text, known: [(Day, Text)], lost_day: Day, today: Day) -> Day? {
+  known
+    .filter(((day, place)) => place == place_id and day > lost_day and day >= today)
+    .map(((day, _)) => day)
+    .min()
 }
 
 pub spec fn is_near_a_stay(day: Day, place_id: Text, itinerary: Itinerary) -> Bool {

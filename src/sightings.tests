@@ -3,9 +3,13 @@ import test_tabs { css }
 import server/scenarios { TestClient, becomes_true, kill, start, wait }
 import ../share/days { march }
 import ./account { signed_in }
-import ./delays { change_stop, clear_notices, make_delay, march_library, running_late }
+import ./delays {
+  change_stop, clear_notices, end_didas_first_stay, fix_maikona, make_delay, march_library,
+  running_late,
+}
 import ./groups { add_group }
 import ./main { play }
+import ./people { invited }
 import ./plan { busy_library, plan_for }
 import ./stays { small_library, staying }
 import ./stops { StopDetails, add_stops, remove_stop, stop_days, stopping }
@@ -93,7 +97,12 @@ fn called_off_lines(client: TestClient, address: Str = "/") -> List<Text> {
   client.open_tab(address).texts(css(".next-visit .called-off"))
 }
 
-test "a group's page says that a visit is called off, through the seventh day after"
+// Dida's line for the visit that it loses when Korr is late.
+fn kargi_line(new_day: Str) -> Text {
+  "The visit at Kargi on 6 Mar is called off. The library will be there on {new_day}."
+}
+
+test "a group's page says that a visit is called off, and when we'll come, through the seventh day after"
     with scenarios, test_tabs {
   play(() => {
     it = march_library()
@@ -101,12 +110,12 @@ test "a group's page says that a visit is called off, through the seventh day af
     clear_notices(it)
     kill()
     start([])
-    today = each(1, 13, 14)
+    today = each(1, 9, 10, 13, 14)
     wait(24h * (today - 1))
-    expected: List<Text> = if today == 14 {
-      []
-    } else {
-      ["The visit at Kargi on 6 Mar is called off"]
+    expected: List<Text> = match today {
+      1 | 9 => ["The visit at Kargi on 6 Mar is called off. The library will be there on 9 Mar."]
+      10 | 13 => [kargi_line("17 Mar")]
+      else => []
     }
 
     expect called_off_lines(signed_in("bo")) == expected
@@ -122,8 +131,8 @@ test "each lost visit is called off, unless a stop meets the group on its day"
     make_delay(it, running_late(it.kargi, 17, 9))
     make_delay(it, running_late(it.kargi, 6, 2))
     both: List<Text> = [
-      "The visit at Kargi on 6 Mar is called off",
-      "The visit at Kargi on 17 Mar is called off",
+      kargi_line("8 Mar"),
+      "The visit at Kargi on 17 Mar is called off. The library will be there on 26 Mar.",
     ]
     expect called_off_lines(it.bo) == both
     add_stops(it.librarian, [stopping(it.kargi, 17)])
@@ -131,6 +140,66 @@ test "each lost visit is called off, unless a stop meets the group on its day"
     make_delay(it, running_late(it.kargi, 17, 9))
     expect called_off_lines(it.bo) == both
     expect it.librarian.send(Server.notices.list())[0].notice.called_off.size == 2
+  })
+}
+
+test "a called-off line follows a further delay" with scenarios, test_tabs {
+  play(() => {
+    it = march_library()
+    make_delay(it, running_late(it.korr, 3, 3))
+    tab = it.bo.open_tab("/")
+    make_delay(it, running_late(it.korr, 6, 1))
+    expect becomes_true(15s, () => tab.texts(css(".called-off")) == [kargi_line("10 Mar")])
+  })
+}
+
+test "a called-off line keeps its day once the group stays on for it" with scenarios, test_tabs {
+  play(() => {
+    it = march_library()
+    make_delay(it, running_late(it.korr, 3, 3))
+    expect it.bo.open_tab("/").texts(css(".near-miss")) == [
+      "The library will be at Kargi on Tue 9 Mar, which is just outside the group's dates there.",
+    ]
+
+    end_didas_first_stay(it, 9)
+    expect it.bo.open_tab("/").texts(css(".next-visit :is(h2, .put-off, .called-off)"))
+      == ["Tuesday 9 March, at Kargi", "Put off from 6 Mar", kargi_line("9 Mar")]
+  })
+}
+
+test "a dropped stop's line gives the next stop at its place" with scenarios, test_tabs {
+  play(() => {
+    it = march_library()
+    fix_maikona(it)
+    make_delay(it, running_late(it.korr, 3, 3))
+    expect called_off_lines(it.bo) == [kargi_line("17 Mar")]
+  })
+}
+
+test "a past visit's line can give today" with scenarios, test_tabs {
+  play(() => {
+    it = march_library()
+    boru = plan_for(it.librarian).groups.first_where(group => group.name == "Boru")?.id else never
+    make_delay(it, running_late(it.kargi, -1, 2))
+    expect called_off_lines(invited("cy", group_id: boru).0)
+      == ["The visit at Kargi on 27 Feb is called off. The library will be there on 1 Mar."]
+  })
+}
+
+test "a called-off line has no day while the plan has no later stop at its place"
+    with scenarios, test_tabs {
+  play(() => {
+    it = march_library()
+    make_delay(it, running_late(it.korr, 3, 7))
+    line = "The visit at Korr on 3 Mar is called off."
+    expect called_off_lines(it.ann) == ["{line} The library will be there on 10 Mar."]
+    expect called_off_lines(it.bo) == [kargi_line("13 Mar")]
+    remove_stop(it.librarian, 10)
+    expect called_off_lines(it.ann) == [line]
+    add_stops(it.librarian, [stopping(it.korr, 2)])
+    expect called_off_lines(it.ann) == [line]
+    add_stops(it.librarian, [stopping(it.korr, 8)])
+    expect called_off_lines(it.ann) == ["{line} The library will be there on 8 Mar."]
   })
 }
 
@@ -154,7 +223,8 @@ test "a visit that's put off twice keeps its first day, and one that's then lost
     expect it.ann.open_tab("/").texts(css(".next-visit :is(h2, .put-off)"))
       == ["Friday 5 March, at Korr", "Put off from 3 Mar"]
     expect marked_visits(it.bo) == ["17 Mar"]
-    expect called_off_lines(it.bo) == ["The visit at Kargi on 7 Mar is called off"]
+    expect called_off_lines(it.bo)
+      == ["The visit at Kargi on 7 Mar is called off. The library will be there on 8 Mar."]
   })
 }
 

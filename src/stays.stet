@@ -35,11 +35,11 @@ pub spec fn Movements.has_sightings_of(self, group_id: Text, db: State, today: D
 
 // It has each called-off visit through the seventh day after, unless a stop meets them that day.
 spec fn Movements.tells_of_delays(self, group_id: Text, db: State, today: Day) -> Bool {
-  every visit: LostVisit {
-    @called_off.has(visit)
-      == (db.called_off_for(group_id).has((visit.day, visit.place_id))
-        and today <= visit.day + 7
-        and not @library.visits.any(it => it.day == visit.day))
+  every day: Day, place_id: Text {
+    @called_off.any(it => it.day == day and it.place_id == place_id)
+      == (db.called_off_for(group_id).has((day, place_id))
+        and today <= day + 7
+        and not @library.visits.any(it => it.day == day))
   }
 }
 
@@ -73,7 +73,7 @@ pub fn movements(db: State, pass: Pass, today: Day) -> Movements {
     group_name: group.name,
     today,
     stays: recent.map(stay => ListedStay { stay, details: StayDetails(stay) }),
-    called_off: sightings.called_off(pass.called_off(db), library.visits, today),
+    called_off: sightings.called_off(pass.called_off(db), library.visits, library.stops(), today),
     put_off: library.visits.map(visit => pass.put_off_from(db, visit.day)),
     library,
     place_names: places.names_in(db),

@@ -27,7 +27,8 @@ pub view NextVisit(movements: Movements) {
       }
       for lost in movements.called_off key lost {
         <p class="called-off">
-          "The visit at {name_or_removed(movements.place_names, lost.place_id)} on {day_and_month(lost.day)} is called off"
+          "The visit at {name_or_removed(movements.place_names, lost.place_id)} on {day_and_month(lost.day)} is called off."
+          if lost.next_stop is some(day) { " The library will be there on {day_and_month(day)}." }
         </p>
       }
       if @waited > 0 {
