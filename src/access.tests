@@ -5,7 +5,7 @@ import server/two_worlds
 import ../share/atlas { Walk }
 import ../share/days { march }
 import ./account { joined, signed_in }
-import ./delays { Delay, Outcome, WalkChange, running_late }
+import ./delays { Delay, Outcome, WalkChange, make_delay, running_late }
 import ./groups { GroupDetails, add_group }
 import ./main { play }
 import ./notices { Notice }
@@ -30,7 +30,7 @@ test "each route keeps users apart" with scenarios {
 
 // The test above lets a `:shared` route send anything. This one plays a scene twice, changing only
 // a secret, and fails if any route then sends an outsider something different. So do the next
-// three.
+// five.
 test "only staff can tell what a member's email address is" with scenarios {
   set_time_limit(5m)
   two_worlds.run(play, worlds => {
@@ -93,6 +93,23 @@ test "a contact can't tell what a delay did to another group's visit" with scena
     shown = it.librarian.send(Server.delays.preview(running_late(it.kargi, 6, 6)))
     _ = worlds.secretly(owner: it.librarian, outsiders: [it.bo], () => {
       it.librarian.post_call(Server.delays.confirm(Seen.of(shown.outcome)))
+    })
+
+    try_librarians_calls(it.bo, it.galgallo, Walk { from: it.korr, to: it.kargi, days: 2 })
+  })
+}
+
+test "a called-off line doesn't give away a stop that's far from the group's dates" with scenarios {
+  set_time_limit(5m)
+  entering_dates: [Str] = ["POST /_calls/stays/add", "POST /_calls/stays/update"]
+  two_worlds.run(play, except: entering_dates, worlds => {
+    it = small_library()
+    it.bo.send(Server.stays.add(it.dida, staying(it.korr, 1, 3)))
+    it.bo.send(Server.stays.add(it.dida, staying(it.korr, 30, 35)))
+    add_stops(it.librarian, [stopping(it.korr, 2)])
+    make_delay(it, running_late(it.korr, 2, 28))
+    _ = worlds.secretly(owner: it.librarian, outsiders: [it.bo], () => {
+      it.librarian.post_call(Server.stops.add(stopping(it.korr, 11)))
     })
 
     try_librarians_calls(it.bo, it.galgallo, Walk { from: it.korr, to: it.kargi, days: 2 })

@@ -16,5 +16,5 @@ export query screen(user: User, now: Now, db: State) -> Home {
 
   if access.is_librarian(user) { return :whole_plan }
   group_id = db.contacts.get(user.id) else return :no_group
-  :own_group(stays.movements(db, access.pass(db, user, group_id), today_at(now)))
+  :own_group(stays.movements(db, user, access.pass(db, user, group_id), today_at(now)))
 }

@@ -11,7 +11,7 @@ import ./groups { add_group }
 import ./main { play }
 import ./people { invited }
 import ./plan { busy_library, plan_for }
-import ./stays { small_library, staying }
+import ./stays { small_library, stays_of, staying }
 import ./stops { StopDetails, add_stops, remove_stop, stop_days, stopping }
 import ./notices
 import ./suggestions
@@ -200,6 +200,40 @@ test "a called-off line has no day while the plan has no later stop at its place
     expect called_off_lines(it.ann) == [line]
     add_stops(it.librarian, [stopping(it.korr, 8)])
     expect called_off_lines(it.ann) == ["{line} The library will be there on 8 Mar."]
+  })
+}
+
+test "only a librarian is given a day that's over a week from the group's dates"
+    with scenarios, test_tabs {
+  play(() => {
+    it = march_library()
+    page = "/groups/{it.dida}"
+    line = "The visit at Kargi on 17 Mar is called off."
+    make_delay(it, running_late(it.kargi, 17, 15))
+    expect called_off_lines(it.bo) == ["{line} The library will be there on 1 Apr."]
+    make_delay(it, running_late(it.kargi, 32, 1))
+    expect called_off_lines(it.bo) == [line]
+    expect called_off_lines(it.librarian, page) == ["{line} The library will be there on 2 Apr."]
+
+    // If the hidden stop kept this one from the line, the contact could tell that it's there.
+    it.bo.send(Server.stays.add(it.dida, staying(it.kargi, 50, 55)))
+    add_stops(it.librarian, [stopping(it.kargi, 43)])
+    expect called_off_lines(it.bo) == ["{line} The library will be there on 12 Apr."]
+    expect called_off_lines(it.librarian, page) == ["{line} The library will be there on 2 Apr."]
+  })
+}
+
+test "a contact who takes back their dates at a place still reads that its visit is called off"
+    with scenarios, test_tabs {
+  play(() => {
+    it = march_library()
+    make_delay(it, running_late(it.korr, 3, 3))
+    for listed in stays_of(it.bo, it.dida) {
+      it.bo.send(Server.stays.remove(it.dida, Seen.of(listed.stay)))
+    }
+
+    expect called_off_lines(it.bo) == ["The visit at Kargi on 6 Mar is called off."]
+    expect called_off_lines(it.librarian, "/groups/{it.dida}") == [kargi_line("9 Mar")]
   })
 }
 

@@ -14,7 +14,7 @@ import ./state { Note, State }
 pub data StayDetails { place_id: Text, first_day: Date, last_day: Date, note: Note = "" }
 pub data ListedStay { stay: Stay, details: StayDetails }
 
-// All that a contact is shown.
+// All that a contact is shown. A librarian's differs only in the days on the called-off lines.
 pub data Movements {
   group_id: Text,
   group_name: Text,
@@ -59,21 +59,28 @@ fn StayDetails.new(stay: Stay) -> StayDetails {
 export query of_group(user: User, now: Now, db: State, group_id: Text) -> Movements {
   claim if succeeds { result.has_sightings_of(group_id, db, today_at(now)) }
 
-  movements(db, access.pass(db, user, group_id), today_at(now))
+  movements(db, user, access.pass(db, user, group_id), today_at(now))
 }
 
-pub fn movements(db: State, pass: Pass, today: Day) -> Movements {
+pub fn movements(db: State, user: User, pass: Pass, today: Day) -> Movements {
   claim if succeeds { result.has_sightings_of(pass.group_id(), db, today) }
 
   (group, whole_itinerary) = (pass.group(db), pass.itinerary(db))
   recent = whole_itinerary.since(today - days_back).stays
-  library = sightings.of(whole_itinerary, group.waiting_since, db.route(), today)
+  stops = db.route()
+  library = sightings.of(whole_itinerary, group.waiting_since, stops, today)
+  known_stops = if access.is_librarian(user) {
+    stops.map(stop => (stop.day, stop.place_id))
+  } else {
+    library.stops()
+  }
+
   Movements {
     group_id: pass.group_id(),
     group_name: group.name,
     today,
     stays: recent.map(stay => ListedStay { stay, details: StayDetails(stay) }),
-    called_off: sightings.called_off(pass.called_off(db), library.visits, library.stops(), today),
+    called_off: sightings.called_off(pass.called_off(db), library.visits, known_stops, today),
     put_off: library.visits.map(visit => pass.put_off_from(db, visit.day)),
     library,
     place_names: places.names_in(db),
