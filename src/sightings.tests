@@ -143,6 +143,21 @@ test "each lost visit is called off, unless a stop meets the group on its day"
   })
 }
 
+test "a called-off line fits on a phone, clear of the camel" with scenarios, test_tabs {
+  set_time_limit(2m)
+  play(() => {
+    it = march_library()
+    make_delay(it, running_late(it.korr, 3, 3))
+    for tab in [it.bo.open_tab("/"), it.librarian.open_tab("/groups/{it.dida}")] {
+      tab.resize(320, 700)
+      (line, camel) =
+        (tab.bounding_box(css(".called-off")), tab.bounding_box(css(".next-visit .camel")))
+      expect line.x >= 0.0 and line.x + line.width <= camel.x and camel.x + camel.width <= 320.0
+      expect not tab.overflows_horizontally(css(".called-off"))
+    }
+  })
+}
+
 test "a called-off line follows a further delay" with scenarios, test_tabs {
   play(() => {
     it = march_library()
