@@ -71,6 +71,10 @@ pub fn called_off(
       == (lost.has((day, place_id)) and today <= day + 7 and not made.any(it => it.day == day))
   }
 
+  claim every visit in result {
+    visit.next_stop == first_stop_at(visit.place_id, known, visit.day, today)
+  }
+
   lost
     .filter(((day, _)) => day >= today - days_called_off and not made.any(it => it.day == day))
     .map(((day, place_id)) => LostVisit {
@@ -82,6 +86,16 @@ pub fn called_off(
 }
 
 fn first_stop_at(place_id: Text, known: [(Day, Text)], lost_day: Day, today: Day) -> Day? {
+  claim if result is some(day) {
+    known.has((day, place_id)) and day > lost_day and day >= today
+  }
+
+  claim every day: Day {
+    if known.has((day, place_id)) and day > lost_day and day >= today {
+      result is some(first) and first <= day
+    }
+  }
+
   known
     .filter(((day, place)) => place == place_id and day > lost_day and day >= today)
     .map(((day, _)) => day)

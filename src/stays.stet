@@ -8,6 +8,7 @@ import ./access { Pass }
 import ./dates
 import ./notices
 import ./places { PlaceName }
+import ./roles { Role }
 import ./sightings { LostVisit, Sightings }
 import ./state { Note, State }
 
@@ -43,6 +44,39 @@ spec fn Movements.tells_of_delays(self, group_id: Text, db: State, today: Day) -
   }
 }
 
+// Each called-off line has the first day that it may give, and has none only if there's none.
+pub spec fn Movements.gives_next_stops(
+  self,
+  group_id: Text,
+  db: State,
+  user: User,
+  today: Day,
+) -> Bool {
+  every lost in @called_off {
+    (if lost.next_stop is some(day) { may_give(day, lost, group_id, db, user, today) })
+      and every day: Day {
+        if may_give(day, lost, group_id, db, user, today) {
+          lost.next_stop is some(given) and given <= day
+        }
+      }
+  }
+}
+
+spec fn may_give(
+  day: Day,
+  lost: LostVisit,
+  group_id: Text,
+  db: State,
+  user: User,
+  today: Day,
+) -> Bool {
+  day > lost.day
+    and day >= today
+    and db.stops.row(day)?.place_id == lost.place_id
+    and (user.role >= Role.librarian.rank()
+      or sightings.is_near_a_stay(day, lost.place_id, db.itinerary_of(group_id)))
+}
+
 spec fn has_saved(db: State, group_id: Text, details: StayDetails) -> Bool {
   any stay in db.itinerary_of(group_id).stays {
     (stay.place_id, stay.note) == (details.place_id, details.note)
@@ -58,12 +92,23 @@ fn StayDetails.new(stay: Stay) -> StayDetails {
 
 export query of_group(user: User, now: Now, db: State, group_id: Text) -> Movements {
   claim if succeeds { result.has_sightings_of(group_id, db, today_at(now)) }
+  claim if succeeds { result.gives_next_stops(group_id, db, user, today_at(now)) }
+
+  // No family is told to wait for a day that's gone, or for a stop that isn't in the plan.
+  claim if succeeds {
+    every lost in result.called_off {
+      if lost.next_stop is some(day) {
+        day >= today_at(now) and db.stops.row(day)?.place_id == lost.place_id
+      }
+    }
+  }
 
   movements(db, user, access.pass(db, user, group_id), today_at(now))
 }
 
 pub fn movements(db: State, user: User, pass: Pass, today: Day) -> Movements {
   claim if succeeds { result.has_sightings_of(pass.group_id(), db, today) }
+  claim if succeeds { result.gives_next_stops(pass.group_id(), db, user, today) }
 
   (group, whole_itinerary) = (pass.group(db), pass.itinerary(db))
   recent = whole_itinerary.since(today - days_back).stays
@@ -73,6 +118,15 @@ pub fn movements(db: State, user: User, pass: Pass, today: Day) -> Movements {
     stops.map(stop => (stop.day, stop.place_id))
   } else {
     library.stops()
+  }
+
+  prove every day: Day, place_id: Text {
+    if day >= today {
+      known_stops.has((day, place_id))
+        == (db.stops.row(day)?.place_id == place_id
+          and (access.is_librarian(user)
+            or sightings.is_near_a_stay(day, place_id, whole_itinerary)))
+    }
   }
 
   Movements {
