@@ -2,11 +2,11 @@
 
 A route planner for a library that carries books by camel to herding families in northern Kenya.
 
-- **Contacts** enter where their own group expects to water, and see when the library will come.
+- **Contacts** enter where their own group expects to water, and see when the library will come. If a visit is called off, they read when it will be at that place instead.
 - **Librarians** record the places and the walking days between them, and plan the stops. One chart draws the route across every group's stays, and a list ranks who would wait longest for books. When a group's plans change, the plan says which visits are lost and suggests a stop to add or move. When a stop runs late or a walk grows longer, a delay puts the route back in one go. It shows what would change first, and then tells the groups that it touches.
 - **Admins** are librarians who also give out roles. Any admin can demote or disable another.
 
-A contact is told only of stops at their own group's places, within a week of its dates. The app can't tell whether those dates are true, so a contact who enters false dates can find other stops, and from those guess where other groups will be. The librarians hear of it, though: dates that are entered and then taken back leave a notice that names the place.
+A contact is told only of stops at their own group's places, within a week of its dates. That goes for a called-off visit's new day too, so a librarian may read a day there that the contact doesn't. The app can't tell whether those dates are true, so a contact who enters false dates can find other stops, and from those guess where other groups will be. The librarians hear of it, though: dates that are entered and then taken back leave a notice that names the place.
 
 The app goes by the plan, and doesn't record where the camels are. So a stop that's entered by hand is accepted even if they'd have had to set out already. And after the stop that they're heading for is moved or removed, a suggestion may ask for a walk that they can't make.
 
@@ -43,6 +43,7 @@ Open http://127.0.0.1:8081 and sign in. An empty library offers a sample season 
 | A delay moves no more than it has to | Given the stops and the walks, the new days keep the stops in order and leave time for every leg, apart from one that ended before today and is unchanged. The late stop is just as late as was said. No other moves unless it couldn't be reached a day sooner, and none goes earlier or over 180 days ahead. Another fixed stop only moves with leave. A stop is only dropped if it can't reach the fixed stop that follows, and isn't fixed, the late one, or due by today | That it's given the right walks, that it's refused only when it should be (against a plain model), and the words of a refusal |
 | A delay saves what was shown | Each move that's confirmed is saved with its place, note and whether it's fixed, along with any change to the walk, and every other stop and walk is as it was. What's previewed and what's confirmed both list every visit that their moves lose, gain or shift, by the saved stays | That the page shows all that and sends it back, the waits and the order of the groups, that an unchanged delay is accepted, and that only a librarian gets a preview |
 | Nobody loses a visit to a delay untold | Each lost visit is saved in the group's notice, which keeps all that it had, and for the group's page. No mutation takes it out of a notice, short of clearing that or removing the group. The librarians' list has it, and so does the group's reply through the seventh day after, except while a stop meets the group on that day | What the pages draw. The day in "Put off from", and when that mark goes |
+| A called-off visit says when the library will be there | Any day in the group's reply for a called-off visit is today or later, and the plan has a stop at that place on it. It's the first such day after the lost one, and there's none only if the plan has none. For a contact, only the stops within a week of their dates there count. Which visits are called off doesn't depend on there being a day | The words that the page shows, and that they fit on a phone |
 | The lost days aren't free | No suggestion that's offered or accepted moves a stop that's saved as late or the one before it, or puts a stop between them | That a delay saves its late stop as late, and that only changing its day or place ends that |
 
 Three more rules are checked on every change, and aren't proved: a group is never at two places on one day; stops, walks and stays name places that exist; and a place that's in use isn't removed.
