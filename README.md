@@ -24,26 +24,29 @@ Open http://127.0.0.1:8081 and sign in. An empty library offers a sample season 
 
 ## What's proved and what's tested
 
+The proofs cover what the server saves and what it replies. For every rule, what the page shows and sends back is only tested, and so are the words of a refusal.
+
 | Rule | Proved | Only tested |
 |-|-|-|
-| Stops allow for the walk | No mutation saves stops or walks that leave too few days for a chain of recorded walks. That leaves out a leg that ended before today, unless one of its stops is new. Today is the day in Kenya | The words of a refusal |
-| A possible stop is accepted | The search for a way always ends, and finds the quickest chain of walks if there's any. A new stop is saved as entered, unless its date is out of range, its place is gone, its day is taken, or some leg would be too short for every chain of walks. The function that saves a changed stop does the same | That a change from an up-to-date form reaches that function, that a harmless removal or walk is accepted, and that a stop is only removed if it meets the groups that were shown |
-| A visit needs the same place and day | A group's visits are just the stops that have the place of one of its stays, and a day within it. The plan has every stay that one of its listed stops meets | |
-| The plan shows who would wait longest | Every group is listed once, with exactly the waits that the saved stays and stops give it, so none passes over a visit or counts one that isn't there. Nobody is listed below a group whose longest wait is shorter, where 24+ days is longer than 24 | All that the page draws |
-| A wait begins in the last two years | No mutation sets "Waiting since" to a day after today, or more than 730 days before it | That the days between are accepted, that a group with an older day can still be renamed, and the words of a refusal |
-| A group's dates are kept as entered | A stay that's accepted is saved with the place, dates and note that were entered. Removing one leaves the rest | That a valid form is accepted, and an out-of-date one refused |
-| Contacts change only their own group's movements | For every mutation. Only a librarian changes places, walks, groups, stops, who speaks for a group, or someone else's name | Who may give out roles or change whose account, and that joining needs an invitation |
-| Contacts learn nothing of another group | A pass to read a group's movements goes only to its contacts and to librarians, and the compiler checks that no query reads them without one. Each reply or refusal that a contact gets from their account's name, their first screen, or reading, adding, changing or removing stays is the same whatever the other groups, their movements, the notices, the walks, the notes on groups and stops, what delays have done to other groups, and the stops away from their own stays may be | The same for signing in, passwords and the refusals of librarians' calls, and for any export that isn't yet listed in src/privacy.stet. That a place's note isn't shown |
+| Stops allow for the walk | No change is saved that leaves too few days for a leg, which is the journey from one stop to the next. A leg that ended before today isn't checked, unless one of its stops is new. Today is the day in Kenya | |
+| A possible stop is accepted | The search for a way always ends, and finds the quickest chain of walks if there's any. A new stop is saved as entered, unless its date is out of range, its place is gone, its day is taken, or some leg would be too short for every chain of walks. So is a changed stop, once its form is taken to be up to date | Whether a form is up to date. After a delay, an open form can change the wrong stop (bug 2 in REVIEWS.md). That a harmless removal or walk is accepted, and that a stop is only removed if it meets the groups that were shown |
+| A visit needs the same place and day | A group's visits are just the stops that have the place of one of its stays, and a day within it. Each stop on the plan meets just the groups that the saved stays put there | |
+| The plan shows who would wait longest | Every group is listed once, with exactly the waits that the saved stays and stops give it, so none passes over a visit or counts one that isn't there. Nobody is listed below a group whose longest wait is shorter, where 24+ days is longer than 24 | |
+| A wait begins in the last two years | "Waiting since" is never set to a day after today, or more than 730 days before it | That the days between are accepted, and that a group with an older day can still be renamed |
+| A group's dates are kept as entered | A new stay that's accepted is saved with the place, dates and note that were entered. Removing one leaves the rest | That a changed stay gets what was typed. That a valid form is accepted, and an out-of-date one refused |
+| Contacts change only their own group's movements | No call lets a contact change another group's movements. Only a librarian changes places, walks, groups, stops, who speaks for a group, or someone else's name | Who may give out roles or change whose account, and that joining needs an invitation |
+| Contacts learn nothing of another group | Only a group's contacts and the librarians can read its movements. When a contact opens their page, or adds, changes or removes a stay, no reply or refusal depends on anything that's hidden from them. That means other groups and their movements and delays, the notices, the walks, the notes on groups and stops, and the stops away from their own stays | The same for signing in, passwords and the refusals of librarians' calls, and for any call that isn't yet listed in src/privacy.stet. That a place's note isn't shown |
 | Contacts are told of just the stops near their own stays | They're told of every visit since 90 days ago, in order, and of every other stop to come that's at the place of one of their stays and within a week of it. They're told of no other stop. Their wait runs from the same day as on the plan | The days between their visits, as shown |
-| Librarians hear of each change | A contact's change always leaves a notice, which no contact can remove. The function that saves a change notes every stop to come that it loses, and keeps the earlier losses. A group is listed while its stays differ from when its notice began, or a noted loss is still to come with no visit on its day, and its notice has the days of just those losses. Clearing one notice leaves the others | The changes that a listed notice shows, the places of its lost stops, and that those aren't cleared unseen |
-| Dates that are taken back leave a trace | No mutation takes away a day that a group has gained since its notice began, unless the notice then names that place, or the group itself is removed. A notice keeps its places, and the dates that it began with, until a librarian clears it or removes the group. The function that saves a change names no other place. A notice that names any is listed with all of them, and is only cleared by a call that has them all | That the page names each once, in order of name, and sends back the ones that it showed. That notices go by themselves when they should |
-| A suggestion does no harm | By the saved rows, it meets its group on a free day after today, and allows for the walks to and from it, with none beginning before today. It moves no fixed stop, and every group that a moved stop met is still met, within three days of the old day. The search offers none within three days of the group's other visits | That camels who have already set out for a moved stop can get to its new place. That a suggestion is found, and that the first is the best, against a search of every place and day |
-| A suggestion says what it does to other groups | It lists just the groups whose visit it shifts, and its "Also meets" has just the other groups that gain a visit | The words and days that the page shows |
-| Accepting a suggestion saves just that | From either screen, it's only accepted if it still meets its group, allows for the walks, does no harm and lists each group that it shifts. Its stop is then saved, any that it moves is gone, and the rest of the plan is as it was | That one which still fits is accepted, and that the page sends the one that it showed |
-| A delay moves no more than it has to | Given the stops and the walks, the new days keep the stops in order and leave time for every leg, apart from one that ended before today and is unchanged. The late stop is just as late as was said. No other moves unless it couldn't be reached a day sooner, and none goes earlier or over 180 days ahead. Another fixed stop only moves with leave. A stop is only dropped if it can't reach the fixed stop that follows, and isn't fixed, the late one, or due by today | That it's given the right walks, that it's refused only when it should be (against a plain model), and the words of a refusal |
-| A delay saves what was shown | Each move that's confirmed is saved with its place, note and whether it's fixed, along with any change to the walk, and every other stop and walk is as it was. What's previewed and what's confirmed both list every visit that their moves lose, gain or shift, by the saved stays | That the page shows all that and sends it back, the waits and the order of the groups, that an unchanged delay is accepted, and that only a librarian gets a preview |
-| Nobody loses a visit to a delay untold | Each lost visit is saved in the group's notice, which keeps all that it had, and for the group's page. No mutation takes it out of a notice, short of clearing that or removing the group. The librarians' list has it, and so does the group's reply through the seventh day after, except while a stop meets the group on that day | What the pages draw. The day in "Put off from", and when that mark goes |
-| A called-off visit says when the library will be there | Any day in the group's reply for a called-off visit is today or later, and the plan has a stop at that place on it. It's the first such day after the lost one, and there's none only if the plan has none. For a contact, only the stops within a week of their dates there count. Which visits are called off doesn't depend on there being a day | The words that the page shows, and that they fit on a phone |
+| Librarians hear of each change | A contact's change always leaves a notice, which no contact can remove. The code that saves their change notes every coming visit that it loses, and keeps the earlier losses. The notice gives the day of each loss until it has passed or has another visit. It's listed while it has such a loss, or the group's stays differ from when it began. Clearing one notice leaves the others | The changes that a listed notice shows, the places of its lost stops, and that those aren't cleared unseen |
+| Dates that are taken back leave a trace | If a day that's been entered since a group's notice began is taken away again, the notice names that place. A notice keeps its places, and the dates that it began with, until a librarian clears it or removes the group. The code that saves a change names no other place. A notice that names any is listed with all of them, and can't be cleared from a screen that's missing one | That notices go by themselves when they should |
+| A suggestion does no harm | It meets its group on a free day after today, and allows for the walks to and from it, with none beginning before today. It moves no fixed stop, and every group that a moved stop met is still met, within three days of the old day. The search offers none within three days of the group's other visits | That camels who have already set out for a moved stop can get to its new place. That a suggestion is found, and that the first is the best, against a search of every place and day |
+| A suggestion says what it does to other groups | It lists just the groups whose visit it shifts, and its "Also meets" has just the other groups that gain a visit | |
+| Accepting a suggestion saves just that | From either screen, it's only accepted if it still meets its group, allows for the walks, does no harm and lists each group that it shifts. Its stop is then saved, any that it moves is gone, and the rest of the plan is as it was | That one which still fits is accepted |
+| A delay puts no stop off further than it has to | Given the stops and the walks, the new days keep the stops in order and leave time for every leg, apart from one that ended before today and is unchanged. The late stop is just as late as was said. No other moves unless it couldn't be reached a day sooner, and none goes earlier or over 180 days ahead. Any other fixed stop only moves if the librarian allows it | That it's given the right walks, and that it's refused only when it should be (against a plain model) |
+| A delay drops no more stops than it has to | Only in part. Each stop is judged on the day that it would be put off to if the stops before it were kept. It's only dropped if that day is after today, and too late to reach the next fixed stop. A fixed stop or the late one is never dropped | Nothing checks whether a dropped stop would fit once an earlier one is dropped too, so a visit can be called off needlessly (bug 1 in REVIEWS.md) |
+| A delay saves what was shown | Each move that's confirmed is saved with its place, note and whether it's fixed, along with any change to the walk, and every other stop and walk is as it was. What's previewed and what's confirmed both list every visit that their moves lose, gain or shift, by the saved stays | The preview's waits and the order of its groups, that an unchanged delay is accepted, and that only a librarian gets a preview |
+| Nobody loses a visit to a delay untold | Each lost visit is saved in the group's notice, which keeps all that it had, and for the group's page. It stays in the notice until that's cleared or the group is removed. While it's saved, the librarians are told of it, and so is the group through the seventh day after, unless a stop meets the group on that day | That a librarian's later changes by hand don't take it off the group's page. The day in "Put off from", and when that mark goes |
+| A called-off visit says when the library will be there | Any day that's given for a called-off visit is today or later, and the plan has a stop at that place on it. It's the first such day after the lost one, and there's none only if the plan has none. For a contact, only the stops within a week of their dates there count. Which visits are called off doesn't depend on there being a day | That the line fits on a phone |
 | The lost days aren't free | No suggestion that's offered or accepted moves a stop that's saved as late or the one before it, or puts a stop between them | That a delay saves its late stop as late, and that only changing its day or place ends that |
 
 Three more rules are checked on every change, and aren't proved: a group is never at two places on one day; stops, walks and stays name places that exist; and a place that's in use isn't removed.
