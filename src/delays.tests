@@ -180,6 +180,64 @@ test "a stop is dropped to reach a fixed one, and another may take its day" with
   })
 }
 
+fn add_fixed_korr(it: Library, day: Int) {
+  add_stops(it.librarian, [StopDetails { ..stopping(it.korr, day), is_fixed: true }])
+}
+
+test "a stop that fits once an earlier one is dropped keeps its visit" with scenarios, test_tabs {
+  play(() => {
+    it = march_library()
+    add_fixed_korr(it, 20)
+    tab = open_delay(it, "Kargi, Sat 6 Mar", "5")
+    expect moves_shown(tab)
+      == ["Kargi moves from Sat 6 Mar to Thu 11 Mar.", "Maikona on Fri 12 Mar is dropped."]
+    tab.click("Confirm the delay")
+    expect stop_days(it.librarian) == [-1, 3, 11, 17, 20]
+    expect it.bo.open_tab("/").texts(css(".next-visit :is(h2, .put-off, .called-off)")) == [
+      "Wednesday 17 March, at Kargi",
+      "The visit at Kargi on 6 Mar is called off. The library will be there on 11 Mar.",
+    ]
+  })
+}
+
+test "a walk's delay keeps a stop that fits once an earlier one is dropped" with scenarios {
+  play(() => {
+    it = march_library()
+    add_fixed_korr(it, 20)
+    shown = preview_of(it, flood(it, 6))
+    expect shown.outcome.moves == [Move { day: march(12), place_id: it.maikona, new_day: none }]
+    expect shown.groups.is_empty()
+    confirm_shown(it, shown)
+    expect walk_days(it) == [2, 6] and stop_days(it.librarian) == [-1, 3, 6, 17, 20]
+  })
+}
+
+test "a stop after a dropped one is put off for as long as it leaves time for the fixed one"
+    with scenarios, test_tabs {
+  play(() => {
+    it = march_library()
+    add_fixed_korr(it, 21)
+    tab = open_delay(it, "Kargi, Sat 6 Mar", "13")
+    expect tab.is_visible("The fixed stop at Korr on Sun 21 Mar can't be reached in time.")
+    tab.type("Days late", "12")
+    expect moves_shown(tab) == [
+      "Kargi moves from Sat 6 Mar to Thu 18 Mar.",
+      "Maikona on Fri 12 Mar is dropped.",
+      "Kargi on Wed 17 Mar is dropped.",
+    ]
+
+    tab.type("Days late", "11")
+    expect moves_shown(tab) == [
+      "Kargi moves from Sat 6 Mar to Wed 17 Mar.",
+      "Maikona on Fri 12 Mar is dropped.",
+      "Kargi moves from Wed 17 Mar to Thu 18 Mar.",
+    ]
+
+    tab.click("Confirm the delay")
+    expect stop_days(it.librarian) == [-1, 3, 17, 18, 21]
+  })
+}
+
 fn walk_days(it: Library) -> List<Int> {
   plan_for(it.librarian).walks.map(walk => Int(walk.days)).sorted()
 }
