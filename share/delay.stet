@@ -42,6 +42,13 @@ pub fn put_back(stops: [Stop], terms: Terms) -> List<Slot> {
     every i in 0..result.size { is_dropped_for_cause(result, i, terms) }
   }
 
+  // No family loses a visit to a stop that could have been kept.
+  claim if succeeds {
+    every i in 0..result.size {
+      if result[i].is_dropped { fits_on_no_day(result, i, terms) }
+    }
+  }
+
   claim if succeeds { keep_their_order(result) and leave_time(result, terms) }
   claim if succeeds {
     every slot in result { slot.is_dropped or slot.day <= terms.today + 180 }
@@ -144,6 +151,22 @@ pub spec fn is_dropped_for_cause(slots: [Slot], i: Int, terms: Terms) -> Bool {
   }
 }
 
+// Whichever day it's given, from its own on and after today, either it can't be reached from the
+// last stop that's kept, or it leaves too little time for the next fixed one.
+pub spec fn fits_on_no_day(slots: [Slot], i: Int, terms: Terms) -> Bool {
+  every day: Day {
+    tried = Slot { stop: slots[i].stop, day }
+    if day >= tried.stop.day and day > terms.today {
+      (any last in 0..i {
+        is_last_kept(slots, last, i) and not reaches(slots[last], tried, terms)
+      })
+        or any next in (i + 1)..slots.size {
+          is_next_fixed(slots, i, next) and not reaches(tried, slots[next], terms)
+        }
+    }
+  }
+}
+
 pub spec fn keep_their_order(slots: [Slot]) -> Bool {
   every later in 0..slots.size {
     every i in 0..later {
@@ -167,6 +190,14 @@ pub spec fn leave_time(slots: [Slot], terms: Terms) -> Bool {
 
 spec fn are_dropped_between(slots: [Slot], first: Int, last: Int) -> Bool {
   every i in (first + 1)..last { slots[i].is_dropped }
+}
+
+spec fn is_last_kept(slots: [Slot], last: Int, before: Int) -> Bool {
+  not slots[last].is_dropped and are_dropped_between(slots, last, before)
+}
+
+spec fn is_next_fixed(slots: [Slot], after: Int, next: Int) -> Bool {
+  slots[next].stop.is_fixed and every i in (after + 1)..next { not slots[i].stop.is_fixed }
 }
 
 spec fn reaches(from: Slot, to: Slot, terms: Terms) -> Bool {

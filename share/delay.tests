@@ -130,31 +130,89 @@ fn nudged(stops: [Stop], terms: Terms) -> List<Stop>? {
   }
 }
 
-test "a delay does just what mending one leg at a time would" (
-  legs: List<(Spot, Few, Few)>,
-  longer: (Few, Few),
-  moves_fixed: Bool,
-) {
-  var stops: List<Stop> = [Stop { ..stop_at("korr", -6), note: "{march(-6)}" }]
+fn has_time(from: Stop, to: Stop, terms: Terms) -> Bool {
+  to.day - from.day > distance(from, to, terms)
+}
+
+// Tries each dropped stop in order, a day at a time, between the last kept stop and the fixed one.
+fn with_those_that_fit(nudged_stops: [Stop], stops: [Stop], terms: Terms) -> List<Stop> {
+  var kept = List<Stop>()
+  for stop in stops {
+    if nudged_stops.first_where(it => it.note == stop.note) is some(moved) {
+      kept.push(moved)
+      continue
+    }
+
+    fixed = stops.first_where(it => it.is_fixed and it.day > stop.day) else never
+    for day in max(stop.day, terms.today + 1)..fixed.day {
+      tried = Stop { ..stop, day }
+      if kept.last() is some(last) and not has_time(last, tried, terms) { continue }
+      if has_time(tried, fixed, terms) {
+        kept.push(tried)
+        break
+      }
+    }
+  }
+
+  kept
+}
+
+// The route may have begun up to a week ago, or be all to come.
+fn stops_from(legs: [(Spot, Few, Few)], start: Few) -> List<Stop> {
+  first_day = [-6, -6, -6, -3, 0, 3][start]
+  var stops: List<Stop> = [Stop { ..stop_at("korr", first_day), note: "{march(first_day)}" }]
   for (spot, spare, dice) in legs[..min(legs.size, 7)] {
     last = copy stops[stops.size - 1]
     day = last.day + distance(last, stop_at(spot.name, 1), walks_of(2, 3)) + 1 + spare / 2
     stops.push(Stop { day, place_id: spot.name, is_fixed: dice >= 4, note: "{day}" })
   }
 
+  stops
+}
+
+fn delays_of(stops: [Stop], longer: (Few, Few), moves_fixed: Bool) -> List<Terms> {
   var causes: List<Late?> = [none]
   for stop in stops {
     for days in [1, 2, 4, 9] { causes.push(Late { day: stop.day, days }) }
   }
 
-  for late in causes {
-    for walks in [walks_of(2, 3), walks_of(2 + longer.0, 3 + longer.1)] {
-      terms = Terms { ..walks, late, moves_fixed }
-      if nudged(stops, terms) is some(expected) {
-        expect put_back(stops, terms).filter(it => not it.is_dropped).map(it => it.new_stop())
-          == expected
-      } else {
-        expect put_back(stops, terms) fails _
+  all_walks = [walks_of(2, 3), walks_of(2 + longer.0, 3 + longer.1)]
+  causes.flat_map(late => all_walks.map(walks => Terms { ..walks, late, moves_fixed }))
+}
+
+test "a delay does just what mending one leg at a time would, and then keeps each stop that fits" (
+  legs: List<(Spot, Few, Few)>,
+  start: Few,
+  longer: (Few, Few),
+  moves_fixed: Bool,
+) {
+  stops = stops_from(legs, start)
+  for terms in delays_of(stops, longer, moves_fixed) {
+    if nudged(stops, terms) is some(mended) {
+      expect put_back(stops, terms).filter(it => not it.is_dropped).map(it => it.new_stop())
+        == with_those_that_fit(mended, stops, terms)
+    } else {
+      expect put_back(stops, terms) fails _
+    }
+  }
+}
+
+test "no stop that a delay drops could be put back in its turn, on its own day or any to come" (
+  legs: List<(Spot, Few, Few)>,
+  start: Few,
+  longer: (Few, Few),
+) {
+  stops = stops_from(legs, start)
+  for terms in delays_of(stops, longer, moves_fixed: false) {
+    if nudged(stops, terms) is none { continue }
+    slots = put_back(stops, terms)
+    for i, slot in slots {
+      if not slot.is_dropped { continue }
+      (before, after) = (new_route(slots[..i]), new_route(slots[i..]))
+      for day in max(slot.stop.day, terms.today + 1)..after[0].day {
+        tried = Stop { ..slot.stop, day }
+        expect not has_time(tried, after[0], terms)
+          or (before.last() is some(last) and not has_time(last, tried, terms))
       }
     }
   }
