@@ -24,6 +24,7 @@ The plan:
 - No suggestion takes a visit from any group, or shifts one by more than three days, earlier or later. A move that has come to do so since it was shown is refused, and changes nothing.
 - A suggestion that shifts a visit says so before it's accepted, naming each such group with the old day and the new. A move that has come to shift a visit that it didn't name is refused too, however small the shift.
 - A delay saves exactly what was shown, or nothing. It leaves time for every walk, and moves no stop earlier, or further than needed.
+- A delay drops no stop that it could have kept.
 - No delay takes a visit from a group without telling both the librarians and that group's contacts.
 - A visit that's called off is said to be, whether or not its line can give a day. Any day that it gives is today or later, and the plan has a stop at that place on it.
 - No suggestion is offered or accepted that moves a late stop or the one before it, or puts a stop between them.
@@ -55,7 +56,8 @@ The plan:
 Delays:
 - A stop from seven days ago onward can be 1 to 30 days late. Lengthening or removing a walk offers a delay where it would leave too few days, and both are saved together. A walk's delay has no late stop, so a fixed stop at the end of that walk keeps its day, and no suggestion is held back.
 - Stops keep their order, places and notes, and stay fixed if they were. Each later stop is put off only as far as its walk needs. A leg that ended before today is left alone unless one of its stops moves.
-- A fixed stop keeps its day, unless it's the late one or the librarian chooses "Move fixed stops too". To reach it, the stops just before it are dropped, last first, and no more than needed. If that would drop the late stop, a fixed one, or one whose day after the delay would be today or earlier, the delay is refused, naming the fixed stop.
+- A fixed stop keeps its day, unless it's the late one or the librarian chooses "Move fixed stops too". The stops before it are put off in turn, and any that then leaves too little time to reach it is in the way. If one of those is the late stop, is fixed, or would fall today or earlier, the delay is refused, naming the fixed stop. Otherwise the first of them is dropped.
+- Once a stop is dropped, each later one before the fixed stop is judged in order. It's kept if it can be reached from the last kept stop, on its own day or later, after today, and still leave time to reach the fixed one. It gets the first such day. This goes for a walk's delay too.
 - A delay is also refused if a stop that it keeps would be over 180 days ahead, if the late stop's new day is still too soon for the walk to it, or if no recorded walk leads to a stop. Such a stop isn't dropped.
 - The preview has each moved stop's old and new day, and each dropped one. Going stop by stop, it names every group that loses a visit, gains one or has one shifted by any number of days, with its longest wait before and after. Those that lose come first, and then they go by name.
 - Confirming is refused if those stops or visits have come to differ, or someone has changed the walk that the delay is for. A change to a name, a note or a wait doesn't stop it.

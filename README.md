@@ -42,8 +42,8 @@ The proofs cover what the server saves and what it replies. For every rule, what
 | A suggestion does no harm | It meets its group on a free day after today, and allows for the walks to and from it, with none beginning before today. It moves no fixed stop, and every group that a moved stop met is still met, within three days of the old day. The search offers none within three days of the group's other visits | That camels who have already set out for a moved stop can get to its new place. That a suggestion is found, and that the first is the best, against a search of every place and day |
 | A suggestion says what it does to other groups | It lists just the groups whose visit it shifts, and its "Also meets" has just the other groups that gain a visit | |
 | Accepting a suggestion saves just that | From either screen, it's only accepted if it still meets its group, allows for the walks, does no harm and lists each group that it shifts. Its stop is then saved, any that it moves is gone, and the rest of the plan is as it was | That one which still fits is accepted |
-| A delay puts no stop off further than it has to | Given the stops and the walks, the new days keep the stops in order and leave time for every leg, apart from one that ended before today and is unchanged. The late stop is just as late as was said. No other moves unless it couldn't be reached a day sooner, and none goes earlier or over 180 days ahead. Any other fixed stop only moves if the librarian allows it | That it's given the right walks, and that it's refused only when it should be (against a plain model) |
-| A delay drops no more stops than it has to | Only in part. Each stop is judged on the day that it would be put off to if the stops before it were kept. It's only dropped if that day is after today, and too late to reach the next fixed stop. A fixed stop or the late one is never dropped | Nothing checks whether a dropped stop would fit once an earlier one is dropped too, so a visit can be called off needlessly (bug 1 in REVIEWS.md) |
+| A delay puts no stop off further than it has to | Given the stops and the walks, the new days keep the stops in order and leave time for every leg, apart from one that ended before today and is unchanged. The late stop is just as late as was said. No other moves unless it couldn't be reached a day sooner from the last stop that's kept, or it follows a dropped stop and goes to tomorrow. None goes earlier or over 180 days ahead. Any other fixed stop only moves if the librarian allows it | That it's given the right walks, and that it's refused only when it should be (against a plain model) |
+| A delay drops no stop that it could have kept | Given the stops and the walks, a stop is only dropped if there's no day for it, from its own on and after today, that can be reached from the last kept stop and leaves time to reach the next fixed one. A fixed stop or the late one is never dropped | That it's given the right walks |
 | A delay saves what was shown | Each move that's confirmed is saved with its place, note and whether it's fixed, along with any change to the walk, and every other stop and walk is as it was. What's previewed and what's confirmed both list every visit that their moves lose, gain or shift, by the saved stays | The preview's waits and the order of its groups, that an unchanged delay is accepted, and that only a librarian gets a preview |
 | Nobody loses a visit to a delay untold | Each lost visit is saved in the group's notice, which keeps all that it had, and for the group's page. It stays in the notice until that's cleared or the group is removed. While it's saved, the librarians are told of it, and so is the group through the seventh day after, unless a stop meets the group on that day | That a librarian's later changes by hand don't take it off the group's page. The day in "Put off from", and when that mark goes |
 | A called-off visit says when the library will be there | Any day that's given for a called-off visit is today or later, and the plan has a stop at that place on it. It's the first such day after the lost one, and there's none only if the plan has none. For a contact, only the stops within a week of their dates there count. Which visits are called off doesn't depend on there being a day | That the line fits on a phone |

@@ -100,29 +100,93 @@ fn new_day(stop: Stop, previous: Slot?, terms: Terms) -> Day {
 
   before = previous else return stop.day
   if stop.day < terms.today and before.day == before.stop.day { return stop.day }
+  first_day_after(before, stop, terms)
+}
+
+// The first day, from its own on, that leaves time for the walk to a stop.
+fn first_day_after(before: Slot, stop: Stop, terms: Terms) -> Day {
   leg = Leg { from: before.stop, to: stop }
   way = leg.way(terms.atlas) else fail Obstacle.out_of_reach(leg)
   max(stop.day, before.day + way.days() + 1)
 }
 
-// Drops the last of the slots until the fixed stop can be reached.
+// Drops the first slot that's in the way of the fixed stop. That may leave time for later ones, so
+// each of those is judged afresh.
 fn make_way(edit slots: List<Slot>, fixed: Stop, terms: Terms) {
-  for i in reverse 0..slots.size {
-    slot = slots[i]
-    leg = Leg { from: slot.new_stop(), to: fixed }
-    if leg.is_walkable(terms.atlas) { return }
+  proved require not terms.moves_fixed and are_settled(slots, terms)
+  spec target = Slot { stop: fixed, day: fixed.day }
+  claim if succeeds { are_ready_for(target, slots, terms) }
+  claim if succeeds {
+    slots.size == old slots.size and every i, slot in slots { slot.stop == (old slots)[i].stop }
+  }
+
+  first = first_in_the_way(slots, fixed, terms) else return
+  later = slots[(first + 1)..].map(slot => slot.stop)
+  slots.truncate(first + 1)
+  slots[first].is_dropped = true
+  for at, stop in later {
+    invariant slots.size == first + 1 + at
+    invariant every i, slot in slots { slot.stop == (old slots)[i].stop }
+    invariant every i in 0..first { slots[i] == (old slots)[i] }
+    invariant slots[first].is_dropped
+    invariant every i in first..slots.size { slots[i].day > terms.today }
+    invariant every i in 0..slots.size { moves_just_enough(slots, i, terms) }
+    invariant every i in first..slots.size {
+      slots[i].is_dropped == not reaches(slots[i], target, terms)
+    }
+
+    invariant keep_their_order(slots)
+    invariant leave_time(slots, terms)
+
+    slots.push(fit_between(slots.last_where(slot => not slot.is_dropped), stop, fixed, terms))
+  }
+}
+
+// Goes back until the fixed stop can be reached, and fails at a slot that mustn't be dropped.
+fn first_in_the_way(slots: [Slot], fixed: Stop, terms: Terms) -> Int? {
+  claim if succeeds {
+    from = result else slots.size
+    0 <= from <= slots.size
+      and result != slots.size
+      and (from == 0 or slots[from - 1].leaves_time_for(fixed, terms))
+      and every i in from..slots.size {
+        not slots[i].leaves_time_for(fixed, terms)
+          and not slots[i].stop.is_fixed
+          and not terms.is_late(slots[i].stop)
+          and slots[i].day > terms.today
+      }
+  }
+
+  var first: Int? = none
+  for i, slot in reverse slots {
+    if slot.leaves_time_for(fixed, terms) { break }
     if slot.stop.is_fixed or terms.is_late(slot.stop) or slot.day <= terms.today {
       fail Obstacle.fixed_stop(fixed)
     }
 
-    slots[i].is_dropped = true
+    first = i
   }
+
+  first
+}
+
+// Gives a stop the first day after today that it can be reached on, and drops it if that's too
+// late.
+fn fit_between(last_kept: Slot?, stop: Stop, fixed: Stop, terms: Terms) -> Slot {
+  reached = if last_kept is some(before) { first_day_after(before, stop, terms) } else { stop.day }
+  slot = Slot { stop, day: max(reached, terms.today + 1) }
+  Slot { ..slot, is_dropped: not slot.leaves_time_for(fixed, terms) }
+}
+
+fn Slot.leaves_time_for(self, fixed: Stop, terms: Terms) -> Bool {
+  Leg { from: @new_stop(), to: fixed }.is_walkable(terms.atlas)
 }
 
 // ## The rules
 
 // No stop is brought forward, and the late one is just as late as was said. Any other only moves if
-// it's free to, its leg isn't history, and it couldn't be reached a day sooner.
+// it's free to, its leg isn't history, and it couldn't be reached a day sooner from the last stop
+// that's kept. One that follows a dropped stop is put off until tomorrow at least.
 pub spec fn moves_just_enough(slots: [Slot], i: Int, terms: Terms) -> Bool {
   (stop, day) = (slots[i].stop, slots[i].day)
   if terms.late is some(late) and late.day == stop.day { return day == stop.day + late.days }
@@ -130,25 +194,26 @@ pub spec fn moves_just_enough(slots: [Slot], i: Int, terms: Terms) -> Bool {
   before = slots[i - 1]
   (terms.moves_fixed or not stop.is_fixed)
     and (stop.day >= terms.today or before.day > before.stop.day)
-    and (slots[i].is_dropped or not before.is_dropped)
-    and not can_reach(terms.atlas.walks, before.stop.place_id, before.day + 2, slots[i].new_stop())
+    and ((before.is_dropped and day == terms.today + 1) or any last in 0..i {
+      is_last_kept(slots, last, i) and not is_reached_sooner(slots[last], slots[i], terms)
+    })
 }
 
-// A stop is only dropped if it may be, and the next that's kept is a fixed one that it can't reach.
+// A stop is only dropped if it may be, and its day is too late for the next fixed one.
 pub spec fn is_dropped_for_cause(slots: [Slot], i: Int, terms: Terms) -> Bool {
   slot = slots[i]
   if slot.is_dropped {
-    not terms.moves_fixed
-      and not slot.stop.is_fixed
-      and terms.late?.day != slot.stop.day
-      and slot.day > terms.today
-      and i + 1 < slots.size
-      and every next in (i + 1)..slots.size {
-        if not slots[next].is_dropped and are_dropped_between(slots, i, next) {
-          slots[next].stop.is_fixed and not reaches(slot, slots[next], terms)
-        }
-      }
+    may_be_dropped(slot, terms) and any next in (i + 1)..slots.size {
+      is_next_fixed(slots, i, next) and not reaches(slot, slots[next], terms)
+    }
   }
+}
+
+spec fn may_be_dropped(slot: Slot, terms: Terms) -> Bool {
+  not terms.moves_fixed
+    and not slot.stop.is_fixed
+    and terms.late?.day != slot.stop.day
+    and slot.day > terms.today
 }
 
 // Whichever day it's given, from its own on and after today, either it can't be reached from the
@@ -202,4 +267,38 @@ spec fn is_next_fixed(slots: [Slot], after: Int, next: Int) -> Bool {
 
 spec fn reaches(from: Slot, to: Slot, terms: Terms) -> Bool {
   can_reach(terms.atlas.walks, from.stop.place_id, from.day + 1, to.new_stop())
+}
+
+spec fn is_reached_sooner(from: Slot, to: Slot, terms: Terms) -> Bool {
+  can_reach(terms.atlas.walks, from.stop.place_id, from.day + 2, to.new_stop())
+}
+
+// ## What the proof knows on the way
+
+// The slots so far keep the rules.
+spec fn are_settled(slots: [Slot], terms: Terms) -> Bool {
+  (every later in 0..slots.size {
+    every i in 0..later { slots[i].stop.day < slots[later].stop.day }
+  })
+    and (every i in 0..slots.size { moves_just_enough(slots, i, terms) })
+    and (every i in 0..slots.size { is_dropped_for_cause(slots, i, terms) })
+    and keep_their_order(slots)
+    and leave_time(slots, terms)
+}
+
+// They'll keep the rules once the fixed stop follows them.
+spec fn are_ready_for(fixed: Slot, slots: [Slot], terms: Terms) -> Bool {
+  (every i in 0..slots.size { moves_just_enough(slots, i, terms) })
+    and (every i in 0..slots.size {
+      is_dropped_for_cause(slots, i, terms)
+        or (may_be_dropped(slots[i], terms)
+          and not reaches(slots[i], fixed, terms)
+          and every next in i..slots.size { not slots[next].stop.is_fixed })
+    })
+    and keep_their_order(slots)
+    and leave_time(slots, terms)
+    and (every slot in slots { slot.is_dropped or slot.day < fixed.day })
+    and every last in 0..slots.size {
+      if is_last_kept(slots, last, slots.size) { reaches(slots[last], fixed, terms) }
+    }
 }

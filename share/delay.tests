@@ -49,6 +49,18 @@ test "the stops before a fixed one are dropped, last first, and no more than nee
   expect days_after(stops, late_by(3, 8)) == "3 4 5 11"
 }
 
+test "a stop after a dropped one gets the first day after today that fits" {
+  stops = [stop_at("korr", -6), stop_at("kargi", -3), stop_at("korr", 0), fixed_at("korr", 4)]
+  expect days_after(stops, late_by(5, -6)) == "-1 - 2 4"
+  expect days_after([stops[0], stops[1], stops[2], fixed_at("korr", 2)], late_by(5, -6))
+    == "-1 - - 2"
+}
+
+test "a later stop can be kept when the route's first is dropped" {
+  stops = [stop_at("maikona", 3), stop_at("kargi", 7), fixed_at("korr", 10)]
+  expect days_after(stops, walks_of(2, 6)) == "- 7 10"
+}
+
 test "a fixed stop isn't dropped for another" {
   stops = [fixed_at("korr", 3), fixed_at("kargi", 6)]
   expect days_after(stops, walks_of(3, 3)) fails e and e == Obstacle.fixed_stop(stops[1])
