@@ -1,15 +1,16 @@
 import calls { Seen }
 import tasks
 import test_tabs { BrowserTab, css }
-import server/scenarios { kill, start, wait }
+import server/scenarios { TestClient, becomes_true, kill, start, wait }
 import ../share/days { day_and_month, march }
-import ./delays { change_stop, make_delay, march_library, running_late }
+import ./account { signed_in }
+import ./delays { change_stop, fix_maikona, make_delay, march_library, running_late }
 import ./groups { add_group }
 import ./main { play }
 import ./notices { Notice }
 import ./people { invited }
 import ./plan { plan_for }
-import ./stays { Library, small_library, stays_of, staying }
+import ./stays { Library, StayDetails, small_library, stays_of, staying }
 import ./stops { StopDetails, add_stops, stopping }
 
 test "a librarian accepts a stop that's suggested on a group's screen" with scenarios, test_tabs {
@@ -388,5 +389,106 @@ test "a stop is still late after another delay has moved it" with scenarios {
     make_delay(it, running_late(it.korr, 3, 3))
     expect plan_for(it.librarian).stops.filter(stop => stop.is_late).map(stop => stop.day)
       == [march(6), march(9)]
+  })
+}
+
+// ## The day on a called-off line
+
+fn add_elema(it: Library, stay: StayDetails) -> Text {
+  elema = add_group(it.librarian, "Elema", waiting_since: march(-8))
+  it.librarian.send(Server.stays.add(elema, stay))
+  elema
+}
+
+fn titles_on_page(librarian: TestClient, group_id: Str) -> List<Text> {
+  librarian.open_tab("/groups/{group_id}").texts(css(".offers strong"))
+}
+
+fn titles_on_notice(librarian: TestClient, group_id: Str) -> List<Text> {
+  librarian.open_tab("/plan")
+    .texts(css(".notice:has(h2 a[href='/groups/{group_id}']) .offers strong"))
+}
+
+fn days_given_to(contact: TestClient, group_id: Str) -> List<Int> {
+  contact.send(Server.stays.of_group(group_id)).called_off
+    .filter_map(lost => lost.next_stop.map(day => day - march(0)))
+}
+
+test "the stop that a called-off line gives isn't offered to another group"
+    with scenarios, test_tabs {
+  play(() => {
+    it = march_library()
+    make_delay(it, running_late(it.korr, 3, 3))
+    elema = add_elema(it, staying(it.maikona, 10, 12))
+    expect titles_on_page(it.librarian, elema).is_empty()
+    expect titles_on_notice(it.librarian, elema).is_empty()
+    expect days_given_to(it.bo, it.dida) == [9]
+  })
+}
+
+test "a move is refused once a called-off line gives its stop's day, until that line has gone"
+    with scenarios, test_tabs {
+  (moving, adding) =
+    ("Move the 17 Mar stop at Kargi to Fri 19 Mar", "Add a stop at Kargi on Fri 19 Mar")
+  play(() => {
+    it = march_library()
+    fix_maikona(it)
+    elema = add_elema(it, staying(it.kargi, 19, 19))
+    expect titles_on_page(it.librarian, elema) == [moving, adding]
+    expect titles_on_notice(it.librarian, elema) == [moving, adding]
+    tab = it.librarian.open_tab(if each(true, false) { "/plan" } else { "/groups/{elema}" })
+    tab.set_network(:offline)
+    make_delay(it, running_late(it.korr, 3, 3))
+    expect days_given_to(it.bo, it.dida) == [17]
+    before = (plan_for(it.librarian), it.librarian.send(Server.notices.list()))
+
+    tab.click(moving)
+    tab.set_network(:ok)
+    expect becomes_true(20s, () => {
+      tab.has_text(css("body"), "The plan has changed, and that suggestion no longer fits it.")
+    })
+
+    expect (plan_for(it.librarian), it.librarian.send(Server.notices.list())) == before
+    expect titles_on_page(it.librarian, elema) == [adding]
+    expect titles_on_notice(it.librarian, elema) == [adding]
+    wait(24h * 12)
+    expect titles_on_page(signed_in("admin"), elema) == [adding]
+    wait(24h)
+    expect titles_on_page(signed_in("admin"), elema) == [moving, adding]
+  })
+}
+
+// Kargi on the 17th is put off to the 26th, the day after Dida leaves.
+test "a stop that a line gives isn't moved for that line's own group, except by hand or by a delay"
+    with scenarios, test_tabs {
+  play(() => {
+    it = march_library()
+    make_delay(it, running_late(it.maikona, 12, 10))
+    it.bo.send(Server.stays.add(it.dida, staying(it.kargi, 28, 28)))
+    expect days_given_to(it.bo, it.dida) == [26]
+    expect titles_on_page(it.librarian, it.dida) == ["Add a stop at Kargi on Sun 28 Mar"]
+    if each(true, false) {
+      change_stop(it, stopping(it.kargi, 26), stopping(it.kargi, 27))
+    } else {
+      make_delay(it, running_late(it.kargi, 26, 1))
+    }
+
+    expect days_given_to(it.bo, it.dida) == [27]
+  })
+}
+
+// Kargi on the 17th is put off to 2 April, eight days after Dida leaves.
+test "a stop is held by the day that a contact reads, and not by the one that a librarian does"
+    with scenarios, test_tabs {
+  play(() => {
+    it = march_library()
+    make_delay(it, running_late(it.maikona, 12, 17))
+    elema = add_elema(it, staying(it.kargi, 34, 34))
+    (moving, adding) =
+      ("Move the 2 Apr stop at Kargi to Sat 3 Apr", "Add a stop at Kargi on Sat 3 Apr")
+    expect days_given_to(it.librarian, it.dida) == [33] and days_given_to(it.bo, it.dida).is_empty()
+    expect titles_on_page(it.librarian, elema) == [moving, adding]
+    it.bo.send(Server.stays.add(it.dida, staying(it.kargi, 26, 26)))
+    expect titles_on_page(it.librarian, elema) == [adding]
   })
 }
