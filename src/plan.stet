@@ -1,4 +1,6 @@
 // The whole plan, which only a librarian sees.
+part proofs/plan
+
 import server/backend { Now, Staff }
 import ../share/atlas { Walk }
 import ../share/days { Day, days_back, today_at }
@@ -8,6 +10,7 @@ import ../share/visits { Wait }
 import ./access
 import ./places { PlaceName }
 import ./sample
+import ./sightings
 import ./state { State }
 
 // The stops go back as far as dates can be entered, and then one more. The stays go back as far as
@@ -99,6 +102,41 @@ pub spec fn Plan.has_recent_rows(self, db: State, today: Day) -> Bool {
       db.groups.row(group.id) is not none
         and has_recent_stays(group.itinerary, db.itinerary_of(group.id), today)
     }
+}
+
+// One of the group's called-off lines gives this day, as its contacts read them.
+pub spec fn is_promised(day: Day, group_id: Text, db: State, today: Day) -> Bool {
+  any (lost_day, place_id) in db.called_off_for(group_id) {
+    has_line(lost_day, place_id, group_id, db, today)
+      and is_next_stop(day, lost_day, place_id, db.itinerary_of(group_id), db, today)
+  }
+}
+
+spec fn has_line(lost_day: Day, place_id: Text, group_id: Text, db: State, today: Day) -> Bool {
+  db.called_off_for(group_id).has((lost_day, place_id))
+    and today <= lost_day + 7
+    and not any stop in db.route() {
+      stop.day == lost_day and visits.meets(stop, db.itinerary_of(group_id))
+    }
+}
+
+spec fn is_next_stop(
+  day: Day,
+  lost_day: Day,
+  place_id: Text,
+  itinerary: Itinerary,
+  db: State,
+  today: Day,
+) -> Bool {
+  day > lost_day and may_be_told(day, place_id, itinerary, db, today) and every other: Day {
+    if other > lost_day and may_be_told(other, place_id, itinerary, db, today) { day <= other }
+  }
+}
+
+spec fn may_be_told(day: Day, place_id: Text, itinerary: Itinerary, db: State, today: Day) -> Bool {
+  day >= today
+    and db.stops.row(day)?.place_id == place_id
+    and sightings.is_near_a_stay(day, place_id, itinerary)
 }
 
 pub spec fn has_recent_stays(part: Itinerary, itinerary: Itinerary, today: Day) -> Bool {

@@ -8,6 +8,7 @@ import ./access { Pass }
 import ./dates
 import ./notices
 import ./places { PlaceName }
+import ./plan
 import ./roles { Role }
 import ./sightings { LostVisit, Sightings }
 import ./state { Note, State }
@@ -103,7 +104,20 @@ export query of_group(user: User, now: Now, db: State, group_id: Text) -> Moveme
     }
   }
 
-  movements(db, user, access.pass(db, user, group_id), today_at(now))
+  // The days that a contact is given are just those whose stops no suggestion may move.
+  claim if succeeds and user.role < Role.librarian.rank() {
+    every day: Day {
+      result.called_off.any(lost => lost.next_stop == day)
+        == plan.is_promised(day, group_id, db, today_at(now))
+    }
+  }
+
+  shown = movements(db, user, access.pass(db, user, group_id), today_at(now))
+  proof if user.role < Role.librarian.rank() {
+    plan.lines_give_the_promised_days(shown.called_off, group_id, db, today_at(now))
+  }
+
+  shown
 }
 
 pub fn movements(db: State, user: User, pass: Pass, today: Day) -> Movements {

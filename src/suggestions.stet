@@ -81,6 +81,9 @@ pub spec fn keeps_the_rules(suggestion: Suggestion, db: State, today: Day, group
       db.route().has(moved)
         and not moved.is_fixed
         and moved.day > today
+        and (every (id, _) in db.groups.entries() {
+          not plan.is_promised(moved.day, id, db, today)
+        })
         and every (id, _) in db.groups.entries() {
           if meets(moved, db.itinerary_of(id)) {
             meets(stop, db.itinerary_of(id))
