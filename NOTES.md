@@ -27,6 +27,7 @@ The plan:
 - A delay drops no stop that it could have kept.
 - No delay takes a visit from a group without telling both the librarians and that group's contacts.
 - A visit that's called off is said to be, whether or not its line can give a day. Any day that it gives is today or later, and the plan has a stop at that place on it.
+- No suggestion moves a stop whose day a called-off line is giving a family, even for that family. One that was shown earlier is refused, and changes nothing.
 - No suggestion is offered or accepted that moves a late stop or the one before it, or puts a stop between them.
 - "Waiting since" is never set to a day more than 730 days ago.
 - A place isn't removed while a stop, a walk or a group's movements name it.
@@ -64,5 +65,6 @@ Delays:
 - Each visit that a delay loses goes in its group's notice, unfolded, as our delay, and the notice keeps all that it had. It's listed, even once its day has passed, until the notice is cleared, but not while a stop meets the group on that day. The suggestions aim at the earliest loss that no visit has followed yet.
 - A group's page says that a lost visit is called off, through the seventh day after its day, but not while a stop meets them on that day, even one that the same delay moved there. Clearing the notice or changing their dates doesn't remove that.
 - Each called-off line adds "The library will be there on", with the day of the first stop at that place that's after the lost day and not before today. It goes by the plan as it is now, whether or not that stop is the one that was put off, or meets the group. For a contact it passes over the stops that they aren't told of, so they may read a later day than a librarian does, or none. With no day, the line ends at "is called off."
+- A called-off line holds its stop against suggestions by the day that a contact would read, whether or not the group has one. A librarian can still move that stop by hand or by a delay. A new stop can still be suggested before it, and the line then gives the earlier day.
 - A group's page marks a visit "Put off from" the first day on which a delay found that stop meeting them, even if it missed them in between. Changing the stop's day or place, by hand or by a suggestion, removes the mark.
 - A stop stays late, through further delays too, until its day or place is changed by hand. "The one before it" is whichever stop is before it now. If there's none, no stop is suggested before the late one. The plan doesn't show the lost days as spare, or as having room for a stop, though one can still be put there by hand.

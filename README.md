@@ -47,6 +47,7 @@ The proofs cover what the server saves and what it replies. For every rule, what
 | A delay saves what was shown | Each move that's confirmed is saved with its place, note and whether it's fixed, along with any change to the walk, and every other stop and walk is as it was. What's previewed and what's confirmed both list every visit that their moves lose, gain or shift, by the saved stays | The preview's waits and the order of its groups, that an unchanged delay is accepted, and that only a librarian gets a preview |
 | Nobody loses a visit to a delay untold | Each lost visit is saved in the group's notice, which keeps all that it had, and for the group's page. It stays in the notice until that's cleared or the group is removed. While it's saved, the librarians are told of it, and so is the group through the seventh day after, unless a stop meets the group on that day | That a librarian's later changes by hand don't take it off the group's page. The day in "Put off from", and when that mark goes |
 | A called-off visit says when the library will be there | Any day that's given for a called-off visit is today or later, and the plan has a stop at that place on it. It's the first such day after the lost one, and there's none only if the plan has none. For a contact, only the stops within a week of their dates there count. Which visits are called off doesn't depend on there being a day | That the line fits on a phone |
+| A suggestion leaves the day that a family was given | No suggestion that's offered or accepted moves a stop whose day is on a called-off line, as any group's contact would read it. No other stop is held back on that account | That it can still be moved by a delay |
 | The lost days aren't free | No suggestion that's offered or accepted moves a stop that's saved as late or the one before it, or puts a stop between them | That a delay saves its late stop as late, and that only changing its day or place ends that |
 
 Three more rules are checked on every change, and aren't proved: a group is never at two places on one day; stops, walks and stays name places that exist; and a place that's in use isn't removed.

@@ -7,7 +7,7 @@ import ../share/days { Day, days_back, today_at }
 import ../share/itinerary { Itinerary }
 import ../share/route { Stop }
 import ../share/visits { Wait }
-import ./access
+import ./access { Pass }
 import ./places { PlaceName }
 import ./sample
 import ./sightings
@@ -21,6 +21,7 @@ pub data Plan {
   walks: List<Walk>,
   stops: List<Stop>,
   groups: List<PlannedGroup>,  // Whoever would wait longest is first.
+  promised_days: List<Day>,  // Called-off lines give these, as contacts read them.
   is_sample: Bool,
 }
 
@@ -87,14 +88,44 @@ pub fn build(db: State, librarian: Staff, today: Day) -> Plan {
     walks: db.recorded_walks(),
     stops: listed_stops,
     groups,
+    promised_days: promised_days(db, librarian, today),
     is_sample: sample.is_loaded(db),
   }
+}
+
+fn promised_days(db: State, librarian: Staff, today: Day) -> List<Day> {
+  claim are_the_promised_days(result, db, today)
+
+  db.groups.all().to_list().flat_map(((id, group)) => {
+    days_promised_to(access.librarians_pass(librarian, id), group.waiting_since, db, today)
+  })
+}
+
+fn days_promised_to(pass: Pass, waiting_since: Day, db: State, today: Day) -> List<Day> {
+  claim every day: Day { result.has(day) == is_promised(day, pass.group_id(), db, today) }
+
+  // Most groups have no line, and then it isn't worth finding which stops they're told of.
+  lost = pass.called_off(db)
+  if lost.all(((day, _)) => day < today - sightings.days_called_off) { return [] }
+  itinerary = pass.itinerary(db)
+  told = sightings.of(itinerary, waiting_since, db.route(), today)
+  known_stops = told.stops()
+  prove every day: Day, place_id: Text {
+    if day >= today {
+      known_stops.has((day, place_id)) == may_be_told(day, place_id, itinerary, db, today)
+    }
+  }
+
+  lines = sightings.called_off(lost, told.visits, known_stops, today)
+  proof lines_give_the_promised_days(lines, pass.group_id(), db, today)
+  lines.filter_map(line => line.next_stop)
 }
 
 pub spec fn Plan.has_recent_rows(self, db: State, today: Day) -> Bool {
   @today == today
     and @walks == db.recorded_walks()
     and has_recent_stops(@stops, db.route(), today)
+    and are_the_promised_days(@promised_days, db, today)
     and (every (id, _) in db.groups.entries() {
       any group in @groups { group.id == id }
     })
@@ -104,8 +135,16 @@ pub spec fn Plan.has_recent_rows(self, db: State, today: Day) -> Bool {
     }
 }
 
+spec fn are_the_promised_days(found: [Day], db: State, today: Day) -> Bool {
+  every day: Day {
+    found.has(day) == any (id, _) in db.groups.entries() { is_promised(day, id, db, today) }
+  }
+}
+
 // One of the group's called-off lines gives this day, as its contacts read them.
 pub spec fn is_promised(day: Day, group_id: Text, db: State, today: Day) -> Bool {
+  opaque
+
   any (lost_day, place_id) in db.called_off_for(group_id) {
     has_line(lost_day, place_id, group_id, db, today)
       and is_next_stop(day, lost_day, place_id, db.itinerary_of(group_id), db, today)

@@ -206,7 +206,9 @@ pub fn is_sound(suggestion: Suggestion, plan: Plan, atlas: Atlas, group: Planned
         })
   }
 
-  claim if result and suggestion.replaces is some(moved) { plan.stops.has(moved) }
+  claim if result and suggestion.replaces is some(moved) {
+    plan.stops.has(moved) and not plan.promised_days.has(moved.day)
+  }
 
   // Nobody loses a visit, or has it shifted by more than three days or without being named. A stop
   // that's fixed or already reached isn't moved.
@@ -247,6 +249,7 @@ fn may_move(moved: Stop, to: Stop, shifts: [ShiftedGroup], plan: Plan) -> Bool {
     == (stops_next_to(to.day, plan.stops).has(moved)
       and moved.day > plan.today
       and not moved.is_fixed
+      and not plan.promised_days.has(moved.day)
       and every other in plan.groups {
         if meets(moved, other.itinerary) {
           meets(to, other.itinerary)
@@ -259,6 +262,7 @@ fn may_move(moved: Stop, to: Stop, shifts: [ShiftedGroup], plan: Plan) -> Bool {
   stops_next_to(to.day, plan.stops).has(moved)
     and moved.day > plan.today
     and not moved.is_fixed
+    and not plan.promised_days.has(moved.day)
     and plan.groups.all(group => {
       if not meets(moved, group.itinerary) { return true }
       is_near and meets(to, group.itinerary) and shifts.any(shifted => shifted.id == group.id)

@@ -13,7 +13,15 @@ fn plan_of(stops: List<Stop>, itineraries: [List<Stay>]) -> Plan {
     groups.push(PlannedGroup { id: "{hue}", name: "group {hue}", hue, itinerary, waits })
   }
 
-  Plan { today, place_names: [], walks: line_atlas().walks, stops, groups, is_sample: false }
+  Plan {
+    today,
+    place_names: [],
+    walks: line_atlas().walks,
+    stops,
+    groups,
+    promised_days: [],
+    is_sample: false,
+  }
 }
 
 fn suggested(plan: Plan, lost_day: Day? = none) -> List<Text> {
@@ -186,6 +194,7 @@ fn is_allowed(plan: Plan, stop: Stop, replaces: Stop?) -> Bool {
   can_turn
     and moved.day > plan.today
     and not is_there(ours, moved)
+    and not plan.promised_days.has(moved.day)
     and not kept.any(it => min(moved.day, stop.day) < it.day < max(moved.day, stop.day))
     and plan.groups.all(
       it => not is_there(it, moved) or (is_there(it, stop) and (moved.day - stop.day).abs() <= 3)
@@ -223,10 +232,12 @@ test "the first suggestion is the best of all that the rules allow, in the wait 
   theirs: List<(Spot, Gap)>,
   lost: LostDay?,
   late: Gap?,
+  promised: Gap?,
 ) {
   var stops = stops_from(legs)
   if late is some(at) and at < stops.size { stops[at].is_late = true }
-  plan = plan_of(stops, [stays_from(ours), stays_from(theirs)])
+  var plan = plan_of(stops, [stays_from(ours), stays_from(theirs)])
+  if promised is some(at) and at < stops.size { plan.promised_days.push(stops[at].day) }
   lost_day = lost.map(day => march(day))
   found = offers(plan, line_atlas(), plan.groups[0], lost_day)
   can_be_cut = plan.groups[0].waits.filter(wait => not all_ways_to_cut(wait, plan).is_empty())

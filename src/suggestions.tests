@@ -400,13 +400,19 @@ fn add_elema(it: Library, stay: StayDetails) -> Text {
   elema
 }
 
+// This closes the tab, since an open one makes the days slow to pass.
+fn titles_in(tab: BrowserTab, part: Str) -> List<Text> {
+  titles = tab.texts(css("{part} .offers strong"))
+  tab.close()
+  titles
+}
+
 fn titles_on_page(librarian: TestClient, group_id: Str) -> List<Text> {
-  librarian.open_tab("/groups/{group_id}").texts(css(".offers strong"))
+  titles_in(librarian.open_tab("/groups/{group_id}"), "main")
 }
 
 fn titles_on_notice(librarian: TestClient, group_id: Str) -> List<Text> {
-  librarian.open_tab("/plan")
-    .texts(css(".notice:has(h2 a[href='/groups/{group_id}']) .offers strong"))
+  titles_in(librarian.open_tab("/plan"), ".notice:has(h2 a[href='/groups/{group_id}'])")
 }
 
 fn days_given_to(contact: TestClient, group_id: Str) -> List<Int> {
@@ -448,6 +454,7 @@ test "a move is refused once a called-off line gives its stop's day, until that 
       tab.has_text(css("body"), "The plan has changed, and that suggestion no longer fits it.")
     })
 
+    tab.close()
     expect (plan_for(it.librarian), it.librarian.send(Server.notices.list())) == before
     expect titles_on_page(it.librarian, elema) == [adding]
     expect titles_on_notice(it.librarian, elema) == [adding]

@@ -13,6 +13,7 @@ pub proof fn sound_ones_keep_the_rules(whole: Plan, atlas: Atlas, group: Planned
   } by {
     prove route.are_in_order(whole.stops)
     prove if suggestion.replaces is some(moved) { moved.day > whole.today }
+    prove if suggestion.replaces is some(moved) { not whole.promised_days.has(moved.day) }
     old_stops_make_no_difference(suggestion, whole.stops, db.route(), whole.walks, whole.today)
     prove every other in whole.groups {
       meet_the_same(other.itinerary, db.itinerary_of(other.id), whole.today)
