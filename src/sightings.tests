@@ -1,5 +1,5 @@
 import calls { Seen }
-import test_tabs { css }
+import test_tabs { BrowserTab, css }
 import server/scenarios { TestClient, becomes_true, kill, start, wait }
 import ../share/days { march }
 import ./account { signed_in }
@@ -78,6 +78,73 @@ test "a contact is warned before new dates cost them a visit" with scenarios, te
     tab.click("Save")
     expect tab.texts(css(".visits strong")) == ["Kargi"]
   })
+}
+
+const erases_3_march = "This would erase the visit on Wed 3 Mar. If the group has moved since, end this stay and add another."
+
+// On 5 March, Galgallo's contact or a librarian opens its stay at Korr, where we met on the 3rd.
+fn open_galgallos_stay(name: Str) -> BrowserTab {
+  it = march_library()
+  wait(24h * 4)
+  tab = signed_in(name).open_tab(if name == "admin" { "/groups/{it.galgallo}" } else { "/" })
+  tab.click("Change Korr, 1 Mar – 9 Mar")
+  tab
+}
+
+test "a change that would erase a visit that was made is warned of, and can still be saved"
+    with scenarios, test_tabs {
+  play(() => {
+    tab = open_galgallos_stay(each("ann", "admin"))
+    expect tab.has_text(css(".next-visit"), "The wait so far is 2 days")
+    tab.type("Last day", "2027-03-05")
+    expect tab.count(css("dialog .alert")) == 0
+    tab.type("First day", "2027-03-05")
+    expect tab.texts(css("dialog .alert")) == [erases_3_march]
+    tab.type("First day", "2027-03-01")
+    tab.type("Last day", "2027-03-09")
+    tab.type("Watering place", "Kargi")
+    expect tab.texts(css("dialog .alert")) == [erases_3_march]
+    tab.click("Save")
+    expect tab.has_text(css(".next-visit"), "The wait so far is 13 days")
+  })
+}
+
+test "the warning of an erased visit fits on a phone" with scenarios, test_tabs {
+  set_time_limit(2m)
+  play(() => {
+    tab = open_galgallos_stay(each("ann", "admin"))
+    tab.resize(320, 700)
+    tab.type("Watering place", "Kargi")
+    (warning, save) = (tab.bounding_box(css("dialog .alert")), tab.bounding_box("Save"))
+    expect warning.x >= 0.0 and warning.x + warning.width <= 320.0
+    expect warning.y + warning.height <= save.y and save.y + save.height <= 700.0
+    expect not tab.overflows_horizontally(css("dialog .alert"))
+  })
+}
+
+test "removing a stay asks about each visit that would go, and cancelling changes nothing"
+    with scenarios, test_tabs {
+  play(() => {
+    it = march_library()
+    boru = plan_for(it.librarian).groups.first_where(group => group.name == "Boru")?.id else never
+    (didas, borus) = (it.bo.open_tab("/"), invited("cy", group_id: boru).0.open_tab("/"))
+    borus.click("Earlier stays")
+    before = plan_for(it.librarian)
+    expect asked_on_removing(didas, "Kargi, 1 Mar – 7 Mar")
+      == ["Remove Kargi, 1 Mar – 7 Mar?", "This would miss the library on Sat 6 Mar."]
+    expect asked_on_removing(borus, "Kargi, 25 Feb – 28 Feb")
+      == ["Remove Kargi, 25 Feb – 28 Feb?", "This would erase the visit on Sat 27 Feb."]
+    expect asked_on_removing(borus, "Maikona, 13 Mar – 20 Mar")
+      == ["Remove Maikona, 13 Mar – 20 Mar?"]
+    expect plan_for(it.librarian) == before and it.librarian.send(Server.notices.list()).is_empty()
+  })
+}
+
+fn asked_on_removing(tab: BrowserTab, stay: Str) -> List<Text> {
+  tab.click("Remove {stay}")
+  question = tab.texts(css("dialog :is(h2, p)"))
+  tab.click("Cancel")
+  question
 }
 
 test "a past stop counts as a visit until a librarian removes it" with scenarios {
