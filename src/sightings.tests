@@ -1,7 +1,7 @@
 import calls { Seen }
 import test_tabs { BrowserTab, css }
 import server/scenarios { TestClient, becomes_true, kill, start, wait }
-import ../share/days { march }
+import ../share/days { date_of, march, short }
 import ./account { signed_in }
 import ./delays {
   change_stop, clear_notices, end_didas_first_stay, fix_maikona, make_delay, march_library,
@@ -11,7 +11,7 @@ import ./groups { add_group }
 import ./main { play }
 import ./people { invited }
 import ./plan { busy_library, plan_for }
-import ./stays { small_library, stays_of, staying }
+import ./stays { Library, small_library, stays_of, staying }
 import ./stops { StopDetails, add_stops, remove_stop, stop_days, stopping }
 import ./notices
 import ./suggestions
@@ -145,6 +145,51 @@ fn asked_on_removing(tab: BrowserTab, stay: Str) -> List<Text> {
   question = tab.texts(css("dialog :is(h2, p)"))
   tab.click("Cancel")
   question
+}
+
+type Edge = Int where -3 <= it <= 5
+
+fn visit_days_shown(it: Library) -> List<Day> {
+  it.ann.send(Server.stays.of_group(it.galgallo)).library.visits.map(visit => visit.day)
+}
+
+// The stay has visits 90 days ago, yesterday, today and tomorrow, and the next stay has one too.
+// With no last day it's removed, and with no first day it keeps its own.
+test "whatever is done to a stay, the page first names just the visits that then go" (
+  first: Edge?,
+  last: Edge?,
+  moves: Bool,
+) with scenarios, test_tabs {
+  set_time_limit(5m)
+  play(() => {
+    it = small_library()
+    it.ann.send(Server.stays.add(it.galgallo, staying(it.korr, -89, 5)))
+    it.ann.send(Server.stays.add(it.galgallo, staying(it.korr, 6, 9)))
+    add_stops(it.librarian, [-89, 0, 1, 2, 8].map(day => stopping(it.korr, day)))
+    add_stops(it.librarian, [stopping(it.kargi, -3), stopping(it.kargi, 5)])
+    (before, tab) = (visit_days_shown(it), it.ann.open_tab("/"))
+    if last is some(last_day) {
+      tab.click("Change Korr, 1 Dec – 5 Mar")
+      if moves { tab.type("Watering place", "Kargi") }
+      if first is some(day) {
+        tab.type("First day", "{date_of(march(min(day, last_day)))}")
+      }
+
+      tab.type("Last day", "{date_of(march(last_day))}")
+    } else {
+      tab.click("Remove Korr, 1 Dec – 5 Mar")
+    }
+
+    said = tab.texts(css("dialog p")).join(" ")
+    tab.click(if last is none { "Remove" } else { "Save" })
+    expect tab.count(css("dialog")) == 0
+    gone = before.filter(day => not visit_days_shown(it).has(day))
+    expect said.split_text("This would ").list().size == 1 + gone.size
+    for day in gone {
+      harm = if day < march(1) { "erase the visit" } else { "miss the library" }
+      expect said.contains("This would {harm} on {short(day)}.")
+    }
+  })
 }
 
 test "a past stop counts as a visit until a librarian removes it" with scenarios {
