@@ -38,6 +38,7 @@ The plan:
 - No two places have the same name, and nor do two groups.
 - A group may have several contacts. Removing a group removes its movements, and leaves its contacts with no group.
 - A stay includes its first and last days. Dates can be entered from 90 days ago to 180 days ahead.
+- Before a changed stay is saved, its form warns of each visit that would go, and so does the question on removing one. A visit in the 90 days before today would be erased, and one from today on would be missed. Both can still be saved, since dates do need correcting. The warnings go by what the page has heard.
 - A stop may be entered for a past day, to record one that was made, and has to allow for the walk too. Lengthening a walk isn't held up by legs that ended before today.
 - Removing a stop is refused, and has to be asked for again, if the groups that it meets have changed since it was shown.
 - A wait is the number of days from one visit to the next, and a visit today counts as made. A group's first wait runs from the day that the librarian gives as "Waiting since".

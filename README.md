@@ -34,6 +34,7 @@ The proofs cover what the server saves and what it replies. For every rule, what
 | The plan shows who would wait longest | Every group is listed once, with exactly the waits that the saved stays and stops give it, so none passes over a visit or counts one that isn't there. Nobody is listed below a group whose longest wait is shorter, where 24+ days is longer than 24 | |
 | A wait begins in the last two years | "Waiting since" is never set to a day after today, or more than 730 days before it | That the days between are accepted, and that a group with an older day can still be renamed |
 | A group's dates are kept as entered | A new stay that's accepted is saved with the place, dates and note that were entered. Removing one leaves the rest | That a changed stay gets what was typed. That a valid form is accepted, and an out-of-date one refused |
+| Changing or removing a stay first names each visit that would go | | All of it, against what the server has afterwards, and that the warning fits on a phone |
 | Contacts change only their own group's movements | No call lets a contact change another group's movements. Only a librarian changes places, walks, groups, stops, who speaks for a group, or someone else's name | Who may give out roles or change whose account, and that joining needs an invitation |
 | Contacts learn nothing of another group | Only a group's contacts and the librarians can read its movements. When a contact opens their page, or adds, changes or removes a stay, no reply or refusal depends on anything that's hidden from them. That means other groups and their movements and delays, the notices, the walks, the notes on groups and stops, and the stops away from their own stays | The same for signing in, passwords and the refusals of librarians' calls, and for any call that isn't yet listed in src/privacy.stet. That a place's note isn't shown |
 | Contacts are told of just the stops near their own stays | They're told of every visit since 90 days ago, in order, and of every other stop to come that's at the place of one of their stays and within a week of it. They're told of no other stop. Their wait runs from the same day as on the plan | The days between their visits, as shown |

@@ -21,7 +21,7 @@ pub data Plan {
   walks: List<Walk>,
   stops: List<Stop>,
   groups: List<PlannedGroup>,  // Whoever would wait longest is first.
-  promised_days: List<Day>,  // Called-off lines give these, as contacts read them.
+  promised_days: List<Day>,    // Called-off lines give these, as contacts read them.
   is_sample: Bool,
 }
 
@@ -102,7 +102,9 @@ fn promised_days(db: State, librarian: Staff, today: Day) -> List<Day> {
 }
 
 fn days_promised_to(pass: Pass, waiting_since: Day, db: State, today: Day) -> List<Day> {
-  claim every day: Day { result.has(day) == is_promised(day, pass.group_id(), db, today) }
+  claim every day: Day {
+    result.has(day) == is_promised(day, pass.group_id(), db, today)
+  }
 
   // Most groups have no line, and then it isn't worth finding which stops they're told of.
   lost = pass.called_off(db)

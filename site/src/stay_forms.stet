@@ -50,9 +50,15 @@ pub view StayDialog(movements: Movements, listed: ListedStay, on.close) {
       <h2>"Change this stay"</h2>
       <StayFields stay={edit @draft} place_names={movements.place_names}/>
       if @draft.value() is some(typed) {
-        for visit in visits_missed(movements, listed.stay, typed) {
+        for visit in visits_in(movements, listed.stay) if not keeps(typed, visit) {
+          advice = if visit.day < movements.today {
+            "If the group has moved since, end this stay and add another."
+          } else {
+            "You can still save it, and the librarian will be told."
+          }
+
           <p class="alert warning" role="status">
-            "This would miss the library on {short(visit.day)}. You can still save it, and the librarian will be told."
+            "{describe_loss(visit, movements.today)} {advice}"
           </p>
         }
       }
@@ -61,12 +67,18 @@ pub view StayDialog(movements: Movements, listed: ListedStay, on.close) {
   </dialog.Dialog>
 }
 
-fn visits_missed(movements: Movements, saved: Stay, typed: StayDetails) -> List<Visit> {
-  movements.library.visits.filter(visit => {
-    is_kept =
-      typed.place_id == visit.place_id and typed.first_day <= date_of(visit.day) <= typed.last_day
-    visit.day >= movements.today and saved.has_day(visit.day) and not is_kept
-  })
+// These go back 90 days.
+pub fn visits_in(movements: Movements, stay: Stay) -> List<Visit> {
+  movements.library.visits.filter(visit => stay.has_day(visit.day))
+}
+
+fn keeps(typed: StayDetails, visit: Visit) -> Bool {
+  typed.place_id == visit.place_id and typed.first_day <= date_of(visit.day) <= typed.last_day
+}
+
+pub fn describe_loss(visit: Visit, today: Day) -> Text {
+  harm = if visit.day < today { "erase the visit" } else { "miss the library" }
+  "This would {harm} on {short(visit.day)}."
 }
 
 view StayFields(edit stay: Draft<StayDetails>, place_names: List<PlaceName>) {

@@ -6,7 +6,7 @@ import ../../share/days { in_days, span }
 import ../../src/stays { ListedStay, Movements }
 import ./layout { RowButton }
 import ./place_names { name_in }
-import ./stay_forms { NewStayDialog, StayDialog }
+import ./stay_forms { NewStayDialog, StayDialog, describe_loss, visits_in }
 
 pub view StaysSection(movements: Movements, heading: Str) {
   live coming = movements.stays.filter(it => it.stay.last_day >= movements.today)
@@ -52,7 +52,13 @@ view StayRow(movements: Movements, listed: ListedStay) {
   action remove() {
     skip if running
 
-    if await dialog.confirm("Remove {@place}, {@dates}?", accept: "Remove", is_destructive: true) {
+    detail = visits_in(movements, @stay).map(it => describe_loss(it, movements.today)).join(" ")
+    if await dialog.confirm(
+      "Remove {@place}, {@dates}?",
+      detail,
+      accept: "Remove",
+      is_destructive: true,
+    ) {
       await Server.stays.remove(movements.group_id, @decision.seen)
     }
   }
