@@ -1,9 +1,12 @@
 import tasks
+import test_tabs { BrowserTab }
 import server/private_rows { Private }
 import server/scenarios { TestClient, kill, start, wait }
 import ../share/atlas { Walk }
 import ../share/days { march }
+import ./delays { make_delay, march_library, running_late }
 import ./main { play }
+import ./people { invited }
 import ./places { add_place }
 import ./plan { plan_for }
 import ./stays { Library, small_library }
@@ -130,6 +133,51 @@ test "a stop forgets a group that's removed, and no other" {
   db.stops.put(march(4), row)
   forget_group(edit db, "boru", march(1))
   expect db.stops.get(march(4))?.first_met.keys() == ["dida"]
+}
+
+// ## While a dialog is open
+
+// A second stop is added at Kargi on 7 March, and a librarian opens it and types 28 March.
+fn open_second_kargi(it: Library) -> BrowserTab {
+  add_stops(it.librarian, [stopping(it.kargi, 7)])
+  tab = invited("lea", :librarian).0.open_tab("/plan")
+  tab.click("Change Kargi, Sun 7 Mar")
+  tab.type("Day", "2027-03-28")
+  tab
+}
+
+// Presses a button, whether or not the page has heard of what someone else did just before.
+fn press_after(tab: BrowserTab, button: Str, has_heard: Bool, change: fn()) {
+  if not has_heard { tab.set_network(:offline) }
+  change()
+  wait(5s)
+  if tab.is_enabled(button) { tab.click(button) }
+  tab.set_network(:ok)
+  wait(20s)
+}
+
+test "a form is refused once a delay has put another stop on its day" with scenarios, test_tabs {
+  play(() => {
+    it = march_library()
+    tab = open_second_kargi(it)
+    press_after(tab, "Save", each(true, false), () => make_delay(it, running_late(it.kargi, 6, 1)))
+    expect stop_days(it.librarian) == [-1, 3, 7, 8, 12, 17]
+    expect tab.is_visible("Someone has moved or removed that stop.")
+  })
+}
+
+test "a form is saved after a delay that doesn't move its stop" with scenarios, test_tabs {
+  play(() => {
+    it = march_library()
+    tab = open_second_kargi(it)
+    press_after(
+      tab,
+      "Save",
+      each(true, false),
+      () => make_delay(it, running_late(it.maikona, 12, 1)),
+    )
+    expect stop_days(it.librarian) == [-1, 3, 6, 13, 17, 28]
+  })
 }
 
 // ## Against a plain model
