@@ -1,10 +1,10 @@
 import tasks
-import test_tabs { BrowserTab }
+import test_tabs { BrowserTab, css }
 import server/private_rows { Private }
 import server/scenarios { TestClient, kill, start, wait }
 import ../share/atlas { Walk }
 import ../share/days { march }
-import ./delays { make_delay, march_library, running_late }
+import ./delays { change_stop, make_delay, march_library, running_late }
 import ./main { play }
 import ./people { invited }
 import ./places { add_place }
@@ -177,6 +177,65 @@ test "a form is saved after a delay that doesn't move its stop" with scenarios, 
       () => make_delay(it, running_late(it.maikona, 12, 1)),
     )
     expect stop_days(it.librarian) == [-1, 3, 6, 13, 17, 28]
+  })
+}
+
+// Each dialog that's opened from a stop's row.
+table StopDialog | opener: Str        | button: Str {
+  change         | "Change"           | "Save"
+  late           | "Running late for" | "Confirm the delay"
+  remove         | "Remove"           | "Remove"
+}
+
+// What another librarian does meanwhile. All but the last two leave a stop on 7 March that looks
+// just like the one that was there.
+type Meanwhile = delay_before | delay_of_twin | swap | add_again | delay_after | move_and_back
+
+fn make_happen(it: Library, event: Meanwhile) {
+  (sixth, seventh, eighth) = (stopping(it.kargi, 6), stopping(it.kargi, 7), stopping(it.kargi, 8))
+  match event {
+    :delay_before => make_delay(it, running_late(it.korr, 3, 1))
+    :delay_of_twin => make_delay(it, running_late(it.kargi, 6, 1))
+    :swap => {
+      change_stop(it, seventh, eighth)
+      change_stop(it, sixth, seventh)
+    }
+    :add_again => {
+      remove_stop(it.librarian, 7)
+      add_stops(it.librarian, [seventh])
+    }
+    :delay_after => make_delay(it, running_late(it.kargi, 17, 1))
+    :move_and_back => {
+      change_stop(it, seventh, eighth)
+      change_stop(it, eighth, seventh)
+    }
+  }
+}
+
+test "a dialog acts on the stop that it was opened for, and on no other" with scenarios, test_tabs {
+  set_time_limit(5m)
+  (dialog, event) = (StopDialog.all[each(0..3)], Meanwhile.all[each(0..6)])
+  has_heard = each(true, false)
+  play(() => {
+    it = march_library()
+    add_stops(it.librarian, [stopping(it.kargi, 7)])
+    tab = invited("lea", :librarian).0.open_tab("/plan")
+    tab.click("{dialog.opener} Kargi, Sun 7 Mar")
+    if dialog is :change { tab.type("Day", "2027-03-28") }
+    var before = List<Stop>()
+    press_after(tab, dialog.button, has_heard, () => {
+      make_happen(it, event)
+      before = plan_for(it.librarian).stops
+    })
+
+    // A warning that's gone at the second press isn't enough.
+    if tab.count(css("dialog")) > 0 and tab.is_enabled(dialog.button) { tab.click(dialog.button) }
+    if event is :delay_after | :move_and_back {
+      expect stop_days(it.librarian).filter(day => day < 12)
+        == [-1, 3, 6] + if dialog is :late { [8] } else { [] }
+    } else {
+      expect plan_for(it.librarian).stops == before
+    }
   })
 }
 
