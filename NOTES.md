@@ -18,6 +18,7 @@ The plan:
 - Stops and walking days are whole days. After a stop on Monday, a two-day walk takes Tuesday and Wednesday, and the next stop can be on Thursday.
 - The library is never at two places on one day, and nor is a group.
 - Stops always leave enough days for the walk between them. A change to a stop or to a walk that would break this is refused.
+- A dialog acts only on the stop that it was opened for.
 - When a contact changes their group's plans, the librarian is told, and only a librarian can clear that notice.
 - Nobody can enter new dates for a group and take them back without leaving a notice that names the place, and that only a librarian can clear.
 - A suggested stop meets the group that it's for, and allows for the walks. Nothing changes until a librarian accepts it.
@@ -40,6 +41,7 @@ The plan:
 - A stay includes its first and last days. Dates can be entered from 90 days ago to 180 days ahead.
 - Before a changed stay is saved, its form warns of each visit that would go, and so does the question on removing one. A visit in the 90 days before today would be erased, and one from today on would be missed. Both can still be saved, since dates do need correcting. The warnings go by what the page has heard.
 - A stop may be entered for a past day, to record one that was made, and has to allow for the walk too. Lengthening a walk isn't held up by legs that ended before today.
+- Changing, delaying or removing a stop is refused once it's no longer on the day that was shown, even if one just like it has taken that day. So is a suggestion to move it. A stop that's removed and added again is another stop.
 - Removing a stop is refused, and has to be asked for again, if the groups that it meets have changed since it was shown.
 - A wait is the number of days from one visit to the next, and a visit today counts as made. A group's first wait runs from the day that the librarian gives as "Waiting since".
 - "Waiting since" can be set to today or to one of the 730 days before it, and the refusal of an older day gives the earliest. A group whose saved day is older than that keeps it, and its name and note can still be changed.

@@ -29,7 +29,8 @@ The proofs cover what the server saves and what it replies. For every rule, what
 | Rule | Proved | Only tested |
 |-|-|-|
 | Stops allow for the walk | No change is saved that leaves too few days for a leg, which is the journey from one stop to the next. A leg that ended before today isn't checked, unless one of its stops is new. Today is the day in Kenya | |
-| A possible stop is accepted | The search for a way always ends, and finds the quickest chain of walks if there's any. A new stop is saved as entered, unless its date is out of range, its place is gone, its day is taken, or some leg would be too short for every chain of walks. So is a changed stop, once its form is taken to be up to date | Whether a form is up to date. After a delay, an open form can change the wrong stop (bug 2 in REVIEWS.md). That a harmless removal or walk is accepted, and that a stop is only removed if it meets the groups that were shown |
+| A possible stop is accepted | The search for a way always ends, and finds the quickest chain of walks if there's any. A new stop is saved as entered, unless its date is out of range, its place is gone, its day is taken, or some leg would be too short for every chain of walks. So is a changed stop, once its form is taken to be up to date | Whether a form's fields are up to date. That a harmless removal or walk is accepted, and that a stop is only removed if it meets the groups that were shown |
+| A dialog acts only on the stop that it was opened for | Each stop has an id. A change, a removal, a late stop's delay or a suggested move is only saved if the stop with the id that was sent is still on the day that was sent. A stop keeps its id when it's moved, and changing or removing it by hand leaves the others as they were | That each dialog sends its own stop's id, and that no two stops get the same one |
 | A visit needs the same place and day | A group's visits are just the stops that have the place of one of its stays, and a day within it. Each stop on the plan meets just the groups that the saved stays put there | |
 | The plan shows who would wait longest | Every group is listed once, with exactly the waits that the saved stays and stops give it, so none passes over a visit or counts one that isn't there. Nobody is listed below a group whose longest wait is shorter, where 24+ days is longer than 24 | |
 | A wait begins in the last two years | "Waiting since" is never set to a day after today, or more than 730 days before it | That the days between are accepted, and that a group with an older day can still be renamed |

@@ -3,9 +3,11 @@ import ./atlas { Atlas, Walk, Way }
 import ./days { Day, in_days, short }
 
 // A stop takes a whole day. One that's fixed is never moved by a suggestion. One that's late has
-// been the late stop of a delay, so the days before it are lost, and not free.
+// been the late stop of a delay, so the days before it are lost, and not free. Only a stop
+// that's in the plan has an `id`, which tells it from another that comes to have its day.
 pub data Stop {
   key day: Day,
+  id: Text = "",
   place_id: Text,
   is_fixed: Bool = false,
   note: Text = "",

@@ -90,7 +90,7 @@ test "a contact can't tell what a delay did to another group's visit" with scena
     it.bo.send(Server.stays.add(it.dida, staying(it.korr, 1, 9)))
     it.ann.send(Server.stays.add(it.galgallo, staying(it.kargi, 3, 12)))
     add_stops(it.librarian, [stopping(it.korr, 2), stopping(it.kargi, 6), stopping(it.kargi, 7)])
-    shown = it.librarian.send(Server.delays.preview(running_late(it.kargi, 6, 6)))
+    shown = it.librarian.send(Server.delays.preview(running_late(it, it.kargi, 6, 6)))
     _ = worlds.secretly(owner: it.librarian, outsiders: [it.bo], () => {
       it.librarian.post_call(Server.delays.confirm(Seen.of(shown.outcome)))
     })
@@ -107,7 +107,7 @@ test "a called-off line doesn't give away a stop that's far from the group's dat
     it.bo.send(Server.stays.add(it.dida, staying(it.korr, 1, 3)))
     it.bo.send(Server.stays.add(it.dida, staying(it.korr, 30, 35)))
     add_stops(it.librarian, [stopping(it.korr, 2)])
-    make_delay(it, running_late(it.korr, 2, 28))
+    make_delay(it, running_late(it, it.korr, 2, 28))
     _ = worlds.secretly(owner: it.librarian, outsiders: [it.bo], () => {
       it.librarian.post_call(Server.stops.add(stopping(it.korr, 11)))
     })

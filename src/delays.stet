@@ -16,7 +16,7 @@ import ./stops { check_walks }
 import ./walks
 
 // The stop and the walk are as the librarian saw them. A walk with no new days is removed.
-pub data LateStop { day: Day, place_id: Text, days: DaysLate }
+pub data LateStop { day: Day, id: Text, place_id: Text, days: DaysLate }
 pub data WalkChange { walk: Walk, new_days: WalkDays? }
 pub type Cause = late(LateStop) | walk(WalkChange)
 
@@ -196,7 +196,7 @@ fn move_stops(edit db: State, outcome: Outcome) {
   for at, move in outcome.moves {
     invariant every i in 0..at {
       if outcome.moves[i].new_day is some(day) {
-        is_same_stop(old db.stops.row(outcome.moves[i].day), db.stops.row(day))
+        is_same_stop(old db, outcome.moves[i].day, db.stops.row(day))
       }
     }
 
@@ -209,9 +209,10 @@ fn move_stops(edit db: State, outcome: Outcome) {
 }
 
 fn moved_row(db: State, move: Move, outcome: Outcome) -> SavedStop {
-  claim is_same_stop(db.stops.row(move.day), result)
+  claim is_same_stop(db, move.day, result)
 
   var row = db.stops.get(move.day) else panic("a delay only moves saved stops")
+  row.id = row.id_on(move.day)
   if outcome.delay.cause is :late(late) and late.day == move.day { row.is_late = true }
   for changes in outcome.visits {
     was_met = changes.shifted.has(move.day) or changes.lost.has(move.day)
@@ -238,8 +239,9 @@ fn slots_for(db: State, wanted: Delay, today: Day) -> List<Slot> {
 fn terms_of(db: State, wanted: Delay, today: Day) -> Terms {
   moves_fixed = wanted.moves_fixed
   match wanted.cause {
-    :late(LateStop { day, place_id, days }) => {
-      if db.stops.get(day)?.place_id != place_id {
+    :late(LateStop { day, id, place_id, days }) => {
+      saved = db.stops.get(day)
+      if saved?.id_on(day) != id or saved?.place_id != place_id {
         fail calls.not_found("Someone has moved or removed that stop.")
       }
 
@@ -288,6 +290,12 @@ fn outcome_of(db: State, librarian: Staff, wanted: Delay, slots: [Slot]) -> Outc
 
     changes =
       changes_for(group_id, access.librarians_pass(librarian, group_id).itinerary(db), moves)
+    prove every move in moves {
+      if did_meet(move, db.itinerary_of(group_id)) or will_meet(move, db.itinerary_of(group_id)) {
+        changes.lost.has(move.day) or changes.gained.has(move.day) or changes.shifted.has(move.day)
+      }
+    }
+
     if changes.lost.size + changes.gained.size + changes.shifted.size > 0 { touched.push(changes) }
   }
 
@@ -379,11 +387,11 @@ spec fn is_touched(itinerary: Itinerary, moves: [Move]) -> Bool {
   any move in moves { did_meet(move, itinerary) or will_meet(move, itinerary) }
 }
 
-// The late stop is just as late as was said. No stop is brought forward or put over 180 days ahead,
-// and no other fixed stop is touched without leave.
+// The late stop is the one that was meant, and is just as late as was said. No stop is brought
+// forward or put over 180 days ahead, and no other fixed stop is touched without leave.
 spec fn are_as_asked(moves: [Move], wanted: Delay, db: State, today: Day) -> Bool {
   (if wanted.cause is :late(late) {
-    any move in moves {
+    stops.is_on(db, late.id, late.day) and any move in moves {
       move.day == late.day and move.new_day is some(day) and day == late.day + late.days
     }
   })
@@ -409,14 +417,12 @@ spec fn can_be_made(moves: [Move], db: State) -> Bool {
   }
 }
 
-// Each stop that's moved is on its new day, with its place and its note, and still fixed if it was.
+// Each stop that's moved is on its new day, with its id, place and note, and still fixed if it was.
 // Every stop that isn't moved or dropped is as it was, and there are no others.
 spec fn were_made(moves: [Move], before: State, after: State) -> Bool {
   (every move in moves {
     before.stops.row(move.day)?.place_id == move.place_id
-      and if move.new_day is some(day) {
-        is_same_stop(before.stops.row(move.day), after.stops.row(day))
-      }
+      and if move.new_day is some(day) { is_same_stop(before, move.day, after.stops.row(day)) }
   })
     and every day: Day {
       if before.stops.row(day) is not none and not moves.any(it => it.day == day) {
@@ -427,9 +433,10 @@ spec fn were_made(moves: [Move], before: State, after: State) -> Bool {
     }
 }
 
-spec fn is_same_stop(before: SavedStop?, after: SavedStop?) -> Bool {
-  before is some(was)
+spec fn is_same_stop(before: State, old_day: Day, after: SavedStop?) -> Bool {
+  before.stops.row(old_day) is some(was)
     and after is some(now)
+    and now.id == was.id_on(old_day)
     and (now.place_id, now.is_fixed, now.note) == (was.place_id, was.is_fixed, was.note)
 }
 

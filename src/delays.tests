@@ -8,7 +8,7 @@ import ./main { play }
 import ./people { invited }
 import ./plan { plan_for }
 import ./stays { Library, small_library, stays_of, staying }
-import ./stops { StopDetails, add_stops, stop_days, stopping }
+import ./stops { StopDetails, add_stops, stop_days, stop_id, stopping }
 
 // Every group has waited since 20 February, and there are no notices.
 //
@@ -49,8 +49,9 @@ pub fn clear_notices(it: Library) {
 }
 
 // The day counts from the start of March.
-pub fn running_late(place_id: Str, day: Int, days: DaysLate) -> Delay {
-  Delay { cause: :late(LateStop { day: march(day), place_id, days }), moves_fixed: false }
+pub fn running_late(it: Library, place_id: Str, day: Int, days: DaysLate) -> Delay {
+  id = stop_id(it.librarian, march(day))
+  Delay { cause: :late(LateStop { day: march(day), id, place_id, days }), moves_fixed: false }
 }
 
 // The walk from Kargi to Maikona.
@@ -60,7 +61,8 @@ fn flood(it: Library, new_days: WalkDays?) -> Delay {
 }
 
 pub fn change_stop(it: Library, was: StopDetails, now: StopDetails) {
-  _ = it.librarian.send(Server.stops.update(was.day.day_number(), Edit.of(was, now)))
+  day = was.day.day_number()
+  _ = it.librarian.send(Server.stops.update(day, stop_id(it.librarian, day), Edit.of(was, now)))
 }
 
 pub fn fix_maikona(it: Library) {
@@ -78,7 +80,7 @@ test "a preview has the stops that move, and each group's visits and longest wai
   play(() => {
     it = march_library()
     before = plan_for(it.librarian)
-    Preview { outcome, groups } = preview_of(it, running_late(it.korr, 3, 3))
+    Preview { outcome, groups } = preview_of(it, running_late(it, it.korr, 3, 3))
     expect outcome.moves == [
       Move { day: march(3), place_id: it.korr, new_day: march(6) },
       Move { day: march(6), place_id: it.kargi, new_day: march(9) },
@@ -104,11 +106,11 @@ test "a refusal names the stop or the walk that's in the way" with scenarios {
       and e.message
         == "No recorded walk leads from Kargi to Maikona, for the stops on Sat 6 Mar and Fri 12 Mar."
     fix_maikona(it)
-    expect preview_of(it, running_late(it.korr, 3, 4)) fails e
+    expect preview_of(it, running_late(it, it.korr, 3, 4)) fails e
       and e.message == "The fixed stop at Maikona on Fri 12 Mar can't be reached in time."
     add_stops(it.librarian, [stopping(it.korr, 180)])
-    expect preview_of(it, running_late(it.korr, 180, 1)).outcome.moves.size == 1
-    expect preview_of(it, running_late(it.korr, 180, 2)) fails e
+    expect preview_of(it, running_late(it, it.korr, 180, 1)).outcome.moves.size == 1
+    expect preview_of(it, running_late(it, it.korr, 180, 2)) fails e
       and e.message == "The stop at Korr on Fri 27 Aug would be over 180 days ahead."
   })
 }
@@ -117,11 +119,11 @@ test "a late stop is one that's in the plan, from seven days ago onward" with sc
   play(() => {
     it = march_library()
     add_stops(it.librarian, [stopping(it.kargi, -7), stopping(it.kargi, -6)])
-    expect preview_of(it, running_late(it.kargi, -6, 1)).outcome.moves.size == 1
-    expect preview_of(it, running_late(it.kargi, -7, 1)) fails e
+    expect preview_of(it, running_late(it, it.kargi, -6, 1)).outcome.moves.size == 1
+    expect preview_of(it, running_late(it, it.kargi, -7, 1)) fails e
       and e.message == "A stop from more than 7 days ago can't be called late."
     for day in [4, 6] {
-      expect preview_of(it, running_late(it.korr, day, 1)) fails e and e.kind is :not_found
+      expect preview_of(it, running_late(it, it.korr, day, 1)) fails e and e.kind is :not_found
     }
   })
 }
@@ -129,7 +131,7 @@ test "a late stop is one that's in the plan, from seven days ago onward" with sc
 test "only a librarian can preview or make a delay" with scenarios {
   play(() => {
     it = march_library()
-    asking = Server.delays.preview(running_late(it.korr, 3, 1))
+    asking = Server.delays.preview(running_late(it, it.korr, 3, 1))
     expect it.ann.send(asking) fails e and e.kind is :forbidden
     expect anonymous().send(asking) fails e and e.kind is :signed_out
     making = Server.delays.confirm(Seen.of(it.librarian.send(asking).outcome))
@@ -161,7 +163,7 @@ test "a delay's stops keep their order, places and notes, and stay fixed" with s
     fix_maikona(it)
     change_stop(it, stopping(it.kargi, 6), StopDetails { ..stopping(it.kargi, 6), note: "Atlases" })
     before = plan_for(it.librarian).stops
-    make_delay(it, Delay { ..running_late(it.korr, 3, 4), moves_fixed: true })
+    make_delay(it, Delay { ..running_late(it, it.korr, 3, 4), moves_fixed: true })
     kill()
     start([])
     expect stop_days(it.librarian) == [-1, 7, 10, 14, 18]
@@ -174,10 +176,22 @@ test "a stop is dropped to reach a fixed one, and another may take its day" with
   play(() => {
     it = march_library()
     fix_maikona(it)
-    make_delay(it, running_late(it.korr, 3, 3))
+    make_delay(it, running_late(it, it.korr, 3, 3))
     expect stop_days(it.librarian) == [-1, 6, 12, 17]
     expect plan_for(it.librarian).stops[1].place_id == it.korr
   })
+}
+
+test "stops that were saved before they had ids can still be told apart after a delay" {
+  var db = State {}
+  for day in [6, 7] { db.stops.put(march(day), SavedStop { place_id: "kargi" }) }
+  ids = db.route().map(stop => stop.id)
+  late = LateStop { day: march(6), id: ids[0], place_id: "kargi", days: 1 }
+  wanted = Delay { cause: :late(late), moves_fixed: false }
+  moves = moves_in(slots_for(db, wanted, march(1)))
+  move_stops(edit db, Outcome { delay: wanted, moves, visits: [] })
+  expect ids[0] != ids[1]
+  expect db.route().map(stop => (stop.day, stop.id)) == [(march(7), ids[0]), (march(8), ids[1])]
 }
 
 fn add_fixed_korr(it: Library, day: Int) {
@@ -261,7 +275,7 @@ test "a walk is saved with its delay, unless someone has changed it since" with 
 test "a delay is refused once its stops or its visits differ from those shown" with scenarios {
   play(() => {
     it = march_library()
-    shown = preview_of(it, running_late(it.korr, 3, 1))
+    shown = preview_of(it, running_late(it, it.korr, 3, 1))
     match each(0..3) {
       0 => end_didas_first_stay(it, 6)
       1 => add_stops(it.librarian, [stopping(it.kargi, 7)])
@@ -278,7 +292,7 @@ test "a delay is refused once its stops or its visits differ from those shown" w
 test "a delay isn't refused for a change to a name, a note or a wait" with scenarios {
   play(() => {
     it = march_library()
-    shown = preview_of(it, running_late(it.korr, 3, 1))
+    shown = preview_of(it, running_late(it, it.korr, 3, 1))
     was = it.librarian.send(Server.groups.one(it.dida)).group.details
     _ = it.librarian.send(Server.groups.update(it.dida, Edit.of(was, GroupDetails {
       ..was,
@@ -287,9 +301,10 @@ test "a delay isn't refused for a change to a name, a note or a wait" with scena
 
     change_stop(it, stopping(it.kargi, 6), StopDetails { ..stopping(it.kargi, 6), note: "Atlases" })
     add_stops(it.librarian, [stopping(it.korr, 60)])
+    id = stop_id(it.librarian, march(6))
     confirm_shown(it, shown)
     expect plan_for(it.librarian).stops[2]
-      == Stop { day: march(7), place_id: it.kargi, note: "Atlases" }
+      == Stop { day: march(7), id, place_id: it.kargi, note: "Atlases" }
   })
 }
 
@@ -297,7 +312,7 @@ test "of two delays that librarians confirm at once, just one is saved" with sce
   play(() => {
     it = march_library()
     librarians = [it.librarian, invited("lea", :librarian).0]
-    shown = [running_late(it.korr, 3, 1), running_late(it.kargi, 6, 2)].map(
+    shown = [running_late(it, it.korr, 3, 1), running_late(it, it.kargi, 6, 2)].map(
       wanted => preview_of(it, wanted)
     )
     are_saved = tasks.map_index(2, i => {

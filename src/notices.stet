@@ -1,7 +1,7 @@
 // Telling the librarians that a group's plans have changed, and what that does to the route, or
 // that a delay has cost it a visit.
 import calls { Seen }
-import server/backend { Now, Staff }
+import server/backend { Now, Staff, Tx }
 import ../share/atlas { Atlas }
 import ../share/days { Day, today_at }
 import ../share/itinerary { Itinerary, Stay }
@@ -364,6 +364,7 @@ export mutation settle(
   librarian: Staff,
   now: Now,
   edit db: State,
+  edit tx: Tx,
   seen: Seen<Notice>,
   suggestion: Suggestion?,
 ) {
@@ -388,7 +389,7 @@ export mutation settle(
   saved = pass.notice(db) else fail calls.not_found("Another librarian has dealt with that change.")
   seen.check_unchanged(describe(db, pass, saved, today))
   if suggestion is some(accepted) {
-    suggestions.apply(edit db, librarian, today, group_id, accepted)
+    suggestions.apply(edit db, librarian, today, group_id, accepted, tx.new_id())
   }
 
   db.notices.remove(group_id)

@@ -405,9 +405,9 @@ fn unfolded_lines(librarian: TestClient) -> List<Text> {
 test "a delay leaves a notice only for a group that loses a visit" with scenarios, test_tabs {
   play(() => {
     it = march_library()
-    make_delay(it, running_late(it.korr, 3, 1))
+    make_delay(it, running_late(it, it.korr, 3, 1))
     expect notices_for(it.librarian).is_empty()
-    make_delay(it, running_late(it.korr, 4, 2))
+    make_delay(it, running_late(it, it.korr, 4, 2))
     expect notices_for(it.librarian).size == 1
     expect unfolded_lines(it.librarian) == [
       "Dida loses a visit to our delay",
@@ -420,7 +420,7 @@ test "a visit that a delay took is listed after its day, until a stop meets the 
     with scenarios, test_tabs {
   play(() => {
     it = march_library()
-    make_delay(it, running_late(it.kargi, -1, 2))
+    make_delay(it, running_late(it, it.kargi, -1, 2))
     wait(24h * each(0, 20))
     librarian = signed_in("admin")
     expect unfolded_lines(librarian) == [
@@ -439,7 +439,7 @@ test "a delay adds to a notice, which isn't cleared unseen, and outlasts the gro
     for last in [8, 6] { end_didas_first_stay(it, last) }
     change_didas_stay(it, staying(it.kargi, 18, 25))
     [before] = it.librarian.send(Server.notices.list()) else never
-    make_delay(it, running_late(it.korr, 3, 1))
+    make_delay(it, running_late(it, it.korr, 3, 1))
     [after] = it.librarian.send(Server.notices.list()) else never
     expect (after.changed_by, after.changed_at) == (before.changed_by, before.changed_at)
     expect unfolded_lines(it.librarian) == [
@@ -466,8 +466,8 @@ test "a notice gathers the losses of several delays, in order, and comes before 
     it = march_library()
     guyo = add_group(it.librarian, "Guyo", waiting_since: march(-99))
     it.librarian.send(Server.stays.add(guyo, staying(it.korr, 50, 50)))
-    make_delay(it, running_late(it.kargi, 17, 9))
-    make_delay(it, running_late(it.kargi, 6, 2))
+    make_delay(it, running_late(it, it.kargi, 17, 9))
+    make_delay(it, running_late(it, it.kargi, 6, 2))
     expect unfolded_lines(it.librarian)[..4] == [
       "Dida loses 2 visits to our delay",
       "Our delay called off their visit at Kargi on Sat 6 Mar.",
@@ -483,7 +483,7 @@ test "a notice's suggestion makes up for the visit that a delay took, though ano
     it = small_library()
     it.ann.send(Server.stays.add(it.galgallo, staying(it.korr, 1, 50)))
     add_stops(it.librarian, [stopping(it.korr, 30), stopping(it.kargi, 47), stopping(it.korr, 50)])
-    make_delay(it, running_late(it.korr, 50, 2))
+    make_delay(it, running_late(it, it.korr, 50, 2))
     [listed] = it.librarian.send(Server.notices.list()) else never
     expect listed.offers[0].suggestion.stop.day == march(41)
   })

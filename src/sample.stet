@@ -1,6 +1,6 @@
 // An admin can fill an empty library with a sample, to try the app, and then remove it.
 import calls
-import server/backend { Now, Staff }
+import server/backend { Now, Staff, Tx }
 import ../share/days { Day, today_at }
 import ../share/itinerary { Itinerary, Stay }
 import ./access
@@ -19,7 +19,7 @@ fn id_of(name: Str) -> Text { id_prefix + name.lower_ascii().replace(" ", "-") }
 
 pub fn is_loaded(db: State) -> Bool { db.places.has(id_of(sample_rows.base)) }
 
-export mutation load(admin: Staff, now: Now, edit db: State) {
+export mutation load(admin: Staff, now: Now, edit db: State, edit tx: Tx) {
   roles.check_at_least(admin.role, :admin)
   if db.places.size() + db.groups.size() > 0 {
     fail calls.invalid("The sample can only be loaded before there are any places or groups.")
@@ -36,6 +36,7 @@ export mutation load(admin: Staff, now: Now, edit db: State) {
 
   for (day, place) in sample_rows.stops {
     db.stops.put(today + day, SavedStop {
+      id: tx.new_id(),
       place_id: id_of(place),
       is_fixed: place == sample_rows.base,
     })

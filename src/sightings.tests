@@ -218,7 +218,7 @@ test "a group's page says that a visit is called off, and when we'll come, throu
     with scenarios, test_tabs {
   play(() => {
     it = march_library()
-    make_delay(it, running_late(it.korr, 3, 3))
+    make_delay(it, running_late(it, it.korr, 3, 3))
     clear_notices(it)
     kill()
     start([])
@@ -240,8 +240,8 @@ test "each lost visit is called off, unless a stop meets the group on its day"
     with scenarios, test_tabs {
   play(() => {
     it = march_library()
-    make_delay(it, running_late(it.kargi, 17, 9))
-    make_delay(it, running_late(it.kargi, 6, 2))
+    make_delay(it, running_late(it, it.kargi, 17, 9))
+    make_delay(it, running_late(it, it.kargi, 6, 2))
     both: List<Text> = [
       kargi_line("8 Mar"),
       "The visit at Kargi on 17 Mar is called off. The library will be there on 26 Mar.",
@@ -249,7 +249,7 @@ test "each lost visit is called off, unless a stop meets the group on its day"
     expect called_off_lines(it.bo) == both
     add_stops(it.librarian, [stopping(it.kargi, 17)])
     expect called_off_lines(it.bo) == both[..1]
-    make_delay(it, running_late(it.kargi, 17, 9))
+    make_delay(it, running_late(it, it.kargi, 17, 9))
     expect called_off_lines(it.bo) == both
     expect it.librarian.send(Server.notices.list())[0].notice.called_off.size == 2
   })
@@ -259,7 +259,7 @@ test "a called-off line fits on a phone, clear of the camel" with scenarios, tes
   set_time_limit(2m)
   play(() => {
     it = march_library()
-    make_delay(it, running_late(it.korr, 3, 3))
+    make_delay(it, running_late(it, it.korr, 3, 3))
     for tab in [it.bo.open_tab("/"), it.librarian.open_tab("/groups/{it.dida}")] {
       tab.resize(320, 700)
       (line, camel) =
@@ -273,9 +273,9 @@ test "a called-off line fits on a phone, clear of the camel" with scenarios, tes
 test "a called-off line follows a further delay" with scenarios, test_tabs {
   play(() => {
     it = march_library()
-    make_delay(it, running_late(it.korr, 3, 3))
+    make_delay(it, running_late(it, it.korr, 3, 3))
     tab = it.bo.open_tab("/")
-    make_delay(it, running_late(it.korr, 6, 1))
+    make_delay(it, running_late(it, it.korr, 6, 1))
     expect becomes_true(15s, () => tab.texts(css(".called-off")) == [kargi_line("10 Mar")])
   })
 }
@@ -283,7 +283,7 @@ test "a called-off line follows a further delay" with scenarios, test_tabs {
 test "a called-off line keeps its day once the group stays on for it" with scenarios, test_tabs {
   play(() => {
     it = march_library()
-    make_delay(it, running_late(it.korr, 3, 3))
+    make_delay(it, running_late(it, it.korr, 3, 3))
     expect it.bo.open_tab("/").texts(css(".near-miss")) == [
       "The library will be at Kargi on Tue 9 Mar, which is just outside the group's dates there.",
     ]
@@ -298,7 +298,7 @@ test "a dropped stop's line gives the next stop at its place" with scenarios, te
   play(() => {
     it = march_library()
     fix_maikona(it)
-    make_delay(it, running_late(it.korr, 3, 3))
+    make_delay(it, running_late(it, it.korr, 3, 3))
     expect called_off_lines(it.bo) == [kargi_line("17 Mar")]
   })
 }
@@ -307,7 +307,7 @@ test "a past visit's line can give today" with scenarios, test_tabs {
   play(() => {
     it = march_library()
     boru = plan_for(it.librarian).groups.first_where(group => group.name == "Boru")?.id else never
-    make_delay(it, running_late(it.kargi, -1, 2))
+    make_delay(it, running_late(it, it.kargi, -1, 2))
     expect called_off_lines(invited("cy", group_id: boru).0)
       == ["The visit at Kargi on 27 Feb is called off. The library will be there on 1 Mar."]
   })
@@ -317,7 +317,7 @@ test "a called-off line has no day while the plan has no later stop at its place
     with scenarios, test_tabs {
   play(() => {
     it = march_library()
-    make_delay(it, running_late(it.korr, 3, 7))
+    make_delay(it, running_late(it, it.korr, 3, 7))
     line = "The visit at Korr on 3 Mar is called off."
     expect called_off_lines(it.ann) == ["{line} The library will be there on 10 Mar."]
     expect called_off_lines(it.bo) == [kargi_line("13 Mar")]
@@ -336,9 +336,9 @@ test "only a librarian is given a day that's over a week from the group's dates"
     it = march_library()
     page = "/groups/{it.dida}"
     line = "The visit at Kargi on 17 Mar is called off."
-    make_delay(it, running_late(it.kargi, 17, 15))
+    make_delay(it, running_late(it, it.kargi, 17, 15))
     expect called_off_lines(it.bo) == ["{line} The library will be there on 1 Apr."]
-    make_delay(it, running_late(it.kargi, 32, 1))
+    make_delay(it, running_late(it, it.kargi, 32, 1))
     expect called_off_lines(it.bo) == [line]
     expect called_off_lines(it.librarian, page) == ["{line} The library will be there on 2 Apr."]
 
@@ -354,7 +354,7 @@ test "a contact who takes back their dates at a place still reads that its visit
     with scenarios, test_tabs {
   play(() => {
     it = march_library()
-    make_delay(it, running_late(it.korr, 3, 3))
+    make_delay(it, running_late(it, it.korr, 3, 3))
     for listed in stays_of(it.bo, it.dida) {
       it.bo.send(Server.stays.remove(it.dida, Seen.of(listed.stay)))
     }
@@ -373,9 +373,9 @@ test "a visit that's put off twice keeps its first day, and one that's then lost
     with scenarios, test_tabs {
   play(() => {
     it = march_library()
-    make_delay(it, running_late(it.korr, 3, 1))
+    make_delay(it, running_late(it, it.korr, 3, 1))
     expect marked_visits(it.bo) == ["7 Mar", "Put off from 6 Mar", "17 Mar"]
-    make_delay(it, running_late(it.korr, 4, 1))
+    make_delay(it, running_late(it, it.korr, 4, 1))
     kill()
     start([])
     expect stop_days(it.librarian) == [-1, 5, 8, 12, 17]
@@ -393,9 +393,9 @@ test "a group's mark has the first day on which the stop met that group" with sc
   play(() => {
     it = march_library()
     it.ann.send(Server.stays.add(it.galgallo, staying(it.kargi, 18, 25)))
-    make_delay(it, running_late(it.kargi, 17, 1))
+    make_delay(it, running_late(it, it.kargi, 17, 1))
     expect marked_visits(it.ann) == ["3 Mar", "18 Mar"]
-    make_delay(it, running_late(it.kargi, 18, 5))
+    make_delay(it, running_late(it, it.kargi, 18, 5))
     expect marked_visits(it.ann) == ["3 Mar", "23 Mar", "Put off from 18 Mar"]
     expect marked_visits(it.bo) == ["6 Mar", "23 Mar", "Put off from 17 Mar"]
   })
@@ -405,7 +405,7 @@ test "a mark outlasts a new note, but not a change of day or place, even one tha
     with scenarios, test_tabs {
   play(() => {
     it = march_library()
-    make_delay(it, running_late(it.korr, 3, 1))
+    make_delay(it, running_late(it, it.korr, 3, 1))
     noted = StopDetails { ..stopping(it.korr, 4), note: "Atlases", is_fixed: true }
     change_stop(it, stopping(it.korr, 4), noted)
     expect marked_visits(it.ann) == ["4 Mar", "Put off from 3 Mar"]
@@ -420,7 +420,7 @@ test "a suggestion that moves a stop removes its mark" with scenarios, test_tabs
   play(() => {
     it = march_library()
     add_stops(it.librarian, [stopping(it.kargi, 18)])
-    make_delay(it, running_late(it.kargi, 17, 1))
+    make_delay(it, running_late(it, it.kargi, 17, 1))
     expect marked_visits(it.bo)[3..] == ["19 Mar", "Put off from 18 Mar"]
     guyo = add_group(it.librarian, "Guyo")
     it.librarian.send(Server.stays.add(guyo, staying(it.kargi, 20, 20)))

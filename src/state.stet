@@ -46,10 +46,22 @@ pub data SavedStop {
   note: Note = "",
   is_late: Bool = false,
   first_met: Map<Text, Private<Day>> = Map(),
+  id: Text? = none,
 }
 
+// A stop keeps its id wherever it's moved. One that was saved before stops had ids goes by its day,
+// so whatever moves it has to save that as its id.
+pub fn SavedStop.id_on(self, day: Day) -> Text { @id else "day-{day}" }
+
 pub fn SavedStop.on(self, day: Day) -> Stop {
-  Stop { day, place_id: @place_id, is_fixed: @is_fixed, note: @note, is_late: @is_late }
+  Stop {
+    day,
+    id: @id_on(day),
+    place_id: @place_id,
+    is_fixed: @is_fixed,
+    note: @note,
+    is_late: @is_late,
+  }
 }
 
 // `before` is the group's itinerary as a librarian last saw it. `lost` has the day and the place of
@@ -117,6 +129,7 @@ pub fn State.route(self) -> List<Stop> {
   claim every i, (day, saved) in @stops.entries() {
     result[i] == Stop {
       day,
+      id: saved.id_on(day),
       place_id: saved.place_id,
       is_fixed: saved.is_fixed,
       note: saved.note,

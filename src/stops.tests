@@ -9,7 +9,7 @@ import ./main { play }
 import ./people { invited }
 import ./places { add_place }
 import ./plan { plan_for }
-import ./stays { Library, small_library }
+import ./stays { Library, small_library, stays_of }
 import ./walks
 
 // The day counts from the start of March.
@@ -26,6 +26,11 @@ pub fn remove_stop(librarian: TestClient, day: Int) {
   stop = plan.stops.first_where(it => it.day == march(day)) else never
   group_ids = plan.groups.filter(group => meets(stop, group.itinerary)).map(group => group.id)
   librarian.send(Server.stops.remove(Seen.of(Removal { stop, group_ids: group_ids.sorted() })))
+}
+
+// This is empty if there's no stop on that day.
+pub fn stop_id(librarian: TestClient, day: Day) -> Text {
+  plan_for(librarian).stops.first_where(stop => stop.day == day)?.id else ""
 }
 
 pub fn stop_days(librarian: TestClient) -> List<Int> {
@@ -54,13 +59,15 @@ test "a stop that can't be moved stays where it was" with scenarios {
   play(() => {
     it = small_library()
     add_stops(it.librarian, [stopping(it.korr, 2), stopping(it.kargi, 5)])
+    id = stop_id(it.librarian, march(5))
     too_soon = Edit.of(stopping(it.kargi, 5), stopping(it.kargi, 4))
-    expect it.librarian.send(Server.stops.update(march(5), too_soon)) fails e and e.kind is :invalid
+    expect it.librarian.send(Server.stops.update(march(5), id, too_soon)) fails e
+      and e.kind is :invalid
     expect stop_days(it.librarian) == [2, 5]
     later = Edit.of(stopping(it.kargi, 5), stopping(it.kargi, 8))
-    _ = it.librarian.send(Server.stops.update(march(5), later))
+    _ = it.librarian.send(Server.stops.update(march(5), id, later))
     expect stop_days(it.librarian) == [2, 8]
-    expect it.librarian.send(Server.stops.update(march(5), later)) fails e
+    expect it.librarian.send(Server.stops.update(march(5), id, later)) fails e
       and e.message == "Someone has moved or removed that stop."
   })
 }
@@ -160,7 +167,12 @@ test "a form is refused once a delay has put another stop on its day" with scena
   play(() => {
     it = march_library()
     tab = open_second_kargi(it)
-    press_after(tab, "Save", each(true, false), () => make_delay(it, running_late(it.kargi, 6, 1)))
+    press_after(
+      tab,
+      "Save",
+      each(true, false),
+      () => make_delay(it, running_late(it, it.kargi, 6, 1)),
+    )
     expect stop_days(it.librarian) == [-1, 3, 7, 8, 12, 17]
     expect tab.is_visible("Someone has moved or removed that stop.")
   })
@@ -174,9 +186,40 @@ test "a form is saved after a delay that doesn't move its stop" with scenarios, 
       tab,
       "Save",
       each(true, false),
-      () => make_delay(it, running_late(it.maikona, 12, 1)),
+      () => make_delay(it, running_late(it, it.maikona, 12, 1)),
     )
     expect stop_days(it.librarian) == [-1, 3, 6, 13, 17, 28]
+  })
+}
+
+test "what was typed for one stop isn't put back in the form of another" with scenarios, test_tabs {
+  play(() => {
+    it = march_library()
+    tab = open_second_kargi(it)
+    make_delay(it, running_late(it, it.korr, 3, 1))
+    tab.reload()
+    tab.click("Change Kargi, Sun 7 Mar")
+    expect tab.value("Day") == "2027-03-07"
+  })
+}
+
+// A page may take what comes with the reply to a save for that librarian's own change.
+test "a removal isn't turned onto another stop by a delay that's heard of with a slow save"
+    with scenarios, test_tabs {
+  play(() => {
+    it = march_library()
+    add_stops(it.librarian, [stopping(it.kargi, 7)])
+    it.ann.send(Server.stays.remove(it.galgallo, Seen.of(stays_of(it.ann, it.galgallo)[0].stay)))
+    tab = invited("lea", :librarian).0.open_tab("/plan")
+    tab.set_network(:offline)
+    tab.click("Leave the route as it is for Galgallo")
+    tab.click("Remove Kargi, Sun 7 Mar")
+    make_delay(it, running_late(it, it.korr, 3, 1))
+    tab.set_network(:ok)
+    wait(20s)
+    tab.click("Remove")
+    wait(20s)
+    expect stop_days(it.librarian) == [-1, 4, 7, 8, 12, 17]
   })
 }
 
@@ -194,8 +237,8 @@ type Meanwhile = delay_before | delay_of_twin | swap | add_again | delay_after |
 fn make_happen(it: Library, event: Meanwhile) {
   (sixth, seventh, eighth) = (stopping(it.kargi, 6), stopping(it.kargi, 7), stopping(it.kargi, 8))
   match event {
-    :delay_before => make_delay(it, running_late(it.korr, 3, 1))
-    :delay_of_twin => make_delay(it, running_late(it.kargi, 6, 1))
+    :delay_before => make_delay(it, running_late(it, it.korr, 3, 1))
+    :delay_of_twin => make_delay(it, running_late(it, it.kargi, 6, 1))
     :swap => {
       change_stop(it, seventh, eighth)
       change_stop(it, sixth, seventh)
@@ -204,7 +247,7 @@ fn make_happen(it: Library, event: Meanwhile) {
       remove_stop(it.librarian, 7)
       add_stops(it.librarian, [seventh])
     }
-    :delay_after => make_delay(it, running_late(it.kargi, 17, 1))
+    :delay_after => make_delay(it, running_late(it, it.kargi, 17, 1))
     :move_and_back => {
       change_stop(it, seventh, eighth)
       change_stop(it, eighth, seventh)

@@ -2,7 +2,7 @@
 part proofs/suggestions
 
 import calls
-import server/backend { Now, Staff }
+import server/backend { Now, Staff, Tx }
 import ../share/atlas { Atlas, Walk }
 import ../share/days { Day, today_at }
 import ../share/itinerary { Itinerary }
@@ -30,6 +30,7 @@ export mutation accept(
   librarian: Staff,
   now: Now,
   edit db: State,
+  edit tx: Tx,
   group_id: Text,
   suggestion: Suggestion,
 ) {
@@ -39,10 +40,18 @@ export mutation accept(
 
   claim identical(db, State { ..old db, stops: db.stops })
 
-  apply(edit db, librarian, today_at(now), group_id, suggestion)
+  apply(edit db, librarian, today_at(now), group_id, suggestion, tx.new_id())
 }
 
-pub fn apply(edit db: State, librarian: Staff, today: Day, group_id: Str, suggestion: Suggestion) {
+// `new_id` is for a stop that's added. One that's moved keeps its own.
+pub fn apply(
+  edit db: State,
+  librarian: Staff,
+  today: Day,
+  group_id: Str,
+  suggestion: Suggestion,
+  new_id: Text,
+) {
   claim if succeeds { was_accepted(suggestion, old db, db, today, group_id) }
   claim identical(db, State { ..old db, stops: db.stops })
 
@@ -59,7 +68,8 @@ pub fn apply(edit db: State, librarian: Staff, today: Day, group_id: Str, sugges
     db.stops.remove(moved.day)
   }
 
-  db.stops.put(suggestion.stop.day, SavedStop { place_id: suggestion.stop.place_id, note })
+  id = suggestion.replaces?.id else new_id
+  db.stops.put(suggestion.stop.day, SavedStop { id, place_id: suggestion.stop.place_id, note })
   stops.check_walks(db, earlier, today)
 }
 
@@ -95,7 +105,7 @@ pub spec fn keeps_the_rules(suggestion: Suggestion, db: State, today: Day, group
 }
 
 // The suggestion kept the rules at the moment that it was accepted. Its stop is saved, with the
-// note of any that it replaces. That one is gone, and every other day is as it was.
+// id and note of any that it replaces. That one is gone, and every other day is as it was.
 pub spec fn was_accepted(
   suggestion: Suggestion,
   before: State,
@@ -105,8 +115,13 @@ pub spec fn was_accepted(
 ) -> Bool {
   (stop, moved) = (suggestion.stop, suggestion.replaces)
   keeps_the_rules(suggestion, before, today, group_id)
-    and after.stops.row(stop.day)?.on(stop.day)
-      == Stop { day: stop.day, place_id: stop.place_id, note: moved?.note else "" }
+    and after.stops.row(stop.day) is some(saved)
+    and saved.on(stop.day) == Stop {
+      day: stop.day,
+      id: moved?.id else saved.id_on(stop.day),
+      place_id: stop.place_id,
+      note: moved?.note else "",
+    }
     and every day: Day {
       day == stop.day
         or after.stops.row(day) == if moved?.day == day { none } else { before.stops.row(day) }

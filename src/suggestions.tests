@@ -11,7 +11,7 @@ import ./notices { Notice }
 import ./people { invited }
 import ./plan { plan_for }
 import ./stays { Library, StayDetails, small_library, stays_of, staying }
-import ./stops { StopDetails, add_stops, stopping }
+import ./stops { StopDetails, add_stops, remove_stop, stopping }
 
 test "a librarian accepts a stop that's suggested on a group's screen" with scenarios, test_tabs {
   play(() => {
@@ -62,6 +62,23 @@ test "a stop that's moved by a suggestion keeps its note" with scenarios {
     it.librarian.send(Server.suggestions.accept(it.galgallo, offer.suggestion))
     [stop] = plan_for(it.librarian).stops else never
     expect stop.place_id == it.kargi and stop.note == "Bring atlases"
+  })
+}
+
+test "a suggested stop that's removed and added again isn't moved in place of the first"
+    with scenarios {
+  play(() => {
+    it = small_library()
+    it.ann.send(Server.stays.add(it.galgallo, staying(it.korr, 5, 6)))
+    it.bo.send(Server.stays.add(it.dida, staying(it.korr, 6, 6)))
+    adding = Suggestion { stop: Stop { day: march(5), place_id: it.korr } }
+    it.librarian.send(Server.suggestions.accept(it.galgallo, adding))
+    moving = it.librarian.send(Server.suggestions.for_group(it.dida))[0].suggestion
+    expect moving.replaces?.day == march(5)
+    remove_stop(it.librarian, 5)
+    it.librarian.send(Server.suggestions.accept(it.galgallo, adding))
+    expect it.librarian.send(Server.suggestions.accept(it.dida, moving)) fails e
+      and e.message == "The plan has changed, and that suggestion no longer fits it."
   })
 }
 
@@ -315,7 +332,9 @@ test "of two moves of one stop that librarians accept at once, just one is saved
     expect statuses.sorted() == [200, 400]
     kill()
     start([])
-    expect plan_for(it.librarian).stops == [shown[statuses.find(200) else never].stop]
+    saved = shown[statuses.find(200) else never]
+    expect plan_for(it.librarian).stops
+      == [Stop { ..saved.stop, id: saved.replaces?.id else never }]
   })
 }
 
@@ -344,7 +363,7 @@ test "a move is refused once the camels have gone too far the other way" with sc
 test "a delay's notice doesn't suggest the days that were lost" with scenarios, test_tabs {
   play(() => {
     it = march_library()
-    make_delay(it, running_late(it.korr, 3, 3))
+    make_delay(it, running_late(it, it.korr, 3, 3))
     kill()
     start([])
     tab = it.librarian.open_tab(if each(true, false) { "/plan" } else { "/groups/{it.dida}" })
@@ -356,7 +375,7 @@ test "the lost days can't be used until the late stop's day or place is changed 
     with scenarios {
   play(() => {
     it = march_library()
-    make_delay(it, running_late(it.korr, 3, 3))
+    make_delay(it, running_late(it, it.korr, 3, 3))
     late = copy plan_for(it.librarian).stops[1]
     [listed] = it.librarian.send(Server.notices.list()) else never
     adding = Suggestion { stop: Stop { day: march(2), place_id: it.kargi } }
@@ -385,8 +404,8 @@ test "the lost days can't be used until the late stop's day or place is changed 
 test "a stop is still late after another delay has moved it" with scenarios {
   play(() => {
     it = march_library()
-    make_delay(it, running_late(it.kargi, 6, 1))
-    make_delay(it, running_late(it.korr, 3, 3))
+    make_delay(it, running_late(it, it.kargi, 6, 1))
+    make_delay(it, running_late(it, it.korr, 3, 3))
     expect plan_for(it.librarian).stops.filter(stop => stop.is_late).map(stop => stop.day)
       == [march(6), march(9)]
   })
@@ -424,7 +443,7 @@ test "the stop that a called-off line gives isn't offered to another group"
     with scenarios, test_tabs {
   play(() => {
     it = march_library()
-    make_delay(it, running_late(it.korr, 3, 3))
+    make_delay(it, running_late(it, it.korr, 3, 3))
     elema = add_elema(it, staying(it.maikona, 10, 12))
     expect titles_on_page(it.librarian, elema).is_empty()
     expect titles_on_notice(it.librarian, elema).is_empty()
@@ -444,7 +463,7 @@ test "a move is refused once a called-off line gives its stop's day, until that 
     expect titles_on_notice(it.librarian, elema) == [moving, adding]
     tab = it.librarian.open_tab(if each(true, false) { "/plan" } else { "/groups/{elema}" })
     tab.set_network(:offline)
-    make_delay(it, running_late(it.korr, 3, 3))
+    make_delay(it, running_late(it, it.korr, 3, 3))
     expect days_given_to(it.bo, it.dida) == [17]
     before = (plan_for(it.librarian), it.librarian.send(Server.notices.list()))
 
@@ -470,14 +489,14 @@ test "a stop that a line gives isn't moved for that line's own group, except by 
     with scenarios, test_tabs {
   play(() => {
     it = march_library()
-    make_delay(it, running_late(it.maikona, 12, 10))
+    make_delay(it, running_late(it, it.maikona, 12, 10))
     it.bo.send(Server.stays.add(it.dida, staying(it.kargi, 28, 28)))
     expect days_given_to(it.bo, it.dida) == [26]
     expect titles_on_page(it.librarian, it.dida) == ["Add a stop at Kargi on Sun 28 Mar"]
     if each(true, false) {
       change_stop(it, stopping(it.kargi, 26), stopping(it.kargi, 27))
     } else {
-      make_delay(it, running_late(it.kargi, 26, 1))
+      make_delay(it, running_late(it, it.kargi, 26, 1))
     }
 
     expect days_given_to(it.bo, it.dida) == [27]
@@ -489,7 +508,7 @@ test "a stop is held by the day that a contact reads, and not by the one that a 
     with scenarios, test_tabs {
   play(() => {
     it = march_library()
-    make_delay(it, running_late(it.maikona, 12, 17))
+    make_delay(it, running_late(it, it.maikona, 12, 17))
     elema = add_elema(it, staying(it.kargi, 34, 34))
     (moving, adding) =
       ("Move the 2 Apr stop at Kargi to Sat 3 Apr", "Add a stop at Kargi on Sat 3 Apr")

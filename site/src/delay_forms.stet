@@ -18,6 +18,7 @@ pub view LateStopDialog(stop: Stop, place_names: List<PlaceName>, on.close) {
   var days_late: DaysLate? = 1
   live cause = @days_late.map(count => Cause.late(LateStop {
     day: stop.day,
+    id: stop.id,
     place_id: stop.place_id,
     days: count,
   }))

@@ -29,7 +29,7 @@ pub view StopDialog(plan: Plan, atlas: Atlas, choice: StopChoice, on.close) {
       }
       :saved(opened) => {
         // The form follows someone else's change. If they've moved the stop, saving says so.
-        stop = plan.stops.first_where(it => it.day == opened.day) else opened
+        stop = plan.stops.first_where(it => it.day == opened.day and it.id == opened.id) else opened
         <StopForm plan={plan} atlas={atlas} stop={stop} on.close={on.close()}/>
       }
     }
@@ -66,9 +66,9 @@ view StopForm(plan: Plan, atlas: Atlas, stop: Stop, on.close) {
 
   <form
     edits={edit @draft}
-    key={stop.day}
+    key={stop.id}
     on.submit={
-      await Server.stops.update(stop.day, form)
+      await Server.stops.update(stop.day, stop.id, form)
       on.close()
     }
   >
