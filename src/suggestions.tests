@@ -4,7 +4,10 @@ import test_tabs { BrowserTab, css }
 import server/scenarios { TestClient, becomes_true, kill, start, wait }
 import ../share/days { day_and_month, march }
 import ./account { signed_in }
-import ./delays { change_stop, fix_maikona, make_delay, march_library, running_late }
+import ./delays {
+  change_stop, clear_notices, end_didas_first_stay, fix_maikona, make_delay, march_library,
+  running_late,
+}
 import ./groups { add_group }
 import ./main { play }
 import ./notices { Notice }
@@ -516,5 +519,30 @@ test "a stop is held by the day that a contact reads, and not by the one that a 
     expect titles_on_page(it.librarian, elema) == [moving, adding]
     it.bo.send(Server.stays.add(it.dida, staying(it.kargi, 26, 26)))
     expect titles_on_page(it.librarian, elema) == [adding]
+  })
+}
+
+// ## A group's page and its notice
+
+test "a group's page offers to make up a lost visit, until its notice is cleared"
+    with scenarios, test_tabs {
+  play(() => {
+    it = march_library()
+    add_stops(it.librarian, [stopping(it.korr, 60)])
+    it.bo.send(Server.stays.add(it.dida, staying(it.maikona, 9, 11)))
+    clear_notices(it)
+    end_didas_first_stay(it, 5)
+    making_up: List<Text> = [
+      "Move the 6 Mar stop at Kargi to Maikona on Tue 9 Mar",
+      "Add a stop at Maikona on Wed 10 Mar",
+    ]
+
+    expect titles_on_notice(it.librarian, it.dida) == making_up
+    expect titles_on_page(it.librarian, it.dida) == making_up
+    clear_notices(it)
+    expect titles_on_page(it.librarian, it.dida) == [
+      "Move the 29 Apr stop at Korr to Kargi on Thu 25 Mar",
+      "Add a stop at Kargi on Thu 25 Mar",
+    ]
   })
 }
