@@ -1,4 +1,4 @@
-import calls { Seen }
+import calls { Edit, Seen }
 import tasks
 import test_tabs { BrowserTab, css }
 import server/scenarios { TestClient, becomes_true, kill, start, wait }
@@ -544,5 +544,38 @@ test "a group's page offers to make up a lost visit, until its notice is cleared
       "Move the 29 Apr stop at Korr to Kargi on Thu 25 Mar",
       "Add a stop at Kargi on Thu 25 Mar",
     ]
+  })
+}
+
+type Fate = kept | missed | called_off
+type FewWeeks = Int where 0 <= it <= 2
+
+// Each of three visits is kept, lost by the group's own change, or called off by a delay.
+test "a group's page offers just what its notice does, whichever visits are lost and however" (
+  fates: (Fate, Fate, Fate),
+  weeks_later: FewWeeks,
+) with scenarios {
+  set_time_limit(5m)
+  play(() => {
+    it = small_library()
+    add_stops(it.librarian, [5, 15, 25, 35, 45, 55, 120].map(day => stopping(it.korr, day)))
+    for day in [5, 15, 25, 35, 45, 55, 90] {
+      it.ann.send(Server.stays.add(it.galgallo, staying(it.korr, day - 5, day)))
+    }
+
+    for (day, fate) in [(5, fates.0), (25, fates.1), (45, fates.2)] {
+      listed = copy stays_of(it.ann, it.galgallo)[day / 10]
+      shorter = Edit.of(listed.details, staying(it.korr, day - 5, day - 1))
+      match fate {
+        :kept => {}
+        :missed => _ = it.ann.send(Server.stays.update(it.galgallo, listed.stay.id, shorter))
+        :called_off => make_delay(it, running_late(it, it.korr, day, 1))
+      }
+    }
+
+    wait(24h * 7 * weeks_later)
+    librarian = signed_in("admin")
+    [listed] = librarian.send(Server.notices.list()) else never
+    expect librarian.send(Server.suggestions.for_group(it.galgallo)) == listed.offers
   })
 }
