@@ -48,6 +48,7 @@ The plan:
 - Wherever the first day of a wait is shown, to a librarian or a contact, it has its year if it's more than 180 days ago.
 - After a group's last planned visit, its wait is counted to the plan's last stop, and is shown with a +. Groups are ranked by their longest wait, of the one that they're in and those to come. A wait of 24+ days ranks above one of 24, and other ties go by name.
 - A suggestion adds a stop, or moves one that's next to it, from tomorrow on. It aims at the middle of the wait that lost a visit, or else of the longest, and is never offered within three days of another visit to that group. It doesn't move a fixed stop, and may move one that meets nobody by any number of days. Its walk begins no earlier than today, from the last stop that was made. If the camels have had to set out for a stop already, it's only moved to where they can also get from their place on the road, by turning back or going on.
+- A group's page offers what its notice does, so it aims at a lost visit for as long as the notice lists it.
 - A suggestion is still accepted if its group has since gained a visit within three days of it, since it takes nothing from anyone.
 - The app goes by the plan, and doesn't record where the camels are. README.md gives the limits of that.
 - A suggestion's "Also meets" names only the groups that gain a visit. Of two suggestions that cut a wait equally, the one whose stop meets more groups comes first, whether they gain a visit or have one shifted, and then a move before a new stop.

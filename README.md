@@ -41,7 +41,7 @@ The proofs cover what the server saves and what it replies. For every rule, what
 | Contacts are told of just the stops near their own stays | They're told of every visit since 90 days ago, in order, and of every other stop to come that's at the place of one of their stays and within a week of it. They're told of no other stop. Their wait runs from the same day as on the plan | The days between their visits, as shown |
 | Librarians hear of each change | A contact's change always leaves a notice, which no contact can remove. The code that saves their change notes every coming visit that it loses, and keeps the earlier losses. The notice gives the day of each loss until it has passed or has another visit. It's listed while it has such a loss, or the group's stays differ from when it began. Clearing one notice leaves the others | The changes that a listed notice shows, the places of its lost stops, and that those aren't cleared unseen |
 | Dates that are taken back leave a trace | If a day that's been entered since a group's notice began is taken away again, the notice names that place. A notice keeps its places, and the dates that it began with, until a librarian clears it or removes the group. The code that saves a change names no other place. A notice that names any is listed with all of them, and can't be cleared from a screen that's missing one | That notices go by themselves when they should |
-| A suggestion does no harm | It meets its group on a free day after today, and allows for the walks to and from it, with none beginning before today. It moves no fixed stop, and every group that a moved stop met is still met, within three days of the old day. The search offers none within three days of the group's other visits | That camels who have already set out for a moved stop can get to its new place. That a suggestion is found, and that the first is the best, against a search of every place and day |
+| A suggestion does no harm | It meets its group on a free day after today, and allows for the walks to and from it, with none beginning before today. It moves no fixed stop, and every group that a moved stop met is still met, within three days of the old day. The search offers none within three days of the group's other visits | That camels who have already set out for a moved stop can get to its new place. That a suggestion is found, and that the first is the best, against a search of every place and day. That a group's page offers what its notice does |
 | A suggestion says what it does to other groups | It lists just the groups whose visit it shifts, and its "Also meets" has just the other groups that gain a visit | |
 | Accepting a suggestion saves just that | From either screen, it's only accepted if it still meets its group, allows for the walks, does no harm and lists each group that it shifts. Its stop is then saved, any that it moves is gone, and the rest of the plan is as it was | That one which still fits is accepted |
 | A delay puts no stop off further than it has to | Given the stops and the walks, the new days keep the stops in order and leave time for every leg, apart from one that ended before today and is unchanged. The late stop is just as late as was said. No other moves unless it couldn't be reached a day sooner from the last stop that's kept, or it follows a dropped stop and goes to tomorrow. None goes earlier or over 180 days ahead. Any other fixed stop only moves if the librarian allows it | That it's given the right walks, and that it's refused only when it should be (against a plain model) |

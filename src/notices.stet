@@ -307,6 +307,12 @@ fn day_to_make_up(notice: Notice, group: PlannedGroup) -> Day? {
   (notice.lost + unmet).map(stop => stop.day).min()
 }
 
+// The day that the group's notice aims its suggestions at, if it has one.
+pub fn lost_day(db: State, librarian: Staff, group: PlannedGroup, today: Day) -> Day? {
+  pass = access.librarians_pass(librarian, group.id)
+  day_to_make_up(describe(db, pass, try pass.notice(db), today), group)
+}
+
 fn describe(db: State, pass: Pass, saved: SavedNotice, today: Day) -> Notice {
   claim result.group_id == pass.group_id() and result.taken_back == saved.taken_back
   claim if db.notice_of(pass.group_id()) == saved { shows_the_losses(result, db, today) }

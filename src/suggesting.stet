@@ -42,7 +42,7 @@ const most_offers = 3
 
 // Returns the best ways to cut one of the group's waits. That's the wait that `lost_day` is in, if
 // it can be cut, and otherwise the longest that can.
-pub fn offers(plan: Plan, atlas: Atlas, group: PlannedGroup, lost_day: Day? = none) -> List<Offer> {
+pub fn offers(plan: Plan, atlas: Atlas, group: PlannedGroup, lost_day: Day?) -> List<Offer> {
   claim every offer in result { is_sound(offer.suggestion, plan, atlas, group) }
   claim every offer in result {
     group.waits.has(offer.wait) and cuts(offer.wait, offer.suggestion, plan, group)

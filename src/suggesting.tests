@@ -103,7 +103,7 @@ test "taking any suggestion leaves a route that can be walked, with one more vis
 ) {
   stops = stops_from(legs)
   plan = plan_of(stops, [stays_from(ours), stays_from(theirs)])
-  for offer in offers(plan, line_atlas(), plan.groups[0]) {
+  for offer in offers(plan, line_atlas(), plan.groups[0], none) {
     changed = after_taking(offer.suggestion, stops)
     expect route.rushed_leg(changed, [], line_atlas(), plan.today) is none
     gains = plan.groups.map(group => {
@@ -134,7 +134,7 @@ test "whatever the groups do next, a suggestion that's accepted leaves each visi
     plan_of(stops, [stays_from(changed_moves), stays_from(theirs)]),
   ]
 
-  for offer in offers(shown, line_atlas(), shown.groups[0]) {
+  for offer in offers(shown, line_atlas(), shown.groups[0], none) {
     changed = after_taking(offer.suggestion, stops)
     for plan in later_plans {
       if not is_sound(offer.suggestion, plan, line_atlas(), plan.groups[0]) { continue }

@@ -8,6 +8,7 @@ import ../share/days { Day, today_at }
 import ../share/itinerary { Itinerary }
 import ../share/route { Stop }
 import ../share/visits { meets }
+import ./notices
 import ./plan { Plan, PlannedGroup }
 import ./state { Note, SavedStop, State }
 import ./stops
@@ -23,7 +24,7 @@ export query for_group(librarian: Staff, now: Now, db: State, group_id: Text) ->
   whole = plan.build(db, librarian, today_at(now))
   (atlas, group) = (Atlas(whole.walks), group_in(whole, group_id))
   proof sound_ones_keep_the_rules(whole, atlas, group, db)
-  suggesting.offers(whole, atlas, group)
+  suggesting.offers(whole, atlas, group, notices.lost_day(db, librarian, group, whole.today))
 }
 
 export mutation accept(
