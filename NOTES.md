@@ -1,7 +1,7 @@
 # Notes
 
 ## Open questions about the spec
-- Should a contact be given a called-off visit's new day when that stop is more than a week from their group's dates at the place? The ticket asks for the first stop there, but a contact is never told of such a stop, and that rule is kept. So if Dida's stop on 6 Mar is put off to 2 Apr, eight days after they last leave Kargi, a librarian reads "The library will be there on 2 Apr" and their contact reads no day. The librarian's page doesn't say that the two differ.
+None.
 
 ## Rules that must always hold
 Who may see and do what:
@@ -68,7 +68,7 @@ Delays:
 - Confirming is refused if those stops or visits have come to differ, or someone has changed the walk that the delay is for. A change to a name, a note or a wait doesn't stop it.
 - Each visit that a delay loses goes in its group's notice, unfolded, as our delay, and the notice keeps all that it had. It's listed, even once its day has passed, until the notice is cleared, but not while a stop meets the group on that day. The suggestions aim at the earliest loss that no visit has followed yet.
 - A group's page says that a lost visit is called off, through the seventh day after its day, but not while a stop meets them on that day, even one that the same delay moved there. Clearing the notice or changing their dates doesn't remove that.
-- Each called-off line adds "The library will be there on", with the day of the first stop at that place that's after the lost day and not before today. It goes by the plan as it is now, whether or not that stop is the one that was put off, or meets the group. For a contact it passes over the stops that they aren't told of, so they may read a later day than a librarian does, or none. With no day, the line ends at "is called off."
+- Each called-off line adds "The library will be there on", with the day of the first stop at that place that's after the lost day and not before today. It goes by the plan as it is now, whether or not that stop is the one that was put off, or meets the group. For a contact it passes over the stops that they aren't told of, which are those over a week from their dates there. So they may read a later day than a librarian does, or none, and the librarian's page doesn't say that the two differ. With no day, the line ends at "is called off."
 - A called-off line holds its stop against suggestions by the day that a contact would read, whether or not the group has one. A librarian can still move that stop by hand or by a delay. A new stop can still be suggested before it, and the line then gives the earlier day.
 - A group's page marks a visit "Put off from" the first day on which a delay found that stop meeting them, even if it missed them in between. Changing the stop's day or place, by hand or by a suggestion, removes the mark.
 - A stop stays late, through further delays too, until its day or place is changed by hand. "The one before it" is whichever stop is before it now. If there's none, no stop is suggested before the late one. The plan doesn't show the lost days as spare, or as having room for a stop, though one can still be put there by hand.

@@ -8,7 +8,7 @@ A route planner for a library that carries books by camel to herding families in
 
 A contact is told only of stops at their own group's places, within a week of its dates. That goes for a called-off visit's new day too, so a librarian may read a day there that the contact doesn't. The app can't tell whether those dates are true, so a contact who enters false dates can find other stops, and from those guess where other groups will be. The librarians hear of it, though: dates that are entered and then taken back leave a notice that names the place.
 
-The app goes by the plan, and doesn't record where the camels are. So a stop that's entered by hand is accepted even if they'd have had to set out already. And after the stop that they're heading for is moved or removed, a suggestion may ask for a walk that they can't make.
+The app goes by the plan, and doesn't record where the camels are. So a stop that's entered by hand is accepted even if they'd have had to set out already. A delay, too, may count on a walk that had to begin already. And after the stop that they're heading for is moved or removed, a suggestion may ask for a walk that they can't make.
 
 NOTES.md has the rules.
 
