@@ -138,7 +138,15 @@ fn make_way(edit slots: List<Slot>, fixed: Stop, terms: Terms) {
     invariant keep_their_order(slots)
     invariant leave_time(slots, terms)
 
+    spec earlier = slots
     slots.push(fit_between(slots.last_where(slot => not slot.is_dropped), stop, fixed, terms))
+    prove every i in 0..earlier.size {
+      every last in 0..i {
+        is_last_kept(slots, last, i) == is_last_kept(earlier, last, i)
+      }
+    }
+
+    prove moves_just_enough(slots, earlier.size, terms)
   }
 }
 
