@@ -6,10 +6,6 @@ A route planner for a library that carries books by camel to herding families in
 - **Librarians** record the places and the walking days between them, and plan the stops. One chart draws the route across every group's stays, and a list ranks who would wait longest for books. When a group's plans change, the plan says which visits are lost and suggests a stop to add or move. When a stop runs late or a walk grows longer, a delay puts the route back in one go. It shows what would change first, and then tells the groups that it touches.
 - **Admins** are librarians who also give out roles. Any admin can demote or disable another.
 
-A contact is told only of stops at their own group's places, within a week of its dates. That goes for a called-off visit's new day too, so a librarian may read a day there that the contact doesn't. The app can't tell whether those dates are true, so a contact who enters false dates can find other stops, and from those guess where other groups will be. The librarians hear of it, though: dates that are entered and then taken back leave a notice that names the place.
-
-The app goes by the plan, and doesn't record where the camels are. So a stop that's entered by hand is accepted even if they'd have had to set out already. A delay, too, may count on a walk that had to begin already. And after the stop that they're heading for is moved or removed, a suggestion may ask for a walk that they can't make.
-
 NOTES.md has the rules.
 
 ## Starting it
@@ -55,6 +51,37 @@ The proofs cover what the server saves and what it replies. For every rule, what
 Three more rules are checked on every change, and aren't proved: a group is never at two places on one day; stops, walks and stays name places that exist; and a place that's in use isn't removed.
 
 The proofs say nothing of a call that panics, and take the store's and the sign-in library's word for what they do. Nothing checks what timing gives away. A contact's open page is sent nothing for a save that's hidden from it, but how quickly the server replies may show that it's busy.
+
+## Known faults
+
+1. The form for changing a late stop counts the days that were lost as "to spare", and doesn't say that the stop is late.
+2. If a stay is removed and then entered again just as it was, its notice doesn't go by itself, and has to be cleared by hand.
+3. On a phone, a long link in a stay's note makes the plan scroll sideways, and the long names of two places can overlap on a group's calendar.
+
+## Limits
+
+The app goes by the plan, and doesn't record where the camels are.
+- A stop that's entered by hand is accepted even if they'd have had to set out already.
+- After the stop that they're heading for is moved or removed, a suggestion may ask for a walk that they can't make.
+- A delay may count on a walk that had to begin already, and so call off a visit to keep a fixed stop that can't be reached anyway.
+- A flood that's entered once its leg should have ended offers no delay, so that stop still counts as made, and the longer walk may keep it from being corrected.
+- A second delay uses up the days that the first one lost, which is too few if they had different causes.
+
+A family hears of a change only from its own page, and that doesn't point out every one.
+- Removing a stop by hand doesn't tell the family that its visit is called off.
+- A suggestion can bring a visit forward, even to tomorrow, and the page just has the new day, with no mark.
+- A suggestion can add a stop before the one that a called-off line gives, and the line then gives the earlier day.
+- If a delay is undone by hand and the group then changes its dates to miss that stop, the visit reads as called off again, and its notice lists the loss twice.
+- A group can seem to have a contact when nobody can read its page, since one who is disabled or only invited is listed too, and an invitation that has expired still reads "Invited".
+
+A librarian isn't always shown the whole story.
+- Moving a stop by hand can take a visit unseen, from a group that entered its dates just before the save arrived.
+- A called-off line can give a librarian an earlier day than the contact reads, or one where the contact reads none, and the page doesn't say that they differ.
+- A notice names only whoever changed it last.
+- A walk's delay replaces a number that another librarian saved while the form was open, without the usual warning.
+- "Remove the sample" also removes any real dates that were entered for the sample's groups.
+
+The app can't tell whether a group's dates are true. A contact who enters false ones can find other stops, and from those guess where other groups will be, or can make their own wait look shorter. Dates that are taken back leave a notice that names the place, but false dates that are left standing may only get a notice that's folded away as "Less urgent".
 
 ## The code
 
