@@ -5,17 +5,18 @@ import server/two_worlds
 import ../share/atlas { Walk }
 import ../share/days { march }
 import ./account { joined, signed_in }
-import ./delays { Delay, Outcome, WalkChange, make_delay, running_late }
-import ./groups { GroupDetails, add_group }
+import ./delays { Delay, Outcome, WalkChange }
+import ./groups { GroupDetails }
+import ./helpers { add_group, add_stops, make_delay, plan_for, running_late, staying, stopping }
 import ./main { play }
 import ./notices { Notice }
 import ./people { invited }
 import ./places { PlaceDetails }
-import ./plan { plan_for }
-import ./state { Name, Note }
-import ./stays { Library, StayDetails, small_library, staying }
-import ./stops { StopDetails, add_stops, stopping }
 import ./sample
+import ./seasons { Library, small_library }
+import ./state { Name, Note }
+import ./stays { StayDetails }
+import ./stops { StopDetails }
 import ./walks
 
 // This fails if a user can see or change what's another's, or use what's only for staff. It finds

@@ -3,77 +3,21 @@ import tasks
 import test_tabs { BrowserTab, css }
 import server/scenarios { anonymous, kill, start, wait }
 import ../share/days { date_of, march }
-import ./groups { GroupDetails, add_group }
+import ./groups { GroupDetails }
+import ./helpers {
+  add_group, add_stops, change_stop, confirm_shown, fix_maikona, make_delay, plan_for, preview_of,
+  running_late, staying, stays_of, stop_days, stop_id, stopping,
+}
 import ./main { play }
 import ./people { invited }
-import ./plan { plan_for }
-import ./stays { Library, small_library, stays_of, staying }
-import ./stops { StopDetails, add_stops, stop_days, stop_id, stopping }
-
-// Every group has waited since 20 February, and there are no notices.
-//
-//           Korr        Kargi                     Maikona
-// Galgallo  1–9 March
-// Dida                  1–7 and 15–25 March
-// Boru                  25–28 February            13–20 March
-// Stops     3 March     27 Feb, 6 and 17 March    12 March
-pub fn march_library() -> Library {
-  it = small_library()
-  for id in [it.galgallo, it.dida] {
-    was = it.librarian.send(Server.groups.one(id)).group.details
-    now = GroupDetails { ..was, waiting_since: date_of(march(-8)) }
-    _ = it.librarian.send(Server.groups.update(id, Edit.of(was, now)))
-  }
-
-  boru = add_group(it.librarian, "Boru", waiting_since: march(-8))
-  for (id, stay) in [
-    (it.galgallo, staying(it.korr, 1, 9)),
-    (it.dida, staying(it.kargi, 1, 7)),
-    (it.dida, staying(it.kargi, 15, 25)),
-    (boru, staying(it.kargi, -3, 0)),
-    (boru, staying(it.maikona, 13, 20)),
-  ] {
-    it.librarian.send(Server.stays.add(id, stay))
-  }
-
-  planned = [(it.kargi, -1), (it.korr, 3), (it.kargi, 6), (it.maikona, 12), (it.kargi, 17)]
-  add_stops(it.librarian, planned.map(((place_id, day)) => stopping(place_id, day)))
-  clear_notices(it)
-  it
-}
-
-pub fn clear_notices(it: Library) {
-  for listed in it.librarian.send(Server.notices.list()) {
-    it.librarian.send(Server.notices.settle(Seen.of(listed.notice), none))
-  }
-}
-
-// The day counts from the start of March.
-pub fn running_late(it: Library, place_id: Str, day: Int, days: DaysLate) -> Delay {
-  id = stop_id(it.librarian, march(day))
-  Delay { cause: :late(LateStop { day: march(day), id, place_id, days }), moves_fixed: false }
-}
+import ./seasons { Library, march_library }
+import ./stays
+import ./stops { StopDetails }
 
 // The walk from Kargi to Maikona.
 fn flood(it: Library, new_days: WalkDays?) -> Delay {
   walk = Walk { from: it.maikona, to: it.kargi, days: 3 }
   Delay { cause: :walk(WalkChange { walk, new_days }), moves_fixed: false }
-}
-
-pub fn change_stop(it: Library, was: StopDetails, now: StopDetails) {
-  day = was.day.day_number()
-  _ = it.librarian.send(Server.stops.update(day, stop_id(it.librarian, day), Edit.of(was, now)))
-}
-
-pub fn fix_maikona(it: Library) {
-  change_stop(it, stopping(it.maikona, 12), StopDetails {
-    ..stopping(it.maikona, 12),
-    is_fixed: true,
-  })
-}
-
-fn preview_of(it: Library, wanted: Delay) -> Preview {
-  it.librarian.send(Server.delays.preview(wanted))
 }
 
 test "a preview has the stops that move, and each group's visits and longest wait" with scenarios {
@@ -144,12 +88,6 @@ test "only a librarian can preview or make a delay" with scenarios {
 }
 
 // ## Confirming
-
-fn confirm_shown(it: Library, shown: Preview) {
-  it.librarian.send(Server.delays.confirm(Seen.of(shown.outcome)))
-}
-
-pub fn make_delay(it: Library, wanted: Delay) { confirm_shown(it, preview_of(it, wanted)) }
 
 pub fn end_didas_first_stay(it: Library, last: Int) {
   listed = copy stays_of(it.bo, it.dida)[0]

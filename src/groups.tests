@@ -2,16 +2,13 @@ import test_tabs { css }
 import server/scenarios { TestClient, wait }
 import ../share/days { Day, day_and_month, march }
 import ./account { signed_in }
+import ./helpers { add_group, add_place, add_stops, staying, stopping }
 import ./main { play }
-import ./people { invited }
-import ./places { add_place }
-import ./stays { small_library, staying }
-import ./stops { add_stops, stopping }
 import ./notices
-
-pub fn add_group(librarian: TestClient, name: Str, waiting_since: Day = march(1)) -> Text {
-  librarian.send(Server.groups.add(GroupDetails { name, waiting_since: date_of(waiting_since) }))
-}
+import ./people { invited }
+import ./places
+import ./seasons { small_library }
+import ./stays
 
 test "a librarian adds a group, and can't say that its wait begins tomorrow"
     with scenarios, test_tabs {

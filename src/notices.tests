@@ -4,13 +4,15 @@ import test_tabs { css }
 import server/scenarios { TestClient, becomes_true, kill, start, wait }
 import ../share/days { march }
 import ./account { signed_in }
-import ./delays { clear_notices, end_didas_first_stay, make_delay, march_library, running_late }
-import ./groups { add_group }
+import ./delays { end_didas_first_stay }
+import ./helpers {
+  add_group, add_place, add_stops, clear_notices, make_delay, plan_for, remove_stop, running_late,
+  staying, stays_of, stopping,
+}
 import ./main { play }
-import ./places { add_place }
-import ./plan { busy_library, plan_for }
-import ./stays { Library, ListedStay, StayDetails, small_library, stays_of, staying }
-import ./stops { add_stops, remove_stop, stopping }
+import ./places
+import ./seasons { Library, busy_library, march_library, small_library }
+import ./stays { ListedStay, StayDetails }
 
 fn notices_for(librarian: TestClient) -> List<Notice> {
   librarian.send(Server.notices.list()).map(listed => listed.notice)

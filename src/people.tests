@@ -1,7 +1,7 @@
 import test_tabs { css }
 import server/scenarios { TestClient, anonymous, checkpoint }
 import ./account { mailed_code, signed_in }
-import ./groups { add_group }
+import ./helpers { add_group }
 import ./main { play }
 import ./people
 import ./reset

@@ -1,12 +1,9 @@
 import test_tabs { css }
 import server/scenarios { TestClient }
 import ./account { joined, signed_in }
+import ./helpers { add_place }
 import ./main { play }
 import ./walks
-
-pub fn add_place(librarian: TestClient, name: Str) -> Text {
-  librarian.send(Server.places.add(PlaceDetails { name }))
-}
 
 test "a librarian adds, renames and removes a place" with scenarios, test_tabs {
   play(() => {

@@ -3,32 +3,11 @@ import test_tabs { css }
 import server/scenarios { TestClient, wait }
 import ../share/days { date_of, march }
 import ./account { signed_in }
-import ./groups { GroupDetails, add_group }
+import ./groups { GroupDetails }
+import ./helpers { add_group, add_stops, plan_for, remove_stop, staying, stays_of, stopping }
 import ./main { play }
-import ./stays { Library, small_library, stays_of, staying }
-import ./stops { add_stops, remove_stop, stopping }
-
-pub fn plan_for(librarian: TestClient) -> Plan { librarian.send(Server.plan.whole()) }
-
-//           Korr         Kargi        Maikona
-// Galgallo  1–6 March    7–20 March
-// Dida                   3–8 March    10–30 March
-// Stops     2 March      7 March      11 March, and Korr on 25 March, which meets nobody
-pub fn busy_library() -> Library {
-  it = small_library()
-  it.ann.send(Server.stays.add(it.galgallo, staying(it.korr, 1, 6)))
-  it.ann.send(Server.stays.add(it.galgallo, staying(it.kargi, 7, 20)))
-  it.bo.send(Server.stays.add(it.dida, staying(it.kargi, 3, 8)))
-  it.bo.send(Server.stays.add(it.dida, staying(it.maikona, 10, 30)))
-  add_stops(it.librarian, [
-    stopping(it.korr, 2),
-    stopping(it.kargi, 7),
-    stopping(it.maikona, 11),
-    stopping(it.korr, 25),
-  ])
-
-  it
-}
+import ./seasons { Library, busy_library, small_library }
+import ./stays
 
 fn waits_in(plan: Plan) -> List<Text> {
   plan.groups.map(group => "{group.name} {group.waits.map(it => "{it.days()}").join(" ")}")

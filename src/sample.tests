@@ -1,10 +1,9 @@
 import test_tabs { css }
 import server/scenarios
 import ./account { signed_in }
-import ./groups { add_group }
+import ./helpers { add_group, plan_for }
 import ./main { play }
 import ./people { invited }
-import ./plan { plan_for }
 
 test "an admin loads the sample into an empty library, and removes it" with scenarios, test_tabs {
   play(() => {

@@ -3,17 +3,17 @@ import test_tabs { BrowserTab, css }
 import server/scenarios { TestClient, becomes_true, kill, start, wait }
 import ../share/days { date_of, march, short }
 import ./account { signed_in }
-import ./delays {
-  change_stop, clear_notices, end_didas_first_stay, fix_maikona, make_delay, march_library,
-  running_late,
+import ./delays { end_didas_first_stay }
+import ./helpers {
+  add_group, add_stops, change_stop, clear_notices, fix_maikona, make_delay, plan_for, remove_stop,
+  running_late, staying, stays_of, stop_days, stopping,
 }
-import ./groups { add_group }
 import ./main { play }
-import ./people { invited }
-import ./plan { busy_library, plan_for }
-import ./stays { Library, small_library, stays_of, staying }
-import ./stops { StopDetails, add_stops, remove_stop, stop_days, stopping }
 import ./notices
+import ./people { invited }
+import ./seasons { Library, busy_library, march_library, small_library }
+import ./stays
+import ./stops { StopDetails }
 import ./suggestions
 
 test "a contact sees their own visits and the days between them, and no other stop"

@@ -1,47 +1,10 @@
 import test_tabs { BrowserTab, css }
 import server/scenarios { TestClient, anonymous, becomes_true, wait }
-import ../share/days { march }
-import ./account { signed_in }
-import ./groups { add_group }
+import ./helpers { add_place, staying, stays_of }
 import ./main { play }
 import ./people { invited }
-import ./places { add_place }
-import ./walks
-
-// Three places in a line, Korr –2– Kargi –3– Maikona, and two groups. Ann speaks for Galgallo,
-// which has waited since 9 February, and Bo for Dida, which has waited since 24 February.
-pub data Library {
-  librarian: TestClient,
-  ann: TestClient,
-  ann_id: Text,
-  bo: TestClient,
-  galgallo: Text,
-  dida: Text,
-  korr: Text,
-  kargi: Text,
-  maikona: Text,
-}
-
-pub fn small_library() -> Library {
-  librarian = signed_in("admin")
-  [korr, kargi, maikona] =
-    ["Korr", "Kargi", "Maikona"].map(name => add_place(librarian, name)) else never
-  librarian.send(Server.walks.add(korr, kargi, 2))
-  librarian.send(Server.walks.add(kargi, maikona, 3))
-  galgallo = add_group(librarian, "Galgallo", waiting_since: march(-19))
-  dida = add_group(librarian, "Dida", waiting_since: march(-4))
-  ((ann, ann_id), (bo, _)) = (invited("ann", group_id: galgallo), invited("bo", group_id: dida))
-  Library { librarian, ann, ann_id, bo, galgallo, dida, korr, kargi, maikona }
-}
-
-// The days count from the start of March.
-pub fn staying(place_id: Str, first: Int, last: Int) -> StayDetails {
-  StayDetails { place_id, first_day: date_of(march(first)), last_day: date_of(march(last)) }
-}
-
-pub fn stays_of(client: TestClient, group_id: Str) -> List<ListedStay> {
-  client.send(Server.stays.of_group(group_id)).stays
-}
+import ./places
+import ./seasons { small_library }
 
 fn enter_stay(tab: BrowserTab, place: Str, first: Str, last: Str) {
   tab.type("Watering place", place)

@@ -4,38 +4,17 @@ import server/private_rows { Private }
 import server/scenarios { TestClient, kill, start, wait }
 import ../share/atlas { Walk }
 import ../share/days { march }
-import ./delays { change_stop, make_delay, march_library, running_late }
+import ./helpers {
+  add_place, add_stops, change_stop, make_delay, plan_for, remove_stop, running_late, stays_of,
+  stop_days, stop_id, stopping,
+}
 import ./main { play }
 import ./people { invited }
-import ./places { add_place }
-import ./plan { plan_for }
-import ./stays { Library, small_library, stays_of }
+import ./places
+import ./plan
+import ./seasons { Library, march_library, small_library }
+import ./stays
 import ./walks
-
-// The day counts from the start of March.
-pub fn stopping(place_id: Str, day: Int) -> StopDetails {
-  StopDetails { place_id, day: date_of(march(day)) }
-}
-
-pub fn add_stops(librarian: TestClient, planned: [StopDetails]) {
-  for details in planned { librarian.send(Server.stops.add(details)) }
-}
-
-pub fn remove_stop(librarian: TestClient, day: Int) {
-  plan = plan_for(librarian)
-  stop = plan.stops.first_where(it => it.day == march(day)) else never
-  group_ids = plan.groups.filter(group => meets(stop, group.itinerary)).map(group => group.id)
-  librarian.send(Server.stops.remove(Seen.of(Removal { stop, group_ids: group_ids.sorted() })))
-}
-
-// This is empty if there's no stop on that day.
-pub fn stop_id(librarian: TestClient, day: Day) -> Text {
-  plan_for(librarian).stops.first_where(stop => stop.day == day)?.id else ""
-}
-
-pub fn stop_days(librarian: TestClient) -> List<Int> {
-  plan_for(librarian).stops.map(stop => stop.day - march(0))
-}
 
 test "a stop has to allow for the walk from the one before, and to the one after" with scenarios {
   play(() => {

@@ -4,17 +4,17 @@ import test_tabs { BrowserTab, css }
 import server/scenarios { TestClient, becomes_true, kill, start, wait }
 import ../share/days { day_and_month, march }
 import ./account { signed_in }
-import ./delays {
-  change_stop, clear_notices, end_didas_first_stay, fix_maikona, make_delay, march_library,
-  running_late,
+import ./delays { end_didas_first_stay }
+import ./helpers {
+  add_group, add_stops, change_stop, clear_notices, fix_maikona, make_delay, plan_for, remove_stop,
+  running_late, staying, stays_of, stopping,
 }
-import ./groups { add_group }
 import ./main { play }
 import ./notices { Notice }
 import ./people { invited }
-import ./plan { plan_for }
-import ./stays { Library, StayDetails, small_library, stays_of, staying }
-import ./stops { StopDetails, add_stops, remove_stop, stopping }
+import ./seasons { Library, march_library, small_library }
+import ./stays { StayDetails }
+import ./stops { StopDetails }
 
 test "a librarian accepts a stop that's suggested on a group's screen" with scenarios, test_tabs {
   play(() => {

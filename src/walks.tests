@@ -1,8 +1,8 @@
 import test_tabs { css }
 import server/scenarios
 import ./account { signed_in }
+import ./helpers { add_place }
 import ./main { play }
-import ./places { add_place }
 
 test "a librarian records a walk, corrects it and removes it" with scenarios, test_tabs {
   play(() => {

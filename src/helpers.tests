@@ -1,0 +1,101 @@
+// The steps that several features' scenes take. A day that's an Int counts from the start of March,
+// so 0 is 28 February. The seasons are in seasons.tests, and the users come from account.tests and
+// people.tests.
+import calls { Edit, Seen }
+import server/scenarios { TestClient }
+import ../share/days { Day, date_of, march }
+import ../share/delay { DaysLate }
+import ../share/visits { meets }
+import ./delays { Delay, LateStop, Preview }
+import ./groups { GroupDetails }
+import ./notices
+import ./places { PlaceDetails }
+import ./plan { Plan }
+import ./seasons { Library }
+import ./stays { ListedStay, StayDetails }
+import ./stops { Removal, StopDetails }
+
+// ## Places and groups
+
+pub fn add_place(librarian: TestClient, name: Str) -> Text {
+  librarian.send(Server.places.add(PlaceDetails { name }))
+}
+
+pub fn add_group(librarian: TestClient, name: Str, waiting_since: Day = march(1)) -> Text {
+  librarian.send(Server.groups.add(GroupDetails { name, waiting_since: date_of(waiting_since) }))
+}
+
+// ## Stays
+
+pub fn staying(place_id: Str, first: Int, last: Int) -> StayDetails {
+  StayDetails { place_id, first_day: date_of(march(first)), last_day: date_of(march(last)) }
+}
+
+pub fn stays_of(client: TestClient, group_id: Str) -> List<ListedStay> {
+  client.send(Server.stays.of_group(group_id)).stays
+}
+
+// ## Stops
+
+pub fn plan_for(librarian: TestClient) -> Plan { librarian.send(Server.plan.whole()) }
+
+pub fn stopping(place_id: Str, day: Int) -> StopDetails {
+  StopDetails { place_id, day: date_of(march(day)) }
+}
+
+pub fn add_stops(librarian: TestClient, planned: [StopDetails]) {
+  for details in planned { librarian.send(Server.stops.add(details)) }
+}
+
+pub fn change_stop(it: Library, was: StopDetails, now: StopDetails) {
+  day = was.day.day_number()
+  _ = it.librarian.send(Server.stops.update(day, stop_id(it.librarian, day), Edit.of(was, now)))
+}
+
+pub fn fix_maikona(it: Library) {
+  change_stop(it, stopping(it.maikona, 12), StopDetails {
+    ..stopping(it.maikona, 12),
+    is_fixed: true,
+  })
+}
+
+pub fn remove_stop(librarian: TestClient, day: Int) {
+  plan = plan_for(librarian)
+  stop = plan.stops.first_where(it => it.day == march(day)) else never
+  group_ids = plan.groups.filter(group => meets(stop, group.itinerary)).map(group => group.id)
+  librarian.send(Server.stops.remove(Seen.of(Removal { stop, group_ids: group_ids.sorted() })))
+}
+
+// This is empty if there's no stop on that day.
+pub fn stop_id(librarian: TestClient, day: Day) -> Text {
+  plan_for(librarian).stops.first_where(stop => stop.day == day)?.id else ""
+}
+
+pub fn stop_days(librarian: TestClient) -> List<Int> {
+  plan_for(librarian).stops.map(stop => stop.day - march(0))
+}
+
+// ## Notices
+
+pub fn clear_notices(it: Library) {
+  for listed in it.librarian.send(Server.notices.list()) {
+    it.librarian.send(Server.notices.settle(Seen.of(listed.notice), none))
+  }
+}
+
+// ## Delays
+
+pub fn running_late(it: Library, place_id: Str, day: Int, days: DaysLate) -> Delay {
+  id = stop_id(it.librarian, march(day))
+  Delay { cause: :late(LateStop { day: march(day), id, place_id, days }), moves_fixed: false }
+}
+
+pub fn preview_of(it: Library, wanted: Delay) -> Preview {
+  it.librarian.send(Server.delays.preview(wanted))
+}
+
+pub fn confirm_shown(it: Library, shown: Preview) {
+  it.librarian.send(Server.delays.confirm(Seen.of(shown.outcome)))
+}
+
+pub fn make_delay(it: Library, wanted: Delay) { confirm_shown(it, preview_of(it, wanted)) }
