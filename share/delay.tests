@@ -40,7 +40,7 @@ test "spare days absorb a delay" {
   expect days_after([], walks_of(2, 6)) == ""
 }
 
-test "the stops before a fixed one are dropped, last first, and no more than needed" {
+test "only the stops that leave too little time for a fixed one are dropped" {
   stops = [stop_at("korr", 3), stop_at("korr", 4), stop_at("korr", 5), fixed_at("kargi", 8)]
   expect days_after(stops, late_by(1, 3)) == "4 5 - 8"
   expect days_after(stops, late_by(2, 3)) == "5 - - 8"

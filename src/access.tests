@@ -7,7 +7,9 @@ import ../share/days { march }
 import ./account { joined, signed_in }
 import ./delays { Delay, Outcome, WalkChange }
 import ./groups { GroupDetails }
-import ./helpers { add_group, add_stops, make_delay, plan_for, running_late, staying, stopping }
+import ./helpers {
+  add_group, add_stops, group_details, make_delay, plan_for, running_late, staying, stopping,
+}
 import ./main { play }
 import ./notices { Notice }
 import ./people { invited }
@@ -137,7 +139,7 @@ test "a contact can't tell another group's name, or what a librarian's notes say
 fn write_everywhere(it: Library, name: Name) -> Reply {
   note = Note.of(name) else never
   for id in [it.galgallo, it.dida] {
-    was = it.librarian.send(Server.groups.one(id)).group.details
+    was = group_details(it.librarian, id)
     now = GroupDetails { ..was, name: if id == it.dida { was.name } else { name }, note }
     _ = it.librarian.send(Server.groups.update(id, Edit.of(was, now)))
   }

@@ -5,8 +5,8 @@ import server/scenarios { anonymous, kill, start, wait }
 import ../share/days { date_of, march }
 import ./groups { GroupDetails }
 import ./helpers {
-  add_group, add_stops, change_stop, confirm_shown, fix_maikona, make_delay, plan_for, preview_of,
-  running_late, staying, stays_of, stop_days, stop_id, stopping,
+  add_group, add_stops, change_stay, change_stop, confirm_shown, fix_maikona, group_details,
+  make_delay, plan_for, preview_of, running_late, staying, stop_days, stop_id, stopping,
 }
 import ./main { play }
 import ./people { invited }
@@ -88,12 +88,6 @@ test "only a librarian can preview or make a delay" with scenarios {
 }
 
 // ## Confirming
-
-pub fn end_didas_first_stay(it: Library, last: Int) {
-  listed = copy stays_of(it.bo, it.dida)[0]
-  change = Edit.of(listed.details, staying(it.kargi, 1, last))
-  _ = it.bo.send(Server.stays.update(it.dida, listed.stay.id, change))
-}
 
 test "a delay's stops keep their order, places and notes, and stay fixed" with scenarios {
   play(() => {
@@ -215,7 +209,7 @@ test "a delay is refused once its stops or its visits differ from those shown" w
     it = march_library()
     shown = preview_of(it, running_late(it, it.korr, 3, 1))
     match each(0..3) {
-      0 => end_didas_first_stay(it, 6)
+      0 => change_stay(it.bo, it.dida, staying(it.kargi, 1, 6))
       1 => add_stops(it.librarian, [stopping(it.kargi, 7)])
       else =>
         it.librarian.send(Server.stays.add(add_group(it.librarian, "Guyo"), staying(it.korr, 4, 4)))
@@ -231,7 +225,7 @@ test "a delay isn't refused for a change to a name, a note or a wait" with scena
   play(() => {
     it = march_library()
     shown = preview_of(it, running_late(it, it.korr, 3, 1))
-    was = it.librarian.send(Server.groups.one(it.dida)).group.details
+    was = group_details(it.librarian, it.dida)
     _ = it.librarian.send(Server.groups.update(it.dida, Edit.of(was, GroupDetails {
       ..was,
       name: "Wario",
@@ -364,7 +358,7 @@ test "a preview that has changed isn't confirmed unseen, whether or not the page
     tab = open_delay(it, "Korr, Wed 3 Mar", "1")
     expect visits_shown(tab)[..2] == ["Dida", "The visit at Kargi shifts from 6 Mar to 7 Mar."]
     if each(true, false) { tab.set_network(:offline) }
-    end_didas_first_stay(it, 6)
+    change_stay(it.bo, it.dida, staying(it.kargi, 1, 6))
     wait(2s)
     tab.click("Confirm the delay")
     tab.set_network(:ok)

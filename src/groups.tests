@@ -2,11 +2,13 @@ import test_tabs { css }
 import server/scenarios { TestClient, wait }
 import ../share/days { Day, day_and_month, march }
 import ./account { signed_in }
-import ./helpers { add_group, add_place, add_stops, staying, stopping }
+import ./helpers {
+  add_group, add_place, add_stops, group_details, remove_group, remove_place, set_waiting_since,
+  staying, stopping,
+}
 import ./main { play }
 import ./notices
 import ./people { invited }
-import ./places
 import ./seasons { small_library }
 import ./stays
 
@@ -56,20 +58,14 @@ test "a removed group's movements and notice are erased" with scenarios {
     balesa = add_place(it.librarian, "Balesa")
     it.ann.send(Server.stays.add(it.galgallo, staying(balesa, 1, 9)))
     [listed] = it.librarian.send(Server.notices.list()) else never
-    it.librarian.send(
-      Server.groups.remove(Seen.of(it.librarian.send(Server.groups.one(it.galgallo)).group))
-    )
-    it.librarian.send(Server.places.remove(Seen.of(it.librarian.send(Server.places.list())[0])))
+    remove_group(it.librarian, it.galgallo)
+    remove_place(it.librarian, "Balesa")
     expect it.librarian.send(Server.notices.settle(Seen.of(listed.notice), none)) fails e
       and e.kind is :not_found
   })
 }
 
 // ## Waiting since
-
-fn details_of(librarian: TestClient, id: Str) -> GroupDetails {
-  librarian.send(Server.groups.one(id)).group.details
-}
 
 test "a group's wait can't be begun more than 730 days ago" with scenarios, test_tabs {
   play(() => {
@@ -91,7 +87,7 @@ test "a group's wait can't be begun more than 730 days ago" with scenarios, test
 test "the server refuses such a day too, at that field" with scenarios {
   play(() => {
     it = small_library()
-    was = details_of(it.librarian, it.galgallo)
+    was = group_details(it.librarian, it.galgallo)
     waiting_since = Date.parse(each("0026-12-20", "2025-02-28")) else never
     early = GroupDetails { name: "Boru", waiting_since }
     expect it.librarian.send(Server.groups.add(early)) fails e
@@ -99,7 +95,7 @@ test "the server refuses such a day too, at that field" with scenarios {
       and e.message == "Choose 1 Mar 2025 or a later day."
     expect it.librarian.send(Server.groups.update(it.galgallo, Edit.of(was, early))) fails e
       and e.field == "waiting_since"
-    expect details_of(it.librarian, it.galgallo) == was
+    expect group_details(it.librarian, it.galgallo) == was
   })
 }
 
@@ -109,24 +105,23 @@ test "a group whose wait began over 730 days ago keeps that day when it's rename
     id = add_group(signed_in("admin"), "Boru", waiting_since: march(1) - 730)
     wait(24h)
     librarian = signed_in("admin")
-    renamed = GroupDetails { ..details_of(librarian, id), name: "Boru camp", note: "By the wells" }
+    renamed = GroupDetails {
+      ..group_details(librarian, id),
+      name: "Boru camp",
+      note: "By the wells",
+    }
+
     tab = librarian.open_tab("/groups/{id}")
     tab.click("Edit Boru")
     tab.type("Name", renamed.name)
     tab.type("Note", renamed.note)
     tab.click("Save")
-    expect details_of(librarian, id) == renamed and "{renamed.waiting_since}" == "2025-03-01"
+    expect group_details(librarian, id) == renamed and "{renamed.waiting_since}" == "2025-03-01"
 
     earlier = GroupDetails { ..renamed, waiting_since: date_of(march(0) - 730) }
     expect librarian.send(Server.groups.update(id, Edit.of(renamed, earlier))) fails e
       and e.message == "Choose 2 Mar 2025 or a later day."
   })
-}
-
-fn set_waiting_since(librarian: TestClient, id: Str, day: Day) {
-  was = details_of(librarian, id)
-  changed = GroupDetails { ..was, waiting_since: date_of(day) }
-  _ = librarian.send(Server.groups.update(id, Edit.of(was, changed)))
 }
 
 test "the ranking and a contact's page give the year of a wait that began over 180 days ago"

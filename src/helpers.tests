@@ -8,7 +8,7 @@ import ../share/delay { DaysLate }
 import ../share/visits { meets }
 import ./delays { Delay, LateStop, Preview }
 import ./groups { GroupDetails }
-import ./notices
+import ./notices { Notice }
 import ./places { PlaceDetails }
 import ./plan { Plan }
 import ./seasons { Library }
@@ -21,8 +21,31 @@ pub fn add_place(librarian: TestClient, name: Str) -> Text {
   librarian.send(Server.places.add(PlaceDetails { name }))
 }
 
+pub fn remove_place(librarian: TestClient, name: Str) {
+  place = librarian.send(Server.places.list()).first_where(it => it.details.name == name) else never
+  librarian.send(Server.places.remove(Seen.of(place)))
+}
+
 pub fn add_group(librarian: TestClient, name: Str, waiting_since: Day = march(1)) -> Text {
   librarian.send(Server.groups.add(GroupDetails { name, waiting_since: date_of(waiting_since) }))
+}
+
+pub fn group_named(librarian: TestClient, name: Str) -> Text {
+  plan_for(librarian).groups.first_where(group => group.name == name)?.id else never
+}
+
+pub fn group_details(librarian: TestClient, id: Str) -> GroupDetails {
+  librarian.send(Server.groups.one(id)).group.details
+}
+
+pub fn set_waiting_since(librarian: TestClient, id: Str, day: Day) {
+  was = group_details(librarian, id)
+  changed = GroupDetails { ..was, waiting_since: date_of(day) }
+  _ = librarian.send(Server.groups.update(id, Edit.of(was, changed)))
+}
+
+pub fn remove_group(librarian: TestClient, id: Str) {
+  librarian.send(Server.groups.remove(Seen.of(librarian.send(Server.groups.one(id)).group)))
 }
 
 // ## Stays
@@ -33,6 +56,24 @@ pub fn staying(place_id: Str, first: Int, last: Int) -> StayDetails {
 
 pub fn stays_of(client: TestClient, group_id: Str) -> List<ListedStay> {
   client.send(Server.stays.of_group(group_id)).stays
+}
+
+// A group's stays are in order, and the first is at position 0.
+pub fn change_stay(client: TestClient, group_id: Str, details: StayDetails, position: Int = 0) {
+  listed = copy stays_of(client, group_id)[position]
+  _ = client.send(Server.stays.update(group_id, listed.stay.id, Edit.of(listed.details, details)))
+}
+
+pub fn remove_stay(client: TestClient, group_id: Str, position: Int = 0) {
+  client.send(Server.stays.remove(group_id, Seen.of(stays_of(client, group_id)[position].stay)))
+}
+
+pub fn remove_all_stays(client: TestClient, group_id: Str) {
+  for _ in stays_of(client, group_id) { remove_stay(client, group_id) }
+}
+
+pub fn visit_days(client: TestClient, group_id: Str) -> List<Int> {
+  client.send(Server.stays.of_group(group_id)).library.visits.map(visit => visit.day - march(0))
 }
 
 // ## Stops
@@ -77,9 +118,13 @@ pub fn stop_days(librarian: TestClient) -> List<Int> {
 
 // ## Notices
 
+pub fn notices_for(librarian: TestClient) -> List<Notice> {
+  librarian.send(Server.notices.list()).map(listed => listed.notice)
+}
+
 pub fn clear_notices(it: Library) {
-  for listed in it.librarian.send(Server.notices.list()) {
-    it.librarian.send(Server.notices.settle(Seen.of(listed.notice), none))
+  for notice in notices_for(it.librarian) {
+    it.librarian.send(Server.notices.settle(Seen.of(notice), none))
   }
 }
 

@@ -4,42 +4,23 @@ import test_tabs { css }
 import server/scenarios { TestClient, becomes_true, kill, start, wait }
 import ../share/days { march }
 import ./account { signed_in }
-import ./delays { end_didas_first_stay }
 import ./helpers {
-  add_group, add_place, add_stops, clear_notices, make_delay, plan_for, remove_stop, running_late,
-  staying, stays_of, stopping,
+  add_group, add_place, add_stops, change_stay, clear_notices, make_delay, notices_for, plan_for,
+  remove_place, remove_stay, remove_stop, running_late, staying, stays_of, stopping,
 }
 import ./main { play }
-import ./places
-import ./seasons { Library, busy_library, march_library, small_library }
+import ./seasons { Library, march_library, settled_library, small_library }
 import ./stays { ListedStay, StayDetails }
 
-fn notices_for(librarian: TestClient) -> List<Notice> {
-  librarian.send(Server.notices.list()).map(listed => listed.notice)
-}
-
-fn settled_library() -> Library {
-  it = busy_library()
-  for notice in notices_for(it.librarian) {
-    it.librarian.send(Server.notices.settle(Seen.of(notice), none))
-  }
-
-  it
-}
-
-// Dida's second stay is at Maikona from 10 to 30 March, where the library stops on the 11th.
-fn change_didas_stay(it: Library, details: StayDetails) {
-  listed = copy stays_of(it.bo, it.dida)[1]
-  _ = it.bo.send(Server.stays.update(it.dida, listed.stay.id, Edit.of(listed.details, details)))
-}
-
+// In `settled_library`, Dida's stay at position 1 is at Maikona from 10 to 30 March, where the
+// library stops on the 11th.
 test "when a group will miss a stop, the librarian's open plan says so and suggests another"
     with scenarios, test_tabs {
   play(() => {
     it = settled_library()
     tab = it.librarian.open_tab("/plan")
     expect tab.count(css(".notice")) == 0
-    change_didas_stay(it, staying(it.maikona, 14, 30))
+    change_stay(it.bo, it.dida, staying(it.maikona, 14, 30), position: 1)
     expect becomes_true(15s, () => tab.count(css(".notice")) == 1)
     expect tab.texts(css(".changes li")) == ["Maikona, 14 Mar – 30 Mar, instead of 10 Mar – 30 Mar"]
     expect tab.texts(css(".lost")) == ["The stop at Maikona on Thu 11 Mar no longer meets them."]
@@ -56,7 +37,7 @@ test "a notice lists stays that were added and removed, and can be cleared with 
     with scenarios, test_tabs {
   play(() => {
     it = settled_library()
-    it.bo.send(Server.stays.remove(it.dida, Seen.of(stays_of(it.bo, it.dida)[0].stay)))
+    remove_stay(it.bo, it.dida)
     it.bo.send(Server.stays.add(it.dida, staying(it.korr, 1, 3)))
     tab = it.librarian.open_tab("/plan")
     expect tab.texts(css(".changes li"))
@@ -71,12 +52,12 @@ test "a lost visit outlasts a restart and a further change, until the change is 
     with scenarios {
   play(() => {
     it = settled_library()
-    change_didas_stay(it, staying(it.maikona, 14, 30))
+    change_stay(it.bo, it.dida, staying(it.maikona, 14, 30), position: 1)
     kill()
     start([])
-    change_didas_stay(it, staying(it.maikona, 15, 30))
+    change_stay(it.bo, it.dida, staying(it.maikona, 15, 30), position: 1)
     expect notices_for(it.librarian)[0].lost.size == 1
-    change_didas_stay(it, staying(it.maikona, 10, 30))
+    change_stay(it.bo, it.dida, staying(it.maikona, 10, 30), position: 1)
     expect notices_for(it.librarian).is_empty()
   })
 }
@@ -84,9 +65,9 @@ test "a lost visit outlasts a restart and a further change, until the change is 
 test "undoing a change is news if a stop has been planned around it" with scenarios {
   play(() => {
     it = settled_library()
-    change_didas_stay(it, staying(it.maikona, 10, 40))
+    change_stay(it.bo, it.dida, staying(it.maikona, 10, 40), position: 1)
     add_stops(it.librarian, [stopping(it.maikona, 35)])
-    change_didas_stay(it, staying(it.maikona, 10, 30))
+    change_stay(it.bo, it.dida, staying(it.maikona, 10, 30), position: 1)
     [notice] = notices_for(it.librarian) else never
     expect notice.changes.is_empty() and notice.lost.size == 1
   })
@@ -96,10 +77,10 @@ test "a notice isn't cleared by a contact, or by a librarian who hasn't seen all
     with scenarios {
   play(() => {
     it = settled_library()
-    change_didas_stay(it, staying(it.maikona, 10, 25))
+    change_stay(it.bo, it.dida, staying(it.maikona, 10, 25), position: 1)
     clearing = Server.notices.settle(Seen.of(notices_for(it.librarian)[0]), none)
     expect it.bo.send(clearing) fails e and e.kind is :forbidden
-    change_didas_stay(it, staying(it.maikona, 14, 25))
+    change_stay(it.bo, it.dida, staying(it.maikona, 14, 25), position: 1)
     expect it.librarian.send(clearing) fails e and e.code == "changed_elsewhere"
     expect notices_for(it.librarian).size == 1
   })
@@ -108,7 +89,7 @@ test "a notice isn't cleared by a contact, or by a librarian who hasn't seen all
 test "a change that costs no visit is folded away" with scenarios, test_tabs {
   play(() => {
     it = settled_library()
-    change_didas_stay(it, staying(it.maikona, 11, 30))
+    change_stay(it.bo, it.dida, staying(it.maikona, 11, 30), position: 1)
     tab = it.librarian.open_tab("/plan")
     expect not tab.is_visible("Dida has new plans")
     tab.click("Less urgent: new plans from 1 group")
@@ -120,9 +101,9 @@ test "a notice's suggestion makes up for the lost visit, though another wait is 
     with scenarios {
   play(() => {
     it = settled_library()
-    change_didas_stay(it, staying(it.maikona, 10, 90))
+    change_stay(it.bo, it.dida, staying(it.maikona, 10, 90), position: 1)
     add_stops(it.librarian, [stopping(it.maikona, 80), stopping(it.maikona, 90)])
-    change_didas_stay(it, staying(it.maikona, 10, 88))
+    change_stay(it.bo, it.dida, staying(it.maikona, 10, 88), position: 1)
     [listed] = it.librarian.send(Server.notices.list()) else never
     expect listed.offers[0].suggestion.stop.day == march(85)
   })
@@ -131,7 +112,7 @@ test "a notice's suggestion makes up for the lost visit, though another wait is 
 test "a stop that has passed is no longer called lost" with scenarios {
   play(() => {
     it = settled_library()
-    change_didas_stay(it, staying(it.maikona, 14, 30))
+    change_stay(it.bo, it.dida, staying(it.maikona, 14, 30), position: 1)
     wait(24h * 11)
     expect notices_for(signed_in("admin"))[0].lost.is_empty()
   })
@@ -142,7 +123,7 @@ test "a lost visit is still listed after its stop is moved for another group"
     with scenarios, test_tabs {
   play(() => {
     it = settled_library()
-    change_didas_stay(it, staying(it.maikona, 14, 30))
+    change_stay(it.bo, it.dida, staying(it.maikona, 14, 30), position: 1)
     moving = it.librarian.send(Server.suggestions.for_group(it.galgallo))[0].suggestion
     expect moving.replaces?.day == march(11)
     it.librarian.send(Server.suggestions.accept(it.galgallo, moving))
@@ -156,9 +137,9 @@ test "a lost visit is still listed after its stop is moved for another group"
 test "undoing a change is news if the stop that it missed has been given up" with scenarios {
   play(() => {
     it = settled_library()
-    change_didas_stay(it, staying(it.maikona, 14, 30))
+    change_stay(it.bo, it.dida, staying(it.maikona, 14, 30), position: 1)
     remove_stop(it.librarian, 11)
-    change_didas_stay(it, staying(it.maikona, 10, 30))
+    change_stay(it.bo, it.dida, staying(it.maikona, 10, 30), position: 1)
     expect notices_for(it.librarian).map(notice => notice.lost.map(stop => stop.day))
       == [[march(11)]]
 
@@ -172,20 +153,20 @@ fn balesa_library() -> Library {
   it = small_library()
   balesa = add_place(it.librarian, "Balesa")
   it.ann.send(Server.stays.add(it.galgallo, staying(balesa, 1, 9)))
-  it.librarian.send(Server.notices.settle(Seen.of(notices_for(it.librarian)[0]), none))
+  clear_notices(it)
   add_stops(it.librarian, [stopping(balesa, 5)])
   it
 }
 
 fn give_up_balesa(it: Library) {
   remove_stop(it.librarian, 5)
-  it.librarian.send(Server.places.remove(Seen.of(it.librarian.send(Server.places.list())[0])))
+  remove_place(it.librarian, "Balesa")
 }
 
 test "a notice says so if a place that it names has been removed" with scenarios, test_tabs {
   play(() => {
     it = balesa_library()
-    it.ann.send(Server.stays.remove(it.galgallo, Seen.of(stays_of(it.ann, it.galgallo)[0].stay)))
+    remove_stay(it.ann, it.galgallo)
     give_up_balesa(it)
     expect it.librarian.open_tab("/plan").texts(css(".changes li"))
       == ["No longer a removed place, 1 Mar – 9 Mar"]
@@ -195,13 +176,10 @@ test "a notice says so if a place that it names has been removed" with scenarios
 test "no part of a notice leaves a removed place blank" with scenarios, test_tabs {
   play(() => {
     it = balesa_library()
-    [ListedStay { stay, details }] = stays_of(it.ann, it.galgallo) else never
     if each(true, false) {
-      it.ann.send(Server.stays.remove(it.galgallo, Seen.of(stay)))
+      remove_stay(it.ann, it.galgallo)
     } else {
-      _ = it.ann.send(
-        Server.stays.update(it.galgallo, stay.id, Edit.of(details, staying(it.korr, 1, 9)))
-      )
+      change_stay(it.ann, it.galgallo, staying(it.korr, 1, 9))
     }
 
     give_up_balesa(it)
@@ -214,27 +192,22 @@ test "no part of a notice leaves a removed place blank" with scenarios, test_tab
 
 // The stops are Korr on 3 March and Kargi on the 10th. Galgallo is at Korr from 1 to 9 March, and
 // has no notice.
-fn korr_library() -> Library {
+fn two_stop_library() -> Library {
   it = small_library()
   it.ann.send(Server.stays.add(it.galgallo, staying(it.korr, 1, 9)))
-  it.librarian.send(Server.notices.settle(Seen.of(notices_for(it.librarian)[0]), none))
+  clear_notices(it)
   add_stops(it.librarian, [stopping(it.korr, 3), stopping(it.kargi, 10)])
   it
-}
-
-fn remove_galgallos_stay(it: Library, details: StayDetails) {
-  listed = stays_of(it.ann, it.galgallo).first_where(listed => listed.details == details) else never
-  it.ann.send(Server.stays.remove(it.galgallo, Seen.of(listed.stay)))
 }
 
 test "a contact who finds a stop with dates that they take back leaves a notice"
     with scenarios, test_tabs {
   play(() => {
-    it = korr_library()
+    it = two_stop_library()
     it.ann.send(Server.stays.add(it.galgallo, staying(it.kargi, 13, 15)))
     told = it.ann.send(Server.stays.of_group(it.galgallo)).library
     expect told.near_misses.map(stop => stop.day) == [march(10)]
-    remove_galgallos_stay(it, staying(it.kargi, 13, 15))
+    remove_stay(it.ann, it.galgallo, position: 1)
     expect notices_for(it.librarian).size == 1
 
     kill()
@@ -251,15 +224,9 @@ test "a contact who finds a stop with dates that they take back leaves a notice"
 
 fn enter_and_remove(it: Library, details: StayDetails) {
   it.ann.send(Server.stays.add(it.galgallo, details))
-  remove_galgallos_stay(it, details)
-}
-
-// Changes Galgallo's first stay.
-fn change_stay(it: Library, client: TestClient, details: StayDetails) {
-  listed = copy stays_of(client, it.galgallo)[0]
-  _ = client.send(
-    Server.stays.update(it.galgallo, listed.stay.id, Edit.of(listed.details, details))
-  )
+  position =
+    stays_of(it.ann, it.galgallo).find_where(listed => listed.details == details) else never
+  remove_stay(it.ann, it.galgallo, position)
 }
 
 // The lines of the only notice, which is folded away.
@@ -271,7 +238,7 @@ fn folded_lines(it: Library) -> List<Text> {
 
 test "a notice names each place once, in order of name" with scenarios, test_tabs {
   play(() => {
-    it = korr_library()
+    it = two_stop_library()
     enter_and_remove(it, staying(it.korr, 20, 20))
     enter_and_remove(it, staying(it.kargi, 13, 13))
     enter_and_remove(it, staying(it.kargi, 25, 25))
@@ -281,10 +248,10 @@ test "a notice names each place once, in order of name" with scenarios, test_tab
 
 test "a stay that's lengthened and put back is named, whoever did it" with scenarios, test_tabs {
   play(() => {
-    it = korr_library()
+    it = two_stop_library()
     client = if each(true, false) { it.ann } else { it.librarian }
-    change_stay(it, client, staying(it.korr, 1, 61))
-    change_stay(it, client, staying(it.korr, 1, 9))
+    change_stay(client, it.galgallo, staying(it.korr, 1, 61))
+    change_stay(client, it.galgallo, staying(it.korr, 1, 9))
     expect folded_lines(it) == ["Dates were entered and then taken back at Korr."]
   })
 }
@@ -292,10 +259,10 @@ test "a stay that's lengthened and put back is named, whoever did it" with scena
 test "no place is named for days that the notice began with, or for days that are only added"
     with scenarios, test_tabs {
   play(() => {
-    it = korr_library()
-    for last in [5, 9] { change_stay(it, it.ann, staying(it.korr, 1, last)) }
+    it = two_stop_library()
+    for last in [5, 9] { change_stay(it.ann, it.galgallo, staying(it.korr, 1, last)) }
     expect notices_for(it.librarian).is_empty()
-    for last in [12, 14] { change_stay(it, it.ann, staying(it.korr, 1, last)) }
+    for last in [12, 14] { change_stay(it.ann, it.galgallo, staying(it.korr, 1, last)) }
     expect folded_lines(it) == ["Korr, 1 Mar – 14 Mar, instead of 1 Mar – 9 Mar"]
   })
 }
@@ -303,27 +270,27 @@ test "no place is named for days that the notice began with, or for days that ar
 test "a stay that's moved to another place and back names only that place"
     with scenarios, test_tabs {
   play(() => {
-    it = korr_library()
-    change_stay(it, it.ann, staying(it.kargi, 1, 9))
-    change_stay(it, it.ann, staying(it.korr, 1, 9))
+    it = two_stop_library()
+    change_stay(it.ann, it.galgallo, staying(it.kargi, 1, 9))
+    change_stay(it.ann, it.galgallo, staying(it.korr, 1, 9))
     expect folded_lines(it) == ["Dates were entered and then taken back at Kargi."]
   })
 }
 
 test "no place is named for days that the notice began with in two stays" with scenarios {
   play(() => {
-    it = korr_library()
+    it = two_stop_library()
     it.ann.send(Server.stays.add(it.galgallo, staying(it.korr, 10, 14)))
-    it.librarian.send(Server.notices.settle(Seen.of(notices_for(it.librarian)[0]), none))
-    remove_galgallos_stay(it, staying(it.korr, 10, 14))
-    for last in [14, 4] { change_stay(it, it.ann, staying(it.korr, 1, last)) }
+    clear_notices(it)
+    remove_stay(it.ann, it.galgallo, position: 1)
+    for last in [14, 4] { change_stay(it.ann, it.galgallo, staying(it.korr, 1, last)) }
     expect notices_for(it.librarian)[0].taken_back.is_empty()
   })
 }
 
 test "a notice isn't cleared if it has come to name another place" with scenarios, test_tabs {
   play(() => {
-    it = korr_library()
+    it = two_stop_library()
     enter_and_remove(it, staying(it.kargi, 13, 15))
     clearing = Server.notices.settle(Seen.of(notices_for(it.librarian)[0]), none)
     enter_and_remove(it, staying(it.korr, 20, 20))
@@ -334,7 +301,7 @@ test "a notice isn't cleared if it has come to name another place" with scenario
 
 test "dates that are taken back as their notice is cleared still leave one" with scenarios {
   play(() => {
-    it = korr_library()
+    it = two_stop_library()
     it.ann.send(Server.stays.add(it.galgallo, staying(it.kargi, 13, 15)))
     (seen, stay) = (Seen.of(notices_for(it.librarian)[0]), stays_of(it.ann, it.galgallo)[1].stay)
     clearer = each(0, 1)
@@ -357,7 +324,7 @@ test "dates that are taken back as their notice is cleared still leave one" with
 
 test "a notice that names the same places is still cleared, with a stop or without" with scenarios {
   play(() => {
-    it = korr_library()
+    it = two_stop_library()
     enter_and_remove(it, staying(it.kargi, 13, 15))
     it.ann.send(Server.stays.add(it.galgallo, staying(it.korr, 16, 22)))
     [listed] = it.librarian.send(Server.notices.list()) else never
@@ -367,7 +334,7 @@ test "a notice that names the same places is still cleared, with a stop or witho
     expect notices_for(it.librarian).is_empty()
 
     // The next notice begins afresh.
-    remove_galgallos_stay(it, staying(it.korr, 16, 22))
+    remove_stay(it.ann, it.galgallo, position: 1)
     expect notices_for(it.librarian)[0].taken_back.is_empty()
   })
 }
@@ -375,12 +342,12 @@ test "a notice that names the same places is still cleared, with a stop or witho
 test "a place that has been removed since its dates were taken back comes last"
     with scenarios, test_tabs {
   play(() => {
-    it = korr_library()
+    it = two_stop_library()
     for place_id in [add_place(it.librarian, "Balesa"), it.maikona, it.kargi] {
       enter_and_remove(it, staying(place_id, 20, 20))
     }
 
-    it.librarian.send(Server.places.remove(Seen.of(it.librarian.send(Server.places.list())[0])))
+    remove_place(it.librarian, "Balesa")
     expect folded_lines(it)
       == ["Dates were entered and then taken back at Kargi, Maikona and a removed place."]
   })
@@ -391,8 +358,8 @@ test "a notice is still shown once the library's last place is removed" with sce
     librarian = signed_in("admin")
     (korr, dida) = (add_place(librarian, "Korr"), add_group(librarian, "Dida"))
     librarian.send(Server.stays.add(dida, staying(korr, 1, 9)))
-    librarian.send(Server.stays.remove(dida, Seen.of(stays_of(librarian, dida)[0].stay)))
-    librarian.send(Server.places.remove(Seen.of(librarian.send(Server.places.list())[0])))
+    remove_stay(librarian, dida)
+    remove_place(librarian, "Korr")
     expect librarian.open_tab("/plan").texts(css(".urgent .taken-back"))
       == ["Dates were entered and then taken back at a removed place."]
   })
@@ -438,8 +405,8 @@ test "a delay adds to a notice, which isn't cleared unseen, and outlasts the gro
     with scenarios, test_tabs {
   play(() => {
     it = march_library()
-    for last in [8, 6] { end_didas_first_stay(it, last) }
-    change_didas_stay(it, staying(it.kargi, 18, 25))
+    for last in [8, 6] { change_stay(it.bo, it.dida, staying(it.kargi, 1, last)) }
+    change_stay(it.bo, it.dida, staying(it.kargi, 18, 25), position: 1)
     [before] = it.librarian.send(Server.notices.list()) else never
     make_delay(it, running_late(it, it.korr, 3, 1))
     [after] = it.librarian.send(Server.notices.list()) else never
@@ -455,7 +422,7 @@ test "a delay adds to a notice, which isn't cleared unseen, and outlasts the gro
 
     expect it.librarian.send(Server.notices.settle(Seen.of(before.notice), none)) fails e
       and e.code == "changed_elsewhere"
-    end_didas_first_stay(it, 7)
+    change_stay(it.bo, it.dida, staying(it.kargi, 1, 7))
     expect notices_for(it.librarian)[0].called_off == after.notice.called_off
     clear_notices(it)
     expect notices_for(it.librarian).is_empty()

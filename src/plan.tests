@@ -3,8 +3,10 @@ import test_tabs { css }
 import server/scenarios { TestClient, wait }
 import ../share/days { date_of, march }
 import ./account { signed_in }
-import ./groups { GroupDetails }
-import ./helpers { add_group, add_stops, plan_for, remove_stop, staying, stays_of, stopping }
+import ./helpers {
+  add_group, add_stops, plan_for, remove_all_stays, remove_stop, set_waiting_since, staying,
+  stopping,
+}
 import ./main { play }
 import ./seasons { Library, busy_library, small_library }
 import ./stays
@@ -28,9 +30,7 @@ test "a visit still counts once it's too old to be listed" with scenarios {
     it = small_library()
     it.ann.send(Server.stays.add(it.galgallo, staying(it.korr, -89, -80)))
     add_stops(it.librarian, [stopping(it.korr, -88), stopping(it.kargi, -79)])
-    group = it.librarian.send(Server.groups.one(it.galgallo)).group
-    earlier = GroupDetails { ..group.details, waiting_since: date_of(march(-300)) }
-    _ = it.librarian.send(Server.groups.update(it.galgallo, Edit.of(group.details, earlier)))
+    set_waiting_since(it.librarian, it.galgallo, march(-300))
     wait(24h * 12)
     plan = plan_for(signed_in("admin"))
     expect plan.stops.size == 1 and plan.groups[0].itinerary.stays.is_empty()
@@ -220,10 +220,7 @@ test "a stop isn't removed on the word that it meets nobody, once a group is com
 
 fn put_at_korr(it: Library, names: [Text]) {
   for (name, id) in [("Dida", it.dida), ("Galgallo", it.galgallo)] {
-    for listed in stays_of(it.librarian, id) {
-      it.librarian.send(Server.stays.remove(id, Seen.of(listed.stay)))
-    }
-
+    remove_all_stays(it.librarian, id)
     if names.has(name) {
       it.librarian.send(Server.stays.add(id, staying(it.korr, 5, 5)))
     }

@@ -3,8 +3,9 @@ import calls { Edit }
 import server/scenarios { TestClient }
 import ../share/days { date_of, march }
 import ./account { signed_in }
-import ./groups { GroupDetails }
-import ./helpers { add_group, add_place, add_stops, clear_notices, staying, stopping }
+import ./helpers {
+  add_group, add_place, add_stops, clear_notices, set_waiting_since, staying, stopping,
+}
 import ./people { invited }
 import ./stays
 import ./walks
@@ -55,6 +56,13 @@ pub fn busy_library() -> Library {
   it
 }
 
+// This is `busy_library` with its notices cleared.
+pub fn settled_library() -> Library {
+  it = busy_library()
+  clear_notices(it)
+  it
+}
+
 // Every group has waited since 20 February, and there are no notices.
 //
 //           Korr        Kargi                     Maikona
@@ -64,12 +72,7 @@ pub fn busy_library() -> Library {
 // Stops     3 March     27 Feb, 6 and 17 March    12 March
 pub fn march_library() -> Library {
   it = small_library()
-  for id in [it.galgallo, it.dida] {
-    was = it.librarian.send(Server.groups.one(id)).group.details
-    now = GroupDetails { ..was, waiting_since: date_of(march(-8)) }
-    _ = it.librarian.send(Server.groups.update(id, Edit.of(was, now)))
-  }
-
+  for id in [it.galgallo, it.dida] { set_waiting_since(it.librarian, id, march(-8)) }
   boru = add_group(it.librarian, "Boru", waiting_since: march(-8))
   for (id, stay) in [
     (it.galgallo, staying(it.korr, 1, 9)),

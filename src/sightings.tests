@@ -3,15 +3,15 @@ import test_tabs { BrowserTab, css }
 import server/scenarios { TestClient, becomes_true, kill, start, wait }
 import ../share/days { date_of, march, short }
 import ./account { signed_in }
-import ./delays { end_didas_first_stay }
 import ./helpers {
-  add_group, add_stops, change_stop, clear_notices, fix_maikona, make_delay, plan_for, remove_stop,
-  running_late, staying, stays_of, stop_days, stopping,
+  add_group, add_stops, change_stay, change_stop, clear_notices, fix_maikona, group_named,
+  make_delay, plan_for, remove_all_stays, remove_stop, running_late, staying, stop_days, stopping,
+  visit_days,
 }
 import ./main { play }
 import ./notices
 import ./people { invited }
-import ./seasons { Library, busy_library, march_library, small_library }
+import ./seasons { busy_library, march_library, small_library }
 import ./stays
 import ./stops { StopDetails }
 import ./suggestions
@@ -126,7 +126,7 @@ test "removing a stay asks about each visit that would go, and cancelling change
     with scenarios, test_tabs {
   play(() => {
     it = march_library()
-    boru = plan_for(it.librarian).groups.first_where(group => group.name == "Boru")?.id else never
+    boru = group_named(it.librarian, "Boru")
     (didas, borus) = (it.bo.open_tab("/"), invited("cy", group_id: boru).0.open_tab("/"))
     borus.click("Earlier stays")
     before = plan_for(it.librarian)
@@ -149,10 +149,6 @@ fn asked_on_removing(tab: BrowserTab, stay: Str) -> List<Text> {
 
 type Edge = Int where -3 <= it <= 5
 
-fn visit_days_shown(it: Library) -> List<Day> {
-  it.ann.send(Server.stays.of_group(it.galgallo)).library.visits.map(visit => visit.day)
-}
-
 // The stay has visits 90 days ago, yesterday, today and tomorrow, and the next stay has one too.
 // With no last day it's removed, and with no first day it keeps its own.
 test "whatever is done to a stay, the page first names just the visits that then go" (
@@ -167,7 +163,7 @@ test "whatever is done to a stay, the page first names just the visits that then
     it.ann.send(Server.stays.add(it.galgallo, staying(it.korr, 6, 9)))
     add_stops(it.librarian, [-89, 0, 1, 2, 8].map(day => stopping(it.korr, day)))
     add_stops(it.librarian, [stopping(it.kargi, -3), stopping(it.kargi, 5)])
-    (before, tab) = (visit_days_shown(it), it.ann.open_tab("/"))
+    (before, tab) = (visit_days(it.ann, it.galgallo), it.ann.open_tab("/"))
     if last is some(last_day) {
       tab.click("Change Korr, 1 Dec – 5 Mar")
       if moves { tab.type("Watering place", "Kargi") }
@@ -183,11 +179,11 @@ test "whatever is done to a stay, the page first names just the visits that then
     said = tab.texts(css("dialog p")).join(" ")
     tab.click(if last is none { "Remove" } else { "Save" })
     expect tab.count(css("dialog")) == 0
-    gone = before.filter(day => not visit_days_shown(it).has(day))
+    gone = before.filter(day => not visit_days(it.ann, it.galgallo).has(day))
     expect said.split_text("This would ").list().size == 1 + gone.size
     for day in gone {
-      harm = if day < march(1) { "erase the visit" } else { "miss the library" }
-      expect said.contains("This would {harm} on {short(day)}.")
+      harm = if day < 1 { "erase the visit" } else { "miss the library" }
+      expect said.contains("This would {harm} on {short(march(day))}.")
     }
   })
 }
@@ -288,7 +284,7 @@ test "a called-off line keeps its day once the group stays on for it" with scena
       "The library will be at Kargi on Tue 9 Mar, which is just outside the group's dates there.",
     ]
 
-    end_didas_first_stay(it, 9)
+    change_stay(it.bo, it.dida, staying(it.kargi, 1, 9))
     expect it.bo.open_tab("/").texts(css(".next-visit :is(h2, .put-off, .called-off)"))
       == ["Tuesday 9 March, at Kargi", "Put off from 6 Mar", kargi_line("9 Mar")]
   })
@@ -306,7 +302,7 @@ test "a dropped stop's line gives the next stop at its place" with scenarios, te
 test "a past visit's line can give today" with scenarios, test_tabs {
   play(() => {
     it = march_library()
-    boru = plan_for(it.librarian).groups.first_where(group => group.name == "Boru")?.id else never
+    boru = group_named(it.librarian, "Boru")
     make_delay(it, running_late(it, it.kargi, -1, 2))
     expect called_off_lines(invited("cy", group_id: boru).0)
       == ["The visit at Kargi on 27 Feb is called off. The library will be there on 1 Mar."]
@@ -355,10 +351,7 @@ test "a contact who takes back their dates at a place still reads that its visit
   play(() => {
     it = march_library()
     make_delay(it, running_late(it, it.korr, 3, 3))
-    for listed in stays_of(it.bo, it.dida) {
-      it.bo.send(Server.stays.remove(it.dida, Seen.of(listed.stay)))
-    }
-
+    remove_all_stays(it.bo, it.dida)
     expect called_off_lines(it.bo) == ["The visit at Kargi on 6 Mar is called off."]
     expect called_off_lines(it.librarian, "/groups/{it.dida}") == [kargi_line("9 Mar")]
   })

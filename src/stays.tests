@@ -1,9 +1,8 @@
 import test_tabs { BrowserTab, css }
 import server/scenarios { TestClient, anonymous, becomes_true, wait }
-import ./helpers { add_place, staying, stays_of }
+import ./helpers { add_place, remove_place, staying, stays_of }
 import ./main { play }
 import ./people { invited }
-import ./places
 import ./seasons { small_library }
 
 fn enter_stay(tab: BrowserTab, place: Str, first: Str, last: Str) {
@@ -130,8 +129,7 @@ test "a place isn't removed while a group's movements name it" with scenarios {
     it = small_library()
     balesa = add_place(it.librarian, "Balesa")
     it.ann.send(Server.stays.add(it.galgallo, staying(balesa, 1, 9)))
-    seen = Seen.of(it.librarian.send(Server.places.list())[0])
-    expect it.librarian.send(Server.places.remove(seen)) fails e
+    expect remove_place(it.librarian, "Balesa") fails e
       and e.message == "Balesa is in Galgallo's movements, so it has to stay."
   })
 }

@@ -5,15 +5,13 @@ import server/scenarios { TestClient, kill, start, wait }
 import ../share/atlas { Walk }
 import ../share/days { march }
 import ./helpers {
-  add_place, add_stops, change_stop, make_delay, plan_for, remove_stop, running_late, stays_of,
-  stop_days, stop_id, stopping,
+  add_place, add_stops, change_stop, make_delay, plan_for, remove_place, remove_stay, remove_stop,
+  running_late, stop_days, stop_id, stopping,
 }
 import ./main { play }
 import ./people { invited }
-import ./places
 import ./plan
 import ./seasons { Library, march_library, small_library }
-import ./stays
 import ./walks
 
 test "a stop has to allow for the walk from the one before, and to the one after" with scenarios {
@@ -107,8 +105,7 @@ test "a place isn't removed while the library stops there" with scenarios {
   play(() => {
     it = small_library()
     add_stops(it.librarian, [stopping(add_place(it.librarian, "Balesa"), 5)])
-    seen = Seen.of(it.librarian.send(Server.places.list())[0])
-    expect it.librarian.send(Server.places.remove(seen)) fails e
+    expect remove_place(it.librarian, "Balesa") fails e
       and e.message == "The library has a stop at Balesa, so that place has to stay."
   })
 }
@@ -188,7 +185,7 @@ test "a removal isn't turned onto another stop by a delay that's heard of with a
   play(() => {
     it = march_library()
     add_stops(it.librarian, [stopping(it.kargi, 7)])
-    it.ann.send(Server.stays.remove(it.galgallo, Seen.of(stays_of(it.ann, it.galgallo)[0].stay)))
+    remove_stay(it.ann, it.galgallo)
     tab = invited("lea", :librarian).0.open_tab("/plan")
     tab.set_network(:offline)
     tab.click("Leave the route as it is for Galgallo")

@@ -4,10 +4,9 @@ import test_tabs { BrowserTab, css }
 import server/scenarios { TestClient, becomes_true, kill, start, wait }
 import ../share/days { day_and_month, march }
 import ./account { signed_in }
-import ./delays { end_didas_first_stay }
 import ./helpers {
-  add_group, add_stops, change_stop, clear_notices, fix_maikona, make_delay, plan_for, remove_stop,
-  running_late, staying, stays_of, stopping,
+  add_group, add_stops, change_stay, change_stop, clear_notices, fix_maikona, make_delay, plan_for,
+  remove_all_stays, remove_stay, remove_stop, running_late, staying, stopping, visit_days,
 }
 import ./main { play }
 import ./notices { Notice }
@@ -86,7 +85,7 @@ test "a suggested stop that's removed and added again isn't moved in place of th
 }
 
 // The only stop is at Korr, and Galgallo is there from `first` to `last`.
-fn korr_library(stop_day: Int, first: Int, last: Int) -> Library {
+fn one_stop_library(stop_day: Int, first: Int, last: Int) -> Library {
   it = small_library()
   add_stops(it.librarian, [stopping(it.korr, stop_day)])
   it.ann.send(Server.stays.add(it.galgallo, staying(it.korr, first, last)))
@@ -111,15 +110,10 @@ fn offered(tab: BrowserTab) -> List<Text> {
   tab.texts(css(":is(section, .urgent > div) > .offers :is(strong, small)"))
 }
 
-fn visit_days(it: Library, group_id: Str) -> List<Int> {
-  it.librarian.send(Server.stays.of_group(group_id)).library.visits
-    .map(visit => visit.day - march(0))
-}
-
 test "a new stop is suggested, and not a move that puts off another group's books for weeks"
     with scenarios, test_tabs {
   play(() => {
-    it = korr_library(3, 25, 31)
+    it = one_stop_library(3, 25, 31)
     settle_dida_at_korr(it)
     tab = open_suggestions(it, each(Screen.group, Screen.plan))
     expect offered(tab) == [
@@ -128,7 +122,7 @@ test "a new stop is suggested, and not a move that puts off another group's book
     ]
 
     tab.click("Add a stop at Korr on Thu 25 Mar")
-    expect visit_days(it, it.dida) == [3, 25]
+    expect visit_days(it.librarian, it.dida) == [3, 25]
   })
 }
 
@@ -141,7 +135,7 @@ test "no move is suggested that shifts a visit by four days or more, later or ea
   )
 
   play(() => {
-    it = korr_library(stop_day, first, last)
+    it = one_stop_library(stop_day, first, last)
     settle_dida_at_korr(it)
     expect open_suggestions(it, :group).texts(css(".offers strong")) == [title]
   })
@@ -149,7 +143,7 @@ test "no move is suggested that shifts a visit by four days or more, later or ea
 
 test "a stop that meets nobody is moved any number of days" with scenarios, test_tabs {
   play(() => {
-    it = korr_library(3, 25, 31)
+    it = one_stop_library(3, 25, 31)
     tab = open_suggestions(it, each(Screen.group, Screen.plan))
     expect offered(tab)[..2]
       == ["Move the 3 Mar stop at Korr to Thu 25 Mar", "Books after 44 days, counting from 9 Feb."]
@@ -184,7 +178,7 @@ fn accept_on(it: Library, screen: Screen, notice: Notice, suggestion: Suggestion
 test "a move is refused if it has since come to shift a visit by more than three days"
     with scenarios {
   play(() => {
-    it = korr_library(3, 25, 31)
+    it = one_stop_library(3, 25, 31)
     expect_refused_after(it, each(Screen.group, Screen.plan), () => settle_dida_at_korr(it))
   })
 }
@@ -192,7 +186,7 @@ test "a move is refused if it has since come to shift a visit by more than three
 test "a move is refused if it has since come to put off the very group that it's for"
     with scenarios {
   play(() => {
-    it = korr_library(3, 25, 31)
+    it = one_stop_library(3, 25, 31)
     expect_refused_after(it, :group, () => {
       it.ann.send(Server.stays.add(it.galgallo, staying(it.korr, 2, 4)))
     })
@@ -202,7 +196,7 @@ test "a move is refused if it has since come to put off the very group that it's
 test "a move says whose visit it puts off, and still comes before a new stop that meets them too"
     with scenarios, test_tabs {
   play(() => {
-    it = korr_library(3, 6, 12)
+    it = one_stop_library(3, 6, 12)
     settle_dida_at_korr(it)
     tab = open_suggestions(it, each(Screen.group, Screen.plan))
     expect offered(tab) == [
@@ -213,13 +207,13 @@ test "a move says whose visit it puts off, and still comes before a new stop tha
     ]
 
     tab.click("Move the 3 Mar stop at Korr to Sat 6 Mar")
-    expect visit_days(it, it.dida) == [6] and visit_days(it, it.galgallo) == [6]
+    expect visit_days(it.librarian, it.dida) == [6] and visit_days(it.librarian, it.galgallo) == [6]
   })
 }
 
 test "a move says whose visit it brings forward" with scenarios, test_tabs {
   play(() => {
-    it = korr_library(20, 17, 17)
+    it = one_stop_library(20, 17, 17)
     settle_dida_at_korr(it)
     expect offered(open_suggestions(it, each(Screen.group, Screen.plan))) == [
       "Move the 20 Mar stop at Korr to Wed 17 Mar",
@@ -233,7 +227,7 @@ test "a move says whose visit it brings forward" with scenarios, test_tabs {
 test "a move names each group that it shifts, apart from those that gain a visit"
     with scenarios, test_tabs {
   play(() => {
-    it = korr_library(3, 6, 12)
+    it = one_stop_library(3, 6, 12)
     settle_dida_at_korr(it)
     for (name, first) in [("Guyo", 4), ("Boru", 3)] {
       it.librarian.send(Server.stays.add(add_group(it.librarian, name), staying(it.korr, first, 9)))
@@ -248,39 +242,36 @@ test "a move names each group that it shifts, apart from those that gain a visit
 
 test "a move is refused if it has since come to shift a visit that it didn't name" with scenarios {
   play(() => {
-    it = korr_library(3, 6, 12)
+    it = one_stop_library(3, 6, 12)
     expect_refused_after(it, each(Screen.group, Screen.plan), () => settle_dida_at_korr(it))
   })
 }
 
 test "a suggestion is still accepted if its group has since gained a visit near it" with scenarios {
   play(() => {
-    it = korr_library(1, 6, 12)
+    it = one_stop_library(1, 6, 12)
     [offer] = it.librarian.send(Server.suggestions.for_group(it.galgallo)) else never
     expect offer.suggestion.stop.day == march(6)
     add_stops(it.librarian, [stopping(it.korr, 7)])
     [listed] = it.librarian.send(Server.notices.list()) else never
     accept_on(it, each(Screen.group, Screen.plan), listed.notice, offer.suggestion)
-    expect visit_days(it, it.galgallo) == [6, 7]
+    expect visit_days(it.librarian, it.galgallo) == [6, 7]
   })
 }
 
 test "a move is still accepted if a group that it named has since left" with scenarios {
   play(() => {
-    it = korr_library(3, 6, 12)
+    it = one_stop_library(3, 6, 12)
     settle_dida_at_korr(it)
     [move, _] = it.librarian.send(Server.suggestions.for_group(it.galgallo)) else never
-    it.bo.send(Server.stays.remove(it.dida, Seen.of(stays_of(it.bo, it.dida)[0].stay)))
+    remove_stay(it.bo, it.dida)
     it.librarian.send(Server.suggestions.accept(it.galgallo, move.suggestion))
     expect plan_for(it.librarian).stops.map(stop => stop.day) == [march(6)]
   })
 }
 
 fn put_dida_at_korr_on(it: Library, days: [Int]) {
-  for listed in stays_of(it.bo, it.dida) {
-    it.bo.send(Server.stays.remove(it.dida, Seen.of(listed.stay)))
-  }
-
+  remove_all_stays(it.bo, it.dida)
   for day in days {
     it.bo.send(Server.stays.add(it.dida, staying(it.korr, day, day)))
   }
@@ -294,17 +285,17 @@ test "a press does nothing to another group's visit that the page hadn't said"
   choices: List<List<Int>> = [[], [stop_day], [wanted_day], [stop_day, wanted_day]]
   (when_shown, when_pressed) = (each(0..4), each(0..4))
   play(() => {
-    it = korr_library(stop_day, wanted_day, wanted_day)
+    it = one_stop_library(stop_day, wanted_day, wanted_day)
     put_dida_at_korr_on(it, choices[when_shown])
     tab = open_suggestions(it, :group)
     [title, effect, ..] = offered(tab) else never
     tab.set_network(:offline)
     put_dida_at_korr_on(it, choices[when_pressed])
-    before = visit_days(it, it.dida)
+    before = visit_days(it.librarian, it.dida)
     tab.click(title)
     tab.set_network(:ok)
     wait(20s)
-    after = visit_days(it, it.dida)
+    after = visit_days(it.librarian, it.dida)
 
     for was in before.filter(day => not after.has(day)) {
       expect after == [wanted_day] and (wanted_day - was).abs() <= 3
@@ -313,7 +304,7 @@ test "a press does nothing to another group's visit that the page hadn't said"
     }
 
     if when_pressed == when_shown {
-      expect visit_days(it, it.galgallo) == [wanted_day]
+      expect visit_days(it.librarian, it.galgallo) == [wanted_day]
       expect effect.contains("Also meets Dida.") == (after.size > before.size)
       expect effect.contains("Dida's visit moves")
         == (after.size == before.size and after != before)
@@ -323,7 +314,7 @@ test "a press does nothing to another group's visit that the page hadn't said"
 
 test "of two moves of one stop that librarians accept at once, just one is saved" with scenarios {
   play(() => {
-    it = korr_library(10, 20, 20)
+    it = one_stop_library(10, 20, 20)
     it.bo.send(Server.stays.add(it.dida, staying(it.kargi, 5, 5)))
     (librarians, group_ids) = ([it.librarian, invited("lea", :librarian).0], [it.galgallo, it.dida])
     shown = group_ids.map(id => it.librarian.send(Server.suggestions.for_group(id))[0].suggestion)
@@ -345,7 +336,7 @@ test "of two moves of one stop that librarians accept at once, just one is saved
 test "a stop that the camels are on their way to isn't moved to where they can't get in time"
     with scenarios, test_tabs {
   play(() => {
-    it = korr_library(-4, 2, 20)
+    it = one_stop_library(-4, 2, 20)
     add_stops(it.librarian, [stopping(it.maikona, 2)])
     expect open_suggestions(it, :group).texts(css(".offers strong"))
       == ["Move the 2 Mar stop at Maikona to Korr on Fri 5 Mar", "Add a stop at Korr on Mon 8 Mar"]
@@ -355,7 +346,7 @@ test "a stop that the camels are on their way to isn't moved to where they can't
 // To be at Maikona on 5 March they're a day out of Korr on the 1st, and two days out on the 2nd.
 test "a move is refused once the camels have gone too far the other way" with scenarios {
   play(() => {
-    it = korr_library(-4, 3, 3)
+    it = one_stop_library(-4, 3, 3)
     add_stops(it.librarian, [stopping(it.maikona, 5)])
     expect_refused_after(it, each(Screen.group, Screen.plan), () => wait(24h))
   })
@@ -386,7 +377,7 @@ test "the lost days can't be used until the late stop's day or place is changed 
       and e.kind is :invalid
 
     // With Galgallo gone, nothing else is in the way of moving the late stop.
-    it.ann.send(Server.stays.remove(it.galgallo, Seen.of(stays_of(it.ann, it.galgallo)[0].stay)))
+    remove_stay(it.ann, it.galgallo)
     moving = Suggestion { stop: Stop { day: march(7), place_id: it.kargi }, replaces: late }
     expect it.librarian.send(Server.suggestions.accept(it.dida, moving)) fails e
       and e.kind is :invalid
@@ -531,7 +522,7 @@ test "a group's page offers to make up a lost visit, until its notice is cleared
     add_stops(it.librarian, [stopping(it.korr, 60)])
     it.bo.send(Server.stays.add(it.dida, staying(it.maikona, 9, 11)))
     clear_notices(it)
-    end_didas_first_stay(it, 5)
+    change_stay(it.bo, it.dida, staying(it.kargi, 1, 5))
     making_up: List<Text> = [
       "Move the 6 Mar stop at Kargi to Maikona on Tue 9 Mar",
       "Add a stop at Maikona on Wed 10 Mar",
@@ -564,11 +555,10 @@ test "a group's page offers just what its notice does, whichever visits are lost
     }
 
     for (day, fate) in [(5, fates.0), (25, fates.1), (45, fates.2)] {
-      listed = copy stays_of(it.ann, it.galgallo)[day / 10]
-      shorter = Edit.of(listed.details, staying(it.korr, day - 5, day - 1))
+      shorter = staying(it.korr, day - 5, day - 1)
       match fate {
         :kept => {}
-        :missed => _ = it.ann.send(Server.stays.update(it.galgallo, listed.stay.id, shorter))
+        :missed => change_stay(it.ann, it.galgallo, shorter, position: day / 10)
         :called_off => make_delay(it, running_late(it, it.korr, day, 1))
       }
     }
