@@ -4,10 +4,7 @@ import test_tabs { BrowserTab, css }
 import server/scenarios { anonymous, kill, start, wait }
 import ../share/days { date_of, march }
 import ./groups { GroupDetails }
-import ./helpers {
-  add_group, add_stops, change_stay, change_stop, confirm_shown, fix_maikona, group_details,
-  make_delay, plan_for, preview_of, running_late, staying, stop_days, stop_id, stopping,
-}
+import ./helpers { add_group, add_stops, change_stay, change_stop, confirm_shown, fix_maikona, group_details, make_delay, plan_for, preview_of, running_late, staying, stop_days, stop_id, stopping }
 import ./main { play }
 import ./people { invited }
 import ./seasons { Library, march_library }

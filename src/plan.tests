@@ -3,10 +3,7 @@ import test_tabs { css }
 import server/scenarios { TestClient, wait }
 import ../share/days { date_of, march }
 import ./account { signed_in }
-import ./helpers {
-  add_group, add_stops, plan_for, remove_all_stays, remove_stop, set_waiting_since, staying,
-  stopping,
-}
+import ./helpers { add_group, add_stops, plan_for, remove_all_stays, remove_stop, set_waiting_since, staying, stopping }
 import ./main { play }
 import ./seasons { Library, busy_library, small_library }
 import ./stays

@@ -4,10 +4,7 @@ import test_tabs { BrowserTab, css }
 import server/scenarios { TestClient, becomes_true, kill, start, wait }
 import ../share/days { day_and_month, march }
 import ./account { signed_in }
-import ./helpers {
-  add_group, add_stops, change_stay, change_stop, clear_notices, fix_maikona, make_delay, plan_for,
-  remove_all_stays, remove_stay, remove_stop, running_late, staying, stopping, visit_days,
-}
+import ./helpers { add_group, add_stops, change_stay, change_stop, clear_notices, fix_maikona, make_delay, plan_for, remove_all_stays, remove_stay, remove_stop, running_late, staying, stopping, visit_days }
 import ./main { play }
 import ./notices { Notice }
 import ./people { invited }
