@@ -7,7 +7,9 @@ import ../share/days { march }
 import ./account { joined, signed_in }
 import ./delays { Delay, Outcome, WalkChange }
 import ./groups { GroupDetails }
-import ./helpers { add_group, add_stops, group_details, make_delay, plan_for, running_late, staying, stopping }
+import ./helpers {
+  add_group, add_stops, group_details, make_delay, plan_for, running_late, staying, stopping,
+}
 import ./main { play }
 import ./notices { Notice }
 import ./people { invited }

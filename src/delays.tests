@@ -4,7 +4,11 @@ import test_tabs { BrowserTab, css }
 import server/scenarios { anonymous, kill, start, wait }
 import ../share/days { date_of, march }
 import ./groups { GroupDetails }
-import ./helpers { add_group, add_stops, change_stay, change_stop, confirm_shown, fix_maikona, group_details, make_delay, plan_for, preview_of, running_late, staying, stop_days, stop_id, stopping }
+import ./helpers {
+  add_group, add_stops, change_stay, change_stop, confirm_shown, fix_maikona, group_details,
+  make_delay, notices_for, plan_for, preview_of, running_late, staying, stop_days, stop_id,
+  stopping,
+}
 import ./main { play }
 import ./people { invited }
 import ./seasons { Library, march_library }
@@ -295,6 +299,25 @@ test "a librarian is shown what a delay would do, and confirms it" with scenario
   })
 }
 
+test "a lost visit isn't called off if the same delay moves another stop to its day"
+    with scenarios, test_tabs {
+  play(() => {
+    it = march_library()
+    add_stops(it.librarian, [stopping(it.kargi, 7)])
+    tab = open_delay(it, "Kargi, Sat 6 Mar", "1")
+    expect visits_shown(tab)[..3] == [
+      "Dida",
+      "The visit at Kargi shifts from 6 Mar to 7 Mar.",
+      "Loses the visit at Kargi on 7 Mar.",
+    ]
+
+    tab.click("Confirm the delay")
+    expect notices_for(it.librarian).is_empty()
+    expect it.bo.open_tab("/").texts(css(".next-visit :is(h2, .put-off, .called-off)"))
+      == ["Sunday 7 March, at Kargi", "Put off from 6 Mar"]
+  })
+}
+
 test "the plan doesn't show the lost days as free, but takes a stop there by hand"
     with scenarios, test_tabs {
   play(() => {
@@ -426,6 +449,31 @@ test "lengthening a walk offers a delay, and saves both or neither" with scenari
     }
 
     expect walk_days(it) == [2, 6] and stop_days(it.librarian) == [-1, 3, 6, 13, 20]
+  })
+}
+
+test "a walk's delay drops a stop for a fixed one, unless that may move, and makes none late"
+    with scenarios, test_tabs {
+  play(() => {
+    it = march_library()
+    fix_maikona(it)
+    tab = it.librarian.open_tab("/places")
+    tab.click("Edit the walk Kargi ↔ Maikona")
+    tab.type("Days", "6")
+    tab.click("Save")
+    expect moves_shown(tab)
+      == ["Kargi on Sat 6 Mar is dropped.", "Kargi moves from Wed 17 Mar to Fri 19 Mar."]
+    tab.click("Move fixed stops too")
+    expect moves_shown(tab) == [
+      "Maikona moves from Fri 12 Mar to Sat 13 Mar.",
+      "Kargi moves from Wed 17 Mar to Sat 20 Mar.",
+    ]
+
+    tab.click("Confirm the delay")
+    expect plan_for(it.librarian).stops.filter(stop => stop.is_fixed).map(stop => stop.day)
+      == [march(13)]
+    expect it.librarian.open_tab("/plan").texts(css(".leg"))
+      == ["2 days' walk, 1 to spare", "2 days' walk", "6 days' walk", "6 days' walk"]
   })
 }
 

@@ -2,7 +2,10 @@ import test_tabs { css }
 import server/scenarios { TestClient, wait }
 import ../share/days { Day, day_and_month, march }
 import ./account { signed_in }
-import ./helpers { add_group, add_place, add_stops, group_details, remove_group, remove_place, set_waiting_since, staying, stopping }
+import ./helpers {
+  add_group, add_place, add_stops, group_details, remove_group, remove_place, set_waiting_since,
+  staying, stopping,
+}
 import ./main { play }
 import ./notices
 import ./people { invited }

@@ -4,7 +4,10 @@ import test_tabs { css }
 import server/scenarios { TestClient, becomes_true, kill, start, wait }
 import ../share/days { march }
 import ./account { signed_in }
-import ./helpers { add_group, add_place, add_stops, change_stay, clear_notices, make_delay, notices_for, plan_for, remove_place, remove_stay, remove_stop, running_late, staying, stays_of, stopping }
+import ./helpers {
+  add_group, add_place, add_stops, change_stay, clear_notices, make_delay, notices_for, plan_for,
+  remove_place, remove_stay, remove_stop, running_late, staying, stays_of, stopping,
+}
 import ./main { play }
 import ./seasons { Library, march_library, settled_library, small_library }
 import ./stays { ListedStay, StayDetails }

@@ -3,9 +3,12 @@ import test_tabs { css }
 import server/scenarios { TestClient, wait }
 import ../share/days { date_of, march }
 import ./account { signed_in }
-import ./helpers { add_group, add_stops, plan_for, remove_all_stays, remove_stop, set_waiting_since, staying, stopping }
+import ./helpers {
+  add_group, add_stops, plan_for, remove_all_stays, remove_stop, set_waiting_since, staying,
+  stopping,
+}
 import ./main { play }
-import ./seasons { Library, busy_library, small_library }
+import ./seasons { Library, busy_library, march_library, small_library }
 import ./stays
 
 fn waits_in(plan: Plan) -> List<Text> {
@@ -192,6 +195,18 @@ test "a group that no stop meets is ranked above one that waits as long for a vi
     expect tab.texts(css(".waits strong")) == ["24+ days", "24 days", "9+ days"]
     tab.click("Groups")
     expect tab.texts(css("tbody .row-link")) == ["Orguba", "Galgallo", "Dida"]
+  })
+}
+
+test "groups that would wait as long are ranked by name, whichever was added first"
+    with scenarios, test_tabs {
+  play(() => {
+    it = march_library()
+    for name in ["Elema", "Abudo"] { _ = add_group(it.librarian, name, waiting_since: march(-8)) }
+    tab = it.librarian.open_tab("/plan")
+    expect tab.texts(css(".waits a")) == ["Abudo", "Elema", "Boru", "Galgallo", "Dida"]
+    expect tab.texts(css(".waits strong"))
+      == ["25+ days", "25+ days", "18+ days", "14+ days", "14 days"]
   })
 }
 

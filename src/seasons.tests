@@ -3,7 +3,9 @@ import calls { Edit }
 import server/scenarios { TestClient }
 import ../share/days { date_of, march }
 import ./account { signed_in }
-import ./helpers { add_group, add_place, add_stops, clear_notices, set_waiting_since, staying, stopping }
+import ./helpers {
+  add_group, add_place, add_stops, clear_notices, set_waiting_since, staying, stopping,
+}
 import ./people { invited }
 import ./stays
 import ./walks

@@ -1,10 +1,13 @@
+import calls { Seen }
 import test_tabs { css }
 import server/scenarios { TestClient, becomes_true, kill, start, wait }
+import ../share/atlas { Walk }
 import ../share/days { march }
 import ./account { signed_in }
 import ./helpers {
   add_group, add_stops, change_stay, change_stop, clear_notices, fix_maikona, group_named,
-  make_delay, remove_all_stays, remove_stop, running_late, staying, stop_days, stopping,
+  make_delay, remove_all_stays, remove_place, remove_stay, remove_stop, running_late, staying,
+  stop_days, stopping,
 }
 import ./main { play }
 import ./notices
@@ -13,6 +16,7 @@ import ./seasons { busy_library, march_library, small_library }
 import ./stays
 import ./stops { StopDetails }
 import ./suggestions
+import ./walks
 
 test "a contact sees their own visits and the days between them, and no other stop"
     with scenarios, test_tabs {
@@ -231,6 +235,22 @@ test "a contact who takes back their dates at a place still reads that its visit
     remove_all_stays(it.bo, it.dida)
     expect called_off_lines(it.bo) == ["The visit at Kargi on 6 Mar is called off."]
     expect called_off_lines(it.librarian, "/groups/{it.dida}") == [kargi_line("9 Mar")]
+  })
+}
+
+test "a called-off visit is still told of once its place has been removed"
+    with scenarios, test_tabs {
+  play(() => {
+    it = march_library()
+    make_delay(it, running_late(it, it.korr, 3, 7))
+    remove_stay(it.ann, it.galgallo)
+    remove_stop(it.librarian, 10)
+    it.librarian.send(Server.walks.remove(Seen.of(Walk { from: it.korr, to: it.kargi, days: 2 })))
+    remove_place(it.librarian, "Korr")
+    expect called_off_lines(it.ann) == ["The visit at a removed place on 3 Mar is called off."]
+    on_notice = css(".notice:has(h2 a[href='/groups/{it.galgallo}']) .lost")
+    expect it.librarian.open_tab("/plan").texts(on_notice)
+      == ["Our delay called off their visit at a removed place on Wed 3 Mar."]
   })
 }
 

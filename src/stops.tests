@@ -4,7 +4,10 @@ import server/private_rows { Private }
 import server/scenarios { TestClient, kill, start, wait }
 import ../share/atlas { Walk }
 import ../share/days { march }
-import ./helpers { add_place, add_stops, change_stop, make_delay, plan_for, remove_place, remove_stay, remove_stop, running_late, stop_days, stop_id, stopping }
+import ./helpers {
+  add_place, add_stops, change_stop, make_delay, plan_for, remove_place, remove_stay, remove_stop,
+  running_late, stop_days, stop_id, stopping,
+}
 import ./main { play }
 import ./people { invited }
 import ./plan

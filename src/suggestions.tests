@@ -4,7 +4,11 @@ import test_tabs { BrowserTab, css }
 import server/scenarios { TestClient, becomes_true, kill, start, wait }
 import ../share/days { day_and_month, march }
 import ./account { signed_in }
-import ./helpers { add_group, add_stops, change_stay, change_stop, clear_notices, fix_maikona, make_delay, plan_for, remove_all_stays, remove_stay, remove_stop, running_late, staying, stopping, visit_days }
+import ./helpers {
+  add_group, add_stops, change_stay, change_stop, clear_notices, fix_maikona, make_delay, plan_for,
+  remove_all_stays, remove_group, remove_stay, remove_stop, running_late, staying, stopping,
+  visit_days,
+}
 import ./main { play }
 import ./notices { Notice }
 import ./people { invited }
@@ -510,7 +514,57 @@ test "a stop is held by the day that a contact reads, and not by the one that a 
   })
 }
 
+test "a line holds its stop though its group has no contact, until the group is removed"
+    with scenarios, test_tabs {
+  play(() => {
+    it = march_library()
+    make_delay(it, running_late(it, it.korr, 3, 3))
+    elema = add_elema(it, staying(it.maikona, 10, 12))
+    bo = it.librarian.send(Server.people.list()).first_where(person => person.group_id == it.dida)
+    it.librarian.send(Server.people.set_group(bo?.id else never, none))
+    expect titles_on_page(it.librarian, elema).is_empty()
+    remove_group(it.librarian, it.dida)
+    expect titles_on_page(it.librarian, elema)
+      == ["Move the 9 Mar stop at Kargi to Maikona on Fri 12 Mar"]
+  })
+}
+
+test "a stop can be suggested before the one that a line gives, and the line then gives its day"
+    with scenarios, test_tabs {
+  play(() => {
+    it = march_library()
+    fix_maikona(it)
+    make_delay(it, running_late(it, it.korr, 3, 3))
+    expect days_given_to(it.bo, it.dida) == [17]
+    elema = add_elema(it, staying(it.kargi, 16, 16))
+    tab = it.librarian.open_tab("/groups/{elema}")
+    expect offered(tab) == [
+      "Add a stop at Kargi on Tue 16 Mar",
+      "Books after 24 days, counting from 20 Feb. Also meets Dida.",
+    ]
+
+    tab.click("Add a stop at Kargi on Tue 16 Mar")
+    expect days_given_to(it.bo, it.dida) == [16]
+  })
+}
+
 // ## A group's page and its notice
+
+test "a group's page has only the three best offers, in order" with scenarios, test_tabs {
+  play(() => {
+    it = march_library()
+    elema = add_elema(it, staying(it.kargi, 19, 20))
+    for stay in [staying(it.korr, 22, 24), staying(it.maikona, 26, 28)] {
+      it.librarian.send(Server.stays.add(elema, stay))
+    }
+
+    expect titles_on_page(it.librarian, elema) == [
+      "Move the 17 Mar stop at Kargi to Fri 19 Mar",
+      "Add a stop at Kargi on Fri 19 Mar",
+      "Add a stop at Korr on Mon 22 Mar",
+    ]
+  })
+}
 
 test "a group's page offers to make up a lost visit, until its notice is cleared"
     with scenarios, test_tabs {
