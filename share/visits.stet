@@ -33,6 +33,14 @@ pub fn days_met(itinerary: Itinerary, stops: [Stop]) -> List<Day> {
   visits_to(itinerary, stops).map(stop => stop.day)
 }
 
+// A visit that a group had, and has no longer. It's either *missed*, because the group changed its
+// plans, or *called off*, by a delay. It's a pair underneath, since that's how it's saved.
+pub type LostVisit = distinct (Day, Text)
+
+pub fn LostVisit.on(day: Day, place_id: Text) -> LostVisit { LostVisit((day, place_id)) }
+pub fn LostVisit.day(self) -> Day { @value.0 }
+pub fn LostVisit.place_id(self) -> read Text { @value.1 }
+
 // The time from one visit to the next. An open wait has no visit to end it, so it's counted to the
 // end of the plan, and may well be longer.
 pub data Wait { from: Day, until: Day, is_open: Bool = false }

@@ -6,6 +6,7 @@ import server/members { Member }
 import server/private_rows { Private, Reader }
 import ../share/days { Day }
 import ../share/itinerary { Itinerary }
+import ../share/visits { LostVisit }
 import ./roles { Role }
 import ./state { CalledOff, Group, Place, SavedNotice, State }
 
@@ -77,14 +78,14 @@ pub fn Pass.save_notice(self, edit db: State, notice: SavedNotice) {
   db.notices.put(@group_id(), Private(@group_id(), notice))
 }
 
-pub fn Pass.called_off(self, db: State) -> List<(Day, Text)> {
+pub fn Pass.called_off(self, db: State) -> List<LostVisit> {
   claim identical(result, db.called_off_for(@reader.owner))
 
   stored = db.called_off.get(@group_id()) else return []
   stored.read(@reader)?.visits else []
 }
 
-pub fn Pass.save_called_off(self, edit db: State, visits: List<(Day, Text)>) {
+pub fn Pass.save_called_off(self, edit db: State, visits: List<LostVisit>) {
   db.called_off.put(@group_id(), Private(@group_id(), CalledOff { visits }))
 }
 

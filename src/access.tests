@@ -152,7 +152,7 @@ fn write_everywhere(it: Library, name: Name) -> Reply {
 // two_worlds can't make up these calls, since they only work on an empty library or with a row as
 // it was seen. It compares the refusals.
 fn try_librarians_calls(outsider: TestClient, group_id: Text, walk: Walk) {
-  notice = Notice { group_id, changes: [], lost: [], called_off: [], taken_back: [] }
+  notice = Notice { group_id, changes: [], missed: [], called_off: [], taken_back: [] }
   place = places.Place { id: walk.from, details: PlaceDetails { name: "Korr" } }
   change = WalkChange { walk, new_days: 30 }
   delay = Delay { cause: :walk(change), moves_fixed: false }

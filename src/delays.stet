@@ -7,7 +7,7 @@ import ../share/days { Day, days_ahead, short, today_at }
 import ../share/delay { DaysLate, Late, Obstacle, Slot, Terms, late_days_back }
 import ../share/itinerary { Itinerary }
 import ../share/route { Stop }
-import ../share/visits { Wait, meets }
+import ../share/visits { LostVisit, Wait, meets }
 import ./access { Pass }
 import ./notices
 import ./sightings { days_called_off }
@@ -103,7 +103,7 @@ export mutation confirm(librarian: Staff, now: Now, edit db: State, seen: Seen<O
     every (id, _) in db.groups.entries() {
       every move in seen.value.moves {
         if did_meet(move, db.itinerary_of(id)) and not will_meet(move, db.itinerary_of(id)) {
-          were_told(db, id, (move.day, move.place_id), today_at(now))
+          were_told(db, id, LostVisit.on(move.day, move.place_id), today_at(now))
         }
       }
     }
@@ -146,27 +146,29 @@ fn tell_of_losses(
   claim only_tells(old db, db, today_at(now))
   claim were_all_told(db, changes, moves, today_at(now))
 
-  lost = moves.filter(move => changes.lost.has(move.day)).map(move => (move.day, move.place_id))
-  if lost.is_empty() { return }
+  called_off = moves
+    .filter(move => changes.lost.has(move.day))
+    .map(move => LostVisit.on(move.day, move.place_id))
+  if called_off.is_empty() { return }
   pass = access.librarians_pass(librarian, changes.group_id)
-  notices.tell_of_delay(edit db, librarian.id, now, pass, lost)
-  call_off(edit db, pass, lost, today_at(now))
+  notices.tell_of_delay(edit db, librarian.id, now, pass, called_off)
+  call_off(edit db, pass, called_off, today_at(now))
 }
 
 // This drops the visits that the group's page no longer shows.
-fn call_off(edit db: State, pass: Pass, lost: [(Day, Text)], today: Day) {
+fn call_off(edit db: State, pass: Pass, taken: [LostVisit], today: Day) {
   spec id = pass.group_id()
-  claim every visit in lost { db.called_off_for(id).has(visit) }
+  claim every visit in taken { db.called_off_for(id).has(visit) }
   claim every visit in old db.called_off_for(id) {
-    db.called_off_for(id).has(visit) or today > visit.0 + 7
+    db.called_off_for(id).has(visit) or today > visit.day() + 7
   }
 
   claim identical(db, State { ..old db, called_off: db.called_off })
   claim db.called_off.differs_only_at(old db.called_off, id)
 
   oldest = today - days_called_off
-  others = pass.called_off(db).filter(visit => visit.0 >= oldest and not lost.has(visit))
-  pass.save_called_off(edit db, others + lost)
+  others = pass.called_off(db).filter(visit => visit.day() >= oldest and not taken.has(visit))
+  pass.save_called_off(edit db, others + taken)
 }
 
 fn save_walk(edit db: State, change: WalkChange) {
@@ -447,16 +449,16 @@ spec fn has_saved_walk(cause: Cause, before: State, after: State) -> Bool {
 }
 
 // The visit is in the group's notice, and among those that its page says are called off.
-spec fn were_told(db: State, group_id: Text, visit: (Day, Text), today: Day) -> Bool {
+spec fn were_told(db: State, group_id: Text, visit: LostVisit, today: Day) -> Bool {
   db.notice_of(group_id) is some(notice)
     and notice.called_off.has(visit)
-    and (db.called_off_for(group_id).has(visit) or today > visit.0 + 7)
+    and (db.called_off_for(group_id).has(visit) or today > visit.day() + 7)
 }
 
 spec fn were_all_told(db: State, changes: VisitChanges, moves: [Move], today: Day) -> Bool {
   every move in moves {
     if changes.lost.has(move.day) {
-      were_told(db, changes.group_id, (move.day, move.place_id), today)
+      were_told(db, changes.group_id, LostVisit.on(move.day, move.place_id), today)
     }
   }
 }
@@ -471,7 +473,7 @@ spec fn keeps_what_was_told(before: State, after: State, today: Day) -> Bool {
   every id: Text {
     notices.keeps_notice(before.notice_of(id), after.notice_of(id), before.itinerary_of(id))
       and every visit in before.called_off_for(id) {
-        after.called_off_for(id).has(visit) or today > visit.0 + 7
+        after.called_off_for(id).has(visit) or today > visit.day() + 7
       }
   }
 }

@@ -6,7 +6,7 @@ import ../share/atlas { Atlas }
 import ../share/days { Day, today_at }
 import ../share/itinerary { Itinerary, Stay }
 import ../share/route { Stop }
-import ../share/visits { meets }
+import ../share/visits { LostVisit, meets }
 import ./access { Pass }
 import ./account
 import ./plan { PlannedGroup }
@@ -17,15 +17,15 @@ import ./suggestions
 // A stay that's been added has no `was`, and one that's been removed has no `now`.
 pub data StayChange { key id: Text, was: Stay?, now: Stay? }
 
-// All that has changed since a librarian last cleared this group's notice. `lost` has the stops
-// still to come that would have met the group, and now won't. Some may have left the plan since.
+// All that has changed since a librarian last cleared this group's notice. `missed` has the visits
+// still to come that its new plans have lost. Some of their stops may have left the plan since.
 // `called_off` has the visits that delays have taken, whether or not their days have passed.
 // `taken_back` has ids and not names, so that renaming a place doesn't change what was seen.
 pub data Notice {
   group_id: Text,
   changes: List<StayChange>,
-  lost: List<Stop>,
-  called_off: List<Stop>,
+  missed: List<LostVisit>,
+  called_off: List<LostVisit>,
   taken_back: List<Text>,
 }
 
@@ -33,7 +33,7 @@ fn Notice.is_empty(self) -> Bool {
   @changes.is_empty() and not @has_losses() and @taken_back.is_empty()
 }
 
-fn Notice.has_losses(self) -> Bool { not @lost.is_empty() or not @called_off.is_empty() }
+fn Notice.has_losses(self) -> Bool { not @missed.is_empty() or not @called_off.is_empty() }
 
 pub data ListedNotice { notice: Notice, changed_by: Text, changed_at: Moment, offers: List<Offer> }
 
@@ -43,8 +43,8 @@ pub fn save_and_tell(edit db: State, user_id: Str, now: Moment, pass: Pass, chan
   claim db.itinerary_of(id) == changed
 
   claim db.notice_of(id) is some(notice)
-    and lists_the_losses(
-      notice.lost,
+    and lists_what_is_missed(
+      notice.missed,
       old db.route(),
       old db.itinerary_of(id),
       changed,
@@ -55,7 +55,7 @@ pub fn save_and_tell(edit db: State, user_id: Str, now: Moment, pass: Pass, chan
   claim db.notice_of(id)?.before == (old db.notice_of(id)?.before else old db.itinerary_of(id))
   claim every day: Day {
     if is_owed(old db, id, day, today_at(now)) and not has_visit_on(day, changed, db.route()) {
-      db.notice_of(id) is some(notice) and notice.lost.any(it => it.0 == day)
+      db.notice_of(id) is some(notice) and notice.missed.any(it => it.day() == day)
     }
   }
 
@@ -71,11 +71,11 @@ pub fn save_and_tell(edit db: State, user_id: Str, now: Moment, pass: Pass, chan
   current = pass.itinerary(db)
   earlier = pass.notice(db)
   before = earlier?.before else current
-  lost = lost_stops(db.route(), current, changed, earlier?.lost else [], today_at(now))
+  missed = missed_visits(db.route(), current, changed, earlier?.missed else [], today_at(now))
   pass.save_itinerary(edit db, changed)
   pass.save_notice(edit db, SavedNotice {
     before,
-    lost,
+    missed,
     taken_back: places_taken_back(before, current, changed, earlier?.taken_back else []),
     called_off: earlier?.called_off else [],
     changed_by: user_id,
@@ -84,16 +84,21 @@ pub fn save_and_tell(edit db: State, user_id: Str, now: Moment, pass: Pass, chan
 }
 
 // Adds the visits that a delay has taken to the group's notice, which keeps all that it had.
-pub fn tell_of_delay(edit db: State, user_id: Str, now: Moment, pass: Pass, lost: [(Day, Text)]) {
+pub fn tell_of_delay(edit db: State, user_id: Str, now: Moment, pass: Pass, taken: [LostVisit]) {
   spec id = pass.group_id()
-  claim db.notice_of(id) is some(saved) and every visit in lost { saved.called_off.has(visit) }
+  claim db.notice_of(id) is some(saved) and every visit in taken { saved.called_off.has(visit) }
   claim keeps_notice(old db.notice_of(id), db.notice_of(id), db.itinerary_of(id))
   claim identical(db, State { ..old db, notices: db.notices })
   claim db.notices.differs_only_at(old db.notices, id)
 
-  notice = pass.notice(db)
-    else SavedNotice { before: pass.itinerary(db), lost: [], changed_by: user_id, changed_at: now }
-  called_off = notice.called_off + lost.filter(visit => not notice.called_off.has(visit))
+  notice = pass.notice(db) else SavedNotice {
+    before: pass.itinerary(db),
+    missed: [],
+    changed_by: user_id,
+    changed_at: now,
+  }
+
+  called_off = notice.called_off + taken.filter(visit => not notice.called_off.has(visit))
   pass.save_notice(edit db, SavedNotice { ..notice, called_off })
 }
 
@@ -158,51 +163,56 @@ spec fn takes_back(
   }
 }
 
-// A stop that was planned since the notice began may be lost too, so each change looks for itself.
-fn lost_stops(
+// A stop that was planned since the notice began may be missed too, so each change looks for
+// itself.
+fn missed_visits(
   stops: [Stop],
   current: Itinerary,
   changed: Itinerary,
-  already_lost: [(Day, Text)],
+  already_missed: [LostVisit],
   today: Day,
-) -> List<(Day, Text)> {
+) -> List<LostVisit> {
   proved require route.are_in_order(stops)
-  claim lists_the_losses(result, stops, current, changed, today)
-  claim every (day, _) in already_lost {
-    day < today or has_visit_on(day, changed, stops) or result.any(it => it.0 == day)
+  claim lists_what_is_missed(result, stops, current, changed, today)
+  claim every visit in already_missed {
+    visit.day() < today
+      or has_visit_on(visit.day(), changed, stops)
+      or result.any(it => it.day() == visit.day())
   }
 
-  due = visits.visits_to(current, stops).map(stop => (stop.day, stop.place_id))
-  earlier = already_lost.filter(lost => not due.any(it => it.0 == lost.0))
-  still_lost(earlier + due, stops, changed, today).sorted_by(it => it.0)
+  due = visits.visits_to(current, stops).map(stop => LostVisit.on(stop.day, stop.place_id))
+  earlier = already_missed.filter(visit => not due.any(it => it.day() == visit.day()))
+  still_missed(earlier + due, stops, changed, today).sorted_by(it => it.day())
 }
 
-// A visit stays lost if its stop is moved or removed. Only a visit on the same day makes it good.
-fn still_lost(
-  due: [(Day, Text)],
+// A visit stays missed if its stop is moved or removed. Only a visit on the same day makes it good.
+fn still_missed(
+  due: [LostVisit],
   stops: [Stop],
   itinerary: Itinerary,
   today: Day,
-) -> List<(Day, Text)> {
-  claim every lost: (Day, Text) {
-    result.has(lost)
-      == (due.has(lost) and lost.0 >= today and not has_visit_on(lost.0, itinerary, stops))
+) -> List<LostVisit> {
+  claim every visit: LostVisit {
+    result.has(visit)
+      == (due.has(visit)
+        and visit.day() >= today
+        and not has_visit_on(visit.day(), itinerary, stops))
   }
 
   visit_days = visits.days_met(itinerary, stops)
-  due.filter(((day, _)) => day >= today and not visit_days.has(day))
+  due.filter(visit => visit.day() >= today and not visit_days.has(visit.day()))
 }
 
-// It has every stop to come that this change loses, and none that still meets the group.
-spec fn lists_the_losses(
-  lost: [(Day, Text)],
+// It has every stop to come that this change misses, and none that still meets the group.
+spec fn lists_what_is_missed(
+  missed: [LostVisit],
   stops: [Stop],
   current: Itinerary,
   changed: Itinerary,
   today: Day,
 ) -> Bool {
   every stop in stops {
-    is_listed = lost.has((stop.day, stop.place_id))
+    is_listed = missed.has(LostVisit.on(stop.day, stop.place_id))
     if meets(stop, changed) {
       not is_listed
     } else if stop.day >= today and meets(stop, current) {
@@ -211,37 +221,36 @@ spec fn lists_the_losses(
   }
 }
 
-// The group's notice has recorded the loss of a visit on this day, which is still to come.
+// The group's notice has recorded a missed visit on this day, which is still to come.
 spec fn is_owed(db: State, group_id: Text, day: Day, today: Day) -> Bool {
-  day >= today and db.notice_of(group_id) is some(saved) and saved.lost.any(it => it.0 == day)
+  day >= today and db.notice_of(group_id) is some(saved) and saved.missed.any(it => it.day() == day)
 }
 
 spec fn has_visit_on(day: Day, itinerary: Itinerary, stops: [Stop]) -> Bool {
   any stop in stops { stop.day == day and meets(stop, itinerary) }
 }
 
-// It shows just the recorded losses that no stop makes good, whatever has become of their stops.
-spec fn shows_the_losses(notice: Notice, db: State, today: Day) -> Bool {
+// It shows just the missed visits that no stop makes good, whatever has become of their stops.
+spec fn shows_what_is_missed(notice: Notice, db: State, today: Day) -> Bool {
   every day: Day {
-    notice.lost.any(stop => stop.day == day) == is_lost(db, notice.group_id, day, today)
+    notice.missed.any(it => it.day() == day) == is_missed(db, notice.group_id, day, today)
   }
 }
 
 // It shows just the visits that delays took, apart from those on a day when a stop meets the group.
 spec fn shows_what_was_called_off(notice: Notice, db: State) -> Bool {
-  every visit: (Day, Text) {
-    notice.called_off.has(Stop { day: visit.0, place_id: visit.1 })
-      == is_called_off(db, notice.group_id, visit)
+  every visit: LostVisit {
+    notice.called_off.has(visit) == is_called_off(db, notice.group_id, visit)
   }
 }
 
-spec fn is_called_off(db: State, group_id: Text, visit: (Day, Text)) -> Bool {
+spec fn is_called_off(db: State, group_id: Text, visit: LostVisit) -> Bool {
   db.notice_of(group_id) is some(saved)
     and saved.called_off.has(visit)
-    and not has_visit_on(visit.0, db.itinerary_of(group_id), db.route())
+    and not has_visit_on(visit.day(), db.itinerary_of(group_id), db.route())
 }
 
-spec fn is_lost(db: State, group_id: Text, day: Day, today: Day) -> Bool {
+spec fn is_missed(db: State, group_id: Text, day: Day, today: Day) -> Bool {
   is_owed(db, group_id, day, today) and not has_visit_on(day, db.itinerary_of(group_id), db.route())
 }
 
@@ -263,7 +272,8 @@ export query list(librarian: Staff, now: Now, db: State) -> List<ListedNotice> {
     }
   }
 
-  claim succeeds and every listed in result { shows_the_losses(listed.notice, db, today_at(now)) }
+  claim succeeds
+    and every listed in result { shows_what_is_missed(listed.notice, db, today_at(now)) }
   claim succeeds and every listed in result { shows_what_was_called_off(listed.notice, db) }
   claim succeeds and every listed in result {
     db.notice_of(listed.notice.group_id)?.taken_back == listed.notice.taken_back
@@ -303,8 +313,8 @@ export query list(librarian: Staff, now: Now, db: State) -> List<ListedNotice> {
 
 // The first loss that no visit has followed yet.
 fn day_to_make_up(notice: Notice, group: PlannedGroup) -> Day? {
-  unmet = notice.called_off.filter(stop => stop.day > group.waits[0].from)
-  (notice.lost + unmet).map(stop => stop.day).min()
+  unmet = notice.called_off.filter(visit => visit.day() > group.waits[0].from)
+  (notice.missed + unmet).map(visit => visit.day()).min()
 }
 
 // The day that the group's notice aims its suggestions at, if it has one.
@@ -315,21 +325,22 @@ pub fn lost_day(db: State, librarian: Staff, group: PlannedGroup, today: Day) ->
 
 fn describe(db: State, pass: Pass, saved: SavedNotice, today: Day) -> Notice {
   claim result.group_id == pass.group_id() and result.taken_back == saved.taken_back
-  claim if db.notice_of(pass.group_id()) == saved { shows_the_losses(result, db, today) }
+  claim if db.notice_of(pass.group_id()) == saved { shows_what_is_missed(result, db, today) }
   claim if db.notice_of(pass.group_id()) == saved { shows_what_was_called_off(result, db) }
   claim if have_changed(saved.before, db.itinerary_of(pass.group_id())) {
     not result.changes.is_empty()
   }
 
   current = pass.itinerary(db)
-  lost = still_lost(saved.lost, db.route(), current, today)
+  missed = still_missed(saved.missed, db.route(), current, today)
   visit_days = visits.days_met(current, db.route())
-  called_off = saved.called_off.filter(((day, _)) => not visit_days.has(day)).sorted_by(it => it.0)
+  called_off =
+    saved.called_off.filter(visit => not visit_days.has(visit.day())).sorted_by(it => it.day())
   Notice {
     group_id: pass.group_id(),
     changes: differences(saved.before, current),
-    lost: lost.map(((day, place_id)) => Stop { day, place_id }),
-    called_off: called_off.map(((day, place_id)) => Stop { day, place_id }),
+    missed,
+    called_off,
     taken_back: saved.taken_back,
   }
 }
@@ -338,8 +349,8 @@ spec fn has_news(db: State, group_id: Text, today: Day) -> Bool {
   saved = db.notice_of(group_id) else return false
   have_changed(saved.before, db.itinerary_of(group_id))
     or not saved.taken_back.is_empty()
-    or any day: Day { is_lost(db, group_id, day, today) }
-    or any visit: (Day, Text) { is_called_off(db, group_id, visit) }
+    or any day: Day { is_missed(db, group_id, day, today) }
+    or any visit: LostVisit { is_called_off(db, group_id, visit) }
 }
 
 // Whether a stay has been added, changed or removed.

@@ -56,7 +56,7 @@ test "a lost visit outlasts a restart and a further change, until the change is 
     kill()
     start([])
     change_stay(it.bo, it.dida, staying(it.maikona, 15, 30), position: 1)
-    expect notices_for(it.librarian)[0].lost.size == 1
+    expect notices_for(it.librarian)[0].missed.size == 1
     change_stay(it.bo, it.dida, staying(it.maikona, 10, 30), position: 1)
     expect notices_for(it.librarian).is_empty()
   })
@@ -69,7 +69,7 @@ test "undoing a change is news if a stop has been planned around it" with scenar
     add_stops(it.librarian, [stopping(it.maikona, 35)])
     change_stay(it.bo, it.dida, staying(it.maikona, 10, 30), position: 1)
     [notice] = notices_for(it.librarian) else never
-    expect notice.changes.is_empty() and notice.lost.size == 1
+    expect notice.changes.is_empty() and notice.missed.size == 1
   })
 }
 
@@ -114,7 +114,7 @@ test "a stop that has passed is no longer called lost" with scenarios {
     it = settled_library()
     change_stay(it.bo, it.dida, staying(it.maikona, 14, 30), position: 1)
     wait(24h * 11)
-    expect notices_for(signed_in("admin"))[0].lost.is_empty()
+    expect notices_for(signed_in("admin"))[0].missed.is_empty()
   })
 }
 
@@ -140,7 +140,7 @@ test "undoing a change is news if the stop that it missed has been given up" wit
     change_stay(it.bo, it.dida, staying(it.maikona, 14, 30), position: 1)
     remove_stop(it.librarian, 11)
     change_stay(it.bo, it.dida, staying(it.maikona, 10, 30), position: 1)
-    expect notices_for(it.librarian).map(notice => notice.lost.map(stop => stop.day))
+    expect notices_for(it.librarian).map(notice => notice.missed.map(visit => visit.day()))
       == [[march(11)]]
 
     add_stops(it.librarian, [stopping(it.maikona, 11)])

@@ -6,7 +6,7 @@ import ../share/atlas { Walk }
 import ../share/days { Day, days_back, today_at }
 import ../share/itinerary { Itinerary }
 import ../share/route { Stop }
-import ../share/visits { Wait }
+import ../share/visits { LostVisit, Wait }
 import ./access { Pass }
 import ./places { PlaceName }
 import ./sample
@@ -107,8 +107,8 @@ fn days_promised_to(pass: Pass, waiting_since: Day, db: State, today: Day) -> Li
   }
 
   // Most groups have no line, and then it isn't worth finding which stops they're told of.
-  lost = pass.called_off(db)
-  if lost.all(((day, _)) => day < today - sightings.days_called_off) { return [] }
+  taken = pass.called_off(db)
+  if taken.all(visit => visit.day() < today - sightings.days_called_off) { return [] }
   itinerary = pass.itinerary(db)
   told = sightings.of(itinerary, waiting_since, db.route(), today)
   known_stops = told.stops()
@@ -118,7 +118,7 @@ fn days_promised_to(pass: Pass, waiting_since: Day, db: State, today: Day) -> Li
     }
   }
 
-  lines = sightings.called_off(lost, told.visits, known_stops, today)
+  lines = sightings.called_off(taken, told.visits, known_stops, today)
   proof lines_give_the_promised_days(lines, pass.group_id(), db, today)
   lines.filter_map(line => line.next_stop)
 }
@@ -147,17 +147,17 @@ spec fn are_the_promised_days(found: [Day], db: State, today: Day) -> Bool {
 pub spec fn is_promised(day: Day, group_id: Text, db: State, today: Day) -> Bool {
   opaque
 
-  any (lost_day, place_id) in db.called_off_for(group_id) {
-    has_line(lost_day, place_id, group_id, db, today)
-      and is_next_stop(day, lost_day, place_id, db.itinerary_of(group_id), db, today)
+  any visit in db.called_off_for(group_id) {
+    has_line(visit, group_id, db, today)
+      and is_next_stop(day, visit.day(), visit.place_id(), db.itinerary_of(group_id), db, today)
   }
 }
 
-spec fn has_line(lost_day: Day, place_id: Text, group_id: Text, db: State, today: Day) -> Bool {
-  db.called_off_for(group_id).has((lost_day, place_id))
-    and today <= lost_day + 7
+spec fn has_line(visit: LostVisit, group_id: Text, db: State, today: Day) -> Bool {
+  db.called_off_for(group_id).has(visit)
+    and today <= visit.day() + 7
     and not any stop in db.route() {
-      stop.day == lost_day and visits.meets(stop, db.itinerary_of(group_id))
+      stop.day == visit.day() and visits.meets(stop, db.itinerary_of(group_id))
     }
 }
 

@@ -5,7 +5,7 @@ part proofs/sightings
 import ../share/days { Day, days_back }
 import ../share/itinerary { Itinerary }
 import ../share/route { Stop }
-import ../share/visits
+import ../share/visits { LostVisit }
 
 // `days_waited` is none for a visit from before the group's wait began.
 pub data Visit { key day: Day, place_id: Text, days_waited: Int? }
@@ -53,36 +53,39 @@ pub fn Sightings.stops(self) -> List<(Day, Text)> {
 }
 
 // `next_stop` is the day on which the library will be at that place, if there's one to give.
-pub data LostVisit { day: Day, place_id: Text, next_stop: Day? }
+pub data CalledOffLine { visit: LostVisit, next_stop: Day? }
 
 // A group is told that a visit is called off until this many days after it was due.
 pub const days_called_off = 7
 
-// `lost` has the day and the place of each visit that a delay took, and `made` the group's visits.
-// `known` has the day and the place of each stop that the reader may be told of.
+// `taken` has each visit that a delay took, and `made` the group's visits. `known` has the day and
+// the place of each stop that the reader may be told of.
 pub fn called_off(
-  lost: [(Day, Text)],
+  taken: [LostVisit],
   made: [Visit],
   known: [(Day, Text)],
   today: Day,
-) -> List<LostVisit> {
-  claim every day: Day, place_id: Text {
-    result.any(it => it.day == day and it.place_id == place_id)
-      == (lost.has((day, place_id)) and today <= day + 7 and not made.any(it => it.day == day))
+) -> List<CalledOffLine> {
+  claim every visit: LostVisit {
+    result.any(line => line.visit == visit)
+      == (taken.has(visit)
+        and today <= visit.day() + 7
+        and not made.any(it => it.day == visit.day()))
   }
 
-  claim every visit in result {
-    visit.next_stop == first_stop_at(visit.place_id, known, visit.day, today)
+  claim every line in result {
+    line.next_stop == first_stop_at(line.visit.place_id(), known, line.visit.day(), today)
   }
 
-  lost
-    .filter(((day, _)) => day >= today - days_called_off and not made.any(it => it.day == day))
-    .map(((day, place_id)) => LostVisit {
-      day,
-      place_id,
-      next_stop: first_stop_at(place_id, known, day, today),
+  taken
+    .filter(
+      visit => visit.day() >= today - days_called_off and not made.any(it => it.day == visit.day())
+    )
+    .map(visit => CalledOffLine {
+      visit,
+      next_stop: first_stop_at(visit.place_id(), known, visit.day(), today),
     })
-    .sorted_by(visit => visit.day)
+    .sorted_by(line => line.visit.day())
 }
 
 fn first_stop_at(place_id: Text, known: [(Day, Text)], lost_day: Day, today: Day) -> Day? {

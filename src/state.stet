@@ -8,6 +8,7 @@ import ../share/atlas { Atlas, Walk, WalkDays }
 import ../share/days { Day, today_at }
 import ../share/itinerary { Itinerary }
 import ../share/route { Leg, Stop }
+import ../share/visits { LostVisit }
 import ./roles { Role }
 
 // A form shows the message that follows each `where`.
@@ -64,22 +65,23 @@ pub fn SavedStop.on(self, day: Day) -> Stop {
   }
 }
 
-// `before` is the group's itinerary as a librarian last saw it. `lost` has the day and the place of
-// each stop that has ceased to meet the group since then. `taken_back` has the id of each place
-// where days that weren't in `before` have been entered and then taken away. `called_off` has the
-// day and the place of each visit that a delay has taken.
+// `before` is the group's itinerary as a librarian last saw it. `missed` has the visits that its
+// changes have lost since then, and `called_off` those that delays have. `taken_back` has the id of
+// each place where days that weren't in `before` have been entered and then taken away.
 pub data SavedNotice {
   before: Itinerary,
-  lost: List<(Day, Text)>,
+  missed: List<LostVisit>,
   taken_back: List<Text> = [],
-  called_off: List<(Day, Text)> = [],
+  called_off: List<LostVisit> = [],
   changed_by: Text,
   changed_at: Moment,
 }
 
-// The day and the place of each visit that a delay has lately taken from a group. This is for the
-// group's own page, so it outlasts the notice.
-pub data CalledOff { visits: List<(Day, Text)> }
+pub SavedNotice is store.Row { missed as "lost" }
+
+// The visits that delays have lately taken from a group. This is for the group's own page, so it
+// outlasts the notice.
+pub data CalledOff { visits: List<LostVisit> }
 
 pub type State {
   // By user id. Show these to others, and not email addresses.
@@ -175,7 +177,7 @@ pub spec fn State.notice_of(self, group_id: Text) -> SavedNotice? {
   stored.read(private_rows.read_as(group_id))
 }
 
-pub spec fn State.called_off_for(self, group_id: Text) -> List<(Day, Text)> {
+pub spec fn State.called_off_for(self, group_id: Text) -> List<LostVisit> {
   stored = @called_off.row(group_id) else return []
   stored.read(private_rows.read_as(group_id))?.visits else []
 }

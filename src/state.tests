@@ -4,6 +4,8 @@ import ../share/itinerary { stay_at }
 
 fn named(name: Name) -> Place { Place { name, latitude: none, longitude: none } }
 
+fn lost_at(place_id: Str, day: Day) -> LostVisit { LostVisit.on(day, place_id) }
+
 // Ann speaks for Galgallo, and Bo for Dida, whose plans have changed. Di speaks for Boru, which has
 // made its stay at Korr longer, and has taken back dates at Kargi.
 fn sample_state() -> State {
@@ -21,7 +23,7 @@ fn sample_state() -> State {
   for id in ["unused", "walked to", "stayed at"] { sample.places.insert(id, named(id)) }
   sample.walks.insert(("korr", "walked to"), 9)
   put_stay(edit sample, "stayed at")
-  put_notice(edit sample, "dida", [(6, "kargi")])
+  put_notice(edit sample, "dida", [lost_at("kargi", 6)])
   put_boru(edit sample, last: 9, began_with_last: 5, taken_back: ["kargi"])
   sample
 }
@@ -74,10 +76,10 @@ fn put_itinerary(edit db: State, group_id: Str, owner: Str) {
   put_notice(edit db, group_id)
 }
 
-fn put_notice(edit db: State, group_id: Str, called_off: List<(Day, Text)> = []) {
+fn put_notice(edit db: State, group_id: Str, called_off: List<LostVisit> = []) {
   notice = SavedNotice {
     before: dates_in(db, group_id),
-    lost: [],
+    missed: [],
     called_off,
     changed_by: "",
     changed_at: Moment.epoch(),
@@ -111,7 +113,14 @@ test "a contact's change leaves a notice, which only a librarian can clear" {
 fn put_boru(edit db: State, last: Int, began_with_last: Int, taken_back: List<Text>) {
   db.itineraries.put("boru", Private("boru", Itinerary { stays: [stay_at("korr", 1, last)] }))
   before = Itinerary { stays: [stay_at("korr", 1, began_with_last)] }
-  notice = SavedNotice { before, lost: [], taken_back, changed_by: "", changed_at: Moment.epoch() }
+  notice = SavedNotice {
+    before,
+    missed: [],
+    taken_back,
+    changed_by: "",
+    changed_at: Moment.epoch(),
+  }
+
   db.notices.put("boru", Private("boru", notice))
 }
 
@@ -132,8 +141,10 @@ test "a notice keeps its first dates and its places until it's cleared" {
 
 test "a notice keeps the visits that a delay called off until it's cleared" {
   user_id = each("bo", "lea")
-  expect is_allowed(user_id, db => put_notice(edit db, "dida", [(9, "korr"), (6, "kargi")]))
-  expect not is_allowed(user_id, db => put_notice(edit db, "dida", [(9, "korr")]))
+  expect is_allowed(user_id, db => put_notice(edit db, "dida", [
+    lost_at("korr", 9), lost_at("kargi", 6),
+  ]))
+  expect not is_allowed(user_id, db => put_notice(edit db, "dida", [lost_at("korr", 9)]))
 }
 
 fn put_stay(edit db: State, place_id: Str) {

@@ -4,13 +4,14 @@ import time { Date }
 import server/backend { Now, Tx, User }
 import ../share/days { Day, date_of, days_back, span, today_at }
 import ../share/itinerary { Itinerary, Stay }
+import ../share/visits { LostVisit }
 import ./access { Pass }
 import ./dates
 import ./notices
 import ./places { PlaceName }
 import ./plan
 import ./roles { Role }
-import ./sightings { LostVisit, Sightings }
+import ./sightings { CalledOffLine, Sightings }
 import ./state { Note, State }
 
 pub data StayDetails { place_id: Text, first_day: Date, last_day: Date, note: Note = "" }
@@ -23,7 +24,7 @@ pub data Movements {
   today: Day,
   stays: List<ListedStay>,
   library: Sightings,
-  called_off: List<LostVisit>,
+  called_off: List<CalledOffLine>,
   put_off: List<Day?>,  // For each of the visits, the day that it was put off from.
   place_names: List<PlaceName>,
 }
@@ -37,11 +38,11 @@ pub spec fn Movements.has_sightings_of(self, group_id: Text, db: State, today: D
 
 // It has each called-off visit through the seventh day after, unless a stop meets them that day.
 spec fn Movements.tells_of_delays(self, group_id: Text, db: State, today: Day) -> Bool {
-  every day: Day, place_id: Text {
-    @called_off.any(it => it.day == day and it.place_id == place_id)
-      == (db.called_off_for(group_id).has((day, place_id))
-        and today <= day + 7
-        and not @library.visits.any(it => it.day == day))
+  every visit: LostVisit {
+    @called_off.any(line => line.visit == visit)
+      == (db.called_off_for(group_id).has(visit)
+        and today <= visit.day() + 7
+        and not @library.visits.any(it => it.day == visit.day()))
   }
 }
 
@@ -53,11 +54,11 @@ pub spec fn Movements.gives_next_stops(
   user: User,
   today: Day,
 ) -> Bool {
-  every lost in @called_off {
-    (if lost.next_stop is some(day) { may_give(day, lost, group_id, db, user, today) })
+  every line in @called_off {
+    (if line.next_stop is some(day) { may_give(day, line.visit, group_id, db, user, today) })
       and every day: Day {
-        if may_give(day, lost, group_id, db, user, today) {
-          lost.next_stop is some(given) and given <= day
+        if may_give(day, line.visit, group_id, db, user, today) {
+          line.next_stop is some(given) and given <= day
         }
       }
   }
@@ -71,11 +72,11 @@ spec fn may_give(
   user: User,
   today: Day,
 ) -> Bool {
-  day > lost.day
+  day > lost.day()
     and day >= today
-    and db.stops.row(day)?.place_id == lost.place_id
+    and db.stops.row(day)?.place_id == lost.place_id()
     and (user.role >= Role.librarian.rank()
-      or sightings.is_near_a_stay(day, lost.place_id, db.itinerary_of(group_id)))
+      or sightings.is_near_a_stay(day, lost.place_id(), db.itinerary_of(group_id)))
 }
 
 spec fn has_saved(db: State, group_id: Text, details: StayDetails) -> Bool {
@@ -97,9 +98,9 @@ export query of_group(user: User, now: Now, db: State, group_id: Text) -> Moveme
 
   // No family is told to wait for a day that's gone, or for a stop that isn't in the plan.
   claim if succeeds {
-    every lost in result.called_off {
-      if lost.next_stop is some(day) {
-        day >= today_at(now) and db.stops.row(day)?.place_id == lost.place_id
+    every line in result.called_off {
+      if line.next_stop is some(day) {
+        day >= today_at(now) and db.stops.row(day)?.place_id == line.visit.place_id()
       }
     }
   }
@@ -107,7 +108,7 @@ export query of_group(user: User, now: Now, db: State, group_id: Text) -> Moveme
   // The days that a contact is given are just those whose stops no suggestion may move.
   claim if succeeds and user.role < Role.librarian.rank() {
     every day: Day {
-      result.called_off.any(lost => lost.next_stop == day)
+      result.called_off.any(line => line.next_stop == day)
         == plan.is_promised(day, group_id, db, today_at(now))
     }
   }

@@ -431,7 +431,7 @@ fn titles_on_notice(librarian: TestClient, group_id: Str) -> List<Text> {
 
 fn days_given_to(contact: TestClient, group_id: Str) -> List<Int> {
   contact.send(Server.stays.of_group(group_id)).called_off
-    .filter_map(lost => lost.next_stop.map(day => day - march(0)))
+    .filter_map(line => line.next_stop.map(day => day - march(0)))
 }
 
 test "the stop that a called-off line gives isn't offered to another group"

@@ -5,7 +5,7 @@ import icons { Icon }
 import widgets/relative_time { RelativeTime }
 import ../../share/days { short, span }
 import ../../share/itinerary { Stay }
-import ../../share/route { Stop }
+import ../../share/visits { LostVisit }
 import ../../src/notices { ListedNotice, Notice, StayChange }
 import ../../src/plan { Plan }
 import ./offer_list { OfferList }
@@ -35,13 +35,13 @@ pub view Notices(plan: Plan, changes: List<ListedNotice>) {
 
 fn is_urgent(plan: Plan, listed: ListedNotice) -> Bool {
   group = plan.groups.first_where(it => it.id == listed.notice.group_id) else return false
-  not listed.notice.lost.is_empty()
+  not listed.notice.missed.is_empty()
     or not listed.notice.called_off.is_empty()
     or plan_facts.next_visit(group) is none
 }
 
 fn has_new_plans(notice: Notice) -> Bool {
-  not (notice.changes.is_empty() and notice.lost.is_empty() and notice.taken_back.is_empty())
+  not (notice.changes.is_empty() and notice.missed.is_empty() and notice.taken_back.is_empty())
 }
 
 // This follows the group's name.
@@ -78,16 +78,16 @@ view NoticeCard(plan: Plan, listed: ListedNotice) {
       if not @notice.taken_back.is_empty() {
         <p class="taken-back">{describe_taken_back(plan, @notice.taken_back)}</p>
       }
-      for stop in @notice.lost {
+      for visit in @notice.missed key visit.day() {
         <p class="lost">
           <Icon name={icons.triangle_alert}/>
-          {describe_loss(plan, stop)}
+          {describe_missed(plan, visit)}
         </p>
       }
-      for stop in @notice.called_off key (stop.day, stop.place_id) {
+      for visit in @notice.called_off key visit {
         <p class="lost">
           <Icon name={icons.clock}/>
-          "Our delay called off their visit at {place_name(plan, stop.place_id)} on {short(stop.day)}."
+          "Our delay called off their visit at {place_name(plan, visit.place_id())} on {short(visit.day())}."
         </p>
       }
     </div>
@@ -121,9 +121,9 @@ fn describe_taken_back(plan: Plan, place_ids: [Text]) -> Text {
   "Dates were entered and then taken back at {places}."
 }
 
-fn describe_loss(plan: Plan, lost: Stop) -> Text {
-  stop = "stop at {place_name(plan, lost.place_id)} on {short(lost.day)}"
-  if plan.stops.any(it => it.day == lost.day and it.place_id == lost.place_id) {
+fn describe_missed(plan: Plan, visit: LostVisit) -> Text {
+  stop = "stop at {place_name(plan, visit.place_id())} on {short(visit.day())}"
+  if plan.stops.any(it => it.day == visit.day() and it.place_id == visit.place_id()) {
     "The {stop} no longer meets them."
   } else {
     "Their new plans missed the {stop}, which has since been moved or removed."

@@ -25,10 +25,10 @@ pub view NextVisit(movements: Movements) {
       } else {
         <h2>"No visit is planned yet"</h2>
       }
-      for lost in movements.called_off key lost {
+      for line in movements.called_off key line {
         <p class="called-off">
-          "The visit at {name_or_removed(movements.place_names, lost.place_id)} on {day_and_month(lost.day)} is called off."
-          if lost.next_stop is some(day) { " The library will be there on {day_and_month(day)}." }
+          "The visit at {name_or_removed(movements.place_names, line.visit.place_id())} on {day_and_month(line.visit.day())} is called off."
+          if line.next_stop is some(day) { " The library will be there on {day_and_month(day)}." }
         </p>
       }
       if @waited > 0 {
