@@ -94,6 +94,6 @@ pub fn Pass.put_off_from(self, db: State, day: Day) -> Day? {
   claim result == db.put_off_from(@reader.owner, day)
 
   stop = try db.stops.get(day)
-  stored = try stop.first_met.get(@group_id())
+  stored = try stop.put_off_from.get(@group_id())
   stored.read(@reader)
 }

@@ -218,8 +218,8 @@ fn moved_row(db: State, move: Move, outcome: Outcome) -> SavedStop {
   if outcome.delay.cause is :late(late) and late.day == move.day { row.is_late = true }
   for changes in outcome.visits {
     was_met = changes.shifted.has(move.day) or changes.lost.has(move.day)
-    if was_met and not row.first_met.has(changes.group_id) {
-      row.first_met[changes.group_id] = Private(changes.group_id, move.day)
+    if was_met and not row.put_off_from.has(changes.group_id) {
+      row.put_off_from[changes.group_id] = Private(changes.group_id, move.day)
     }
   }
 

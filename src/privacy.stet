@@ -169,10 +169,10 @@ proof fn lists_are_the_same(one: State, other: State, user: User, today: Day) {
   }
 
   claim if one.contacts.row(user.id) is some(id) and one.groups.row(id) is some(group) {
-    met = sightings.of(one.itinerary_of(id), group.waiting_since, one.route(), today).visits
+    told = sightings.of(one.itinerary_of(id), group.waiting_since, one.route(), today)
     identical(
-      met.map(it => one.put_off_from(id, it.day)),
-      met.map(it => other.put_off_from(id, it.day)),
+      sightings.with_saved_marks(told, one, id),
+      sightings.with_saved_marks(told, other, id),
     )
   }
 

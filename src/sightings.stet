@@ -6,9 +6,13 @@ import ../share/days { Day, days_back }
 import ../share/itinerary { Itinerary }
 import ../share/route { Stop }
 import ../share/visits { LostVisit }
+import ./access { Pass }
+import ./state { State }
 
-// `days_waited` is none for a visit from before the group's wait began.
-pub data Visit { key day: Day, place_id: Text, days_waited: Int? }
+// `days_waited` is none for a visit from before the group's wait began. `put_off_from` is
+// the day that delays have moved it from, which `marked` fills in.
+pub data Visit { key day: Day, place_id: Text, days_waited: Int?, put_off_from: Day? = none }
+
 pub data NearMiss { key day: Day, place_id: Text }
 
 pub data Sightings { waiting_since: Day, visits: List<Visit>, near_misses: List<NearMiss> }
@@ -44,6 +48,21 @@ pub fn of(itinerary: Itinerary, waiting_since: Day, stops: [Stop], today: Day) -
     waiting_since: visits.waits(waiting_since, met.map(stop => stop.day), today, today)[0].from,
     visits: with_waits(met, waiting_since).filter(visit => visit.day >= today - days_back),
     near_misses: missed.map(stop => NearMiss { day: stop.day, place_id: stop.place_id }),
+  }
+}
+
+// Adds what delays have saved on each visit's stop, which a route doesn't have.
+pub fn marked(take told: Sightings, db: State, pass: Pass) -> Sightings {
+  claim identical(result, with_saved_marks(old told, db, pass.group_id()))
+
+  for edit visit in told.visits { visit.put_off_from = pass.put_off_from(db, visit.day) }
+  told
+}
+
+pub spec fn with_saved_marks(told: Sightings, db: State, group_id: Text) -> Sightings {
+  Sightings {
+    ..told,
+    visits: told.visits.map(it => Visit { ..it, put_off_from: db.put_off_from(group_id, it.day) }),
   }
 }
 
@@ -117,7 +136,10 @@ pub spec fn has_stop(stops: [Stop], day: Day, place_id: Text) -> Bool {
 
 fn with_waits(met: [Stop], waiting_since: Day) -> List<Visit> {
   claim result.size == met.size
-  claim every i, visit in result { (visit.day, visit.place_id) == (met[i].day, met[i].place_id) }
+  claim every i, visit in result {
+    (visit.day, visit.place_id) == (met[i].day, met[i].place_id) and visit.put_off_from is none
+  }
+
   claim if route.are_in_order(met) {
     every i, visit in result {
       from = if i == 0 { waiting_since } else { max(waiting_since, met[i - 1].day) }

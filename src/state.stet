@@ -40,15 +40,18 @@ pub GroupIndexes is store.Indexes<Text, Group> {
   fn add_keys(edit self, _id: Text, group: Group) { @name.add_unique(unicode.name_key(group.name)) }
 }
 
-// `first_met` has the first day on which a delay found this stop meeting each group, by its id.
+// Delays leave two marks on a stop. `is_late` says that it has been the late stop of one, and
+// `put_off_from` has the first day on which one found it meeting each group, by the group's id.
 pub data SavedStop {
   place_id: Text,
   is_fixed: Bool = false,
   note: Note = "",
   is_late: Bool = false,
-  first_met: Map<Text, Private<Day>> = Map(),
+  put_off_from: Map<Text, Private<Day>> = Map(),
   id: Text? = none,
 }
+
+pub SavedStop is store.Row { put_off_from as "first_met" }
 
 // A stop keeps its id wherever it's moved. One that was saved before stops had ids goes by its day,
 // so whatever moves it has to save that as its id.
@@ -184,7 +187,7 @@ pub spec fn State.called_off_for(self, group_id: Text) -> List<LostVisit> {
 
 pub spec fn State.put_off_from(self, group_id: Text, day: Day) -> Day? {
   stop = try @stops.row(day)
-  stored = try stop.first_met.get(group_id)
+  stored = try stop.put_off_from.get(group_id)
   stored.read(private_rows.read_as(group_id))
 }
 

@@ -25,15 +25,14 @@ pub data Movements {
   stays: List<ListedStay>,
   library: Sightings,
   called_off: List<CalledOffLine>,
-  put_off: List<Day?>,  // For each of the visits, the day that it was put off from.
   place_names: List<PlaceName>,
 }
 
 pub spec fn Movements.has_sightings_of(self, group_id: Text, db: State, today: Day) -> Bool {
-  db.groups.row(group_id) is some(saved)
-    and @library == sightings.of(db.itinerary_of(group_id), saved.waiting_since, db.route(), today)
+  saved = db.groups.row(group_id) else return false
+  told = sightings.of(db.itinerary_of(group_id), saved.waiting_since, db.route(), today)
+  @library == sightings.with_saved_marks(told, db, group_id)
     and @tells_of_delays(group_id, db, today)
-    and @put_off == @library.visits.map(visit => db.put_off_from(group_id, visit.day))
 }
 
 // It has each called-off visit through the seventh day after, unless a stop meets them that day.
@@ -150,8 +149,7 @@ pub fn movements(db: State, user: User, pass: Pass, today: Day) -> Movements {
     today,
     stays: recent.map(stay => ListedStay { stay, details: StayDetails(stay) }),
     called_off: sightings.called_off(pass.called_off(db), library.visits, known_stops, today),
-    put_off: library.visits.map(visit => pass.put_off_from(db, visit.day)),
-    library,
+    library: sightings.marked(library, db, pass),
     place_names: places.names_in(db),
   }
 }

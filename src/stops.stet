@@ -141,9 +141,9 @@ fn put(edit db: State, id: Text, details: StopDetails, today: Day, over: SavedSt
 pub fn forget_group(edit db: State, group_id: Text, today: Day) {
   earlier = db.route()
   for (day, saved) in db.stops.all().to_list() {
-    if not saved.first_met.has(group_id) { continue }
+    if not saved.put_off_from.has(group_id) { continue }
     var row = copy saved
-    _ = row.first_met.swap_remove(group_id)
+    _ = row.put_off_from.swap_remove(group_id)
     db.stops.put(day, row)
   }
 

@@ -112,10 +112,10 @@ test "a place isn't removed while the library stops there" with scenarios {
 
 test "a stop forgets a group that's removed, and no other" {
   var db = State {}, row = SavedStop { place_id: "korr" }
-  for id in ["boru", "dida"] { row.first_met[id] = Private(id, march(3)) }
+  for id in ["boru", "dida"] { row.put_off_from[id] = Private(id, march(3)) }
   db.stops.put(march(4), row)
   forget_group(edit db, "boru", march(1))
-  expect db.stops.get(march(4))?.first_met.keys() == ["dida"]
+  expect db.stops.get(march(4))?.put_off_from.keys() == ["dida"]
 }
 
 // ## While a dialog is open

@@ -21,7 +21,7 @@ pub view NextVisit(movements: Movements) {
         <h2>
           if days_left == 0 { "Today, at {place}" } else { "{long(visit.day)}, at {place}" }
         </h2>
-        if put_off_mark(movements, visit) is some(mark) { <p class="put-off">{mark}</p> }
+        if put_off_mark(visit) is some(mark) { <p class="put-off">{mark}</p> }
       } else {
         <h2>"No visit is planned yet"</h2>
       }
@@ -41,9 +41,8 @@ pub view NextVisit(movements: Movements) {
   </div>
 }
 
-fn put_off_mark(movements: Movements, visit: Visit) -> Text? {
-  from = try movements.put_off[try movements.library.visits.find(visit)]
-  "Put off from {day_and_month(from)}"
+fn put_off_mark(visit: Visit) -> Text? {
+  visit.put_off_from.map(day => "Put off from {day_and_month(day)}")
 }
 
 table from_now(days_left: Int) -> Text {
@@ -77,7 +76,7 @@ view VisitRow(movements: Movements, visit: Visit) {
     <div>
       <p>
         <strong>{name_in(movements.place_names, visit.place_id)}</strong>
-        if put_off_mark(movements, visit) is some(mark) {
+        if put_off_mark(visit) is some(mark) {
           " " <span class="badge warning put-off">{mark}</span>
         }
       </p>
