@@ -12,6 +12,10 @@ pub fn meets(stop: Stop, itinerary: Itinerary) -> Bool {
   itinerary.stays.any(stay => stay.has_day(stop.day) and stay.place_id == stop.place_id)
 }
 
+pub spec fn has_visit_on(day: Day, itinerary: Itinerary, stops: [Stop]) -> Bool {
+  any stop in stops { stop.day == day and meets(stop, itinerary) }
+}
+
 pub fn visits_to(itinerary: Itinerary, stops: [Stop]) -> List<Stop> {
   claim every stop in result { stops.has(stop) and meets(stop, itinerary) }
   claim every stop in stops {

@@ -8,9 +8,9 @@ import ../share/delay { DaysLate, Late, Obstacle, Slot, Terms, late_days_back }
 import ../share/itinerary { Itinerary }
 import ../share/route { Stop }
 import ../share/visits { LostVisit, Wait, meets }
-import ./access { Pass }
+import ./access
+import ./called_off
 import ./notices
-import ./sightings { days_called_off }
 import ./state { SavedStop, State }
 import ./stops { check_walks }
 import ./walks
@@ -146,29 +146,13 @@ fn tell_of_losses(
   claim only_tells(old db, db, today_at(now))
   claim were_all_told(db, changes, moves, today_at(now))
 
-  called_off = moves
+  taken = moves
     .filter(move => changes.lost.has(move.day))
     .map(move => LostVisit.on(move.day, move.place_id))
-  if called_off.is_empty() { return }
+  if taken.is_empty() { return }
   pass = access.librarians_pass(librarian, changes.group_id)
-  notices.tell_of_delay(edit db, librarian.id, now, pass, called_off)
-  call_off(edit db, pass, called_off, today_at(now))
-}
-
-// This drops the visits that the group's page no longer shows.
-fn call_off(edit db: State, pass: Pass, taken: [LostVisit], today: Day) {
-  spec id = pass.group_id()
-  claim every visit in taken { db.called_off_for(id).has(visit) }
-  claim every visit in old db.called_off_for(id) {
-    db.called_off_for(id).has(visit) or today > visit.day() + 7
-  }
-
-  claim identical(db, State { ..old db, called_off: db.called_off })
-  claim db.called_off.differs_only_at(old db.called_off, id)
-
-  oldest = today - days_called_off
-  others = pass.called_off(db).filter(visit => visit.day() >= oldest and not taken.has(visit))
-  pass.save_called_off(edit db, others + taken)
+  notices.tell_of_delay(edit db, librarian.id, now, pass, taken)
+  called_off.add(edit db, pass, taken, today_at(now))
 }
 
 fn save_walk(edit db: State, change: WalkChange) {
@@ -452,7 +436,7 @@ spec fn has_saved_walk(cause: Cause, before: State, after: State) -> Bool {
 spec fn were_told(db: State, group_id: Text, visit: LostVisit, today: Day) -> Bool {
   db.notice_of(group_id) is some(notice)
     and notice.called_off.has(visit)
-    and (db.called_off_for(group_id).has(visit) or today > visit.day() + 7)
+    and called_off.is_kept(visit, group_id, db, today)
 }
 
 spec fn were_all_told(db: State, changes: VisitChanges, moves: [Move], today: Day) -> Bool {
@@ -472,8 +456,6 @@ spec fn only_tells(before: State, after: State, today: Day) -> Bool {
 spec fn keeps_what_was_told(before: State, after: State, today: Day) -> Bool {
   every id: Text {
     notices.keeps_notice(before.notice_of(id), after.notice_of(id), before.itinerary_of(id))
-      and every visit in before.called_off_for(id) {
-        after.called_off_for(id).has(visit) or today > visit.day() + 7
-      }
+      and every visit in before.called_off_for(id) { called_off.is_kept(visit, id, after, today) }
   }
 }

@@ -2,6 +2,7 @@
 // so 0 is 28 February. The seasons are in seasons.tests, and the users come from account.tests and
 // people.tests.
 import calls { Edit, Seen }
+import test_tabs { css }
 import server/scenarios { TestClient }
 import ../share/days { Day, date_of, march }
 import ../share/delay { DaysLate }
@@ -144,3 +145,7 @@ pub fn confirm_shown(it: Library, shown: Preview) {
 }
 
 pub fn make_delay(it: Library, wanted: Delay) { confirm_shown(it, preview_of(it, wanted)) }
+
+pub fn called_off_lines(client: TestClient, address: Str = "/") -> List<Text> {
+  client.open_tab(address).texts(css(".next-visit .called-off"))
+}

@@ -11,10 +11,7 @@ export query screen(user: User, now: Now, db: State) -> Home {
   claim if not access.is_librarian(user)
       and db.contacts.row(user.id) is some(id)
       and db.groups.row(id) is not none {
-    succeeds
-      and result is :own_group(shown)
-      and shown.has_sightings_of(id, db, today_at(now))
-      and shown.gives_next_stops(id, db, user, today_at(now))
+    succeeds and result is :own_group(shown) and shown.are_true(id, db, user, today_at(now))
   }
 
   if access.is_librarian(user) { return :whole_plan }

@@ -6,7 +6,7 @@ import ../share/atlas { Atlas }
 import ../share/days { Day, today_at }
 import ../share/itinerary { Itinerary, Stay }
 import ../share/route { Stop }
-import ../share/visits { LostVisit, meets }
+import ../share/visits { LostVisit, has_visit_on, meets }
 import ./access { Pass }
 import ./account
 import ./plan { PlannedGroup }
@@ -224,10 +224,6 @@ spec fn lists_what_is_missed(
 // The group's notice has recorded a missed visit on this day, which is still to come.
 spec fn is_owed(db: State, group_id: Text, day: Day, today: Day) -> Bool {
   day >= today and db.notice_of(group_id) is some(saved) and saved.missed.any(it => it.day() == day)
-}
-
-spec fn has_visit_on(day: Day, itinerary: Itinerary, stops: [Stop]) -> Bool {
-  any stop in stops { stop.day == day and meets(stop, itinerary) }
 }
 
 // It shows just the missed visits that no stop makes good, whatever has become of their stops.

@@ -1,16 +1,14 @@
 // The whole plan, which only a librarian sees.
-part proofs/plan
-
 import server/backend { Now, Staff }
 import ../share/atlas { Walk }
 import ../share/days { Day, days_back, today_at }
 import ../share/itinerary { Itinerary }
 import ../share/route { Stop }
-import ../share/visits { LostVisit, Wait }
-import ./access { Pass }
+import ../share/visits { Wait }
+import ./access
+import ./called_off
 import ./places { PlaceName }
 import ./sample
-import ./sightings
 import ./state { State }
 
 // The stops go back as far as dates can be entered, and then one more. The stays go back as far as
@@ -88,46 +86,16 @@ pub fn build(db: State, librarian: Staff, today: Day) -> Plan {
     walks: db.recorded_walks(),
     stops: listed_stops,
     groups,
-    promised_days: promised_days(db, librarian, today),
+    promised_days: called_off.promised_days(db, librarian, today),
     is_sample: sample.is_loaded(db),
   }
-}
-
-fn promised_days(db: State, librarian: Staff, today: Day) -> List<Day> {
-  claim are_the_promised_days(result, db, today)
-
-  db.groups.all().to_list().flat_map(((id, group)) => {
-    days_promised_to(access.librarians_pass(librarian, id), group.waiting_since, db, today)
-  })
-}
-
-fn days_promised_to(pass: Pass, waiting_since: Day, db: State, today: Day) -> List<Day> {
-  claim every day: Day {
-    result.has(day) == is_promised(day, pass.group_id(), db, today)
-  }
-
-  // Most groups have no line, and then it isn't worth finding which stops they're told of.
-  taken = pass.called_off(db)
-  if taken.all(visit => visit.day() < today - sightings.days_called_off) { return [] }
-  itinerary = pass.itinerary(db)
-  told = sightings.of(itinerary, waiting_since, db.route(), today)
-  known_stops = told.stops()
-  prove every day: Day, place_id: Text {
-    if day >= today {
-      known_stops.has((day, place_id)) == may_be_told(day, place_id, itinerary, db, today)
-    }
-  }
-
-  lines = sightings.called_off(taken, told.visits, known_stops, today)
-  proof lines_give_the_promised_days(lines, pass.group_id(), db, today)
-  lines.filter_map(line => line.next_stop)
 }
 
 pub spec fn Plan.has_recent_rows(self, db: State, today: Day) -> Bool {
   @today == today
     and @walks == db.recorded_walks()
     and has_recent_stops(@stops, db.route(), today)
-    and are_the_promised_days(@promised_days, db, today)
+    and called_off.are_the_promised_days(@promised_days, db, today)
     and (every (id, _) in db.groups.entries() {
       any group in @groups { group.id == id }
     })
@@ -135,49 +103,6 @@ pub spec fn Plan.has_recent_rows(self, db: State, today: Day) -> Bool {
       db.groups.row(group.id) is not none
         and has_recent_stays(group.itinerary, db.itinerary_of(group.id), today)
     }
-}
-
-spec fn are_the_promised_days(found: [Day], db: State, today: Day) -> Bool {
-  every day: Day {
-    found.has(day) == any (id, _) in db.groups.entries() { is_promised(day, id, db, today) }
-  }
-}
-
-// One of the group's called-off lines gives this day, as its contacts read them.
-pub spec fn is_promised(day: Day, group_id: Text, db: State, today: Day) -> Bool {
-  opaque
-
-  any visit in db.called_off_for(group_id) {
-    has_line(visit, group_id, db, today)
-      and is_next_stop(day, visit.day(), visit.place_id(), db.itinerary_of(group_id), db, today)
-  }
-}
-
-spec fn has_line(visit: LostVisit, group_id: Text, db: State, today: Day) -> Bool {
-  db.called_off_for(group_id).has(visit)
-    and today <= visit.day() + 7
-    and not any stop in db.route() {
-      stop.day == visit.day() and visits.meets(stop, db.itinerary_of(group_id))
-    }
-}
-
-spec fn is_next_stop(
-  day: Day,
-  lost_day: Day,
-  place_id: Text,
-  itinerary: Itinerary,
-  db: State,
-  today: Day,
-) -> Bool {
-  day > lost_day and may_be_told(day, place_id, itinerary, db, today) and every other: Day {
-    if other > lost_day and may_be_told(other, place_id, itinerary, db, today) { day <= other }
-  }
-}
-
-spec fn may_be_told(day: Day, place_id: Text, itinerary: Itinerary, db: State, today: Day) -> Bool {
-  day >= today
-    and db.stops.row(day)?.place_id == place_id
-    and sightings.is_near_a_stay(day, place_id, itinerary)
 }
 
 pub spec fn has_recent_stays(part: Itinerary, itinerary: Itinerary, today: Day) -> Bool {

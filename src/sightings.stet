@@ -5,7 +5,7 @@ part proofs/sightings
 import ../share/days { Day, days_back }
 import ../share/itinerary { Itinerary }
 import ../share/route { Stop }
-import ../share/visits { LostVisit }
+import ../share/visits
 import ./access { Pass }
 import ./state { State }
 
@@ -34,6 +34,13 @@ pub fn of(itinerary: Itinerary, waiting_since: Day, stops: [Stop], today: Day) -
   // None is made up, or put at the wrong place.
   claim every visit in result.visits { has_stop(stops, visit.day, visit.place_id) }
   claim every miss in result.near_misses { has_stop(stops, miss.day, miss.place_id) }
+
+  // This follows from those, in the form that the proof of the called-off lines needs.
+  claim every stop in stops {
+    if stop.day >= today and is_near_a_stay(stop.day, stop.place_id, itinerary) {
+      result.has(stop.day, stop.place_id)
+    }
+  }
 
   // The page takes the first that isn't past for the next visit.
   claim every i in 1..result.visits.size { result.visits[i - 1].day < result.visits[i].day }
@@ -68,60 +75,14 @@ pub spec fn with_saved_marks(told: Sightings, db: State, group_id: Text) -> Sigh
 
 // The day and the place of each stop that the group is told of.
 pub fn Sightings.stops(self) -> List<(Day, Text)> {
+  claim every day: Day, place_id: Text { result.has((day, place_id)) == @has(day, place_id) }
+
   @visits.map(it => (it.day, it.place_id)) + @near_misses.map(it => (it.day, it.place_id))
 }
 
-// `next_stop` is the day on which the library will be at that place, if there's one to give.
-pub data CalledOffLine { visit: LostVisit, next_stop: Day? }
-
-// A group is told that a visit is called off until this many days after it was due.
-pub const days_called_off = 7
-
-// `taken` has each visit that a delay took, and `made` the group's visits. `known` has the day and
-// the place of each stop that the reader may be told of.
-pub fn called_off(
-  taken: [LostVisit],
-  made: [Visit],
-  known: [(Day, Text)],
-  today: Day,
-) -> List<CalledOffLine> {
-  claim every visit: LostVisit {
-    result.any(line => line.visit == visit)
-      == (taken.has(visit)
-        and today <= visit.day() + 7
-        and not made.any(it => it.day == visit.day()))
-  }
-
-  claim every line in result {
-    line.next_stop == first_stop_at(line.visit.place_id(), known, line.visit.day(), today)
-  }
-
-  taken
-    .filter(
-      visit => visit.day() >= today - days_called_off and not made.any(it => it.day == visit.day())
-    )
-    .map(visit => CalledOffLine {
-      visit,
-      next_stop: first_stop_at(visit.place_id(), known, visit.day(), today),
-    })
-    .sorted_by(line => line.visit.day())
-}
-
-fn first_stop_at(place_id: Text, known: [(Day, Text)], lost_day: Day, today: Day) -> Day? {
-  claim if result is some(day) {
-    known.has((day, place_id)) and day > lost_day and day >= today
-  }
-
-  claim every day: Day {
-    if known.has((day, place_id)) and day > lost_day and day >= today {
-      result is some(first) and first <= day
-    }
-  }
-
-  known
-    .filter(((day, place)) => place == place_id and day > lost_day and day >= today)
-    .map(((day, _)) => day)
-    .min()
+pub spec fn Sightings.has(self, day: Day, place_id: Text) -> Bool {
+  (any it in @visits { it.day == day and it.place_id == place_id })
+    or any it in @near_misses { it.day == day and it.place_id == place_id }
 }
 
 pub spec fn is_near_a_stay(day: Day, place_id: Text, itinerary: Itinerary) -> Bool {

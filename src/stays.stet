@@ -4,14 +4,12 @@ import time { Date }
 import server/backend { Now, Tx, User }
 import ../share/days { Day, date_of, days_back, span, today_at }
 import ../share/itinerary { Itinerary, Stay }
-import ../share/visits { LostVisit }
 import ./access { Pass }
+import ./called_off { Line, Reader }
 import ./dates
 import ./notices
 import ./places { PlaceName }
-import ./plan
-import ./roles { Role }
-import ./sightings { CalledOffLine, Sightings }
+import ./sightings { Sightings }
 import ./state { Note, State }
 
 pub data StayDetails { place_id: Text, first_day: Date, last_day: Date, note: Note = "" }
@@ -24,58 +22,16 @@ pub data Movements {
   today: Day,
   stays: List<ListedStay>,
   library: Sightings,
-  called_off: List<CalledOffLine>,
+  called_off: List<Line>,
   place_names: List<PlaceName>,
 }
 
-pub spec fn Movements.has_sightings_of(self, group_id: Text, db: State, today: Day) -> Bool {
+// It has the stops that the group is told of, with their marks, and this user's called-off lines.
+pub spec fn Movements.are_true(self, group_id: Text, db: State, user: User, today: Day) -> Bool {
   saved = db.groups.row(group_id) else return false
   told = sightings.of(db.itinerary_of(group_id), saved.waiting_since, db.route(), today)
   @library == sightings.with_saved_marks(told, db, group_id)
-    and @tells_of_delays(group_id, db, today)
-}
-
-// It has each called-off visit through the seventh day after, unless a stop meets them that day.
-spec fn Movements.tells_of_delays(self, group_id: Text, db: State, today: Day) -> Bool {
-  every visit: LostVisit {
-    @called_off.any(line => line.visit == visit)
-      == (db.called_off_for(group_id).has(visit)
-        and today <= visit.day() + 7
-        and not @library.visits.any(it => it.day == visit.day()))
-  }
-}
-
-// Each called-off line has the first day that it may give, and has none only if there's none.
-pub spec fn Movements.gives_next_stops(
-  self,
-  group_id: Text,
-  db: State,
-  user: User,
-  today: Day,
-) -> Bool {
-  every line in @called_off {
-    (if line.next_stop is some(day) { may_give(day, line.visit, group_id, db, user, today) })
-      and every day: Day {
-        if may_give(day, line.visit, group_id, db, user, today) {
-          line.next_stop is some(given) and given <= day
-        }
-      }
-  }
-}
-
-spec fn may_give(
-  day: Day,
-  lost: LostVisit,
-  group_id: Text,
-  db: State,
-  user: User,
-  today: Day,
-) -> Bool {
-  day > lost.day()
-    and day >= today
-    and db.stops.row(day)?.place_id == lost.place_id()
-    and (user.role >= Role.librarian.rank()
-      or sightings.is_near_a_stay(day, lost.place_id(), db.itinerary_of(group_id)))
+    and called_off.are_the_lines(@called_off, group_id, Reader(user), db, today)
 }
 
 spec fn has_saved(db: State, group_id: Text, details: StayDetails) -> Bool {
@@ -92,64 +48,24 @@ fn StayDetails.new(stay: Stay) -> StayDetails {
 }
 
 export query of_group(user: User, now: Now, db: State, group_id: Text) -> Movements {
-  claim if succeeds { result.has_sightings_of(group_id, db, today_at(now)) }
-  claim if succeeds { result.gives_next_stops(group_id, db, user, today_at(now)) }
+  claim if succeeds { result.are_true(group_id, db, user, today_at(now)) }
 
-  // No family is told to wait for a day that's gone, or for a stop that isn't in the plan.
-  claim if succeeds {
-    every line in result.called_off {
-      if line.next_stop is some(day) {
-        day >= today_at(now) and db.stops.row(day)?.place_id == line.visit.place_id()
-      }
-    }
-  }
-
-  // The days that a contact is given are just those whose stops no suggestion may move.
-  claim if succeeds and user.role < Role.librarian.rank() {
-    every day: Day {
-      result.called_off.any(line => line.next_stop == day)
-        == plan.is_promised(day, group_id, db, today_at(now))
-    }
-  }
-
-  shown = movements(db, user, access.pass(db, user, group_id), today_at(now))
-  proof if user.role < Role.librarian.rank() {
-    plan.lines_give_the_promised_days(shown.called_off, group_id, db, today_at(now))
-  }
-
-  shown
+  movements(db, user, access.pass(db, user, group_id), today_at(now))
 }
 
 pub fn movements(db: State, user: User, pass: Pass, today: Day) -> Movements {
-  claim if succeeds { result.has_sightings_of(pass.group_id(), db, today) }
-  claim if succeeds { result.gives_next_stops(pass.group_id(), db, user, today) }
+  claim if succeeds { result.are_true(pass.group_id(), db, user, today) }
 
   (group, whole_itinerary) = (pass.group(db), pass.itinerary(db))
   recent = whole_itinerary.since(today - days_back).stays
-  stops = db.route()
-  library = sightings.of(whole_itinerary, group.waiting_since, stops, today)
-  known_stops = if access.is_librarian(user) {
-    stops.map(stop => (stop.day, stop.place_id))
-  } else {
-    library.stops()
-  }
-
-  prove every day: Day, place_id: Text {
-    if day >= today {
-      known_stops.has((day, place_id))
-        == (db.stops.row(day)?.place_id == place_id
-          and (access.is_librarian(user)
-            or sightings.is_near_a_stay(day, place_id, whole_itinerary)))
-    }
-  }
-
+  told = sightings.of(whole_itinerary, group.waiting_since, db.route(), today)
   Movements {
     group_id: pass.group_id(),
     group_name: group.name,
     today,
     stays: recent.map(stay => ListedStay { stay, details: StayDetails(stay) }),
-    called_off: sightings.called_off(pass.called_off(db), library.visits, known_stops, today),
-    library: sightings.marked(library, db, pass),
+    called_off: called_off.lines(db, pass, told, Reader(user), today),
+    library: sightings.marked(told, db, pass),
     place_names: places.names_in(db),
   }
 }

@@ -8,6 +8,7 @@ import ../share/days { Day, today_at }
 import ../share/itinerary { Itinerary }
 import ../share/route { Stop }
 import ../share/visits { meets }
+import ./called_off
 import ./notices
 import ./plan { Plan, PlannedGroup }
 import ./state { Note, SavedStop, State }
@@ -93,7 +94,7 @@ pub spec fn keeps_the_rules(suggestion: Suggestion, db: State, today: Day, group
         and not moved.is_fixed
         and moved.day > today
         and (every (id, _) in db.groups.entries() {
-          not plan.is_promised(moved.day, id, db, today)
+          not called_off.is_promised(moved.day, id, db, today)
         })
         and every (id, _) in db.groups.entries() {
           if meets(moved, db.itinerary_of(id)) {
