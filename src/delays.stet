@@ -194,11 +194,11 @@ fn move_stops(edit db: State, outcome: Outcome) {
   }
 }
 
+// A delay adds its own marks to those that the stop has.
 fn moved_row(db: State, move: Move, outcome: Outcome) -> SavedStop {
   claim is_same_stop(db, move.day, result)
 
-  var row = db.stops.get(move.day) else panic("a delay only moves saved stops")
-  row.id = row.id_on(move.day)
+  var row = stops.kept_of(db, move.day, :put_off_by_delay)
   if outcome.delay.cause is :late(late) and late.day == move.day { row.is_late = true }
   for changes in outcome.visits {
     was_met = changes.shifted.has(move.day) or changes.lost.has(move.day)
@@ -226,11 +226,7 @@ fn terms_of(db: State, wanted: Delay, today: Day) -> Terms {
   moves_fixed = wanted.moves_fixed
   match wanted.cause {
     :late(LateStop { day, id, place_id, days }) => {
-      saved = db.stops.get(day)
-      if saved?.id_on(day) != id or saved?.place_id != place_id {
-        fail calls.not_found("Someone has moved or removed that stop.")
-      }
-
+      _ = stops.find(db, day, id, place_id: place_id)
       if day < today - late_days_back {
         fail calls.invalid("A stop from more than {late_days_back} days ago can't be called late.")
       }

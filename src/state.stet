@@ -54,7 +54,7 @@ pub data SavedStop {
 pub SavedStop is store.Row { put_off_from as "first_met" }
 
 // A stop keeps its id wherever it's moved. One that was saved before stops had ids goes by its day,
-// so whatever moves it has to save that as its id.
+// so `stops.kept_of` saves that as its id.
 pub fn SavedStop.id_on(self, day: Day) -> Text { @id else "day-{day}" }
 
 pub fn SavedStop.on(self, day: Day) -> Stop {

@@ -31,7 +31,7 @@ export mutation add(
   }
 
   earlier = db.route()
-  put(edit db, tx.new_id(), details, today_at(now))
+  put(edit db, SavedStop { id: tx.new_id(), place_id: details.place_id }, details, today_at(now))
   check_walks(db, earlier, today_at(now))
 }
 
@@ -54,18 +54,19 @@ export mutation update(
     }
   }
 
-  Stop { place_id, is_fixed, note, .. } = find(db, day, id)
+  SavedStop { place_id, is_fixed, note, .. } = find(db, day, id)
   details = change.over(StopDetails { place_id, day: date_of(day), is_fixed, note })
-  replace_stop(edit db, day, id, details, today_at(now))
+  replace_stop(edit db, day, details, today_at(now))
   details
 }
 
-fn replace_stop(edit db: State, old_day: Day, id: Text, details: StopDetails, today: Day) {
+fn replace_stop(edit db: State, old_day: Day, details: StopDetails, today: Day) {
+  proved require db.stops.row(old_day) is not none
   spec day = details.day.day_number()
   claim if may_enter(old db, details, today) and (day == old_day or old db.stops.row(day) is none) {
     succeeds == db.allows_for_walks(old db.route(), today)
       and has_saved(db, details)
-      and is_on(db, id, day)
+      and db.stops.row(day)?.id == old db.stops.row(old_day)?.id_on(old_day)
       and every other: Day {
         other == day
           or db.stops.row(other) == if other == old_day { none } else { old db.stops.row(other) }
@@ -74,10 +75,11 @@ fn replace_stop(edit db: State, old_day: Day, id: Text, details: StopDetails, to
     fails
   }
 
-  (earlier, was) = (db.route(), db.stops.get(old_day))
-  is_moved = details.day.day_number() != old_day or was?.place_id != details.place_id
+  (earlier, old_place_id) = (db.route(), db.stops.get(old_day)?.place_id)
+  is_moved = details.day.day_number() != old_day or old_place_id != details.place_id
+  kept = kept_of(db, old_day, if is_moved { :moved_by_hand } else { :edited_in_place })
   db.stops.remove(old_day)
-  put(edit db, id, details, today, over: if is_moved { none } else { was })
+  put(edit db, kept, details, today)
   check_walks(db, earlier, today)
 }
 
@@ -92,7 +94,8 @@ export mutation remove(librarian: Staff, now: Now, edit db: State, seen: Seen<Re
       and db.stops.differs_only_at(old db.stops, day)
   }
 
-  (earlier, stop) = (db.route(), find(db, seen.value.stop.day, seen.value.stop.id))
+  shown = seen.value.stop
+  (earlier, stop) = (db.route(), find(db, shown.day, shown.id).on(shown.day))
   group_ids = db.groups.all().keys().filter(id => {
     meets(stop, access.librarians_pass(librarian, id).itinerary(db))
   })
@@ -115,14 +118,36 @@ spec fn has_saved(db: State, details: StopDetails) -> Bool {
 
 pub spec fn is_on(db: State, id: Text, day: Day) -> Bool { db.stops.row(day)?.id_on(day) == id }
 
-// Another stop may have taken the day since this one was shown.
-fn find(db: State, day: Day, id: Text) -> Stop {
-  if db.stops.get(day) is some(saved) and saved.id_on(day) == id { return saved.on(day) }
+// Another stop may have taken the day since this one was shown. With a `place_id`, the stop also
+// has to be at that place still.
+pub fn find(db: State, day: Day, id: Text, place_id: Text? = none) -> SavedStop {
+  if db.stops.get(day) is some(saved)
+      and saved.id_on(day) == id
+      and (place_id is none or place_id == saved.place_id) {
+    return saved
+  }
+
   fail calls.not_found("Someone has moved or removed that stop.")
 }
 
-// The stop keeps whatever delays have recorded in the row that it's saved `over`.
-fn put(edit db: State, id: Text, details: StopDetails, today: Day, over: SavedStop? = none) {
+// The ways in which a stop is saved again. It always keeps its id, and keeps its note and whether
+// it's fixed unless a form gives others. Its marks are what delays have recorded on it.
+pub table Change      | keeps_marks: Bool {
+  edited_in_place     | true
+  moved_by_hand       | false
+  moved_by_suggestion | false
+  put_off_by_delay    | true
+}
+
+// Returns what this change keeps of the stop that's on `day`. Every move starts from that.
+pub fn kept_of(db: State, day: Day, change: Change) -> SavedStop {
+  saved = db.stops.get(day) else panic("only a saved stop is changed")
+  kept = SavedStop { ..saved, id: saved.id_on(day) }
+  if change.keeps_marks { kept } else { SavedStop { ..kept, is_late: false, put_off_from: Map() } }
+}
+
+// Saves a form's fields, with the rest of the row from `kept`.
+fn put(edit db: State, kept: SavedStop, details: StopDetails, today: Day) {
   StopDetails { place_id, is_fixed, note, .. } = details
   day = dates.near_today(details.day, today, "day")
   if not db.places.has(place_id) {
@@ -133,8 +158,7 @@ fn put(edit db: State, id: Text, details: StopDetails, today: Day, over: SavedSt
     fail calls.invalid("The library is already at {db.place_name(other.place_id)} on {short(day)}.")
   }
 
-  kept = over else SavedStop { place_id }
-  db.stops.put(day, SavedStop { ..kept, id, place_id, is_fixed, note })
+  db.stops.put(day, SavedStop { ..kept, place_id, is_fixed, note })
 }
 
 // Removes the record of the days on which stops were to meet a group.

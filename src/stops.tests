@@ -110,6 +110,23 @@ test "a place isn't removed while the library stops there" with scenarios {
   })
 }
 
+test "a stop from before ids keeps the one that it went by, and its marks if the change allows" {
+  (change, keeps_marks) = each(
+    (Change.edited_in_place, true),
+    (Change.moved_by_hand, false),
+    (Change.moved_by_suggestion, false),
+    (Change.put_off_by_delay, true),
+  )
+
+  var db = State {}
+  var row = SavedStop { place_id: "korr", is_fixed: true, note: "Atlases", is_late: true }
+  row.put_off_from["dida"] = Private("dida", march(3))
+  db.stops.put(march(4), row)
+  kept = kept_of(db, march(4), change)
+  expect kept.on(march(9)) == Stop { ..db.route()[0], day: march(9), is_late: keeps_marks }
+  expect kept.put_off_from.has("dida") == keeps_marks
+}
+
 test "a stop forgets a group that's removed, and no other" {
   var db = State {}, row = SavedStop { place_id: "korr" }
   for id in ["boru", "dida"] { row.put_off_from[id] = Private(id, march(3)) }

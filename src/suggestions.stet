@@ -11,7 +11,7 @@ import ../share/visits { meets }
 import ./called_off
 import ./notices
 import ./plan { Plan, PlannedGroup }
-import ./state { Note, SavedStop, State }
+import ./state { SavedStop, State }
 import ./stops
 import ./suggesting { Offer, Suggestion }
 
@@ -64,14 +64,15 @@ pub fn apply(
   }
 
   proof sound_ones_keep_the_rules(whole, atlas, group, db)
-  var note: Note = ""
+  Stop { day, place_id, .. } = suggestion.stop
   if suggestion.replaces is some(moved) {
-    note = db.stops.get(moved.day)?.note else ""
+    kept = stops.kept_of(db, moved.day, :moved_by_suggestion)
     db.stops.remove(moved.day)
+    db.stops.put(day, SavedStop { ..kept, place_id })
+  } else {
+    db.stops.put(day, SavedStop { id: new_id, place_id })
   }
 
-  id = suggestion.replaces?.id else new_id
-  db.stops.put(suggestion.stop.day, SavedStop { id, place_id: suggestion.stop.place_id, note })
   stops.check_walks(db, earlier, today)
 }
 
