@@ -11,7 +11,8 @@ import ./helpers {
   add_group, add_stops, group_details, make_delay, plan_for, running_late, staying, stopping,
 }
 import ./main { play }
-import ./notices { Notice }
+import ./news { Notice }
+import ./notices
 import ./people { invited }
 import ./places { PlaceDetails }
 import ./sample

@@ -10,9 +10,9 @@ import ../share/route { Stop }
 import ../share/visits { LostVisit, Wait, meets }
 import ./access
 import ./called_off
-import ./notices
 import ./state { SavedStop, State }
 import ./stops { check_walks }
+import ./telling
 import ./walks
 
 // The stop and the walk are as the librarian saw them. A walk with no new days is removed.
@@ -151,7 +151,7 @@ fn tell_of_losses(
     .map(move => LostVisit.on(move.day, move.place_id))
   if taken.is_empty() { return }
   pass = access.librarians_pass(librarian, changes.group_id)
-  notices.tell_of_delay(edit db, librarian.id, now, pass, taken)
+  telling.tell_of_delay(edit db, librarian.id, now, pass, taken)
   called_off.add(edit db, pass, taken, today_at(now))
 }
 
@@ -451,7 +451,7 @@ spec fn only_tells(before: State, after: State, today: Day) -> Bool {
 
 spec fn keeps_what_was_told(before: State, after: State, today: Day) -> Bool {
   every id: Text {
-    notices.keeps_notice(before.notice_of(id), after.notice_of(id), before.itinerary_of(id))
+    telling.keeps_notice(before.notice_of(id), after.notice_of(id), before.itinerary_of(id))
       and every visit in before.called_off_for(id) { called_off.is_kept(visit, id, after, today) }
   }
 }

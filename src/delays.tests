@@ -14,6 +14,7 @@ import ./people { invited }
 import ./seasons { Library, march_library }
 import ./stays
 import ./stops { StopDetails }
+import ./notices
 
 // The walk from Kargi to Maikona.
 fn flood(it: Library, new_days: WalkDays?) -> Delay {

@@ -9,7 +9,8 @@ import ../share/delay { DaysLate }
 import ../share/visits { meets }
 import ./delays { Delay, LateStop, Preview }
 import ./groups { GroupDetails }
-import ./notices { Notice }
+import ./news { Notice }
+import ./notices
 import ./places { PlaceDetails }
 import ./plan { Plan }
 import ./seasons { Library }

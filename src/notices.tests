@@ -9,6 +9,7 @@ import ./helpers {
   remove_place, remove_stay, remove_stop, running_late, staying, stays_of, stopping,
 }
 import ./main { play }
+import ./news { StayChange }
 import ./seasons { Library, march_library, settled_library, small_library }
 import ./stays { ListedStay, StayDetails }
 

@@ -5,11 +5,11 @@ import ../share/days { Day, today_at }
 import ../share/itinerary { Itinerary, Stay }
 import ./access
 import ./groups
-import ./notices
 import ./roles
 import ./sample_rows
 import ./state { Group, Place, SavedStop, State }
 import ./stops
+import ./telling
 import ./walks
 
 // No id from `tx.new_id` begins with this.
@@ -50,7 +50,7 @@ export mutation load(admin: Staff, now: Now, edit db: State, edit tx: Tx) {
   pass = access.librarians_pass(admin, id_of(sample_rows.changed_group))
   latest = pass.itinerary(db)
   pass.save_itinerary(edit db, itinerary_of(sample_rows.earlier_stays, today))
-  notices.save_and_tell(edit db, admin.id, now, pass, latest)
+  telling.save_and_tell(edit db, admin.id, now, pass, latest)
   stops.check_walks(db, earlier, today)
 }
 

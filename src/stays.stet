@@ -7,10 +7,10 @@ import ../share/itinerary { Itinerary, Stay }
 import ./access { Pass }
 import ./called_off { Line, Reader }
 import ./dates
-import ./notices
 import ./places { PlaceName }
 import ./sightings { Sightings }
 import ./state { Note, State }
+import ./telling
 
 pub data StayDetails { place_id: Text, first_day: Date, last_day: Date, note: Note = "" }
 pub data ListedStay { stay: Stay, details: StayDetails }
@@ -112,7 +112,7 @@ export mutation remove(user: User, now: Now, edit db: State, group_id: Text, see
   pass = access.pass(db, user, group_id)
   current = pass.itinerary(db)
   seen.check_unchanged(find(current, seen.value.id))
-  notices.save_and_tell(edit db, user.id, now, pass, current.without(seen.value.id))
+  telling.save_and_tell(edit db, user.id, now, pass, current.without(seen.value.id))
 }
 
 fn find(current: Itinerary, id: Str) -> Stay {
@@ -157,5 +157,5 @@ fn put(
     fail calls.invalid("Those days overlap the stay at {taken}. Change that one first.")
   }
 
-  notices.save_and_tell(edit db, user.id, now, pass, current.with_stay(stay))
+  telling.save_and_tell(edit db, user.id, now, pass, current.with_stay(stay))
 }

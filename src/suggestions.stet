@@ -8,8 +8,9 @@ import ../share/days { Day, today_at }
 import ../share/itinerary { Itinerary }
 import ../share/route { Stop }
 import ../share/visits { meets }
+import ./access
 import ./called_off
-import ./notices
+import ./news { Notice }
 import ./plan { Plan, PlannedGroup }
 import ./state { SavedStop, State }
 import ./stops
@@ -23,9 +24,33 @@ export query for_group(librarian: Staff, now: Now, db: State, group_id: Text) ->
   }
 
   whole = plan.build(db, librarian, today_at(now))
-  (atlas, group) = (Atlas(whole.walks), group_in(whole, group_id))
+  (group, pass) = (group_in(whole, group_id), access.librarians_pass(librarian, group_id))
+  notice = pass.notice(db).map(saved => news.describe(db, pass, saved, whole.today))
+  offers_for(db, whole, Atlas(whole.walks), group, notice)
+}
+
+// A group's page and its notice both offer these.
+pub fn offers_for(
+  db: State,
+  whole: Plan,
+  atlas: Atlas,
+  group: PlannedGroup,
+  notice: Notice?,
+) -> List<Offer> {
+  proved require whole.has_recent_rows(db, whole.today)
+    and whole.groups.has(group)
+    and atlas.walks == whole.walks
+  claim every offer in result { keeps_the_rules(offer.suggestion, db, whole.today, group.id) }
+
   proof sound_ones_keep_the_rules(whole, atlas, group, db)
-  suggesting.offers(whole, atlas, group, notices.lost_day(db, librarian, group, whole.today))
+  suggesting.offers(whole, atlas, group, lost_day: day_to_make_up(notice, group))
+}
+
+// The day of the notice's first lost visit that no other has followed yet.
+fn day_to_make_up(notice: Notice?, group: PlannedGroup) -> Day? {
+  listed = try notice
+  unmet = listed.called_off.filter(visit => visit.day() > group.waits[0].from)
+  (listed.missed + unmet).map(visit => visit.day()).min()
 }
 
 export mutation accept(
@@ -80,6 +105,8 @@ fn group_in(whole: Plan, id: Str) -> PlannedGroup {
   whole.groups.first_where(group => group.id == id)
     else fail calls.not_found("That group has been removed.")
 }
+
+// ## The rules
 
 // The rules for a suggestion, said of the saved rows, and not of the Plan that the search is given.
 pub spec fn keeps_the_rules(suggestion: Suggestion, db: State, today: Day, group_id: Text) -> Bool {

@@ -10,7 +10,8 @@ import ./helpers {
   visit_days,
 }
 import ./main { play }
-import ./notices { Notice }
+import ./news { Notice }
+import ./notices
 import ./people { invited }
 import ./seasons { Library, march_library, small_library }
 import ./stays { StayDetails }

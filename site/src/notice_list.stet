@@ -6,7 +6,8 @@ import widgets/relative_time { RelativeTime }
 import ../../share/days { short, span }
 import ../../share/itinerary { Stay }
 import ../../share/visits { LostVisit }
-import ../../src/notices { ListedNotice, Notice, StayChange }
+import ../../src/news { Notice, StayChange }
+import ../../src/notices { ListedNotice }
 import ../../src/plan { Plan }
 import ./offer_list { OfferList }
 import ./place_names { name_or_removed }
