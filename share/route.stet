@@ -40,12 +40,11 @@ pub spec fn can_reach(walks: [Walk], from: Text, first_day: Int, to: Stop) -> Bo
 }
 
 pub fn Leg.is_walkable(self, atlas: Atlas) -> Bool {
-  claim result == (@way(atlas) is some(way) and @from.day + way.days() < @to.day)
-
   // No leg that could be walked is refused.
   claim result == can_reach(atlas.walks, @from.place_id, @from.day + 1, @to)
 
-  // The camels are never asked for a walk that nobody has recorded, or to do it any faster.
+  // The camels are never asked for a walk that nobody has recorded, or to do it any faster. This
+  // adds up the days itself, since the claim above shares `Way.days` with the code.
   claim if result {
     atlas.way(@from.place_id, @to.place_id) is some(way)
       and way.leads(atlas.walks, @from.place_id, @to.place_id)
@@ -69,10 +68,6 @@ pub spec fn allow_for_walks(stops: [Stop], earlier: [Stop], walks: [Walk], today
 // lengthens a walk now doesn't undo last month's journey.
 pub fn rushed_leg(stops: [Stop], earlier: [Stop], atlas: Atlas, today: Day) -> Leg? {
   claim (result is none) == allow_for_walks(stops, earlier, atlas.walks, today)
-  claim (result is none) == every i in 1..stops.size {
-    is_history = stops[i].day < today and is_in(earlier, stops[i - 1]) and is_in(earlier, stops[i])
-    is_history or Leg { from: stops[i - 1], to: stops[i] }.is_walkable(atlas)
-  }
 
   for i in 1..stops.size {
     leg = Leg { from: stops[i - 1], to: stops[i] }

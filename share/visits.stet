@@ -55,7 +55,8 @@ pub fn Wait.days(self) -> Int {
   @until - @from
 }
 
-// Only one list of waits fits all of this.
+// Only one list of waits fits all of this. None counts a visit that isn't in the plan, or passes
+// over one.
 pub spec fn are_the_waits(
   found: [Wait],
   waiting_since: Day,
@@ -87,20 +88,6 @@ pub spec fn are_the_waits(
 pub fn waits(waiting_since: Day, visit_days: [Day], today: Day, plan_end: Day) -> List<Wait> {
   proved require visit_days.is_sorted()
   claim are_the_waits(result, waiting_since, visit_days, today, plan_end)
-  claim result.size >= 1 and result[result.size - 1].is_open
-  claim every i in 1..result.size { result[i].from == result[i - 1].until }
-
-  // Nobody's wait is made to look shorter by a visit that isn't in the plan.
-  claim result[0].from == waiting_since
-    or (visit_days.has(result[0].from) and result[0].from <= today)
-  claim every i in 0..(result.size - 1) {
-    not result[i].is_open and visit_days.has(result[i].until)
-  }
-
-  // Nor is one made to look longer, by passing over a visit.
-  claim every wait in result {
-    every day in visit_days { not (wait.from < day < wait.until) }
-  }
 
   var found = List<Wait>(), from = waiting_since
   for day in visit_days {

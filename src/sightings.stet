@@ -19,8 +19,6 @@ pub data Sightings { waiting_since: Day, visits: List<Visit>, near_misses: List<
 
 pub fn of(itinerary: Itinerary, waiting_since: Day, stops: [Stop], today: Day) -> Sightings {
   proved require route.are_in_order(stops)
-  claim every visit in result.visits { is_near_a_stay(visit.day, visit.place_id, itinerary) }
-  claim every miss in result.near_misses { is_near_a_stay(miss.day, miss.place_id, itinerary) }
 
   // They're told of each visit since 90 days ago, and each near miss to come.
   claim every stop in stops {

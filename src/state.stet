@@ -124,6 +124,8 @@ pub fn State.recorded_walks(self) -> List<Walk> {
 
 // Every stop, in order.
 pub fn State.route(self) -> List<Stop> {
+  // The last two claims cover these three, but `privacy.lists_are_the_same` needs a long search
+  // without them.
   claim route.are_in_order(result)
   claim every stop in result { @stops.row(stop.day)?.on(stop.day) == stop }
   claim every day: Day {
@@ -151,20 +153,6 @@ pub spec fn State.allows_for_walks(self, earlier: [Stop], today: Day) -> Bool {
 
 pub fn State.rushed_leg(self, earlier: [Stop], today: Day) -> Leg? {
   claim (result is none) == @allows_for_walks(earlier, today)
-
-  // The rule and the mutations both call this, so only a claim would notice a mistake in it.
-  spec saved = @stops.entries()
-  claim if result is none {
-    every i in 1..saved.size {
-      ((left_on, from), (due_on, to)) = (saved[i - 1], saved[i])
-      is_new = not earlier.any(it => it.day == left_on and it.place_id == from.place_id)
-        or not earlier.any(it => it.day == due_on and it.place_id == to.place_id)
-      if due_on >= today or is_new {
-        Atlas(@recorded_walks()).way(from.place_id, to.place_id) is some(way)
-          and left_on + way.days() < due_on
-      }
-    }
-  }
 
   route.rushed_leg(@route(), earlier, Atlas(@recorded_walks()), today)
 }

@@ -43,6 +43,7 @@ const most_offers = 3
 // Returns the best ways to cut one of the group's waits. That's the wait that `lost_day` is in, if
 // it can be cut, and otherwise the longest that can.
 pub fn offers(plan: Plan, atlas: Atlas, group: PlannedGroup, lost_day: Day?) -> List<Offer> {
+  proved require route.are_in_order(plan.stops)
   claim every offer in result { is_sound(offer.suggestion, plan, atlas, group) }
   claim every offer in result {
     group.waits.has(offer.wait) and cuts(offer.wait, offer.suggestion, plan, group)
@@ -189,44 +190,19 @@ fn are_alike(one: Suggestion, other: Suggestion) -> Bool {
 
 // This is asked again when a suggestion is accepted, since the plan may have changed by then.
 pub fn is_sound(suggestion: Suggestion, plan: Plan, atlas: Atlas, group: PlannedGroup) -> Bool {
-  claim if result {
-    meets(suggestion.stop, group.itinerary) and suggestion.stop.day > plan.today
-  }
+  proved require route.are_in_order(plan.stops)
 
   // Nothing else stands in its way, so one that still fits isn't refused.
-  claim if route.are_in_order(plan.stops) {
-    result
-      == (meets(suggestion.stop, group.itinerary)
-        and suggestion.stop.day <= plan.today + 180
-        and suggestion.allows_for_walks(plan.stops, atlas.walks, plan.today)
-        and suggestion.spares_lost_days(plan.stops)
-        and if suggestion.replaces is some(moved) {
-          may_move(moved, suggestion.stop, suggestion.shifts, plan)
-            and can_turn(moved, suggestion.stop, plan, atlas)
-        })
-  }
-
-  claim if result and suggestion.replaces is some(moved) {
-    plan.stops.has(moved) and not plan.promised_days.has(moved.day)
-  }
-
-  // Nobody loses a visit, or has it shifted by more than three days or without being named. A stop
-  // that's fixed or already reached isn't moved.
-  claim if result {
-    every stop in plan.stops {
-      if suggestion.replaces == stop {
-        not stop.is_fixed and stop.day > plan.today and every other in plan.groups {
-          if meets(stop, other.itinerary) {
-            meets(suggestion.stop, other.itinerary)
-              and -3 <= suggestion.stop.day - stop.day <= 3
-              and any shifted in suggestion.shifts { shifted.id == other.id }
-          }
-        }
-      } else {
-        stop.day != suggestion.stop.day
-      }
-    }
-  }
+  // `suggestions.keeps_the_rules` says that it then does no harm.
+  claim result
+    == (meets(suggestion.stop, group.itinerary)
+      and suggestion.stop.day <= plan.today + 180
+      and suggestion.allows_for_walks(plan.stops, atlas.walks, plan.today)
+      and suggestion.spares_lost_days(plan.stops)
+      and if suggestion.replaces is some(moved) {
+        may_move(moved, suggestion.stop, suggestion.shifts, plan)
+          and can_turn(moved, suggestion.stop, plan, atlas)
+      })
 
   Suggestion { stop, replaces, shifts } = suggestion
   if stop.day > plan.today + days_ahead or not meets(stop, group.itinerary) { return false }
