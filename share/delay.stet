@@ -1,4 +1,6 @@
 // Putting the route back, after a stop has run late or a walk has grown longer.
+part proofs/delay
+
 import ./atlas { Atlas }
 import ./days { Day, days_ahead }
 import ./route { Leg, Stop, can_reach }
@@ -56,12 +58,7 @@ pub fn put_back(stops: [Stop], terms: Terms) -> List<Slot> {
 
   var slots = List<Slot>()
   for at, stop in stops {
-    invariant slots.size == at and every i, slot in slots { slot.stop == stops[i] }
-    invariant at == 0 or not slots[at - 1].is_dropped
-    invariant every i in 0..at { moves_just_enough(slots, i, terms) }
-    invariant every i in 0..at { is_dropped_for_cause(slots, i, terms) }
-    invariant keep_their_order(slots)
-    invariant leave_time(slots, terms)
+    invariant are_put_back(slots, stops, at, terms)
 
     day = new_day(stop, slots.last(), terms)
     if day > stop.day and terms.holds(stop) {
@@ -114,10 +111,8 @@ fn first_day_after(before: Slot, stop: Stop, terms: Terms) -> Day {
 // each of those is judged afresh.
 fn make_way(edit slots: List<Slot>, fixed: Stop, terms: Terms) {
   proved require not terms.moves_fixed and are_settled(slots, terms)
-  spec target = Slot { stop: fixed, day: fixed.day }
-  claim if succeeds { are_ready_for(target, slots, terms) }
   claim if succeeds {
-    slots.size == old slots.size and every i, slot in slots { slot.stop == (old slots)[i].stop }
+    are_ready_for(fixed, slots, terms) and have_same_stops(slots, old slots)
   }
 
   first = first_in_the_way(slots, fixed, terms) else return
@@ -125,45 +120,18 @@ fn make_way(edit slots: List<Slot>, fixed: Stop, terms: Terms) {
   slots.truncate(first + 1)
   slots[first].is_dropped = true
   for at, stop in later {
-    invariant slots.size == first + 1 + at
-    invariant every i, slot in slots { slot.stop == (old slots)[i].stop }
-    invariant every i in 0..first { slots[i] == (old slots)[i] }
-    invariant slots[first].is_dropped
-    invariant every i in first..slots.size { slots[i].day > terms.today }
-    invariant every i in 0..slots.size { moves_just_enough(slots, i, terms) }
-    invariant every i in first..slots.size {
-      slots[i].is_dropped == not reaches(slots[i], target, terms)
-    }
-
-    invariant keep_their_order(slots)
-    invariant leave_time(slots, terms)
+    invariant are_judged(slots, old slots, first, at, fixed, terms)
 
     spec earlier = slots
     slots.push(fit_between(slots.last_where(slot => not slot.is_dropped), stop, fixed, terms))
-    prove every i in 0..earlier.size {
-      every last in 0..i {
-        is_last_kept(slots, last, i) == is_last_kept(earlier, last, i)
-      }
-    }
-
+    proof each_has_the_same_last_kept(earlier, slots)
     prove moves_just_enough(slots, earlier.size, terms)
   }
 }
 
 // Goes back until the fixed stop can be reached, and fails at a slot that mustn't be dropped.
 fn first_in_the_way(slots: [Slot], fixed: Stop, terms: Terms) -> Int? {
-  claim if succeeds {
-    from = result else slots.size
-    0 <= from <= slots.size
-      and result != slots.size
-      and (from == 0 or slots[from - 1].leaves_time_for(fixed, terms))
-      and every i in from..slots.size {
-        not slots[i].leaves_time_for(fixed, terms)
-          and not slots[i].stop.is_fixed
-          and not terms.is_late(slots[i].stop)
-          and slots[i].day > terms.today
-      }
-  }
+  claim if succeeds { is_first_in_the_way(result, slots, fixed, terms) }
 
   var first: Int? = none
   for i, slot in reverse slots {
@@ -279,34 +247,4 @@ spec fn reaches(from: Slot, to: Slot, terms: Terms) -> Bool {
 
 spec fn is_reached_sooner(from: Slot, to: Slot, terms: Terms) -> Bool {
   can_reach(terms.atlas.walks, from.stop.place_id, from.day + 2, to.new_stop())
-}
-
-// ## What the proof knows on the way
-
-// The slots so far keep the rules.
-spec fn are_settled(slots: [Slot], terms: Terms) -> Bool {
-  (every later in 0..slots.size {
-    every i in 0..later { slots[i].stop.day < slots[later].stop.day }
-  })
-    and (every i in 0..slots.size { moves_just_enough(slots, i, terms) })
-    and (every i in 0..slots.size { is_dropped_for_cause(slots, i, terms) })
-    and keep_their_order(slots)
-    and leave_time(slots, terms)
-}
-
-// They'll keep the rules once the fixed stop follows them.
-spec fn are_ready_for(fixed: Slot, slots: [Slot], terms: Terms) -> Bool {
-  (every i in 0..slots.size { moves_just_enough(slots, i, terms) })
-    and (every i in 0..slots.size {
-      is_dropped_for_cause(slots, i, terms)
-        or (may_be_dropped(slots[i], terms)
-          and not reaches(slots[i], fixed, terms)
-          and every next in i..slots.size { not slots[next].stop.is_fixed })
-    })
-    and keep_their_order(slots)
-    and leave_time(slots, terms)
-    and (every slot in slots { slot.is_dropped or slot.day < fixed.day })
-    and every last in 0..slots.size {
-      if is_last_kept(slots, last, slots.size) { reaches(slots[last], fixed, terms) }
-    }
 }
