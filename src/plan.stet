@@ -45,9 +45,7 @@ pub fn build(db: State, librarian: Staff, today: Day) -> Plan {
   claim every group in result.groups { has_true_waits(group, db, today) }
 
   // Nobody is listed below a group that has less to wait.
-  claim every lower in 0..result.groups.size {
-    every higher in 0..lower { waits_as_long(result.groups[higher], result.groups[lower]) }
-  }
+  claim are_ranked(result.groups)
 
   // Each stop that's listed meets just the groups that it does by the saved rows.
   claim every group in result.groups {
@@ -60,9 +58,42 @@ pub fn build(db: State, librarian: Staff, today: Day) -> Plan {
   claim result.has_recent_rows(db, today)
 
   stops = db.route()
-  plan_end = visits.end_of_plan(stops, today)
   listed_stops = recent(stops, today)
   first_day = min(today - days_back, listed_stops.first()?.day else today)
+
+  // So the stays that are left out meet no stop that's listed.
+  prove every stop in listed_stops { stop.day >= first_day }
+  Plan {
+    today,
+    place_names: places.names_in(db),
+    walks: db.recorded_walks(),
+    stops: listed_stops,
+    groups: ranked_groups(db, librarian, stops, first_day, today),
+    promised_days: called_off.promised_days(db, librarian, today),
+    is_sample: sample.is_loaded(db),
+  }
+}
+
+// Each has its stays from `first_day` on.
+fn ranked_groups(
+  db: State,
+  librarian: Staff,
+  stops: [Stop],
+  first_day: Int,
+  today: Day,
+) -> List<PlannedGroup> {
+  proved require stops == db.route()
+  claim result.size == db.groups.entries().size and are_ranked(result)
+  claim every (id, _) in db.groups.entries() {
+    any group in result { group.id == id }
+  }
+
+  claim every group in result {
+    has_true_waits(group, db, today)
+      and group.itinerary == db.itinerary_of(group.id).since(first_day)
+  }
+
+  plan_end = visits.end_of_plan(stops, today)
   var groups = List<PlannedGroup>()
   for hue, (id, group) in db.groups.all().to_list() {
     whole_itinerary = access.librarians_pass(librarian, id).itinerary(db)
@@ -76,17 +107,26 @@ pub fn build(db: State, librarian: Staff, today: Day) -> Plan {
     })
   }
 
-  groups.sort_by(group => (-visits.longest(group.waits).severity(), group.name[..]))
-  Plan {
-    today,
-    place_names: places.names_in(db),
-    walks: db.recorded_walks(),
-    stops: listed_stops,
-    groups,
-    promised_days: called_off.promised_days(db, librarian, today),
-    is_sample: sample.is_loaded(db),
-  }
+  rank(edit groups)
+  groups
 }
+
+// The ranking's proof is only quick while it sees nothing but the waits, so this stays apart.
+fn rank(edit groups: List<PlannedGroup>) {
+  claim is_permutation(groups, old groups) and are_ranked(groups)
+
+  groups.sort_by(group => (-visits.longest(group.waits).severity(), group.name[..]))
+}
+
+// Keeps one older stop too, since that's where the walk to the next begins.
+fn recent(stops: [Stop], today: Day) -> List<Stop> {
+  claim has_recent_stops(result, stops, today)
+
+  first = stops.find_last_where(stop => stop.day < today - days_back) else 0
+  stops[first..]
+}
+
+// ## The rules
 
 pub spec fn Plan.has_recent_rows(self, db: State, today: Day) -> Bool {
   @today == today
@@ -128,6 +168,12 @@ spec fn has_true_waits(group: PlannedGroup, db: State, today: Day) -> Bool {
     )
 }
 
+spec fn are_ranked(groups: [PlannedGroup]) -> Bool {
+  every lower in 0..groups.size {
+    every higher in 0..lower { waits_as_long(groups[higher], groups[lower]) }
+  }
+}
+
 // An open wait goes on past the end of the plan, so it outlasts a closed one of as many days.
 spec fn waits_as_long(group: PlannedGroup, other: PlannedGroup) -> Bool {
   every wait in other.waits {
@@ -135,12 +181,4 @@ spec fn waits_as_long(group: PlannedGroup, other: PlannedGroup) -> Bool {
       own.days() > wait.days() or (own.days() == wait.days() and (own.is_open or not wait.is_open))
     }
   }
-}
-
-// Keeps one older stop too, since that's where the walk to the next begins.
-fn recent(stops: [Stop], today: Day) -> List<Stop> {
-  claim has_recent_stops(result, stops, today)
-
-  first = stops.find_last_where(stop => stop.day < today - days_back) else 0
-  stops[first..]
 }
