@@ -39,10 +39,6 @@ pub fn Itinerary.stay_on(self, day: Day) -> Stay? {
   claim every stay in @stays { (result == stay) == (stay.first_day <= day <= stay.last_day) }
   claim if result is some(stay) { @stays.has(stay) }
 
-  prove every later in 0..@stays.size {
-    every i in 0..later { @stays[i].last_day < @stays[later].first_day }
-  }
-
   @stays.first_where(stay => stay.has_day(day))
 }
 

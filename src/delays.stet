@@ -125,12 +125,7 @@ fn tell_groups(edit db: State, librarian: Staff, now: Moment, outcome: Outcome) 
   claim only_tells(old db, db, today_at(now))
   claim every changes in outcome.visits { were_all_told(db, changes, outcome.moves, today_at(now)) }
 
-  for at, changes in outcome.visits {
-    invariant only_tells(old db, db, today_at(now))
-    invariant every done in outcome.visits[..at] {
-      were_all_told(db, done, outcome.moves, today_at(now))
-    }
-
+  for changes in outcome.visits {
     tell_of_losses(edit db, librarian, now, changes, outcome.moves)
   }
 }
@@ -178,16 +173,11 @@ fn move_stops(edit db: State, outcome: Outcome) {
     db.stops.remove(move.day)
   }
 
-  spec emptied = db.stops
   for at, move in outcome.moves {
     invariant every i in 0..at {
       if outcome.moves[i].new_day is some(day) {
         is_same_stop(old db, outcome.moves[i].day, db.stops.row(day))
       }
-    }
-
-    invariant every day: Day {
-      outcome.moves.any(it => it.new_day == day) or identical(db.stops.row(day), emptied.row(day))
     }
 
     if move.new_day is some(day) { db.stops.put(day, rows[at]) }

@@ -6,11 +6,6 @@ pub proof fn lines_give_the_promised_days(found: [Line], group_id: Text, db: Sta
   claim every day: Day {
     found.any(line => line.next_stop == day) == is_promised(day, group_id, db, today)
   }
-
-  prove every line in found { has_line(line.visit, group_id, db, today) }
-  prove every line in found {
-    if line.next_stop is some(day) { is_promised(day, group_id, db, today) }
-  }
 }
 
 // This is as much as the lines need to know of a group's sightings.

@@ -32,9 +32,6 @@ spec fn meet_the_same(one: Itinerary, other: Itinerary, today: Day) -> Bool {
 proof fn old_stays_make_no_difference(itinerary: Itinerary, part: Itinerary, today: Day) {
   require plan.has_recent_stays(part, itinerary, today)
   claim meet_the_same(part, itinerary, today)
-
-  prove every stay in part.stays { itinerary.stays.has(stay) }
-  prove every stay in itinerary.stays { stay.last_day < today or part.stays.has(stay) }
 }
 
 proof fn old_stops_make_no_difference(
@@ -48,12 +45,4 @@ proof fn old_stops_make_no_difference(
   require if suggestion.replaces is some(moved) { moved.day > today }
   require suggestion.allows_for_walks(part, walks, today)
   claim suggestion.allows_for_walks(stops, walks, today)
-
-  (kept, all_kept) =
-    (part.filter(it => suggestion.replaces != it), stops.filter(it => suggestion.replaces != it))
-  prove every stop in kept { all_kept.has(stop) }
-  prove every stop in all_kept {
-    kept.has(stop)
-      or (part.size > 0 and stop.day < part[0].day and part[0].day < today and kept.has(part[0]))
-  }
 }
