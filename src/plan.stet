@@ -63,12 +63,13 @@ pub fn build(db: State, librarian: Staff, today: Day) -> Plan {
 
   // So the stays that are left out meet no stop that's listed.
   prove every stop in listed_stops { stop.day >= first_day }
+  groups = ranked_groups(db, librarian, stops, first_day, today)
   Plan {
     today,
     place_names: places.names_in(db),
     walks: db.recorded_walks(),
     stops: listed_stops,
-    groups: ranked_groups(db, librarian, stops, first_day, today),
+    groups,
     promised_days: called_off.promised_days(db, librarian, today),
     is_sample: sample.is_loaded(db),
   }
@@ -90,7 +91,7 @@ fn ranked_groups(
 
   claim every group in result {
     has_true_waits(group, db, today)
-      and group.itinerary == db.itinerary_of(group.id).since(first_day)
+      and has_stays_since(first_day, group.itinerary, db.itinerary_of(group.id))
   }
 
   plan_end = visits.end_of_plan(stops, today)
@@ -143,8 +144,12 @@ pub spec fn Plan.has_recent_rows(self, db: State, today: Day) -> Bool {
 }
 
 pub spec fn has_recent_stays(part: Itinerary, itinerary: Itinerary, today: Day) -> Bool {
+  has_stays_since(today - 90, part, itinerary)
+}
+
+spec fn has_stays_since(day: Int, part: Itinerary, itinerary: Itinerary) -> Bool {
   (every stay in part.stays { itinerary.stays.has(stay) })
-    and every stay in itinerary.stays { stay.last_day < today - 90 or part.stays.has(stay) }
+    and every stay in itinerary.stays { stay.last_day < day or part.stays.has(stay) }
 }
 
 pub spec fn has_recent_stops(part: [Stop], stops: [Stop], today: Day) -> Bool {
