@@ -5,6 +5,7 @@ part proofs/called_off
 
 import server/backend { Staff, User }
 import ../share/days { Day }
+import ../share/route { Stop }
 import ../share/visits { LostVisit }
 import ./access { Pass }
 import ./roles { Role }
@@ -40,9 +41,17 @@ pub fn add(edit db: State, pass: Pass, taken: [LostVisit], today: Day) {
   pass.save_called_off(edit db, others + taken)
 }
 
-// Returns the group's lines, in order. `told` has the stops that its contacts are told of.
-pub fn lines(db: State, pass: Pass, told: Sightings, reader: Reader, today: Day) -> List<Line> {
-  proved require are_told_to(told, pass.group_id(), db, today)
+// Returns the group's lines, in order. `stops` is the route, and `told` the part of it that the
+// group's contacts are told of.
+pub fn lines(
+  db: State,
+  pass: Pass,
+  stops: [Stop],
+  told: Sightings,
+  reader: Reader,
+  today: Day,
+) -> List<Line> {
+  proved require are_saved(stops, db) and are_told_to(told, pass.group_id(), db, today)
   claim are_the_lines(result, pass.group_id(), reader, db, today)
 
   shown = pass.called_off(db).filter(visit => {
@@ -52,7 +61,7 @@ pub fn lines(db: State, pass: Pass, told: Sightings, reader: Reader, today: Day)
   if shown.is_empty() { return [] }
   known = match reader {
     :contact => told.stops()
-    :librarian => db.route().map(stop => (stop.day, stop.place_id))
+    :librarian => stops.map(stop => (stop.day, stop.place_id))
   }
 
   prove every day: Day, place_id: Text {
@@ -102,8 +111,9 @@ fn days_promised_to(pass: Pass, waiting_since: Day, db: State, today: Day) -> Li
 
   // Most groups have no line, and then it isn't worth finding which stops they're told of.
   if not pass.called_off(db).any(visit => is_recent(visit, today)) { return [] }
-  told = sightings.of(pass.itinerary(db), waiting_since, db.route(), today)
-  found = lines(db, pass, told, :contact, today)
+  stops = db.route()
+  told = sightings.of(pass.itinerary(db), waiting_since, stops, today)
+  found = lines(db, pass, stops, told, :contact, today)
   proof lines_give_the_promised_days(found, pass.group_id(), db, today)
   found.filter_map(line => line.next_stop)
 }

@@ -58,13 +58,14 @@ pub fn movements(db: State, user: User, pass: Pass, today: Day) -> Movements {
 
   (group, whole_itinerary) = (pass.group(db), pass.itinerary(db))
   recent = whole_itinerary.since(today - days_back).stays
-  told = sightings.of(whole_itinerary, group.waiting_since, db.route(), today)
+  stops = db.route()
+  told = sightings.of(whole_itinerary, group.waiting_since, stops, today)
   Movements {
     group_id: pass.group_id(),
     group_name: group.name,
     today,
     stays: recent.map(stay => ListedStay { stay, details: StayDetails(stay) }),
-    called_off: called_off.lines(db, pass, told, Reader(user), today),
+    called_off: called_off.lines(db, pass, stops, told, Reader(user), today),
     library: sightings.marked(told, db, pass),
     place_names: places.names_in(db),
   }

@@ -8,7 +8,13 @@ pub proof fn lines_give_the_promised_days(found: [Line], group_id: Text, db: Sta
   }
 }
 
-// This is as much as the lines need to know of a group's sightings.
+// These two are as much as the lines need to know of the route, and of a group's sightings.
+pub spec fn are_saved(stops: [Stop], db: State) -> Bool {
+  every day: Day, place_id: Text {
+    sightings.has_stop(stops, day, place_id) == (db.stops.row(day)?.place_id == place_id)
+  }
+}
+
 pub spec fn are_told_to(told: Sightings, group_id: Text, db: State, today: Day) -> Bool {
   (every day: Day, place_id: Text {
     if day >= today {
