@@ -1,56 +1,69 @@
 # Camel Library
 
-A route planner for a library that carries books by camel to herding families in northern Kenya.
+This is a route planner for a library that carries books by camel to herding families in northern Kenya. The families move with their herds, so a visit only happens when the library and a group are at the same watering place on the same day. The app checks the planned stops against where each group expects to be, and shows who would wait longest for books.
 
-- **Contacts** enter where their own group expects to water, and see when the library will come. If a visit is called off, they read when it will be at that place instead.
-- **Librarians** record the places and the walking days between them, and plan the stops. One chart draws the route across every group's stays, and a list ranks who would wait longest for books. When a group's plans change, the plan says which visits are lost and suggests a stop to add or move. When a stop runs late or a walk grows longer, a delay puts the route back in one go. It shows what would change first, and then tells the groups that it touches.
+- **Contacts** enter where their own group expects to water, and see when the library will come. If a delay calls off a visit, they read when it will be at that place instead.
+- **Librarians** record the places and the walking days between them, and plan the stops. When a group's plans change, a notice says which visits are lost and suggests a stop to add or move. When a stop runs late or a walk grows longer, a delay puts the route back in one go, after showing what would change.
 - **Admins** are librarians who also give out roles. Any admin can demote or disable another.
 
 NOTES.md has the rules.
 
-## Starting it
+## Trying it
 
-    ADMIN_EMAIL=you@example.com ADMIN_PASSWORD=… stet run --watch
+You need Stet, and Node 22.15 or later. Start the app from this folder, and wait until it says "Open http://127.0.0.1:8081".
 
-Open http://127.0.0.1:8081 and sign in. An empty library offers a sample season to try. Everyone else is invited from People, by a mailed link, which `stet run` prints. It needs Node 22.15 or later.
+    ADMIN_EMAIL=you@example.com ADMIN_PASSWORD=camels-carry-books stet run --watch
 
-    stet test     # runs the tests, some of them in Chromium
-    stet prove    # proves the claims
-    stet accept   # records the saved types, after they change
+1. Open that address, and sign in with the email address and the password above.
+2. Press **Load a sample season**, which an empty library offers. The sample's dates count from today.
+3. Look under **Who would wait longest**. Boru camp is first, with "48+ days". The + means that no planned stop ends its wait.
+4. Find the notice "Boru camp has new plans", near the top. Its first suggestion moves the stop at Kargi, which no longer meets them, to Korr. Press **Move**.
+5. The notice goes, and Boru camp's longest wait falls to 37 days.
+
+**Remove the sample** empties the library again. You invite everyone else from People, by a mailed link, which `stet run` prints.
 
 ## What's proved and what's tested
 
-The proofs cover what the server saves and what it replies. For every rule, what the page shows and sends back is only tested, and so are the words of a refusal.
+The proofs cover what the server saves and what it replies. What the page shows and sends back is only tested, and so are the words of a refusal.
 
-| Rule | Proved | Only tested |
-|-|-|-|
-| Stops allow for the walk | No change is saved that leaves too few days for a leg, which is the journey from one stop to the next. A leg that ended before today isn't checked, unless one of its stops is new. Today is the day in Kenya | |
-| A possible stop is accepted | The search for a way always ends, and finds the quickest chain of walks if there's any. A new stop is saved as entered, unless its date is out of range, its place is gone, its day is taken, or some leg would be too short for every chain of walks. So is a changed stop, once its form is taken to be up to date | Whether a form's fields are up to date. That a harmless removal or walk is accepted, and that a stop is only removed if it meets the groups that were shown |
-| A dialog acts only on the stop that it was opened for | Each stop has an id. A change, a removal, a late stop's delay or a suggested move is only saved if the stop with the id that was sent is still on the day that was sent. A stop keeps its id when it's moved, and changing or removing it by hand leaves the others as they were | That each dialog sends its own stop's id, and that no two stops get the same one |
-| A visit needs the same place and day | A group's visits are just the stops that have the place of one of its stays, and a day within it. Each stop on the plan meets just the groups that the saved stays put there | |
-| The plan shows who would wait longest | Every group is listed once, with exactly the waits that the saved stays and stops give it, so none passes over a visit or counts one that isn't there. Nobody is listed below a group whose longest wait is shorter, where 24+ days is longer than 24 | |
-| A wait begins in the last two years | "Waiting since" is never set to a day after today, or more than 730 days before it | That the days between are accepted, and that a group with an older day can still be renamed |
-| A group's dates are kept as entered | A new stay that's accepted is saved with the place, dates and note that were entered. Removing one leaves the rest | That a changed stay gets what was typed. That a valid form is accepted, and an out-of-date one refused |
-| Changing or removing a stay first names each visit that would go | | All of it, against what the server has afterwards, and that the warning fits on a phone |
-| Contacts change only their own group's movements | No call lets a contact change another group's movements. Only a librarian changes places, walks, groups, stops, who speaks for a group, or someone else's name | Who may give out roles or change whose account, and that joining needs an invitation |
-| Contacts learn nothing of another group | Only a group's contacts and the librarians can read its movements. When a contact opens their page, or adds, changes or removes a stay, no reply or refusal depends on anything that's hidden from them. That means other groups and their movements and delays, the notices, the walks, the notes on groups and stops, and the stops away from their own stays | The same for signing in, passwords and the refusals of librarians' calls, and for any call that isn't yet listed in src/privacy.stet. That a place's note isn't shown |
-| Contacts are told of just the stops near their own stays | They're told of every visit since 90 days ago, in order, and of every other stop to come that's at the place of one of their stays and within a week of it. They're told of no other stop. Their wait runs from the same day as on the plan | The days between their visits, as shown |
-| Librarians hear of each change | A contact's change always leaves a notice, which no contact can remove. The code that saves their change notes every coming visit that it loses, and keeps the earlier losses. The notice gives the day of each loss until it has passed or has another visit. It's listed while it has such a loss, or the group's stays differ from when it began. Clearing one notice leaves the others | The changes that a listed notice shows, the places of its lost stops, and that those aren't cleared unseen |
-| Dates that are taken back leave a trace | If a day that's been entered since a group's notice began is taken away again, the notice names that place. A notice keeps its places, and the dates that it began with, until a librarian clears it or removes the group. The code that saves a change names no other place. A notice that names any is listed with all of them, and can't be cleared from a screen that's missing one | That notices go by themselves when they should |
-| A suggestion does no harm | It meets its group on a free day after today, and allows for the walks to and from it, with none beginning before today. It moves no fixed stop, and every group that a moved stop met is still met, within three days of the old day. The search offers none within three days of the group's other visits | That camels who have already set out for a moved stop can get to its new place. That a suggestion is found, and that the first is the best, against a search of every place and day. That a group's page offers what its notice does |
-| A suggestion says what it does to other groups | It lists just the groups whose visit it shifts, and its "Also meets" has just the other groups that gain a visit | |
-| Accepting a suggestion saves just that | From either screen, it's only accepted if it still meets its group, allows for the walks, does no harm and lists each group that it shifts. Its stop is then saved, any that it moves is gone, and the rest of the plan is as it was | That one which still fits is accepted |
-| A delay puts no stop off further than it has to | Given the stops and the walks, the new days keep the stops in order and leave time for every leg, apart from one that ended before today and is unchanged. The late stop is just as late as was said. No other moves unless it couldn't be reached a day sooner from the last stop that's kept, or it follows a dropped stop and goes to tomorrow. None goes earlier or over 180 days ahead. Any other fixed stop only moves if the librarian allows it | That it's given the right walks, and that it's refused only when it should be (against a plain model) |
-| A delay drops no stop that it could have kept | Given the stops and the walks, a stop is only dropped if there's no day for it, from its own on and after today, that can be reached from the last kept stop and leaves time to reach the next fixed one. A fixed stop or the late one is never dropped | That it's given the right walks |
-| A delay saves what was shown | Each move that's confirmed is saved with its place, note and whether it's fixed, along with any change to the walk, and every other stop and walk is as it was. What's previewed and what's confirmed both list every visit that their moves lose, gain or shift, by the saved stays | The preview's waits and the order of its groups, that an unchanged delay is accepted, and that only a librarian gets a preview |
-| Nobody loses a visit to a delay untold | Each lost visit is saved in the group's notice, which keeps all that it had, and for the group's page. It stays in the notice until that's cleared or the group is removed. While it's saved, the librarians are told of it, and so is the group through the seventh day after, unless a stop meets the group on that day | That a librarian's later changes by hand don't take it off the group's page. The day in "Put off from", and when that mark goes |
-| A called-off visit says when the library will be there | Any day that's given for a called-off visit is today or later, and the plan has a stop at that place on it. It's the first such day after the lost one, and there's none only if the plan has none. For a contact, only the stops within a week of their dates there count. Which visits are called off doesn't depend on there being a day | That the line fits on a phone |
-| A suggestion leaves the day that a family was given | No suggestion that's offered or accepted moves a stop whose day is on a called-off line, as any group's contact would read it. No other stop is held back on that account | That it can still be moved by a delay |
-| The lost days aren't free | No suggestion that's offered or accepted moves a stop that's saved as late or the one before it, or puts a stop between them | That a delay saves its late stop as late, and that only changing its day or place ends that |
+### Stops and walks
+- It's proved that no change is saved that leaves too few days for the walk from one stop to the next, apart from a leg that ended before today and whose stops aren't new. The quickest chain of walks is always found.
+- It's proved that a new stop is saved as entered, unless its date, its place, a day that's taken or a walk rules it out.
+- It's proved that a stop is only changed, removed, called late or moved by a suggestion if the id that was sent is still on the day that was sent. It keeps that id when it's moved.
+- It's only tested that no two stops get the same id, that an out-of-date form is refused, that a harmless removal or walk is accepted, and that a stop is only removed if it meets the groups that were shown.
+
+### Visits and waits
+- It's proved that a group's visits are just the stops that share a place and a day with one of its stays. The plan lists every group once, with exactly the waits that those visits give it, and nobody is listed below a group whose longest wait is shorter.
+- It's proved that a new stay is saved as entered, that removing one leaves the rest, and that "Waiting since" is never set to a day after today or more than 730 days before it.
+- It's only tested that ties go by name, that a changed stay gets what was typed, that valid dates are accepted, and that a change or a removal first names each visit that would go.
+
+### Who sees and changes what
+- It's proved that a contact can't change another group's movements, and that only a librarian changes places, walks, groups, stops, who speaks for a group, or someone else's name.
+- It's proved that when a contact opens their page, or adds, changes or removes a stay, no reply or refusal depends on other groups, the notices, the walks, the notes on groups and stops, or the stops away from their own stays. They're told of just their visits since 90 days ago, and of the stops to come that are at the place of one of their stays and within a week of it.
+- It's only tested that signing in, passwords and the refusals of librarians' calls give nothing away, and that a place's note isn't shown. The same goes for who may give out roles or change an account, and that joining needs an invitation.
+
+### Notices
+- It's proved that a contact's change always leaves a notice, which no contact can remove. It's listed while the group's stays differ from when it began, or while it has a lost visit or a place to name.
+- It's proved that the code which saves a change records each coming visit that it misses, and that the notice gives that day until it has passed or has another visit.
+- It's proved that a notice names each place where new dates were taken back, and can't be cleared from a screen that's missing one.
+- It's only tested which changes a notice shows, which places it gives for missed visits, that neither is cleared unseen, and that a notice goes by itself.
+
+### Suggestions
+- It's proved that each one that's offered or accepted meets its group on a free day after today, and allows for the walks. Every group that a moved stop met is still met within three days of the old day, and is named.
+- It's proved that none moves a fixed stop, a stop that's saved as late or the one before it, or a stop whose day is on a contact's called-off line. None puts a stop between a late one and the one before it.
+- It's proved that an offer names just the groups that it shifts or that gain a visit, and that accepting it changes nothing else in the plan.
+- It's only tested that a suggestion is found, that the first is the best, and that one which still fits is accepted. The same goes for whether camels who have set out can get there, and that a group's page offers what its notice does.
+
+### Delays
+- It's proved, given the stops and the walks, that the new days keep the stops in order and leave time for every leg that isn't past and unchanged. The late stop is just as late as was said, no other moves further than it has to, and none is dropped that could have been kept. Any other fixed stop only moves if the librarian allows it.
+- It's proved that confirming saves just the moves and the walk that were shown, and that the preview lists every visit that they lose, gain or shift.
+- It's proved that each lost visit is saved for the group's notice and for its page. While it's saved, the librarians are told of it, and so is the group through the seventh day after, unless a stop meets the group on that day.
+- It's proved that a called-off line gives the first stop at that place, from today on and after the lost day, that its reader may be told of. It gives no day only if there's none.
+- It's only tested that a delay is given the right walks, that it's refused only when it should be, and that its preview has the right waits and order and is only for librarians. The same goes for when a stop is marked as late or "Put off from", and that later changes by hand don't remove a called-off line.
 
 Three more rules are checked on every change, and aren't proved: a group is never at two places on one day; stops, walks and stays name places that exist; and a place that's in use isn't removed.
 
-The proofs say nothing of a call that panics, and take the store's and the sign-in library's word for what they do. Nothing checks what timing gives away. A contact's open page is sent nothing for a save that's hidden from it, but how quickly the server replies may show that it's busy.
+The proofs say nothing of a call that panics, and take the store's and the sign-in library's word for what they do. Nothing checks what timing gives away, and how quickly the server replies may show a contact that it's busy.
 
 ## Known faults
 
@@ -64,7 +77,7 @@ The app goes by the plan, and doesn't record where the camels are.
 - A stop that's entered by hand is accepted even if they'd have had to set out already.
 - After the stop that they're heading for is moved or removed, a suggestion may ask for a walk that they can't make.
 - A delay may count on a walk that had to begin already, and so call off a visit to keep a fixed stop that can't be reached anyway.
-- A flood that's entered once its leg should have ended offers no delay, so that stop still counts as made, and the longer walk may keep it from being corrected.
+- A flood that's entered after its leg should have ended offers no delay, so that stop still counts as made, and the longer walk may keep it from being corrected.
 - A second delay uses up the days that the first one lost, which is too few if they had different causes.
 
 A family hears of a change only from its own page, and that doesn't point out every one.
@@ -86,8 +99,14 @@ The app can't tell whether a group's dates are true. A contact who enters false 
 ## The code
 
 - share/ has the rules as plain functions, for both sides: atlas (walks), route, itinerary, visits and delay. Start there.
-- src/ is the server. state.stet has the saved data and its rules, access.stet says who may see what, and suggesting.stet searches for stops. privacy.stet and src/proofs/ have only proofs, and proofs/found/ is written by `stet prove`.
+- src/ is the server. state.stet has the saved data and its rules, and access.stet says who may see what.
+  - telling.stet records a notice, news.stet works out what it says, and notices.stet lists and clears them.
+  - suggesting.stet searches for stops, and suggestions.stet offers and accepts them.
+  - delays.stet makes a delay, and called_off.stet has the lines that a group then reads.
 - site/ is the page, which starts in site/src/app.stet.
+- src/privacy.stet, src/proofs/ and share/proofs/ have only proofs, and `stet prove` writes proofs/found/.
+
+`stet test` runs the tests, some of them in Chromium, and `stet prove` proves the claims. If you change a type that's saved, record that with `stet accept`.
 
 The page uses Stet's look, data_table, zoomable, dialog, menus, toasts, tooltips and relative_time. It leaves out sortable, since a stop's day sets its order, and combobox, since a phone's own list suits a few dozen places. The stops, stays, places and walks are short lists with a button or two, and a delay's preview is sentences, so none is a table. The chart and the map are drawn by hand, as Stet has no part for them.
 

@@ -17,6 +17,21 @@ test "an admin loads the sample into an empty library, and removes it" with scen
   })
 }
 
+test "README.md's example finds who waits longest, and a suggestion cuts that wait"
+    with scenarios, test_tabs {
+  play(() => {
+    tab = signed_in("admin").open_tab("/")
+    tab.click("Load a sample season")
+    first = css(".waits li:first-child :is(a, strong)")
+    expect tab.texts(first) == ["Boru camp", "48+ days"]
+    move = "Move the 20 Mar stop at Kargi to Korr on Wed 17 Mar"
+    expect tab.texts(css(".notice :is(h2, .offers strong)"))[..2]
+      == ["Boru camp has new plans", move]
+    tab.click(move)
+    expect tab.count(css(".notice")) == 0 and tab.texts(first) == ["Boru camp", "37 days"]
+  })
+}
+
 test "the sample never replaces or removes a library's own rows" with scenarios {
   play(() => {
     admin = signed_in("admin")
