@@ -55,7 +55,7 @@ The proofs cover what the server saves and what it replies. What the page shows 
 - It's only tested that a suggestion is found, that the first is the best, and that one which still fits is accepted. The same goes for whether camels who have set out can get there, and that a group's page offers what its notice does.
 
 ### Delays
-- It's proved, given the stops and the walks, that the new days keep the stops in order and leave time for every leg that isn't past and unchanged. The late stop is just as late as was said, no other moves further than it has to, and none is dropped that could have been kept. Any other fixed stop only moves if the librarian allows it.
+- It's proved, given the stops and the walks, that the new days keep the stops in order and leave time for every leg that isn't past and unchanged. The late stop is just as late as was said, and none is dropped that could have been kept. No other moves further than its walk needs, or than tomorrow if it follows a dropped stop. Any other fixed stop only moves if the librarian allows it.
 - It's proved that confirming saves just the moves and the walk that were shown, and that the preview lists every visit that they lose, gain or shift.
 - It's proved that each lost visit is saved for the group's notice and for its page. While it's saved, the librarians are told of it, and so is the group through the seventh day after, unless a stop meets the group on that day.
 - It's proved that a called-off line gives the first stop at that place, from today on and after the lost day, that its reader may be told of. It gives no day only if there's none.

@@ -2,7 +2,7 @@ import calls { Edit }
 import tasks
 import test_tabs { BrowserTab, css }
 import server/scenarios { anonymous, kill, start, wait }
-import ../share/days { date_of, march }
+import ../share/days { march }
 import ./groups { GroupDetails }
 import ./helpers {
   add_group, add_stops, change_stay, change_stop, confirm_shown, fix_maikona, group_details,

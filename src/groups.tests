@@ -1,6 +1,6 @@
 import test_tabs { css }
-import server/scenarios { TestClient, wait }
-import ../share/days { Day, day_and_month, march }
+import server/scenarios { wait }
+import ../share/days { day_and_month, march }
 import ./account { signed_in }
 import ./helpers {
   add_group, add_place, add_stops, group_details, remove_group, remove_place, set_waiting_since,

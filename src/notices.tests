@@ -1,4 +1,3 @@
-import calls { Edit }
 import tasks
 import test_tabs { css }
 import server/scenarios { TestClient, becomes_true, kill, start, wait }
@@ -11,7 +10,7 @@ import ./helpers {
 import ./main { play }
 import ./news { StayChange }
 import ./seasons { Library, march_library, settled_library, small_library }
-import ./stays { ListedStay, StayDetails }
+import ./stays { StayDetails }
 
 // In `settled_library`, Dida's stay at position 1 is at Maikona from 10 to 30 March, where the
 // library stops on the 11th.

@@ -1,7 +1,6 @@
-import calls { Edit, Seen }
 import test_tabs { css }
-import server/scenarios { TestClient, wait }
-import ../share/days { date_of, march }
+import server/scenarios { wait }
+import ../share/days { march }
 import ./account { signed_in }
 import ./helpers {
   add_group, add_stops, plan_for, remove_all_stays, remove_stop, set_waiting_since, staying,

@@ -1,7 +1,6 @@
 // The libraries that several features' scenes start from, on Monday 1 March 2027.
-import calls { Edit }
 import server/scenarios { TestClient }
-import ../share/days { date_of, march }
+import ../share/days { march }
 import ./account { signed_in }
 import ./helpers {
   add_group, add_place, add_stops, clear_notices, set_waiting_since, staying, stopping,

@@ -1,6 +1,5 @@
-import calls { Seen }
 import test_tabs { css }
-import server/scenarios { TestClient, becomes_true, kill, start, wait }
+import server/scenarios { TestClient, becomes_true, kill, start }
 import ../share/days { march }
 import ./helpers {
   add_group, add_stops, called_off_lines, change_stop, make_delay, remove_stop, running_late,

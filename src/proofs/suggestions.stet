@@ -2,7 +2,7 @@
 // suggestion.
 part of suggestions
 
-proof fn sound_ones_keep_the_rules(whole: Plan, atlas: Atlas, group: PlannedGroup, db: State) {
+pub proof fn sound_ones_keep_the_rules(whole: Plan, atlas: Atlas, group: PlannedGroup, db: State) {
   require whole.has_recent_rows(db, whole.today)
     and whole.groups.has(group)
     and atlas.walks == whole.walks
